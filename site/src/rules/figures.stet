@@ -1,0 +1,32 @@
+// The numbers that a company has printed. A figure for a period and a balance at a date are
+// different types, so a balance can't be given to any code that adds or subtracts periods.
+import ./amounts { Amount, Scale }
+import ./periods { Month, Period }
+
+// Where a number was printed. Of two filings, the one with the higher `recency` came later.
+// `precision` is what the number's last printed digit is worth.
+pub data Source {
+  filing: Text,
+  recency: Int,
+  row: Text,
+  column: Text,
+  printed: Text,
+  scale: Scale,
+  precision: Precision,
+}
+
+pub type Precision = Amount where it >= 1
+
+pub data Figure { period: Period, amount: Amount, source: Source }
+pub data Balance { at: Month, amount: Amount, source: Source }
+
+// One line of a sum.
+pub data Term { figure: Figure, is_subtracted: Bool }
+
+pub fn Term.amount(self) -> Amount {
+  if @is_subtracted { -@figure.amount } else { @figure.amount }
+}
+
+pub spec fn total_of(terms: [Term]) -> Int {
+  terms.sum(term => if term.is_subtracted { -term.figure.amount } else { term.figure.amount })
+}

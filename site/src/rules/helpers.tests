@@ -1,0 +1,26 @@
+import ./figures { Balance, Figure, Source }
+import ./periods { Period }
+
+pub fn source(recency: Int) -> Source {
+  Source {
+    filing: "Filing {recency}",
+    recency,
+    row: "",
+    column: "",
+    printed: "",
+    scale: :units,
+    precision: 1,
+  }
+}
+
+// Months count from the start of 2025, so 0 to 3 is its first quarter.
+pub fn month(count: Int) -> Int { periods.month_of(2024, 12) + count }
+pub fn span(from: Int, to: Int) -> Period { Period { from: month(from), to: month(to) } }
+
+pub fn figure(from: Int, to: Int, amount: Int, recency: Int = 0) -> Figure {
+  Figure { period: span(from, to), amount, source: source(recency) }
+}
+
+pub fn balance(at: Int, amount: Int, recency: Int = 0) -> Balance {
+  Balance { at: month(at), amount, source: source(recency) }
+}
