@@ -1,0 +1,135 @@
+// Decides which figures to believe when a company's filings disagree. The later filing wins, and
+// whatever gives way is kept on record, so that the page can say what changed.
+import ./amounts { Amount, magnitude }
+import ./figures { Figure, Term }
+import ./ledger { Ledger }
+
+pub table Reason | label: Str {
+  restated       | "Restated"
+  rounding       | "Rounding"
+  conflict       | "Doesn't add up"
+}
+
+// A figure that isn't used, since the figures in `instead` give another amount for its period.
+pub data SetAside { figure: Figure, instead: List<Term> }
+
+pub fn SetAside.new_amount(self) -> Amount { @instead.sum(Term.amount) }
+
+pub fn SetAside.reason(self) -> Reason {
+  precisions = @figure.source.precision + @instead.sum(term => term.figure.source.precision)
+  if is_rounding(@new_amount() - @figure.amount, precisions) { return :rounding }
+  has_later = @instead.any(term => term.figure.source.recency > @figure.source.recency)
+  if has_later { :restated } else { :conflict }
+}
+
+// Each printed number may be out by half of its last digit. `precisions` adds up those digits.
+pub fn is_rounding(gap: Amount, precisions: Amount) -> Bool { magnitude(gap) * 2 < precisions }
+
+// All that one company has reported for one line item that's earned or spent over time.
+pub type Flows {
+  pub readonly reported: List<Figure>,
+  pub readonly ledger: Ledger,
+  pub readonly set_aside: List<SetAside>,
+}
+  claim every figure in @ledger.figures { is_current(figure, @reported) }
+
+// The figure was reported, and no later filing has one for the same period.
+pub spec fn is_current(figure: Figure, reported: [Figure]) -> Bool {
+  reported.has(figure) and every other in reported {
+    if other.period == figure.period { other.source.recency <= figure.source.recency }
+  }
+}
+
+pub fn Flows.new(take reported: List<Figure>) -> Flows {
+  claim result.reported == reported
+
+  var set_aside = List<SetAside>()
+  current = without_reprinted(reported, edit set_aside)
+  var believed = without_contradicted(current, edit set_aside)
+
+  // Only rounding separates these. Quarters go in first, so that one that was printed is shown as
+  // it was printed, and a rounding difference falls in a quarter that had to be derived anyway.
+  believed.sort_by(figure => figure.period.months() != 3)
+  var ledger = Ledger()
+  for figure in believed {
+    invariant every kept in ledger.figures { is_current(kept, reported) }
+
+    if offer(edit ledger, figure) is some(refused) { set_aside.push(refused) }
+  }
+
+  Flows { reported, ledger, set_aside }
+}
+
+// Drops each figure whose period is printed again in a later filing.
+fn without_reprinted(reported: [Figure], edit set_aside: List<SetAside>) -> List<Figure> {
+  claim every figure in result { is_current(figure, reported) }
+  claim every figure in reported {
+    if is_current(figure, reported) { result.has(figure) }
+  }
+
+  var current = List<Figure>()
+  for figure in reported {
+    later = reported.filter(
+      other => other.period == figure.period and other.source.recency > figure.source.recency
+    )
+    match later.min_by(other => other.source.recency) {
+      none => current.push(figure)
+      some(next) => if next.amount != figure.amount {
+        set_aside.push(SetAside { figure, instead: [Term { figure: next, is_subtracted: false }] })
+      }
+    }
+  }
+
+  current
+}
+
+// Drops each figure that later ones contradict by more than rounding, as when a half year and its
+// second quarter imply a new first quarter. Within a filing, the shorter periods are believed.
+fn without_contradicted(
+  take current: List<Figure>,
+  edit set_aside: List<SetAside>,
+) -> List<Figure> {
+  claim every figure in result { (old current).has(figure) }
+
+  current.sort_by(figure => (-figure.source.recency, figure.period.months(), figure.period.to))
+  var trial = Ledger(), believed = List<Figure>()
+  for figure in current {
+    if offer(edit trial, figure) is some(refused) and refused.reason() != :rounding {
+      set_aside.push(refused)
+    } else {
+      believed.push(figure)
+    }
+  }
+
+  believed
+}
+
+fn offer(edit ledger: Ledger, figure: Figure) -> SetAside? {
+  claim every kept in ledger.figures { kept == figure or (old ledger.figures).has(kept) }
+
+  if ledger.add(figure) is none { return none }
+  SetAside { figure, instead: ledger.terms(figure.period) else panic("a refusal has a cause") }
+}
+
+// The `recency` of each filing that restated something in this line item.
+pub fn Flows.restating_filings(self) -> List<Int> {
+  @set_aside
+    .filter(entry => entry.reason() == :restated)
+    .filter_map(entry => entry.instead.map(term => term.figure.source.recency).max())
+}
+
+// Finds two overlapping figures in a sum, of which only the newer can reflect a restatement. Taking
+// one from the other puts the whole restatement into what's left. Returns the newer one first.
+pub fn Flows.mixed_bases(self, terms: [Term]) -> (Figure, Figure)? {
+  restating = @restating_filings()
+  used = terms.map(term => term.figure)
+  for older in used {
+    if restating.has(older.source.recency) { continue }
+    for newer in used {
+      is_across = restating.any(at => older.source.recency < at <= newer.source.recency)
+      if is_across and newer.period.overlaps(older.period) { return (newer, older) }
+    }
+  }
+
+  none
+}

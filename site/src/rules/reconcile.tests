@@ -1,0 +1,72 @@
+import ./helpers { figure, span }
+
+fn changes(flows: Flows) -> List<(Amount, Amount, Reason)> {
+  flows.set_aside.map(entry => (entry.figure.amount, entry.new_amount(), entry.reason()))
+}
+
+test "a restated figure wins, in whichever order it comes" (is_reversed: Bool) {
+  reported: List<Figure> = [
+    figure(0, 3, 100),
+    figure(0, 3, 99, recency: 1),
+    figure(0, 3, 99, recency: 2),
+  ]
+  flows = Flows(if is_reversed { reported.reversed() } else { reported })
+  expect flows.ledger.amount(span(0, 3)) == 99
+  expect changes(flows) == [(100, 99, :restated)]
+  expect flows.restating_filings() == [1]
+}
+
+test "a later half year and second quarter restate the first quarter" {
+  flows = Flows([figure(0, 3, 100), figure(3, 6, 110, recency: 1), figure(0, 6, 200, recency: 1)])
+  expect flows.ledger.amount(span(0, 3)) == 90
+  expect changes(flows) == [(100, 90, :restated)]
+}
+
+test "a rounding difference leaves the printed quarters alone" {
+  flows = Flows([
+    figure(0, 3, 100),
+    figure(3, 6, 101, recency: 1),
+    figure(0, 6, 200, recency: 1),
+    figure(0, 9, 300, recency: 2),
+  ])
+  expect flows.ledger.amount(span(0, 3)) == 100
+  expect flows.ledger.amount(span(6, 9)) == 99
+  expect changes(flows) == [(200, 201, :rounding)]
+}
+
+test "a filing that contradicts itself keeps its quarters" {
+  flows = Flows([figure(0, 6, 250), figure(0, 3, 100), figure(3, 6, 110)])
+  expect changes(flows) == [(250, 210, :conflict)]
+}
+
+fn is_fourth_quarter_mixed(reported: List<Figure>) -> Bool {
+  flows = Flows(reported)
+  flows.mixed_bases(flows.ledger.terms(span(9, 12)) else panic("it's determined")) is not none
+}
+
+test "a restated year less nine months is mixed, until those are restated too" {
+  originals: List<Figure> = [figure(0, 9, 300), figure(0, 12, 400, recency: 1)]
+  year = figure(0, 12, 360, recency: 3)
+  expect not is_fourth_quarter_mixed(originals)
+  expect is_fourth_quarter_mixed(originals + [year])
+  expect not is_fourth_quarter_mixed(originals + [year, figure(0, 9, 270, recency: 2)])
+}
+
+type Few = Int where 0 <= it <= 3
+
+test "no figure is lost, and none is overruled without a record" (
+  drawn: List<(Few, Few, i8, Few)>,
+) {
+  reported = drawn.map(
+    ((at, more, amount, recency)) => figure(at * 3, (at + more + 1) * 3, amount, recency: recency)
+  )
+  flows = Flows(reported)
+  for each in reported {
+    amount = flows.ledger.amount(each.period)
+    expect amount is not none
+    expect amount == each.amount
+      or flows.set_aside.any(
+        entry => entry.figure.period == each.period and entry.figure.amount == each.amount
+      )
+  }
+}
