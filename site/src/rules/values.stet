@@ -1,0 +1,141 @@
+// Answers the page's one question: what was this line item in this period, and how do we know?
+import ./amounts { Amount }
+import ./estimates { Share }
+import ./figures { Balance, Figure, Source, Term }
+import ./periods { Month, Period }
+import ./reconcile { Flows, is_current }
+
+pub table Status | label: Str  | letter: Str {
+  reported       | "Reported"  | "R"
+  derived        | "Derived"   | "D"
+  estimated      | "Estimated" | "E"
+}
+
+pub type Basis =
+  | figure(Figure)
+  | sum(List<Term>)
+  | shares(List<Share>)
+  | balance(Balance)
+  | between(earlier: Balance, later: Balance)
+
+pub data Value { amount: Amount, basis: Basis }
+
+// The label follows from how the number was reached, so the two can't disagree.
+pub fn Value.status(self) -> Status {
+  match @basis {
+    :figure(_) | :balance(_) => :reported
+    :sum(_) => :derived
+    :shares(_) | :between(_, _) => :estimated
+  }
+}
+
+// The figures for periods that went into the value. A balance has none.
+pub fn Value.terms(self) -> List<Term> {
+  match @basis {
+    :figure(figure) => [Term { figure, is_subtracted: false }]
+    :sum(terms) => terms
+    :shares(shares) => shares.flat_map(share => share.pool.terms)
+    :balance(_) | :between(_, _) => []
+  }
+}
+
+pub fn Value.sources(self) -> List<Source> {
+  match @basis {
+    :balance(balance) => [balance.source]
+    :between(earlier, later) => [earlier.source, later.source]
+    :figure(_) | :sum(_) | :shares(_) => Set.of(@terms().map(term => term.figure.source)).keys()
+  }
+}
+
+// All that one company has reported for one line item.
+pub type Series = flows(Flows) | balances(List<Balance>)
+
+// A balance is the one at the period's end, however long the period is.
+pub fn Series.value(self, period: Period, may_estimate: Bool) -> Value? {
+  claim if result is some(value) { may_estimate or value.status() != :estimated }
+  claim if self is :balances(balances) and result is some(value) { is_no_sum(value, balances) }
+
+  match self {
+    :flows(flows) => flow_over(flows, period, may_estimate)
+    :balances(balances) => balance_at(balances, period.to, may_estimate)
+  }
+}
+
+// The amount is within the range of the reported balances, which a sum of them would leave.
+pub spec fn is_no_sum(value: Value, balances: [Balance]) -> Bool {
+  (any low in balances { low.amount <= value.amount })
+    and (any high in balances { value.amount <= high.amount })
+}
+
+fn flow_over(flows: Flows, period: Period, may_estimate: Bool) -> Value? {
+  // A determined period has exactly its amount, whether or not estimating is on.
+  claim if flows.ledger.implies(period) is some(amount) {
+    result is some(value) and value.amount == amount and value.status() != :estimated
+  }
+
+  // Any other period is empty, or else was asked for and is labeled as an estimate.
+  claim if flows.ledger.implies(period) is none and result is some(value) {
+    may_estimate and value.status() == :estimated
+  }
+
+  claim if result is some(value) and value.basis is :figure(figure) {
+    figure.period == period and figure.amount == value.amount and is_current(figure, flows.reported)
+  }
+
+  claim if result is some(value) and value.basis is :sum(terms) {
+    figures.total_of(terms) == value.amount
+      and every term in terms { is_current(term.figure, flows.reported) }
+  }
+
+  if flows.ledger.figures.first_where(figure => figure.period == period) is some(figure) {
+    return Value { amount: figure.amount, basis: :figure(figure) }
+  }
+
+  if flows.ledger.amount(period) is some(amount) and flows.ledger.terms(period) is some(terms) {
+    return Value { amount, basis: :sum(terms) }
+  }
+
+  if not may_estimate { return none }
+  shares = try estimates.shares(flows.ledger, period)
+  Value { amount: shares.sum(share => share.amount), basis: :shares(shares) }
+}
+
+fn balance_at(balances: [Balance], at: Month, may_estimate: Bool) -> Value? {
+  claim if any balance in balances { balance.at == at } {
+    result is some(value)
+      and value.basis is :balance(found)
+      and value.amount == found.amount
+      and is_latest(found, balances, at)
+  } else if result is some(value) {
+    may_estimate and value.status() == :estimated
+  }
+
+  claim if result is some(value) { is_no_sum(value, balances) }
+
+  if latest_at(balances, at) is some(balance) {
+    return Value { amount: balance.amount, basis: :balance(balance) }
+  }
+
+  if not may_estimate { return none }
+  dates = balances.map(balance => balance.at)
+  earlier = try latest_at(balances, try dates.filter(date => date < at).max())
+  later = try latest_at(balances, try dates.filter(date => date > at).min())
+  Value { amount: estimates.between(earlier, later, at), basis: :between(earlier, later) }
+}
+
+pub spec fn is_latest(balance: Balance, balances: [Balance], at: Month) -> Bool {
+  balances.has(balance) and balance.at == at and every other in balances {
+    other.at != at or other.source.recency <= balance.source.recency
+  }
+}
+
+// The balance from the latest filing that has one at this date.
+pub fn latest_at(balances: [Balance], at: Month) -> Balance? {
+  claim if result is some(found) {
+    is_latest(found, balances, at)
+  } else {
+    every other in balances { other.at != at }
+  }
+
+  balances.filter(balance => balance.at == at).min_by(balance => -balance.source.recency)
+}
