@@ -1,0 +1,219 @@
+// Finds what the words of a heading say about a period, as in "Six months ended 30 June" or "2Q26".
+import time
+
+// `months_in` is how far into the fiscal year the period ends, which is 9 for "Q3". A column that
+// `is_other` holds no results, and may be a change or a forecast.
+pub data Clue {
+  months: Int? = none,
+  months_in: Int? = none,
+  is_to_date: Bool = false,
+  day: Int? = none,
+  month: time.Month? = none,
+  year: Int? = none,
+  is_other: Bool = false,
+}
+
+pub fn Clue.has_length(self) -> Bool { @months is not none or @is_to_date }
+
+// Takes from `fallback` whatever this doesn't say.
+pub fn Clue.over(self, fallback: Clue) -> Clue {
+  dated = if @month is none { fallback } else { self }
+  Clue {
+    months: @months else fallback.months,
+    months_in: @months_in else fallback.months_in,
+    is_to_date: @is_to_date or fallback.is_to_date,
+    day: dated.day,
+    month: dated.month,
+    year: @year else fallback.year,
+    is_other: @is_other or fallback.is_other,
+  }
+}
+
+pub fn year_in(word: Str) -> Int? {
+  year = try word.parse_digits(10)
+  if 1970 <= year <= 2099 { year } else { none }
+}
+
+// The clues in the order that they're written.
+pub fn find_all(text: Str) -> List<Clue> {
+  words = words_of(text)
+  var found = List<Clue>(), at = 0
+  while at < words.size {
+    rest = words[at..]
+    match numeric_date(rest)
+        else fiscal_part(rest)
+        else written_date(rest)
+        else counted(rest)
+        else single_word(rest) {
+      some((clue, used)) => {
+        found.push(clue)
+        at += used
+      }
+      none => at += 1
+    }
+  }
+
+  found
+}
+
+const spellings: List<(Text, Text)> = [
+  ("year to date", "ytd"), ("half year", "half"), ("fiscal quarter", "quarter"),
+  ("fiscal year", "fy"), ("fiscal", "fy"),
+  ("first", "1"), ("second", "2"), ("third", "3"), ("fourth", "4"),
+  ("three", "3"), ("six ", "6 "), ("nine ", "9 "), ("twelve", "12"), ("thirteen", "13"),
+  ("fourteen", "14"),
+  ("twenty 6", "26"), ("thirty 9", "39"), ("fifty two", "52"), ("fifty 3", "53"),
+]
+
+// Letters and digits come apart, so "1Q26" is three words. A "/" stands for any mark between two
+// digits, and "to" for a dash after a month.
+fn words_of(text: Str) -> List<Text> {
+  bytes = text.replace("–", "-").replace("—", "-").lower_ascii().into_bytes()
+  var spaced = ""
+  for at, byte in bytes {
+    (before, after) = (bytes.get(at - 1) else ' ', bytes.get(at + 1) else ' ')
+    if byte.is_digit() != before.is_digit() { spaced.push(' ') }
+    match byte {
+      'a'..='z' | '0'..='9' => spaced.push(byte)
+      '-' | '/' | '.' if before.is_digit() and after.is_digit() => spaced.add("/")
+      '-' if month_in(spaced.words().list().last() else "") is not none => spaced.add(" to ")
+      '%' => spaced.add(" % ")
+      else => spaced.push(' ')
+    }
+  }
+
+  var plain = spaced.words().list().join(" ")
+  for (long, short) in spellings { plain = plain.replace(long, short) }
+  plain.words().list().filter(word => word is not "st" | "nd" | "rd" | "th").map(word => "{word}")
+}
+
+pub fn month_in(word: Str) -> time.Month? {
+  if word.size < 3 { return none }
+  time.Month.of(1 + try time.month_names.find_where(name => name.lower_ascii().starts_with(word)))
+}
+
+// A clue, and how many words it took.
+type Match = (Clue, Int)
+
+fn word_at(words: [Text], at: Int) -> Str { words.get(at) else "" }
+fn number_at(words: [Text], at: Int) -> Int? { word_at(words, at).parse_digits(10) }
+
+// Reads the "26" of "Q1 26", but not the "30" of "Q2 30 June".
+fn short_year_at(words: [Text], at: Int) -> Int? {
+  if word_at(words, at).size != 2 or month_in(word_at(words, at + 1)) is not none { return none }
+  2000 + try number_at(words, at)
+}
+
+fn with_short_year(clue: Clue, words: [Text], used: Int) -> Match {
+  year = short_year_at(words, used) else return (clue, used)
+  (Clue { ..clue, year }, used + 1)
+}
+
+// Reads "2026-03-31", "31.03.2026", "3/31/26", "03/2026" and the fiscal year "2025/26".
+fn numeric_date(words: [Text]) -> Match? {
+  if word_at(words, 1) != "/" { return none }
+  (a, b) = (try number_at(words, 0), try number_at(words, 2))
+  if word_at(words, 3) == "/" and number_at(words, 4) is some(c) {
+    if year_in(words[0]) is some(year) {
+      return (Clue { year, month: time.Month.of(b), day: c }, 5)
+    }
+
+    // Only the analyst can say whether 02/05 is in February or in May.
+    if a != b and max(a, b) <= 12 { return (Clue { is_other: true }, 5) }
+    year = year_in(words[4]) else short_year_at(words, 4)
+    return (Clue { year, month: time.Month.of(min(a, b)), day: max(a, b) }, 5)
+  }
+
+  if b > 12 and b % 100 == (a + 1) % 100 { return (Clue { year: 2000 + b % 100 }, 3) }
+  (
+    Clue {
+      year: try (year_in(words[0]) else year_in(words[2])),
+      month: try time.Month.of(min(a, b)),
+    },
+    3,
+  )
+}
+
+// Reads "Q3", "3Q26", "second half", "9M" and "FY26".
+fn fiscal_part(words: [Text]) -> Match? {
+  if words[0] == "fy" and number_at(words, 1) is not none {
+    if word_at(words, 2) == "/" and numeric_date(words[1..]) is some((clue, used)) {
+      return (clue, used + 1)
+    }
+
+    return (Clue { year: try (year_in(words[1]) else short_year_at(words, 1)) }, 2)
+  }
+
+  (unit, count) = if words[0] is "q" | "h" {
+    (words[0][..], try number_at(words, 1))
+  } else {
+    (word_at(words, 1), try number_at(words, 0))
+  }
+
+  clue = match (unit, count) {
+    ("q" | "quarter", 1..=4) => Clue { months: 3, months_in: count * 3 }
+    ("h" | "half", 1..=2) => Clue { months: 6, months_in: count * 6 }
+    ("m", 3 | 6 | 9 | 12) => Clue { months: count, months_in: count }
+    else => return none
+  }
+
+  with_short_year(clue, words, 2)
+}
+
+// Reads "30 June", "30-Jun-26", "June 30", "June" and "Jan–Jun".
+fn written_date(words: [Text]) -> Match? {
+  if day_at(words, 0) is some(day) and month_in(word_at(words, 1)) is some(month) {
+    if day == 1 and month_range(words[1..]) is some((clue, used)) { return (clue, used + 1) }
+    return with_short_year(
+      Clue { day, month },
+      words,
+      if word_at(words, 2) == "to" { 3 } else { 2 },
+    )
+  }
+
+  month = try month_in(words[0])
+  if word_at(words, 1) == "to" {
+    return month_range(words) else with_short_year(Clue { month }, words, 2)
+  }
+
+  if day_at(words, 1) is some(day) { (Clue { day, month }, 2) } else { (Clue { month }, 1) }
+}
+
+fn month_range(words: [Text]) -> Match? {
+  if words.size < 3 or words[1] != "to" { return none }
+  day = day_at(words, 2)
+  at = if day is none { 2 } else { 3 }
+  (first, month) = (try month_in(words[0]), try month_in(word_at(words, at)))
+
+  // In "Mar-25 Jun-25", the number is a year.
+  if day is not none and word_at(words, at + 1) == "to" { return none }
+  with_short_year(Clue { months: (month - first).floor_mod(12) + 1, day, month }, words, at + 1)
+}
+
+fn day_at(words: [Text], at: Int) -> Int? { try time.Day.of(try number_at(words, at)) }
+
+// Reads "9 months" and "13 weeks".
+fn counted(words: [Text]) -> Match? {
+  match (word_at(words, 1), try number_at(words, 0)) {
+    ("months" | "month", count) if 1 <= count <= 18 => (Clue { months: count }, 2)
+    ("weeks" | "week", count) if 12 <= count <= 53 => (Clue { months: (count + 6) / 13 * 3 }, 2)
+    else => none
+  }
+}
+
+fn single_word(words: [Text]) -> Match? {
+  if year_in(words[0]) is some(year) { return (Clue { year }, 1) }
+  clue = match words[0] {
+    "quarter" | "quarters" | "quarterly" => Clue { months: 3 }
+    "half" | "hy" => Clue { months: 6 }
+    "year" | "years" | "fy" | "ttm" | "ltm" => Clue { months: 12 }
+    "ytd" => Clue { is_to_date: true }
+    "%" if word_at(words, 1) == "change" => return none
+    "%" | "change" | "variance" | "growth" | "yoy" | "e" | "f" | "forecast" | "guidance" => Clue {
+      is_other: true,
+    }
+    else => return none
+  }
+
+  (clue, 1)
+}
