@@ -105,8 +105,9 @@ fn short_year_at(words: [Text], at: Int) -> Int? {
 }
 
 fn with_short_year(clue: Clue, words: [Text], used: Int) -> Match {
-  year = short_year_at(words, used) else return (clue, used)
-  (Clue { ..clue, year }, used + 1)
+  at = if word_at(words, used) == "/" { used + 1 } else { used }
+  year = short_year_at(words, at) else return (clue, used)
+  (Clue { ..clue, year }, at + 1)
 }
 
 // Reads "2026-03-31", "31.03.2026", "3/31/26", "03/2026" and the fiscal year "2025/26".
@@ -173,7 +174,7 @@ fn written_date(words: [Text]) -> Match? {
 
   month = try month_in(words[0])
   if word_at(words, 1) == "to" {
-    return month_range(words) else with_short_year(Clue { month }, words, 2)
+    return month_range(words) else with_short_year(Clue { month }, words[..min(3, words.size)], 2)
   }
 
   if day_at(words, 1) is some(day) { (Clue { day, month }, 2) } else { (Clue { month }, 1) }

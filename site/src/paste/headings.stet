@@ -1,0 +1,143 @@
+// Puts the clues in a table's headings together, to guess each column's period.
+import time
+
+import ../rules/periods { Month, month_of, number_of }
+import ./clues { Clue }
+
+// What the lines above a table say about each column. `positions` are the columns' places among a
+// line's cells. Lower lines are nearer to the figures, and so they win.
+pub fn for_columns(lines: [List<Text>], positions: [Int]) -> List<Clue> {
+  var columns = List.filled(positions.size, Clue {})
+  speaking = lines.filter(cells => cells.any(cell => not clues.find_all(cell).is_empty()))
+  for index, cells in speaking {
+    found = across(cells, positions, is_lowest: index == speaking.size - 1)
+    for at, clue in found { columns[at] = clue.over(columns[at]) }
+  }
+
+  columns
+}
+
+// Returns a clue for each column, or nothing if the line can't be matched up with them.
+fn across(cells: [Text], positions: [Int], is_lowest: Bool = false) -> List<Clue> {
+  if cells[1..].all(cell => clues.find_all(cell).is_empty()) {
+    return spread(phrases(cells[0]), positions.size)
+  }
+
+  is_lined_up = positions.all(at => at < cells.size)
+    and cells[1..].count(cell => not cell.is_empty())
+      == positions.count(at => not cells[at].is_empty())
+  corner = Clue { ..whole_cell(cells[0]), is_other: false }
+  if is_lined_up {
+    return lined_up(cells, positions, is_lowest).map(clue => clue.over(corner))
+  }
+
+  found = cells[1..].map(cell => whole_cell(cell)).filter(clue => clue != Clue {})
+
+  // A copy that starts at the first heading leaves out the empty corner.
+  is_corner_a_heading = corner != Clue {} and positions.size % (found.size + 1) == 0
+  spread(
+    if is_corner_a_heading { [corner] + found } else { found.map(clue => clue.over(corner)) },
+    positions.size,
+  )
+}
+
+// In an upper line, a merged cell is followed by an empty one for each further column under it.
+fn lined_up(cells: [Text], positions: [Int], is_lowest: Bool) -> List<Clue> {
+  var found = List<Clue>()
+  for at in positions {
+    is_merged = cells[at].is_empty() and not is_lowest
+    found.push(
+      if is_merged and found.last() is some(left) { copy left } else { whole_cell(cells[at]) }
+    )
+  }
+
+  found
+}
+
+// Two headings over four columns cover two each.
+fn spread(found: [Clue], count: Int) -> List<Clue> {
+  if found is [only] { return List.filled(count, Clue { ..only, is_other: false }) }
+  if found.is_empty() or count % found.size != 0 { return [] }
+  List.filled_by(count, at => found[at * found.size / count])
+}
+
+// The longer length wins, so that "Q3 LTM" is twelve months.
+fn whole_cell(text: Str) -> Clue {
+  var whole = Clue {}
+  for clue in clues.find_all(text) {
+    var months = [whole.months, clue.months].filter_map(length => length).max()
+    if whole.month is some(first) and clue.month is some(last) {
+      months = (last - first).floor_mod(12) + 1
+    }
+
+    whole = Clue { ..clue.over(whole), months }
+  }
+
+  whole
+}
+
+// Text from a PDF has no cells, so a new heading starts wherever something is said a second time.
+pub fn phrases(text: Str) -> List<Clue> {
+  var found = List<Clue>()
+  for clue in clues.find_all(text) {
+    if found.last() is some(last) and continues(last, clue) {
+      found[found.size - 1] = clue.over(last)
+    } else {
+      found.push(clue)
+    }
+  }
+
+  // In "Year ended 30 June 2026 2025", the second year has the words of the first.
+  for at in 1..found.size {
+    (earlier, clue) = (copy found[at - 1], copy found[at])
+    if earlier.month is not none and not clue.is_other and not clue.has_length() {
+      found[at] = clue.over(earlier)
+    }
+  }
+
+  found
+}
+
+fn continues(phrase: Clue, clue: Clue) -> Bool {
+  if phrase.is_other or clue.is_other { return false }
+  if clue.is_to_date { return phrase.year is none }
+  (phrase.months is none or clue.months is none)
+    and (phrase.month is none or clue.month is none)
+    and (phrase.year is none or clue.year is none)
+}
+
+// Returns the month in which a column ends, and how many months it covers.
+pub fn resolve(clue: Clue, year_end: time.Month) -> (Month?, Int?) {
+  if clue.is_other { return (none, none) }
+  end = end_of(clue, year_end) else return (none, clue.months)
+  if clue.is_to_date {
+    return (end, (number_of(end) - year_end - 1).floor_mod(12) + 1)
+  }
+
+  (end, if clue.month is none { clue.months else 12 } else { clue.months })
+}
+
+fn end_of(clue: Clue, year_end: time.Month) -> Month? {
+  if clue.month is some(month) {
+    // A year of 52 weeks that closes on 2 February belongs to January.
+    if clue.year is some(year) {
+      return month_of(year, month) - if (clue.day else 31) < 15 { 1 } else { 0 }
+    }
+
+    // With no year in sight, "Mar 26" has one, but "Mar 31" is only a day.
+    short_year = try clue.day
+    return if short_year < 30 { month_of(2000 + short_year, month) } else { none }
+  }
+
+  if clue.months_in is none and (clue.is_to_date or clue.months == 3) { return none }
+  month_of(try clue.year, year_end) - 12 + (clue.months_in else clue.months else 12)
+}
+
+// A dated column of half a year or more is taken to have started with the fiscal year.
+pub fn suggested_year_end(columns: [Clue]) -> time.Month? {
+  dated = columns.filter(clue => clue.month is not none and (clue.months else 0) >= 6)
+
+  // Nine months say more than twelve, which may be a trailing year.
+  (end, months) = resolve(try dated.min_by(clue => clue.months else 0), 12)
+  number_of((try end) - (try months))
+}

@@ -1,0 +1,54 @@
+// Each line's cells are separated by bars.
+fn guesses(lines: [Str], count: Int, year_end: time.Month = 12) -> List<Text> {
+  cells = lines.map(line => line.split_text("|").map(cell => "{cell}"))
+  for_columns(cells, List.filled_by(count, at => at + 1))
+    .map(clue => match resolve(clue, year_end) {
+      (some(end), some(months)) => periods.Period.ending(end, months).text()
+      (some(end), none) => "at {periods.month_text(end)}"
+      (none, _) => "?"
+    })
+}
+
+test "two lengths over four years, from a PDF, a web page or a spreadsheet" {
+  (three, nine) = ("Three Months Ended September 30,", "Nine Months Ended September 30,")
+  (upper, lower) = each(
+    ("{three} {nine}", "2026 2025 2026 2025"),
+    ("|{three}|{nine}", "|2026|2025|2026|2025"),
+    ("{three}|{nine}", "2026|2025|2026|2025"),
+    ("|{three}||{nine}|", "|2026|2025|2026|2025"),
+  )
+  expect guesses([upper, lower], 4)
+    == ["Jul–Sep 2026", "Jul–Sep 2025", "Jan–Sep 2026", "Jan–Sep 2025"]
+}
+
+test "fiscal names follow the year end" {
+  line = each("Q1 FY26 H1 FY26 Q3 YTD FY26 FY26", "|Q1-26|1H26|Q3 2026 YTD|2026")
+  expect guesses([line], 4, year_end: 3)
+    == ["Apr–Jun 2025", "Apr–Sep 2025", "Apr–Dec 2025", "Apr 2025–Mar 2026"]
+}
+
+test "a title or a corner speaks for every column" {
+  expected: List<Text> = ["Jan–Jun 2026", "Jan–Jun 2025"]
+  expect guesses(["For the six months ended 30 June 2026", "2026 2025"], 2) == expected
+  expect guesses(["Six months to 30 June|2026|2025"], 2) == expected
+  expect guesses(["Six months to 30 June 2026 2025"], 2) == expected
+  expect guesses(["|1 Jan 2026 - 30 Jun 2026|2025-01-01 to 2025-06-30"], 2) == expected
+}
+
+test "a week-based period goes to the nearest month end" {
+  expect guesses(["13 Weeks Ended", "May 2, 2026 January 31, 2026"], 2)
+    == ["Feb–Apr 2026", "Nov 2025–Jan 2026"]
+}
+
+test "a date alone has no length" {
+  expect guesses([each("Mar-26 Dec-25", "|Mar 26|Dec 25")], 2) == ["at Mar 2026", "at Dec 2025"]
+}
+
+test "a change, a forecast and a heading that doesn't fit get no period" {
+  expect guesses(["2026 2025 % Change"], 3) == ["Jan–Dec 2026", "Jan–Dec 2025", "?"]
+  expect guesses(["|2026|2027E"], 2) == ["Jan–Dec 2026", "?"]
+  expect guesses(["2026 2025"], 3) == ["?", "?", "?"]
+}
+
+expect suggested_year_end(phrases("Nine months ended 31 December 2026")) == 3
+expect suggested_year_end(phrases("Three months ended 31 December 2026")) is none
