@@ -1,0 +1,119 @@
+// Splits pasted text into lines of cells, and tells the rows of figures from everything else.
+import csv
+import unicode
+
+import ../rules/metrics
+import ./clues
+import ./numbers
+
+// `position` is the entry's place among its line's cells.
+pub data Entry { position: Int, text: Text }
+
+// The positions in a row that `is_padded` say nothing about its columns. A PDF has no cells, and a
+// web page gives "$" and ")" cells of their own.
+pub data RawRow { name: Text, entries: List<Entry>, is_padded: Bool }
+
+pub type Line = row(RawRow) | words(List<Text>)
+
+// Tries each way that cells may be separated, and keeps the one that finds the most rows.
+pub fn read(pasted: Str) -> List<Line> {
+  text = pasted.replace("\u{a0}", " ").replace("\u{202f}", "").replace("\u{200b}", "")
+  filled = text.lines().filter(line => not line.is_blank())
+  var attempts = List<List<Line>>()
+  for separator in separators {
+    if text.has(separator) {
+      attempts.push(filled.map(line => from_cells(cells_of(line, separator))))
+    }
+  }
+
+  attempts.push(filled.map(from_words))
+  attempts.min_by(lines => -lines.count(line => line is :row(_))) else panic("one was just added")
+}
+
+const separators: List<csv.Separator> = ['\t', '|', ';', ',']
+
+fn cells_of(line: Str, separator: csv.Separator) -> List<Text> {
+  if separator == ',' and is_first_comma_in_number(line) { return [line] }
+
+  // Markdown has a bar before the first cell too.
+  inner = if separator == '|' and line.ends_with("|") { line.trim_prefix("|") } else { line }
+  rows = csv.rows(inner, separator) catch _ {
+    // A stray quote isn't CSV's, and so is part of its cell.
+    return inner.split_text("{Char(separator)}").map(cell => "{unicode.trim(cell)}")
+  }
+
+  (rows.first() else return [""]).map(cell => "{unicode.trim(cell)}")
+}
+
+// In "Revenue 1,234", the first comma is inside a number, and so separates nothing.
+fn is_first_comma_in_number(line: Str) -> Bool {
+  (before, some(after)) = line.cut(',') else return false
+  last_word = before.words().list().last() else return false
+  numbers.is_entry("{last_word},{after.words().list().first() else ""}")
+}
+
+fn from_cells(cells: [Text]) -> Line {
+  name_at = cells.find_where(cell => not cell.is_empty()) else return :words(cells)
+  has_name = not numbers.is_entry(cells[name_at]) and not is_padding(cells[name_at])
+  row = RawRow {
+    name: if has_name { cells[name_at] } else { "" },
+    entries: entries_of(cells, if has_name { name_at + 1 } else { name_at }),
+    is_padded: cells.any(cell => is_padding(cell)),
+  }
+
+  if has_figures(row) { :row(row) } else { :words(cells) }
+}
+
+// In text from a PDF, the figures are the words at the end of the line.
+fn from_words(line: Str) -> Line {
+  // A line with tabs has cells, in which a space may be part of a number.
+  if line.has('\t') { return :words([line.trim()]) }
+  words = line.words().list().map(word => "{word}")
+  last_word = words.find_last_where(
+    word => not is_padding(word) and not numbers.is_entry(word) and not numbers.is_entry("{word})")
+  )
+  start = (last_word else -1) + 1
+  row = RawRow {
+    name: words[..start].join(" "),
+    entries: entries_of(words, start),
+    is_padded: true,
+  }
+
+  ends_in_date = row.entries is [only] and only.text.size <= 2 and ends_in_period(row.name)
+  if has_figures(row) and not ends_in_date { :row(row) } else { :words([line.trim()]) }
+}
+
+// As in "June 30" or "Q2 26", whose number is no figure.
+fn ends_in_period(name: Str) -> Bool {
+  last_word = name.cut_last(' ').1 else name
+  clues.find_all(last_word).any(clue => clue.month is not none or clue.months_in is not none)
+}
+
+fn is_padding(cell: Str) -> Bool {
+  cell is ")" | "%" | ")%" | "%)"
+    or (not cell.is_empty() and numbers.without_currency(cell).is_empty())
+}
+
+fn entries_of(cells: [Text], start: Int) -> List<Entry> {
+  var entries = List<Entry>()
+  for position in start..cells.size {
+    text = cells[position]
+    if numbers.without_currency(text).is_empty() { continue }
+    if is_padding(text) and not entries.is_empty() {
+      entries[entries.size - 1].text += text
+    } else {
+      entries.push(Entry { position, text })
+    }
+  }
+
+  entries
+}
+
+// A run of years is a heading, unless it's in a row such as Revenue.
+fn has_figures(row: RawRow) -> Bool {
+  figures = row.entries.filter(entry => numbers.is_entry(entry.text))
+  if figures.is_empty() { return false }
+  years = figures.filter_map(entry => clues.year_in(entry.text.cut_in(ascii_set("%*(")).0.trim()))
+  is_run = years.size == figures.size and years.all(year => (year - years[0]).abs() < years.size)
+  not is_run or metrics.guess(row.name) is not none
+}

@@ -1,0 +1,138 @@
+// Finds the tables in pasted text. One paste may have several, such as an income statement and then
+// a balance sheet, each under headings of its own.
+import ../rules/amounts { Scale }
+import ../rules/metrics
+import ./clues { Clue }
+import ./headings
+import ./lines { RawRow }
+import ./numbers
+
+// `cells` has one for each column.
+pub data PastedRow { name: Text, cells: List<Text> }
+
+// `unplaced` names the rows whose figures couldn't be matched up with the columns.
+pub data PastedTable {
+  heading: Text,
+  scale: Scale?,
+  columns: List<Clue>,
+  rows: List<PastedRow>,
+  unplaced: List<Text>,
+}
+
+data Block { heading: List<List<Text>>, rows: List<RawRow> }
+
+pub fn read(pasted: Str) -> List<PastedTable> {
+  var blocks = List<Block>(), above = List<List<Text>>()
+  for line in lines.read(pasted) {
+    match line {
+      :words(cells) => above.push(cells)
+      :row(row) => {
+        if blocks.is_empty() or above.any(cells => names_columns(cells)) {
+          blocks.push(Block { heading: above, rows: [] })
+        }
+
+        blocks[blocks.size - 1].rows.push(row)
+        above = []
+      }
+    }
+  }
+
+  blocks.map(block => arrange(without_notes(block)))
+}
+
+// A line with a date heads new columns, unless it's mostly about something else, as in "Senior
+// notes due 2031".
+fn names_columns(cells: [Text]) -> Bool {
+  found = cells.flat_map(cell => clues.find_all(cell))
+  dates = found.count(clue => clue.year is not none or clue.month is not none)
+
+  // The words of a row's name are in the first cell. Asides and numbers aren't counted.
+  words = metrics.plain_name(cells[0]).words().list().size
+  dates >= 1 and words <= found.size * 2
+}
+
+// Takes out the column of references to the notes, which would pass for figures.
+fn without_notes(take block: Block) -> Block {
+  is_mentioned = block.heading.any(cells => cells.join(" ").words().list().any(is_note))
+  if not is_mentioned { return block }
+  position = block.heading.filter_map(cells => cells.find_where(cell => is_note(cell))).first()
+  widest = block.rows.map(row => row.entries.size).max() else return block
+  has_references = block.rows.all(row => row.entries.size < widest or row.entries[0].text.size <= 2)
+  for edit row in block.rows {
+    is_reference = if row.is_padded {
+      has_references and row.entries.size == widest
+    } else {
+      row.entries[0].position == position
+    }
+
+    if is_reference and row.entries.size > 1 { _ = row.entries.remove(0) }
+  }
+
+  for edit cells in block.heading {
+    for edit cell in cells {
+      if is_note(cell) { cell = "" }
+    }
+  }
+
+  block
+}
+
+fn is_note(word: Str) -> Bool { word is "Note" | "Notes" | "NOTE" | "NOTES" }
+
+fn arrange(block: Block) -> PastedTable {
+  used =
+    Set.of(block.rows.flat_map(row => row.entries.map(entry => entry.position))).keys().sorted()
+  counts = block.rows.map(row => row.entries.size)
+  usual = Set.of(counts).keys().max_by(count => (counts.count(other => other == count), count))
+    else panic("a block has a row")
+  is_grid = not block.rows.any(row => row.is_padded)
+  positions = if is_grid { used } else { List.filled_by(usual, at => at + 1) }
+
+  var rows = List<PastedRow>(), unplaced = List<Text>()
+  for row in block.rows {
+    name = if row.name.is_empty() { "(no name)" } else { row.name[..] }
+    if is_grid {
+      cells = positions.map(
+        at => "{row.entries.first_where(entry => entry.position == at)?.text else ""}"
+      )
+      rows.push(PastedRow { name, cells })
+    } else if row.entries.size == usual {
+      rows.push(PastedRow { name, cells: row.entries.map(entry => entry.text) })
+    } else {
+      unplaced.push(name)
+    }
+  }
+
+  heading = block.heading.map(cells => cells.join(" ")).join("\n")
+  PastedTable {
+    heading,
+    scale: scale_in(heading),
+    columns: headings.for_columns(block.heading, positions),
+    rows,
+    unplaced,
+  }
+}
+
+// The first that's mentioned wins, as in "in millions, except shares in thousands".
+fn scale_in(heading: Str) -> Scale? {
+  words = numbers.without_currency(heading).lower_ascii().replace("’", " ")
+  words.split_in(ascii_set(" \n(),.;:'")).filter_map(scale_named).first()
+}
+
+table scale_named(word: Str) -> Scale? {
+  "thousands" or "thousand" or "000" or "000s" or "keur" or "teur" or "ksek" or "kusd" => :thousands
+  "millions" or "million" or "m" or "mn" or "mm" or "meur" or "msek" or "musd" => :millions
+  "billions" or "billion" or "bn" => :billions
+  else                            => none
+}
+
+const currency_codes: List<Text> = [
+  "USD", "EUR", "GBP", "JPY", "CHF", "CAD", "AUD", "SEK", "NOK", "DKK", "CNY", "HKD", "INR", "KRW",
+]
+
+pub fn currency_in(pasted: Str) -> Text? {
+  words = pasted.split_in(ascii_set(" \t\r\n(),.;:|'"))
+  if currency_codes.first_where(code => words.has(code)) is some(code) { return code }
+  (_, code) = try numbers.currency_signs.first_where(((sign, _)) => pasted.contains(sign))
+  code
+}

@@ -1,0 +1,69 @@
+fn rows_of(pasted: Str) -> List<List<Text>> {
+  read(pasted).map(found => found.rows.map(row => "{row.name}={row.cells.join("|")}"))
+}
+
+test "the same table is read whatever separates its cells" {
+  pasted = each(
+    "\t2026\t2025\nNet sales\t1,234\t1,100\nNet income\t(56)\t7",
+    "2026 2025\r\nNet sales $ 1,234 $ 1,100\r\nNet income (56 ) 7\r\n",
+    "Item,2026,2025\nNet sales,\"1,234\",\"1,100\"\nNet income,(56),7",
+    "| | 2026 | 2025 |\n|---|---|---|\n| Net sales | 1,234 | 1,100 |\n| Net income | (56) | 7 |",
+    "\t2026\t\t2025\nNet sales\t$\t1,234\t\t\t$\t1,100\t\nNet income\t(56\t)\t\t7\t",
+  )
+  expect rows_of(pasted) == [["Net sales=1,234|1,100", "Net income=(56)|7"]]
+  expect read(pasted)[0].columns.map(clue => clue.year) == [2026, 2025]
+}
+
+test "the commas in a PDF's numbers don't separate cells" {
+  expect rows_of("FY26\nRevenue 1,234") == [["Revenue=1,234"]]
+  expect rows_of("FY26 FY25\nRevenue 412,806 398,112") == [["Revenue=412,806|398,112"]]
+}
+
+test "an empty cell keeps its column, and a row that can't be lined up is named" {
+  expect rows_of("\tQ1 26\tQ2 26\nRevenue\t\t5\nCash\t7\t") == [["Revenue=|5", "Cash=7|"]]
+  expect read("Q1 26 Q2 26\nRevenue 4 5\nCash 7")[0].unplaced == ["Cash"]
+}
+
+test "a second statement gets its own columns, but a year in a row's name doesn't start one" {
+  pasted = """
+    Year ended June 30, 2026 2025
+    Revenue 2025 2026
+    Senior notes due 2031
+    Interest 5 6
+    June 30, 2026 March 31, 2026
+    Cash 70 80
+    (In millions of dollars, except per share data) 2025 2024
+    Capex 1 2
+    """
+  expect rows_of(pasted) == [["Revenue=2025|2026", "Interest=5|6"], ["Cash=70|80"], ["Capex=1|2"]]
+}
+
+test "references to notes aren't figures" {
+  pasted = each(
+    "2026 2025\nNote £m £m\nRevenue 3 500 400\nEBIT 50 40",
+    "\tNote\t2026\t2025\nRevenue\t3\t500\t400\nEBIT\t\t50\t40",
+  )
+  expect rows_of(pasted) == [["Revenue=500|400", "EBIT=50|40"]]
+  expect read(pasted)[0].columns.map(clue => clue.year) == [2026, 2025]
+  expect rows_of("Note 2026 2025\nRevenue 500 400\nEBIT 50 40")
+    == [["Revenue=500|400", "EBIT=50|40"]]
+}
+
+test "the scale and the currency come from the headings" {
+  expect scale_in("(In millions, except shares in thousands)") == :millions
+  expect scale_in("£’000 £’000") == :thousands
+  expect scale_in("9M 2026") is none
+  expect currency_in("UNAUDITED, in €m") == "EUR"
+  expect currency_in("CAD millions, $") == "CAD"
+}
+
+const pieces: List<Text> = [
+  "\n", "\t", " ", ",", "|", "\"", "$", ")", "%", "-", "/", "—", "1", "30", "2026", "1,234", "Q",
+  "FY", "June", "Note", "months", "Revenue",
+]
+
+test "any text gives rows that fit their columns" (drawn: List<u8>) {
+  for found in read(drawn.map(at => pieces[at % pieces.size]).join("")) {
+    expect found.rows.all(row => row.cells.size == found.columns.size)
+  }
+}
