@@ -1,6 +1,5 @@
 // Money is kept in whole hundredths of its currency, whatever scale it was printed in, so no sum
 // or difference is ever rounded.
-import json { Json }
 
 // An Int would overflow on some years of a large company's results in won or rupiah.
 pub type Amount = i128
@@ -11,8 +10,6 @@ pub table Scale | places: Int {
   millions      | 8
   billions      | 11
 }
-
-pub Scale is Json
 
 pub fn power_of_ten(places: Int) -> Amount {
   claim result >= 1

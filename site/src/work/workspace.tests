@@ -1,0 +1,59 @@
+import ../paste/numbers { Notation }
+import ../rules/amounts { Scale }
+import ../rules/helpers { month, span }
+import ./filings { Column, Row, Table }
+
+fn named(name: Str) -> Metric { metrics.guess(name) else panic("it's a standard name") }
+
+fn filing(title: Str, row: Str, scale: Scale, cells: [(Column, Str)]) -> Filing {
+  rows: List<Row> = [Row { name: row, cells: cells.map(cell => "{cell.1}"), metric: named(row) }]
+  tables: List<Table> = [Table { scale, columns: cells.map(cell => cell.0), rows }]
+  Filing { id: unsaved, title, pasted: "", notation: Notation {}, tables }
+}
+
+fn to_date(months: Int) -> Column { Column { end: month(months), months } }
+
+fn company_with(added: [Filing]) -> Company {
+  var work = Workspace {}
+  var id: Int? = none
+  for each in added { id = work.save(id, Profile {}, each) }
+  work.companies[0]
+}
+
+fn millions(company: Company, row: Str, period: Period) -> Text? {
+  amounts.exact((try company.series(named(row)).value(period, false)).amount, :millions)
+}
+
+test "thousands are taken from millions, and spending is positive however it's printed" {
+  company = company_with([
+    filing("Q1", "Capex", :thousands, [(to_date(3), "(1,250)")]),
+    filing("H1", "Capex", :millions, [(to_date(6), "3.5")]),
+  ])
+  expect millions(company, "Capex", span(3, 6)) == "2.25"
+}
+
+test "cash in year-to-date columns isn't subtracted" {
+  company =
+    company_with([filing("H1", "Cash", :millions, [(to_date(3), "40"), (to_date(6), "45")])])
+  expect millions(company, "Cash", span(3, 6)) == "45"
+}
+
+test "filings fall into order of their dates, and an amendment goes above its original" {
+  company = company_with([
+    filing("H1", "Sales", :millions, [(to_date(6), "20"), (to_date(3), "9")]),
+    filing("Q1", "Sales", :millions, [(to_date(3), "10")]),
+    filing("H1/A", "Sales", :millions, [(to_date(6), "22")]),
+  ])
+  expect company.filings.map(it => it.title) == ["H1/A", "H1", "Q1"]
+  expect millions(company, "Sales", span(3, 6)) == "13"
+}
+
+test "a restated column beats the original beside it, and an unused one is left out" {
+  cells = [
+    (Column { ..to_date(3), is_used: false }, "7"),
+    (to_date(3), "10"),
+    (Column { ..to_date(3), is_restated: true }, "8"),
+  ]
+  expect millions(company_with([filing("Q1/A", "Sales", :millions, cells)]), "Sales", span(0, 3))
+    == "8"
+}
