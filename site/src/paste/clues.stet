@@ -10,6 +10,7 @@ pub data Clue {
   day: Int? = none,
   month: time.Month? = none,
   year: Int? = none,
+  is_restated: Bool? = none,
   is_other: Bool = false,
 }
 
@@ -25,6 +26,7 @@ pub fn Clue.over(self, fallback: Clue) -> Clue {
     day: dated.day,
     month: dated.month,
     year: @year else fallback.year,
+    is_restated: @is_restated else fallback.is_restated,
     is_other: @is_other or fallback.is_other,
   }
 }
@@ -209,6 +211,9 @@ fn single_word(words: [Text]) -> Match? {
     "half" | "hy" => Clue { months: 6 }
     "year" | "years" | "fy" | "ttm" | "ltm" => Clue { months: 12 }
     "ytd" => Clue { is_to_date: true }
+    "restated" | "recast" | "revised" => Clue { is_restated: true }
+    "reported" => Clue { is_restated: false }
+    "adjustment" | "adjustments" => Clue { is_other: true }
     "%" if word_at(words, 1) == "change" => return none
     "%" | "change" | "variance" | "growth" | "yoy" | "e" | "f" | "forecast" | "guidance" => Clue {
       is_other: true,

@@ -56,7 +56,10 @@ fn lined_up(cells: [Text], positions: [Int], is_lowest: Bool) -> List<Clue> {
 
 // Two headings over four columns cover two each.
 fn spread(found: [Clue], count: Int) -> List<Clue> {
-  if found is [only] { return List.filled(count, Clue { ..only, is_other: false }) }
+  if found is [only] {
+    return List.filled(count, Clue { ..only, is_restated: none, is_other: false })
+  }
+
   if found.is_empty() or count % found.size != 0 { return [] }
   List.filled_by(count, at => found[at * found.size / count])
 }
@@ -104,6 +107,7 @@ fn continues(phrase: Clue, clue: Clue) -> Bool {
   (phrase.months is none or clue.months is none)
     and (phrase.month is none or clue.month is none)
     and (phrase.year is none or clue.year is none)
+    and (phrase.is_restated is none or clue.is_restated is none)
 }
 
 // Returns the month in which a column ends, and how many months it covers.

@@ -84,3 +84,12 @@ pub fn Filing.latest_end(self) -> Month? {
 }
 
 pub fn Filing.rows(self) -> List<Row> { @tables.flat_map(table => table.rows) }
+
+// A table has one row for a line item, so this takes it from any other row.
+pub fn Table.map_row(edit self, at: Int, metric: Metric?) {
+  for edit row in @rows {
+    if row.metric == metric { row.metric = none }
+  }
+
+  @rows[at].metric = metric
+}

@@ -1,0 +1,186 @@
+// A filing that's being pasted or edited. The page guesses all that it can, and guesses again when
+// the text, the company or its year end changes. A field that the analyst has corrected no longer
+// equals its guess, and that's how it's known to be left alone.
+import time
+
+import ../paste/headings
+import ../paste/numbers { Notation }
+import ../paste/tables { PastedTable }
+import ../rules/metrics { Metric }
+import ../rules/periods
+import ./filings { Column, ColumnEnd, Filing, Length, Row, Table }
+import ./workspace { Company, Profile }
+
+// `found` has what was read for each of the filing's tables. `learned` has the line item that the
+// company's other filings give to each row name.
+pub data Draft {
+  company_id: Int? = none,
+  profile: Profile = Profile {},
+  filing: Filing,
+  found: List<PastedTable> = [],
+  learned: Map<Text, Metric?> = Map(),
+}
+
+pub fn Draft.new(company: Company?) -> Draft {
+  var draft = Draft {
+    filing: Filing {
+      id: workspace.unsaved,
+      title: "",
+      pasted: "",
+      notation: Notation {},
+      tables: [],
+    },
+  }
+
+  draft.choose_company(company)
+  draft
+}
+
+pub fn Draft.of(company: Company, filing: Filing) -> Draft {
+  Draft { ..Draft(company), filing, found: tables.read(filing.pasted) }
+}
+
+pub fn Draft.paste(edit self, pasted: Str) {
+  before = copy self
+  @filing.pasted = pasted
+  @found = tables.read(pasted)
+  if @company_id is none {
+    if @profile.year_end == before.guess_year_end() { @profile.year_end = @guess_year_end() }
+    if @profile.currency == before.guess_currency() { @profile.currency = @guess_currency() }
+  }
+
+  if @filing.notation.has_decimal_comma == before.guess_decimal_comma() {
+    @filing.notation.has_decimal_comma = @guess_decimal_comma()
+  }
+
+  @guess_again(before)
+}
+
+pub fn Draft.choose_company(edit self, company: Company?) {
+  before = copy self
+  @company_id = company?.id
+  @profile = company?.profile
+    else Profile { year_end: @guess_year_end(), currency: @guess_currency() }
+  @learned = if company is some(known) { mappings_of(known) } else { Map() }
+  @guess_again(before)
+}
+
+pub fn Draft.set_year_end(edit self, year_end: time.Month) {
+  before = copy self
+  @profile.year_end = year_end
+  @guess_again(before)
+}
+
+// The title that's used if none is typed.
+pub fn Draft.usual_title(self) -> Text {
+  "Results to {periods.month_text(@filing.latest_end() else return "Results")}"
+}
+
+pub fn Draft.finished(self) -> (Profile, Filing) {
+  title = if @filing.title.is_blank() { @usual_title() } else { "{@filing.title.trim()}" }
+  (
+    Profile {
+      ..@profile,
+      name: @profile.name.trim(),
+      currency: @profile.currency.trim().upper_ascii(),
+    },
+    Filing { ..@filing, title },
+  )
+}
+
+fn Draft.guess_year_end(self) -> time.Month {
+  headings.suggested_year_end(@found.flat_map(table => table.columns)) else 12
+}
+
+pub fn Draft.guess_currency(self) -> Text { tables.currency_in(@filing.pasted) else "" }
+
+fn Draft.guess_decimal_comma(self) -> Bool {
+  numbers.suggests_decimal_comma(@found.flat_map(table => table.rows.flat_map(row => row.cells)))
+}
+
+fn mappings_of(company: Company) -> Map<Text, Metric?> {
+  var learned = Map<Text, Metric?>()
+  for row in company.filings.flat_map(Filing.rows) {
+    edit metric = learned.get_or_insert(row.name, none)
+    if metric is none { metric = row.metric }
+  }
+
+  learned
+}
+
+fn Draft.guess_table(self, index: Int) -> Table {
+  found = @found[index]
+  var table = Table {
+    // A second statement seldom repeats the scale.
+    scale: @found[..=index].filter_map(earlier => earlier.scale).last(),
+    columns: found.columns.map(clue => {
+      (end, months) = headings.resolve(clue, @profile.year_end)
+      Column {
+        end: ColumnEnd.of(end else 0),
+        months: Length.of(months else 0),
+        is_used: not clue.is_other,
+        is_restated: clue.is_restated == true,
+      }
+    }),
+    rows: found.rows.map(row => Row { name: row.name, cells: row.cells, metric: none }),
+  }
+
+  for at, row in found.rows {
+    metric = (@learned.get(row.name) else metrics.guess(row.name)) else continue
+
+    // The first row with a name wins, unless a total follows its parts.
+    is_total = metrics.plain_name(row.name).starts_with("total ")
+    if is_total or table.rows.all(other => other.metric != metric) { table.map_row(at, metric) }
+  }
+
+  table
+}
+
+fn Draft.guess_again(edit self, before: Draft) {
+  @filing.tables = List.filled_by(@found.size, index => {
+    guess = @guess_table(index)
+    confirmed = before.filing.tables.get(index) else return guess
+    if before.found.get(index)?.heading != @found[index].heading { return guess }
+    with_corrections(guess, before.guess_table(index), confirmed)
+  })
+}
+
+// Carries over each way in which `confirmed` differs from what had been guessed for it.
+fn with_corrections(take table: Table, guessed: Table, confirmed: Table) -> Table {
+  if confirmed.scale != guessed.scale { table.scale = confirmed.scale }
+  if table.columns.size == confirmed.columns.size {
+    for at, column in confirmed.columns {
+      if guessed.columns.get(at) is some(guess) {
+        table.columns[at] = corrected_column(table.columns[at], guess, column)
+      }
+    }
+  }
+
+  for at, row in confirmed.rows {
+    if guessed.rows.get(at)?.metric == row.metric { continue }
+    place = if table.rows.get(at)?.name == row.name {
+      some(at)
+    } else {
+      table.rows.find_where(other => other.name == row.name)
+    }
+
+    table.map_row(place else continue, row.metric)
+  }
+
+  table
+}
+
+fn corrected_column(fresh: Column, guessed: Column, confirmed: Column) -> Column {
+  Column {
+    ..confirmed,
+    end: if confirmed.end == guessed.end { fresh.end } else { confirmed.end },
+    months: if confirmed.months == guessed.months { fresh.months } else { confirmed.months },
+  }
+}
+
+// Reads a month that's typed, such as "Jun 2026" or "30/6/26".
+pub fn typed_end(text: Str) -> ColumnEnd? {
+  [clue] = headings.phrases(text) else return none
+  if clue.month is none { return none }
+  ColumnEnd.of(try headings.resolve(clue, 12).0)
+}

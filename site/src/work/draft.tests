@@ -1,0 +1,50 @@
+import ../rules/helpers { month }
+
+fn pasted(text: Str) -> Draft {
+  var draft = Draft(none)
+  draft.paste(text)
+  draft
+}
+
+fn mapped(draft: Draft) -> List<Text> {
+  draft.filing.rows().map(row => "{row.metric?.name else "-"}")
+}
+
+test "a paste suggests the year end, the currency, the notation and the line items" {
+  draft = pasted(
+    "EUR millions\nNine months ended 31 December 2025\nSales 1.200,5\nOther 4,5\nTotal revenue 1.205,0"
+  )
+  expect draft.profile == Profile { year_end: 3, currency: "EUR" }
+  expect draft.filing.notation.has_decimal_comma
+  expect mapped(draft) == ["-", "-", "Revenue"]
+  expect draft.finished().1.title == "Results to Dec 2025"
+}
+
+test "a new year end moves the guessed periods, but not a corrected one" {
+  var draft = pasted("Q1 FY26 Q2 FY26\nSales 1 2")
+  draft.filing.tables[0].columns[1].end = month(10)
+  draft.set_year_end(3)
+  expect draft.filing.tables[0].columns.map(column => column.end) == [month(6), month(10)]
+}
+
+test "mending a figure in the text keeps the corrections" {
+  var draft = pasted("FY25\nSales 1\nTakings 2")
+  draft.filing.tables[0].scale = :billions
+  draft.filing.tables[0].map_row(1, metrics.guess("Revenue"))
+  draft.paste("FY25\nCash 9\nSales 1\nTakings 25")
+  expect mapped(draft) == ["Cash", "-", "Revenue"]
+  expect draft.filing.tables[0].scale == :billions
+}
+
+test "a company's row names are remembered" {
+  var first = pasted("FY25\nSales 1\nTakings 2")
+  first.filing.tables[0].map_row(1, metrics.guess("Revenue"))
+  var second = pasted("FY26\nSales 3\nTakings 4")
+  second.choose_company(Company { id: 1, profile: Profile {}, filings: [first.filing] })
+  expect mapped(second) == ["-", "Revenue"]
+}
+
+test "a typed end needs a month and a year" {
+  expect typed_end(each("jun 2025", "2025-06", "30/6/25", "Jun 25")) == month(6)
+  expect typed_end(each("", "June", "2025", "soon")) is none
+}
