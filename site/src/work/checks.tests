@@ -1,0 +1,44 @@
+fn pasted(text: Str) -> Draft {
+  var draft = Draft(none)
+  draft.paste(text)
+  draft.profile.name = "Acme"
+  draft
+}
+
+test "a scale and a period are asked for, and never assumed" {
+  expect problems(pasted("Revenue 5"), Workspace {})
+    == ["Choose the scale that the figures are in.", "Column 1 needs the month that it ends in."]
+  expect problems(pasted("$m June 30, 2026\nRevenue 5"), Workspace {})
+    == ["Column 1 needs the number of months that it covers."]
+  expect problems(pasted("$m June 30, 2026\nCash 5"), Workspace {}).is_empty()
+}
+
+test "a filing has to give a figure" {
+  expect problems(pasted("$m FY26\n{each("Widgets 5", "Revenue 5%")}"), Workspace {})
+    == ["Choose a line item for at least one row that has figures."]
+}
+
+test "two columns may share a period only if one is the restatement" {
+  expect problems(pasted("$m FY26\nRevenue 5 4"), Workspace {}).size == 2
+  expect problems(
+    pasted("$m FY26\nAs previously reported Adjustments As restated\nRevenue 5 (1) 4"),
+    Workspace {},
+  ).is_empty()
+}
+
+test "a company's name and a filing's title can't be used twice" {
+  var work = Workspace {}, draft = pasted("$m FY26\nRevenue 5")
+  (profile, filing) = draft.finished()
+  id = work.save(none, profile, filing)
+  draft.profile.name = " ACME"
+  expect problems(draft, work)[0].starts_with("Acme is already here.")
+  draft.choose_company(work.company(id))
+  expect problems(draft, work)[0].starts_with("Another filing is called “Results to Dec 2026”.")
+}
+
+test "an odd quarter end, another currency and a short row are pointed out" {
+  var draft = pasted("£m Three months ended 30 April 2026 2025\nRevenue 5 4\nCash 3")
+  draft.profile.currency = "usd"
+  expect warnings(draft).map(warning => warning.first_bytes(19))
+    == ["Apr 2026 isn't a qu", "This looks like GBP", "Left out, for not h"]
+}
