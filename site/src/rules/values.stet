@@ -29,6 +29,8 @@ pub fn Value.status(self) -> Status {
   }
 }
 
+pub spec fn Value.is_balance(self) -> Bool { @basis is :balance(_) | :between(_, _) }
+
 // The figures for periods that went into the value. A balance has none.
 pub fn Value.terms(self) -> List<Term> {
   match @basis {
@@ -53,6 +55,7 @@ pub type Series = flows(Flows) | balances(List<Balance>)
 // A balance is the one at the period's end, however long the period is.
 pub fn Series.value(self, period: Period, may_estimate: Bool) -> Value? {
   claim if result is some(value) { may_estimate or value.status() != :estimated }
+  claim if result is some(value) { (self is :balances(_)) == value.is_balance() }
   claim if self is :balances(balances) and result is some(value) { is_no_sum(value, balances) }
 
   match self {

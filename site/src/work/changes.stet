@@ -1,0 +1,105 @@
+// Tells the analyst where filings disagree, and which numbers in the comparison that touches.
+import time
+
+import ../rules/amounts { Amount, Scale, exact }
+import ../rules/figures { Balance }
+import ../rules/periods { Period }
+import ../rules/reconcile { Reason, SetAside }
+import ../rules/values { Series, Value }
+
+// For a balance, `period` is the month that ends at its date.
+pub data Change {
+  period: Period,
+  name: Text,
+  reason: Reason,
+  was: Amount,
+  was_in: Text,
+  now: Amount,
+  now_in: List<Text>,
+}
+
+pub fn of_series(series: Series, year_end: time.Month) -> List<Change> {
+  found = match series {
+    :flows(flows) => flows.set_aside.map(entry => of_flow(entry, year_end))
+    :balances(balances) => balances.filter_map(balance => of_balance(balance, balances))
+  }
+
+  Set.of(found).keys().sorted_by(change => (change.period.to, change.period.months()))
+}
+
+fn of_flow(entry: SetAside, year_end: time.Month) -> Change {
+  Change {
+    period: entry.figure.period,
+    name: entry.figure.period.name(year_end),
+    reason: entry.reason(),
+    was: entry.figure.amount,
+    was_in: entry.figure.source.filing,
+    now: entry.new_amount(),
+    now_in: Set.of(entry.instead.map(term => term.figure.source.filing)).keys(),
+  }
+}
+
+fn of_balance(balance: Balance, all: [Balance]) -> Change? {
+  latest = try values.latest_at(all, balance.at)
+  if latest.amount == balance.amount { return none }
+  is_rounding = reconcile.is_rounding(
+    latest.amount - balance.amount,
+    latest.source.precision + balance.source.precision,
+  )
+  is_later = latest.source.recency > balance.source.recency
+  Change {
+    period: Period.ending(balance.at, 1),
+    name: "End of {periods.month_text(balance.at)}",
+    reason: if is_rounding { :rounding } else if is_later { :restated } else { :conflict },
+    was: balance.amount,
+    was_in: balance.source.filing,
+    now: latest.amount,
+    now_in: [latest.source.filing],
+  }
+}
+
+pub fn Change.text(self, scale: Scale) -> Text {
+  (was, now) = (exact(@was, scale), exact(@now, scale))
+  filings = @now_in.map(title => "“{title}”").join(" and ")
+  match @reason {
+    :restated => "{@name} was {was} in “{@was_in}”, and is restated to {now} by {filings}."
+    :rounding => "{@name} is printed as {was} in “{@was_in}”, and comes to {now} from {filings}. That's within rounding."
+    :conflict => "{@name} is printed as {was} in “{@was_in}”, but other figures there give {now}, and those are used."
+  }
+}
+
+// A caution means that the number may mislead, though its arithmetic is right.
+pub data Note { is_caution: Bool, text: Text }
+
+pub fn notes_on(
+  value: Value,
+  period: Period,
+  series: Series,
+  year_end: time.Month,
+  scale: Scale,
+) -> List<Note> {
+  terms = value.terms()
+  var notes = List<Note>()
+  if series is :flows(flows) and flows.mixed_bases(terms) is some((newer, older)) {
+    notes.push(Note {
+      is_caution: true,
+      text: "{older.period.name(year_end)} was printed before a restatement, and {newer.period.name(year_end)} after it. They may be on different bases, and then the whole difference falls in this number.",
+    })
+  }
+
+  used: List<Period> = match value.basis {
+    :balance(balance) => [Period.ending(balance.at, 1)]
+    :between(earlier, later) => [Period.ending(earlier.at, 1), Period.ending(later.at, 1)]
+    :figure(_) | :sum(_) | :shares(_) => terms.map(term => term.figure.period) + [period]
+  }
+
+  for change in of_series(series, year_end) {
+    // When a total doesn't add up, the slip may be in any of its parts.
+    is_caution = change.reason == :conflict
+    if used.any(part => part == change.period or (is_caution and change.period.contains(part))) {
+      notes.push(Note { is_caution, text: change.text(scale) })
+    }
+  }
+
+  notes
+}
