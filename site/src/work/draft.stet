@@ -21,7 +21,7 @@ pub data Draft {
   learned: Map<Text, Metric?> = Map(),
 }
 
-pub fn Draft.new(company: Company?) -> Draft {
+pub fn Draft.new(company: read Company?) -> Draft {
   var draft = Draft {
     filing: Filing {
       id: workspace.unsaved,
@@ -56,7 +56,7 @@ pub fn Draft.paste(edit self, pasted: Str) {
   @guess_again(before)
 }
 
-pub fn Draft.choose_company(edit self, company: Company?) {
+pub fn Draft.choose_company(edit self, company: read Company?) {
   before = copy self
   @company_id = company?.id
   @profile = company?.profile

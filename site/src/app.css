@@ -1,0 +1,3 @@
+.page { max-width: 96rem; margin-inline: auto; padding: 1.1rem clamp(0.8rem, 2.2vw, 2rem) 3rem }
+header { margin-bottom: 0.8rem }
+h1 { font-size: 1.5rem }

@@ -1,0 +1,63 @@
+// Which part of the comparison is on the screen. None of this is saved, so estimating is off
+// whenever the page is opened.
+import ./rules/metrics { Metric }
+import ./rules/periods { Month }
+import ./saved
+import ./work/comparison { Cell, Line, Options }
+
+const most_columns = 8
+const step = 4
+
+pub var options = Options {}
+var chosen_metric: Metric? = none
+var quarters_back = 0
+var chosen_cell: (Int, Month)? = none
+
+pub live metrics_in_use = saved.work.metrics()
+
+pub live metric = @metrics_in_use.first_where(it => it == @chosen_metric)
+  else @metrics_in_use.first()
+  else metrics.standard[0]
+
+live all_quarters = comparison.quarters_of(saved.work)
+live hidden_count = max(0, @all_quarters.size - most_columns)
+live first_column = max(0, @hidden_count - @quarters_back)
+
+pub live quarters: List<Month> =
+  @all_quarters[@first_column..min(@first_column + most_columns, @all_quarters.size)]
+
+pub live has_earlier = @first_column > 0
+pub live has_later = @first_column < @hidden_count
+
+pub live lines =
+  saved.work.companies.map(company => comparison.line(company, @metric, @quarters, @options))
+
+// Until a number is picked, the working shows the latest one that took some arithmetic.
+pub live selection = find_cell(
+  @lines,
+  (line, cell) => (line.company_id, cell.quarter) == @chosen_cell,
+)
+  else find_cell(@lines, (_, cell) => cell.value?.status() == :derived)
+  else find_cell(@lines, (_, cell) => cell.value is not none)
+  else find_cell(@lines, (_, _) => true)
+
+fn find_cell(among: [Line], is_wanted: fn(Line, Cell) -> Bool) -> (Line, Cell)? {
+  for line in among {
+    if line.cells.last_where(cell => is_wanted(line, cell)) is some(cell) { return (line, cell) }
+  }
+
+  none
+}
+
+pub fn is_selected(company_id: Int, quarter: Month) -> Bool {
+  @selection is some((line, cell)) and line.company_id == company_id and cell.quarter == quarter
+}
+
+pub fn select(company_id: Int, quarter: Month) { @chosen_cell = (company_id, quarter) }
+pub fn choose_metric(chosen: Metric) { @chosen_metric = chosen }
+pub fn set_options(chosen: Options) { @options = chosen }
+pub fn show_earlier() { @quarters_back = min(@quarters_back + step, @hidden_count) }
+
+pub fn show_later() {
+  @quarters_back = max(0, min(@quarters_back, @hidden_count) - step)
+}

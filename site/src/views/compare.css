@@ -1,0 +1,12 @@
+.compare { display: grid; grid-template-columns: minmax(0, 1fr); gap: 1.75rem; align-items: start }
+.compare > section { --gap: 0.85rem }
+.compare > section > :global(*) { min-width: 0 }
+h2 { font-size: 1.6rem }
+h2 small { color: var(--muted-foreground); font: 400 0.9rem var(--font-sans); letter-spacing: 0 }
+
+.metrics { --gap: 0.4rem }
+.metrics button { border-radius: 2rem }
+.metrics button[aria-pressed="true"] { color: var(--background); background: var(--foreground); border-color: transparent }
+.controls select { width: auto }
+.controls label { align-items: center }
+.legend > span { display: inline-flex; align-items: center; gap: 0.35rem; color: var(--muted-foreground); font-size: 0.82rem }

@@ -1,0 +1,66 @@
+// The table of companies and quarters. Each number is a button that opens its working.
+import fields
+import icons { Icon }
+import extra/data_table
+
+import ../rules/amounts
+import ../rules/periods { quarter_name, short_name }
+import ../shown
+import ../work/comparison { Cell, Line }
+import ./labels { Letter, Swatch }
+
+data GridRow { place: Int, company: Text }
+pub GridRow is fields.Fields
+
+pub view Grid() {
+  live rows = List.filled_by(shown.lines.size, place => GridRow {
+    place,
+    company: shown.lines[place].profile.name,
+  })
+
+  live columns = [data_table.column("company", "Company", sortable: false)] + shown.quarters.map(
+    quarter => data_table.column("{quarter}", quarter_name(quarter), numeric: true, has_data: false)
+  )
+  live table = data_table.table(@rows, row => "{row.place}", @columns, is_paged: false)
+
+  <data_table.Table table={@table} label="Comparison" cards={false} class="pin-first quarters">
+    view cell(row, field) {
+      line = shown.lines.get(row.place) else return
+      match line.cells.first_where(it => "{it.quarter}" == field) {
+        some(found) => <Number line={line} cell={found}/>
+        none => <CompanyName line={line}/>
+      }
+    }
+  </data_table.Table>
+}
+
+view CompanyName(line: Line) {
+  profile = line.profile
+  currency = if profile.currency.is_empty() { "" } else { "{profile.currency} · " }
+
+  <div class="company">
+    <strong><Swatch company_id={line.company_id}/>{profile.name}</strong>
+    <small>"{currency}Year to {short_name(profile.year_end - 1)}"</small>
+  </div>
+}
+
+view Number(line: Line, cell: Cell) {
+  text = cell.value.map(value => amounts.rounded(value.amount, shown.options.scale)) else "—"
+  spoken = cell.value.map(value => "{text}, {value.status().name}") else "empty"
+  caution = if cell.has_caution() { ", with a caution" } else { "" }
+
+  <button
+    class="plain figure"
+    class.is-estimate={cell.value?.status() == :estimated}
+    aria-label="{line.profile.name}, {cell.dates(shown.metric.kind)}: {spoken}{caution}"
+    aria-pressed={shown.is_selected(line.company_id, cell.quarter)}
+    on.click={shown.select(line.company_id, cell.quarter)}
+  >
+    <span class="amount" class.muted={cell.value is none}>
+      if cell.has_caution() { <Icon name={icons.triangle_alert} class="warning"/> }
+      "{text} "
+      if cell.value is some(value) { <Letter status={value.status()}/> }
+    </span>
+    if cell.period.to != cell.quarter { <small>"to {short_name(cell.period.to)}"</small> }
+  </button>
+}
