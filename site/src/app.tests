@@ -40,3 +40,41 @@ test "earlier quarters, another scale and exact calendar months" {
   tab.type("Quarters that are off the calendar", "Exact calendar months")
   expect row(tab, 2) == "—, —, —, —, —, —, —, —"
 }
+
+test "a derived quarter shows its sum, its check, its sources and a caution" {
+  tab = open_tab("/")
+  tab.click("Alder Outdoor, Oct–Dec 2025: 536.8, derived, with a caution")
+  expect tab.texts(css(".headline")) == ["536.806 USD millions Derived"]
+  expect tab.texts(css(".sum li")) == [
+    "FY25 Jan–Dec 2025 1,831.021",
+    "− 9M FY25 Jan–Sep 2025 1,294.215",
+    "= Q4 FY25 Oct–Dec 2025 536.806",
+  ]
+  expect tab.is_visible("Adds up to 1,831.021 for FY25")
+  expect tab.texts(css(".parts li"))
+    == ["Q1 FY25 398.112", "Q2 FY25 431.56", "Q3 FY25 464.543", "Q4 FY25 536.806"]
+  expect tab.texts(css(".sources li")) == [
+    "10-Q, September 2026 “Net sales”, table 1, column 4: 1,294,215 in thousands",
+    "10-K, 2025 “Net sales”, column 1: 1,831,021 in thousands",
+  ]
+  expect tab.has_text(
+    css(".caution"),
+    "FY25 was printed before a restatement, and 9M FY25 after it.",
+  )
+  bar = tab.attribute(css(".result .bar"), "style") else ""
+  expect bar.contains("margin-inline-start: 75%") and bar.contains("width: 25%")
+}
+
+test "an empty quarter says why, and offers an estimate" {
+  tab = open_tab("/")
+  tab.click("Brackenfell, Oct–Dec 2025: empty")
+  expect tab.texts(css(".headline")) == ["Not determined"]
+  tab.click("Switch on estimating")
+  expect tab.is_checked("Estimate gaps")
+  expect tab.texts(css(".sum li")) == [
+    "FY26 Apr 2025–Mar 2026 1,274",
+    "− H1 FY26 Apr–Sep 2025 602.7",
+    "→ 3 of those 6 months 335.6",
+    "≈ Q3 FY26 Oct–Dec 2025 335.6",
+  ]
+}

@@ -10,3 +10,7 @@ h2 small { color: var(--muted-foreground); font: 400 0.9rem var(--font-sans); le
 .controls select { width: auto }
 .controls label { align-items: center }
 .legend > span { display: inline-flex; align-items: center; gap: 0.35rem; color: var(--muted-foreground); font-size: 0.82rem }
+
+@media (min-width: 70rem) {
+  .compare { grid-template-columns: minmax(0, 1fr) clamp(20rem, 26vw, 25rem) }
+}

@@ -6,6 +6,7 @@ import ../rules/values { Status }
 import ../shown
 import ../work/comparison { Alignment, Options, Span }
 import ./grid { Grid }
+import ./inspector { Inspector }
 import ./labels { Letter }
 
 pub view Compare() {
@@ -16,6 +17,7 @@ pub view Compare() {
       <Grid/>
       <Legend/>
     </section>
+    <Inspector/>
   </div>
 }
 

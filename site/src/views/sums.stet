@@ -1,0 +1,92 @@
+// Draws a sum as a person would write it, with a bar under each line for the months that it covers.
+import time
+
+import ../rules/amounts { Amount }
+import ../rules/estimates { Share }
+import ../rules/figures { Term }
+import ../rules/periods { Period, month_text }
+import ../rules/values { Value }
+import ../shown
+import ../work/working
+
+table Role   | sign: Str {
+  first      | ""
+  added      | "+"
+  subtracted | "−"
+  subtotal   | "→"
+  result     | "="
+  estimate   | "≈"
+}
+
+// The months that all the bars of one sum are drawn against.
+data Axis { extent: Period, year_end: time.Month }
+
+pub view Sum(value: Value, period: Period, year_end: time.Month) {
+  spans = value.terms().map(term => term.figure.period)
+  from = min(period.from, spans.map(it => it.from).min() else period.from)
+  to = max(period.to, spans.map(it => it.to).max() else period.to)
+  axis = Axis { extent: Period { from, to }, year_end }
+
+  <ol class="sum {value.status().name}">
+    match value.basis {
+      :figure(_) | :balance(_) => {}
+      :sum(terms) => {
+        <Terms terms={terms} axis={axis}/>
+        <PeriodStep role={:result} period={period} amount={value.amount} axis={axis}/>
+      }
+      :shares(shares) => {
+        for index, share in shares key index { <ShareSteps share={share} axis={axis}/> }
+        <PeriodStep role={:estimate} period={period} amount={value.amount} axis={axis}/>
+      }
+      :between(earlier, later) => {
+        <Step role={:first} name="End of {month_text(earlier.at)}" amount={earlier.amount}/>
+        <Step role={:first} name="End of {month_text(later.at)}" amount={later.amount}/>
+        <Step
+          role={:estimate}
+          name="{period.to - earlier.at} of {later.at - earlier.at} months along"
+          amount={value.amount}
+        />
+      }
+    }
+  </ol>
+}
+
+view ShareSteps(share: Share, axis: Axis) {
+  <Terms terms={share.pool.terms} axis={axis}/>
+  <Step
+    role={:subtotal}
+    name="{share.month_count} of those {share.pool.months.size} months"
+    amount={share.amount}
+  />
+}
+
+view Terms(terms: [Term], axis: Axis) {
+  for index, term in working.in_order(terms) key index {
+    role: Role = if term.is_subtracted { :subtracted } else if index == 0 { :first } else { :added }
+    <PeriodStep role={role} period={term.figure.period} amount={term.figure.amount} axis={axis}/>
+  }
+}
+
+view PeriodStep(role: Role, period: Period, amount: Amount, axis: Axis) {
+  month_width = 100.0 / F64(axis.extent.months())
+  dates = if period.fiscal_name(axis.year_end) is none { "" } else { period.text() }
+
+  <Step role={role} name={period.name(axis.year_end)} dates={dates} amount={amount}>
+    <span class="track">
+      <span
+        class="bar"
+        style.margin-inline-start="{F64(period.from - axis.extent.from) * month_width}%"
+        style.width="{F64(period.months()) * month_width}%"
+      ></span>
+    </span>
+  </Step>
+}
+
+view Step(role: Role, name: Str, dates: Str = "", amount: Amount, children: view()) {
+  <li class={role.name}>
+    <span class="sign">"{role.sign} "</span>
+    <span>"{name} " <small>"{dates} "</small></span>
+    <span class="number">{amounts.exact(amount, shown.options.scale)}</span>
+    children()
+  </li>
+}
