@@ -1,3 +1,5 @@
+import widgets/tooltips
+
 import ./views/compare { Compare }
 
 view Page() {
@@ -9,5 +11,6 @@ view Page() {
       </hgroup>
     </header>
     <main><Compare/></main>
+    <tooltips.Tooltips/>
   </div>
 }

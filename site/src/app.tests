@@ -78,3 +78,29 @@ test "an empty quarter says why, and offers an estimate" {
     "≈ Q3 FY26 Oct–Dec 2025 335.6",
   ]
 }
+
+test "the chart has a bar for each number, and a loss goes below the line" {
+  tab = open_tab("/")
+  expect tab.texts(css(".tick")) == ["0", "200", "400", "600", "800"]
+  expect (tab.count(css(".column.reported")), tab.count(css(".column.derived"))) == (8, 12)
+  highest = css(`.column[aria-label="Bar for Cinder Trail, Q4 2025"]`)
+  expect tab.attribute(highest, "style") == "bottom: 0%; height: 93.5%;"
+  tab.click(highest)
+  expect tab.texts(css(".headline")) == ["748 USD millions Derived"]
+
+  tab.click("Operating income")
+  tab.click("Earlier")
+
+  // The loss is 6, on a scale from −20 to 100.
+  loss = tab.attribute(css(`.column[aria-label="Bar for Cinder Trail, Q1 2024"]`), "style") else ""
+  expect loss.starts_with("bottom: 11.66") and loss.contains("height: 5")
+}
+
+test "restated figures are listed" {
+  tab = open_tab("/")
+  tab.click("2 printed figures gave way to others")
+  expect tab.texts(css(".changes small")) == [
+    "Q3 FY25 was 472.943 in “10-Q, September 2025”, and is restated to 464.543 by “10-Q, September 2026”.",
+    "9M FY25 was 1,302.615 in “10-Q, September 2025”, and is restated to 1,294.215 by “10-Q, September 2026”.",
+  ]
+}

@@ -14,3 +14,4 @@ h2 small { color: var(--muted-foreground); font: 400 0.9rem var(--font-sans); le
 @media (min-width: 70rem) {
   .compare { grid-template-columns: minmax(0, 1fr) clamp(20rem, 26vw, 25rem) }
 }
+.changes small { white-space: normal }

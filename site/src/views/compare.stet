@@ -5,6 +5,7 @@ import ../rules/amounts { Scale }
 import ../rules/values { Status }
 import ../shown
 import ../work/comparison { Alignment, Options, Span }
+import ./chart { Chart }
 import ./grid { Grid }
 import ./inspector { Inspector }
 import ./labels { Letter }
@@ -16,6 +17,8 @@ pub view Compare() {
       <Heading/>
       <Grid/>
       <Legend/>
+      <Chart/>
+      <Disagreements/>
     </section>
     <Inspector/>
   </div>
@@ -110,4 +113,25 @@ view Legend() {
       }
     </div>
   </div>
+}
+
+view Disagreements() {
+  count = shown.lines.sum(line => line.changes.size)
+
+  if count == 0 { return }
+  <details class="changes">
+    <summary>"{count.with_noun("printed figure", "printed figures")} gave way to others"</summary>
+    <ul class="list">
+      for line in shown.lines {
+        for index, change in line.changes key index {
+          <li>
+            <div>"{line.profile.name} " <small>{change.text(shown.options.scale)}</small></div>
+            <span class="badge" class.warning={change.reason == :conflict}>
+              {change.reason.label}
+            </span>
+          </li>
+        }
+      }
+    </ul>
+  </details>
 }

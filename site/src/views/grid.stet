@@ -8,6 +8,7 @@ import ../rules/periods { quarter_name, short_name }
 import ../shown
 import ../work/comparison { Cell, Line }
 import ./labels { Letter, Swatch }
+import ./listing
 
 data GridRow { place: Int, company: Text }
 pub GridRow is fields.Fields
@@ -21,7 +22,8 @@ pub view Grid() {
   live columns = [data_table.column("company", "Company", sortable: false)] + shown.quarters.map(
     quarter => data_table.column("{quarter}", quarter_name(quarter), numeric: true, has_data: false)
   )
-  live table = data_table.table(@rows, row => "{row.place}", @columns, is_paged: false)
+  live table =
+    data_table.table(@rows, row => "{row.place}", @columns, query: listing.all_rows(@rows.size))
 
   <data_table.Table table={@table} label="Comparison" cards={false} class="pin-first quarters">
     view cell(row, field) {

@@ -1,0 +1,54 @@
+// The table's numbers as bars. It adds nothing for a screen reader, which has the table.
+import ../rules/amounts
+import ../rules/axis { Axis }
+import ../rules/periods
+import ../shown
+import ../work/comparison { Cell, Line }
+import ./labels
+
+pub view Chart() {
+  drawn = shown.lines.flat_map(line => line.cells.filter_map(cell => cell.value?.amount))
+
+  if drawn.is_empty() { return }
+
+  scale = Axis.around(drawn)
+
+  <figure aria-hidden="true">
+    <div class="chart">
+      for tick in scale.ticks() key "{tick}" {
+        <div class="tick" style.bottom="{scale.percent(tick)}%">
+          <span>{amounts.exact(tick, shown.options.scale)}</span>
+        </div>
+      }
+      // This takes up the width of the longest label, since the labels themselves take none.
+      <div class="gutter">"−{amounts.exact(max(scale.high, -scale.low), shown.options.scale)}"</div>
+      for index, quarter in shown.quarters key quarter {
+        <div class="group">
+          for line in shown.lines {
+            <div class="slot"><Bar line={line} cell={line.cells[index]} scale={scale}/></div>
+          }
+          <span class="name">{periods.quarter_name(quarter)}</span>
+        </div>
+      }
+    </div>
+    <figcaption>
+      "Solid bars are reported, pale ones derived and striped ones estimated."
+    </figcaption>
+  </figure>
+}
+
+view Bar(line: Line, cell: Cell, scale: Axis) {
+  value = cell.value else return
+  (bottom, top) = (scale.percent(min(0, value.amount)), scale.percent(max(0, value.amount)))
+
+  <button
+    class="plain column series-{labels.color_of(line.company_id)} {value.status().name}"
+    class.selected={shown.is_selected(line.company_id, cell.quarter)}
+    tabindex="-1"
+    aria-label="Bar for {line.profile.name}, {periods.quarter_name(cell.quarter)}"
+    data-tip="{line.profile.name}: {amounts.rounded(value.amount, shown.options.scale)}, {value.status().name}"
+    style.bottom="{bottom}%"
+    style.height="{top - bottom}%"
+    on.click={shown.select(line.company_id, cell.quarter)}
+  ></button>
+}
