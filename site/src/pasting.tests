@@ -1,0 +1,99 @@
+import test_tabs { BrowserTab, css, open_tab }
+
+import ./reading { row }
+
+with test_tabs
+
+fn pasted(text: Str) -> BrowserTab {
+  tab = open_tab("/")
+  tab.click("Paste a filing")
+  tab.paste("Pasted tables", text)
+  tab.type("Company name", "Acme")
+  tab
+}
+
+test "the sample is mapped, saved, kept after a reload, and compared" {
+  tab = pasted("")
+  tab.click("Try a sample")
+  expect tab.texts(css(".head strong")) == ["Q1 FY26", "H1 FY26", "9M FY26", "FY26"]
+  tab.type("Line item for Sales to customers", "Revenue")
+  tab.click("Confirm and save")
+  tab.reload()
+  expect row(tab, 3) == "—, —, —, 188.4 R, 233.6 D, 174.3 D, 207.2 D, —"
+}
+
+test "a table with no headings can't be saved until its scale and periods are given" {
+  tab = pasted("Revenue 10 25 99")
+  expect tab.is_disabled("Confirm and save")
+  tab.type("Scale", "In billions")
+  tab.type("Column 1 ends", "soon")
+  tab.press("enter")
+  expect tab.texts(css(".problems li"))[0] == "Column 1 needs the month that it ends in."
+  tab.type("Column 1 ends", "31/3/26")
+  tab.type("Column 1 covers", "3 months to")
+  tab.type("Column 2 ends", "june 2026")
+  tab.type("Column 2 covers", "6 months to")
+  expect tab.is_disabled("Confirm and save")
+  tab.click("Use column 3")
+  tab.click("Confirm and save")
+  expect row(tab, 3) == "—, —, —, —, —, 10,000.0 R, 15,000.0 D, —"
+}
+
+test "a restated year is preferred, lifts the caution, and can be undone" {
+  tab = pasted("USD thousands\nYear ended December 31, 2025\nNet sales 1,819,621")
+  tab.type("Company", "Alder Outdoor")
+  tab.click("Confirm and save")
+  expect tab.is_visible("Alder Outdoor, Oct–Dec 2025: 525.4, derived")
+  tab.click("Undo")
+  expect tab.is_visible("Alder Outdoor, Oct–Dec 2025: 536.8, derived, with a caution")
+  tab.click("Redo")
+  expect tab.is_visible("Alder Outdoor, Oct–Dec 2025: 525.4, derived")
+}
+
+test "a row becomes a balance of its own, with fiscal names, a dash and another currency" {
+  tab = pasted("£m\tQ1 FY26\tH1 FY26\t9M FY26\nOrder book\t40\t45\t—")
+  tab.type("Year ends in", "March")
+  tab.type("Line item for Order book", "Order book (new balance)")
+  expect tab.texts(css(".entry")) == ["40", "45", "— (no figure)"]
+  tab.click("A dash means zero")
+  tab.click("Confirm and save")
+  tab.click("Order book")
+  expect row(tab, 3) == "—, —, 40.0 R, 45.0 R, 0.0 R, —, —, —"
+  expect tab.is_visible("These companies report in different currencies, which aren't converted.")
+}
+
+test "a long table shows every row, and a smaller paste replaces it" {
+  tab = pasted("$m 2026 2025 2024\n{"Other 1 2 3\n".repeat(120)}")
+  expect tab.count(css(".entry")) == 360
+  tab.type("Pasted tables", "$m 2026\nRevenue 5")
+  expect tab.texts(css(".entry")) == ["5"]
+  tab.type("Pasted tables", "hello")
+  expect tab.texts(css(".problems li")) == ["Paste a table that has row names and figures."]
+}
+
+test "canceling asks before it discards a paste" {
+  tab = pasted("$m 2026\nRevenue 5")
+  tab.click("Cancel")
+  tab.click("Keep editing")
+  expect tab.value("Company name") == "Acme"
+  tab.click("Cancel")
+  tab.click("Discard")
+  expect tab.count(css(".company")) == 3 and tab.is_disabled("Undo")
+}
+
+test "two tabs that save together keep each other's work" {
+  (first, second) = (pasted("$m Q3 2026\nRevenue 5"), pasted("$m Q3 2026\nRevenue 7"))
+  second.type("Company name", "Zenith")
+  first.click("Confirm and save")
+  second.click("Confirm and save")
+  expect row(first, 3).ends_with("5.0 R") and row(first, 4).ends_with("7.0 R")
+  expect first.is_disabled("Undo")
+}
+
+test "a CSV file is opened" {
+  tab = pasted("")
+  tab.add_file("results.csv", "text/csv", "EUR m;Q3 2026\nRevenue;1.234,5".bytes)
+  tab.type(css("input[type=file]"), "results.csv")
+  tab.click("Confirm and save")
+  expect row(tab, 3).ends_with("1,234.5 R")
+}

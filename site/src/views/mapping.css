@@ -1,0 +1,10 @@
+.sheet { --gap: 0.5rem; min-width: 0 }
+header select { width: auto }
+.metric { width: 13rem }
+.unused { color: var(--muted-foreground); font-weight: 400 }
+.entry:not(.unused) { font-weight: 600 }
+
+th { padding-inline: 0.15rem; vertical-align: top }
+.head { display: grid; gap: 0.25rem; width: 9.4rem; margin-inline-start: auto; padding: 0.35rem; border-radius: 8px; color: var(--foreground); white-space: normal }
+.head > select, .head > input { width: 100%; min-width: 0; font-size: 0.85rem }
+.problem { background: var(--warning-soft); box-shadow: inset 0 0 0 1px var(--warning-mark) }
