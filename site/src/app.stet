@@ -1,15 +1,30 @@
 import icons { Icon }
 import widgets/dialog
+import widgets/tabs
 import widgets/toasts
 import widgets/tooltips
 
 import ./saved
 import ./views/compare { Compare }
 import ./views/editor { Editor }
+import ./views/library { Library }
 import ./work/draft { Draft }
+import ./work/example
+
+table Section | label: Str {
+  comparison  | "Compare"
+  filings     | "Filings"
+}
+
+var section = Section.comparison
 
 // The filing that's open in the editor, as it was when it was opened.
 var opened: Draft? = none
+
+fn close_editor() {
+  @opened = none
+  Window.focus("paste")
+}
 
 view Page() {
   <div class="page">
@@ -22,9 +37,11 @@ view Page() {
     </header>
     <main>
       if @opened is some(start) {
-        <Editor start={start} on.close={@opened = none}/>
+        <Editor start={start} on.close={close_editor()}/>
+      } else if saved.work.companies.is_empty() {
+        <Welcome/>
       } else {
-        <Compare/>
+        <Sections/>
       }
     </main>
     <dialog.ConfirmDialog/>
@@ -56,5 +73,60 @@ view Actions() {
     <button id="paste" class="primary" on.click={@opened = Draft(none)}>
       <Icon name={icons.clipboard_paste}/>"Paste a filing"
     </button>
+  </div>
+}
+
+view Sections() {
+  if saved.is_unreadable {
+    <p class="alert danger">
+      "The work that was saved in this browser can't be read, so this is the example."
+    </p>
+  }
+  <div class="row sections">
+    <tabs.Tabs
+      id="sections"
+      aria-label="Sections"
+      items={Section.all}
+      selected={@section}
+      on.select={@section = value}
+    >
+      view label(item) { {item.label} }
+    </tabs.Tabs>
+    if saved.work.companies.any(company => company.is_example) {
+      <p class="end muted">
+        "The example's companies are made up. "
+        <button
+          class="link"
+          on.click={saved.change(work => work.companies.retain(company => not company.is_example))}
+        >
+          "Clear the example"
+        </button>
+      </p>
+    }
+  </div>
+  <tabs.Panel id="sections">
+    match @section {
+      :comparison => <Compare/>
+      :filings => <Library on.open={@opened = value}/>
+    }
+  </tabs.Panel>
+}
+
+view Welcome() {
+  <div class="empty">
+    <Icon name={icons.calendar_range}/>
+    <h2>"Nothing to compare yet"</h2>
+    <p>
+      "Paste a company's results, confirm the periods and map the rows. Your figures stay in this browser."
+    </p>
+    <div class="row">
+      <button on.click={@opened = Draft(none)}>"Paste the first filing"</button>
+      <button
+        class="ghost"
+        on.click={saved.change(work => if work.companies.is_empty() { work = example.work })}
+      >
+        "Show the example"
+      </button>
+    </div>
   </div>
 }
