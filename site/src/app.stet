@@ -7,6 +7,7 @@ import widgets/tooltips
 import ./saved
 import ./views/compare { Compare }
 import ./views/editor { Editor }
+import ./views/export_menu { ExportMenu }
 import ./views/library { Library }
 import ./work/draft { Draft }
 import ./work/example
@@ -70,6 +71,7 @@ view Actions() {
     >
       <Icon name={icons.redo_2}/>
     </button>
+    <ExportMenu/>
     <button id="paste" class="primary" on.click={@opened = Draft(none)}>
       <Icon name={icons.clipboard_paste}/>"Paste a filing"
     </button>
