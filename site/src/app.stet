@@ -32,7 +32,7 @@ view Page() {
     <header class="row">
       <hgroup>
         <h1>"Filings to Comparable Quarters"</h1>
-        <p>"Any year end, any scale, and the arithmetic behind every figure."</p>
+        <p>"Any year end and any scale, side by side. Pick a number to see its arithmetic."</p>
       </hgroup>
       if @opened is none { <Actions/> }
     </header>

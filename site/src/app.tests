@@ -74,7 +74,7 @@ test "an empty quarter says why, and offers an estimate" {
   expect tab.texts(css(".sum li")) == [
     "FY26 Apr 2025–Mar 2026 1,274",
     "− H1 FY26 Apr–Sep 2025 602.7",
-    "→ 3 of those 6 months 335.6",
+    "→ 3 of its 6 months 335.6",
     "≈ Q3 FY26 Oct–Dec 2025 335.6",
   ]
 }
@@ -103,4 +103,13 @@ test "restated figures are listed" {
     "Q3 FY25 was 472.943 in “10-Q, September 2025”, and is restated to 464.543 by “10-Q, September 2026”.",
     "9M FY25 was 1,302.615 in “10-Q, September 2025”, and is restated to 1,294.215 by “10-Q, September 2026”.",
   ]
+}
+
+test "every screen fits a phone" {
+  tab = open_tab("/")
+  tab.resize(390, 800)
+  for button in ["Compare", "Filings", "Paste a filing", "Try a sample"] {
+    tab.click(button)
+    expect not tab.overflows_horizontally(css("html"))
+  }
 }

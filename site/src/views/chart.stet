@@ -32,7 +32,7 @@ pub view Chart() {
       }
     </div>
     <figcaption>
-      "Solid bars are reported, pale ones derived and striped ones estimated."
+      "Solid bars are reported, shaded ones derived and striped ones estimated."
     </figcaption>
   </figure>
 }

@@ -17,10 +17,12 @@ pub view Compare() {
       <Heading/>
       <Grid/>
       <Legend/>
+    </section>
+    <Inspector/>
+    <section class="stack" aria-label="Chart and restatements">
       <Chart/>
       <Disagreements/>
     </section>
-    <Inspector/>
   </div>
 }
 
@@ -103,15 +105,19 @@ view Legend() {
           }
         </select>
       }
-      if shown.has_earlier or shown.has_later {
-        <button class="ghost" disabled={not shown.has_earlier} on.click={shown.show_earlier()}>
-          <Icon name={icons.chevron_left}/>"Earlier"
-        </button>
-        <button class="ghost" disabled={not shown.has_later} on.click={shown.show_later()}>
-          "Later" <Icon name={icons.chevron_right}/>
-        </button>
-      }
+      if shown.has_earlier or shown.has_later { <Pager/> }
     </div>
+  </div>
+}
+
+view Pager() {
+  <div class="pager">
+    <button class="ghost" disabled={not shown.has_earlier} on.click={shown.show_earlier()}>
+      <Icon name={icons.chevron_left}/>"Earlier"
+    </button>
+    <button class="ghost" disabled={not shown.has_later} on.click={shown.show_later()}>
+      "Later" <Icon name={icons.chevron_right}/>
+    </button>
   </div>
 }
 

@@ -1,6 +1,7 @@
 .quarters :global(td:has(.figure)) { padding: 0.2rem }
+.quarters :global(th:last-child) { padding-inline-end: 0.65rem }
 .company { display: grid; padding-block: 0.3rem }
-.company strong { max-width: min(14rem, 34vw); overflow: hidden; text-overflow: ellipsis }
+.company strong { max-width: min(14rem, 40vw); overflow: hidden; text-overflow: ellipsis }
 .company small { padding-inline-start: 1.1rem }
 small { color: var(--muted-foreground); font-size: 0.72rem; font-weight: 400 }
 

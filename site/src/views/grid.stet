@@ -36,6 +36,13 @@ pub view Grid() {
   </data_table.Table>
 }
 
+fn open_working(company_id: Int, quarter: periods.Month) {
+  shown.select(company_id, quarter)
+
+  // On a narrow screen, compare.css puts the working under the table, where it may be out of sight.
+  if not Window.matches_media("(min-width: 70rem)") { Window.scroll_into_view("working") }
+}
+
 view CompanyName(line: Line) {
   profile = line.profile
   currency = if profile.currency.is_empty() { "" } else { "{profile.currency} · " }
@@ -56,7 +63,7 @@ view Number(line: Line, cell: Cell) {
     class.is-estimate={cell.value?.status() == :estimated}
     aria-label="{line.profile.name}, {cell.dates(shown.metric.kind)}: {spoken}{caution}"
     aria-pressed={shown.is_selected(line.company_id, cell.quarter)}
-    on.click={shown.select(line.company_id, cell.quarter)}
+    on.click={open_working(line.company_id, cell.quarter)}
   >
     <span class="amount" class.muted={cell.value is none}>
       if cell.has_caution() { <Icon name={icons.triangle_alert} class="warning"/> }

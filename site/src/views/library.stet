@@ -23,7 +23,8 @@ pub view Library(on.open: Draft) {
 
   <div class="stack">
     <p class="muted">
-      "Where two filings disagree, the higher one wins. Drag a filing to change the order."
+      "Where two filings disagree, the higher one wins. Drag a filing to change the order. "
+      "Bars are the periods that it reports, and diamonds the dates of its balance sheets."
     </p>
     for company in saved.work.companies {
       <CompanyFilings company={company} extent={extent} on.open={on.open(value)}/>
@@ -36,8 +37,10 @@ view CompanyFilings(company: Company, extent: Period, on.open: Draft) {
 
   <article class="card stack series-{labels.color_of(company.id)}">
     <header class="row">
-      <h2><Swatch company_id={company.id}/>{profile.name}</h2>
-      <span class="muted">"Year to {time.month_names[profile.year_end - 1]}"</span>
+      <div>
+        <h2><Swatch company_id={company.id}/>{profile.name}</h2>
+        <small>"Its year ends in {time.month_names[profile.year_end - 1]}"</small>
+      </div>
       <button
         class="small end"
         aria-label="Add a filing for {profile.name}"

@@ -52,12 +52,15 @@ pub view Sum(value: Value, period: Period, year_end: time.Month) {
 }
 
 view ShareSteps(share: Share, axis: Axis) {
+  total = share.pool.months.size
+  name = if share.month_count == total {
+    "All of that"
+  } else {
+    "{share.month_count} of its {total} months"
+  }
+
   <Terms terms={share.pool.terms} axis={axis}/>
-  <Step
-    role={:subtotal}
-    name="{share.month_count} of those {share.pool.months.size} months"
-    amount={share.amount}
-  />
+  <Step role={:subtotal} name={name} amount={share.amount}/>
 }
 
 view Terms(terms: [Term], axis: Axis) {
