@@ -8,13 +8,39 @@ import ./clues { Clue }
 // line's cells. Lower lines are nearer to the figures, and so they win.
 pub fn for_columns(lines: [List<Text>], positions: [Int]) -> List<Clue> {
   var columns = List.filled(positions.size, Clue {})
-  speaking = lines.filter(cells => cells.any(cell => not clues.find_all(cell).is_empty()))
+  speaking = unstacked(lines, positions.size)
+    .filter(cells => cells.any(cell => not clues.find_all(cell).is_empty()))
   for index, cells in speaking {
     found = across(cells, positions, is_lowest: index == speaking.size - 1)
+
+    // A title such as "January–September 2026" can't date both Q2 and Q3, so only its year is kept.
+    is_under_title = columns.all(clue => clue == columns[0])
+    if is_under_title and found.any(clue => clue.months_in != found[0].months_in) {
+      columns = columns.map(clue => Clue { year: clue.year })
+    }
+
     for at, clue in found { columns[at] = clue.over(columns[at]) }
   }
 
   columns
+}
+
+// A PDF may give each column's date a line to itself. This puts those back on one line.
+fn unstacked(lines: [List<Text>], count: Int) -> List<List<Text>> {
+  for at in 0..=lines.size - count {
+    run = lines[at..at + count]
+    if run.all(cells => is_one_date(cells)) {
+      var joined: List<List<Text>> = lines[..at]
+      joined.push([run.map(cells => cells[0]).join(" ")])
+      return joined + lines[at + count..]
+    }
+  }
+
+  lines
+}
+
+fn is_one_date(cells: [Text]) -> Bool {
+  cells is [text] and phrases(text) is [only] and only.month is not none and only.year is not none
 }
 
 // Returns a clue for each column, or nothing if the line can't be matched up with them.

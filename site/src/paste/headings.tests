@@ -52,3 +52,8 @@ test "a change, a forecast and a heading that doesn't fit get no period" {
 
 expect suggested_year_end(phrases("Nine months ended 31 December 2026")) == 3
 expect suggested_year_end(phrases("Three months ended 31 December 2026")) is none
+
+test "a title's dates don't override columns that name different quarters" {
+  expect guesses(["Interim report January–September 2025", "Q3 Q2 9M 2025 FY2024"], 4)
+    == ["Jul–Sep 2025", "Apr–Jun 2025", "Jan–Sep 2025", "Jan–Dec 2024"]
+}

@@ -18,7 +18,7 @@ pub type Line = row(RawRow) | words(List<Text>)
 // Tries each way that cells may be separated, and keeps the one that finds the most rows.
 pub fn read(pasted: Str) -> List<Line> {
   text = pasted.replace("\u{a0}", " ").replace("\u{202f}", "").replace("\u{200b}", "")
-  filled = text.lines().filter(line => not line.is_blank())
+  filled = mended(text.lines().filter(line => not line.is_blank()))
   var attempts = List<List<Line>>()
   for separator in separators {
     if text.has(separator) {
@@ -26,8 +26,32 @@ pub fn read(pasted: Str) -> List<Line> {
     }
   }
 
-  attempts.push(filled.map(from_words))
+  attempts.push(filled.map(line => from_words(line)))
   attempts.min_by(lines => -lines.count(line => line is :row(_))) else panic("one was just added")
+}
+
+// Joins a date that's broken before its year, and takes out the dots that lead up to a figure.
+fn mended(lines: [Str]) -> List<Text> {
+  var whole = List<Text>()
+  for line in lines {
+    if whole.last() is some(above) and is_broken_date(above, line) {
+      whole[whole.size - 1] += " {line}"
+    } else if line.cut_last_text("...") is (name, some(figures)) {
+      whole.push("{name.trim_end_chars(ascii_set(". "))} {figures}")
+    } else {
+      whole.push(line)
+    }
+  }
+
+  whole
+}
+
+// A line of several years is a row of headings, and not the end of one date.
+fn is_broken_date(above: Str, line: Str) -> Bool {
+  words = line.words().list()
+  above.ends_with(",")
+    and clues.year_in(words.first() else "") is not none
+    and words.count(word => clues.year_in(word) is not none) == 1
 }
 
 const separators: List<csv.Separator> = ['\t', '|', ';', ',']

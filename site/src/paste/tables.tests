@@ -67,3 +67,12 @@ test "any text gives rows that fit their columns" (drawn: List<u8>) {
     expect found.rows.all(row => row.cells.size == found.columns.size)
   }
 }
+
+test "dates that are broken over lines are put together" {
+  between = each("\t\t", "\n")
+  found = read("Three Months Ended\nJune 28,\n2025{between}June 29,\n2024\nSales\t$\t5\t$\t4")
+  expect found[0].columns.map(clue => (clue.months, clue.day, clue.year))
+    == [(3, 28, 2025), (3, 29, 2024)]
+}
+
+expect rows_of("2026 2025\nNet income.......$10 $(9)") == [["Net income=$10|$(9)"]]

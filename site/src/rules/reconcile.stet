@@ -124,12 +124,25 @@ pub fn Flows.mixed_bases(self, terms: [Term]) -> (Figure, Figure)? {
   restating = @restating_filings()
   used = terms.map(term => term.figure)
   for older in used {
-    if restating.has(older.source.recency) { continue }
     for newer in used {
       is_across = restating.any(at => older.source.recency < at <= newer.source.recency)
-      if is_across and newer.period.overlaps(older.period) { return (newer, older) }
+      if not is_across or not newer.period.overlaps(older.period) { continue }
+
+      // A restatement rolls through a year of filings, so two that both restate usually agree.
+      if not restating.has(older.source.recency) or @was_restated_since(newer, older) {
+        return (newer, older)
+      }
     }
   }
 
   none
+}
+
+// Whether `newer` replaced a figure that's no older than `older`.
+fn Flows.was_restated_since(self, newer: Figure, older: Figure) -> Bool {
+  @set_aside.any(
+    entry => entry.figure.period == newer.period
+      and entry.figure.source.recency >= older.source.recency
+      and entry.reason() == :restated
+  )
 }

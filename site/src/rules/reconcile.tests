@@ -70,3 +70,12 @@ test "no figure is lost, and none is overruled without a record" (
       )
   }
 }
+
+test "a year that's restated a second time is mixed again" {
+  expect is_fourth_quarter_mixed([
+    figure(0, 9, 300),
+    figure(0, 9, 270, recency: 1),
+    figure(0, 12, 360, recency: 2),
+    figure(0, 12, 340, recency: 3),
+  ])
+}

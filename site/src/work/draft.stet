@@ -128,13 +128,18 @@ fn Draft.guess_table(self, index: Int) -> Table {
   for at, row in found.rows {
     metric = (@learned.get(row.name) else metrics.guess(row.name)) else continue
 
+    if row.cells.all(cell => cell.has('%')) { continue }
+
     // The first row with a name wins, unless a total follows its parts.
-    is_total = metrics.plain_name(row.name).starts_with("total ")
-    if is_total or table.rows.all(other => other.metric != metric) { table.map_row(at, metric) }
+    holder = table.rows.first_where(other => other.metric == metric)
+    if holder is some(first) and (is_total(first.name) or not is_total(row.name)) { continue }
+    table.map_row(at, metric)
   }
 
   table
 }
+
+fn is_total(row_name: Str) -> Bool { metrics.plain_name(row_name).starts_with("total ") }
 
 fn Draft.guess_again(edit self, before: Draft) {
   @filing.tables = List.filled_by(@found.size, index => {

@@ -48,3 +48,8 @@ test "a typed end needs a month and a year" {
   expect typed_end(each("jun 2025", "2025-06", "30/6/25", "Jun 25")) == month(6)
   expect typed_end(each("", "June", "2025", "soon")) is none
 }
+
+test "neither percentages nor a second total take a line item" {
+  expect mapped(pasted("FY25\nSales 9\nTotal sales 100%")) == ["Revenue", "-"]
+  expect mapped(pasted("FY25\nTotal sales 9\nTotal sales 4")) == ["Revenue", "-"]
+}
