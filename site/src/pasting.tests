@@ -97,3 +97,10 @@ test "a CSV file is opened" {
   tab.click("Confirm and save")
   expect row(tab, 3).ends_with("1,234.5 R")
 }
+
+test "an old filing is brought into view when it's saved" {
+  tab = pasted("$m Q1 2019 H1 2019\nGross profit 5 12")
+  tab.click("Confirm and save")
+  expect tab.texts(css(".headline")) == ["7 USD millions Derived"]
+  expect row(tab, 3).starts_with("5.0 R, 7.0 D, —")
+}

@@ -4,6 +4,7 @@ import ./rules/metrics { Metric }
 import ./rules/periods { Month }
 import ./saved
 import ./work/comparison { Cell, Line, Options }
+import ./work/filings { Filing }
 
 const most_columns = 8
 const step = 4
@@ -60,4 +61,16 @@ pub fn show_earlier() { @quarters_back = min(@quarters_back + step, @hidden_coun
 
 pub fn show_later() {
   @quarters_back = max(0, min(@quarters_back, @hidden_count) - step)
+}
+
+// Brings a filing that's just been saved into view, by selecting its latest quarter.
+pub fn go_to_filing(company_name: Str, filing: Filing) {
+  company = saved.work.companies.first_where(it => it.profile.name == company_name) else return
+  mapped = filing.rows().filter_map(row => row.metric)
+  @chosen_metric = if mapped.has(@metric) { some(@metric) } else { mapped.first() }
+  quarter = periods.nearest_quarter(filing.latest_end() else return)
+  select(company.id, quarter)
+  if not @quarters.has(quarter) {
+    @quarters_back = @all_quarters.count(other => other > quarter)
+  }
 }

@@ -7,6 +7,7 @@ import widgets/toasts
 
 import ../paste/numbers
 import ../saved
+import ../shown
 import ../work/checks
 import ../work/draft { Draft }
 import ../work/example
@@ -28,6 +29,7 @@ pub view Editor(start: Draft, on.close) {
     if not @problems.is_empty() { return }
     (company_id, (profile, filing)) = (@edited.company_id, @edited.finished())
     saved.change(work => _ = work.save(company_id, profile, filing))
+    shown.go_to_filing(profile.name, filing)
     toasts.show("Saved “{filing.title}” for {profile.name}.", kind: :success)
     on.close()
   }
