@@ -1,0 +1,41 @@
+import json
+import test_tabs { open_tab }
+
+import ./reading { row }
+import ./work/draft { Draft }
+import ./work/workspace { Workspace }
+
+// Each quarter has 900 trillion of revenue, so the running total passes what an Int holds.
+fn annual_report(year: Int) -> Text {
+  """
+    KRW billions
+    Q1 {year} H1 {year} FY{year}
+    Revenue 900,000 1,800,000 3,600,000
+    Net income 1 3 10
+    Cash 5 6 8
+    """
+}
+
+test "ten companies with thirty years each are shown and exported" with test_tabs {
+  set_time_limit(120s)
+  var work = Workspace {}
+  for number in 1..=10 {
+    var id: Int? = none
+    for year in 1997..=2026 {
+      var next = Draft(none)
+      next.paste(annual_report(year))
+      next.profile.name = "Company {number}"
+      (profile, filing) = next.finished()
+      id = work.save(id, profile, filing)
+    }
+  }
+
+  tab = open_tab("/")
+  tab.store(:unsent, "workspace", json.encode(work))
+  tab.type("Show in", "In billions")
+  tab.click("Estimate gaps")
+  expect row(tab, 9).ends_with("900,000.0 R, 900,000.0 D, 900,000.0 E, 900,000.0 E")
+  tab.click("Export")
+  tab.click("Download every number as CSV")
+  expect tab.downloads()[0].text().lines().size == 1 + 10 * 120 * 5
+}
