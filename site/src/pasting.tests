@@ -18,6 +18,7 @@ test "the sample is mapped, saved, kept after a reload, and compared" {
   expect tab.texts(css(".head strong")) == ["Q1 FY26", "H1 FY26", "9M FY26", "FY26"]
   tab.type("Line item for Sales to customers", "Revenue")
   tab.click("Confirm and save")
+  expect tab.screen().contains("Saved “Results to Jun 2026” for Acme.")
   tab.reload()
   expect row(tab, 3) == "—, —, —, 188.4 R, 233.6 D, 174.3 D, 207.2 D, —"
 }
@@ -103,4 +104,21 @@ test "an old filing is brought into view when it's saved" {
   tab.click("Confirm and save")
   expect tab.texts(css(".headline")) == ["7 USD millions Derived"]
   expect row(tab, 3).starts_with("5.0 R, 7.0 D, —")
+}
+
+test "a save that doesn't fit is still compared, but isn't called saved" {
+  tab = pasted("$m Q3 2026\nRevenue 5")
+  tab.set_storage_full(true)
+  tab.click("Confirm and save")
+  expect tab.count(css(".company")) == 4
+  expect not tab.screen().contains("Saved “")
+}
+
+test "changing a company's year end warns about its other filings" {
+  warning = "Its other filings keep the dates that you confirmed, so check those too."
+  tab = pasted("")
+  tab.type("Company", "Brackenfell")
+  expect not tab.is_visible(warning)
+  tab.type("Year ends in", "June")
+  expect tab.is_visible(warning)
 }

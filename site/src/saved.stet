@@ -13,6 +13,7 @@ live slot =
 
 pub live work = @slot.value
 pub live is_unreadable = @slot.is_unreadable
+pub live has_failed = @slot.has_failed
 pub live can_undo = @history.can_undo()
 pub live can_redo = @history.can_redo()
 

@@ -29,8 +29,15 @@ pub view Editor(start: Draft, on.close) {
     if not @problems.is_empty() { return }
     (company_id, (profile, filing)) = (@edited.company_id, @edited.finished())
     saved.change(work => _ = work.save(company_id, profile, filing))
+
     shown.go_to_filing(profile.name, filing)
-    toasts.show("Saved “{filing.title}” for {profile.name}.", kind: :success)
+
+    // If storage is full, the filing lasts as long as the tab does, and the slot says that it
+    // failed.
+    if not saved.has_failed {
+      toasts.show("Saved “{filing.title}” for {profile.name}.", kind: :success)
+    }
+
     on.close()
   }
 
@@ -138,6 +145,12 @@ view Naming(edit draft: Draft, is_new: Bool) {
       </label>
       <label>"Currency" <input value={edit @draft.profile.currency}/></label>
     </div>
+    if saved.work.company(@draft.company_id) is some(known)
+        and known.profile.year_end != @draft.profile.year_end {
+      <p class="alert warning">
+        "Its other filings keep the dates that you confirmed, so check those too."
+      </p>
+    }
     <label>
       "Title to cite" <input placeholder={@draft.usual_title()} value={edit @draft.filing.title}/>
     </label>

@@ -1,6 +1,6 @@
 .sheet { --gap: 0.5rem; min-width: 0 }
 header select { width: auto }
-.metric { width: 13rem }
+.metric { width: min(13rem, 40vw) }
 .unused { color: var(--muted-foreground); font-weight: 400 }
 .entry:not(.unused) { font-weight: 600 }
 

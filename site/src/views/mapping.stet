@@ -39,6 +39,7 @@ pub view Mapping(edit sheet: Table, number: Int, notation: Notation, year_end: t
         for scale in Scale.all { <option value={scale.name}>"In {scale.name}"</option> }
       </select>
     </header>
+    <p class="narrow-only muted">"Scroll sideways for each column's period."</p>
     <data_table.Table table={@table} label="Figures" cards={false}>
       view header(index, column) {
         if column.field.to_int() is some(at) {
