@@ -86,8 +86,9 @@ fn flow_over(flows: Flows, period: Period, may_estimate: Bool) -> Value? {
   }
 
   claim if result is some(value) and value.basis is :sum(terms) {
-    figures.total_of(terms) == value.amount
-      and every term in terms { is_current(term.figure, flows.reported) }
+    figures.total_of(terms) == value.amount and every term in terms {
+      flows.ledger.figures.has(term.figure) and is_current(term.figure, flows.reported)
+    }
   }
 
   if flows.ledger.figures.first_where(figure => figure.period == period) is some(figure) {
