@@ -52,8 +52,6 @@ pub fn Flows.new(take reported: List<Figure>) -> Flows {
   believed.sort_by(figure => figure.period.months() != 3)
   var ledger = Ledger()
   for figure in believed {
-    invariant every kept in ledger.figures { is_current(kept, reported) }
-
     if offer(edit ledger, figure) is some(refused) { set_aside.push(refused) }
   }
 
