@@ -57,6 +57,14 @@ pub fn Series.value(self, period: Period, may_estimate: Bool) -> Value? {
   claim if result is some(value) { may_estimate or value.status() != :estimated }
   claim if result is some(value) { (self is :balances(_)) == value.is_balance() }
   claim if self is :balances(balances) and result is some(value) { is_no_sum(value, balances) }
+  claim if result is some(value) and value.status() != :estimated {
+    match self {
+      :flows(flows) => flows.ledger.implies(period) == value.amount
+      :balances(balances) => value.basis is :balance(found)
+        and found.amount == value.amount
+        and is_latest(found, balances, period.to)
+    }
+  }
 
   match self {
     :flows(flows) => flow_over(flows, period, may_estimate)

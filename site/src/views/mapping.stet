@@ -45,6 +45,7 @@ pub view Mapping(edit sheet: Table, number: Int, notation: Notation, year_end: t
         if column.field.to_int() is some(at) {
           <th scope="col">
             if at < @sheet.columns.size {
+              // allow(old-index): its fields write at once, and a column is known only by its place.
               <ColumnHead
                 column={edit @sheet.columns[at]}
                 name={column.label}

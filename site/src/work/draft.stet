@@ -131,7 +131,7 @@ fn Draft.guess_table(self, index: Int) -> Table {
     if row.cells.all(cell => cell.has('%')) { continue }
 
     // The first row with a name wins, unless a total follows its parts.
-    holder = table.rows.first_where(other => other.metric == metric)
+    holder: read Row? = table.rows.first_where(other => other.metric == metric)
     if holder is some(first) and (is_total(first.name) or not is_total(row.name)) { continue }
     table.map_row(at, metric)
   }
