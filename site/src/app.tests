@@ -113,3 +113,12 @@ test "every screen fits a phone" {
     expect not tab.overflows_horizontally(css("html"))
   }
 }
+
+test "an estimated balance shows the two that it lies between" {
+  tab = open_tab("/")
+  tab.click("Cash")
+  tab.click("Estimate gaps")
+  tab.click("Brackenfell, End of Jun 2026: 145.4, estimated")
+  expect tab.texts(css(".sum li"))
+    == ["End of Mar 2026 149.6", "End of Sep 2026 141.2", "≈ 3 of 6 months along 145.4"]
+}

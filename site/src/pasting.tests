@@ -122,3 +122,21 @@ test "changing a company's year end warns about its other filings" {
   tab.type("Year ends in", "June")
   expect tab.is_visible(warning)
 }
+
+test "a restated balance says what it was" {
+  tab = pasted("$m 30 September 2026\nCash 140.0")
+  tab.type("Company", "Brackenfell")
+  tab.click("Confirm and save")
+  expect tab.texts(css(".headline")) == ["140 USD millions Reported"]
+  expect tab.texts(css(".note")) == [
+    "End of Sep 2026 was 141.2 in “Interim results, FY27”, and is restated to 140 by “Results to Sep 2026”.",
+  ]
+}
+
+test "a total that doesn't add up puts a caution on its quarters, unless that's rounding" {
+  (total, caution) = each((40, ", with a caution"), (31, ""))
+  tab = pasted("$m Q1 2026 Q2 2026 H1 2026\nRevenue 10 20 {total}")
+  tab.click("Confirm and save")
+  expect tab.is_visible("Acme, Jan–Mar 2026: 10.0, reported{caution}")
+  expect tab.is_visible("Acme, Apr–Jun 2026: 20.0, reported{caution}")
+}
