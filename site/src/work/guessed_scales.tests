@@ -1,0 +1,122 @@
+// Headings are put together from parts whose meaning is known, so the right scale is known too.
+import ../rules/amounts { Scale }
+import ./draft { Draft }
+
+table Named | scale: Scale | singular: Str {
+  thousands | :thousands   | "thousand"
+  millions  | :millions    | "million"
+  billions  | :billions    | "billion"
+}
+
+// In each wording, "#" stands for a word such as "million".
+const for_money: List<Text> = [
+  "in #s", "$ in #s", "dollars in #s", "€ #", "EUR #", "# EUR", "amounts in #s of euros",
+  "in #s of U.S. dollars", "dollars and shares in #s", "shares and dollars in #s",
+  "dollar and share amounts in #s", "expressed in #s of tenge",
+  "PLN #", "A$ #",
+]
+
+const for_shares: List<Text> = [
+  "shares in #s",
+  "share data in #s",
+  "share and per share amounts in #s",
+  "in #s of shares",
+  "#s of common shares",
+  "# shares",
+  "number of shares, which are reflected in #s",
+  "shares outstanding (in #s)",
+  "shares: #s",
+  "in #s for share counts",
+  "$ / shares in #s",
+]
+
+const sentences: List<Text> = [
+  "Revenue rose 8% to $1.2 #.", "Acme Reports Sales of EUR 950 #", "We spent a # dollars.",
+  "Orders passed two # euros", "Debt fell to $2000 #.", "We bought back 3 # shares.",
+  "Acme to buy back 3 # shares", "We serve #s of customers", "It is sold in #s of stores.",
+  "That saved hundreds of #s of dollars", "#s of dollars were saved.", "Sales were 12.5 USD #.",
+  "Revenue rose 8% to $1.2\n#.", "Revenue rose to 1.2\n# euros", "We hired 12,000 people.",
+  "Each got a $1,000 bonus.", "Sales rose to MSEK 950 (900).", "Profit was 12 MEUR.",
+  "Sales were £5 m, or $6.1 bn in all.", "Our call is at 5 p.m. today.",
+]
+
+data Part { named: Named, wording: u8 }
+
+fn Part.text(self, wordings: [Text]) -> Text {
+  wordings[@wording % wordings.size].replace("#", @named.singular)
+}
+
+type Clause = money(Part) | shares(Part)
+type Clauses = List<Clause> where it.size <= 3
+
+table Layout | start: Str                            | between: Str | end: Str {
+  commas     | "("                                   | ", "         | ")"
+  joined     | "("                                   | " and "      | ", except per share data)"
+  wrapped    | "("                                   | ";\n"        | ")"
+  brackets   | "("                                   | ") ("        | ")"
+  lines      | ""                                    | "\n"         | ""
+  viewer     | "Statements of Operations - USD ($) " | ", "         | ""
+}
+
+data Heading { sentence: Part?, clauses: Clauses, layout: Layout, has_cells: Bool }
+
+fn Heading.table(self) -> Text {
+  clauses = @clauses.map(clause => match clause {
+    :money(part) => part.text(for_money)
+    :shares(part) => part.text(for_shares)
+  })
+
+  gap = if @has_cells { "\t" } else { " " }
+  """
+    {@sentence.map(part => part.text(sentences)) else ""}
+    {@layout.start}{clauses.join(@layout.between)}{@layout.end}
+    {gap}Q3 2025{gap}Q3 2024
+    Revenue{gap}500{gap}400
+    """
+}
+
+// `otherwise` is what a table gets if it names no scale.
+fn Heading.right_scale(self, otherwise: Scale?) -> Scale? {
+  given =
+    @clauses.filter_map(clause => if clause is :money(part) { part.named.scale } else { none })
+  first = given.first() else return otherwise
+  if given.all(scale => scale == first) { first } else { none }
+}
+
+// The scale that's filled in for each table that has a line item.
+fn filled_in(pasted: Str) -> List<Scale?> {
+  var draft = Draft(none)
+  draft.paste(pasted)
+  draft.filing.tables
+    .filter(table => table.rows.any(row => row.metric is not none))
+    .map(table => table.scale)
+}
+
+test "a table's scale is the one that its heading gives for its money" (heading: Heading) {
+  expect filled_in(heading.table()) == [heading.right_scale(none)]
+}
+
+test "a table keeps the scale of the one above only if it names none" (
+  headings: (Heading, Heading, Heading),
+) {
+  var pasted = "", expected = List<Scale?>(), scale: Scale? = none
+  for heading in [headings.0, headings.1, headings.2] {
+    pasted += "{heading.table()}\n"
+    scale = heading.right_scale(scale)
+    expected.push(scale)
+  }
+
+  expect filled_in(pasted) == expected
+}
+
+test "no wording for shares and no sentence gives a scale, or hides the money's" {
+  rest = "Q3 2025\nRevenue 5"
+  for wording in for_shares + sentences {
+    other = wording.replace("#", "billion")
+    expect filled_in("{other}\n{rest}") == [none]
+    for money in for_money.map(it => it.replace("#", "thousand")) {
+      expect filled_in("{other}\n{money}\n{rest}") == [:thousands]
+      expect filled_in("{other} ({money})\n{rest}") == [:thousands]
+    }
+  }
+}
