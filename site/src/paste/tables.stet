@@ -6,20 +6,22 @@ import ./clues { Clue }
 import ./headings
 import ./lines { RawRow }
 import ./numbers
+import ./scales
 
 // `cells` has one for each column.
 pub data PastedRow { name: Text, cells: List<Text> }
 
-// `unplaced` names the rows whose figures couldn't be matched up with the columns.
+// `scales` are those that the heading gives for money. `unplaced` names the rows whose figures
+// couldn't be matched up with the columns.
 pub data PastedTable {
   heading: Text,
-  scale: Scale?,
+  scales: List<Scale>,
   columns: List<Clue>,
   rows: List<PastedRow>,
   unplaced: List<Text>,
 }
 
-data Block { heading: List<List<Text>>, rows: List<RawRow> }
+data Block { loose_number: Text, heading: List<List<Text>>, rows: List<RawRow> }
 
 pub fn read(pasted: Str) -> List<PastedTable> {
   var blocks = List<Block>(), above = List<List<Text>>()
@@ -28,7 +30,8 @@ pub fn read(pasted: Str) -> List<PastedTable> {
       :words(cells) => above.push(cells)
       :row(row) => {
         if blocks.is_empty() or above.any(cells => names_columns(cells)) {
-          blocks.push(Block { heading: above, rows: [] })
+          loose_number = loose_number_in(blocks.last()?.rows.last()) else ""
+          blocks.push(Block { loose_number, heading: above, rows: [] })
         }
 
         blocks[blocks.size - 1].rows.push(row)
@@ -38,6 +41,13 @@ pub fn read(pasted: Str) -> List<PastedTable> {
   }
 
   blocks.map(block => arrange(without_notes(block)))
+}
+
+// A sentence that wraps between "$1.2" and "billion" leaves a line that passes for a row.
+fn loose_number_in(above: read RawRow?) -> Text? {
+  row = try above
+  [only] = row.entries else return none
+  if row.is_padded and metrics.guess(row.name) is none { only.text } else { none }
 }
 
 // A line with a date heads new columns, unless it's mostly about something else, as in "Senior
@@ -106,24 +116,11 @@ fn arrange(block: Block) -> PastedTable {
   heading = block.heading.map(cells => cells.join(" ")).join("\n")
   PastedTable {
     heading,
-    scale: scale_in(heading),
+    scales: scales.for_money([block.loose_number] + block.heading.flatten()),
     columns: headings.for_columns(block.heading, positions),
     rows,
     unplaced,
   }
-}
-
-// The first that's mentioned wins, as in "in millions, except shares in thousands".
-fn scale_in(heading: Str) -> Scale? {
-  words = numbers.without_currency(heading).lower_ascii().replace("’", " ")
-  words.split_in(ascii_set(" \n(),.;:'")).filter_map(scale_named).first()
-}
-
-table scale_named(word: Str) -> Scale? {
-  "thousands" or "thousand" or "000" or "000s" or "keur" or "teur" or "ksek" or "kusd" => :thousands
-  "millions" or "million" or "m" or "mn" or "mm" or "meur" or "msek" or "musd" => :millions
-  "billions" or "billion" or "bn" => :billions
-  else                            => none
 }
 
 const currency_codes: List<Text> = [

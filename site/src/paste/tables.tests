@@ -50,9 +50,9 @@ test "references to notes aren't figures" {
 }
 
 test "the scale and the currency come from the headings" {
-  expect scale_in("(In millions, except shares in thousands)") == :millions
-  expect scale_in("£’000 £’000") == :thousands
-  expect scale_in("9M 2026") is none
+  expect scales.for_money(["(In millions, except shares in thousands)"]) == [:millions]
+  expect scales.for_money(["£’000 £’000"]) == [:thousands]
+  expect scales.for_money(["9M 2026"]).is_empty()
   expect currency_in("UNAUDITED, in €m") == "EUR"
   expect currency_in("CAD millions, $") == "CAD"
 }

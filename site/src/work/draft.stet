@@ -110,9 +110,11 @@ fn mappings_of(company: Company) -> Map<Text, Metric?> {
 
 fn Draft.guess_table(self, index: Int) -> Table {
   found = @found[index]
+
+  // A second statement seldom repeats the scale.
+  scales = @found[..=index].last_where(earlier => not earlier.scales.is_empty())?.scales
   var table = Table {
-    // A second statement seldom repeats the scale.
-    scale: @found[..=index].filter_map(earlier => earlier.scale).last(),
+    scale: if scales is some([only]) { only } else { none },
     columns: found.columns.map(clue => {
       (end, months) = headings.resolve(clue, @profile.year_end)
       Column {
