@@ -146,10 +146,24 @@ fn is_total(row_name: Str) -> Bool { metrics.plain_name(row_name).starts_with("t
 fn Draft.guess_again(edit self, before: Draft) {
   @filing.tables = List.filled_by(@found.size, index => {
     guess = @guess_table(index)
-    confirmed = before.filing.tables.get(index) else return guess
+    confirmed = before.confirmed_table(index) else return guess
     if before.found.get(index)?.heading != @found[index].heading { return guess }
     with_corrections(guess, before.guess_table(index), confirmed)
   })
+}
+
+// A filing may have been saved by a version that split its text into other tables than are found
+// now. Then a table's rows say which saved one it was in.
+fn Draft.confirmed_table(self, index: Int) -> Table? {
+  found = try @found.get(index)
+  if @filing.tables.size == @found.size { return @filing.tables[index] }
+  saved = try @filing.tables.max_by(table => table.rows.count(row => is_among(row, found)))
+  rows = saved.rows.filter(row => is_among(row, found))
+  if rows.is_empty() { none } else { Table { ..saved, rows } }
+}
+
+fn is_among(row: Row, found: PastedTable) -> Bool {
+  found.rows.any(other => other.name == row.name and other.cells.join("") == row.cells.join(""))
 }
 
 // Carries over each way in which `confirmed` differs from what had been guessed for it.

@@ -53,3 +53,44 @@ test "neither percentages nor a second total take a line item" {
   expect mapped(pasted("FY25\nSales 9\nTotal sales 100%")) == ["Revenue", "-"]
   expect mapped(pasted("FY25\nTotal sales 9\nTotal sales 4")) == ["Revenue", "-"]
 }
+
+// Opens a filing that was saved with one table, in thousands, for July to September.
+fn reopened(text: Str, rows: [Row]) -> Draft {
+  table = Table { scale: :thousands, columns: [Column { end: month(9), months: 3 }], rows }
+  filing = Filing { id: 2, title: "Old", pasted: text, notation: Notation {}, tables: [table] }
+  Draft.of(Company { id: 1, profile: Profile {}, filings: [filing] }, filing)
+}
+
+fn saved_row(name: Str, cell: Str) -> Row {
+  Row { name, cells: [cell], metric: metrics.guess(name) }
+}
+
+fn confirmed(draft: Draft) -> List<Text> {
+  filing = draft.finished().1
+  metrics.standard
+    .flat_map(metric => filing.readings(metric, 0))
+    .map(
+      it => "{it.source.row}, {it.source.scale.name}, {it.months else 0} to {periods.month_text(it.end)}"
+    )
+}
+
+test "a saved filing keeps its scale and periods, however its text is read now" {
+  heading = each(
+    "shares in Thousands, $ in Millions\tQ1-Q3 2025",
+    "shares in Thousands\tQ3 2025 cumulative",
+    "($ in thousands) ($ in millions)\tQ1+Q3 2025",
+  )
+  between = each("", "$bn\tFY2024\n")
+  text = "{heading}\nSales\t5\n{between}Revenue\t7\nEBIT\t2"
+  var draft = reopened(text, [
+    saved_row("Sales", "5"),
+    Row { ..saved_row("Revenue", "7"), metric: none },
+    saved_row("EBIT", "2"),
+  ])
+  expected: List<Text> = ["Sales, thousands, 3 to Sep 2025", "EBIT, thousands, 3 to Sep 2025"]
+  expect confirmed(draft) == expected
+  for mended in ["{text}1", "{text}12"] {
+    draft.paste(mended)
+    expect confirmed(draft) == expected
+  }
+}
