@@ -76,3 +76,13 @@ test "dates that are broken over lines are put together" {
 }
 
 expect rows_of("2026 2025\nNet income.......$10 $(9)") == [["Net income=$10|$(9)"]]
+
+test "tables with cells and tables from a PDF are all found in one paste" (have_cells: List<Bool>) {
+  pasted = have_cells.map(has_cells => "Q3 2025\nRevenue{if has_cells { "\t" } else { " " }}500")
+  expect rows_of(pasted.join("\n")).flatten() == List<Text>.filled(have_cells.size, "Revenue=500")
+}
+
+test "beside cells, a PDF's table is read, but not a title that ends in a number" {
+  expect rows_of("\tQ3 2025\nRevenue\t5\nQ3 2025\nCash 7") == [["Revenue=5"], ["Cash=7"]]
+  expect rows_of("October 2025\nExhibit 99.1\n\tQ3 2025\nRevenue\t5") == [["Revenue=5"]]
+}
