@@ -22,12 +22,24 @@ pub fn read(pasted: Str) -> List<Line> {
   var attempts = List<List<Line>>()
   for separator in separators {
     if text.has(separator) {
-      attempts.push(filled.map(line => from_cells(cells_of(line, separator))))
+      attempts.push(filled.chunks_by(line => line.has('\t')).flat_map(run => read_run(run, separator)))
     }
   }
 
   attempts.push(filled.map(line => from_words(line)))
   attempts.min_by(lines => -lines.count(line => line is :row(_))) else panic("one was just added")
+}
+
+// Lines without tabs are titles, unless they make a table of their own, with a date over a line item.
+fn read_run(run: [Text], separator: csv.Separator) -> List<Line> {
+  if separator == '\t' and not run[0].has('\t') {
+    plain = run.map(line => from_words(line))
+    item = plain.find_last_where(line => line is :row(row) and metrics.guess(row.name) is not none)
+    above = run[..item else 0].flat_map(line => clues.find_all(line))
+    if above.any(clue => clue.year is not none) { return plain }
+  }
+
+  run.map(line => from_cells(cells_of(line, separator)))
 }
 
 // Joins a date that's broken before its year, and takes out the dots that lead up to a figure.
