@@ -34,7 +34,7 @@ fn stated_in(words: [Word]) -> List<Scale> {
   found
 }
 
-// The words that say what a scale counts, as in "thousands of shares" or "million shares".
+// The words that say what a scale counts, as in "thousands of shares" or "million EUR".
 fn object_of(words: [Word], at: Int) -> [Word] {
   rest = words[at + 1..]
   var object = rest[..rest.find_where(word => is_break(word.text)) else rest.size]
@@ -47,8 +47,10 @@ fn object_of(words: [Word], at: Int) -> [Word] {
     object = object[..joint]
   }
 
-  is_attached =
-    text_at(object, 0) is "of" | "for" or (is_share_label(object) and text_at(words, at - 1) != "$")
+  before = text_at(words, at - 1)
+  is_attached = text_at(object, 0) is "of" | "for"
+    or (is_share_label(object) and before != "$")
+    or (object is [only] and only.text == "$" and (before != "in" or text_at(rest, 1) == "and"))
   if is_attached { object } else { object[..0] }
 }
 

@@ -68,6 +68,7 @@ test "shares don't hide the money's scale" {
       "Share capital (in millions)",
       "Shares|Amount|(in millions)",
       "Shares|$m",
+      "(million EUR and shares in thousands)",
       "[shares in thousands, $ in millions]",
       "$ in millions/shares in thousands",
       "(shares in thousands, all other amounts in millions)",
