@@ -1,12 +1,16 @@
 // Finds what the words of a heading say about a period, as in "Six months ended 30 June" or "2Q26".
 import time
 
+import ./quarters
+
 // `months_in` is how far into the fiscal year the period ends, which is 9 for "Q3". A column that
-// `is_other` holds no results, and may be a change or a forecast.
+// `is_other` holds no results, and may be a change or a forecast. One that `spans_quarters` has a
+// heading that speaks of several, and `months` is none if it doesn't say how many.
 pub data Clue {
   months: Int? = none,
   months_in: Int? = none,
   is_to_date: Bool = false,
+  spans_quarters: Bool = false,
   day: Int? = none,
   month: time.Month? = none,
   year: Int? = none,
@@ -14,13 +18,16 @@ pub data Clue {
   is_other: Bool = false,
 }
 
-pub fn Clue.has_length(self) -> Bool { @months is not none or @is_to_date }
+pub fn Clue.speaks_of_months(self) -> Bool { @months is not none or @spans_quarters }
+pub fn Clue.has_length(self) -> Bool { @speaks_of_months() or @is_to_date }
 
 // Takes from `fallback` whatever this doesn't say.
 pub fn Clue.over(self, fallback: Clue) -> Clue {
   dated = if @month is none { fallback } else { self }
+  sized = if @speaks_of_months() { self } else { fallback }
   Clue {
-    months: @months else fallback.months,
+    months: sized.months,
+    spans_quarters: sized.spans_quarters,
     months_in: @months_in else fallback.months_in,
     is_to_date: @is_to_date or fallback.is_to_date,
     day: dated.day,
@@ -38,7 +45,28 @@ pub fn year_in(word: Str) -> Int? {
 
 // The clues in the order that they're written.
 pub fn find_all(text: Str) -> List<Clue> {
-  words = words_of(text)
+  var plain = text.lower_ascii()
+  for dash in ["–", "—", "−", "‐", "‑", "‒"] { plain = plain.replace(dash, "-") }
+
+  mentions = quarters.find_all(plain)
+  var found = among(words_of(plain[..mentions.first()?.from else plain.size]))
+  for index, mention in mentions {
+    words = words_of(plain[mention.to..mentions.get(index + 1)?.from else plain.size])
+
+    // A number after "Q1-Q3" is its year, unless it starts a date.
+    (clue, used) = if numeric_date(words) is none {
+      with_short_year(mention.clue, words, 0)
+    } else {
+      (mention.clue, 0)
+    }
+
+    found += [clue] + among(words[used..])
+  }
+
+  found
+}
+
+fn among(words: [Text]) -> List<Clue> {
   var found = List<Clue>(), at = 0
   while at < words.size {
     rest = words[at..]
@@ -70,7 +98,7 @@ const spellings: List<(Text, Text)> = [
 // Letters and digits come apart, so "1Q26" is three words. A "/" stands for any mark between two
 // digits, and "to" for a dash after a month.
 fn words_of(text: Str) -> List<Text> {
-  bytes = text.replace("–", "-").replace("—", "-").lower_ascii().into_bytes()
+  bytes = text.bytes
   var spaced = ""
   for at, byte in bytes {
     (before, after) = (bytes.get(at - 1) else ' ', bytes.get(at + 1) else ' ')

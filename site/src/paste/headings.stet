@@ -1,29 +1,81 @@
 // Puts the clues in a table's headings together, to guess each column's period.
 import time
 
+import ../rules/metrics
 import ../rules/periods { Month, month_of, number_of }
 import ./clues { Clue }
+import ./quarters
+import ./scales
 
 // What the lines above a table say about each column. `positions` are the columns' places among a
 // line's cells. Lower lines are nearer to the figures, and so they win.
 pub fn for_columns(lines: [List<Text>], positions: [Int]) -> List<Clue> {
-  var columns = List.filled(positions.size, Clue {})
+  var columns = List.filled(positions.size, Clue {}), is_binding = false
   speaking = unstacked(lines, positions.size)
     .filter(cells => cells.any(cell => not clues.find_all(cell).is_empty()))
   for index, cells in speaking {
     found = across(cells, positions, is_lowest: index == speaking.size - 1)
-
-    // A title such as "January–September 2026" can't date both Q2 and Q3, so only its year is kept.
-    is_under_title = columns.all(clue => clue == columns[0])
-    if is_under_title and found.any(clue => clue.months_in != found[0].months_in) {
-      columns = columns.map(clue => Clue { year: clue.year })
+    if not found.is_empty() { columns = under(found, columns, is_binding) }
+    if cells.find_last_where(cell => goes_beyond_a_quarter(cell)) is some(at) {
+      is_binding = at > 0 or not is_title(cells[0])
     }
-
-    for at, clue in found { columns[at] = clue.over(columns[at]) }
   }
 
   columns
 }
+
+// Puts one line's clues under those from above it. If what's above `is_binding`, it heads these
+// columns, and isn't just a report's title.
+fn under(found: [Clue], above: [Clue], is_binding: Bool) -> List<Clue> {
+  is_shared = above.all(clue => clue == above[0])
+  names_quarters = is_shared and found.any(clue => clue.months_in != found[0].months_in)
+  names_lengths = is_shared and found.any(clue => clue.months is some(6 | 9))
+  List.filled_by(found.size, at => {
+    (clue, upper) = (found[at], above[at])
+
+    // A title such as "January–September 2026" can't date both Q2 and Q3, so only its year is kept.
+    // Nor can "Quarter ended September 30" date "Q1-Q2".
+    is_other_period = names_quarters
+      or (clue.spans_quarters and upper.months is not none and upper.months != clue.months)
+    var whole = clue.over(if is_other_period { Clue { year: upper.year } } else { upper })
+    if clue.spans_quarters { whole.months_in = clue.months_in }
+
+    // "Q3" under "Three Quarters Ended" is unclear, but Q1, Q2 and Q3 under "Q1-Q3" are its parts.
+    is_count = upper.months is not none and upper.months_in is none
+    is_part = names_lengths or (names_quarters and not is_count)
+    if is_binding and upper.spans_quarters and clue.months == 3 and not is_part {
+      whole.spans_quarters = true
+    }
+
+    whole
+  })
+}
+
+fn under_corner(found: [Clue], corner: Clue, text: Str) -> List<Clue> {
+  under(found, List.filled(found.size, corner), not is_title(text))
+}
+
+fn goes_beyond_a_quarter(text: Str) -> Bool {
+  clues.find_all(text).any(clue => clue.spans_quarters)
+}
+
+// A title or a sentence has words that no column's heading needs, as in "Interim report Q1-Q3".
+fn is_title(text: Str) -> Bool {
+  metrics.plain_name(text)
+    .words()
+    .list()
+    .any(
+      word => word.size > 4
+        and not fillers.has(word)
+        and not scales.is_unit(word)
+        and clues.find_all(word).is_empty()
+    )
+}
+
+const fillers: List<Text> = [
+  "ended", "ending", "through", "period", "unaudited", "first", "second", "third", "fourth",
+  "three", "trailing", "rolling", "consecutive",
+]
 
 // A PDF may give each column's date a line to itself. This puts those back on one line.
 fn unstacked(lines: [List<Text>], count: Int) -> List<List<Text>> {
@@ -54,7 +106,7 @@ fn across(cells: [Text], positions: [Int], is_lowest: Bool = false) -> List<Clue
       == positions.count(at => not cells[at].is_empty())
   corner = Clue { ..whole_cell(cells[0]), is_other: false }
   if is_lined_up {
-    return lined_up(cells, positions, is_lowest).map(clue => clue.over(corner))
+    return under_corner(lined_up(cells, positions, is_lowest), corner, cells[0])
   }
 
   found = cells[1..].map(cell => whole_cell(cell)).filter(clue => clue != Clue {})
@@ -62,7 +114,7 @@ fn across(cells: [Text], positions: [Int], is_lowest: Bool = false) -> List<Clue
   // A copy that starts at the first heading leaves out the empty corner.
   is_corner_a_heading = corner != Clue {} and positions.size % (found.size + 1) == 0
   spread(
-    if is_corner_a_heading { [corner] + found } else { found.map(clue => clue.over(corner)) },
+    if is_corner_a_heading { [corner] + found } else { under_corner(found, corner, cells[0]) },
     positions.size,
   )
 }
@@ -86,14 +138,19 @@ fn spread(found: [Clue], count: Int) -> List<Clue> {
     return List.filled(count, Clue { ..only, is_restated: none, is_other: false })
   }
 
-  if found.is_empty() or count % found.size != 0 { return [] }
+  if found.is_empty() or count % found.size != 0 {
+    // There's no telling which of the columns has several quarters.
+    return if has_several_quarters(found) { List.filled(count, quarters.unclear) } else { [] }
+  }
+
   List.filled_by(count, at => found[at * found.size / count])
 }
 
 // The longer length wins, so that "Q3 LTM" is twelve months.
 fn whole_cell(text: Str) -> Clue {
+  found = clues.find_all(text)
   var whole = Clue {}
-  for clue in clues.find_all(text) {
+  for clue in found {
     var months = [whole.months, clue.months].filter_map(length => length).max()
     if whole.month is some(first) and clue.month is some(last) {
       months = (last - first).floor_mod(12) + 1
@@ -102,7 +159,18 @@ fn whole_cell(text: Str) -> Clue {
     whole = Clue { ..clue.over(whole), months }
   }
 
-  whole
+  // But the "year" of "first three quarters of the year" is no length.
+  several = found.first_where(clue => clue.spans_quarters)?.months
+  Clue { ..whole, months: several else whole.months, spans_quarters: has_several_quarters(found) }
+}
+
+// Two that are named one by one, as in "Q1, Q2", are several too.
+fn has_several_quarters(found: [Clue]) -> Bool {
+  named = found.filter(clue => clue.months == 3).filter_map(clue => clue.months_in)
+  years = Set.of(found.filter_map(clue => clue.year))
+  found.any(clue => clue.spans_quarters)
+    or Set.of(named).size > 1
+    or (named.size > 1 and years.size > 1)
 }
 
 // Text from a PDF has no cells, so a new heading starts wherever something is said a second time.
@@ -130,7 +198,7 @@ pub fn phrases(text: Str) -> List<Clue> {
 fn continues(phrase: Clue, clue: Clue) -> Bool {
   if phrase.is_other or clue.is_other { return false }
   if clue.is_to_date { return phrase.year is none }
-  (phrase.months is none or clue.months is none)
+  not (phrase.speaks_of_months() and clue.speaks_of_months())
     and (phrase.month is none or clue.month is none)
     and (phrase.year is none or clue.year is none)
     and (phrase.is_restated is none or clue.is_restated is none)
@@ -138,7 +206,19 @@ fn continues(phrase: Clue, clue: Clue) -> Bool {
 
 // Returns the month in which a column ends, and how many months it covers.
 pub fn resolve(clue: Clue, year_end: time.Month) -> (Month?, Int?) {
+  // Several quarters are never filled in as one.
+  claim if clue.spans_quarters and result.1 is some(months) { months > 3 }
+
   if clue.is_other { return (none, none) }
+  if clue.spans_quarters {
+    is_dated = clue.month is not none
+    is_clear = (clue.months else 0) > 3 and (is_dated or clue.months_in is not none)
+    return (
+      if is_clear or is_dated { end_of(clue, year_end) } else { none },
+      if is_clear { clue.months } else { none },
+    )
+  }
+
   end = end_of(clue, year_end) else return (none, clue.months)
   if clue.is_to_date {
     return (end, (number_of(end) - year_end - 1).floor_mod(12) + 1)
@@ -168,6 +248,10 @@ pub fn suggested_year_end(columns: [Clue]) -> time.Month? {
   dated = columns.filter(clue => clue.month is not none and (clue.months else 0) >= 6)
 
   // Nine months say more than twelve, which may be a trailing year.
-  (end, months) = resolve(try dated.min_by(clue => clue.months else 0), 12)
-  number_of((try end) - (try months))
+  shortest = try dated.min_by(clue => clue.months else 0)
+  (end, months) = resolve(shortest, 12)
+
+  // "Q2-Q3" ends nine months into the year.
+  months_in = if shortest.spans_quarters { shortest.months_in else months } else { months }
+  number_of((try end) - (try months_in))
 }

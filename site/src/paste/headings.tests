@@ -57,3 +57,56 @@ test "a title's dates don't override columns that name different quarters" {
   expect guesses(["Interim report January–September 2025", "Q3 Q2 9M 2025 FY2024"], 4)
     == ["Jul–Sep 2025", "Apr–Jun 2025", "Jan–Sep 2025", "Jan–Dec 2024"]
 }
+
+test "other ways to give three quarters" {
+  heading = each(
+    "First three quarters of 2025",
+    "Quarters 1-3 2025",
+    "First to third quarter 2025",
+    "1.-3. Quarter 2025",
+    "Q1−Q3 2025",
+    "Q1-Q3 30.09.2025",
+    "3 qtrs to 30 Sep 2025",
+    "Q1-Q3 YTD 2025",
+  )
+  expect guesses(["{each("", "|")}{heading}"], 1) == ["Jan–Sep 2025"]
+}
+
+expect guesses([each("|Q4 2024 – Q2 2025", "4Q24-2Q25", "|Three quarters to Q2 2025")], 1)
+  == ["Oct 2024–Jun 2025"]
+
+expect guesses(["|H1 2025 (Q1+Q2)"], 1) == ["Jan–Jun 2025"]
+expect suggested_year_end(phrases("Q2-Q3 30 September 2025")) == 12
+
+test "a dash or a number beside one quarter doesn't make a range" {
+  heading = each(
+    "Q1-25",
+    "Q1 - 2025",
+    "Q1-FY25",
+    "Q1 2025 - unaudited",
+    "Q1 - 3 months to March 2025",
+    "Q1 to 3 April 2025",
+
+    "Table 2-First Quarter 2025",
+    "First-quarter 2025",
+    "One quarter ended March 31, 2025",
+  )
+  expect guesses(["|{heading}"], 1) == ["Jan–Mar 2025"]
+}
+
+test "a title that speaks of several quarters gives way to the columns" {
+  title = each("Interim report Q1-Q3 2025", "Sales have grown for six consecutive quarters.")
+  expect guesses([title, each("Q3 2025 Q3 2024", "Quarter ended September 30, 2025 2024")], 2)
+    == ["Jul–Sep 2025", "Jul–Sep 2024"]
+}
+
+test "quarters under a range are its parts, but under a count they're unclear" {
+  between = each("", "\n")
+  expect guesses("{each("Q1-Q3 2025", "Last five quarters")}{between}|Q1 2025|Q3 2025".lines(), 2)
+    == ["Jan–Mar 2025", "Jul–Sep 2025"]
+  expect guesses("Trailing four quarters{between}|Q1 2025|Q3 2025".lines(), 2) == ["?", "?"]
+}
+
+test "a title's quarter isn't used if a range can't be matched to its column" {
+  expect guesses(["Third quarter report", "Q3 Q1-Q3", "2025 2024 2025"], 3) == ["?", "?", "?"]
+}

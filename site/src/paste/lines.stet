@@ -22,7 +22,9 @@ pub fn read(pasted: Str) -> List<Line> {
   var attempts = List<List<Line>>()
   for separator in separators {
     if text.has(separator) {
-      attempts.push(filled.chunks_by(line => line.has('\t')).flat_map(run => read_run(run, separator)))
+      attempts.push(
+        filled.chunks_by(line => line.has('\t')).flat_map(run => read_run(run, separator))
+      )
     }
   }
 
@@ -30,7 +32,8 @@ pub fn read(pasted: Str) -> List<Line> {
   attempts.min_by(lines => -lines.count(line => line is :row(_))) else panic("one was just added")
 }
 
-// Lines without tabs are titles, unless they make a table of their own, with a date over a line item.
+// Lines without tabs are titles, unless they make a table of their own, with a date over a line
+// item.
 fn read_run(run: [Text], separator: csv.Separator) -> List<Line> {
   if separator == '\t' and not run[0].has('\t') {
     plain = run.map(line => from_words(line))
@@ -115,14 +118,24 @@ fn from_words(line: Str) -> Line {
     is_padded: true,
   }
 
-  ends_in_date = row.entries is [only] and only.text.size <= 2 and ends_in_period(row.name)
+  ends_in_date = may_end_period(row.entries) and ends_in_period(row.name)
   if has_figures(row) and not ends_in_date { :row(row) } else { :words([line.trim()]) }
 }
 
-// As in "June 30" or "Q2 26", whose number is no figure.
+// As in "June 30", "Q2 26" or "Q1 – 3 2026", whose numbers are no figures.
+fn may_end_period(entries: [Entry]) -> Bool {
+  match entries {
+    [only] => only.text.size <= 2
+    [dash, last, year] =>
+      numbers.is_dash(dash.text) and last.text.size == 1 and clues.year_in(year.text) is not none
+    else => false
+  }
+}
+
 fn ends_in_period(name: Str) -> Bool {
   last_word = name.cut_last(' ').1 else name
-  clues.find_all(last_word).any(clue => clue.month is not none or clue.months_in is not none)
+  clues.find_all(last_word)
+    .any(clue => clue.month is not none or clue.months_in is not none or clue.spans_quarters)
 }
 
 fn is_padding(cell: Str) -> Bool {

@@ -12,6 +12,9 @@ pub fn for_money(pieces: [Text]) -> List<Scale> {
   Set.of(statements(pieces).flat_map(words => stated_in(words))).keys()
 }
 
+// Whether a word in lower case names a scale or a currency.
+pub fn is_unit(word: Str) -> Bool { scale_named(word) is not none or currencies.has(word) }
+
 // `text` is in lower case, and is "$" for any currency. A word that `is_plain` was written in small
 // letters alone, as most words of a sentence are.
 data Word { text: Text, is_plain: Bool }

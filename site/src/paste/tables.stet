@@ -54,6 +54,9 @@ fn loose_number_in(above: read RawRow?) -> Text? {
 // notes due 2031".
 fn names_columns(cells: [Text]) -> Bool {
   found = cells.flat_map(cell => clues.find_all(cell))
+
+  // However long its heading is, a column of several quarters mustn't pass for the one above it.
+  if found.any(clue => clue.spans_quarters) and not cells[0].ends_with(".") { return true }
   dates = found.count(clue => clue.year is not none or clue.month is not none)
 
   // The words of a row's name are in the first cell. Asides and numbers aren't counted.

@@ -59,7 +59,8 @@ test "the scale and the currency come from the headings" {
 
 const pieces: List<Text> = [
   "\n", "\t", " ", ",", "|", "\"", "$", ")", "%", "-", "/", "—", "1", "30", "2026", "1,234", "Q",
-  "FY", "June", "Note", "months", "Revenue",
+  "FY", "June", "Note", "months", "Revenue", "3", "+", "(", ".", "three", "third", "quarters",
+  "cumulative", "million", "shares", "of", "in",
 ]
 
 test "any text gives rows that fit their columns" (drawn: List<u8>) {
@@ -85,4 +86,12 @@ test "tables with cells and tables from a PDF are all found in one paste" (have_
 test "beside cells, a PDF's table is read, but not a title that ends in a number" {
   expect rows_of("\tQ3 2025\nRevenue\t5\nQ3 2025\nCash 7") == [["Revenue=5"], ["Cash=7"]]
   expect rows_of("October 2025\nExhibit 99.1\n\tQ3 2025\nRevenue\t5") == [["Revenue=5"]]
+}
+
+test "several quarters head a new table under any title, but not in a sentence" {
+  (above, below) = ("Q3 2025\nRevenue 5", "Capex 7")
+  expect rows_of("{above}\nConsolidated statement of cash flows Q1-Q3 2025\n{below}")
+    == [["Revenue=5"], ["Capex=7"]]
+  expect rows_of("{above}\nThis includes costs that arose in Q1-Q2 2025.\n{below}")
+    == [["Revenue=5", "Capex=7"]]
 }

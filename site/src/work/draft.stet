@@ -112,7 +112,9 @@ fn Draft.guess_table(self, index: Int) -> Table {
   found = @found[index]
 
   // A second statement seldom repeats the scale.
-  scales = @found[@found[..=index].find_last_where(earlier => not earlier.scales.is_empty()) else index].scales
+  scales = @found[
+    @found[..=index].find_last_where(earlier => not earlier.scales.is_empty()) else index
+  ].scales
   var table = Table {
     scale: if scales is [only] { only } else { none },
     columns: found.columns.map(clue => {
