@@ -1,7 +1,9 @@
 // Finds what the words of a heading say about a period, as in "Six months ended 30 June" or "2Q26".
 import time
 
+import ../rules/metrics
 import ./quarters
+import ./scales
 
 // `months_in` is how far into the fiscal year the period ends, which is 9 for "Q3". A column that
 // `is_other` holds no results, and may be a change or a forecast. One that `spans_quarters` has a
@@ -74,6 +76,7 @@ fn among(words: [Text]) -> List<Clue> {
         else fiscal_part(rest)
         else written_date(rest)
         else counted(rest)
+        else cumulative(rest)
         else single_word(rest) {
       some((clue, used)) => {
         found.push(clue)
@@ -230,6 +233,39 @@ fn counted(words: [Text]) -> Match? {
     ("weeks" | "week", count) if 12 <= count <= 53 => (Clue { months: (count + 6) / 13 * 3 }, 2)
     else => none
   }
+}
+
+// A column that may or may not be the year to date.
+pub const maybe_to_date = Clue { is_to_date: true, spans_quarters: true }
+
+pub fn says_cumulative(text: Str) -> Bool {
+  words_of(text.lower_ascii()).any(word => is_cumulative(word))
+}
+
+fn is_cumulative(word: Str) -> Bool { word is "cumulative" | "cumulatively" | "cumulated" | "cum" }
+
+// "Cumulative effect" starts a row's name, and "Cumulative sales" may only start a headline.
+fn cumulative(words: [Text]) -> Match? {
+  if not is_cumulative(words[0]) { return none }
+  if counted(words[1..]) is some((clue, used)) and clue.months != 3 { return (clue, used + 1) }
+  match word_at(words, 1) {
+    "effect" | "translation" | "foreign" | "preferred" | "preference" | "redeemable" => none
+    "figures" | "results" | "basis" | "total" | "totals" => (Clue { is_to_date: true }, 1)
+    _ if words[1..].first_items(2).any(word => is_other_word(word)) => (maybe_to_date, 1)
+    else => (Clue { is_to_date: true }, 1)
+  }
+}
+
+// A title or a sentence has words that no column's heading needs, as in "Interim report Q1-Q3".
+pub fn has_other_words(text: Str) -> Bool {
+  words_of(metrics.plain_name(text)).any(word => is_other_word(word))
+}
+
+fn is_other_word(word: Str) -> Bool {
+  is_filler = word is "ended" | "ending" | "through" | "period" | "unaudited" | "actual"
+    | "trailing" | "rolling" | "consecutive"
+  is_clue = is_cumulative(word) or month_in(word) is not none or single_word([word]) is not none
+  word.size > 4 and not is_filler and not is_clue and not scales.is_unit(word)
 }
 
 fn single_word(words: [Text]) -> Match? {

@@ -1,11 +1,9 @@
 // Puts the clues in a table's headings together, to guess each column's period.
 import time
 
-import ../rules/metrics
 import ../rules/periods { Month, month_of, number_of }
 import ./clues { Clue }
 import ./quarters
-import ./scales
 
 // What the lines above a table say about each column. `positions` are the columns' places among a
 // line's cells. Lower lines are nearer to the figures, and so they win.
@@ -30,23 +28,30 @@ fn under(found: [Clue], above: [Clue], is_binding: Bool) -> List<Clue> {
   is_shared = above.all(clue => clue == above[0])
   names_quarters = is_shared and found.any(clue => clue.months_in != found[0].months_in)
   names_lengths = is_shared and found.any(clue => clue.months is some(6 | 9))
+  marks_to_date = is_shared and found.any(clue => clue.is_to_date)
   List.filled_by(found.size, at => {
     (clue, upper) = (found[at], above[at])
 
-    // A title such as "January–September 2026" can't date both Q2 and Q3, so only its year is kept.
-    // Nor can "Quarter ended September 30" date "Q1-Q2".
+    // A title such as "January–September 2026" can't date both Q2 and Q3, or "Q1-Q2", so only its
+    // year is kept.
     is_other_period = names_quarters
       or (clue.spans_quarters and upper.months is not none and upper.months != clue.months)
     var whole = clue.over(if is_other_period { Clue { year: upper.year } } else { upper })
-    if clue.spans_quarters { whole.months_in = clue.months_in }
+    if clue.spans_quarters or (clue.is_to_date and clue.month is not none) {
+      whole.months_in = clue.months_in
+    }
 
-    // "Q3" under "Three Quarters Ended" is unclear, but Q1, Q2 and Q3 under "Q1-Q3" are its parts.
-    is_count = upper.months is not none and upper.months_in is none
-    is_part = names_lengths or (names_quarters and not is_count)
-    if is_binding and upper.spans_quarters and clue.months == 3 and not is_part {
+    // Q1, Q2 and Q3 are the parts of "Q1-Q3", but each may be "Cumulative" or "Four quarters to".
+    fits_any_quarter = upper.months_in is none and (upper.is_to_date or upper.months is not none)
+    is_overruled = marks_to_date
+      or (names_lengths and upper.speaks_of_months())
+      or (names_quarters and not (is_binding and fits_any_quarter and clue.months_in is not none))
+    if upper.spans_quarters and is_binding and not is_overruled and clue.months == 3 {
       whole.spans_quarters = true
     }
 
+    whole.is_to_date =
+      clue.is_to_date or (upper.is_to_date and not upper.spans_quarters and not is_overruled)
     whole
   })
 }
@@ -56,26 +61,14 @@ fn under_corner(found: [Clue], corner: Clue, text: Str) -> List<Clue> {
 }
 
 fn goes_beyond_a_quarter(text: Str) -> Bool {
-  clues.find_all(text).any(clue => clue.spans_quarters)
+  clues.find_all(text).any(clue => clue.spans_quarters or clue.is_to_date)
 }
 
-// A title or a sentence has words that no column's heading needs, as in "Interim report Q1-Q3".
+// "Income statement, cumulative" heads the columns, but "Cumulative sales doubled." doesn't.
 fn is_title(text: Str) -> Bool {
-  metrics.plain_name(text)
-    .words()
-    .list()
-    .any(
-      word => word.size > 4
-        and not fillers.has(word)
-        and not scales.is_unit(word)
-        and clues.find_all(word).is_empty()
-    )
+  if not clues.says_cumulative(text) { return clues.has_other_words(text) }
+  text.ends_with(".") and clues.find_all(text).has(clues.maybe_to_date)
 }
-
-const fillers: List<Text> = [
-  "ended", "ending", "through", "period", "unaudited", "first", "second", "third", "fourth",
-  "three", "trailing", "rolling", "consecutive",
-]
 
 // A PDF may give each column's date a line to itself. This puts those back on one line.
 fn unstacked(lines: [List<Text>], count: Int) -> List<List<Text>> {
@@ -98,7 +91,7 @@ fn is_one_date(cells: [Text]) -> Bool {
 // Returns a clue for each column, or nothing if the line can't be matched up with them.
 fn across(cells: [Text], positions: [Int], is_lowest: Bool = false) -> List<Clue> {
   if cells[1..].all(cell => clues.find_all(cell).is_empty()) {
-    return spread(phrases(cells[0]), positions.size)
+    return across_text(cells[0], positions.size)
   }
 
   is_lined_up = positions.all(at => at < cells.size)
@@ -132,18 +125,51 @@ fn lined_up(cells: [Text], positions: [Int], is_lowest: Bool) -> List<Clue> {
   found
 }
 
+// Without cells, "Cumulative" may end one heading or start the next. A column is left unclear if
+// both readings fit the table, and they differ on it.
+fn across_text(text: Str, count: Int) -> List<Clue> {
+  if not clues.says_cumulative(text) { return spread(phrases(text), count) }
+  (leading, trailing) = (phrases(text, to_date: :leads), phrases(text, to_date: :trails))
+  readings: List<List<Clue>> = if clues.find_all(text).first()?.is_to_date == true {
+    // Said once at the start, it may be meant for all of them.
+    is_once = leading.count(clue => clue.is_to_date) == 1
+    [
+      leading,
+      leading.map(clue => Clue {
+        ..clue,
+        is_to_date: clue.is_to_date or (is_once and (clue.months else 3) == 3),
+      }),
+    ]
+  } else if text.contains("cum") or text.contains("(Cum") {
+    [trailing]
+  } else {
+    [leading, trailing]
+  }
+
+  fitting = readings.filter(found => fits(found, count)).map(found => spread(found, count))
+  first = fitting.first() else return spread(readings[0], count)
+  List.filled_by(count, at => if fitting.all(other => other[at] == first[at]) {
+    first[at]
+  } else {
+    clues.maybe_to_date
+  })
+}
+
+fn fits(found: [Clue], count: Int) -> Bool { not found.is_empty() and count % found.size == 0 }
+
 // Two headings over four columns cover two each.
 fn spread(found: [Clue], count: Int) -> List<Clue> {
   if found is [only] {
     return List.filled(count, Clue { ..only, is_restated: none, is_other: false })
   }
 
-  if found.is_empty() or count % found.size != 0 {
-    // There's no telling which of the columns has several quarters.
-    return if has_several_quarters(found) { List.filled(count, quarters.unclear) } else { [] }
+  if fits(found, count) {
+    return List.filled_by(count, at => found[at * found.size / count])
   }
 
-  List.filled_by(count, at => found[at * found.size / count])
+  // There's no telling which of the columns have more than one quarter.
+  if found.any(clue => clue.is_to_date) { return List.filled(count, clues.maybe_to_date) }
+  if has_several_quarters(found) { List.filled(count, quarters.unclear) } else { [] }
 }
 
 // The longer length wins, so that "Q3 LTM" is twelve months.
@@ -173,11 +199,14 @@ fn has_several_quarters(found: [Clue]) -> Bool {
     or (named.size > 1 and years.size > 1)
 }
 
+// Where a word such as "YTD" stands in its heading.
+pub type Placing = leads | before_year | trails
+
 // Text from a PDF has no cells, so a new heading starts wherever something is said a second time.
-pub fn phrases(text: Str) -> List<Clue> {
+pub fn phrases(text: Str, to_date: Placing = :before_year) -> List<Clue> {
   var found = List<Clue>()
   for clue in clues.find_all(text) {
-    if found.last() is some(last) and continues(last, clue) {
+    if found.last() is some(last) and continues(last, clue, to_date) {
       found[found.size - 1] = clue.over(last)
     } else {
       found.push(clue)
@@ -195,9 +224,16 @@ pub fn phrases(text: Str) -> List<Clue> {
   found
 }
 
-fn continues(phrase: Clue, clue: Clue) -> Bool {
+fn continues(phrase: Clue, clue: Clue, to_date: Placing) -> Bool {
   if phrase.is_other or clue.is_other { return false }
-  if clue.is_to_date { return phrase.year is none }
+  if clue.is_to_date {
+    return match to_date {
+      :leads => not phrase.has_length() and phrase.month is none
+      :before_year => phrase.year is none
+      :trails => not phrase.is_to_date
+    }
+  }
+
   not (phrase.speaks_of_months() and clue.speaks_of_months())
     and (phrase.month is none or clue.month is none)
     and (phrase.year is none or clue.year is none)
@@ -221,7 +257,10 @@ pub fn resolve(clue: Clue, year_end: time.Month) -> (Month?, Int?) {
 
   end = end_of(clue, year_end) else return (none, clue.months)
   if clue.is_to_date {
-    return (end, (number_of(end) - year_end - 1).floor_mod(12) + 1)
+    months = (number_of(end) - year_end - 1).floor_mod(12) + 1
+
+    // If a dated "Q3 cumulative" doesn't come to nine months, the year end may be wrong.
+    return (end, if (clue.months_in else months) == months { months } else { none })
   }
 
   (end, if clue.month is none { clue.months else 12 } else { clue.months })

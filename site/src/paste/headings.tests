@@ -110,3 +110,44 @@ test "quarters under a range are its parts, but under a count they're unclear" {
 test "a title's quarter isn't used if a range can't be matched to its column" {
   expect guesses(["Third quarter report", "Q3 Q1-Q3", "2025 2024 2025"], 3) == ["?", "?", "?"]
 }
+
+test "one cumulative may head every column" {
+  title = each(
+    "Cumulative",
+    "$m, cumulative",
+    "Income statement (cumulative)",
+    "Figures are cumulative.",
+    "YTD",
+  )
+  expect guesses("{title}{each("", "\n")}|Q2 2025|Q3 2025|FY2025".lines(), 3)
+    == ["Jan–Jun 2025", "Jan–Sep 2025", "Jan–Dec 2025"]
+}
+
+test "columns that say which of them is cumulative overrule the title" {
+  title = each("Third quarter and cumulative results", "Quarterly and Cumulative Results")
+  expect guesses([title, each("|Q3 2025|9M 2025", "|Q3 2025|Q3 2025 cumulative")], 2)
+    == ["Jul–Sep 2025", "Jan–Sep 2025"]
+}
+
+test "a cumulative quarter may stand beside an individual one" {
+  gap = each("|", " ")
+  lines = "{gap}Individual Quarter{gap}Cumulative Quarter\n{gap}3 months ended{gap}9 months ended\n30 Sep 2025"
+  expect guesses(lines.lines(), 2) == ["Jul–Sep 2025", "Jan–Sep 2025"]
+}
+
+test "a cumulative that's about something else changes no column" {
+  other = each("Cumulative sales passed a million.", "Cumulative effect of a new standard")
+  expect guesses([other, "Three months ended September 30, 2025"], 1) == ["Jul–Sep 2025"]
+  expect guesses(["Cumulative 12 months to June 2025"], 1) == ["Jul 2024–Jun 2025"]
+}
+
+test "a cumulative that can be read two ways leaves the length open" {
+  expect guesses(["Q2 2025 Cumulative Q3 2025"], 2) == ["?", "?"]
+  expect guesses(["Cumulative Q2 2025 Q3 2025"], 2) == ["Jan–Jun 2025", "?"]
+  expect guesses(["Cumulative sales double", "Q2 2025 Q3 2025"], 2) == ["?", "?"]
+  expect guesses(["Q2 cumulative", "Mar 30, 2025"], 1) == ["at Mar 2025"]
+  expect guesses(["Q2 cumulative", "Mar 30, 2025"], 1, year_end: 9) == ["Oct 2024–Mar 2025"]
+}
+
+expect guesses(["Q3 2025 report", "|YTD Sep 2025|YTD Jun 2025"], 2)
+  == ["Jan–Sep 2025", "Jan–Jun 2025"]

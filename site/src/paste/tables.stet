@@ -56,7 +56,9 @@ fn names_columns(cells: [Text]) -> Bool {
   found = cells.flat_map(cell => clues.find_all(cell))
 
   // However long its heading is, a column of several quarters mustn't pass for the one above it.
-  if found.any(clue => clue.spans_quarters) and not cells[0].ends_with(".") { return true }
+  is_longer = found.any(clue => clue.spans_quarters and not clue.is_to_date)
+    or (found.any(clue => clue.is_to_date) and found.any(clue => clue.months_in is not none))
+  if is_longer and not cells[0].ends_with(".") { return true }
   dates = found.count(clue => clue.year is not none or clue.month is not none)
 
   // The words of a row's name are in the first cell. Asides and numbers aren't counted.

@@ -122,7 +122,7 @@ const cumulatives: List<List<Text>> = [
   ["Q> cumulative #"],
   ["Cumulative", "Q> #"],
   ["Q> #", "cumulative"],
-  ["Cumulative Q>", "#"],
+  ["Cumulative Q>", "FY#"],
   ["Q> Cumulative", "FY@"],
 ]
 
@@ -162,4 +162,12 @@ test "several quarters that can't be told get no length, whatever the title says
   above: Text = ["", "Third quarter report", "Quarter ended September 30, 2025"][title % 3]
   lines = unclear[style % unclear.size].map(wording => [span.text(wording)].list())
   expect filled_in([[above].list()] + lines, has_cells, 12).map(it => it.1) == [none]
+}
+
+test "bare years date the columns above them if they're a run, and otherwise the page asks" {
+  upper: List<Text> = ["Cumulative Q3", "Q1-Q3"]
+  has_cells = each(false, true)
+  expect filled_in([upper, ["2025", "2024"]], has_cells, 12)
+    == right([Span { first: 1, last: 3, year: 2025 }, Span { first: 1, last: 3, year: 2024 }], 12)
+  expect filled_in([upper, ["2022", "2020"]], has_cells, 12).map(it => it.0) == [none, none]
 }
