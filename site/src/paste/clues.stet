@@ -48,7 +48,12 @@ pub fn year_in(word: Str) -> Int? {
 // The clues in the order that they're written.
 pub fn find_all(text: Str) -> List<Clue> {
   var plain = text.lower_ascii()
-  for dash in ["–", "—", "−", "‐", "‑", "‒"] { plain = plain.replace(dash, "-") }
+  for dash in ["–", "—", "−", "‐", "‑", "‒", "~", "--", ".."] { plain = plain.replace(dash, "-") }
+
+  // In "Quarterly report Q1-Q3", the first word gives no length.
+  if plain.contains("quarterly") and not quarters.find_all(plain).is_empty() {
+    plain = plain.replace("quarterly", "")
+  }
 
   mentions = quarters.find_all(plain)
   var found = among(words_of(plain[..mentions.first()?.from else plain.size]))

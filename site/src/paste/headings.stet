@@ -34,8 +34,10 @@ fn under(found: [Clue], above: [Clue], is_binding: Bool) -> List<Clue> {
 
     // A title such as "January–September 2026" can't date both Q2 and Q3, or "Q1-Q2", so only its
     // year is kept.
+    is_other_length =
+      clue.speaks_of_months() and upper.speaks_of_months() and clue.months != upper.months
     is_other_period = names_quarters
-      or (clue.spans_quarters and upper.months is not none and upper.months != clue.months)
+      or (is_other_length and (clue.spans_quarters or (upper.spans_quarters and not names_lengths)))
     var whole = clue.over(if is_other_period { Clue { year: upper.year } } else { upper })
     if clue.spans_quarters or (clue.is_to_date and clue.month is not none) {
       whole.months_in = clue.months_in
@@ -91,7 +93,15 @@ fn is_one_date(cells: [Text]) -> Bool {
 // Returns a clue for each column, or nothing if the line can't be matched up with them.
 fn across(cells: [Text], positions: [Int], is_lowest: Bool = false) -> List<Clue> {
   if cells[1..].all(cell => clues.find_all(cell).is_empty()) {
-    return across_text(cells[0], positions.size)
+    found = across_text(cells[0], positions.size)
+
+    // The quarters that a sentence speaks of may not be the table's.
+    is_sentence = cells[0].ends_with(".") and is_title(cells[0])
+    return found.map(clue => if is_sentence and clue.spans_quarters {
+      quarters.unclear
+    } else {
+      clue
+    })
   }
 
   is_lined_up = positions.all(at => at < cells.size)

@@ -62,6 +62,12 @@ test "other ways to give three quarters" {
   heading = each(
     "First three quarters of 2025",
     "Quarters 1-3 2025",
+    "1~3Q 2025",
+    "Q1--3 2025",
+    "I-III quarter 2025",
+    "Quarterly report Q1-Q3 2025",
+    "3-quarter period ended Sep 30, 2025",
+    "Three most recent quarters ended Sep 30, 2025",
     "First to third quarter 2025",
     "1.-3. Quarter 2025",
     "Q1−Q3 2025",
@@ -151,3 +157,8 @@ test "a cumulative that can be read two ways leaves the length open" {
 
 expect guesses(["Q3 2025 report", "|YTD Sep 2025|YTD Jun 2025"], 2)
   == ["Jan–Sep 2025", "Jan–Jun 2025"]
+
+expect guesses(["|Q1, 2 and 3 2025"], 1) == ["?"]
+expect guesses(["Income statement Q1-Q3 2025", "Quarterly report"], 1) == ["?"]
+expect guesses(["Part I - Third Quarter 2025"], 1) == ["?"]
+expect guesses(["Sales have grown for six quarters.", "June 30, 2025"], 1) == ["at Jun 2025"]

@@ -65,7 +65,7 @@ fn range(tokens: [Token], follows_year: Bool) -> (Clue, Int)? {
 
   // "Table 1 - 3Q25" and "Q1 to 3/31" may be one quarter.
   is_doubtful = not is_tight(tokens, first.end + 1)
-    and ((first.form == :bare and first.end == 1 and tokens[0].word.size == 1)
+    and ((first.end == 1 and not ordinals.has(tokens[0].word))
       or (last.form == :bare and is_tight(tokens, last.end)))
   is_clear = is_range_link(link) and final == last and last.number <= 4 and not is_doubtful
   (
@@ -79,15 +79,19 @@ fn is_range_link(word: Str) -> Bool { word is "-" | "to" | "through" | "thru" }
 // The next quarter of a range or a list.
 fn joined_to(tokens: [Token], first: Quarter) -> Quarter? {
   (link, at) = (word_at(tokens, first.end), first.end + 1)
-  if not is_range_link(link) and link is not "+" | "&" | "/" | "and" { return none }
+  if not is_range_link(link) and link is not "+" | "&" | "/" | "," | "and" { return none }
   next = try quarter_at(tokens, at)
   after = word_at(tokens, next.end)
 
   // In "Q1 to  Q3 to", two headings each go on to a date below.
   if link == "to" and after == "to" { return none }
+
+  // "Q1, Q3" may head two columns, but "Q1, 2" can't.
+  if link == "," and first.form != :bare and next.form != :bare { return none }
   is_quarter = match (first.form, next.form) {
     // "Table 1-Third Quarter" has only one.
-    (:bare, :number_first) => word_at(tokens, at - 2).size > 1 or word_at(tokens, at).size == 1
+    (:bare, :number_first) =>
+      digit_in(word_at(tokens, at - 2)) is none or not ordinals.has(word_at(tokens, at))
     (:bare, _) | (:number_first, :bare) => false
     // So have "Q1 - 3 months" and "Q1 to 3 April".
     (:word_first, :bare) => after is not "m" | "month" | "months" | "quarters" | "half" | "six"
@@ -111,7 +115,8 @@ fn count(tokens: [Token]) -> (Clue, Int)? {
   }
 
   // "3. quarter" is the third.
-  if not is_plural and not (word_at(tokens, noun) == "quarter" and counts.has(word)) { return none }
+  is_adjective = word_at(tokens, noun) == "quarter" and (counts.has(word) or next == "period")
+  if not is_plural and not is_adjective { return none }
   quarters = try (place_in(counts, word) else word.parse_digits(10))
   if not (2 <= quarters <= 24) { return none }
 
@@ -135,7 +140,7 @@ fn quarter_at(tokens: [Token], at: Int) -> Quarter? {
     return Quarter { number, form: :word_first, end: at + 2 }
   }
 
-  number = try (digit_in(word) else place_in(ordinals, word))
+  number = try (digit_in(word) else place_in(ordinals, word) else place_in(numerals, word))
   end = if next is "st" | "nd" | "rd" | "th" { at + 2 } else { at + 1 }
   noun = after_adjectives(tokens, end)
   is_named = match word_at(tokens, noun) {
@@ -156,7 +161,7 @@ fn quarter_at(tokens: [Token], at: Int) -> Quarter? {
 // Reads "2025", "/25" or "FY25", and returns the place of the token after it too.
 fn year_at(tokens: [Token], start: Int) -> (Int, Int)? {
   var at = start
-  while word_at(tokens, at) is "-" | "/" | "of" | "fy" | "fiscal" { at += 1 }
+  while word_at(tokens, at) is "-" | "/" | "," | "of" | "fy" | "fiscal" { at += 1 }
   word = word_at(tokens, at)
   (if word.size == 2 { 2000 + try word.parse_digits(10) } else { try clues.year_in(word) }, at + 1)
 }
@@ -164,7 +169,7 @@ fn year_at(tokens: [Token], start: Int) -> (Int, Int)? {
 fn after_adjectives(tokens: [Token], start: Int) -> Int {
   var at = start
   while word_at(tokens, at) is "fiscal" | "financial" | "calendar" | "consecutive" | "full"
-        | "cumulative" | "rolling" | "trailing"
+        | "cumulative" | "rolling" | "trailing" | "most" | "recent"
       or (word_at(tokens, at) == "-"
         and word_at(tokens, at + 1).starts_with("quarter")
         and is_tight(tokens, at)) {
@@ -174,11 +179,13 @@ fn after_adjectives(tokens: [Token], start: Int) -> Int {
   at
 }
 
-const counts: List<Text> = [
+pub const counts: List<Text> = [
   "one", "two", "three", "four", "five", "six", "seven", "eight", "nine", "ten", "eleven", "twelve",
+  "thirteen", "fourteen", "fifteen", "sixteen", "seventeen", "eighteen", "nineteen", "twenty",
 ]
 
 const ordinals: List<Text> = ["first", "second", "third", "fourth"]
+const numerals: List<Text> = ["i", "ii", "iii", "iv"]
 
 fn place_in(names: [Text], word: Str) -> Int? { 1 + try names.find_where(name => name == word) }
 
@@ -199,7 +206,7 @@ fn tokens_of(text: Str) -> List<Token> {
         token.word.add(text[at..at + 1])
         token.to += 1
       }
-      (_, 'a'..='z' | '0'..='9' | '-' | '+' | '&' | '/') =>
+      (_, 'a'..='z' | '0'..='9' | '-' | '+' | '&' | '/' | ',') =>
         tokens.push(Token { word: text[at..at + 1], from: at, to: at + 1 })
       else => continue
     }

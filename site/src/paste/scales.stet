@@ -6,6 +6,7 @@ import ../rules/amounts { Scale }
 import ../rules/metrics
 import ./clues
 import ./numbers
+import ./quarters
 
 // `pieces` are the heading's lines or cells, in order. Each scale is returned once.
 pub fn for_money(pieces: [Text]) -> List<Scale> {
@@ -60,7 +61,7 @@ fn object_of(words: [Word], at: Int) -> [Word] {
 fn is_in_amount(words: [Word], at: Int, object: [Word]) -> Bool {
   (word, rest, next) = (words[at], words[at + 1..], text_at(words, at + 1))
   lead = words[..(words[..at].find_last_where(other => other.text != "$") else -1) + 1]
-  has_currency = lead.size < at or next == "$"
+  has_currency = lead.size < at or (next == "$" and rest.get(1)?.is_plain != true)
   if announces_scale(lead) { return false }
 
   // As in "$1.2 billion" and "MSEK 950".
@@ -68,7 +69,7 @@ fn is_in_amount(words: [Word], at: Int, object: [Word]) -> Bool {
     return true
   }
 
-  // As in "hundreds of millions" and "saved millions".
+  // As in "hundreds of millions", "saved millions" and "our first billion dollar year".
   is_in_prose = word.is_plain
     and lead.last()?.is_plain == true
     and last_text(lead) is not "in" | "and" | "except"
@@ -76,7 +77,9 @@ fn is_in_amount(words: [Word], at: Int, object: [Word]) -> Bool {
 
   // As in "thousands of stores" and "Millions of dollars were saved."
   if next == "of" {
-    return object.all(other => other.text != "$") or text_at(rest, object.size) == "."
+    currency = object.find_where(other => other.text == "$") else return true
+    is_sentence = text_at(rest, object.size) == "." and (at > 0 or currency < object.size - 1)
+    return is_sentence or text_at(object, currency + 1) is "of" | "in"
   }
 
   // "EUR 1,000" by itself heads a table that's in thousands.
@@ -99,7 +102,11 @@ fn ends_in_figure(lead: [Word], is_before_currency: Bool = false) -> Bool {
     return not is_before_currency and (before == "$" or is_in_prose)
   }
 
-  is_number(number) and (is_in_prose or number.size > 2 or not is_before_currency)
+  is_month_end =
+    number is "30" | "31" and clues.month_in(before) is not none and text_at(lead, at - 2) != "in"
+  is_number(number)
+    and not is_month_end
+    and (is_in_prose or number.size > 2 or not is_before_currency)
 }
 
 // The number in "MSEK 2025" or "£m 26 weeks" is no figure.
@@ -241,11 +248,9 @@ const currencies: List<Text> = [
   "rmb", "nzd", "sgd", "twd", "pln", "czk", "huf", "zar", "brl", "mxn", "ils", "nis",
 ]
 
-const number_words: List<Text> = [
-  "a", "one", "two", "three", "four", "five", "six", "seven", "eight", "nine", "ten", "eleven",
-  "twelve", "thirteen", "fourteen", "fifteen", "sixteen", "seventeen", "eighteen", "nineteen",
-  "twenty", "thirty", "forty", "fifty", "sixty", "seventy", "eighty", "ninety", "hundred",
-  "few", "several",
+const number_words: List<Text> = quarters.counts + [
+  "a", "thirty", "forty", "fifty", "sixty", "seventy", "eighty", "ninety", "hundred", "few",
+  "several",
 ]
 
 fn is_number(word: Str) -> Bool {
@@ -264,7 +269,9 @@ fn is_break(word: Str) -> Bool {
   word is "" | "(" | ")" | "," | ";" | ":" | "." | "-" | "except"
 }
 
-fn leads_to_amount(word: Str) -> Bool { word is "to" | "of" | "by" | "from" | "was" | "were" }
+fn leads_to_amount(word: Str) -> Bool {
+  word is "to" | "of" | "by" | "from" | "was" | "were" | "the"
+}
 
 fn describes_shares(word: Str) -> Bool {
   word is "number" | "of" | "common" | "ordinary" | "basic" | "diluted" | "weighted" | "average"

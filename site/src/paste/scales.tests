@@ -44,6 +44,8 @@ test "the usual ways to give a scale are read, even beside a date" {
       "£m % £m",
       "€ million Three months ended",
       "First half MSEK",
+      "Year ended December 31 Millions of dollars",
+      "Millions of Canadian dollars.",
       "€ million - unaudited",
       "Income statement million EUR",
       "Three months ended|Million EUR",
@@ -87,6 +89,9 @@ test "neither a count of shares nor an amount gives a scale" {
       "Shares* (in thousands)",
       "(Unaudited-shares in thousands)",
       "Revenue: $1,000 Million",
+      "Our first billion dollar year",
+      "Sales were in the $ billions.",
+      "We invested in millions of dollars of equipment",
       "Revenue reached 2015 million euros",
       "Shares outstanding (amounts in thousands)",
       "Shares, $0.01 par value, in thousands",

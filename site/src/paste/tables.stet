@@ -54,12 +54,14 @@ fn loose_number_in(above: read RawRow?) -> Text? {
 // notes due 2031".
 fn names_columns(cells: [Text]) -> Bool {
   found = cells.flat_map(cell => clues.find_all(cell))
+  dates = found.count(clue => clue.year is not none or clue.month is not none)
 
   // However long its heading is, a column of several quarters mustn't pass for the one above it.
-  is_longer = found.any(clue => clue.spans_quarters and not clue.is_to_date)
+  is_longer = found.any(clue => clue.spans_quarters)
     or (found.any(clue => clue.is_to_date) and found.any(clue => clue.months_in is not none))
-  if is_longer and not cells[0].ends_with(".") { return true }
-  dates = found.count(clue => clue.year is not none or clue.month is not none)
+  is_prose = cells[1..].all(cell => cell.is_empty())
+    and (cells[0].ends_with(".") or (dates == 0 and clues.has_other_words(cells[0])))
+  if is_longer and not is_prose { return true }
 
   // The words of a row's name are in the first cell. Asides and numbers aren't counted.
   words = metrics.plain_name(cells[0]).words().list().size

@@ -92,6 +92,7 @@ test "several quarters head a new table under any title, but not in a sentence" 
   (above, below) = ("Q3 2025\nRevenue 5", "Capex 7")
   expect rows_of("{above}\nConsolidated statement of cash flows Q1-Q3 2025\n{below}")
     == [["Revenue=5"], ["Capex=7"]]
-  expect rows_of("{above}\nThis includes costs that arose in Q1-Q2 2025.\n{below}")
-    == [["Revenue=5", "Capex=7"]]
+  sentence =
+    each("This includes costs that arose in Q1-Q2 2025.", "Three quarters of it is exported")
+  expect rows_of("{above}\n{sentence}\n{below}") == [["Revenue=5", "Capex=7"]]
 }
