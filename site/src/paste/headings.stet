@@ -36,7 +36,9 @@ fn under(found: [Clue], above: [Clue], is_binding: Bool) -> List<Clue> {
     // year is kept.
     is_other_length =
       clue.speaks_of_months() and upper.speaks_of_months() and clue.months != upper.months
+    is_range = clue.spans_quarters and clue.months_in is not none
     is_other_period = names_quarters
+      or (is_range and is_shared and upper.months is none)
       or (is_other_length and (clue.spans_quarters or (upper.spans_quarters and not names_lengths)))
     var whole = clue.over(if is_other_period { Clue { year: upper.year } } else { upper })
     if clue.spans_quarters or (clue.is_to_date and clue.month is not none) {

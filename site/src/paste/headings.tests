@@ -162,3 +162,4 @@ expect guesses(["|Q1, 2 and 3 2025"], 1) == ["?"]
 expect guesses(["Income statement Q1-Q3 2025", "Quarterly report"], 1) == ["?"]
 expect guesses(["Part I - Third Quarter 2025"], 1) == ["?"]
 expect guesses(["Sales have grown for six quarters.", "June 30, 2025"], 1) == ["at Jun 2025"]
+expect guesses(["October 28, 2025", "Q1-Q3 2025 Q1-Q3 2024"], 2) == ["Jan–Sep 2025", "Jan–Sep 2024"]
