@@ -106,3 +106,70 @@ test "the period is asked for if the page can't tell which quarters are meant" {
   expect tab.texts(css(".problems li")) == ["Column 1 needs the number of months that it covers."]
   expect tab.is_disabled("Confirm and save")
 }
+
+// The same paste, with a spreadsheet's tabs or a PDF's spaces.
+fn pasted_with(gap: Str, text: Str) -> BrowserTab { pasted(text.replace("\t", gap)) }
+
+fn asks_for_periods(tab: BrowserTab) -> Bool {
+  tab.texts(css(".problems li"))
+      == ["Column 1 needs the month that it ends in.", "Column 2 needs the month that it ends in."]
+    and tab.is_disabled("Confirm and save")
+}
+
+test "a dateline moves no column, and suggests no year end" {
+  tab = pasted_with(each("\t", " "), """
+    Stockholm, 23 October 2025
+    SEK m\tQ3 2025\tQ3 2024\t9M 2025\t9M 2024
+    Net sales\t290\t270\t800\t720
+    """)
+  expect tab.value("Year ends in") == "12"
+  expect tab.texts(css(".head strong")) == ["Q3 FY25", "Q3 FY24", "9M FY25", "9M FY24"]
+  expect exported(tab)
+    == ["Revenue, Jul–Sep 2024: 270 reported", "Revenue, Jul–Sep 2025: 290 reported"]
+}
+
+test "a dateline in the next year moves neither a quarter nor a year, and raises no warning" {
+  (name, months) = each(("Q4 ", "Oct–Dec"), ("FY", "Jan–Dec"), ("Full Year ", "Jan–Dec"))
+  tab = pasted_with(each("\t", " "), """
+    NEW YORK, February 5, 2026 - Acme today announced its results.
+    ($ in millions)\t{name}2025\t{name}2024
+    Revenue\t300\t280
+    Cash\t50\t40
+    """)
+  expect tab.value("Year ends in") == "12" and tab.count(css(".editor .alert")) == 0
+  expect exported(tab) == [
+    "Revenue, {months} 2024: 280 reported",
+    "Revenue, {months} 2025: 300 reported",
+    "Cash, End of Dec 2024: 40 reported",
+    "Cash, End of Dec 2025: 50 reported",
+  ]
+}
+
+test "columns follow the year end, if one of them then ends when the title says" {
+  tab = pasted_with(each("\t", " "), """
+    Results for the quarter ended October 27, 2024
+    ($ in millions)\tQ3 FY25\tQ3 FY24
+    Revenue\t35,082\t18,120
+    """)
+  tab.type("Year ends in", "January")
+  tab.type("Year ends in", "December")
+  expect asks_for_periods(tab)
+  tab.type("Year ends in", "January")
+  expect exported(tab)
+    == ["Revenue, Aug–Oct 2023: 18120 reported", "Revenue, Aug–Oct 2024: 35082 reported"]
+}
+
+test "a dated year heads its four quarters" {
+  tab = pasted_with(each("\t", " "), """
+    $m\tTwelve months ended December 31, 2025
+    \tQ1 2025\tQ2 2025\tQ3 2025\tQ4 2025
+    Revenue\t250\t260\t290\t300
+    """)
+  expect exported(tab) == [
+    "Revenue, Jan–Mar 2025: 250 reported",
+    "Revenue, Apr–Jun 2025: 260 reported",
+    "Revenue, Jul–Sep 2025: 290 reported",
+    "Revenue, Oct–Dec 2025: 300 reported",
+    "Revenue, Jan–Dec 2025: 1100 derived",
+  ]
+}
