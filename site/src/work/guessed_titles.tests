@@ -1,0 +1,192 @@
+// Columns are drawn first, and then a title is put above them, so the right reading is known.
+import time
+
+import ../rules/periods { Month, month_of, number_of, year_of }
+import ./draft { Draft }
+
+type Quarter = Int where 1 <= it <= 4
+type Year = Int where 2020 <= it <= 2029
+type Day = Int where 1 <= it <= 31
+
+// A column for the `count` fiscal quarters that end with `last`.
+data Part { count: Quarter, last: Quarter, year: Year } where count <= last
+type Parts = List<Part> where 1 <= it.size <= 4
+
+fn Part.end(self, year_end: time.Month) -> Month { month_of(@year, year_end) - 12 + @last * 3 }
+
+fn Part.name(self) -> Text {
+  match (@count, @last) {
+    (1, _) => "Q{@last}"
+    (2, 2 | 4) => "H{@last / 2}"
+    (3, 3) => "9M"
+    (4, _) => "Full Year"
+    else => "Q{@last - @count + 1}-Q{@last}"
+  }
+}
+
+// How the columns are written. Their names stand over their years if it `is_stacked`.
+data Layout { has_cells: Bool, says_fy: Bool, is_stacked: Bool, has_long_corner: Bool }
+
+fn Layout.row(self, corner: Str, cells: [Text]) -> Text {
+  gap = if @has_cells { "\t" } else { " " }
+  "{corner}{gap}{cells.join(gap)}\n"
+}
+
+fn Layout.table(self, parts: [Part]) -> Text {
+  corner = if @has_long_corner { "Income statement, $m" } else { "$m" }
+  years = parts.map(part => "{if @says_fy { "FY" } else { "" }}{part.year}")
+  names = List.filled_by(parts.size, at => if @says_fy and parts[at].count == 4 {
+    years[at]
+  } else {
+    "{parts[at].name()} {years[at]}"
+  })
+
+  // A line of bare years that aren't a run is taken for figures.
+  heading = if @is_stacked and @says_fy {
+    @row(corner, parts.map(part => part.name())) + @row("", years)
+  } else {
+    @row(corner, names)
+  }
+
+  heading + @row("Sales", parts.map(_ => "500"))
+}
+
+// The end and the length that are filled in for each column.
+type Filled = List<(Int?, Int?)>
+
+fn pasted(text: Str) -> Draft {
+  var draft = Draft(none)
+  draft.paste(text)
+  draft
+}
+
+fn filled_in(text: Str, year_end: time.Month) -> Filled {
+  var draft = pasted(text)
+  draft.set_year_end(year_end)
+  draft.filing.tables.last_items(1)
+    .flat_map(table => table.columns)
+    .map(column => (column.end.map(it => Int(it)), column.months.map(it => Int(it))))
+}
+
+fn right(parts: [Part], year_end: time.Month) -> Filled {
+  parts.map(part => (some(part.end(year_end)), some(part.count * 3)))
+}
+
+fn left_open(count: Int) -> Filled { List.filled(count, (none, none)) }
+
+fn date_text(month: Month, day: Int, style: u8) -> Text {
+  (year, name) = (year_of(month), time.month_names[number_of(month) - 1])
+  match style % 4 {
+    0 => "{day} {name} {year}"
+    1 => "{name} {day}, {year}"
+    2 => "{name.first_bytes(3)}. {day}, {year}"
+    else => "{year}-{number_of(month).zero_pad(2)}-{day.zero_pad(2)}"
+  }
+}
+
+// In a wording, "@" is the date.
+const datelines: List<Text> = [
+  "@",
+  "Oslo, @",
+  "Stockholm, @",
+  "\tStockholm, @",
+  "Published on @",
+  "Press release\n@",
+  "NEW YORK, @ - Acme today announced its results.",
+  "SANTA CLARA, Calif., @ (GLOBE NEWSWIRE) -- Acme today reported record sales",
+  "Acme Inc. | Investor presentation | @",
+  "Annual general meeting, @\nOslo, @",
+]
+
+test "the day of publication moves no column, and suggests no year end" (
+  parts: Parts,
+  layout: Layout,
+  style: u8,
+  date_style: u8,
+  published: (Year, time.Month, Day),
+  year_end: time.Month,
+) {
+  date = date_text(month_of(published.0, published.1), published.2, date_style)
+  text = "{datelines[style % datelines.size].replace("@", date)}\n{layout.table(parts)}"
+  expect pasted(text).profile.year_end == 12
+  expect filled_in(text, year_end) == right(parts, year_end)
+}
+
+const endings: List<Text> = [
+  "Results for the quarter ended @",
+  "Results for the quarter ended\n@",
+  "Interim report for the period to @",
+  "Acme Reports Results for the Nine Months Ending @",
+  "Key figures as of @",
+  "Results for the quarter ended @\nStockholm, 23 October 2025",
+  "NEW YORK, February 5, 2026 - Acme today announced results for the period ended on @.",
+]
+
+test "columns are left open unless one ends when the title says" (
+  parts: Parts,
+  layout: Layout,
+  style: u8,
+  date_style: u8,
+  months_off: i8,
+  is_just_after: Bool,
+  year_end: time.Month,
+) {
+  // Years alone under a shorter period are another matter.
+  if parts.all(part => part.count == 4) { return }
+
+  // A period of whole weeks may close a few days before or after a month's end.
+  end = parts[0].end(year_end) + Int(months_off) % 5 * 3
+  date = if is_just_after {
+    date_text(end + 1, 2, date_style)
+  } else {
+    date_text(end, 27, date_style)
+  }
+
+  text = "{endings[style % endings.size].replace("@", date)}\n{layout.table(parts)}"
+  expect filled_in(text, year_end)
+    == if parts.any(part => part.end(year_end) == end) {
+      right(parts, year_end)
+    } else {
+      left_open(parts.size)
+    }
+}
+
+// In a wording, "<" and ">" are periods, "#" is a year and "@" is a date.
+const titles: List<Text> = [
+  "Acme Reports < # Results",
+  "Acme Reports < and > # Results",
+  "Acme Reports <, > # Results",
+  "< & > # highlights",
+  "< # / > # highlights",
+  "Acme Reports < and\n> # Results",
+  "Interim report < # | @",
+  "Interim report < #\nStockholm, @",
+  "Stockholm, @\nInterim report <",
+  "Results for the < ended @",
+  "Sales grew 8% in < #",
+]
+
+const title_periods: List<Text> = [
+  "Q1", "Q4", "Third Quarter", "Quarter", "First Half", "H2", "Half-year", "Nine Months", "9M",
+  "Q1-Q3", "Year-to-Date", "Full Year", "FY", "January–September", "July–December",
+]
+
+test "under any title, a column that names its period is read as it is alone, or left open" (
+  parts: Parts,
+  layout: Layout,
+  style: u8,
+  named: (u8, u8, Year),
+  date: (Year, time.Month, Day, u8),
+  year_end: time.Month,
+) {
+  title = titles[style % titles.size]
+    .replace("<", title_periods[named.0 % title_periods.size])
+    .replace(">", title_periods[named.1 % title_periods.size])
+    .replace("#", "{named.2}")
+    .replace("@", date_text(month_of(date.0, date.1), date.2, date.3))
+  filled = filled_in("{title}\n{layout.table(parts)}", year_end)
+  expect filled.size == parts.size
+  for at, period in right(parts, year_end) {
+    expect filled[at] == period or filled[at] == (none, none)
+  }
+}
