@@ -163,3 +163,9 @@ expect guesses(["Income statement Q1-Q3 2025", "Quarterly report"], 1) == ["?"]
 expect guesses(["Part I - Third Quarter 2025"], 1) == ["?"]
 expect guesses(["Sales have grown for six quarters.", "June 30, 2025"], 1) == ["at Jun 2025"]
 expect guesses(["October 28, 2025", "Q1-Q3 2025 Q1-Q3 2024"], 2) == ["Jan–Sep 2025", "Jan–Sep 2024"]
+
+test "a year's column isn't joined to the quarter after it" {
+  expect guesses(["Q4 2024 FY2024 Q1 2025"], 3) == ["Oct–Dec 2024", "Jan–Dec 2024", "Jan–Mar 2025"]
+  expect guesses(["FY24 Q1 FY25 Q2 FY25"], 3) == ["?", "?", "?"]
+  expect guesses(["FY24 Q1 FY25 Q2"], 2) == ["Jan–Mar 2024", "Apr–Jun 2025"]
+}

@@ -74,6 +74,24 @@ fn right(parts: [Part], year_end: time.Month) -> Filled {
 
 fn left_open(count: Int) -> Filled { List.filled(count, (none, none)) }
 
+// Without cells, "FY2024 Q1 FY2025" may also be "FY2024 Q1" and "FY2025".
+fn Layout.has_two_readings(self, parts: [Part]) -> Bool {
+  @says_fy
+    and not @has_cells
+    and not @is_stacked
+    and parts[0].count == 4
+    and parts.any(part => part.count < 4)
+}
+
+test "with no title, each column covers the part that it names, unless the text has two readings" (
+  parts: Parts,
+  layout: Layout,
+  year_end: time.Month,
+) {
+  expect filled_in(layout.table(parts), year_end)
+    == if layout.has_two_readings(parts) { left_open(parts.size) } else { right(parts, year_end) }
+}
+
 fn date_text(month: Month, day: Int, style: u8) -> Text {
   (year, name) = (year_of(month), time.month_names[number_of(month) - 1])
   match style % 4 {
