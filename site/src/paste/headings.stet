@@ -140,9 +140,15 @@ fn lined_up(cells: [Text], positions: [Int], is_lowest: Bool) -> List<Clue> {
 // Without cells, "Cumulative" may end one heading or start the next. A column is left unclear if
 // both readings fit the table, and they differ on it.
 fn across_text(text: Str, count: Int) -> List<Clue> {
+  // "FY24 Q1 FY25" may be a year and then a quarter, or a quarter and then a year.
+  all = clues.find_all(text)
+  if has_years_on(all, side: 1) and has_years_on(all, side: -1) {
+    return List.filled(count, quarters.unclear)
+  }
+
   if not clues.says_cumulative(text) { return spread(phrases(text), count) }
   (leading, trailing) = (phrases(text, to_date: :leads), phrases(text, to_date: :trails))
-  readings: List<List<Clue>> = if clues.find_all(text).first()?.is_to_date == true {
+  readings: List<List<Clue>> = if all.first()?.is_to_date == true {
     // Said once at the start, it may be meant for all of them.
     is_once = leading.count(clue => clue.is_to_date) == 1
     [
@@ -216,9 +222,13 @@ pub type Placing = leads | before_year | trails
 
 // Text from a PDF has no cells, so a new heading starts wherever something is said a second time.
 pub fn phrases(text: Str, to_date: Placing = :before_year) -> List<Clue> {
+  all = clues.find_all(text)
+  are_years_last = has_years_on(all, side: 1)
   var found = List<Clue>()
-  for clue in clues.find_all(text) {
-    if found.last() is some(last) and continues(last, clue, to_date) {
+  for clue in all {
+    if found.last() is some(last)
+        and continues(last, clue, to_date)
+        and not (are_years_last and is_lone_year(last) and clue.speaks_of_months()) {
       found[found.size - 1] = clue.over(last)
     } else {
       found.push(clue)
@@ -234,6 +244,19 @@ pub fn phrases(text: Str, to_date: Placing = :before_year) -> List<Clue> {
   }
 
   found
+}
+
+// Whether each name such as "Q1" has a year just after it, or with a `side` of -1 just before it.
+fn has_years_on(found: [Clue], side: Int = 1) -> Bool {
+  names = List
+    .filled_by(found.size, at => at)
+    .filter(at => found[at].speaks_of_months() and found[at].year is none)
+  not names.is_empty()
+    and names.all(at => found.get(at + side) is some(next) and is_lone_year(next))
+}
+
+fn is_lone_year(clue: Clue) -> Bool {
+  clue.year is not none and clue.month is none and not clue.has_length()
 }
 
 fn continues(phrase: Clue, clue: Clue, to_date: Placing) -> Bool {
