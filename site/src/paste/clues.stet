@@ -7,7 +7,9 @@ import ./scales
 
 // `months_in` is how far into the fiscal year the period ends, which is 9 for "Q3". A column that
 // `is_other` holds no results, and may be a change or a forecast. One that `spans_quarters` has a
-// heading that speaks of several, and `months` is none if it doesn't say how many.
+// heading that speaks of several, and `months` is none if it doesn't say how many. A date that
+// `is_ending` follows a word such as "ended". `title_end` is what a title says of a column that
+// goes by the year end.
 pub data Clue {
   months: Int? = none,
   months_in: Int? = none,
@@ -18,10 +20,26 @@ pub data Clue {
   year: Int? = none,
   is_restated: Bool? = none,
   is_other: Bool = false,
+  naming: Naming? = none,
+  is_ending: Bool = false,
+  title_end: TitleEnd? = none,
 }
+
+// A fiscal year is named as in "FY26" or "2025/26", or else in full along with how much of it is
+// meant, as in "Full year" or "Nine months 2026".
+pub type Naming = fy | in_full
+
+// The month in which a title says that its period ended, and the length of that period.
+pub data TitleEnd { month: time.Month, year: Int?, months: Int? }
 
 pub fn Clue.speaks_of_months(self) -> Bool { @months is not none or @spans_quarters }
 pub fn Clue.has_length(self) -> Bool { @speaks_of_months() or @is_to_date }
+
+// Whether it names a part of a fiscal year along with the year, as "Q3 2026" and "FY26" do.
+pub fn Clue.names_its_period(self) -> Bool {
+  @year is not none
+    and (@months_in is not none or (@naming is not none and @month is none and @months != 3))
+}
 
 // Takes from `fallback` whatever this doesn't say.
 pub fn Clue.over(self, fallback: Clue) -> Clue {
@@ -37,6 +55,7 @@ pub fn Clue.over(self, fallback: Clue) -> Clue {
     year: @year else fallback.year,
     is_restated: @is_restated else fallback.is_restated,
     is_other: @is_other or fallback.is_other,
+    naming: @naming else fallback.naming,
   }
 }
 
@@ -84,7 +103,7 @@ fn among(words: [Text]) -> List<Clue> {
         else cumulative(rest)
         else single_word(rest) {
       some((clue, used)) => {
-        found.push(clue)
+        found.push(in_context(clue, words[..at], rest[used..]))
         at += used
       }
       none => at += 1
@@ -92,6 +111,21 @@ fn among(words: [Text]) -> List<Clue> {
   }
 
   found
+}
+
+// Adds what the words on either side say about a clue.
+fn in_context(take clue: Clue, before: [Text], after: [Text]) -> Clue {
+  lead = before.last_where(word => word is not "on" | "of" | "the") else ""
+  clue.is_ending = clue.month is not none and leads_to_end(lead)
+  if (clue.months else 0) > 3 and (lead == "full" or year_in(word_at(after, 0)) is not none) {
+    clue.naming = :in_full
+  }
+
+  clue
+}
+
+pub fn leads_to_end(word: Str) -> Bool {
+  word is "ended" | "ending" | "end" | "to" | "through" | "at" | "as"
 }
 
 const spellings: List<(Text, Text)> = [
@@ -163,7 +197,8 @@ fn numeric_date(words: [Text]) -> Match? {
     return (Clue { year, month: time.Month.of(min(a, b)), day: max(a, b) }, 5)
   }
 
-  if b > 12 and b % 100 == (a + 1) % 100 { return (Clue { year: 2000 + b % 100 }, 3) }
+  if b > 12 and b % 100 == (a + 1) % 100 { return (Clue { year: 2000 + b % 100, naming: :fy }, 3) }
+
   (
     Clue {
       year: try (year_in(words[0]) else year_in(words[2])),
@@ -180,7 +215,7 @@ fn fiscal_part(words: [Text]) -> Match? {
       return (clue, used + 1)
     }
 
-    return (Clue { year: try (year_in(words[1]) else short_year_at(words, 1)) }, 2)
+    return (Clue { year: try (year_in(words[1]) else short_year_at(words, 1)), naming: :fy }, 2)
   }
 
   (unit, count) = if words[0] is "q" | "h" {
@@ -278,7 +313,8 @@ fn single_word(words: [Text]) -> Match? {
   clue = match words[0] {
     "quarter" | "quarters" | "quarterly" => Clue { months: 3 }
     "half" | "hy" => Clue { months: 6 }
-    "year" | "years" | "fy" | "ttm" | "ltm" => Clue { months: 12 }
+    "year" | "years" | "fy" => Clue { months: 12, naming: :fy }
+    "ttm" | "ltm" => Clue { months: 12 }
     "ytd" => Clue { is_to_date: true }
     "restated" | "recast" | "revised" => Clue { is_restated: true }
     "reported" => Clue { is_restated: false }

@@ -4,13 +4,21 @@ import time
 import ../rules/periods { Month, month_of, number_of }
 import ./clues { Clue }
 import ./quarters
+import ./titles
 
 // What the lines above a table say about each column. `positions` are the columns' places among a
-// line's cells. Lower lines are nearer to the figures, and so they win.
+// line's cells.
 pub fn for_columns(lines: [List<Text>], positions: [Int]) -> List<Clue> {
+  parted = titles.part(unstacked(lines, positions.size), positions)
+  alone = stacked(parted.headings, positions)
+  if parted.titles.is_empty() { return alone }
+  titles.apply(parted, alone, stacked(parted.without_datelines, positions))
+}
+
+// Lower lines are nearer to the figures, and so they win.
+fn stacked(lines: [List<Text>], positions: [Int]) -> List<Clue> {
   var columns = List.filled(positions.size, Clue {}), is_binding = false
-  speaking = unstacked(lines, positions.size)
-    .filter(cells => cells.any(cell => not clues.find_all(cell).is_empty()))
+  speaking = lines.filter(cells => cells.any(cell => not clues.find_all(cell).is_empty()))
   for index, cells in speaking {
     found = across(cells, positions, is_lowest: index == speaking.size - 1)
     if not found.is_empty() { columns = under(found, columns, is_binding) }
@@ -74,22 +82,24 @@ fn is_title(text: Str) -> Bool {
   text.ends_with(".") and clues.find_all(text).has(clues.maybe_to_date)
 }
 
-// A PDF may give each column's date a line to itself. This puts those back on one line.
+// A PDF may give each column's date a line to itself. This puts those back on one line. Dates that
+// have another year below them aren't the columns'.
 fn unstacked(lines: [List<Text>], count: Int) -> List<List<Text>> {
-  for at in 0..=lines.size - count {
-    run = lines[at..at + count]
-    if run.all(cells => is_one_date(cells)) {
-      var joined: List<List<Text>> = lines[..at]
-      joined.push([run.map(cells => cells[0]).join(" ")])
-      return joined + lines[at + count..]
-    }
-  }
-
-  lines
+  end = 1 + (lines.find_last_where(cells => not years_in(cells).is_empty()) else return lines)
+  if end < count { return lines }
+  run = lines[end - count..end]
+  if not run.all(cells => cells is [text] and is_one_date(text)) { return lines }
+  var joined: List<List<Text>> = lines[..end - count]
+  joined.push([run.map(cells => cells[0]).join(" ")])
+  joined + lines[end..]
 }
 
-fn is_one_date(cells: [Text]) -> Bool {
-  cells is [text] and phrases(text) is [only] and only.month is not none and only.year is not none
+pub fn years_in(cells: [Text]) -> List<Int> {
+  cells.flat_map(cell => clues.find_all(cell)).filter_map(clue => clue.year)
+}
+
+pub fn is_one_date(text: Str) -> Bool {
+  phrases(text) is [only] and only.month is not none and only.year is not none
 }
 
 // Returns a clue for each column, or nothing if the line can't be matched up with them.
@@ -106,22 +116,31 @@ fn across(cells: [Text], positions: [Int], is_lowest: Bool = false) -> List<Clue
     })
   }
 
-  is_lined_up = positions.all(at => at < cells.size)
-    and cells[1..].count(cell => not cell.is_empty())
-      == positions.count(at => not cells[at].is_empty())
   corner = Clue { ..whole_cell(cells[0]), is_other: false }
-  if is_lined_up {
+  if is_lined_up(cells, positions) {
     return under_corner(lined_up(cells, positions, is_lowest), corner, cells[0])
   }
 
   found = cells[1..].map(cell => whole_cell(cell)).filter(clue => clue != Clue {})
-
-  // A copy that starts at the first heading leaves out the empty corner.
-  is_corner_a_heading = corner != Clue {} and positions.size % (found.size + 1) == 0
+  is_corner_a_heading = starts_with_heading(cells, positions)
   spread(
     if is_corner_a_heading { [corner] + found } else { under_corner(found, corner, cells[0]) },
     positions.size,
   )
+}
+
+fn is_lined_up(cells: [Text], positions: [Int]) -> Bool {
+  positions.all(at => at < cells.size)
+    and cells[1..].count(cell => not cell.is_empty())
+      == positions.count(at => not cells[at].is_empty())
+}
+
+// A copy that starts at the first heading leaves out the empty corner.
+pub fn starts_with_heading(cells: [Text], positions: [Int]) -> Bool {
+  others = cells[1..].count(cell => whole_cell(cell) != Clue {})
+  Clue { ..whole_cell(cells[0]), is_other: false } != Clue {}
+    and positions.size % (others + 1) == 0
+    and not is_lined_up(cells, positions)
 }
 
 // In an upper line, a merged cell is followed by an empty one for each further column under it.
@@ -173,7 +192,7 @@ fn across_text(text: Str, count: Int) -> List<Clue> {
   })
 }
 
-fn fits(found: [Clue], count: Int) -> Bool { not found.is_empty() and count % found.size == 0 }
+pub fn fits(found: [Clue], count: Int) -> Bool { not found.is_empty() and count % found.size == 0 }
 
 // Two headings over four columns cover two each.
 fn spread(found: [Clue], count: Int) -> List<Clue> {
@@ -191,7 +210,7 @@ fn spread(found: [Clue], count: Int) -> List<Clue> {
 }
 
 // The longer length wins, so that "Q3 LTM" is twelve months.
-fn whole_cell(text: Str) -> Clue {
+pub fn whole_cell(text: Str) -> Clue {
   found = clues.find_all(text)
   var whole = Clue {}
   for clue in found {
@@ -275,6 +294,28 @@ fn continues(phrase: Clue, clue: Clue, to_date: Placing) -> Bool {
     and (phrase.is_restated is none or clue.is_restated is none)
 }
 
+// Resolves a table's columns. Those that go by the year end are left open if none of them would end
+// when the title says.
+pub fn resolve_all(columns: [Clue], year_end: time.Month) -> List<(Month?, Int?)> {
+  claim result.size == columns.size
+  claim every at, period in result {
+    period == resolve(columns[at], year_end) or period == (none, none)
+  }
+
+  agrees = columns.any(clue => ends_as_titled(clue, year_end))
+  columns.map(clue => if clue.title_end is none or agrees {
+    resolve(clue, year_end)
+  } else {
+    (none, none)
+  })
+}
+
+fn ends_as_titled(clue: Clue, year_end: time.Month) -> Bool {
+  clue.title_end is some(said)
+    and resolve(clue, year_end).0 is some(end)
+    and end == month_of(said.year else periods.year_of(end), said.month)
+}
+
 // Returns the month in which a column ends, and how many months it covers.
 pub fn resolve(clue: Clue, year_end: time.Month) -> (Month?, Int?) {
   // Several quarters are never filled in as one.
@@ -322,10 +363,20 @@ pub fn suggested_year_end(columns: [Clue]) -> time.Month? {
   dated = columns.filter(clue => clue.month is not none and (clue.months else 0) >= 6)
 
   // Nine months say more than twelve, which may be a trailing year.
-  shortest = try dated.min_by(clue => clue.months else 0)
+  shortest = dated.min_by(clue => clue.months else 0) else return year_end_by_title(columns)
   (end, months) = resolve(shortest, 12)
 
   // "Q2-Q3" ends nine months into the year.
   months_in = if shortest.spans_quarters { shortest.months_in else months } else { months }
   number_of((try end) - (try months_in))
+}
+
+// So is a title's period, if it's a column's too and no other column ends elsewhere in the year.
+fn year_end_by_title(columns: [Clue]) -> time.Month? {
+  titled = columns.filter(clue => clue.title_end is not none and not clue.is_other)
+  said = try titled.first()?.title_end
+  months = try said.months
+  is_theirs = titled.any(clue => (clue.months else 12) == months)
+    and titled.all(clue => (clue.months_in else clue.months else 12) == months)
+  if is_theirs and months >= 6 { number_of(said.month - 1 - months) } else { none }
 }

@@ -1,8 +1,8 @@
 // Each line's cells are separated by bars.
 fn guesses(lines: [Str], count: Int, year_end: time.Month = 12) -> List<Text> {
   cells = lines.map(line => line.split_text("|").map(cell => "{cell}"))
-  for_columns(cells, List.filled_by(count, at => at + 1))
-    .map(clue => match resolve(clue, year_end) {
+  resolve_all(for_columns(cells, List.filled_by(count, at => at + 1)), year_end)
+    .map(period => match period {
       (some(end), some(months)) => periods.Period.ending(end, months).text()
       (some(end), none) => "at {periods.month_text(end)}"
       (none, _) => "?"
@@ -168,4 +168,44 @@ test "a year's column isn't joined to the quarter after it" {
   expect guesses(["Q4 2024 FY2024 Q1 2025"], 3) == ["Oct–Dec 2024", "Jan–Dec 2024", "Jan–Mar 2025"]
   expect guesses(["FY24 Q1 FY25 Q2 FY25"], 3) == ["?", "?", "?"]
   expect guesses(["FY24 Q1 FY25 Q2"], 2) == ["Jan–Mar 2024", "Apr–Jun 2025"]
+}
+
+test "a title may be in the corner, beside a dateline, or below the columns" {
+  lines = each(
+    "Stockholm, 23 October 2025|Q3 2025|Q3 2024",
+    "Interim report Q1-Q3 2025||Stockholm, 23 October 2025\n|Q3 2025|Q3 2024",
+    "Q3 2025 Q3 2024\nStockholm, 23 October 2025",
+    "Quarter ended September 30, 2025\nOctober 23, 2025\nQ3 2025 Q3 2024",
+    "Figures may not add up\nQ3 2025 Q3 2024",
+  )
+  expect guesses(lines.lines(), 2) == ["Jul–Sep 2025", "Jul–Sep 2024"]
+}
+
+test "a date of its own under each column's name counts, whatever is above it" {
+  title = each("", "SANTA CLARA, November 20, 2024", "Results for the year ended June 30, 2024")
+  expect guesses([title, "Q3 FY25 Q3 FY24", "Oct 27, 2024 Oct 29, 2023"], 2)
+    == ["Aug–Oct 2024", "Aug–Oct 2023"]
+  expect guesses([title, "Q3 FY25", "Oct 27, 2024"], 1) == ["Aug–Oct 2024"]
+}
+
+test "a dateline doesn't date a length, or give a quarter its year" {
+  expect guesses(["Stockholm, 23 October 2025", "Nine months", "2025 2024"], 2)
+    == ["Jan–Sep 2025", "Jan–Sep 2024"]
+  expect guesses(["NEW YORK, February 5, 2026", "Q3 Q4"], 2) == ["?", "?"]
+}
+
+test "cumulative counts in a title too, but a title's year to date is only a doubt" {
+  expect guesses(["Oslo, 23 October 2025. Figures are cumulative.", "Q3 2025 Q3 2024"], 2)
+    == ["Jan–Sep 2025", "Jan–Sep 2024"]
+  expect guesses(["Year-to-date results", "Q3 2025 Q3 2024"], 2) == ["?", "?"]
+}
+
+test "a title suggests the year end only if its period is the columns' own" {
+  (title, year_end) = each(
+    ("Results for the year ended 31 March 2025", some(3)),
+    ("Results for the quarter ended 31 March 2025", none),
+    ("Annual report, 12 June 2025", none),
+  )
+  expect suggested_year_end(for_columns([[title], ["FY2025 FY2024"]], [1, 2])).map(it => Int(it))
+    == year_end
 }

@@ -115,10 +115,11 @@ fn Draft.guess_table(self, index: Int) -> Table {
   scales = @found[
     @found[..=index].find_last_where(earlier => not earlier.scales.is_empty()) else index
   ].scales
+  resolved = headings.resolve_all(found.columns, @profile.year_end)
   var table = Table {
     scale: if scales is [only] { only } else { none },
-    columns: found.columns.map(clue => {
-      (end, months) = headings.resolve(clue, @profile.year_end)
+    columns: List.filled_by(found.columns.size, at => {
+      (clue, (end, months)) = (found.columns[at], resolved[at])
       Column {
         end: ColumnEnd.of(end else 0),
         months: Length.of(months else 0),

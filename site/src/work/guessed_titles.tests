@@ -43,7 +43,7 @@ fn Layout.table(self, parts: [Part]) -> Text {
 
   // A line of bare years that aren't a run is taken for figures.
   heading = if @is_stacked and @says_fy {
-    @row(corner, parts.map(part => part.name())) + @row("", years)
+    @row("", parts.map(part => part.name())) + @row(corner, years)
   } else {
     @row(corner, names)
   }
@@ -75,12 +75,13 @@ fn right(parts: [Part], year_end: time.Month) -> Filled {
 fn left_open(count: Int) -> Filled { List.filled(count, (none, none)) }
 
 // Without cells, "FY2024 Q1 FY2025" may also be "FY2024 Q1" and "FY2025".
-fn Layout.has_two_readings(self, parts: [Part]) -> Bool {
-  @says_fy
+fn Layout.reading(self, parts: [Part], year_end: time.Month) -> Filled {
+  has_two_readings = @says_fy
     and not @has_cells
     and not @is_stacked
     and parts[0].count == 4
     and parts.any(part => part.count < 4)
+  if has_two_readings { left_open(parts.size) } else { right(parts, year_end) }
 }
 
 test "with no title, each column covers the part that it names, unless the text has two readings" (
@@ -88,8 +89,7 @@ test "with no title, each column covers the part that it names, unless the text 
   layout: Layout,
   year_end: time.Month,
 ) {
-  expect filled_in(layout.table(parts), year_end)
-    == if layout.has_two_readings(parts) { left_open(parts.size) } else { right(parts, year_end) }
+  expect filled_in(layout.table(parts), year_end) == layout.reading(parts, year_end)
 }
 
 fn date_text(month: Month, day: Int, style: u8) -> Text {
@@ -127,7 +127,7 @@ test "the day of publication moves no column, and suggests no year end" (
   date = date_text(month_of(published.0, published.1), published.2, date_style)
   text = "{datelines[style % datelines.size].replace("@", date)}\n{layout.table(parts)}"
   expect pasted(text).profile.year_end == 12
-  expect filled_in(text, year_end) == right(parts, year_end)
+  expect filled_in(text, year_end) == layout.reading(parts, year_end)
 }
 
 const endings: List<Text> = [
@@ -163,7 +163,7 @@ test "columns are left open unless one ends when the title says" (
   text = "{endings[style % endings.size].replace("@", date)}\n{layout.table(parts)}"
   expect filled_in(text, year_end)
     == if parts.any(part => part.end(year_end) == end) {
-      right(parts, year_end)
+      layout.reading(parts, year_end)
     } else {
       left_open(parts.size)
     }

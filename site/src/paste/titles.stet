@@ -1,0 +1,258 @@
+// Tells a report's titles and datelines from the headings of its columns, and decides what they may
+// say about those columns.
+
+import time
+
+import ../rules/metrics
+import ../rules/periods { month_of, number_of, year_of }
+import ./clues { Clue, TitleEnd }
+import ./headings
+import ./quarters
+
+// `headings` are the lines with every title emptied. In `without_datelines`, only the titles that
+// give a day of publication are.
+pub data Parted {
+  titles: List<Text>,
+  headings: List<List<Text>>,
+  without_datelines: List<List<Text>>,
+}
+
+// `positions` are the columns' places among a line's cells.
+pub fn part(pasted: [List<Text>], positions: [Int]) -> Parted {
+  lines = unwrapped(pasted)
+  var parted = Parted { titles: [], headings: lines, without_datelines: lines }
+  var below = List<Clue>()
+  years_at = lines.find_where(cells => gives_each_column_a_year(cells, positions.size))
+  for index, cells in reverse lines {
+    is_under_years = years_at is some(at) and at < index
+    for at, cell in reverse cells {
+      if may_be_title(cells, at, positions, below) and is_title(cell, below, is_under_years) {
+        parted.titles.insert(0, cell)
+        parted.headings[index][at] = ""
+        if is_dateline(cell) { parted.without_datelines[index][at] = "" }
+      } else {
+        below += clues.find_all(cell)
+      }
+    }
+  }
+
+  parted
+}
+
+// Joins "Quarter ended" to the one date that's on the next line.
+fn unwrapped(lines: [List<Text>]) -> List<List<Text>> {
+  var whole = List<List<Text>>()
+  for cells in lines {
+    if cells.filter(cell => not cell.is_empty()) is [date]
+        and headings.is_one_date(date)
+        and whole.last() is some(above)
+        and waiting_for_date(above) is some(at) {
+      whole[whole.size - 1][at] += " {date}"
+    } else {
+      whole.push(cells)
+    }
+  }
+
+  whole
+}
+
+fn waiting_for_date(cells: [Text]) -> Int? {
+  at = try cells.find_last_where(cell => not cell.is_empty())
+  lead = try words_in(cells[at]).last_where(word => word is not "on" | "of")
+  is_alone = cells[..at].all(cell => not speaks(cell)) and headings.phrases(cells[at]).size <= 1
+  if is_alone and clues.leads_to_end(lead) { at } else { none }
+}
+
+fn speaks(text: Str) -> Bool { not clues.find_all(text).is_empty() }
+
+fn gives_each_column_a_year(cells: [Text], count: Int) -> Bool {
+  headings.years_in(cells).size > 1
+    and (cells.count(cell => speaks(cell)) > 1 or cells.any(cell => has_one_each(cell, count, [])))
+}
+
+// A title is one text for the whole table, so it's in the corner or has no heading beside it.
+fn may_be_title(cells: [Text], at: Int, positions: [Int], below: [Clue]) -> Bool {
+  found = clues.find_all(cells[at])
+  if not found.any(clue => names_a_time(clue)) { return false }
+  beside = cells[1..].count(cell => speaks(cell))
+  if at == 0 and beside == 0 { return not has_one_each(cells[0], positions.size, below) }
+  if (at > 0 and beside > 1) or headings.starts_with_heading(cells, positions) { return false }
+
+  // A date in the corner may be the first of several, and a cell on the right may be over the last
+  // columns alone.
+  if at == 0 {
+    is_worded(cells[0]) or cells[1..].all(cell => headings.whole_cell(cell).month is none)
+  } else {
+    at <= (positions.first() else 0)
+      or (is_worded(cells[at])
+        and found.all(clue => not clue.is_other and clue.is_restated is none))
+  }
+}
+
+fn names_a_time(clue: Clue) -> Bool {
+  clue.has_length() or clue.month is not none or clue.year is not none
+}
+
+// Whether plain text has a heading for each column, or for each group of them.
+fn has_one_each(text: Str, count: Int, below: [Clue]) -> Bool {
+  all = headings.phrases(text)
+  found = all.filter(clue => not clue.is_other)
+  if found.size < 2 or not headings.fits(all, count) or joins_periods(text) { return false }
+  is_even = found.all(clue => clue.has_length() == found[0].has_length())
+    and found.all(clue => (clue.year is none) == (found[0].year is none))
+  if not is_worded(text) { return is_even }
+  has_date = found.any(clue => clue.month is not none and clue.year is not none)
+  if has_date and below.any(clue => clue.months_in is not none or clue.naming is not none) {
+    return false
+  }
+
+  // The corner's words come before the headings, and a word such as "Percent" comes with each.
+  words = text.words().list()
+  rest = words_in(words[words.find_where(word => speaks(word)) else 0..].join(" "))
+  is_even and rest.all(word => not is_other_word(word) or rest.count(other => other == word) > 1)
+}
+
+// `below` is what the headings under it say.
+fn is_title(text: Str, below: [Clue], is_under_years: Bool) -> Bool {
+  if is_worded(text) {
+    return is_under_years or below.any(clue => clue.year is not none or clue.has_length())
+  }
+
+  if is_dateline(text) and below.any(clue => clue.months_in is not none) { return true }
+  latest = below.filter_map(clue => clue.year).max() else return false
+  if joins_periods(text) { return true }
+  whole = headings.whole_cell(text)
+  if whole.month is none { return whole.year is not none and whole.speaks_of_months() }
+
+  // "Year ended 30 June 2026" is the heading of "2026" and "2025".
+  is_over_its_years = whole.has_length() and whole.year == latest and below.all(is_only_a_year)
+  whole.year is not none and not is_over_its_years
+}
+
+fn is_only_a_year(clue: Clue) -> Bool {
+  clue.month is none and (not clue.has_length() or clue.naming == :fy)
+}
+
+fn words_in(text: Str) -> List<Text> {
+  metrics.plain_name(text).words().list().map(word => "{word}")
+}
+
+fn is_worded(text: Str) -> Bool { words_in(text).any(word => is_other_word(word)) }
+
+// In plain text, a note on the units may share a line with a heading.
+fn is_other_word(word: Str) -> Bool {
+  is_needed = word is "month" | "months" | "weeks" | "periods" | "twenty" | "thirty" | "fifty"
+    | "financial" | "latest" | "audited" | "amounts" | "except" | "share" | "shares"
+  not is_needed and clues.has_other_words(word)
+}
+
+// As in "Q4 and FY 2025", "Fourth quarter and 2025" or "three and nine months", but not in "Years
+// ended June 30, 2025 and 2024".
+fn joins_periods(text: Str) -> Bool {
+  var plain = text.lower_ascii()
+  for joint in ["&", "+", "/ ", " vs ", " vs. ", " versus "] {
+    plain = plain.replace(joint, " and ")
+  }
+
+  sides = plain.replace("/f", " and f").split_text(" and ")
+  for at in 1..sides.size {
+    (left, right) = (sides[..at].join(" "), sides[at])
+    last = left.words().list().last()?.trim_suffix("-") else ""
+    ends_in_number = quarters.counts.has(last) or last.parse_digits(10) is not none
+    starts_with_year = clues.year_in(right.words().list().first() else "") is not none
+    if names_a_period(right) and (names_a_period(left) or ends_in_number) { return true }
+    if starts_with_year and names_a_period(left) and headings.years_in([left]).is_empty() {
+      return true
+    }
+  }
+
+  false
+}
+
+fn names_a_period(text: Str) -> Bool {
+  text.contains("annual")
+    or clues.find_all(text).any(clue => clue.has_length() or clue.naming is not none)
+}
+
+// The clues in a title, with each date and its year as one.
+fn clues_in(title: Str) -> List<Clue> {
+  var found = List<Clue>()
+  for clue in clues.find_all(title) {
+    if edit found.last() is some(date)
+        and date.month is not none
+        and date.year is none
+        and clue == Clue { year: clue.year } {
+      date.year = clue.year
+    } else {
+      found.push(clue)
+    }
+  }
+
+  found
+}
+
+// "Cumulative" counts wherever it stands, so its line is kept.
+fn is_dateline(title: Str) -> Bool {
+  clues_in(title).any(clue => is_publication(clue, title)) and not clues.says_cumulative(title)
+}
+
+// A date that isn't said to end a period may still be a balance sheet's, or the last day of a
+// calendar quarter with no place before it.
+fn is_publication(clue: Clue, title: Str) -> Bool {
+  (some(month), some(_)) = (clue.month, clue.year) else return false
+  if clue.is_ending or clue.has_length() { return false }
+  if words_in(title).any(word => word is "balance" | "position") { return false }
+  is_quarter_end = month % 3 == 0 and (clue.day else 31) >= 30
+  not is_quarter_end or not speaks(title.cut(',').0)
+}
+
+// When the titles first say that a period ended.
+fn end_in(found: [Clue]) -> TitleEnd? {
+  at = try found.find_where(
+    clue => clue.is_ending or (clue.month is not none and clue.has_length())
+  )
+  date = found[at]
+
+  // Any year will do for finding the nearest month end.
+  end = try headings.resolve(Clue { ..date, year: date.year else 2000 }, 12).0
+  TitleEnd {
+    month: number_of(end),
+    year: date.year.map(_ => year_of(end)),
+    months: date.months else found.get(at - 1)?.months,
+  }
+}
+
+// `alone` is what each column's headings say, and `mixed` what they say with the titles over them.
+pub fn apply(parted: Parted, alone: [Clue], mixed: [Clue]) -> List<Clue> {
+  text = parted.titles.join(" ")
+  title_end = end_in(clues_in(text))
+  is_cumulative = clues.says_cumulative(text)
+  List.filled_by(alone.size, at => if alone[at].names_its_period() {
+    named_column(alone[at], mixed[at], title_end, is_cumulative)
+  } else if alone[at] == quarters.unclear {
+    alone[at]
+  } else {
+    mixed[at]
+  })
+}
+
+// A title may cast doubt on a column that names its period, but only "cumulative" changes it.
+fn named_column(alone: Clue, mixed: Clue, title_end: TitleEnd?, is_cumulative: Bool) -> Clue {
+  claim is_cumulative or every year_end: time.Month {
+    headings.resolve(result, year_end) == headings.resolve(alone, year_end)
+      or headings.resolve(result, year_end) == (none, none)
+  }
+
+  may_be_to_date = mixed.is_to_date and not alone.is_to_date and not is_cumulative
+  may_be_several = mixed.spans_quarters and not alone.spans_quarters and (alone.months else 3) == 3
+  if may_be_to_date or may_be_several { return left_open(alone) }
+  Clue {
+    ..alone,
+    is_to_date: alone.is_to_date or mixed.is_to_date,
+    title_end: if alone.month is none { title_end } else { none },
+  }
+}
+
+fn left_open(clue: Clue) -> Clue {
+  Clue { is_restated: clue.is_restated, is_other: clue.is_other }
+}
