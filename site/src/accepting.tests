@@ -173,3 +173,44 @@ test "a dated year heads its four quarters" {
     "Revenue, Jan–Dec 2025: 1100 derived",
   ]
 }
+
+test "years are left open under a title of several periods, and FY under one of less than a year" {
+  (title, columns) = each(
+    ("Q4 and FY 2025 Financial Highlights", "FY2025\tFY2024"),
+    ("Fourth Quarter 2025 Results", "FY2025\tFY2024"),
+    ("Acme Reports Fourth Quarter and Full Year 2025 Results", "2025\t2024"),
+  )
+  tab = pasted_with(each("\t", " "), "{title}\n($ in millions)\t{columns}\nRevenue\t1,100\t1,000")
+  expect asks_for_periods(tab)
+  for (column, end) in [("Column 1", "Dec 2025"), ("Column 2", "Dec 2024")] {
+    tab.type("{column} ends", end)
+    tab.type("{column} covers", "12 months to")
+  }
+
+  expect exported(tab)
+    == ["Revenue, Jan–Dec 2024: 1000 reported", "Revenue, Jan–Dec 2025: 1100 reported"]
+}
+
+test "years beside quarters are read under a title of several periods" {
+  tab = pasted_with(each("\t", " "), """
+    Acme Reports Fourth Quarter and Full Year 2025 Results
+    ($ in millions)\tQ4 2025\tQ4 2024\tFY2025\tFY2024
+    Revenue\t300\t280\t1,100\t1,000
+    """)
+  expect exported(tab) == [
+    "Revenue, Oct–Dec 2024: 280 reported",
+    "Revenue, Oct–Dec 2025: 300 reported",
+    "Revenue, Jan–Dec 2024: 1000 reported",
+    "Revenue, Oct 2024–Sep 2025: 1080 derived",
+    "Revenue, Jan–Dec 2025: 1100 reported",
+  ]
+}
+
+test "bare years take the one period that their title names" {
+  title = each(
+    "Income statement for the quarter ended 30 September 2025",
+    "Third Quarter 2025 Financial Highlights",
+  )
+  expect exported(pasted_with(each("\t", " "), "{title}\n£m\t2025\t2024\nRevenue\t290\t270"))
+    == ["Revenue, Jul–Sep 2024: 270 reported", "Revenue, Jul–Sep 2025: 290 reported"]
+}
