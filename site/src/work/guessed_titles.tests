@@ -208,3 +208,86 @@ test "under any title, a column that names its period is read as it is alone, or
     expect filled[at] == period or filled[at] == (none, none)
   }
 }
+
+// What a title may call a part of the year 2025.
+const title_parts: List<(Text, Part)> = [
+  ("Q1", Part { count: 1, last: 1, year: 2025 }),
+  ("Third Quarter", Part { count: 1, last: 3, year: 2025 }),
+  ("Q4", Part { count: 1, last: 4, year: 2025 }),
+  ("First Half", Part { count: 2, last: 2, year: 2025 }),
+  ("H2", Part { count: 2, last: 4, year: 2025 }),
+  ("Nine Months", Part { count: 3, last: 3, year: 2025 }),
+  ("Q1-Q3", Part { count: 3, last: 3, year: 2025 }),
+  ("Full Year", Part { count: 4, last: 4, year: 2025 }),
+  ("FY", Part { count: 4, last: 4, year: 2025 }),
+  ("Fiscal", Part { count: 4, last: 4, year: 2025 }),
+]
+
+const year_names: List<Text> = ["#", "FY#", "FY #", "Fiscal #", "# FY"]
+
+// Its columns go back from 2025.
+fn Layout.years(self, wording: Str, count: Int) -> Text {
+  years = List.filled_by(count, at => wording.replace("#", "{2025 - at}"))
+  @row(if @has_long_corner { "Income statement, $m" } else { "$m" }, years)
+    + @row("Sales", years.map(_ => "500"))
+}
+
+const one_period: List<Text> = [
+  "Acme Reports < 2025 Results",
+  "< 2025",
+  "\t< 2025 highlights",
+  "Profit and loss statement, < 2025",
+  "Sales grew 8% in < 2025",
+  "Acme Reports < 2025 Results\nKey figures for < 2025",
+  "Interim report < 2025\nStockholm, 31 October 2025",
+  "February 5, 2026\nInterim report < 2025",
+  "NEW YORK, February 5, 2026 - Acme today announced its < 2025 results",
+]
+
+test "under a title of one period, bare years take it, and FY is a whole year or left open" (
+  layout: Layout,
+  count: Quarter,
+  style: u8,
+  named: u8,
+  naming: u8,
+  year_end: time.Month,
+) {
+  (name, part) = title_parts[named % title_parts.size]
+  wording = year_names[naming % year_names.size]
+  title = one_period[style % one_period.size].replace("<", name)
+  expect filled_in("{title}\n{layout.years(wording, count)}", year_end)
+    == if wording == "#" or part.count == 4 {
+      right(List.filled_by(count, at => Part { ..part, year: 2025 - at }), year_end)
+    } else {
+      left_open(count)
+    }
+}
+
+const two_periods: List<Text> = [
+  "Acme Reports < and > 2025 Results",
+  "Acme Reports < 2025 and > 2025 Results",
+  "< and > 2025",
+  "< & > 2025 highlights",
+  "< 2025 / > 2025",
+  "Acme Reports < 2025, > 2025 Results",
+  "Acme Reports < and\n> 2025 Results",
+  "Acme Reports < 2025 Results\nStockholm, 23 October 2025\nSales for > 2025 rose",
+]
+
+test "under a title of several periods, years are left open" (
+  layout: Layout,
+  count: Quarter,
+  style: u8,
+  named: (u8, u8),
+  naming: u8,
+  year_end: time.Month,
+) {
+  first = title_parts[named.0 % title_parts.size]
+  second = title_parts[named.1 % title_parts.size]
+
+  // "Fiscal" is no period without its year.
+  title = two_periods[style % two_periods.size].replace("<", first.0).replace(">", second.0)
+  if first.1 == second.1 or title.contains("Fiscal and") or title.contains("Fiscal &") { return }
+  years = layout.years(year_names[naming % year_names.size], count)
+  expect filled_in("{title}\n{years}", year_end) == left_open(count)
+}
