@@ -274,7 +274,7 @@ fn has_years_on(found: [Clue], side: Int = 1) -> Bool {
     and names.all(at => found.get(at + side) is some(next) and is_lone_year(next))
 }
 
-fn is_lone_year(clue: Clue) -> Bool {
+pub fn is_lone_year(clue: Clue) -> Bool {
   clue.year is not none and clue.month is none and not clue.has_length()
 }
 

@@ -209,3 +209,55 @@ test "a title suggests the year end only if its period is the columns' own" {
   expect suggested_year_end(for_columns([[title], ["FY2025 FY2024"]], [1, 2])).map(it => Int(it))
     == year_end
 }
+
+test "a title names several periods in many ways" {
+  title = each(
+    "Results for the three and nine months ended September 30, 2025",
+    "Three- and six-month results",
+    "Fourth Quarter and Annual Results",
+    "Fourth quarter and 2025 results",
+    "2025 and fourth quarter results",
+    "Acme Reports Fourth-Quarter, Full-Year 2025 Results",
+    "Q4/FY 2025",
+    "Q3 and YTD 2025",
+    "Year-end report, October–December 2025",
+    "Third quarter and first nine months",
+  )
+  expect guesses([title, each("2025 2024", "|2025|2024")], 2) == ["?", "?"]
+}
+
+test "a title that says one period twice, or for two years, names one" {
+  title = each(
+    "Third quarter report for the three months ended September 30, 2025",
+    "Statements of income for the three months ended September 30, 2025 and 2024",
+    "Third Quarter Fiscal 2025 Results",
+    "Q3 2025 results\nProfit and loss for the quarter",
+    "Results for the quarter ended September 30, 2025\nStockholm, 23 October 2025",
+  )
+  expect guesses("{title}\n2025 2024".lines(), 2) == ["Jul–Sep 2025", "Jul–Sep 2024"]
+}
+
+test "a heading between the title and the years settles their period" {
+  title = each("", "Acme Reports Third Quarter and Nine Months 2025 Results")
+  heading = each("Third Quarter", "Quarter ended September 30,", "Quarter ended September 30, 2025")
+  expect guesses([title, heading, each("2025 2024", "|FY2025|FY2024")], 2)
+    == ["Jul–Sep 2025", "Jul–Sep 2024"]
+  expect guesses([title, "Segment results Third Quarter Nine Months", "2025 2025"], 2)
+    == ["Jul–Sep 2025", "Jan–Sep 2025"]
+}
+
+test "a date over bare years is theirs, unless it may be the day of publication" {
+  title =
+    each("Balance sheet, September 27, 2025", "September 30, 2025", "Consolidated 30 September")
+  expect guesses([title, "2025 2024"], 2) == ["at Sep 2025", "at Sep 2024"]
+  expect guesses([each("Oslo, 30 September 2025", "February 5, 2026"), "2025 2024"], 2)
+    == ["?", "?"]
+}
+
+test "a bare year beside a quarter is a whole one, unless the title may mean less" {
+  columns = "|Q3 2025|2025"
+  expect guesses(["Third quarter results", columns], 2) == ["Jul–Sep 2025", "Jan–Dec 2025"]
+  expect guesses(["Q3 and nine months 2025", columns], 2) == ["Jul–Sep 2025", "?"]
+}
+
+expect guesses(["This includes costs that arose in Q1-Q2 2025.", "2025 2024"], 2) == ["?", "?"]

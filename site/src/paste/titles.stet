@@ -156,21 +156,32 @@ fn joins_periods(text: Str) -> Bool {
 
   sides = plain.replace("/f", " and f").split_text(" and ")
   for at in 1..sides.size {
-    (left, right) = (sides[..at].join(" "), sides[at])
+    left = sides[..at].join(" ")
+    right = sides[at].words().list().filter(word => word is not "the" | "for" | "first")
+    first = right.first() else continue
     last = left.words().list().last()?.trim_suffix("-") else ""
     ends_in_number = quarters.counts.has(last) or last.parse_digits(10) is not none
-    starts_with_year = clues.year_in(right.words().list().first() else "") is not none
-    if names_a_period(right) and (names_a_period(left) or ends_in_number) { return true }
-    if starts_with_year and names_a_period(left) and headings.years_in([left]).is_empty() {
-      return true
+    is_joined = if clues.year_in(first) is not none {
+      names_a_period(left) and not ends_in_number
+    } else {
+      starts_with_period(right) and (names_a_period(left) or ends_in_number)
     }
+
+    if is_joined { return true }
   }
 
   false
 }
 
+// "Loss for the quarter" doesn't, since it says the same without its first word.
+fn starts_with_period(words: [Str]) -> Bool {
+  (whole, rest) = (words.join(" "), words[1..].join(" "))
+  words[0] is "annual" | "full"
+    or (names_a_period(whole) and clues.find_all(whole) != clues.find_all(rest))
+}
+
 fn names_a_period(text: Str) -> Bool {
-  text.contains("annual")
+  text.lower_ascii().contains("annual")
     or clues.find_all(text).any(clue => clue.has_length() or clue.naming is not none)
 }
 
@@ -225,15 +236,66 @@ fn end_in(found: [Clue]) -> TitleEnd? {
 // `alone` is what each column's headings say, and `mixed` what they say with the titles over them.
 pub fn apply(parted: Parted, alone: [Clue], mixed: [Clue]) -> List<Clue> {
   text = parted.titles.join(" ")
+  headed = parted.headings.flatten().flat_map(cell => clues.find_all(cell))
+  has_named = alone.any(clue => clue.names_its_period())
+  if headed.all(is_only_a_year) and headed.any(clue => clue.year is not none) {
+    period = one_period(parted.titles) else return alone.map(left_open)
+    if not has_named { return bare_years(alone, period, parted.titles) }
+    is_shorter = period.is_to_date or (period.has_length() and period.months != 12)
+    if is_shorter { return alone.map(left_open) }
+  }
+
   title_end = end_in(clues_in(text))
   is_cumulative = clues.says_cumulative(text)
   List.filled_by(alone.size, at => if alone[at].names_its_period() {
     named_column(alone[at], mixed[at], title_end, is_cumulative)
+  } else if has_named and headings.is_lone_year(alone[at]) {
+    // Beside "Q3 2025", a bare year is a whole one, unless a title may mean less by it.
+    if (mixed[at].months else 12) == 12 { alone[at] } else { left_open(alone[at]) }
   } else if alone[at] == quarters.unclear {
     alone[at]
   } else {
     mixed[at]
   })
+}
+
+// What the titles say of the period, or none if they name several.
+fn one_period(titles: [Text]) -> Clue? {
+  if joins_periods(titles.join(" ")) { return none }
+  var found = List<Clue>()
+  for title in titles {
+    // The quarters that a sentence speaks of may not be the table's.
+    if title.ends_with(".") and clues.find_all(title).any(clue => clue.spans_quarters) {
+      return none
+    }
+
+    found += clues_in(title).filter(clue => not is_publication(clue, title))
+    if headings.phrases(title).any(clue => headings.is_lone_year(clue) and clue.naming == :fy) {
+      found.push(Clue { months: 12 })
+    }
+  }
+
+  var period = Clue {}
+  for clue in found {
+    if differ(clue.months, period.months)
+        or differ(clue.months_in, period.months_in)
+        or differ(clue.month, period.month) {
+      return none
+    }
+
+    period = clue.over(period)
+  }
+
+  Clue { ..period, year: none, is_restated: none, is_other: false }
+}
+
+fn differ<T: Equal>(a: T?, b: T?) -> Bool { a is not none and b is not none and a != b }
+
+// A date that was taken for the day of publication may have been theirs, if nothing else is.
+fn bare_years(columns: [Clue], period: Clue, titles: [Text]) -> List<Clue> {
+  is_said = period.month is not none or titles.any(title => names_a_period(title))
+  if not is_said and titles.any(title => is_dateline(title)) { return columns.map(left_open) }
+  columns.map(clue => clue.over(period))
 }
 
 // A title may cast doubt on a column that names its period, but only "cumulative" changes it.
