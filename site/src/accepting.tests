@@ -214,3 +214,10 @@ test "bare years take the one period that their title names" {
   expect exported(pasted_with(each("\t", " "), "{title}\n£m\t2025\t2024\nRevenue\t290\t270"))
     == ["Revenue, Jul–Sep 2024: 270 reported", "Revenue, Jul–Sep 2025: 290 reported"]
 }
+
+test "a quarter under an undated twelve months stands for the year to its end" {
+  heading = each("Trailing twelve months", "Twelve months ended", "Rolling 12 months", "LTM", "TTM")
+  tab = pasted_with(each("\t", " "), "$m\t{heading}\n\tQ3 2025\tQ2 2025\nRevenue\t1,100\t1,080")
+  expect exported(tab)
+    == ["Revenue, Jul 2024–Jun 2025: 1080 reported", "Revenue, Oct 2024–Sep 2025: 1100 reported"]
+}
