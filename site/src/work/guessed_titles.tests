@@ -291,3 +291,78 @@ test "under a title of several periods, years are left open" (
   years = layout.years(year_names[naming % year_names.size], count)
   expect filled_in("{title}\n{years}", year_end) == left_open(count)
 }
+
+const twelve_months: List<Text> = [
+  "Trailing twelve months",
+  "Twelve months ended",
+  "Twelve Months Ending",
+  "Rolling 12 months",
+  "LTM",
+  "TTM",
+  "Last twelve months (LTM)",
+  "12 months to",
+  "12-month rolling",
+  "Rolling 12M",
+  "R12",
+  "52 weeks ended",
+  "Year ended",
+  "Trailing year",
+  "Trailing twelve months\n(unaudited)",
+]
+
+const titles_above: List<Text> = [
+  "",
+  "Stockholm, 23 October 2025",
+  "Acme Reports Fourth Quarter and Full Year 2025 Results",
+]
+
+fn as_quarters(parts: [Part]) -> List<Part> { parts.map(part => Part { ..part, count: 1 }) }
+
+test "each quarter under an undated twelve months stands for the year to its end" (
+  drawn: Parts,
+  layout: Layout,
+  style: u8,
+  title: u8,
+  year_end: time.Month,
+) {
+  parts = as_quarters(drawn)
+  heading = layout.row("$m", [twelve_months[style % twelve_months.size]])
+  text = "{titles_above[title % titles_above.size]}\n{heading}{layout.table(parts)}"
+  expect pasted(text).profile.year_end == 12
+  expect filled_in(text, year_end) == parts.map(part => (some(part.end(year_end)), some(12)))
+}
+
+// In a wording, "<" is the twelve months.
+const twelve_month_lines: List<Text> = [
+  "<", "Key figures, <", "Q3 2025 highlights: <", "Figures are for the <.", "< % change",
+  "<\nStockholm, 23 October 2025", "Sales, < (published 23 October 2025)", "<\nQuarter",
+  "Q3 2025\nCash 7\n<",
+]
+
+test "however an undated twelve months stands over a column, that's never one quarter" (
+  drawn: Parts,
+  layout: Layout,
+  style: u8,
+  placing: u8,
+  year_end: time.Month,
+) {
+  line = twelve_month_lines[placing % twelve_month_lines.size].replace(
+    "<",
+    twelve_months[style % twelve_months.size],
+  )
+  filled = filled_in("{line}\n{layout.table(as_quarters(drawn))}", year_end)
+  expect filled.size == drawn.size and filled.all(period => period.1 != 3)
+}
+
+test "quarters beside those of a trailing year stay quarters" (
+  drawn: Parts,
+  layout: Layout,
+  year_end: time.Month,
+) {
+  parts = as_quarters(drawn)
+  gap = List<Text>.filled(parts.size - 1, "")
+  names: List<Text> = ["Quarter", "LTM"]
+  heading = layout.row("", names.flat_map(name => [name] + gap))
+  expect filled_in(heading + layout.table(parts + parts), year_end)
+    == right(parts, year_end) + parts.map(part => (some(part.end(year_end)), some(12)))
+}
