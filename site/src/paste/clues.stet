@@ -8,7 +8,8 @@ import ./scales
 // `months_in` is how far into the fiscal year the period ends, which is 9 for "Q3". A column that
 // `is_other` holds no results, and may be a change or a forecast. One that `spans_quarters` has a
 // heading that speaks of several, and `months` is none if it doesn't say how many. A date that
-// `is_ending` follows a word such as "ended". `title_end` is what a title says of a column that
+// `is_ending` follows a word such as "ended". A length that `is_trailing` has no date of its own,
+// and runs to the end of whatever is under it. `title_end` is what a title says of a column that
 // goes by the year end.
 pub data Clue {
   months: Int? = none,
@@ -22,6 +23,7 @@ pub data Clue {
   is_other: Bool = false,
   naming: Naming? = none,
   is_ending: Bool = false,
+  is_trailing: Bool = false,
   title_end: TitleEnd? = none,
 }
 
@@ -56,6 +58,7 @@ pub fn Clue.over(self, fallback: Clue) -> Clue {
     is_restated: @is_restated else fallback.is_restated,
     is_other: @is_other or fallback.is_other,
     naming: @naming else fallback.naming,
+    is_trailing: sized.is_trailing and (@speaks_of_months() or @month is none),
   }
 }
 
@@ -103,7 +106,7 @@ fn among(words: [Text]) -> List<Clue> {
         else cumulative(rest)
         else single_word(rest) {
       some((clue, used)) => {
-        found.push(in_context(clue, words[..at], rest[used..]))
+        found.push(in_context(clue, words[..at], rest[0], rest[used..]))
         at += used
       }
       none => at += 1
@@ -113,15 +116,27 @@ fn among(words: [Text]) -> List<Clue> {
   found
 }
 
-// Adds what the words on either side say about a clue.
-fn in_context(take clue: Clue, before: [Text], after: [Text]) -> Clue {
+// Adds what the words on either side say about a clue that starts with the word `first`.
+fn in_context(take clue: Clue, before: [Text], first: Str, after: [Text]) -> Clue {
   lead = before.last_where(word => word is not "on" | "of" | "the") else ""
   clue.is_ending = clue.month is not none and leads_to_end(lead)
-  if (clue.months else 0) > 3 and (lead == "full" or year_in(word_at(after, 0)) is not none) {
-    clue.naming = :in_full
+  if (clue.months else 0) <= 3 or clue.month is not none or clue.year is not none { return clue }
+  if is_trailing(clue, lead, first, after) {
+    return Clue { ..clue, is_trailing: true, naming: none }
   }
 
+  if lead == "full" or year_in(word_at(after, 0)) is not none { clue.naming = :in_full }
   clue
+}
+
+// As in "LTM", "Rolling year", "12 months" or "Nine months ended", but not "12 months 2026".
+fn is_trailing(clue: Clue, lead: Str, first: Str, after: [Text]) -> Bool {
+  if first is "ttm" | "ltm" | "r" or lead is "trailing" | "rolling" { return true }
+  is_ended = word_at(after, 0) is "ended" | "ending"
+  rest = after[if is_ended { 1 } else { 0 }..]
+  if year_in(word_at(rest, 0)) is not none or word_at(rest, 0) == "fy" { return false }
+  is_count = first.parse_digits(10) is not none
+  (is_count and clue.months == 12) or (is_ended and clue.months_in is none and first != "fy")
 }
 
 pub fn leads_to_end(word: Str) -> Bool {
@@ -266,8 +281,9 @@ fn month_range(words: [Text]) -> Match? {
 
 fn day_at(words: [Text], at: Int) -> Int? { try time.Day.of(try number_at(words, at)) }
 
-// Reads "9 months" and "13 weeks".
+// Reads "9 months", "13 weeks", and "R12" for a rolling twelve months.
 fn counted(words: [Text]) -> Match? {
+  if word_at(words, 0) == "r" and word_at(words, 1) == "12" { return (Clue { months: 12 }, 2) }
   match (word_at(words, 1), try number_at(words, 0)) {
     ("months" | "month", count) if 1 <= count <= 18 => (Clue { months: count }, 2)
     ("weeks" | "week", count) if 12 <= count <= 53 => (Clue { months: (count + 6) / 13 * 3 }, 2)
@@ -277,6 +293,9 @@ fn counted(words: [Text]) -> Match? {
 
 // A column that may or may not be the year to date.
 pub const maybe_to_date = Clue { is_to_date: true, spans_quarters: true }
+
+// A column that may or may not be under a trailing length.
+pub const maybe_trailing = Clue { is_trailing: true, spans_quarters: true }
 
 pub fn says_cumulative(text: Str) -> Bool {
   words_of(text.lower_ascii()).any(word => is_cumulative(word))

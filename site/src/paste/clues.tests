@@ -1,7 +1,7 @@
 test "lengths are read in words, in digits and in weeks" {
-  expect find_all(each("Nine Months Ended", "9-month period", "Thirty-nine weeks"))
-    == [Clue { months: 9 }]
-  expect find_all("53 weeks") == [Clue { months: 12 }]
+  expect find_all(each("9-month period", "Thirty-nine weeks")) == [Clue { months: 9 }]
+  expect find_all("Nine Months Ended") == [Clue { months: 9, is_trailing: true }]
+  expect find_all("53 weeks") == [Clue { months: 12, is_trailing: true }]
 }
 
 test "a part of a fiscal year is read either way round" {

@@ -38,7 +38,14 @@ fn under(found: [Clue], above: [Clue], is_binding: Bool) -> List<Clue> {
   names_lengths = is_shared and found.any(clue => clue.months is some(6 | 9))
   marks_to_date = is_shared and found.any(clue => clue.is_to_date)
   List.filled_by(found.size, at => {
-    (clue, upper) = (found[at], above[at])
+    clue = found[at]
+
+    // Where a trailing length fits no columns, those that are that long themselves account for it.
+    upper = if above[at] == clues.maybe_trailing and found.any(is_long) {
+      Clue {}
+    } else {
+      above[at]
+    }
 
     // A title such as "January–September 2026" can't date both Q2 and Q3, or "Q1-Q2", so only its
     // year is kept.
@@ -64,8 +71,29 @@ fn under(found: [Clue], above: [Clue], is_binding: Bool) -> List<Clue> {
 
     whole.is_to_date =
       clue.is_to_date or (upper.is_to_date and not upper.spans_quarters and not is_overruled)
-    whole
+
+    // Headings may have been spread wrongly over the columns, if "Q4" shares one with "FY".
+    is_misplaced = not is_shared
+      and List
+        .filled_by(found.size, other => other)
+        .any(other => above[other] == upper and is_whole(found[other], upper.months))
+    trailing(whole, clue, upper, is_misplaced)
   })
+}
+
+fn is_long(clue: Clue) -> Bool { is_lone_year(clue) or (clue.months else 0) > 3 }
+
+fn is_whole(clue: Clue, months: Int?) -> Bool { is_long(clue) and (clue.months else 12) == months }
+
+// Under "LTM" or "Nine months ended", a quarter or a half only says when that length ends.
+fn trailing(whole: Clue, clue: Clue, upper: Clue, is_unsure: Bool) -> Clue {
+  claim if upper.is_trailing and clue.months == 3 { result.spans_quarters }
+
+  is_shorter =
+    clue.months == 3 or (clue.months == 6 and clue.months_in is not none and upper.months == 12)
+  if not upper.is_trailing or not is_shorter { return whole }
+  months = if is_unsure or clue.is_to_date or clue.spans_quarters { none } else { upper.months }
+  Clue { ..whole, months, spans_quarters: true, is_trailing: true }
 }
 
 fn under_corner(found: [Clue], corner: Clue, text: Str) -> List<Clue> {
@@ -204,8 +232,15 @@ fn spread(found: [Clue], count: Int) -> List<Clue> {
     return List.filled_by(count, at => found[at * found.size / count])
   }
 
+  // "Last twelve months (LTM)" says one thing twice.
+  periods = found.filter(clue => not clue.is_other)
+  if periods.first() is some(first) and first.is_trailing and periods.all(clue => clue == first) {
+    return List.filled(count, first)
+  }
+
   // There's no telling which of the columns have more than one quarter.
   if found.any(clue => clue.is_to_date) { return List.filled(count, clues.maybe_to_date) }
+  if found.any(clue => clue.is_trailing) { return List.filled(count, clues.maybe_trailing) }
   if has_several_quarters(found) { List.filled(count, quarters.unclear) } else { [] }
 }
 
@@ -224,7 +259,15 @@ pub fn whole_cell(text: Str) -> Clue {
 
   // But the "year" of "first three quarters of the year" is no length.
   several = found.first_where(clue => clue.spans_quarters)?.months
-  Clue { ..whole, months: several else whole.months, spans_quarters: has_several_quarters(found) }
+  Clue {
+    ..whole,
+    months: several else whole.months,
+    spans_quarters: has_several_quarters(found),
+    is_trailing: whole.month is none
+        and whole.months_in is none
+        and found.any(clue => clue.is_trailing)
+      or whole.is_trailing,
+  }
 }
 
 // Two that are named one by one, as in "Q1, Q2", are several too.

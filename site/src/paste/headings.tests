@@ -261,3 +261,32 @@ test "a bare year beside a quarter is a whole one, unless the title may mean les
 }
 
 expect guesses(["This includes costs that arose in Q1-Q2 2025.", "2025 2024"], 2) == ["?", "?"]
+
+test "any length that's said to end runs to the end of the quarter or half under it" {
+  expect guesses(["Nine months ended", "Q3 2025 Q3 2024"], 2) == ["Jan–Sep 2025", "Jan–Sep 2024"]
+  expect guesses([each("LTM", "|Rolling 12 months, quarterly"), "|H1 2025|Q1 2025"], 2)
+    == ["Jul 2024–Jun 2025", "Apr 2024–Mar 2025"]
+  expect guesses(["TTM|Q3 2025|Jul–Sep 2024"], 2) == ["Oct 2024–Sep 2025", "Oct 2023–Sep 2024"]
+}
+
+test "a year with a date or a number heads its quarters" {
+  heading = each(
+    "Twelve months ended\nDecember 31, 2025",
+    "Twelve months ended December 31,",
+    "Trailing twelve months to December 2025",
+    "Year ended 2025",
+    "12M 2025",
+    "Fiscal year",
+  )
+  expect guesses("{heading}\nQ3 2025 Q4 2025".lines(), 2) == ["Jul–Sep 2025", "Oct–Dec 2025"]
+}
+
+test "a twelve months that may be over other columns leaves a quarter open" {
+  heading = "Three months ended Twelve months ended"
+  expect guesses([heading, "Q3 2025 Q2 2025 Q3 2025"], 3) == ["?", "?", "?"]
+  expect guesses([heading, "Q4 2025 Q3 2025 Q4 2024 FY2025"], 4)
+    == ["Oct–Dec 2025", "Jul–Sep 2025", "?", "Jan–Dec 2025"]
+  expect guesses([heading, "Q4 2025 Q3 2025 FY2025"], 3)
+    == ["Oct–Dec 2025", "Jul–Sep 2025", "Jan–Dec 2025"]
+  expect guesses(["Trailing twelve months by quarter", "Q3 2025 Q2 2025"], 2) == ["?", "?"]
+}

@@ -7,6 +7,7 @@ import ./headings
 import ./lines { RawRow }
 import ./numbers
 import ./scales
+import ./titles
 
 // `cells` has one for each column.
 pub data PastedRow { name: Text, cells: List<Text> }
@@ -62,6 +63,9 @@ fn names_columns(cells: [Text]) -> Bool {
   is_prose = cells[1..].all(cell => cell.is_empty())
     and (cells[0].ends_with(".") or (dates == 0 and clues.has_other_words(cells[0])))
   if is_longer and not is_prose { return true }
+  if cells.any(cell => headings.whole_cell(cell).is_trailing and not titles.is_worded(cell)) {
+    return true
+  }
 
   // The words of a row's name are in the first cell. Asides and numbers aren't counted.
   words = metrics.plain_name(cells[0]).words().list().size

@@ -96,3 +96,9 @@ test "several quarters head a new table under any title, but not in a sentence" 
     each("This includes costs that arose in Q1-Q2 2025.", "Three quarters of it is exported")
   expect rows_of("{above}\n{sentence}\n{below}") == [["Revenue=5", "Capex=7"]]
 }
+
+test "rows under a trailing year don't pass for the quarters above them" {
+  (above, below) = ("Q3 2025\nRevenue 5", "Capex 7")
+  expect rows_of("{above}\nTrailing twelve months\n{below}") == [["Revenue=5"], ["Capex=7"]]
+  expect rows_of("{above}\nDue within twelve months\n{below}") == [["Revenue=5", "Capex=7"]]
+}

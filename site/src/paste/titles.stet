@@ -137,13 +137,13 @@ fn words_in(text: Str) -> List<Text> {
   metrics.plain_name(text).words().list().map(word => "{word}")
 }
 
-fn is_worded(text: Str) -> Bool { words_in(text).any(word => is_other_word(word)) }
+pub fn is_worded(text: Str) -> Bool { words_in(text).any(word => is_other_word(word)) }
 
 // In plain text, a note on the units may share a line with a heading.
 fn is_other_word(word: Str) -> Bool {
   is_needed = word is "month" | "months" | "weeks" | "periods" | "twenty" | "thirty" | "fifty"
     | "financial" | "latest" | "audited" | "amounts" | "except" | "share" | "shares"
-  not is_needed and clues.has_other_words(word)
+  word == "by" or (not is_needed and clues.has_other_words(word))
 }
 
 // As in "Q4 and FY 2025", "Fourth quarter and 2025" or "three and nine months", but not in "Years
@@ -247,16 +247,27 @@ pub fn apply(parted: Parted, alone: [Clue], mixed: [Clue]) -> List<Clue> {
 
   title_end = end_in(clues_in(text))
   is_cumulative = clues.says_cumulative(text)
-  List.filled_by(alone.size, at => if alone[at].names_its_period() {
+  may_trail = parted.titles.any(title => has_trailing(title))
+  List.filled_by(alone.size, at => if may_trail and (alone[at].months else 12) < 12 {
+    left_open(alone[at])
+  } else if alone[at].names_its_period() {
     named_column(alone[at], mixed[at], title_end, is_cumulative)
   } else if has_named and headings.is_lone_year(alone[at]) {
     // Beside "Q3 2025", a bare year is a whole one, unless a title may mean less by it.
     if (mixed[at].months else 12) == 12 { alone[at] } else { left_open(alone[at]) }
-  } else if alone[at] == quarters.unclear {
+  } else if alone[at].spans_quarters and alone[at].months is none and alone[at].year is none {
     alone[at]
   } else {
     mixed[at]
   })
+}
+
+// "Key figures, rolling 12 months" may head the columns, or may be only a title.
+fn has_trailing(title: Str) -> Bool {
+  found = clues_in(title).filter(clue => not is_publication(clue, title))
+  List
+    .filled_by(found.size, at => at)
+    .any(at => found[at].is_trailing and found.get(at + 1)?.month is none)
 }
 
 // What the titles say of the period, or none if they name several.
