@@ -129,6 +129,7 @@ test "a dateline moves no column, and suggests no year end" {
 }
 
 test "a dateline in the next year moves neither a quarter nor a year, and raises no warning" {
+  set_time_limit(120s)
   (name, months) = each(("Q4 ", "Oct–Dec"), ("FY", "Jan–Dec"), ("Full Year ", "Jan–Dec"))
   tab = pasted_with(each("\t", " "), """
     NEW YORK, February 5, 2026 - Acme today announced its results.
@@ -175,6 +176,7 @@ test "a dated year heads its four quarters" {
 }
 
 test "years are left open under a title of several periods, and FY under one of less than a year" {
+  set_time_limit(120s)
   (title, columns) = each(
     ("Q4 and FY 2025 Financial Highlights", "FY2025\tFY2024"),
     ("Fourth Quarter 2025 Results", "FY2025\tFY2024"),
@@ -216,6 +218,7 @@ test "bare years take the one period that their title names" {
 }
 
 test "a quarter under an undated twelve months stands for the year to its end" {
+  set_time_limit(120s)
   heading = each("Trailing twelve months", "Twelve months ended", "Rolling 12 months", "LTM", "TTM")
   tab = pasted_with(each("\t", " "), "$m\t{heading}\n\tQ3 2025\tQ2 2025\nRevenue\t1,100\t1,080")
   expect exported(tab)

@@ -12,7 +12,7 @@ pub fn for_columns(lines: [List<Text>], positions: [Int]) -> List<Clue> {
   parted = titles.part(unstacked(lines, positions.size), positions)
   alone = stacked(parted.headings, positions)
   if parted.titles.is_empty() { return alone }
-  titles.apply(parted, alone, stacked(parted.without_datelines, positions))
+  titles.apply(parted, alone, stacked(parted.mixed, positions))
 }
 
 // Lower lines are nearer to the figures, and so they win.
@@ -403,7 +403,9 @@ fn end_of(clue: Clue, year_end: time.Month) -> Month? {
 
 // A dated column of half a year or more is taken to have started with the fiscal year.
 pub fn suggested_year_end(columns: [Clue]) -> time.Month? {
-  dated = columns.filter(clue => clue.month is not none and (clue.months else 0) >= 6)
+  dated = columns
+    .filter(clue => clue.month is not none and (clue.months else 0) >= 6)
+    .filter(clue => not (clue.is_trailing and clue.spans_quarters))
 
   // Nine months say more than twelve, which may be a trailing year.
   shortest = dated.min_by(clue => clue.months else 0) else return year_end_by_title(columns)

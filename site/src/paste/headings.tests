@@ -275,6 +275,7 @@ test "a year with a date or a number heads its quarters" {
     "Twelve months ended December 31,",
     "Trailing twelve months to December 2025",
     "Year ended 2025",
+    "Year ended\n2025",
     "12M 2025",
     "Fiscal year",
   )
@@ -290,3 +291,18 @@ test "a twelve months that may be over other columns leaves a quarter open" {
     == ["Oct–Dec 2025", "Jul–Sep 2025", "Jan–Dec 2025"]
   expect guesses(["Trailing twelve months by quarter", "Q3 2025 Q2 2025"], 2) == ["?", "?"]
 }
+
+test "a short word makes a title too, but a note on the units doesn't" {
+  expect guesses([each("Acme Q4", "Q4 KPIs"), "FY2025 FY2024"], 2) == ["?", "?"]
+  expect guesses(["Oslo, 23 October", "Q3 2025 Q3 2024"], 2) == ["Jul–Sep 2025", "Jul–Sep 2024"]
+  expect guesses(["Amounts in SEK m, except per share data Third Quarter", "FY2025 FY2024"], 2)
+    == ["Jul–Sep 2025", "Jul–Sep 2024"]
+}
+
+test "twelve months that a title joins to another period head no column" {
+  columns = each("Q4 2025 FY2025", "Quarter ended Year ended\nDecember 31,\n2025 2025")
+  expect guesses("Acme Reports Fourth Quarter and Twelve-Month Results\n{columns}".lines(), 2)
+    == ["Oct–Dec 2025", "Jan–Dec 2025"]
+}
+
+expect suggested_year_end(for_columns([["LTM"], ["Jul–Sep 2025"]], [1])) is none

@@ -8,19 +8,16 @@ import ../rules/periods { month_of, number_of, year_of }
 import ./clues { Clue, TitleEnd }
 import ./headings
 import ./quarters
+import ./scales
 
-// `headings` are the lines with every title emptied. In `without_datelines`, only the titles that
-// give a day of publication are.
-pub data Parted {
-  titles: List<Text>,
-  headings: List<List<Text>>,
-  without_datelines: List<List<Text>>,
-}
+// `headings` are the lines with every title emptied. `mixed` keeps the titles that may lend a
+// column its year or its date.
+pub data Parted { titles: List<Text>, headings: List<List<Text>>, mixed: List<List<Text>> }
 
 // `positions` are the columns' places among a line's cells.
 pub fn part(pasted: [List<Text>], positions: [Int]) -> Parted {
   lines = unwrapped(pasted)
-  var parted = Parted { titles: [], headings: lines, without_datelines: lines }
+  var parted = Parted { titles: [], headings: lines, mixed: lines }
   var below = List<Clue>()
   years_at = lines.find_where(cells => gives_each_column_a_year(cells, positions.size))
   for index, cells in reverse lines {
@@ -29,7 +26,9 @@ pub fn part(pasted: [List<Text>], positions: [Int]) -> Parted {
       if may_be_title(cells, at, positions, below) and is_title(cell, below, is_under_years) {
         parted.titles.insert(0, cell)
         parted.headings[index][at] = ""
-        if is_dateline(cell) { parted.without_datelines[index][at] = "" }
+        if is_dateline(cell) or (has_trailing(cell) and joins_periods(cell)) {
+          parted.mixed[index][at] = ""
+        }
       } else {
         below += clues.find_all(cell)
       }
@@ -39,12 +38,12 @@ pub fn part(pasted: [List<Text>], positions: [Int]) -> Parted {
   parted
 }
 
-// Joins "Quarter ended" to the one date that's on the next line.
+// Joins "Quarter ended" to the one date or year that's on the next line.
 fn unwrapped(lines: [List<Text>]) -> List<List<Text>> {
   var whole = List<List<Text>>()
   for cells in lines {
     if cells.filter(cell => not cell.is_empty()) is [date]
-        and headings.is_one_date(date)
+        and (headings.is_one_date(date) or clues.year_in(date) is not none)
         and whole.last() is some(above)
         and waiting_for_date(above) is some(at) {
       whole[whole.size - 1][at] += " {date}"
@@ -139,11 +138,14 @@ fn words_in(text: Str) -> List<Text> {
 
 pub fn is_worded(text: Str) -> Bool { words_in(text).any(word => is_other_word(word)) }
 
-// In plain text, a note on the units may share a line with a heading.
+// In plain text, a note on the units may share a line with a heading. "LTM by quarter" is a title.
 fn is_other_word(word: Str) -> Bool {
-  is_needed = word is "month" | "months" | "weeks" | "periods" | "twenty" | "thirty" | "fifty"
-    | "financial" | "latest" | "audited" | "amounts" | "except" | "share" | "shares"
-  word == "by" or (not is_needed and clues.has_other_words(word))
+  is_needed = word is "the" | "for" | "and" | "from" | "thru" | "end" | "date" | "full" | "last"
+    | "past" | "latest" | "one" | "iii" | "twenty" | "thirty" | "fifty" | "week" | "weeks" | "month"
+    | "months" | "qtr" | "qtrs" | "periods" | "financial" | "audited" | "note" | "amounts"
+    | "except" | "per" | "share" | "shares" | "data"
+  is_short = 3 <= word.size <= 4 and not speaks(word) and not scales.is_unit(word)
+  not is_needed and (is_short or word == "by" or clues.has_other_words(word))
 }
 
 // As in "Q4 and FY 2025", "Fourth quarter and 2025" or "three and nine months", but not in "Years
@@ -247,7 +249,7 @@ pub fn apply(parted: Parted, alone: [Clue], mixed: [Clue]) -> List<Clue> {
 
   title_end = end_in(clues_in(text))
   is_cumulative = clues.says_cumulative(text)
-  may_trail = parted.titles.any(title => has_trailing(title))
+  may_trail = parted.titles.any(title => has_trailing(title) and not joins_periods(title))
   List.filled_by(alone.size, at => if may_trail and (alone[at].months else 12) < 12 {
     left_open(alone[at])
   } else if alone[at].names_its_period() {
