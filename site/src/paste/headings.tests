@@ -306,3 +306,19 @@ test "twelve months that a title joins to another period head no column" {
 }
 
 expect suggested_year_end(for_columns([["LTM"], ["Jul–Sep 2025"]], [1])) is none
+
+test "a date above a fiscal year's name keeps its own year" {
+  lines = each(
+    "Oct 27, 2024 Oct 29, 2023\nQ3 FY25 Q3 FY24",
+    "|Quarter ended Oct 27, 2024|Quarter ended Oct 29, 2023\n|FY25|FY24",
+    "Results for the quarter ended October 27, 2024\nThree months\nFY25 FY24",
+  )
+  expect guesses(lines.lines(), 2) == ["Aug–Oct 2024", "Aug–Oct 2023"]
+}
+
+test "twelve months head quarters that have dates between, or that stand beside their own" {
+  expect guesses(["Twelve months ended", "Sep 30, 2025 Jun 30, 2025", "Q3 2025 Q2 2025"], 2)
+    == ["Oct 2024–Sep 2025", "Jul 2024–Jun 2025"]
+  expect guesses([each("Third Quarter Twelve Months", "Q3 12M"), "Q3 2025 Q3 2025"], 2)
+    == ["Jul–Sep 2025", "Oct 2024–Sep 2025"]
+}

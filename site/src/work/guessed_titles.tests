@@ -366,3 +366,24 @@ test "quarters beside those of a trailing year stay quarters" (
   expect filled_in(heading + layout.table(parts + parts), year_end)
     == right(parts, year_end) + parts.map(part => (some(part.end(year_end)), some(12)))
 }
+
+test "a quarter ends at its own date, above its name or below it, whatever its fiscal year" (
+  drawn: Parts,
+  has_cells: Bool,
+  is_above: Bool,
+  is_trailing: Bool,
+  year_end: time.Month,
+) {
+  // One date above the table is a title.
+  parts = Set.of(as_quarters(drawn).map(part => (part.last, part.year)))
+    .keys()
+    .map(((last, year)) => Part { count: 1, last, year })
+  if parts.size == 1 { return }
+  layout = Layout { has_cells, says_fy: true, is_stacked: false, has_long_corner: false }
+  names = layout.row("", parts.map(part => "{part.name()} FY{part.year}"))
+  dates = layout.row("", parts.map(part => date_text(part.end(year_end), 27, 1)))
+  heading = if is_trailing { "Twelve months ended\n" } else { "" }
+  lines = if is_above { dates + names } else { names + dates }
+  expect filled_in("{heading}{lines}{layout.row("Sales", parts.map(_ => "500"))}", 12)
+    == parts.map(part => (some(part.end(year_end)), some(if is_trailing { 12 } else { 3 })))
+}
