@@ -185,9 +185,13 @@ type Match = (Clue, Int)
 fn word_at(words: [Text], at: Int) -> Str { words.get(at) else "" }
 fn number_at(words: [Text], at: Int) -> Int? { word_at(words, at).parse_digits(10) }
 
-// Reads the "26" of "Q1 26", but not the "30" of "Q2 30 June".
+// Reads the "26" of "Q1 26", but not the "30" of "Q2 30 June" or the "12" of "Q3 12 months".
 fn short_year_at(words: [Text], at: Int) -> Int? {
   if word_at(words, at).size != 2 or month_in(word_at(words, at + 1)) is not none { return none }
+  if counted(words[at..]) is not none or (words[at], word_at(words, at + 1)) is ("12", "m") {
+    return none
+  }
+
   2000 + try number_at(words, at)
 }
 

@@ -18,10 +18,17 @@ pub fn for_columns(lines: [List<Text>], positions: [Int]) -> List<Clue> {
 // Lower lines are nearer to the figures, and so they win.
 fn stacked(lines: [List<Text>], positions: [Int]) -> List<Clue> {
   var columns = List.filled(positions.size, Clue {}), is_binding = false
+  var dates = List.filled(positions.size, Clue {})
   speaking = lines.filter(cells => cells.any(cell => not clues.find_all(cell).is_empty()))
   for index, cells in speaking {
     found = across(cells, positions, is_lowest: index == speaking.size - 1)
     if not found.is_empty() { columns = under(found, columns, is_binding) }
+    for at, clue in found {
+      if columns[at].month is none { continue }
+      columns[at].year = year_under_date(clue, dates[at], group_of(found, dates, at)) else continue
+    }
+
+    if found.any(clue => clue.month is not none) { dates = found }
     if cells.find_last_where(cell => goes_beyond_a_quarter(cell)) is some(at) {
       is_binding = at > 0 or not is_title(cells[0])
     }
@@ -72,27 +79,49 @@ fn under(found: [Clue], above: [Clue], is_binding: Bool) -> List<Clue> {
     whole.is_to_date =
       clue.is_to_date or (upper.is_to_date and not upper.spans_quarters and not is_overruled)
 
-    // Headings may have been spread wrongly over the columns, if "Q4" shares one with "FY".
-    is_misplaced = not is_shared
-      and List
-        .filled_by(found.size, other => other)
-        .any(other => above[other] == upper and is_whole(found[other], upper.months))
-    trailing(whole, clue, upper, is_misplaced)
+    trailing(whole, clue, upper, group_of(found, above, at), is_shared)
   })
+}
+
+// The columns that are under the same heading as this one.
+fn group_of(found: [Clue], above: [Clue], at: Int) -> List<Clue> {
+  var group = List<Clue>()
+  for other, clue in found {
+    if above[other] == above[at] { group.push(clue) }
+  }
+
+  group
+}
+
+// Under "Oct 27, 2024", "Q3 FY25" ends in 2024. A date over several columns is the latest one's.
+fn year_under_date(clue: Clue, date: Clue, group: [Clue]) -> Int? {
+  if not clue.names_its_period() or clue.month is not none { return none }
+  latest = try group.filter(other => not other.is_other).filter_map(other => other.year).max()
+  (own, dated) = (try clue.year, try date.year)
+  if group.size == 1 or dated < latest { own + dated - latest } else { none }
 }
 
 fn is_long(clue: Clue) -> Bool { is_lone_year(clue) or (clue.months else 0) > 3 }
 
-fn is_whole(clue: Clue, months: Int?) -> Bool { is_long(clue) and (clue.months else 12) == months }
-
 // Under "LTM" or "Nine months ended", a quarter or a half only says when that length ends.
-fn trailing(whole: Clue, clue: Clue, upper: Clue, is_unsure: Bool) -> Clue {
+fn trailing(whole: Clue, clue: Clue, upper: Clue, group: [Clue], is_shared: Bool) -> Clue {
   claim if upper.is_trailing and clue.months == 3 { result.spans_quarters }
+
+  if not upper.is_trailing { return whole }
+
+  // A date for each column isn't the heading's own.
+  if not clue.speaks_of_months() and group.size > 1 and group.count(other => other == clue) == 1 {
+    return Clue { ..whole, is_trailing: true }
+  }
 
   is_shorter =
     clue.months == 3 or (clue.months == 6 and clue.months_in is not none and upper.months == 12)
-  if not upper.is_trailing or not is_shorter { return whole }
-  months = if is_unsure or clue.is_to_date or clue.spans_quarters { none } else { upper.months }
+  if not is_shorter { return whole }
+
+  // Headings may have been spread wrongly over the columns, if "Q4" shares one with "FY".
+  is_misplaced =
+    not is_shared and group.any(other => is_long(other) and (other.months else 12) == upper.months)
+  months = if is_misplaced or clue.is_to_date or clue.spans_quarters { none } else { upper.months }
   Clue { ..whole, months, spans_quarters: true, is_trailing: true }
 }
 
