@@ -222,6 +222,7 @@ test "a title names several periods in many ways" {
     "Q3 and YTD 2025",
     "Year-end report, October–December 2025",
     "Third quarter and first nine months",
+    "Interim report Q3 2025 – January–September 2025",
   )
   expect guesses([title, each("2025 2024", "|2025|2024")], 2) == ["?", "?"]
 }
@@ -321,4 +322,10 @@ test "twelve months head quarters that have dates between, or that stand beside 
     == ["Oct 2024–Sep 2025", "Jul 2024–Jun 2025"]
   expect guesses([each("Third Quarter Twelve Months", "Q3 12M"), "Q3 2025 Q3 2025"], 2)
     == ["Jul–Sep 2025", "Oct 2024–Sep 2025"]
+}
+
+test "a later day of publication doesn't date bare years" {
+  dateline = each("March 31, 2026", "NEW YORK, February 5, 2026 - Acme has a strong cash position")
+  expect guesses(["Full Year 2025 Results", dateline, "2025 2024"], 2)
+    == ["Jan–Dec 2025", "Jan–Dec 2024"]
 }

@@ -1,6 +1,5 @@
 // Tells a report's titles and datelines from the headings of its columns, and decides what they may
 // say about those columns.
-
 import time
 
 import ../rules/metrics
@@ -105,10 +104,16 @@ fn has_one_each(text: Str, count: Int, below: [Clue]) -> Bool {
     return false
   }
 
+  if found.size == count and below.any(clue => is_other_year(clue, found)) { return false }
+
   // The corner's words come before the headings, and a word such as "Percent" comes with each.
   words = text.words().list()
   rest = words_in(words[words.find_where(word => speaks(word)) else 0..].join(" "))
   is_even and rest.all(word => not is_other_word(word) or rest.count(other => other == word) > 1)
+}
+
+fn is_other_year(clue: Clue, found: [Clue]) -> Bool {
+  clue.year is not none and found.all(other => differ(other.year, clue.year))
 }
 
 // `below` is what the headings under it say.
@@ -157,16 +162,18 @@ fn joins_periods(text: Str) -> Bool {
   }
 
   sides = plain.replace("/f", " and f").split_text(" and ")
+  var follows_period = false
   for at in 1..sides.size {
-    left = sides[..at].join(" ")
+    left = sides[at - 1]
+    follows_period = follows_period or names_a_period(left)
     right = sides[at].words().list().filter(word => word is not "the" | "for" | "first")
     first = right.first() else continue
     last = left.words().list().last()?.trim_suffix("-") else ""
     ends_in_number = quarters.counts.has(last) or last.parse_digits(10) is not none
     is_joined = if clues.year_in(first) is not none {
-      names_a_period(left) and not ends_in_number
+      follows_period and not ends_in_number
     } else {
-      starts_with_period(right) and (names_a_period(left) or ends_in_number)
+      starts_with_period(right) and (follows_period or ends_in_number)
     }
 
     if is_joined { return true }
@@ -214,9 +221,10 @@ fn is_dateline(title: Str) -> Bool {
 fn is_publication(clue: Clue, title: Str) -> Bool {
   (some(month), some(_)) = (clue.month, clue.year) else return false
   if clue.is_ending or clue.has_length() { return false }
-  if words_in(title).any(word => word is "balance" | "position") { return false }
+  opening = title.cut(',').0
+  if words_in(opening).any(word => word is "balance" | "position") { return false }
   is_quarter_end = month % 3 == 0 and (clue.day else 31) >= 30
-  not is_quarter_end or not speaks(title.cut(',').0)
+  not is_quarter_end or not speaks(opening)
 }
 
 // When the titles first say that a period ended.
@@ -240,8 +248,8 @@ pub fn apply(parted: Parted, alone: [Clue], mixed: [Clue]) -> List<Clue> {
   text = parted.titles.join(" ")
   headed = parted.headings.flatten().flat_map(cell => clues.find_all(cell))
   has_named = alone.any(clue => clue.names_its_period())
-  if headed.all(is_only_a_year) and headed.any(clue => clue.year is not none) {
-    period = one_period(parted.titles) else return alone.map(left_open)
+  if headed.all(is_only_a_year) and headed.filter_map(clue => clue.year).max() is some(latest) {
+    period = one_period(parted.titles, latest) else return alone.map(left_open)
     if not has_named { return bare_years(alone, period, parted.titles) }
     is_shorter = period.is_to_date or (period.has_length() and period.months != 12)
     if is_shorter { return alone.map(left_open) }
@@ -258,6 +266,7 @@ pub fn apply(parted: Parted, alone: [Clue], mixed: [Clue]) -> List<Clue> {
     // Beside "Q3 2025", a bare year is a whole one, unless a title may mean less by it.
     if (mixed[at].months else 12) == 12 { alone[at] } else { left_open(alone[at]) }
   } else if alone[at].spans_quarters and alone[at].months is none and alone[at].year is none {
+    // Headings that couldn't be read aren't made up for by a title.
     alone[at]
   } else {
     mixed[at]
@@ -272,8 +281,9 @@ fn has_trailing(title: Str) -> Bool {
     .any(at => found[at].is_trailing and found.get(at + 1)?.month is none)
 }
 
-// What the titles say of the period, or none if they name several.
-fn one_period(titles: [Text]) -> Clue? {
+// What the titles say of the period, or none if they name several. A date after the columns'
+// `latest` year is the day of publication, unless it's said to end the period.
+fn one_period(titles: [Text], latest: Int) -> Clue? {
   if joins_periods(titles.join(" ")) { return none }
   var found = List<Clue>()
   for title in titles {
@@ -282,7 +292,9 @@ fn one_period(titles: [Text]) -> Clue? {
       return none
     }
 
-    found += clues_in(title).filter(clue => not is_publication(clue, title))
+    found += clues_in(title)
+      .filter(clue => not is_publication(clue, title))
+      .filter(clue => clue.is_ending or clue.has_length() or (clue.year else latest) <= latest)
     if headings.phrases(title).any(clue => headings.is_lone_year(clue) and clue.naming == :fy) {
       found.push(Clue { months: 12 })
     }

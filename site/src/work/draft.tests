@@ -79,8 +79,12 @@ test "a saved filing keeps its scale and periods, however its text is read now" 
     "shares in Thousands, $ in Millions\tQ1-Q3 2025",
     "shares in Thousands\tQ3 2025 cumulative",
     "($ in thousands) ($ in millions)\tQ1+Q3 2025",
+    "Stockholm, 23 October 2025\n$m\tQ3 2024",
+    "Results for the quarter ended October 27, 2024\n$m\tQ3 FY25",
+    "Q4 and FY 2025 Highlights\n$m\tFY2025",
+    "$m\tLTM\n\tQ3 2025",
   )
-  between = each("", "$bn\tFY2024\n")
+  between = each("", "$bn\tFY2024\n", "Trailing twelve months\n")
   text = "{heading}\nSales\t5\n{between}Revenue\t7\nEBIT\t2"
   var draft = reopened(text, [
     saved_row("Sales", "5"),
