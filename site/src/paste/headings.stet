@@ -24,7 +24,7 @@ fn stacked(lines: [List<Text>], positions: [Int]) -> List<Clue> {
     found = across(cells, positions, is_lowest: index == speaking.size - 1)
     if not found.is_empty() { columns = under(found, columns, is_binding) }
     for at, clue in found {
-      if columns[at].month is none { continue }
+      if columns[at].month is none or dates[at].year is none { continue }
       columns[at].year = year_under_date(clue, dates[at], group_of(found, dates, at)) else continue
     }
 
@@ -79,6 +79,7 @@ fn under(found: [Clue], above: [Clue], is_binding: Bool) -> List<Clue> {
     whole.is_to_date =
       clue.is_to_date or (upper.is_to_date and not upper.spans_quarters and not is_overruled)
 
+    if not upper.is_trailing { return whole }
     trailing(whole, clue, upper, group_of(found, above, at), is_shared)
   })
 }
@@ -105,9 +106,11 @@ fn is_long(clue: Clue) -> Bool { is_lone_year(clue) or (clue.months else 0) > 3 
 
 // Under "LTM" or "Nine months ended", a quarter or a half only says when that length ends.
 fn trailing(whole: Clue, clue: Clue, upper: Clue, group: [Clue], is_shared: Bool) -> Clue {
-  claim if upper.is_trailing and clue.months == 3 { result.spans_quarters }
-
-  if not upper.is_trailing { return whole }
+  claim if upper.months == 12 and clue.months == 3 {
+    every year_end: time.Month {
+      resolve(result, year_end).1 is none or resolve(result, year_end).1 == 12
+    }
+  }
 
   // A date for each column isn't the heading's own.
   if not clue.speaks_of_months() and group.size > 1 and group.count(other => other == clue) == 1 {
@@ -117,6 +120,10 @@ fn trailing(whole: Clue, clue: Clue, upper: Clue, group: [Clue], is_shared: Bool
   is_shorter =
     clue.months == 3 or (clue.months == 6 and clue.months_in is not none and upper.months == 12)
   if not is_shorter { return whole }
+
+  // Nine months over Q1, Q2 and Q3 are just those three.
+  are_parts = group.any(other => other.months != 3 or other.months_in != upper.months)
+  if (upper.months else 12) != 12 and are_parts { return whole }
 
   // Headings may have been spread wrongly over the columns, if "Q4" shares one with "FY".
   is_misplaced =

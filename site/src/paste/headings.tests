@@ -267,6 +267,7 @@ test "any length that's said to end runs to the end of the quarter or half under
   expect guesses(["Nine months ended", "Q3 2025 Q3 2024"], 2) == ["Jan–Sep 2025", "Jan–Sep 2024"]
   expect guesses([each("LTM", "|Rolling 12 months, quarterly"), "|H1 2025|Q1 2025"], 2)
     == ["Jul 2024–Jun 2025", "Apr 2024–Mar 2025"]
+  expect guesses(["Six months ended", "Q1 2025 Q2 2025"], 2) == ["Jan–Mar 2025", "Apr–Jun 2025"]
   expect guesses(["TTM|Q3 2025|Jul–Sep 2024"], 2) == ["Oct 2024–Sep 2025", "Oct 2023–Sep 2024"]
 }
 

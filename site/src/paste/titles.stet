@@ -243,8 +243,21 @@ fn end_in(found: [Clue]) -> TitleEnd? {
   }
 }
 
+spec fn is_same_or_open(titled: Clue, alone: Clue) -> Bool {
+  every year_end: time.Month {
+    headings.resolve(titled, year_end) == headings.resolve(alone, year_end)
+      or headings.resolve(titled, year_end) == (none, none)
+  }
+}
+
 // `alone` is what each column's headings say, and `mixed` what they say with the titles over them.
 pub fn apply(parted: Parted, alone: [Clue], mixed: [Clue]) -> List<Clue> {
+  spec says_cumulative = clues.says_cumulative(parted.titles.join(" "))
+  claim result.size == alone.size
+  claim says_cumulative or every at, clue in alone {
+    if clue.names_its_period() { is_same_or_open(result[at], clue) }
+  }
+
   text = parted.titles.join(" ")
   headed = parted.headings.flatten().flat_map(cell => clues.find_all(cell))
   has_named = alone.any(clue => clue.names_its_period())
@@ -325,11 +338,6 @@ fn bare_years(columns: [Clue], period: Clue, titles: [Text]) -> List<Clue> {
 
 // A title may cast doubt on a column that names its period, but only "cumulative" changes it.
 fn named_column(alone: Clue, mixed: Clue, title_end: TitleEnd?, is_cumulative: Bool) -> Clue {
-  claim is_cumulative or every year_end: time.Month {
-    headings.resolve(result, year_end) == headings.resolve(alone, year_end)
-      or headings.resolve(result, year_end) == (none, none)
-  }
-
   may_be_to_date = mixed.is_to_date and not alone.is_to_date and not is_cumulative
   may_be_several = mixed.spans_quarters and not alone.spans_quarters and (alone.months else 3) == 3
   if may_be_to_date or may_be_several { return left_open(alone) }
