@@ -102,3 +102,11 @@ test "rows under a trailing year don't pass for the quarters above them" {
   expect rows_of("{above}\nTrailing twelve months\n{below}") == [["Revenue=5"], ["Capex=7"]]
   expect rows_of("{above}\nDue within twelve months\n{below}") == [["Revenue=5", "Capex=7"]]
 }
+
+test "the short year of a plain heading's last column isn't a figure" {
+  name = each("Q4", "H1", "FY", "Fiscal")
+  expect rows_of("{name} 25 {name} 24\nProfit for the year 12 11")
+    == [["Profit for the year=12|11"]]
+  expect rows_of("Q4 2025 Results\n{name} 25\nProfit for the year 12")
+    == [["Profit for the year=12"]]
+}
