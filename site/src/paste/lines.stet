@@ -122,7 +122,7 @@ fn from_words(line: Str) -> Line {
   if has_figures(row) and not ends_in_date { :row(row) } else { :words([line.trim()]) }
 }
 
-// As in "June 30", "Q2 26" or "Q1 – 3 2026", whose numbers are no figures.
+// As in "June 30", "Q2 26", "FY 26" or "Q1 – 3 2026", whose numbers are no figures.
 fn may_end_period(entries: [Entry]) -> Bool {
   match entries {
     [only] => only.text.size <= 2
@@ -134,6 +134,7 @@ fn may_end_period(entries: [Entry]) -> Bool {
 
 fn ends_in_period(name: Str) -> Bool {
   last_word = name.cut_last(' ').1 else name
+  if last_word.lower_ascii() is "fy" | "fiscal" { return true }
   clues.find_all(last_word)
     .any(clue => clue.month is not none or clue.months_in is not none or clue.spans_quarters)
 }
