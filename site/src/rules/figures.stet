@@ -30,3 +30,21 @@ pub fn Term.amount(self) -> Amount {
 pub spec fn total_of(terms: [Term]) -> Int {
   terms.sum(term => if term.is_subtracted { -term.figure.amount } else { term.figure.amount })
 }
+
+// The terms' periods come to just this one, so that no month is left out, or counted twice.
+pub spec fn makes_up(terms: [Term], period: Period) -> Bool {
+  chain_end(period.from, terms) == period.to
+}
+
+// Where the terms lead from `start`, going forward through each one that's added and back through
+// each that's subtracted. It's none if one doesn't begin where the one before it stopped.
+pub spec fn chain_end(start: Month, terms: [Term]) -> Month? {
+  last = terms.last() else return start
+  at = try chain_end(start, terms[..terms.size - 1])
+  Period { from, to } = last.figure.period
+  if last.is_subtracted {
+    if at == to { from } else { none }
+  } else {
+    if at == from { to } else { none }
+  }
+}

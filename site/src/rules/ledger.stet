@@ -63,6 +63,9 @@ pub fn Ledger.add(edit self, figure: Figure) -> Amount? {
   claim result
     == if old @amount(figure.period) == figure.amount { none } else { old @amount(figure.period) }
   claim if result is none { @figures == old @figures + [figure] } else { identical(self, old self) }
+  claim every period: Period {
+    if (old self).implies(period) is some(amount) { @implies(period) == amount }
+  }
 
   if @amount(figure.period) is some(implied) {
     if implied != figure.amount { return implied }
@@ -98,6 +101,8 @@ pub fn Ledger.terms(self, period: Period) -> List<Term>? {
     figures.total_of(terms) == amount and every term in terms { @figures.has(term.figure) }
   }
 
+  claim if result is some(terms) { figures.makes_up(terms, period) }
+
   if @amount(period) is none { return none }
   var routes: List<Route> = [Route { end: period.from, terms: [] }]
   var reached = Set.of([period.from]), next = 0
@@ -122,6 +127,7 @@ spec fn leads_from(ledger: Ledger, start: Month, route: Route) -> Bool {
   first = ledger.marks.get(start) else return false
   last = ledger.marks.get(route.end) else return false
   figures.total_of(route.terms) == last.total - first.total
+    and figures.chain_end(start, route.terms) == route.end
     and every term in route.terms { ledger.figures.has(term.figure) }
 }
 
@@ -160,4 +166,37 @@ pub proof fn quarters_add_up(ledger: Ledger, period: Period) {
   if period.to - period.from > 3 {
     quarters_add_up(ledger, Period { ..period, to: period.to - 3 })
   }
+}
+
+// A period that can be put together from determined ones is determined too.
+pub proof fn chains_are_found(ledger: Ledger, terms: [Term], period: Period) {
+  about figures.makes_up(terms, period), ledger.implies(period)
+
+  require figures.makes_up(terms, period)
+  require every term in terms { ledger.implies(term.figure.period) is not none }
+
+  claim ledger.implies(period) is not none
+
+  chain_keeps_origin(ledger, period.from, terms)
+}
+
+proof fn chain_keeps_origin(ledger: Ledger, start: Month, terms: [Term]) {
+  require every term in terms { ledger.implies(term.figure.period) is not none }
+  claim if figures.chain_end(start, terms) is some(end) and not terms.is_empty() {
+    ledger.marks.get(start) is some(first)
+      and ledger.marks.get(end) is some(last)
+      and first.origin == last.origin
+  }
+
+  if not terms.is_empty() { chain_keeps_origin(ledger, start, terms[..terms.size - 1]) }
+}
+
+// Whatever really happened, if it gave these terms, their total is what it earned along them.
+pub proof fn chains_add_up(history: History, start: Month, terms: [Term]) {
+  require every term in terms { explains(history, [term.figure]) }
+  claim if figures.chain_end(start, terms) is some(end) {
+    figures.total_of(terms) == earned(history, start, end)
+  }
+
+  if not terms.is_empty() { chains_add_up(history, start, terms[..terms.size - 1]) }
 }

@@ -2,7 +2,8 @@
 // whatever gives way is kept on record, so that the page can say what changed.
 import ./amounts { Amount, magnitude }
 import ./figures { Figure, Term }
-import ./ledger { Ledger }
+import ./ledger { History, Ledger }
+import ./periods { Period }
 
 pub table Reason | label: Str {
   restated       | "Restated"
@@ -32,6 +33,32 @@ pub type Flows {
   pub readonly set_aside: List<SetAside>,
 }
   claim every figure in @ledger.figures { is_current(figure, @reported) }
+  // No figure is lost. One that's current is either used or on record.
+  claim every figure in @reported {
+    if is_current(figure, @reported) {
+      @ledger.figures.has(figure) or is_on_record(figure, @set_aside)
+    }
+  }
+  // Nor is one set aside without a cause.
+  claim every entry in @set_aside { is_contradicted(entry, @reported) }
+  // Whatever gives way, a period that was printed is never left empty.
+  claim determines(@ledger, @reported)
+
+pub spec fn determines(known: Ledger, reported: [Figure]) -> Bool {
+  every figure in reported { known.implies(figure.period) is not none }
+}
+
+pub spec fn is_on_record(figure: Figure, set_aside: [SetAside]) -> Bool {
+  any entry in set_aside { entry.figure == figure }
+}
+
+// Other reported figures make up the same period, and come to a different amount.
+pub spec fn is_contradicted(entry: SetAside, reported: [Figure]) -> Bool {
+  reported.has(entry.figure)
+    and (every term in entry.instead { reported.has(term.figure) })
+    and figures.makes_up(entry.instead, entry.figure.period)
+    and figures.total_of(entry.instead) != entry.figure.amount
+}
 
 // The figure was reported, and no later filing has one for the same period.
 pub spec fn is_current(figure: Figure, reported: [Figure]) -> Bool {
@@ -50,12 +77,24 @@ pub fn Flows.new(take reported: List<Figure>) -> Flows {
   // Only rounding separates these. Quarters go in first, so that one that was printed is shown as
   // it was printed, and a rounding difference falls in a quarter that had to be derived anyway.
   believed.sort_by(figure => figure.period.months() != 3)
-  var ledger = Ledger()
-  for figure in believed {
-    if offer(edit ledger, figure) is some(refused) { set_aside.push(refused) }
+  var used = Ledger()
+  for at, figure in believed {
+    invariant determines(used, believed[..at])
+
+    if offer(edit used, figure) is some(refused) { set_aside.push(refused) }
   }
 
-  Flows { reported, ledger, set_aside }
+  Flows { reported, ledger: used, set_aside }
+}
+
+// Where the filings agree with something that may really have happened, nothing gives way.
+pub proof fn agreeing_figures_are_used(flows: Flows, history: History) {
+  require ledger.explains(history, flows.reported)
+  claim flows.set_aside.is_empty()
+
+  if flows.set_aside.first() is some(entry) {
+    ledger.chains_add_up(history, entry.figure.period.from, entry.instead)
+  }
 }
 
 // Drops each figure whose period is printed again in a later filing.
@@ -63,6 +102,14 @@ fn without_reprinted(reported: [Figure], edit set_aside: List<SetAside>) -> List
   claim every figure in result { is_current(figure, reported) }
   claim every figure in reported {
     if is_current(figure, reported) { result.has(figure) }
+  }
+
+  claim every entry in set_aside {
+    (old set_aside).has(entry) or is_contradicted(entry, reported)
+  }
+
+  claim every figure in reported {
+    any kept in result { kept.period == figure.period }
   }
 
   var current = List<Figure>()
@@ -78,6 +125,14 @@ fn without_reprinted(reported: [Figure], edit set_aside: List<SetAside>) -> List
     }
   }
 
+  prove every figure in reported {
+    any kept in current { kept.period == figure.period }
+  } by {
+    reprints = reported.filter(other => other.period == figure.period)
+    prove reprints.max_by(other => other.source.recency) is some(latest)
+      and is_current(latest, reported)
+  }
+
   current
 }
 
@@ -88,10 +143,29 @@ fn without_contradicted(
   edit set_aside: List<SetAside>,
 ) -> List<Figure> {
   claim every figure in result { (old current).has(figure) }
+  claim every figure in old current { result.has(figure) or is_on_record(figure, set_aside) }
+  claim every entry in set_aside {
+    (old set_aside).has(entry) or is_contradicted(entry, old current)
+  }
+
+  claim every known: Ledger {
+    if determines(known, result) { determines(known, old current) }
+  }
 
   current.sort_by(figure => (-figure.source.recency, figure.period.months(), figure.period.to))
   var trial = Ledger(), believed = List<Figure>()
-  for figure in current {
+  for at, figure in current {
+    invariant every done in current[..at] { believed.has(done) or is_on_record(done, set_aside) }
+    invariant every kept in trial.figures { believed.has(kept) }
+    invariant every kept in believed { current.has(kept) }
+    invariant every entry in set_aside {
+      (old set_aside).has(entry) or is_contradicted(entry, current)
+    }
+
+    invariant every known: Ledger {
+      if determines(known, believed) { determines(known, current[..at]) }
+    }
+
     if offer(edit trial, figure) is some(refused) and refused.reason() != :rounding {
       set_aside.push(refused)
     } else {
@@ -104,6 +178,18 @@ fn without_contradicted(
 
 fn offer(edit ledger: Ledger, figure: Figure) -> SetAside? {
   claim every kept in ledger.figures { kept == figure or (old ledger.figures).has(kept) }
+  claim ledger.implies(figure.period) is not none
+  claim every period: Period {
+    if (old ledger).implies(period) is not none { ledger.implies(period) is not none }
+  }
+
+  claim match result {
+    none => ledger.figures == old ledger.figures + [figure]
+    some(refused) => identical(ledger, old ledger)
+      and refused.figure == figure
+      and is_contradicted(refused, ledger.figures + [figure])
+      and every term in refused.instead { ledger.figures.has(term.figure) }
+  }
 
   if ledger.add(figure) is none { return none }
   SetAside { figure, instead: ledger.terms(figure.period) else panic("a refusal has a cause") }
