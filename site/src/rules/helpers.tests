@@ -1,4 +1,4 @@
-import ./figures { Balance, Figure, Source }
+import ./figures { Balance, Figure, Precision, Source }
 import ./periods { Period }
 
 pub fn source(recency: Int) -> Source {
@@ -17,8 +17,14 @@ pub fn source(recency: Int) -> Source {
 pub fn month(count: Int) -> Int { periods.month_of(2024, 12) + count }
 pub fn span(from: Int, to: Int) -> Period { Period { from: month(from), to: month(to) } }
 
-pub fn figure(from: Int, to: Int, amount: Int, recency: Int = 0) -> Figure {
-  Figure { period: span(from, to), amount, source: source(recency) }
+pub fn figure(
+  from: Int,
+  to: Int,
+  amount: Int,
+  recency: Int = 0,
+  precision: Precision = 1,
+) -> Figure {
+  Figure { period: span(from, to), amount, source: Source { ..source(recency), precision } }
 }
 
 pub fn balance(at: Int, amount: Int, recency: Int = 0) -> Balance {

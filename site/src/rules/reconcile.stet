@@ -17,10 +17,17 @@ pub data SetAside { figure: Figure, instead: List<Term> }
 pub fn SetAside.new_amount(self) -> Amount { @instead.sum(Term.amount) }
 
 pub fn SetAside.reason(self) -> Reason {
+  claim (result == :rounding) == is_within_rounding(self)
+
   precisions = @figure.source.precision + @instead.sum(term => term.figure.source.precision)
   if is_rounding(@new_amount() - @figure.amount, precisions) { return :rounding }
   has_later = @instead.any(term => term.figure.source.recency > @figure.source.recency)
   if has_later { :restated } else { :conflict }
+}
+
+fn SetAside.undoes_restatement(self) -> Bool {
+  @reason() != :rounding
+    and @instead.any(term => term.figure.source.recency < @figure.source.recency)
 }
 
 // Each printed number may be out by half of its last digit. `precisions` adds up those digits.
@@ -41,6 +48,8 @@ pub type Flows {
   }
   // Nor is one set aside without a cause.
   claim every entry in @set_aside { is_contradicted(entry, @reported) }
+  // A figure never gives way to an older one, unless only rounding separates them.
+  claim every entry in @set_aside { is_outranked(entry) or is_within_rounding(entry) }
   // Whatever gives way, a period that was printed is never left empty.
   claim determines(@ledger, @reported)
 
@@ -55,9 +64,20 @@ pub spec fn is_on_record(figure: Figure, set_aside: [SetAside]) -> Bool {
 // Other reported figures make up the same period, and come to a different amount.
 pub spec fn is_contradicted(entry: SetAside, reported: [Figure]) -> Bool {
   reported.has(entry.figure)
-    and (every term in entry.instead { reported.has(term.figure) })
+    and (every term in entry.instead { reported.has(term.figure) and term.figure != entry.figure })
     and figures.makes_up(entry.instead, entry.figure.period)
     and figures.total_of(entry.instead) != entry.figure.amount
+}
+
+pub spec fn is_outranked(entry: SetAside) -> Bool {
+  every term in entry.instead { term.figure.source.recency >= entry.figure.source.recency }
+}
+
+// The gap is less than half a last digit for each number that was printed.
+pub spec fn is_within_rounding(entry: SetAside) -> Bool {
+  gap = figures.total_of(entry.instead) - entry.figure.amount
+  digits = entry.figure.source.precision + entry.instead.sum(term => term.figure.source.precision)
+  -digits < gap * 2 < digits
 }
 
 // The figure was reported, and no later filing has one for the same period.
@@ -74,17 +94,81 @@ pub fn Flows.new(take reported: List<Figure>) -> Flows {
   current = without_reprinted(reported, edit set_aside)
   var believed = without_contradicted(current, edit set_aside)
 
-  // Only rounding separates these. Quarters go in first, so that one that was printed is shown as
-  // it was printed, and a rounding difference falls in a quarter that had to be derived anyway.
+  // Quarters go in first, so that one that was printed is shown as it was printed, and a rounding
+  // difference falls in a quarter that had to be derived anyway.
   believed.sort_by(figure => figure.period.months() != 3)
-  var used = Ledger()
-  for at, figure in believed {
-    invariant determines(used, believed[..at])
+  loop {
+    invariant every figure in believed { is_current(figure, reported) }
+    invariant every figure in reported {
+      if is_current(figure, reported) { believed.has(figure) or is_on_record(figure, set_aside) }
+    }
 
-    if offer(edit used, figure) is some(refused) { set_aside.push(refused) }
+    invariant every entry in set_aside { is_contradicted(entry, reported) and is_outranked(entry) }
+    invariant every known: Ledger {
+      if determines(known, believed) { determines(known, reported) }
+    }
+
+    (used, refused) = entered(believed)
+
+    // Two figures may each be within rounding of a later one that has few digits, and yet differ.
+    clash = refused.first_where(SetAside.undoes_restatement)
+      else return Flows { reported, ledger: used, set_aside: set_aside + refused }
+    set_aside.push(drop_oldest(clash, edit believed))
+  }
+}
+
+// Offers the figures in this order, and returns those that were refused too.
+fn entered(believed: [Figure]) -> (Ledger, List<SetAside>) {
+  claim determines(result.0, believed)
+  claim every figure in result.0.figures { believed.has(figure) }
+  claim every figure in believed {
+    result.0.figures.has(figure) or is_on_record(figure, result.1)
   }
 
-  Flows { reported, ledger: used, set_aside }
+  claim every entry in result.1 { is_contradicted(entry, believed) }
+  claim if is_newest_first(believed) {
+    every entry in result.1 { is_outranked(entry) }
+  }
+
+  var used = Ledger(), refused = List<SetAside>()
+  for at, figure in believed {
+    invariant determines(used, believed[..at])
+    invariant every kept in used.figures { believed[..at].has(kept) }
+
+    if offer(edit used, figure) is some(entry) { refused.push(entry) }
+  }
+
+  (used, refused)
+}
+
+spec fn is_newest_first(reported: [Figure]) -> Bool {
+  every at, figure in reported {
+    every before in reported[..at] { before.source.recency >= figure.source.recency }
+  }
+}
+
+// Of all the figures in a disagreement, the oldest gives way to the rest.
+fn drop_oldest(clash: SetAside, edit believed: List<Figure>) -> SetAside {
+  proved require is_contradicted(clash, believed)
+  claim is_contradicted(result, old believed) and is_outranked(result)
+  claim every figure in believed { (old believed).has(figure) }
+  claim every figure in old believed { believed.has(figure) or figure == result.figure }
+  claim every known: Ledger {
+    if determines(known, believed) { determines(known, old believed) }
+  }
+
+  var involved = [clash.figure] + clash.instead.map(term => term.figure)
+  involved.sort_by(figure => -figure.source.recency)
+  prove every figure in involved { believed.has(figure) }
+  oldest = entered(involved).1.first() else panic("they disagree in any order")
+  prove is_contradicted(oldest, believed)
+  believed.retain(figure => figure != oldest.figure)
+  prove every term in oldest.instead { believed.has(term.figure) }
+  prove every known: Ledger {
+    if determines(known, believed) { known.implies(oldest.figure.period) is not none }
+  }
+
+  oldest
 }
 
 // Where the filings agree with something that may really have happened, nothing gives way.
@@ -105,7 +189,7 @@ fn without_reprinted(reported: [Figure], edit set_aside: List<SetAside>) -> List
   }
 
   claim every entry in set_aside {
-    (old set_aside).has(entry) or is_contradicted(entry, reported)
+    (old set_aside).has(entry) or (is_contradicted(entry, reported) and is_outranked(entry))
   }
 
   claim every figure in reported {
@@ -145,7 +229,7 @@ fn without_contradicted(
   claim every figure in result { (old current).has(figure) }
   claim every figure in old current { result.has(figure) or is_on_record(figure, set_aside) }
   claim every entry in set_aside {
-    (old set_aside).has(entry) or is_contradicted(entry, old current)
+    (old set_aside).has(entry) or (is_contradicted(entry, old current) and is_outranked(entry))
   }
 
   claim every known: Ledger {
@@ -157,9 +241,9 @@ fn without_contradicted(
   for at, figure in current {
     invariant every done in current[..at] { believed.has(done) or is_on_record(done, set_aside) }
     invariant every kept in trial.figures { believed.has(kept) }
-    invariant every kept in believed { current.has(kept) }
+    invariant every kept in believed { current[..at].has(kept) }
     invariant every entry in set_aside {
-      (old set_aside).has(entry) or is_contradicted(entry, current)
+      (old set_aside).has(entry) or (is_contradicted(entry, current) and is_outranked(entry))
     }
 
     invariant every known: Ledger {

@@ -79,3 +79,36 @@ test "a year that's restated a second time is mixed again" {
     figure(0, 12, 340, recency: 3),
   ])
 }
+
+test "a restatement isn't lost because a still later filing has fewer digits" {
+  flows = Flows([
+    figure(0, 3, 500),
+    figure(3, 6, 530),
+    figure(0, 6, 960, recency: 1),
+    figure(6, 9, 500, recency: 2, precision: 100),
+    figure(0, 9, 1500, recency: 2, precision: 100),
+  ])
+  expect [span(0, 3), span(3, 6), span(0, 6)].map(period => flows.ledger.amount(period))
+    == [500, 500, 1000]
+  expect changes(flows) == [(530, 460, :restated), (960, 1000, :rounding)]
+}
+
+test "whatever their digits, a figure gives way to no older one but for rounding" (
+  drawn: List<(Few, Few, i8, Few, Bool)>,
+) {
+  flows = Flows(
+    drawn.map(
+      ((at, more, amount, recency, is_coarse)) => figure(
+        at * 3,
+        (at + more % 2 + 1) * 3,
+        amount,
+        recency: recency,
+        precision: if is_coarse { 200 } else { 1 },
+      )
+    )
+  )
+  for entry in flows.set_aside {
+    recencies = entry.instead.map(term => term.figure.source.recency)
+    expect entry.reason() == :rounding or recencies.all(it => it >= entry.figure.source.recency)
+  }
+}
