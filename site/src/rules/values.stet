@@ -57,18 +57,40 @@ pub fn Series.value(self, period: Period, may_estimate: Bool) -> Value? {
   claim if result is some(value) { may_estimate or value.status() != :estimated }
   claim if result is some(value) { (self is :balances(_)) == value.is_balance() }
   claim if self is :balances(balances) and result is some(value) { is_no_sum(value, balances) }
-  claim if result is some(value) and value.status() != :estimated {
-    match self {
-      :flows(flows) => flows.ledger.implies(period) == value.amount
-      :balances(balances) => value.basis is :balance(found)
-        and found.amount == value.amount
-        and is_latest(found, balances, period.to)
-    }
-  }
+  claim is_answer(result, self, period, may_estimate)
 
   match self {
     :flows(flows) => flow_over(flows, period, may_estimate)
     :balances(balances) => balance_at(balances, period.to, may_estimate)
+  }
+}
+
+// What the figures determine is always given, exactly and with its working, whether or not
+// estimating is on. Anything else is empty, or else was asked for and is labeled as an estimate.
+pub spec fn is_answer(found: Value?, series: Series, period: Period, may_estimate: Bool) -> Bool {
+  match series {
+    :flows(flows) if flows.ledger.implies(period) is some(amount) =>
+      found is some(value) and value.amount == amount and is_worked_out(value, flows, period)
+    :balances(balances) if balances.any(balance => balance.at == period.to) => found is some(value)
+      and value.basis is :balance(balance)
+      and value.amount == balance.amount
+      and is_latest(balance, balances, period.to)
+    else => if found is some(value) { may_estimate and value.status() == :estimated } else { true }
+  }
+}
+
+// It's called reported if a figure in use is for just this period, and otherwise it's a sum of
+// them.
+pub spec fn is_worked_out(value: Value, flows: Flows, period: Period) -> Bool {
+  used = flows.ledger.figures
+  match value.basis {
+    :figure(figure) =>
+      used.has(figure) and figure.period == period and figure.amount == value.amount
+    :sum(terms) => figures.total_of(terms) == value.amount
+      and figures.makes_up(terms, period)
+      and (every term in terms { used.has(term.figure) })
+      and (every figure in used { figure.period != period })
+    else => false
   }
 }
 
@@ -82,6 +104,10 @@ fn flow_over(flows: Flows, period: Period, may_estimate: Bool) -> Value? {
   // A determined period has exactly its amount, whether or not estimating is on.
   claim if flows.ledger.implies(period) is some(amount) {
     result is some(value) and value.amount == amount and value.status() != :estimated
+  }
+
+  claim if result is some(value) and value.status() != :estimated {
+    is_worked_out(value, flows, period)
   }
 
   // Any other period is empty, or else was asked for and is labeled as an estimate.
