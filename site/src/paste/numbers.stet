@@ -12,11 +12,25 @@ pub const currency_signs: List<(Text, Text)> = [
 
 // Returns none for anything but an amount of money, such as a percentage or a fraction of a cent.
 pub fn read(text: Str, scale: Scale, notation: Notation) -> Number? {
-  is_nil = notation.dash_is_zero and is_dash(text)
-  (digits, places) = try digits_of(if is_nil { "0" } else { text }, notation.has_decimal_comma)
+  // The amount is exactly the printed number times its scale.
+  claim match as_printed(text, notation) {
+    some((digits, places)) if places <= scale.places => result is some(number)
+      and number.amount * 10.power(places) == digits * scale.hundredths()
+      and number.precision * 10.power(places) == scale.hundredths()
+    else => result is none
+  }
+
+  (digits, places) = try as_printed(text, notation)
   if places > scale.places { return none }
   precision = power_of_ten(scale.places - places)
+  proof amounts.places_are_right(scale)
+  proof power_of_sum(10, scale.places - places, places)
   Number { amount: precision * digits, precision }
+}
+
+fn as_printed(text: Str, notation: Notation) -> (Int, Size)? {
+  is_nil = notation.dash_is_zero and is_dash(text)
+  digits_of(if is_nil { "0" } else { text }, notation.has_decimal_comma)
 }
 
 pub fn is_dash(text: Str) -> Bool { without_currency(text) is "-" | "--" | "–" | "—" | "−" }
@@ -43,7 +57,7 @@ pub fn without_currency(text: Str) -> Text {
 }
 
 // Returns the digits as one whole number, and how many of them follow the decimal mark.
-fn digits_of(text: Str, has_decimal_comma: Bool) -> (Int, Int)? {
+fn digits_of(text: Str, has_decimal_comma: Bool) -> (Int, Size)? {
   bare = without_currency(without_footnote(text)).replace("−", "-").replace("–", "-")
   negated = bare.strip_prefix("(")?.strip_suffix(")") else bare.strip_prefix("-")
   unsigned = (negated else bare.trim_prefix("+")).trim()

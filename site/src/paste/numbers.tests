@@ -43,3 +43,56 @@ test "an amount that's written reads back" (amount: i32, scale: Scale) {
 
 expect suggests_decimal_comma(["1.234", "56,7"])
 expect not suggests_decimal_comma(["1,234", "567"])
+
+type Decimals = Int where 0 <= it <= 3
+type Sign = plain | plus | minus | long_minus | brackets
+type Grouping = ungrouped | by_mark | by_space | by_apostrophe
+
+// The number is written out a digit at a time, so nothing here shares a slip with the reader.
+test "a printed number is worth its digits times its scale, however it's written" (
+  digits: u32,
+  decimals: Decimals,
+  sign: Sign,
+  grouping: Grouping,
+  has_decimal_comma: Bool,
+  has_currency: Bool,
+) {
+  gap = match grouping {
+    :ungrouped => ""
+    :by_mark => if has_decimal_comma { "." } else { "," }
+    :by_space => " "
+    :by_apostrophe => "'"
+  }
+
+  var text = "", left = Int(digits), place = -decimals
+  while left > 0 or place <= 0 {
+    if place == 0 and decimals > 0 { text = "{if has_decimal_comma { "," } else { "." }}{text}" }
+    if place > 0 and place % 3 == 0 { text = "{gap}{text}" }
+    text = "{left % 10}{text}"
+    left /= 10
+    place += 1
+  }
+
+  (signed, factor) = match sign {
+    :plain => (text, 1)
+    :plus => ("+{text}", 1)
+    :minus => ("-{text}", -1)
+    :long_minus => ("−{text}", -1)
+    :brackets => ("({text})", -1)
+  }
+
+  printed = if has_currency { "€ {signed}" } else { signed }
+  for (scale, worth) in [
+    (Scale.units, 1),
+    (:thousands, 1_000),
+    (:millions, 1_000_000),
+    (:billions, 1_000_000_000),
+  ] {
+    amount = read(printed, scale, Notation { has_decimal_comma })?.amount
+    if scale == :units and decimals == 3 {
+      expect amount is none
+    } else {
+      expect amount == i128(digits) * factor * worth * 100 / 10.pow(decimals)
+    }
+  }
+}

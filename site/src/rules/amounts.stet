@@ -11,11 +11,30 @@ pub table Scale | places: Int {
   billions      | 11
 }
 
+// What a printed 1 is worth. It's written out, so that a slip in `places` can't get into the
+// claims.
+pub spec fn Scale.hundredths(self) -> Int {
+  100 * match self {
+    :units => 1
+    :thousands => 1_000
+    :millions => 1_000_000
+    :billions => 1_000_000_000
+  }
+}
+
+pub proof fn places_are_right(scale: Scale) { claim 10.power(scale.places) == scale.hundredths() }
+
 pub fn power_of_ten(places: Int) -> Amount {
   claim result >= 1
+  claim result == 10.power(places)
 
   var power: Amount = 1
-  for _ in 0..places { power *= 10 }
+  for done in 0..places {
+    invariant power == 10.power(done)
+
+    power *= 10
+  }
+
   power
 }
 
@@ -36,6 +55,8 @@ pub fn rounded(amount: Amount, scale: Scale) -> Text {
 }
 
 pub fn magnitude(amount: Amount) -> Amount {
+  claim result >= 0 and (result == amount or result == -amount)
+
   if amount < 0 { -amount } else { amount }
 }
 
