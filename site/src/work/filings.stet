@@ -1,5 +1,5 @@
 // A filing as the analyst confirmed it, and the figures that come out of it.
-import ../paste/numbers { Notation }
+import ../paste/numbers { Notation, Number }
 import ../rules/amounts { Amount, Scale }
 import ../rules/figures { Source }
 import ../rules/metrics { Metric }
@@ -40,37 +40,144 @@ pub fn Table.twins(self, at: Int) -> List<Column> {
 
 // `rank` is the filing's place among its company's, counted from the oldest.
 pub fn Filing.readings(self, metric: Metric, rank: Int) -> List<Reading> {
+  // There's a reading for each of the line item's numbers, and no other.
+  claim every reading in result { @prints(reading, metric, rank) }
+  claim @is_read_into(result, metric, rank)
+
   var found = List<Reading>()
   for index, table in @tables {
-    scale = table.scale else continue
-    row = table.rows.first_where(row => row.metric == metric) else continue
-    for at, column in table.columns {
-      if not column.is_used { continue }
-      end = column.end else continue
-      number = numbers.read(row.cells[at], scale, @notation) else continue
+    invariant every reading in found { @prints(reading, metric, rank) }
+    invariant every done in @tables[..index] {
+      every at in 0..done.columns.size { @is_cell_in(found, done, at, metric, rank) }
+    }
 
-      // An original that's printed beside its restatement counts as a little older than the filing.
-      is_original = table.twins(at).any(twin => twin.is_restated)
-      source = Source {
-        filing: @title,
-        recency: rank * 2 + if is_original { 0 } else { 1 },
-        row: row.name,
-        column: if @tables.size == 1 {
-          "column {at + 1}"
-        } else {
-          "table {index + 1}, column {at + 1}"
-        },
-        printed: row.cells[at],
-        scale,
-        precision: number.precision,
+    for at in 0..table.columns.size {
+      invariant every reading in found { @prints(reading, metric, rank) }
+      invariant every done in @tables[..index] {
+        every other in 0..done.columns.size { @is_cell_in(found, done, other, metric, rank) }
       }
 
-      amount = if metric.is_spending { amounts.magnitude(number.amount) } else { number.amount }
-      found.push(Reading { end, months: column.months, amount, source })
+      invariant every other in 0..at { @is_cell_in(found, table, other, metric, rank) }
+
+      found.push(@reading(index, at, metric, rank) else continue)
     }
   }
 
   found
+}
+
+fn Filing.reading(self, index: Int, at: Int, metric: Metric, rank: Int) -> Reading? {
+  claim match result {
+    some(reading) => @is_cell(reading, @tables[index], at, metric, rank)
+    none => @number_in(@tables[index], at, metric) is none
+  }
+
+  table = @tables[index]
+  column = table.columns[at]
+  if not column.is_used { return none }
+  (scale, end) = (try table.scale, try column.end)
+  row = try table.rows.first_where(row => row.metric == metric)
+  number = try numbers.read(row.cells[at], scale, @notation)
+
+  // An original that's printed with its restatement counts as a little older than the filing.
+  is_original = not column.is_restated and @restates(column, metric)
+  source = Source {
+    filing: @title,
+    recency: rank * 2 + if is_original { 0 } else { 1 },
+    row: row.name,
+    column: if @tables.size == 1 {
+      "column {at + 1}"
+    } else {
+      "table {index + 1}, column {at + 1}"
+    },
+    printed: row.cells[at],
+    scale,
+    precision: number.precision,
+  }
+
+  amount = if metric.is_spending { amounts.magnitude(number.amount) } else { number.amount }
+  Reading { end, months: column.months, amount, source }
+}
+
+// The restatement may be beside the original, or in a table of its own.
+fn Filing.restates(self, original: Column, metric: Metric) -> Bool {
+  @tables.any(
+    table => table.columns.any(
+      column => column.is_restated
+        and column.is_used
+        and column.end == original.end
+        and (column.months == original.months or metric.kind == :balance)
+    ) and table.rows.any(row => row.metric == metric)
+  )
+}
+
+// The number that a column has for a line item, if the column is in use and has been confirmed.
+pub spec fn Filing.number_in(self, table: Table, at: Int, metric: Metric) -> Number? {
+  column = try table.columns.get(at)
+  if not column.is_used or column.end is none { return none }
+  row = try table.rows.first_where(row => row.metric == metric)
+  numbers.read(try row.cells.get(at), try table.scale, @notation)
+}
+
+// The reading has that number and its column's dates, and cites the place where it's printed.
+pub spec fn Filing.is_cell(
+  self,
+  reading: Reading,
+  table: Table,
+  at: Int,
+  metric: Metric,
+  rank: Int,
+) -> Bool {
+  number = @number_in(table, at, metric) else return false
+  column = table.columns.get(at) else return false
+  source = reading.source
+  is_flipped = metric.is_spending and number.amount < 0
+  reading.amount == (if is_flipped { -number.amount } else { number.amount })
+    and reading.end == column.end
+    and reading.months == column.months
+    and source.precision == number.precision
+    and source.filing == @title
+    and source.scale == table.scale
+    and (any row in table.rows {
+      row.metric == metric and row.name == source.row and row.cells.get(at) == source.printed
+    })
+    and source.recency == rank * 2 + if @is_superseded(column, metric) { 0 } else { 1 }
+}
+
+// This filing has a restated column for the same dates and line item, and this isn't one.
+pub spec fn Filing.is_superseded(self, column: Column, metric: Metric) -> Bool {
+  not column.is_restated and any table in @tables {
+    (any row in table.rows { row.metric == metric }) and any other in table.columns {
+      other.is_used
+        and other.is_restated
+        and other.end == column.end
+        and (metric.kind == :balance or other.months == column.months)
+    }
+  }
+}
+
+pub spec fn Filing.prints(self, reading: Reading, metric: Metric, rank: Int) -> Bool {
+  any table in @tables {
+    any at in 0..table.columns.size { @is_cell(reading, table, at, metric, rank) }
+  }
+}
+
+pub spec fn Filing.is_read_into(self, found: [Reading], metric: Metric, rank: Int) -> Bool {
+  every table in @tables {
+    every at in 0..table.columns.size { @is_cell_in(found, table, at, metric, rank) }
+  }
+}
+
+pub spec fn Filing.is_cell_in(
+  self,
+  found: [Reading],
+  table: Table,
+  at: Int,
+  metric: Metric,
+  rank: Int,
+) -> Bool {
+  @number_in(table, at, metric) is none
+    or any reading in found { @is_cell(reading, table, at, metric, rank) }
 }
 
 // The columns that give figures.

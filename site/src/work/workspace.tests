@@ -57,3 +57,11 @@ test "a restated column beats the original beside it, and an unused one is left 
   expect millions(company_with([filing("Q1/A", "Sales", :millions, cells)]), "Sales", span(0, 3))
     == "8"
 }
+
+test "a restated table beats the original in the same filing, whichever comes first" {
+  row = each("Sales", "Cash")
+  original = filing("10-Q/A", row, :millions, [(to_date(3), "10")])
+  restated = filing("", row, :millions, [(Column { ..to_date(3), is_restated: true }, "8")])
+  tables = each(original.tables + restated.tables, restated.tables + original.tables)
+  expect millions(company_with([Filing { ..original, tables }]), row, span(0, 3)) == "8"
+}
