@@ -187,6 +187,14 @@ pub fn Filing.used_columns(self) -> List<Column> {
 }
 
 pub fn Filing.latest_end(self) -> Month? {
+  claim every column in @used_columns() {
+    if column.end is some(end) { result is some(latest) and end <= latest }
+  }
+
+  claim if result is some(latest) {
+    any column in @used_columns() { column.end == latest }
+  }
+
   try @used_columns().filter_map(column => column.end).max()
 }
 

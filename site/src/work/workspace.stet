@@ -7,7 +7,7 @@ import ../rules/metrics { Metric }
 import ../rules/periods { Period }
 import ../rules/reconcile { Flows }
 import ../rules/values { Series }
-import ./filings { Filing }
+import ./filings { Filing, Reading }
 
 pub data Profile { name: Text = "", year_end: time.Month = 12, currency: Text = "" }
 
@@ -26,9 +26,26 @@ pub fn Company.series(self, metric: Metric) -> Series {
   // A balance never reaches the code that adds periods, whatever column it was printed in.
   claim (result is :balances(_)) == (metric.kind == :balance)
 
-  var readings = List<filings.Reading>()
-  for rank, filing in @filings.reversed() { readings += filing.readings(metric, rank) }
+  // The series has each reading, and nothing else. Only a balance can do without a length.
+  claim match result {
+    :balances(balances) => (every it in @readings(metric) {
+      any balance in balances { is_balance_of(balance, it) }
+    })
+      and (every balance in balances {
+        any it in @readings(metric) { is_balance_of(balance, it) }
+      })
+    :flows(flows) => (every it in @readings(metric) {
+      it.months is none or any figure in flows.reported { is_figure_of(figure, it) }
+    })
+      and (every figure in flows.reported {
+        any it in @readings(metric) { is_figure_of(figure, it) }
+      })
+  }
 
+  // No number's period is left empty, or given to a filing that's lower in the list.
+  claim every it in @readings(metric) { is_answered(it, result) }
+
+  readings = @readings(metric)
   match metric.kind {
     :balance =>
       :balances(readings.map(it => Balance { at: it.end, amount: it.amount, source: it.source }))
@@ -40,9 +57,70 @@ pub fn Company.series(self, metric: Metric) -> Series {
   }
 }
 
+pub spec fn is_answered(reading: Reading, series: Series) -> Bool {
+  match series {
+    :balances(balances) => every balance in balances {
+      if values.is_latest(balance, balances, reading.end) {
+        balance.source.recency >= reading.source.recency
+      }
+    }
+    :flows(flows) => every period: Period {
+      if period.to == reading.end and period.to - period.from == reading.months {
+        flows.ledger.implies(period) is not none and every used in flows.ledger.figures {
+          if used.period == period { used.source.recency >= reading.source.recency }
+        }
+      }
+    }
+  }
+}
+
+pub spec fn is_balance_of(balance: Balance, reading: Reading) -> Bool {
+  balance.at == reading.end
+    and balance.amount == reading.amount
+    and balance.source == reading.source
+}
+
+pub spec fn is_figure_of(figure: Figure, reading: Reading) -> Bool {
+  figure.period.to == reading.end
+    and figure.period.to - figure.period.from == reading.months
+    and figure.amount == reading.amount
+    and figure.source == reading.source
+}
+
+// The numbers that all the filings print for a line item. The last filing in the list has rank 0.
+pub fn Company.readings(self, metric: Metric) -> List<Reading> {
+  claim every reading in result {
+    any place, filing in @filings { filing.prints(reading, metric, @filings.size - 1 - place) }
+  }
+
+  claim every place, filing in @filings {
+    filing.is_read_into(result, metric, @filings.size - 1 - place)
+  }
+
+  var found = List<Reading>()
+  for place, filing in reverse @filings {
+    invariant every reading in found {
+      any done in place..@filings.size {
+        @filings[done].prints(reading, metric, @filings.size - 1 - done)
+      }
+    }
+
+    invariant every done in place..@filings.size {
+      @filings[done].is_read_into(found, metric, @filings.size - 1 - done)
+    }
+
+    found += filing.readings(metric, @filings.size - 1 - place)
+  }
+
+  found
+}
+
 // A new filing goes above all those that end no later, so they can be pasted in any order. One
 // that's edited keeps its place, unless its dates have changed.
 fn Company.put(edit self, filing: Filing) {
+  claim identical(self, Company { ..old self, filings: @filings })
+  claim is_put(@filings, old @filings, filing)
+
   if @filings.find_where(other => other.id == filing.id) is some(at) {
     if @filings[at].latest_end() == filing.latest_end() {
       @filings[at] = filing
@@ -56,6 +134,29 @@ fn Company.put(edit self, filing: Filing) {
   @filings.insert(place else @filings.size, filing)
 }
 
+pub spec fn is_put(after: [Filing], before: [Filing], filing: Filing) -> Bool {
+  match before.find_where(other => other.id == filing.id) {
+    some(at) if before[at].latest_end() == filing.latest_end() =>
+      after == before.with_item_at(at, filing)
+    some(at) => is_placed_by_date(after, before.without(at), filing)
+    none => is_placed_by_date(after, before, filing)
+  }
+}
+
+// The others keep their order. All those above the filing end later, and the next one down doesn't.
+pub spec fn is_placed_by_date(after: [Filing], others: [Filing], filing: Filing) -> Bool {
+  any at, placed in after {
+    placed == filing
+      and after.without(at) == others
+      and (every above in after[..at] { ends_later(above, filing) })
+      and (at == others.size or not ends_later(others[at], filing))
+  }
+}
+
+pub spec fn ends_later(a: Filing, b: Filing) -> Bool {
+  (a.latest_end() else 0) > (b.latest_end() else 0)
+}
+
 pub fn Workspace.company(self, id: Int?) -> read Company? {
   @companies.first_where(company => company.id == id)
 }
@@ -65,11 +166,22 @@ pub const unsaved = 0
 
 // Adds the company if it's new, or if another tab has deleted it meanwhile. Returns its id.
 pub fn Workspace.save(edit self, company_id: Int?, profile: Profile, take filing: Filing) -> Int {
+  // The filing goes to this company alone.
+  spec before = (old self).company(company_id)?.filings else []
+  spec id = if (old filing).id == unsaved { old @next_id } else { (old filing).id }
+  claim any company in @companies {
+    company.id == result
+      and company.profile == profile
+      and is_put(company.filings, before, Filing { ..old filing, id })
+  }
+
+  claim every at, other in old @companies { other.id == company_id or @companies.get(at) == other }
+
   if filing.id == unsaved { filing.id = @take_id() }
   at = @companies.find_where(company => company.id == company_id) else @companies.size
   if at == @companies.size {
-    id = @take_id()
-    @companies.push(Company { id, profile })
+    new_id = @take_id()
+    @companies.push(Company { id: new_id, profile })
   }
 
   edit company = @companies[at]

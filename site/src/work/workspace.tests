@@ -65,3 +65,48 @@ test "a restated table beats the original in the same filing, whichever comes fi
   tables = each(original.tables + restated.tables, restated.tables + original.tables)
   expect millions(company_with([Filing { ..original, tables }]), row, span(0, 3)) == "8"
 }
+
+type Months = Int where 1 <= it <= 4
+
+test "filings are in order of their dates, and of two with one date the later pasted is higher" (
+  lengths: List<Months>,
+) {
+  if lengths.is_empty() { return }
+  added = List.filled_by(lengths.size, at => filing("{at}", "Sales", :millions, [
+    (to_date(lengths[at] * 3), "{at}"),
+  ]))
+  var expected = List<Text>()
+  for length in reverse 1..=4 {
+    for at in reverse 0..lengths.size {
+      if lengths[at] == length { expected.push("{at}") }
+    }
+  }
+
+  company = company_with(added)
+  expect company.filings.map(it => it.title) == expected
+  for length in lengths {
+    expect millions(company, "Sales", span(0, length * 3))
+      == "{lengths.find_last_where(it => it == length) else -1}"
+  }
+}
+
+test "an edited filing keeps the place that it was dragged to, until its dates change" {
+  var work = Workspace {}
+  id = work.save(none, Profile {}, filing("Q1", "Sales", :millions, [(to_date(3), "10")]))
+  _ = work.save(id, Profile {}, filing("9M", "Sales", :millions, [(to_date(9), "30")]))
+  work.companies[0].filings.reverse()
+  var edited = Filing { ..work.companies[0].filings[0], title: "Mended" }
+  _ = work.save(id, Profile {}, edited)
+  expect work.companies[0].filings.map(it => it.title) == ["Mended", "9M"]
+  edited.tables[0].columns[0] = to_date(6)
+  _ = work.save(id, Profile {}, edited)
+  expect work.companies[0].filings.map(it => it.title) == ["9M", "Mended"]
+}
+
+test "only the columns in use of a table with a line item date a filing" {
+  outlook = (Column { ..to_date(12), is_used: false }, "40")
+  var report = filing("Q1", "Sales", :millions, [(to_date(3), "10"), outlook])
+  report.tables += filing("", "Sales", :millions, [(to_date(9), "7")]).tables
+  report.tables[1].map_row(0, none)
+  expect report.latest_end() == month(3)
+}
