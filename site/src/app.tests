@@ -122,3 +122,28 @@ test "an estimated balance shows the two that it lies between" {
   expect tab.texts(css(".sum li"))
     == ["End of Mar 2026 149.6", "End of Sep 2026 141.2", "≈ 3 of 6 months along 145.4"]
 }
+
+test "an estimate that's carried into another shows its own working first" {
+  tab = open_tab("/")
+  tab.click("Paste a filing")
+  tab.paste(
+    "Pasted tables",
+    "$m\tYear ended Dec 31, 2025\tTwelve months ended Sep 30, 2026\nSales\t400\t490",
+  )
+  tab.type("Company name", "Acme")
+  tab.type("Year ends in", "December")
+  tab.click("Confirm and save")
+  tab.click("Estimate gaps")
+  expect row(tab, 3) == "—, 100.0 E, 100.0 E, 100.0 E, 100.0 E, 130.0 E, 130.0 E, 130.0 E"
+  tab.click("Acme, Jan–Mar 2026: 130.0, estimated")
+  expect tab.texts(css(".sum li")) == [
+    "FY25 Jan–Dec 2025 400",
+    "→ 3 of its 12 months 100",
+    "≈ Q4 FY25 Oct–Dec 2025 100",
+    "Oct 2025–Sep 2026 490",
+    "− Q4 FY25, estimated Oct–Dec 2025 100",
+    "→ 3 of its 9 months 130",
+    "≈ Q1 FY26 Jan–Mar 2026 130",
+  ]
+  expect tab.count(css(".sources li")) == 2
+}

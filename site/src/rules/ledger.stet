@@ -93,6 +93,18 @@ fn link(edit marks: Map<Month, Mark>, figure: Figure) {
 // The month ends at which a figure starts or stops, in order.
 pub fn Ledger.boundaries(self) -> List<Month> { @marks.keys().sorted() }
 
+// The determined periods that don't come apart into shorter ones, in the order of their ends.
+pub fn Ledger.stretches(self) -> List<Period> {
+  var found = List<Period>(), previous = Map<Month, Month>()
+  for to in @boundaries() {
+    origin = @marks[to].origin
+    if previous.get(origin) is some(from) { found.push(Period { from, to }) }
+    previous[origin] = to
+  }
+
+  found
+}
+
 // The fewest figures that add up to the period, or none if it isn't determined. Between sums of the
 // same length, the figures that were added first win.
 pub fn Ledger.terms(self, period: Period) -> List<Term>? {

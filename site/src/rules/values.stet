@@ -1,6 +1,6 @@
 // Answers the page's one question: what was this line item in this period, and how do we know?
 import ./amounts { Amount }
-import ./estimates { Share }
+import ./estimates { Estimate }
 import ./figures { Balance, Figure, Source, Term }
 import ./periods { Month, Period }
 import ./reconcile { Flows, is_current }
@@ -14,7 +14,7 @@ pub table Status | label: Str  | letter: Str {
 pub type Basis =
   | figure(Figure)
   | sum(List<Term>)
-  | shares(List<Share>)
+  | shares(Estimate)
   | balance(Balance)
   | between(earlier: Balance, later: Balance)
 
@@ -36,7 +36,7 @@ pub fn Value.terms(self) -> List<Term> {
   match @basis {
     :figure(figure) => [Term { figure, is_subtracted: false }]
     :sum(terms) => terms
-    :shares(shares) => shares.flat_map(share => share.pool.terms)
+    :shares(estimate) => estimate.terms()
     :balance(_) | :between(_, _) => []
   }
 }
@@ -134,8 +134,8 @@ fn flow_over(flows: Flows, period: Period, may_estimate: Bool) -> Value? {
   }
 
   if not may_estimate { return none }
-  shares = try estimates.shares(flows.ledger, period)
-  Value { amount: shares.sum(share => share.amount), basis: :shares(shares) }
+  estimate = try estimates.over(flows.ledger, period)
+  Value { amount: estimate.amount(), basis: :shares(estimate) }
 }
 
 fn balance_at(balances: [Balance], at: Month, may_estimate: Bool) -> Value? {

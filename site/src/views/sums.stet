@@ -34,8 +34,12 @@ pub view Sum(value: Value, period: Period, year_end: time.Month) {
         <Terms terms={terms} axis={axis}/>
         <PeriodStep role={:result} period={period} amount={value.amount} axis={axis}/>
       }
-      :shares(shares) => {
-        for index, share in shares key index { <ShareSteps share={share} axis={axis}/> }
+      :shares(estimate) => {
+        for (part, share) in estimate.earlier key part.to {
+          <ShareSteps share={share} axis={axis}/>
+          <PeriodStep role={:estimate} period={part} amount={share.amount} axis={axis}/>
+        }
+        for index, share in estimate.shares key index { <ShareSteps share={share} axis={axis}/> }
         <PeriodStep role={:estimate} period={period} amount={value.amount} axis={axis}/>
       }
       :between(earlier, later) => {
@@ -60,6 +64,16 @@ view ShareSteps(share: Share, axis: Axis) {
   }
 
   <Terms terms={share.pool.terms} axis={axis}/>
+  for index, carried in share.pool.carried key index {
+    role: Role = if carried.is_subtracted { :subtracted } else { :added }
+    <PeriodStep
+      role={role}
+      period={carried.period}
+      amount={carried.amount}
+      axis={axis}
+      is_carried={true}
+    />
+  }
   <Step role={:subtotal} name={name} amount={share.amount}/>
 }
 
@@ -70,11 +84,12 @@ view Terms(terms: [Term], axis: Axis) {
   }
 }
 
-view PeriodStep(role: Role, period: Period, amount: Amount, axis: Axis) {
+view PeriodStep(role: Role, period: Period, amount: Amount, axis: Axis, is_carried: Bool = false) {
   month_width = 100.0 / F64(axis.extent.months())
   dates = if period.fiscal_name(axis.year_end) is none { "" } else { period.text() }
+  name = "{period.name(axis.year_end)}{if is_carried { ", estimated" } else { "" }}"
 
-  <Step role={role} name={period.name(axis.year_end)} dates={dates} amount={amount}>
+  <Step role={role} name={name} dates={dates} amount={amount}>
     <span class="track">
       <span
         class="bar"

@@ -2,6 +2,7 @@
 import time
 
 import ../rules/amounts { Amount, Scale, exact }
+import ../rules/estimates { Share }
 import ../rules/figures { Source, Term }
 import ../rules/ledger { Ledger }
 import ../rules/periods { Period, month_text }
@@ -15,11 +16,15 @@ pub fn arithmetic(value: Value, period: Period, year_end: time.Month, scale: Sca
   match value.basis {
     :figure(_) | :balance(_) => "As printed"
     :sum(terms) => "{sum_text(terms, year_end, scale)} = {total}"
-    :shares(shares) => {
-      parts = shares.map(
-        share => "{share.month_count}/{share.pool.months.size} × [{sum_text(share.pool.terms, year_end, scale)}]"
+    :shares(estimate) => {
+      earlier = estimate.earlier.map(
+        ((
+          part,
+          share,
+        )) => "{part.name(year_end)}: {share_text(share, year_end, scale)} ≈ {exact(share.amount, scale)}; "
       )
-      "{parts.join(" + ")} ≈ {total}"
+      parts = estimate.shares.map(share => share_text(share, year_end, scale))
+      "{earlier.join("")}{parts.join(" + ")} ≈ {total}"
     }
     :between(earlier, later) => {
       from = "{exact(earlier.amount, scale)} ({month_text(earlier.at)})"
@@ -27,6 +32,15 @@ pub fn arithmetic(value: Value, period: Period, year_end: time.Month, scale: Sca
       "{period.to - earlier.at}/{later.at - earlier.at} of the way from {from} to {to} ≈ {total}"
     }
   }
+}
+
+fn share_text(share: Share, year_end: time.Month, scale: Scale) -> Text {
+  carried = share.pool.carried.map(it => {
+    sign = if it.is_subtracted { "−" } else { "+" }
+    " {sign} {exact(it.amount, scale)} ({it.period.name(year_end)}, estimated)"
+  })
+
+  "{share.month_count}/{share.pool.months.size} × [{sum_text(share.pool.terms, year_end, scale)}{carried.join("")}]"
 }
 
 fn sum_text(terms: [Term], year_end: time.Month, scale: Scale) -> Text {

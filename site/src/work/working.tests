@@ -25,3 +25,18 @@ test "a cross-check takes undetermined quarters together" {
     parts: [(span(0, 6), 200), (span(6, 9), 120), (span(9, 12), 130)],
   }
 }
+
+test "an estimate that's carried into another has its own arithmetic and sources" {
+  revenue = Series.flows(Flows([
+    figure(0, 12, 40_000),
+    figure(9, 21, 49_000, recency: 1),
+    figure(12, 24, 60_000, recency: 2),
+  ]))
+  first = "Q4 FY25: 3/12 × [400 (FY25)] ≈ 100;"
+  expect written(revenue, span(9, 12)) == "3/12 × [400 (FY25)] ≈ 100"
+  expect written(revenue, span(12, 15))
+    == "{first} 3/9 × [490 (Oct 2025–Sep 2026) − 100 (Q4 FY25, estimated)] ≈ 130"
+  expect written(revenue, span(21, 24))
+    == "{first} 3/3 × [600 (FY26) − 490 (Oct 2025–Sep 2026) + 100 (Q4 FY25, estimated)] ≈ 210"
+  expect revenue.value(span(12, 15), true)?.sources() == [helpers.source(0), helpers.source(1)]
+}
