@@ -377,8 +377,14 @@ fn continues(phrase: Clue, clue: Clue, to_date: Placing) -> Bool {
 // when the title says.
 pub fn resolve_all(columns: [Clue], year_end: time.Month) -> List<(Month?, Int?)> {
   claim result.size == columns.size
+  spec is_confirmed = any clue in columns { ends_when_said(clue, year_end) }
   claim every at, period in result {
-    period == resolve(columns[at], year_end) or period == (none, none)
+    period
+      == if columns[at].title_end is none or is_confirmed {
+        resolve(columns[at], year_end)
+      } else {
+        (none, none)
+      }
   }
 
   agrees = columns.any(clue => ends_as_titled(clue, year_end))
@@ -389,16 +395,59 @@ pub fn resolve_all(columns: [Clue], year_end: time.Month) -> List<(Month?, Int?)
   })
 }
 
+// The column ends in the title's month, and in its year too if it gives one.
+spec fn ends_when_said(clue: Clue, year_end: time.Month) -> Bool {
+  said = clue.title_end else return false
+  end = resolve(clue, year_end).0 else return false
+  end.floor_mod(12) + 1 == said.month and (said.year is none or said.year == end.floor_div(12))
+}
+
 fn ends_as_titled(clue: Clue, year_end: time.Month) -> Bool {
+  claim result == ends_when_said(clue, year_end)
+
   clue.title_end is some(said)
     and resolve(clue, year_end).0 is some(end)
     and end == month_of(said.year else periods.year_of(end), said.month)
+}
+
+// The end and the length of each form of period that README.md lists, or none for any other clue.
+// A date alone has no length.
+pub spec fn stated_period(clue: Clue, year_end: time.Month) -> (Int, Int?)? {
+  year = try clue.year
+  if clue.is_other or (clue.spans_quarters and (clue.months else 0) <= 3) { return none }
+  is_to_date = clue.is_to_date and not clue.spans_quarters
+  year_start = (year - 1) * 12 + year_end - 1
+  match (clue.month, clue.months_in) {
+    // "Nine months ended September 30, 2025" and "YTD September 2025" go to the nearest month end.
+    (some(month), _) => {
+      end = year * 12 + month - if clue.day is some(day) and day < 15 { 2 } else { 1 }
+      since_start = (end - year_start - 1).floor_mod(12) + 1
+      if not is_to_date { return (end, clue.months) }
+      if (clue.months_in else since_start) == since_start { (end, since_start) } else { none }
+    }
+    // "Q3 2025", "Q1-Q3 2025" and "Q3 2025 cumulative" go by the year end.
+    (none, some(months_in)) if 1 <= months_in <= 12 =>
+      (year_start + months_in, if is_to_date { months_in } else { try clue.months })
+    // So do "FY25" and "Nine months 2025".
+    (none, none) if not clue.is_to_date and not clue.spans_quarters and clue.months != 3 =>
+      (year_start + (clue.months else 12), clue.months else 12)
+    else => none
+  }
 }
 
 // Returns the month in which a column ends, and how many months it covers.
 pub fn resolve(clue: Clue, year_end: time.Month) -> (Month?, Int?) {
   // Several quarters are never filled in as one.
   claim if clue.spans_quarters and result.1 is some(months) { months > 3 }
+
+  // A heading that gives a whole period always gets it.
+  claim if stated_period(clue, year_end) is some((end, months)) {
+    result.0 == end and result.1 == months
+  }
+
+  // A change or a forecast gets none, and no end is made up for a heading that has no date.
+  claim if clue.is_other { result == (none, none) }
+  claim if clue.year is none and clue.month is none { result.0 is none }
 
   if clue.is_other { return (none, none) }
   if clue.spans_quarters {

@@ -250,18 +250,64 @@ spec fn is_same_or_open(titled: Clue, alone: Clue) -> Bool {
   }
 }
 
+// A title speaks of a trailing length, and the column is shorter than a year.
+spec fn may_be_trailing_year(clue: Clue, titles: [Text]) -> Bool {
+  clue.months is some(months)
+    and months < 12
+    and any title in titles { has_trailing(title) and not joins_periods(title) }
+}
+
+// With the titles over it, the column would be the year to date, or a quarter would be several.
+spec fn may_be_longer(alone: Clue, mixed: Clue, says_cumulative: Bool) -> Bool {
+  (mixed.is_to_date and not alone.is_to_date and not says_cumulative)
+    or (mixed.spans_quarters
+      and not alone.spans_quarters
+      and (alone.months is none or alone.months == 3))
+}
+
+// The columns give only years, and the titles name several periods or less than a year.
+spec fn may_be_part_of_year(parted: Parted) -> Bool {
+  latest = latest_of_years(parted) else return false
+  period = one_period(parted.titles, latest) else return true
+  period.is_to_date or (period.speaks_of_months() and period.months != 12)
+}
+
 // `alone` is what each column's headings say, and `mixed` what they say with the titles over them.
 pub fn apply(parted: Parted, alone: [Clue], mixed: [Clue]) -> List<Clue> {
+  require mixed.size == alone.size
   spec says_cumulative = clues.says_cumulative(parted.titles.join(" "))
   claim result.size == alone.size
   claim says_cumulative or every at, clue in alone {
     if clue.names_its_period() { is_same_or_open(result[at], clue) }
   }
 
+  // Such a column is left open only for one of these reasons.
+  claim every at, clue in alone {
+    if clue.names_its_period()
+        and not may_be_trailing_year(clue, parted.titles)
+        and not may_be_longer(clue, mixed[at], says_cumulative)
+        and not may_be_part_of_year(parted) {
+      result[at] == Clue {
+        ..clue,
+        is_to_date: clue.is_to_date or mixed[at].is_to_date,
+        title_end: result[at].title_end,
+      }
+        and (result[at].title_end is none
+          or result[at].title_end == end_in(clues_in(parted.titles.join(" "))))
+    }
+  }
+
+  // Bare years take the one period that the titles name.
+  claim if latest_of_years(parted) is some(latest)
+      and one_period(parted.titles, latest) is some(period)
+      and parted.titles.any(title => names_a_period(title))
+      and not alone.any(clue => clue.names_its_period()) {
+    every at, clue in alone { result[at] == clue.over(period) }
+  }
+
   text = parted.titles.join(" ")
-  headed = parted.headings.flatten().flat_map(cell => clues.find_all(cell))
   has_named = alone.any(clue => clue.names_its_period())
-  if headed.all(is_only_a_year) and headed.filter_map(clue => clue.year).max() is some(latest) {
+  if latest_of_years(parted) is some(latest) {
     period = one_period(parted.titles, latest) else return alone.map(left_open)
     if not has_named { return bare_years(alone, period, parted.titles) }
     is_shorter = period.is_to_date or (period.has_length() and period.months != 12)
@@ -284,6 +330,12 @@ pub fn apply(parted: Parted, alone: [Clue], mixed: [Clue]) -> List<Clue> {
   } else {
     mixed[at]
   })
+}
+
+// The latest year in the headings, if they give nothing but years.
+fn latest_of_years(parted: Parted) -> Int? {
+  headed = parted.headings.flatten().flat_map(cell => clues.find_all(cell))
+  if headed.all(is_only_a_year) { headed.filter_map(clue => clue.year).max() } else { none }
 }
 
 // "Key figures, rolling 12 months" may head the columns, or may be only a title.
