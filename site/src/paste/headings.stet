@@ -9,21 +9,89 @@ import ./titles
 // What the lines above a table say about each column. `positions` are the columns' places among a
 // line's cells.
 pub fn for_columns(lines: [List<Text>], positions: [Int]) -> List<Clue> {
+  claim result.size == positions.size
+
+  // However the titles and the lower lines read, a trailing year never comes out as a quarter.
+  claim if titles.part(unstacked(lines, positions.size), positions) returns split
+      and read_across(split.headings, positions) returns headed {
+    every at, clue in result {
+      if trailing_stage(headed, at) == :quarter {
+        every year_end: time.Month {
+          if resolve(clue, year_end) returns period { period.1 is none or period.1 == 12 }
+        }
+      }
+    }
+  }
+
   parted = titles.part(unstacked(lines, positions.size), positions)
-  alone = stacked(parted.headings, positions)
+  alone = stacked(read_across(parted.headings, positions), positions.size)
   if parted.titles.is_empty() { return alone }
-  titles.apply(parted, alone, stacked(parted.mixed, positions))
+  titles.apply(parted, alone, stacked(read_across(parted.mixed, positions), positions.size))
+}
+
+// `found` has a clue for each column, or is empty if the line can't be matched up with them.
+data HeadingLine { cells: List<Text>, found: List<Clue> }
+
+fn read_across(lines: [List<Text>], positions: [Int]) -> List<HeadingLine> {
+  claim every line in result { line.found.is_empty() or line.found.size == positions.size }
+
+  speaking = lines.filter(cells => cells.any(cell => not clues.find_all(cell).is_empty()))
+  List.filled_by(speaking.size, index => HeadingLine {
+    cells: speaking[index],
+    found: across(speaking[index], positions, is_lowest: index == speaking.size - 1),
+  })
+}
+
+// How far a column's headings have got, from the top, with "LTM" over "Q3" over "2025".
+type TrailingStage = other | twelve_months | quarter
+
+// After the quarter, a line may add a year or a date, but no other length.
+spec fn trailing_stage(lines: [HeadingLine], at: Int) -> TrailingStage {
+  line = lines.last() else return :other
+  above = trailing_stage(lines[..lines.size - 1], at)
+  clue = line.found.get(at) else return above
+  next_stage(above, clue, line.found)
+}
+
+spec fn next_stage(above: TrailingStage, clue: Clue, beside: [Clue]) -> TrailingStage {
+  gives_no_length = not clue.has_length() and every other in beside { other.months_in is none }
+  if clue.is_trailing and clue.months == 12 { return :twelve_months }
+  match above {
+    :twelve_months if clue.months == 3 and clue.months_in is not none => :quarter
+    :quarter if gives_no_length => :quarter
+    else => :other
+  }
+}
+
+spec fn is_at_stage(clue: Clue, stage: TrailingStage) -> Bool {
+  match stage {
+    :other => true
+    :twelve_months => clue.is_trailing and clue.months == 12
+    :quarter => clue.spans_quarters and (clue.months else 12) == 12 and clue.months_in is not none
+  }
 }
 
 // Lower lines are nearer to the figures, and so they win.
-fn stacked(lines: [List<Text>], positions: [Int]) -> List<Clue> {
-  var columns = List.filled(positions.size, Clue {}), is_binding = false
-  var dates = List.filled(positions.size, Clue {})
-  speaking = lines.filter(cells => cells.any(cell => not clues.find_all(cell).is_empty()))
-  for index, cells in speaking {
-    found = across(cells, positions, is_lowest: index == speaking.size - 1)
+fn stacked(lines: [HeadingLine], count: Size) -> List<Clue> {
+  proved require every line in lines { line.found.is_empty() or line.found.size == count }
+  claim result.size == count
+  claim every at, clue in result { is_at_stage(clue, trailing_stage(lines, at)) }
+
+  var columns = List.filled(count, Clue {}), is_binding = false
+  var dates = List.filled(count, Clue {})
+  for index, line in lines {
+    invariant columns.size == count
+    invariant every at, clue in columns { is_at_stage(clue, trailing_stage(lines[..index], at)) }
+
+    HeadingLine { cells, found } = line
     if not found.is_empty() { columns = under(found, columns, is_binding) }
+    prove every at, clue in columns { is_at_stage(clue, trailing_stage(lines[..index + 1], at)) }
     for at, clue in found {
+      invariant columns.size == count
+      invariant every other, column in columns {
+        is_at_stage(column, trailing_stage(lines[..index + 1], other))
+      }
+
       if columns[at].month is none or dates[at].year is none { continue }
       columns[at].year = year_under_date(clue, dates[at], group_of(found, dates, at)) else continue
     }
@@ -40,6 +108,15 @@ fn stacked(lines: [List<Text>], positions: [Int]) -> List<Clue> {
 // Puts one line's clues under those from above it. If what's above `is_binding`, it heads these
 // columns, and isn't just a report's title.
 fn under(found: [Clue], above: [Clue], is_binding: Bool) -> List<Clue> {
+  claim result.size == found.size
+  claim every at, upper in above {
+    every stage: TrailingStage {
+      if found.get(at) is some(clue) and is_at_stage(upper, stage) {
+        is_at_stage(result[at], next_stage(stage, clue, found))
+      }
+    }
+  }
+
   is_shared = above.all(clue => clue == above[0])
   names_quarters = is_shared and found.any(clue => clue.months_in != found[0].months_in)
   names_lengths = is_shared and found.any(clue => clue.months is some(6 | 9))
@@ -110,6 +187,15 @@ fn trailing(whole: Clue, clue: Clue, upper: Clue, group: [Clue], is_shared: Bool
     every year_end: time.Month {
       resolve(result, year_end).1 is none or resolve(result, year_end).1 == 12
     }
+  }
+
+  // Under a heading for the whole table, a single quarter does get those twelve months.
+  claim if upper.months == 12
+      and clue.months == 3
+      and is_shared
+      and not clue.is_to_date
+      and not clue.spans_quarters {
+    result == Clue { ..whole, months: 12, spans_quarters: true, is_trailing: true }
   }
 
   // A date for each column isn't the heading's own.
@@ -438,7 +524,7 @@ pub spec fn stated_period(clue: Clue, year_end: time.Month) -> (Int, Int?)? {
 // Returns the month in which a column ends, and how many months it covers.
 pub fn resolve(clue: Clue, year_end: time.Month) -> (Month?, Int?) {
   // Several quarters are never filled in as one.
-  claim if clue.spans_quarters and result.1 is some(months) { months > 3 }
+  claim if clue.spans_quarters and result.1 is some(months) { months > 3 and months == clue.months }
 
   // A heading that gives a whole period always gets it.
   claim if stated_period(clue, year_end) is some((end, months)) {

@@ -330,3 +330,10 @@ test "a later day of publication doesn't date bare years" {
   expect guesses(["Full Year 2025 Results", dateline, "2025 2024"], 2)
     == ["Jan–Dec 2025", "Jan–Dec 2024"]
 }
+
+test "a dated title between twelve months and their quarters doesn't make single quarters of them" {
+  title = each("Results to September 30, 2025", "Results for January–September 2025")
+  expect guesses(["LTM", title, "Q3 Q2"], 2) == ["?", "?"]
+  expect guesses(["LTM", "Annual report 2025", "Q3 Q2"], 2)
+    == ["Oct 2024–Sep 2025", "Jul 2024–Jun 2025"]
+}

@@ -250,6 +250,10 @@ spec fn is_same_or_open(titled: Clue, alone: Clue) -> Bool {
   }
 }
 
+pub spec fn keeps_length(titled: Clue, alone: Clue) -> Bool {
+  titled.spans_quarters and (titled.months is none or titled.months == alone.months)
+}
+
 // A title speaks of a trailing length, and the column is shorter than a year.
 spec fn may_be_trailing_year(clue: Clue, titles: [Text]) -> Bool {
   clue.months is some(months)
@@ -297,6 +301,13 @@ pub fn apply(parted: Parted, alone: [Clue], mixed: [Clue]) -> List<Clue> {
     }
   }
 
+  // A column of several quarters keeps its length, or is left with none.
+  claim every at, clue in alone {
+    if clue.spans_quarters {
+      keeps_length(result[at], clue) or result[at] == left_open(clue)
+    }
+  }
+
   // Bare years take the one period that the titles name.
   claim if latest_of_years(parted) is some(latest)
       and one_period(parted.titles, latest) is some(period)
@@ -327,9 +338,16 @@ pub fn apply(parted: Parted, alone: [Clue], mixed: [Clue]) -> List<Clue> {
   } else if alone[at].spans_quarters and alone[at].months is none and alone[at].year is none {
     // Headings that couldn't be read aren't made up for by a title.
     alone[at]
+  } else if alone[at].spans_quarters and changes_length(mixed[at], alone[at]) {
+    // A title's date between "LTM" and "Q3" would make one quarter of that year.
+    left_open(alone[at])
   } else {
     mixed[at]
   })
+}
+
+fn changes_length(mixed: Clue, alone: Clue) -> Bool {
+  not mixed.spans_quarters or (mixed.months is not none and mixed.months != alone.months)
 }
 
 // The latest year in the headings, if they give nothing but years.
