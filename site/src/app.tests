@@ -22,6 +22,13 @@ test "gaps are filled only while estimating is on" {
   expect row(tab, 1) == "—, —, 286.2 R, 316.5 D, —, —, 309.8 R, 345.3 D"
 }
 
+test "estimating is off again when the page is reopened" {
+  tab = open_tab("/")
+  tab.click("Estimate gaps")
+  tab.reload()
+  expect not tab.is_checked("Estimate gaps") and not row(tab, 1).contains("E")
+}
+
 test "revenue is totaled over twelve months, and cash never is" {
   tab = open_tab("/")
   tab.click("Trailing 12 months")

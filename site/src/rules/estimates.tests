@@ -56,7 +56,11 @@ fn check_estimates(totals: [i32], spans: [(Int, Int)], precision: Precision) {
   monthly = List.filled_by(totals.size - 1, from => over(printed, span(from, from + 1)))
   for from, found in monthly {
     expect (found is not none) == spans.any(it => it.0 <= from < it.1)
-    if found is some(one) { check_working(one, reported) }
+    one = found else continue
+    check_working(one, reported)
+
+    // A month that's determined rests on no estimate.
+    if printed.amount(span(from, from + 1)) is not none { expect one.earlier.is_empty() }
   }
 
   for to in 1..totals.size {

@@ -289,6 +289,15 @@ pub fn Flows.restating_filings(self) -> List<Int> {
 // Finds two overlapping figures in a sum, of which only the newer can reflect a restatement. Taking
 // one from the other puts the whole restatement into what's left. Returns the newer one first.
 pub fn Flows.mixed_bases(self, terms: [Term]) -> (Figure, Figure)? {
+  // A caution always names two overlapping figures of the sum, with a restatement between them.
+  claim if result is some((newer, older)) {
+    (any term in terms { term.figure == newer })
+      and (any term in terms { term.figure == older })
+      and newer.period.from < older.period.to
+      and older.period.from < newer.period.to
+      and any at in @restating_filings() { older.source.recency < at <= newer.source.recency }
+  }
+
   restating = @restating_filings()
   used = terms.map(term => term.figure)
   for older in used {

@@ -112,3 +112,13 @@ test "whatever their digits, a figure gives way to no older one but for rounding
     expect entry.reason() == :rounding or recencies.all(it => it >= entry.figure.source.recency)
   }
 }
+
+test "a sum isn't mixed if its figures are all from after the restatement, or don't overlap" {
+  expect not is_fourth_quarter_mixed([
+    figure(0, 12, 400),
+    figure(0, 9, 270, recency: 1),
+    figure(0, 12, 360, recency: 1),
+  ])
+  flows = Flows([figure(0, 3, 100), figure(3, 6, 110), figure(3, 6, 105, recency: 1)])
+  expect flows.mixed_bases(flows.ledger.terms(span(0, 6)) else panic("it's determined")) is none
+}

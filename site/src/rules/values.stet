@@ -42,10 +42,23 @@ pub fn Value.terms(self) -> List<Term> {
 }
 
 pub fn Value.sources(self) -> List<Source> {
+  // Every printed number that went into the value is cited, and no other.
+  claim every source: Source { result.has(source) == @rests_on(source) }
+
   match @basis {
     :balance(balance) => [balance.source]
     :between(earlier, later) => [earlier.source, later.source]
     :figure(_) | :sum(_) | :shares(_) => Set.of(@terms().map(term => term.figure.source)).keys()
+  }
+}
+
+pub spec fn Value.rests_on(self, source: Source) -> Bool {
+  match @basis {
+    :figure(figure) => figure.source == source
+    :sum(terms) => any term in terms { term.figure.source == source }
+    :shares(estimate) => any term in estimate.terms() { term.figure.source == source }
+    :balance(balance) => balance.source == source
+    :between(earlier, later) => earlier.source == source or later.source == source
   }
 }
 
@@ -149,6 +162,15 @@ fn balance_at(balances: [Balance], at: Month, may_estimate: Bool) -> Value? {
   }
 
   claim if result is some(value) { is_no_sum(value, balances) }
+
+  // An estimate lies between the nearest balances on either side, as last reported.
+  claim if result is some(value) and value.basis is :between(earlier, later) {
+    earlier.at < at < later.at
+      and is_latest(earlier, balances, earlier.at)
+      and is_latest(later, balances, later.at)
+      and (every other in balances { other.at <= earlier.at or later.at <= other.at })
+      and min(earlier.amount, later.amount) <= value.amount <= max(earlier.amount, later.amount)
+  }
 
   if latest_at(balances, at) is some(balance) {
     return Value { amount: balance.amount, basis: :balance(balance) }

@@ -21,3 +21,14 @@ test "a year of cash is the cash at its end, as restated" {
   expect answer(cash, 6, 9, may_estimate: true) == (29, :estimated)
   expect answer(cash, 12, 15, may_estimate: true) is none
 }
+
+test "a balance is estimated from the nearest two, and cites both" {
+  cash = Series.balances([
+    balance(12, 90),
+    balance(0, 0),
+    balance(9, 40, recency: 1),
+    balance(3, 10, recency: 2),
+  ])
+  expect answer(cash, 3, 6, may_estimate: true) == (25, :estimated)
+  expect cash.value(span(3, 6), true)?.sources() == [helpers.source(2), helpers.source(1)]
+}

@@ -164,3 +164,32 @@ test "what the latest filing prints is exported, whatever the others say and whe
     }
   }
 }
+
+test "a number and its arithmetic are exported in the scale that their unit names" {
+  (scale, named, value, arithmetic) = each(
+    (
+      Scale.units,
+      "USD units",
+      "-250000000",
+      "1,250,000,000 (H1 FY24) − 1,500,000,000 (Q1 FY24) = −250,000,000",
+    ),
+    (
+      :thousands,
+      "USD thousands",
+      "-250000",
+      "1,250,000 (H1 FY24) − 1,500,000 (Q1 FY24) = −250,000",
+    ),
+    (:billions, "USD billions", "-0.25", "1.25 (H1 FY24) − 1.5 (Q1 FY24) = −0.25"),
+  )
+  results = Results { sales: [1500, -250, 0, 0, 0, 0, 0, 0], cash: [0; 8] }
+  first = Report { last: 1, layout: :to_date, has_year_before: false, scale: :thousands }
+  work = pasted([(first, results), (Report { ..first, last: 2, scale: :billions }, results)], 12)
+  row = everything(work, Options { scale })[2]
+  expect (row[3], row[4], row[5], row[8]) == ("Q2 2024", named, value, arithmetic)
+
+  quarters = comparison.quarters_of(work)
+  revenue = work.metrics()[0]
+  line = comparison.line(work.companies[0], revenue, quarters, Options { scale })
+  copied = side_by_side([line], quarters, revenue, Options { scale })[1]
+  expect (copied[1], copied[3]) == (named, value)
+}
