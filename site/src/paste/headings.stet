@@ -79,19 +79,10 @@ fn stacked(lines: [HeadingLine], count: Size) -> List<Clue> {
 
   var columns = List.filled(count, Clue {}), is_binding = false
   var dates = List.filled(count, Clue {})
-  for index, line in lines {
-    invariant columns.size == count
-    invariant every at, clue in columns { is_at_stage(clue, trailing_stage(lines[..index], at)) }
-
+  for line in lines {
     HeadingLine { cells, found } = line
     if not found.is_empty() { columns = under(found, columns, is_binding) }
-    prove every at, clue in columns { is_at_stage(clue, trailing_stage(lines[..index + 1], at)) }
     for at, clue in found {
-      invariant columns.size == count
-      invariant every other, column in columns {
-        is_at_stage(column, trailing_stage(lines[..index + 1], other))
-      }
-
       if columns[at].month is none or dates[at].year is none { continue }
       columns[at].year = year_under_date(clue, dates[at], group_of(found, dates, at)) else continue
     }

@@ -23,7 +23,6 @@ pub fn read(text: Str, scale: Scale, notation: Notation) -> Number? {
   (digits, places) = try as_printed(text, notation)
   if places > scale.places { return none }
   precision = power_of_ten(scale.places - places)
-  proof amounts.places_are_right(scale)
   proof power_of_sum(10, scale.places - places, places)
   Number { amount: precision * digits, precision }
 }

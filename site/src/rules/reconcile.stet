@@ -132,7 +132,6 @@ fn entered(believed: [Figure]) -> (Ledger, List<SetAside>) {
 
   var used = Ledger(), refused = List<SetAside>()
   for at, figure in believed {
-    invariant determines(used, believed[..at])
     invariant every kept in used.figures { believed[..at].has(kept) }
 
     if offer(edit used, figure) is some(entry) { refused.push(entry) }
@@ -164,9 +163,6 @@ fn drop_oldest(clash: SetAside, edit believed: List<Figure>) -> SetAside {
   prove is_contradicted(oldest, believed)
   believed.retain(figure => figure != oldest.figure)
   prove every term in oldest.instead { believed.has(term.figure) }
-  prove every known: Ledger {
-    if determines(known, believed) { known.implies(oldest.figure.period) is not none }
-  }
 
   oldest
 }

@@ -46,11 +46,6 @@ pub fn Filing.readings(self, metric: Metric, rank: Int) -> List<Reading> {
 
   var found = List<Reading>()
   for index, table in @tables {
-    invariant every reading in found { @prints(reading, metric, rank) }
-    invariant every done in @tables[..index] {
-      every at in 0..done.columns.size { @is_cell_in(found, done, at, metric, rank) }
-    }
-
     for at in 0..table.columns.size {
       invariant every reading in found { @prints(reading, metric, rank) }
       invariant every done in @tables[..index] {

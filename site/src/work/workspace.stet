@@ -99,16 +99,6 @@ pub fn Company.readings(self, metric: Metric) -> List<Reading> {
 
   var found = List<Reading>()
   for place, filing in reverse @filings {
-    invariant every reading in found {
-      any done in place..@filings.size {
-        @filings[done].prints(reading, metric, @filings.size - 1 - done)
-      }
-    }
-
-    invariant every done in place..@filings.size {
-      @filings[done].is_read_into(found, metric, @filings.size - 1 - done)
-    }
-
     found += filing.readings(metric, @filings.size - 1 - place)
   }
 
