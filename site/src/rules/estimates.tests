@@ -125,3 +125,9 @@ test "a long run of years that each cross the next adds up too" {
   totals = List.filled_by(120, at => i32(at * at * 7))
   check_estimates(totals, List.filled_by(22, at => (at * 5, at * 5 + 12)), 1)
 }
+
+// By way of the two estimates that make up months 2 to 7, the first month would take one term less.
+test "what's determined is worked out from printed figures, even if estimates would be shorter" {
+  totals = List.filled_by(22, at => i32(at * at))
+  check_estimates(totals, [(0, 7), (1, 13), (10, 13), (7, 10), (4, 21)], 1)
+}
