@@ -42,7 +42,7 @@ pub fn Company.series(self, metric: Metric) -> Series {
       })
   }
 
-  // No number's period is left empty, or given to a filing that's lower in the list.
+  // No number's period is left empty, or takes what a filing lower in the list prints for it.
   claim every it in @readings(metric) { is_answered(it, result) }
 
   readings = @readings(metric)
