@@ -224,3 +224,60 @@ test "a quarter under an undated twelve months stands for the year to its end" {
   expect exported(tab)
     == ["Revenue, Jul 2024–Jun 2025: 1080 reported", "Revenue, Oct 2024–Sep 2025: 1100 reported"]
 }
+
+fn problems(tab: BrowserTab) -> List<Text> { tab.texts(css(".problems li")) }
+
+test "a rolling twelve months over a year waits for its end" {
+  set_time_limit(120s)
+  (word, year) = each(("Rolling 12 months", "2025"), ("R12", "2024/25"))
+  tab = pasted_with(each("\t", " "), """
+    \tQ3\tQ3\tJan-Sep\tJan-Sep\t{word}\tFull year
+    SEK m\t2025\t2024\t2025\t2024\t{year}\t2024
+    Net sales\t290\t270\t800\t720\t1,080\t1,000
+    """)
+  expect problems(tab) == ["Column 5 needs the month that it ends in."]
+  expect tab.is_disabled("Confirm and save")
+  tab.type("Column 5 ends", "Sep 2025")
+  tab.press("enter")
+  expect exported(tab) == [
+    "Revenue, Jul–Sep 2024: 270 reported",
+    "Revenue, Oct–Dec 2024: 280 derived",
+    "Revenue, Jul–Sep 2025: 290 reported",
+    "Revenue, Jan–Dec 2024: 1000 reported",
+    "Revenue, Jul 2024–Jun 2025: 1060 derived",
+    "Revenue, Oct 2024–Sep 2025: 1080 reported",
+  ]
+}
+
+test "a trailing word with only a year isn't taken for the fiscal year" {
+  set_time_limit(120s)
+  heading = each(
+    "FY2023\tFY2024\tLTM 2025",
+    "FY2023\tFY2024\t2025 LTM",
+    "FY2023\tFY2024\tTTM FY25",
+    "FY2023\tFY2024\tLast twelve months 2025",
+    "Trailing twelve months\n\t2025\t2024\t2023",
+  )
+  tab = pasted_with(each("\t", " "), "$m\t{heading}\nRevenue\t900\t1,000\t1,080")
+  expect problems(tab).any(problem => problem.ends_with("needs the month that it ends in."))
+  expect tab.is_disabled("Confirm and save")
+}
+
+test "12M is the fiscal year" {
+  tab = pasted_with(each("\t", " "), "$m\tQ4 2025\t12M 2025\t12M 2024\nRevenue\t300\t1,100\t1,000")
+  expect exported(tab) == [
+    "Revenue, Oct–Dec 2025: 300 reported",
+    "Revenue, Jan–Dec 2024: 1000 reported",
+    "Revenue, Jan–Dec 2025: 1100 reported",
+  ]
+}
+
+test "a trailing twelve months with a date heads the years below it" {
+  tab = pasted_with(each("\t", " "), """
+    $m\tTrailing twelve months ended September 30,
+    \t2025\t2024
+    Revenue\t1,080\t990
+    """)
+  expect exported(tab)
+    == ["Revenue, Oct 2023–Sep 2024: 990 reported", "Revenue, Oct 2024–Sep 2025: 1080 reported"]
+}
