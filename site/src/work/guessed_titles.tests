@@ -52,15 +52,15 @@ fn Layout.table(self, parts: [Part]) -> Text {
 }
 
 // The end and the length that are filled in for each column.
-type Filled = List<(Int?, Int?)>
+pub type Filled = List<(Int?, Int?)>
 
-fn pasted(text: Str) -> Draft {
+pub fn pasted(text: Str) -> Draft {
   var draft = Draft(none)
   draft.paste(text)
   draft
 }
 
-fn filled_in(text: Str, year_end: time.Month) -> Filled {
+pub fn filled_in(text: Str, year_end: time.Month) -> Filled {
   var draft = pasted(text)
   draft.set_year_end(year_end)
   draft.filing.tables.last_items(1)

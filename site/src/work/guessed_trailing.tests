@@ -1,0 +1,151 @@
+// Columns are drawn first and then headed, some with a trailing word, so the right reading is
+// known.
+import time
+
+import ../rules/periods { Month, month_of }
+import ./guessed_titles { filled_in }
+
+type Quarter = Int where 1 <= it <= 4
+type Year = Int where 2020 <= it <= 2029
+
+// What a heading names. A `date` is the end of a calendar quarter.
+type Name = year | quarter(Quarter) | half(is_second: Bool) | date(Quarter)
+
+// `style` chooses among the ways to write it.
+data Column { name: Name, year: Year, style: u8 }
+type Columns = List<Column> where it.size <= 3
+
+fn Column.end(self, year_end: time.Month) -> Month {
+  match @name {
+    :year => month_of(@year, year_end)
+    :quarter(number) => month_of(@year, year_end) - 12 + number * 3
+    :half(is_second) => month_of(@year, year_end) - if is_second { 0 } else { 6 }
+    :date(number) => month_of(@year, number * 3)
+  }
+}
+
+// The end and the length that it has with no trailing word. A date alone has no length.
+fn Column.period(self, year_end: time.Month) -> (Int?, Int?) {
+  months: Int? = match @name {
+    :year => 12
+    :quarter(_) => 3
+    :half(_) => 6
+    :date(_) => none
+  }
+
+  (@end(year_end), months)
+}
+
+fn Column.text(self) -> Text {
+  short = @year % 100
+  wordings: List<Text> = match @name {
+    :year => ["FY{short}", "FY{@year}", "FY {@year}", "Fiscal {@year}", "{@year - 1}/{short}"]
+    :quarter(number) => [
+      "Q{number}'{short}",
+      "Q{number} {@year}",
+      "Q{number} FY{short}",
+      "{number}Q{short}",
+    ]
+    :half(is_second) => {
+      number = if is_second { 2 } else { 1 }
+      ["H{number} {@year}", "{number}H{short}", "H{number} FY{short}"]
+    }
+    :date(number) => {
+      month = periods.short_name(number * 3 - 1)
+      ["{month} {@year}", "{month}-{short}", "30 {month} {@year}", "{@year}-{number * 3}-30"]
+    }
+  }
+
+  wordings[@style % wordings.size]
+}
+
+const trailing_words: List<Text> = [
+  "LTM", "TTM", "R12", "R12M", "Trailing twelve months", "Trailing 12 months", "Rolling 12 months",
+  "Rolling twelve months", "Rolling 12M", "Last twelve months", "Last 12 months", "Last 12M",
+  "12-month rolling", "Rolling year",
+]
+
+fn trailing_word(style: u8) -> Text { trailing_words[style % trailing_words.size] }
+
+fn table(lines: [List<Text>], has_cells: Bool) -> Text {
+  gap = if has_cells { "\t" } else { " " }
+  heading = lines.map(line => "{gap}{line.join(gap)}").join("\n")
+  "$m{heading}\nSales{"{gap}500".repeat(lines[0].size)}"
+}
+
+// In a wording, "<" is the trailing word and "#" is the year.
+const with_only_a_year: List<Text> = ["< #", "# <", "# (<)"]
+
+const titles: List<Text> = [
+  "",
+  "Stockholm, 23 October 2025",
+  "Interim report January–September 2025",
+  "Results for the year ended 31 December 2029",
+  "Q3 2025 highlights",
+]
+
+test "a trailing word with only a year gets no end, whatever is beside it or above it" (
+  before: Columns,
+  after: Columns,
+  year: Year,
+  styles: (u8, u8, u8, u8),
+  year_end: time.Month,
+) {
+  named = if styles.0 % 2 == 0 {
+    "{year}"
+  } else {
+    Column { name: :year, year, style: styles.0 }.text()
+  }
+
+  heading = with_only_a_year[styles.1 % with_only_a_year.size]
+    .replace("<", trailing_word(styles.2))
+    .replace("#", named)
+  text = table([before.map(Column.text) + [heading] + after.map(Column.text)], has_cells: true)
+  expect filled_in(text, year_end)
+    == before.map(column => column.period(year_end))
+      + [(none, some(12))]
+      + after.map(column => column.period(year_end))
+  expect filled_in("{titles[styles.3 % titles.size]}\n{text}", year_end)[before.size].0 is none
+}
+
+// Each has the trailing word, "<", over every column. A narrow column may wrap inside the word.
+const over_years: List<Text> = [
+  "<",
+  "\t<",
+  "<\t<",
+  "<\n(unaudited)",
+  "Key figures, <",
+  "Group <",
+  "< 2025 highlights",
+  "\tRolling\tRolling\n\t12 months\t12 months",
+  "\tRolling\tRolling\n\t12M\t12M",
+  "\tTrailing twelve\tTrailing twelve\n\tmonths\tmonths",
+]
+
+test "years under a trailing word get no end" (
+  styles: (u8, u8, u8),
+  are_bare: Bool,
+  has_cells: Bool,
+  year_end: time.Month,
+) {
+  upper = over_years[styles.0 % over_years.size].replace("<", trailing_word(styles.1))
+  years = [2025, 2024].map(year => if are_bare {
+    "{year}"
+  } else {
+    Column { name: :year, year, style: styles.2 }.text()
+  })
+
+  text =
+    "{upper}\n{table([years], has_cells: true)}".replace("\t", if has_cells { "\t" } else { " " })
+  expect filled_in(text, year_end).map(period => period.0) == [none, none]
+}
+
+test "a heading that's over other columns too gives a trailing year no end" (
+  style: u8,
+  year_end: time.Month,
+) {
+  upper = each("Year ended December 31,", "December 31,", "Jan-Sep", "Q3", "12M")
+  text =
+    "\t{upper}\t\t\n{table([["2024", "2025", "{trailing_word(style)} 2025"]], has_cells: true)}"
+  expect filled_in(text, year_end)[2] == (none, some(12))
+}
