@@ -9,7 +9,8 @@ import ./scales
 // `is_other` holds no results, and may be a change or a forecast. One that `spans_quarters` has a
 // heading that speaks of several, and `months` is none if it doesn't say how many. A date that
 // `is_ending` follows a word such as "ended". A length that `is_trailing` has no date of its own,
-// and runs to the end of whatever is under it. `title_end` is what a title says of a column that
+// and runs to the end of whatever is under it. One that `has_trailing_word`, such as "LTM", is
+// twelve months that needn't be a fiscal year. `title_end` is what a title says of a column that
 // goes by the year end.
 pub data Clue {
   months: Int? = none,
@@ -24,6 +25,7 @@ pub data Clue {
   naming: Naming? = none,
   is_ending: Bool = false,
   is_trailing: Bool = false,
+  has_trailing_word: Bool = false,
   title_end: TitleEnd? = none,
 }
 
@@ -36,6 +38,9 @@ pub data TitleEnd { month: time.Month, year: Int?, months: Int? }
 
 pub fn Clue.speaks_of_months(self) -> Bool { @months is not none or @spans_quarters }
 pub fn Clue.has_length(self) -> Bool { @speaks_of_months() or @is_to_date }
+
+// Whether it names a date, or a part of the fiscal year such as "Q3". A year alone names no end.
+pub fn Clue.names_an_end(self) -> Bool { @month is not none or @months_in is not none }
 
 // Whether it names a part of a fiscal year along with the year, as "Q3 2026" and "FY26" do.
 pub fn Clue.names_its_period(self) -> Bool {
@@ -59,6 +64,7 @@ pub fn Clue.over(self, fallback: Clue) -> Clue {
     is_other: @is_other or fallback.is_other,
     naming: @naming else fallback.naming,
     is_trailing: sized.is_trailing and (@speaks_of_months() or @month is none),
+    has_trailing_word: sized.has_trailing_word or (fallback.has_trailing_word and @months == 12),
   }
 }
 
@@ -78,7 +84,14 @@ pub fn find_all(text: Str) -> List<Clue> {
   }
 
   mentions = quarters.find_all(plain)
-  var found = among(words_of(plain[..mentions.first()?.from else plain.size]))
+  opening = words_of(plain[..mentions.first()?.from else plain.size])
+
+  // A narrow column may wrap between "Rolling" and "12 months".
+  if mentions.is_empty() and not opening.is_empty() and opening.all(word => makes_trailing(word)) {
+    return [unclear_trailing_word]
+  }
+
+  var found = among(opening)
   for index, mention in mentions {
     words = words_of(plain[mention.to..mentions.get(index + 1)?.from else plain.size])
 
@@ -99,7 +112,8 @@ fn among(words: [Text]) -> List<Clue> {
   var found = List<Clue>(), at = 0
   while at < words.size {
     rest = words[at..]
-    match numeric_date(rest)
+    match trailing_word(rest)
+        else numeric_date(rest)
         else fiscal_part(rest)
         else written_date(rest)
         else counted(rest)
@@ -121,6 +135,7 @@ fn in_context(take clue: Clue, before: [Text], first: Str, after: [Text]) -> Clu
   lead = before.last_where(word => word is not "on" | "of" | "the") else ""
   clue.is_ending = clue.month is not none and leads_to_end(lead)
   if (clue.months else 0) <= 3 or clue.month is not none or clue.year is not none { return clue }
+  if clue.has_trailing_word { return clue }
   if is_trailing(clue, lead, first, after) {
     return Clue { ..clue, is_trailing: true, naming: none }
   }
@@ -129,9 +144,9 @@ fn in_context(take clue: Clue, before: [Text], first: Str, after: [Text]) -> Clu
   clue
 }
 
-// As in "LTM", "Rolling year", "12 months" or "Nine months ended", but not "12 months 2026".
+// As in "Rolling 6 months", "12 months" or "Nine months ended", but not "12 months 2026".
 fn is_trailing(clue: Clue, lead: Str, first: Str, after: [Text]) -> Bool {
-  if first is "ttm" | "ltm" | "r" or lead is "trailing" | "rolling" { return true }
+  if lead is "trailing" | "rolling" { return true }
   is_ended = word_at(after, 0) is "ended" | "ending"
   rest = after[if is_ended { 1 } else { 0 }..]
   if year_in(word_at(rest, 0)) is not none or word_at(rest, 0) == "fy" { return false }
@@ -285,15 +300,36 @@ fn month_range(words: [Text]) -> Match? {
 
 fn day_at(words: [Text], at: Int) -> Int? { try time.Day.of(try number_at(words, at)) }
 
-// Reads "9 months", "13 weeks", and "R12" for a rolling twelve months.
+// Reads "9 months" and "13 weeks".
 fn counted(words: [Text]) -> Match? {
-  if word_at(words, 0) == "r" and word_at(words, 1) == "12" { return (Clue { months: 12 }, 2) }
   match (word_at(words, 1), try number_at(words, 0)) {
     ("months" | "month", count) if 1 <= count <= 18 => (Clue { months: count }, 2)
     ("weeks" | "week", count) if 12 <= count <= 53 => (Clue { months: (count + 6) / 13 * 3 }, 2)
     else => none
   }
 }
+
+// Reads "LTM", "R12", "last twelve months", "rolling year" and "12-month rolling".
+fn trailing_word(words: [Text]) -> Match? {
+  used = match words {
+    ["ltm" | "ttm", ..] => 1
+    ["r", "12", ..] | ["trailing" | "rolling", "year", ..] => 2
+    [word, "12" | "52" | "53", ..] if makes_trailing(word) => match counted(words[1..]) {
+      some((length, _)) if length.months == 12 => 3
+      none if words[1] == "12" and word_at(words, 2) is not "days" | "years" => 2
+      else => return none
+    }
+    ["12", "months" | "month" | "m", "trailing" | "rolling", ..] if word_at(words, 3) != "12" => 3
+    else => return none
+  }
+
+  (Clue { months: 12, is_trailing: true, has_trailing_word: true }, used)
+}
+
+fn makes_trailing(word: Str) -> Bool { word is "trailing" | "rolling" | "last" }
+
+// A column that a trailing word may or may not belong to.
+pub const unclear_trailing_word = Clue { ..maybe_trailing, has_trailing_word: true }
 
 // A column that may or may not be the year to date.
 pub const maybe_to_date = Clue { is_to_date: true, spans_quarters: true }
@@ -337,7 +373,6 @@ fn single_word(words: [Text]) -> Match? {
     "quarter" | "quarters" | "quarterly" => Clue { months: 3 }
     "half" | "hy" => Clue { months: 6 }
     "year" | "years" | "fy" => Clue { months: 12, naming: :fy }
-    "ttm" | "ltm" => Clue { months: 12 }
     "ytd" => Clue { is_to_date: true }
     "restated" | "recast" | "revised" => Clue { is_restated: true }
     "reported" => Clue { is_restated: false }

@@ -127,7 +127,14 @@ fn under(found: [Clue], above: [Clue], is_binding: Bool) -> List<Clue> {
     is_other_length =
       clue.speaks_of_months() and upper.speaks_of_months() and clue.months != upper.months
     is_range = clue.spans_quarters and clue.months_in is not none
+
+    // Nor does a heading that's over other columns too say when "LTM 2025" ends.
+    is_apart = clue.has_trailing_word
+      and clue.year is not none
+      and upper.names_an_end()
+      and group_of(found, above, at).any(other => not other.has_trailing_word)
     is_other_period = names_quarters
+      or is_apart
       or (is_range and is_shared and upper.months is none)
       or (is_other_length and (clue.spans_quarters or (upper.spans_quarters and not names_lengths)))
     var whole = clue.over(if is_other_period { Clue { year: upper.year } } else { upper })
@@ -148,6 +155,13 @@ fn under(found: [Clue], above: [Clue], is_binding: Bool) -> List<Clue> {
       clue.is_to_date or (upper.is_to_date and not upper.spans_quarters and not is_overruled)
 
     if not upper.is_trailing { return whole }
+    if upper.has_trailing_word and not clue.has_trailing_word {
+      whole.has_trailing_word = true
+
+      // In "Rolling" over "12M", the twelve months aren't the fiscal year's.
+      if clue.months == 12 and not clue.spans_quarters { whole.months_in = none }
+    }
+
     trailing(whole, clue, upper, group_of(found, above, at), is_shared)
   })
 }
@@ -380,6 +394,7 @@ pub fn whole_cell(text: Str) -> Clue {
         and whole.months_in is none
         and found.any(clue => clue.is_trailing)
       or whole.is_trailing,
+    has_trailing_word: found.any(clue => clue.has_trailing_word),
   }
 }
 
@@ -492,6 +507,7 @@ fn ends_as_titled(clue: Clue, year_end: time.Month) -> Bool {
 pub spec fn stated_period(clue: Clue, year_end: time.Month) -> (Int, Int?)? {
   year = try clue.year
   if clue.is_other or (clue.spans_quarters and (clue.months else 0) <= 3) { return none }
+  if clue.has_trailing_word and (clue.months != 12 or clue.is_to_date) { return none }
   is_to_date = clue.is_to_date and not clue.spans_quarters
   year_start = (year - 1) * 12 + year_end - 1
   match (clue.month, clue.months_in) {
@@ -505,7 +521,8 @@ pub spec fn stated_period(clue: Clue, year_end: time.Month) -> (Int, Int?)? {
     // "Q3 2025", "Q1-Q3 2025" and "Q3 2025 cumulative" go by the year end.
     (none, some(months_in)) if 1 <= months_in <= 12 =>
       (year_start + months_in, if is_to_date { months_in } else { try clue.months })
-    // So do "FY25" and "Nine months 2025".
+    // So do "FY25" and "Nine months 2025", but not "LTM 2025".
+    (none, none) if clue.has_trailing_word => none
     (none, none) if not clue.is_to_date and not clue.spans_quarters and clue.months != 3 =>
       (year_start + (clue.months else 12), clue.months else 12)
     else => none
@@ -526,7 +543,19 @@ pub fn resolve(clue: Clue, year_end: time.Month) -> (Month?, Int?) {
   claim if clue.is_other { result == (none, none) }
   claim if clue.year is none and clue.month is none { result.0 is none }
 
+  // A trailing word gives twelve months or nothing, and only a date, quarter or half gives its end.
+  claim if clue.has_trailing_word {
+    result == (none, none)
+      or (result.1 == 12
+        and (result.0 is none or clue.month is not none or clue.months_in is not none))
+  }
+
   if clue.is_other { return (none, none) }
+  if clue.has_trailing_word {
+    if clue.months != 12 or clue.is_to_date { return (none, none) }
+    if not clue.names_an_end() { return (none, 12) }
+  }
+
   if clue.spans_quarters {
     is_dated = clue.month is not none
     is_clear = (clue.months else 0) > 3 and (is_dated or clue.months_in is not none)

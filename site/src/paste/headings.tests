@@ -337,3 +337,20 @@ test "a dated title between twelve months and their quarters doesn't make single
   expect guesses(["LTM", "Annual report 2025", "Q3 Q2"], 2)
     == ["Oct 2024–Sep 2025", "Jul 2024–Jun 2025"]
 }
+
+test "a trailing word over another length leaves the column open" {
+  expect guesses(["LTM", "|9M 2025|Jan–Jun 2025"], 2) == ["?", "?"]
+  expect guesses(["Cumulative", "|Q3 2025|LTM Q3 2025"], 2) == ["Jan–Sep 2025", "?"]
+}
+
+test "last year and the last 12 years are no trailing words" {
+  expect guesses(["|This year|Last year", "|2025|2024"], 2) == ["Jan–Dec 2025", "Jan–Dec 2024"]
+  expect guesses(["Our best sales in the last 12 years", "|Q3 2025"], 1) == ["Jul–Sep 2025"]
+}
+
+test "a title's trailing word leaves years alone if a column or a date accounts for it" {
+  expect guesses(["Revenue and LTM trend", "|FY2024|LTM Q3 2025"], 2)
+    == ["Jan–Dec 2024", "Oct 2024–Sep 2025"]
+  expect guesses(["Sales for the last twelve months ended June 30, 2025", "2025 2024"], 2)
+    == ["Jul 2024–Jun 2025", "Jul 2023–Jun 2024"]
+}

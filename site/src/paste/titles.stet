@@ -261,6 +261,13 @@ spec fn may_be_trailing_year(clue: Clue, titles: [Text]) -> Bool {
     and any title in titles { has_trailing(title) and not joins_periods(title) }
 }
 
+// A title has a trailing word that no column accounts for, and no title says when a period ended.
+spec fn may_be_rolling_year(alone: [Clue], titles: [Text]) -> Bool {
+  end_in(clues_in(titles.join(" "))) is none
+    and (every clue in alone { not clue.has_trailing_word })
+    and any title in titles { has_trailing_word(title) and not joins_periods(title) }
+}
+
 // With the titles over it, the column would be the year to date, or a quarter would be several.
 spec fn may_be_longer(alone: Clue, mixed: Clue, says_cumulative: Bool) -> Bool {
   (mixed.is_to_date and not alone.is_to_date and not says_cumulative)
@@ -289,6 +296,7 @@ pub fn apply(parted: Parted, alone: [Clue], mixed: [Clue]) -> List<Clue> {
   claim every at, clue in alone {
     if clue.names_its_period()
         and not may_be_trailing_year(clue, parted.titles)
+        and (clue.names_an_end() or not may_be_rolling_year(alone, parted.titles))
         and not may_be_longer(clue, mixed[at], says_cumulative)
         and not may_be_part_of_year(parted) {
       result[at] == Clue {
@@ -328,10 +336,19 @@ pub fn apply(parted: Parted, alone: [Clue], mixed: [Clue]) -> List<Clue> {
   title_end = end_in(clues_in(text))
   is_cumulative = clues.says_cumulative(text)
   may_trail = parted.titles.any(title => has_trailing(title) and not joins_periods(title))
+  may_roll = title_end is none
+    and not alone.any(clue => clue.has_trailing_word)
+    and parted.titles.any(title => has_trailing_word(title) and not joins_periods(title))
   List.filled_by(alone.size, at => if may_trail and (alone[at].months else 12) < 12 {
+    left_open(alone[at])
+  } else if may_roll and has_named and not alone[at].names_an_end() {
+    // "Group Rolling 12 months" looks like a title, but may be the heading of "2024/25".
     left_open(alone[at])
   } else if alone[at].names_its_period() {
     named_column(alone[at], mixed[at], title_end, is_cumulative)
+  } else if alone[at].has_trailing_word and alone[at].year is not none {
+    // A title doesn't say when "LTM 2025" ends.
+    alone[at]
   } else if has_named and headings.is_lone_year(alone[at]) {
     // Beside "Q3 2025", a bare year is a whole one, unless a title may mean less by it.
     if (mixed[at].months else 12) == 12 { alone[at] } else { left_open(alone[at]) }
@@ -362,6 +379,10 @@ fn has_trailing(title: Str) -> Bool {
   List
     .filled_by(found.size, at => at)
     .any(at => found[at].is_trailing and found.get(at + 1)?.month is none)
+}
+
+fn has_trailing_word(title: Str) -> Bool {
+  clues.find_all(title).any(clue => clue.has_trailing_word)
 }
 
 // What the titles say of the period, or none if they name several. A date after the columns'
