@@ -281,3 +281,40 @@ test "a trailing twelve months with a date heads the years below it" {
   expect exported(tab)
     == ["Revenue, Oct 2023–Sep 2024: 990 reported", "Revenue, Oct 2024–Sep 2025: 1080 reported"]
 }
+
+fn two_years_and(trailing: Str) -> List<Text> {
+  [
+    "Revenue, Jan–Dec 2023: 900 reported",
+    "Revenue, Jan–Dec 2024: 1000 reported",
+    "Revenue, {trailing}: 1080 reported",
+  ]
+}
+
+test "a trailing word after whole years belongs to the quarter, half or date that follows" {
+  set_time_limit(120s)
+  years = each("FY23\tFY24", "2023\t2024")
+  (heading, months) = each(
+    ("LTM Q3'25", "Oct 2024–Sep 2025"),
+    ("LTM Q3 2025", "Oct 2024–Sep 2025"),
+    ("TTM Q3 FY25", "Oct 2024–Sep 2025"),
+    ("LTM Sep 2025", "Oct 2024–Sep 2025"),
+    ("LTM H1 2025", "Jul 2024–Jun 2025"),
+  )
+  tab = pasted_with(each(" ", "\t"), "$m\t{years}\t{heading}\nRevenue\t900\t1,000\t1,080")
+  expect tab.value("Year ends in") == "12"
+  expect exported(tab) == two_years_and(months)
+}
+
+test "a trailing word that stands elsewhere is read from cells, and asked about in plain text" {
+  text = each(
+    "$m\tFY2023\tFY2024\tQ3 2025 LTM\nRevenue\t900\t1,000\t1,080",
+    "$m\tLTM Sep 2025\tFY2024\tFY2023\nRevenue\t1,080\t1,000\t900",
+  )
+  plain = pasted_with(" ", text)
+  expect problems(plain).size == 3 and plain.is_disabled("Confirm and save")
+  expect exported(pasted(text)) == two_years_and("Oct 2024–Sep 2025")
+}
+
+test "a trailing word between two quarters is asked about" {
+  expect asks_for_periods(pasted("$m Q2 2025 LTM Q3 2025\nRevenue 260 1,080"))
+}
