@@ -3,7 +3,7 @@
 import time
 
 import ../rules/periods { Month, month_of }
-import ./guessed_titles { filled_in }
+import ./guessed_titles { filled_in, pasted }
 
 type Quarter = Int where 1 <= it <= 4
 type Year = Int where 2020 <= it <= 2029
@@ -148,4 +148,117 @@ test "a heading that's over other columns too gives a trailing year no end" (
   text =
     "\t{upper}\t\t\n{table([["2024", "2025", "{trailing_word(style)} 2025"]], has_cells: true)}"
   expect filled_in(text, year_end)[2] == (none, some(12))
+}
+
+// The twelve months to the column's end, which a year alone doesn't give.
+fn Column.trailing_period(self, year_end: time.Month) -> (Int?, Int?) {
+  (if @name == :year { none } else { @end(year_end) }, 12)
+}
+
+type Count = Int where 0 <= it <= 3
+
+test "a trailing word after a whole year goes to the quarter, half or date that follows it" (
+  last: Column,
+  counts: (Count, Count),
+  styles: (u8, u8),
+  are_bare: Bool,
+  has_cells: Bool,
+  year_end: time.Month,
+) {
+  if last.name == :year { return }
+  years = List.filled_by(1 + counts.0 + counts.1, at => Column {
+    name: :year,
+    year: 2021 + at,
+    style: styles.0,
+  })
+
+  var headings = years.map(year => if are_bare { "{year.year}" } else { year.text() })
+  var expected = years.map(year => year.period(year_end))
+  headings.insert(1 + counts.0, "{trailing_word(styles.1)} {last.text()}")
+  expected.insert(1 + counts.0, last.trailing_period(year_end))
+  text = table([headings], has_cells)
+  expect pasted(text).profile.year_end == 12
+  expect filled_in(text, year_end) == expected
+}
+
+// Where a column's trailing word stands, if it has one.
+type Placing = nowhere | before | after
+type Line = List<(Column, Placing)> where 1 <= it.size <= 5
+
+fn Column.headed(self, placing: Placing, word: Str) -> Text {
+  match placing {
+    :nowhere => @text()
+    :before => "{word} {@text()}"
+    :after => "{@text()} {word}"
+  }
+}
+
+test "wherever trailing words stand, cells get their periods, and plain text those or none" (
+  line: Line,
+  style: u8,
+  year_end: time.Month,
+) {
+  if line.all(((_, placing)) => placing == :nowhere) { return }
+  headings = line.map(((column, placing)) => column.headed(placing, trailing_word(style)))
+  expected = line.map(((column, placing)) => if placing == :nowhere {
+    column.period(year_end)
+  } else {
+    column.trailing_period(year_end)
+  })
+
+  expect pasted(table([headings], has_cells: true)).profile.year_end == 12
+  expect filled_in(table([headings], has_cells: true), year_end) == expected
+
+  // Without cells, "FY24 LTM" and "Q3 2025" are the same text as "FY24" and "LTM Q3 2025".
+  for at in 1..line.size {
+    ((left, placing), right) = (line[at - 1], line[at].0)
+    if placing == :after and left.name == :year and right.name != :year { return }
+  }
+
+  for at, period in filled_in(table([headings], has_cells: false), year_end) {
+    expect period == expected[at] or period == (none, none)
+  }
+}
+
+test "a trailing word between two quarters is always asked about" (
+  before: Columns,
+  after: Columns,
+  quarters: (Quarter, Quarter),
+  styles: (u8, u8),
+) {
+  left = Column { name: :quarter(quarters.0), year: 2024, style: styles.0 }
+  right = Column { name: :quarter(quarters.1), year: 2025, style: styles.0 }
+  headings = before.map(Column.text)
+    + [left.text(), right.headed(:before, trailing_word(styles.1))]
+    + after.map(Column.text)
+  filled = filled_in(table([headings], has_cells: false), 12)
+  expect filled[before.size..before.size + 2].all(period => period == (none, none))
+}
+
+test "a trailing word over some of the years moves none of the others" (
+  counts: (Count, Count),
+  style: u8,
+  has_cells: Bool,
+) {
+  (years, trailing) = (1 + counts.0, 1 + counts.1)
+  lower = List.filled_by(years, at => 2024 - at) + List.filled_by(trailing, at => 2025 - at)
+  gap = if has_cells { "\t" } else { " " }
+  upper = "{gap}Year ended December 31,{gap}{trailing_word(style)} ended September 30,"
+  text = "{upper}\n{table([lower.map(year => "{year}")], has_cells)}"
+  for at, period in filled_in(text, 12) {
+    expect period == (some(month_of(lower[at], if at < years { 12 } else { 9 })), some(12))
+      or period.0 is none
+  }
+}
+
+test "a title's period isn't given to the years beside a trailing one" (
+  last: Column,
+  style: u8,
+  has_cells: Bool,
+) {
+  title = each("Q3 2025 highlights", "Results for January–September", "LTM September 2025 results")
+  headings: List<Text> = ["2023", "2024", last.headed(:before, trailing_word(style))]
+  for at, period in filled_in("{title}\n{table([headings], has_cells)}", 12)[..2] {
+    expect period == (some(month_of(2023 + at, 12)), some(12)) or period == (none, none)
+  }
 }
