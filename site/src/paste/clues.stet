@@ -326,6 +326,8 @@ fn trailing_word(words: [Text]) -> Match? {
   (Clue { months: 12, is_trailing: true, has_trailing_word: true }, used)
 }
 
+pub fn has_trailing_word(text: Str) -> Bool { find_all(text).any(clue => clue.has_trailing_word) }
+
 fn makes_trailing(word: Str) -> Bool { word is "trailing" | "rolling" | "last" }
 
 // A column that a trailing word may or may not belong to.

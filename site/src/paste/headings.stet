@@ -5,6 +5,7 @@ import ../rules/periods { Month, month_of, number_of }
 import ./clues { Clue }
 import ./quarters
 import ./titles
+import ./trailing_words
 
 // What the lines above a table say about each column. `positions` are the columns' places among a
 // line's cells.
@@ -36,10 +37,12 @@ fn read_across(lines: [List<Text>], positions: [Int]) -> List<HeadingLine> {
   claim every line in result { line.found.is_empty() or line.found.size == positions.size }
 
   speaking = lines.filter(cells => cells.any(cell => not clues.find_all(cell).is_empty()))
-  List.filled_by(speaking.size, index => HeadingLine {
-    cells: speaking[index],
-    found: across(speaking[index], positions, is_lowest: index == speaking.size - 1),
-  })
+  var headed = List<HeadingLine>()
+  for cells in reverse speaking {
+    headed.insert(0, HeadingLine { cells, found: across(cells, positions, headed) })
+  }
+
+  headed
 }
 
 // How far a column's headings have got, from the top, with "LTM" over "Q3" over "2025".
@@ -258,9 +261,9 @@ pub fn is_one_date(text: Str) -> Bool {
 }
 
 // Returns a clue for each column, or nothing if the line can't be matched up with them.
-fn across(cells: [Text], positions: [Int], is_lowest: Bool = false) -> List<Clue> {
+fn across(cells: [Text], positions: [Int], below: [HeadingLine]) -> List<Clue> {
   if cells[1..].all(cell => clues.find_all(cell).is_empty()) {
-    found = across_text(cells[0], positions.size)
+    found = across_text(cells[0], positions.size, below)
 
     // The quarters that a sentence speaks of may not be the table's.
     is_sentence = cells[0].ends_with(".") and is_title(cells[0])
@@ -273,14 +276,15 @@ fn across(cells: [Text], positions: [Int], is_lowest: Bool = false) -> List<Clue
 
   corner = Clue { ..whole_cell(cells[0]), is_other: false }
   if is_lined_up(cells, positions) {
-    return under_corner(lined_up(cells, positions, is_lowest), corner, cells[0])
+    return under_corner(lined_up(cells, positions, below.is_empty()), corner, cells[0])
   }
 
   found = cells[1..].map(cell => whole_cell(cell)).filter(clue => clue != Clue {})
   is_corner_a_heading = starts_with_heading(cells, positions)
-  spread(
+  spread_over(
     if is_corner_a_heading { [corner] + found } else { under_corner(found, corner, cells[0]) },
     positions.size,
+    below,
   )
 }
 
@@ -313,13 +317,14 @@ fn lined_up(cells: [Text], positions: [Int], is_lowest: Bool) -> List<Clue> {
 
 // Without cells, "Cumulative" may end one heading or start the next. A column is left unclear if
 // both readings fit the table, and they differ on it.
-fn across_text(text: Str, count: Int) -> List<Clue> {
-  // "FY24 Q1 FY25" may be a year and then a quarter, or a quarter and then a year.
+fn across_text(text: Str, count: Int, below: [HeadingLine]) -> List<Clue> {
   all = clues.find_all(text)
-  if has_years_on(all, side: 1) and has_years_on(all, side: -1) {
-    return List.filled(count, quarters.unclear)
+  if all.any(clue => clue.has_trailing_word) {
+    found = trailing_words.headings_in(text, count) else [clues.unclear_trailing_word]
+    return spread_over(found, count, below)
   }
 
+  if has_two_readings(all) { return List.filled(count, quarters.unclear) }
   if not clues.says_cumulative(text) { return spread(phrases(text), count) }
   (leading, trailing) = (phrases(text, to_date: :leads), phrases(text, to_date: :trails))
   readings: List<List<Clue>> = if all.first()?.is_to_date == true {
@@ -349,6 +354,23 @@ fn across_text(text: Str, count: Int) -> List<Clue> {
 
 pub fn fits(found: [Clue], count: Int) -> Bool { not found.is_empty() and count % found.size == 0 }
 
+// "Year ended" and "LTM" over four columns may have three and one, unless the lines below repeat
+// themselves under each. And "LTM" below the columns may be under any of them.
+fn spread_over(found: [Clue], count: Int, below: [HeadingLine]) -> List<Clue> {
+  if found.size >= count or not found.any(clue => clue.has_trailing_word) {
+    return spread(found, count)
+  }
+
+  is_even = found.all(clue => clue == found[0])
+    or below.all(
+      line => Set.of(line.found.chunks(count / found.size).map(it => it.list())).size == 1
+    )
+  spread(
+    if is_even and not below.is_empty() { found } else { [clues.unclear_trailing_word] },
+    count,
+  )
+}
+
 // Two headings over four columns cover two each.
 fn spread(found: [Clue], count: Int) -> List<Clue> {
   if found is [only] {
@@ -366,14 +388,19 @@ fn spread(found: [Clue], count: Int) -> List<Clue> {
   }
 
   // There's no telling which of the columns have more than one quarter.
+  if found.any(clue => clue.has_trailing_word) {
+    return List.filled(count, clues.unclear_trailing_word)
+  }
+
   if found.any(clue => clue.is_to_date) { return List.filled(count, clues.maybe_to_date) }
   if found.any(clue => clue.is_trailing) { return List.filled(count, clues.maybe_trailing) }
   if has_several_quarters(found) { List.filled(count, quarters.unclear) } else { [] }
 }
 
+pub fn whole_cell(text: Str) -> Clue { merged(clues.find_all(text)) }
+
 // The longer length wins, so that "Q3 LTM" is twelve months.
-pub fn whole_cell(text: Str) -> Clue {
-  found = clues.find_all(text)
+pub fn merged(found: [Clue]) -> Clue {
   var whole = Clue {}
   for clue in found {
     var months = [whole.months, clue.months].filter_map(length => length).max()
@@ -411,8 +438,7 @@ fn has_several_quarters(found: [Clue]) -> Bool {
 pub type Placing = leads | before_year | trails
 
 // Text from a PDF has no cells, so a new heading starts wherever something is said a second time.
-pub fn phrases(text: Str, to_date: Placing = :before_year) -> List<Clue> {
-  all = clues.find_all(text)
+pub fn grouped(all: [Clue], to_date: Placing = :before_year) -> List<Clue> {
   are_years_last = has_years_on(all, side: 1)
   var found = List<Clue>()
   for clue in all {
@@ -425,7 +451,12 @@ pub fn phrases(text: Str, to_date: Placing = :before_year) -> List<Clue> {
     }
   }
 
-  // In "Year ended 30 June 2026 2025", the second year has the words of the first.
+  found
+}
+
+// In "Year ended 30 June 2026 2025", the second year has the words of the first.
+pub fn phrases(text: Str, to_date: Placing = :before_year) -> List<Clue> {
+  var found = grouped(clues.find_all(text), to_date: to_date)
   for at in 1..found.size {
     (earlier, clue) = (copy found[at - 1], copy found[at])
     if earlier.month is not none and not clue.is_other and not clue.has_length() {
@@ -434,6 +465,11 @@ pub fn phrases(text: Str, to_date: Placing = :before_year) -> List<Clue> {
   }
 
   found
+}
+
+// "FY24 Q1 FY25" may be a year and then a quarter, or a quarter and then a year.
+pub fn has_two_readings(found: [Clue]) -> Bool {
+  has_years_on(found, side: 1) and has_years_on(found, side: -1)
 }
 
 // Whether each name such as "Q1" has a year just after it, or with a `side` of -1 just before it.
@@ -596,7 +632,7 @@ fn end_of(clue: Clue, year_end: time.Month) -> Month? {
 pub fn suggested_year_end(columns: [Clue]) -> time.Month? {
   dated = columns
     .filter(clue => clue.month is not none and (clue.months else 0) >= 6)
-    .filter(clue => not (clue.is_trailing and clue.spans_quarters))
+    .filter(clue => not clue.has_trailing_word and not (clue.is_trailing and clue.spans_quarters))
 
   // Nine months say more than twelve, which may be a trailing year.
   shortest = dated.min_by(clue => clue.months else 0) else return year_end_by_title(columns)

@@ -354,3 +354,48 @@ test "a title's trailing word leaves years alone if a column or a date accounts 
   expect guesses(["Sales for the last twelve months ended June 30, 2025", "2025 2024"], 2)
     == ["Jul 2024–Jun 2025", "Jul 2023–Jun 2024"]
 }
+
+test "a short year that passes for a day leaves a line with a trailing word open" {
+  line = each("FY23 FY24 Sep-25 LTM", "H1 2020 LTM FY20 Mar 2020", "LTM Mar 2020 H1 FY20 Mar 2020")
+  expect guesses([line], 3) == ["?", "?", "?"]
+}
+
+test "a trailing word in plain text goes to a date that has no other length" {
+  expect guesses(["LTM September 30,", "2025 2024"], 2)
+    == ["Oct 2024–Sep 2025", "Oct 2023–Sep 2024"]
+  expect guesses(["Three months ended June 30, LTM June 30,", "2025 2024 2025 2024"], 4)
+    == ["Apr–Jun 2025", "Apr–Jun 2024", "Jul 2024–Jun 2025", "Jul 2023–Jun 2024"]
+  expect guesses([each("Q3 2025 LTM", "LTM Q3 2025", "Sep 2025 LTM")], 1) == ["Oct 2024–Sep 2025"]
+}
+
+test "a trailing word in plain text that may or may not head a column leaves the line open" {
+  lines = each("Q3 LTM\n2025 2024", "Q2 2025 Q3 2025\nLTM", "LTM September 30, 2025 2024")
+  expect guesses(lines.lines(), 2) == ["?", "?"]
+  expect guesses(["Quarter LTM", "2025 2024 2023"], 3) == ["?", "?", "?"]
+}
+
+test "a sentence about a dated trailing year changes no column" {
+  sentence =
+    "Cash flow rose 8% for the trailing twelve months ended June 30, 2025, from June 30, 2024."
+  columns = each("Q2 2025 Q2 2024", "Three months ended June 30,\n2025 2024")
+  expect guesses("{sentence}\n{columns}".lines(), 2) == ["Apr–Jun 2025", "Apr–Jun 2024"]
+}
+
+test "a trailing year's heading ends with its year" {
+  expect guesses(["FY24 LTM H1 2025 Mar 2025"], 3)
+    == ["Jan–Dec 2024", "Jul 2024–Jun 2025", "at Mar 2025"]
+  expect guesses(["FY24 LTM {each("Sep-25", "Sep 2025")} Q3 2025"], 3)
+    == ["Jan–Dec 2024", "Oct 2024–Sep 2025", "Jul–Sep 2025"]
+}
+
+test "a trailing year's month isn't given to the column beside it" {
+  expect guesses(["Jan-Sep LTM Sep Full year", "2025 2025 2024"], 3)
+    == ["Jan–Sep 2025", "Oct 2024–Sep 2025", "Jan–Dec 2024"]
+  expect guesses(["Q3 FY Sep LTM", "2025 2024 2025"], 3) == ["?", "?", "?"]
+}
+
+expect guesses(["FY24 Three months ended Sep 30, 2025 9M 2025 LTM Sep 2025"], 4)
+  == ["?", "?", "?", "?"]
+
+expect guesses(["FY23 FY24 restated LTM 2025 Q3"], 3)
+  == ["Jan–Dec 2023", "Jan–Dec 2024", "Oct 2024–Sep 2025"]

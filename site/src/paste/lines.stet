@@ -118,7 +118,8 @@ fn from_words(line: Str) -> Line {
     is_padded: true,
   }
 
-  ends_in_date = may_end_period(row.entries) and ends_in_period(row.name)
+  ends_in_date =
+    (may_end_period(row.entries) or may_end_trailing_year(row)) and ends_in_period(row.name)
   if has_figures(row) and not ends_in_date { :row(row) } else { :words([line.trim()]) }
 }
 
@@ -130,6 +131,14 @@ fn may_end_period(entries: [Entry]) -> Bool {
       numbers.is_dash(dash.text) and last.text.size == 1 and clues.year_in(year.text) is not none
     else => false
   }
+}
+
+// As in "LTM Sep 30 2025" or "LTM Q3 2025 2023", which have only years after any day.
+fn may_end_trailing_year(row: RawRow) -> Bool {
+  [first, .., _] = row.entries else return false
+  row.entries[if first.text.size <= 2 { 1 } else { 0 }..].all(
+    entry => clues.year_in(entry.text) is not none
+  ) and clues.has_trailing_word(row.name)
 }
 
 fn ends_in_period(name: Str) -> Bool {

@@ -8,6 +8,7 @@ import ./clues { Clue, TitleEnd }
 import ./headings
 import ./quarters
 import ./scales
+import ./trailing_words
 
 // `headings` are the lines with every title emptied. `mixed` keeps the titles that may lend a
 // column its year or its date.
@@ -25,7 +26,7 @@ pub fn part(pasted: [List<Text>], positions: [Int]) -> Parted {
       if may_be_title(cells, at, positions, below) and is_title(cell, below, is_under_years) {
         parted.titles.insert(0, cell)
         parted.headings[index][at] = ""
-        if is_dateline(cell) or (has_trailing(cell) and joins_periods(cell)) {
+        if is_dateline(cell) or trails_no_column(cell, positions.size) {
           parted.mixed[index][at] = ""
         }
       } else {
@@ -265,7 +266,7 @@ spec fn may_be_trailing_year(clue: Clue, titles: [Text]) -> Bool {
 spec fn may_be_rolling_year(alone: [Clue], titles: [Text]) -> Bool {
   end_in(clues_in(titles.join(" "))) is none
     and (every clue in alone { not clue.has_trailing_word })
-    and any title in titles { has_trailing_word(title) and not joins_periods(title) }
+    and any title in titles { clues.has_trailing_word(title) and not joins_periods(title) }
 }
 
 // With the titles over it, the column would be the year to date, or a quarter would be several.
@@ -336,9 +337,10 @@ pub fn apply(parted: Parted, alone: [Clue], mixed: [Clue]) -> List<Clue> {
   title_end = end_in(clues_in(text))
   is_cumulative = clues.says_cumulative(text)
   may_trail = parted.titles.any(title => has_trailing(title) and not joins_periods(title))
+  has_rolling = alone.any(clue => clue.has_trailing_word)
   may_roll = title_end is none
-    and not alone.any(clue => clue.has_trailing_word)
-    and parted.titles.any(title => has_trailing_word(title) and not joins_periods(title))
+    and not has_rolling
+    and parted.titles.any(title => clues.has_trailing_word(title) and not joins_periods(title))
   List.filled_by(alone.size, at => if may_trail and (alone[at].months else 12) < 12 {
     left_open(alone[at])
   } else if may_roll and has_named and not alone[at].names_an_end() {
@@ -352,6 +354,10 @@ pub fn apply(parted: Parted, alone: [Clue], mixed: [Clue]) -> List<Clue> {
   } else if has_named and headings.is_lone_year(alone[at]) {
     // Beside "Q3 2025", a bare year is a whole one, unless a title may mean less by it.
     if (mixed[at].months else 12) == 12 { alone[at] } else { left_open(alone[at]) }
+  } else if has_rolling and headings.is_lone_year(alone[at]) {
+    // So it is beside "LTM Sep 2025", whose date a title may repeat.
+    is_whole = (mixed[at].months else 12) == 12 and mixed[at].month is none
+    if is_whole or mixed[at].has_trailing_word { alone[at] } else { left_open(alone[at]) }
   } else if alone[at].spans_quarters and alone[at].months is none and alone[at].year is none {
     // Headings that couldn't be read aren't made up for by a title.
     alone[at]
@@ -381,8 +387,13 @@ fn has_trailing(title: Str) -> Bool {
     .any(at => found[at].is_trailing and found.get(at + 1)?.month is none)
 }
 
-fn has_trailing_word(title: Str) -> Bool {
-  clues.find_all(title).any(clue => clue.has_trailing_word)
+// As in "Fourth quarter and twelve months", or a sentence about the last twelve months to some
+// date.
+fn trails_no_column(title: Str, count: Int) -> Bool {
+  if has_trailing(title) { return joins_periods(title) }
+  if not clues.has_trailing_word(title) { return false }
+  found = trailing_words.headings_in(title, count) else return true
+  found.size != 1 and found.size != count
 }
 
 // What the titles say of the period, or none if they name several. A date after the columns'

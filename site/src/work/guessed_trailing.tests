@@ -52,7 +52,13 @@ fn Column.text(self) -> Text {
     }
     :date(number) => {
       month = periods.short_name(number * 3 - 1)
-      ["{month} {@year}", "{month}-{short}", "30 {month} {@year}", "{@year}-{number * 3}-30"]
+      [
+        "{month} {@year}",
+        "{month}-{short}",
+        "{month} 30 {@year}",
+        "30 {month} {@year}",
+        "{@year}-{number * 3}-30",
+      ]
     }
   }
 
