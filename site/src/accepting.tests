@@ -318,3 +318,39 @@ test "a trailing word that stands elsewhere is read from cells, and asked about 
 test "a trailing word between two quarters is asked about" {
   expect asks_for_periods(pasted("$m Q2 2025 LTM Q3 2025\nRevenue 260 1,080"))
 }
+
+fn asks_for_each_end(tab: BrowserTab, count: Int) -> Bool {
+  List.filled_by(count, at => tab.value("Column {at + 1} ends")).all(end => end == "")
+    and tab.is_disabled("Confirm and save")
+}
+
+test "columns that would end after their title's period wait for a year end that fits" {
+  set_time_limit(120s)
+  (text, count, expected): (Text, Int, List<Text>) = each(
+    (
+      "Results for the year ended 30 June 2025\n$m\t1H25\t2H25\tFY25\tFY24\nRevenue\t510\t590\t1,100\t1,000",
+      4,
+      ["Revenue, Jul 2023–Jun 2024: 1000 reported", "Revenue, Jul 2024–Jun 2025: 1100 reported"],
+    ),
+    (
+      "Results for the half year ended 31 December 2025\n$m\t1H26\t2H25\t1H25\nRevenue\t610\t590\t510",
+      3,
+      ["Revenue, Jul 2024–Jun 2025: 1100 derived", "Revenue, Jan–Dec 2025: 1200 derived"],
+    ),
+    (
+      "Year ended June 30, 2025\n$m\tQ1 FY25\tQ2 FY25\tQ3 FY25\tQ4 FY25\nRevenue\t250\t260\t290\t300",
+      4,
+      [
+        "Revenue, Jul–Sep 2024: 250 reported",
+        "Revenue, Oct–Dec 2024: 260 reported",
+        "Revenue, Jan–Mar 2025: 290 reported",
+        "Revenue, Apr–Jun 2025: 300 reported",
+        "Revenue, Jul 2024–Jun 2025: 1100 derived",
+      ],
+    ),
+  )
+  tab = pasted_with(each("\t", " "), text)
+  expect tab.value("Year ends in") == "12" and asks_for_each_end(tab, count)
+  tab.type("Year ends in", "June")
+  expect exported(tab) == expected
+}
