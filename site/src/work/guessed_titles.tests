@@ -140,7 +140,7 @@ const endings: List<Text> = [
   "NEW YORK, February 5, 2026 - Acme today announced results for the period ended on @.",
 ]
 
-test "columns are left open unless one ends when the title says" (
+test "columns are left open unless the latest ends when the title says" (
   parts: Parts,
   layout: Layout,
   style: u8,
@@ -162,11 +162,47 @@ test "columns are left open unless one ends when the title says" (
 
   text = "{endings[style % endings.size].replace("@", date)}\n{layout.table(parts)}"
   expect filled_in(text, year_end)
-    == if parts.any(part => part.end(year_end) == end) {
+    == if parts.map(part => part.end(year_end)).max() == end {
       layout.reading(parts, year_end)
     } else {
       left_open(parts.size)
     }
+}
+
+// Other headings that go by the year end. In a wording, "#" is the year, and "<" is the part's
+// name.
+const by_year_end: List<Text> = [
+  "< #", "<", "#", "FY#", "LTM < #", "< # cumulative", "< # restated",
+]
+
+test "no column that goes by the year end is filled in as ending after its title's period" (
+  drawn: Parts,
+  wordings: [u8; 4],
+  style: u8,
+  ended: (Year, time.Month),
+  layout: Layout,
+  year_end: time.Month,
+) {
+  // A year alone may take the title's date, and then doesn't go by the year end.
+  first = "{drawn[0].name()} {drawn[0].year}"
+  others = List.filled_by(
+    drawn.size,
+    at => by_year_end[wordings[at] % by_year_end.size]
+      .replace("<", drawn[at].name())
+      .replace("#", "{drawn[at].year}"),
+  )
+  names = [first] + others
+  end = month_of(ended.0, ended.1)
+  title = endings[style % endings.size].replace("@", date_text(end, 28, 0))
+  text = "{title}\n{layout.row("$m", names)}{layout.row("Sales", names.map(_ => "500"))}"
+  expect filled_in(text, year_end).all(period => (period.0 else end) <= end)
+}
+
+test "quarters that take their year from a title don't end after it either" (year_end: time.Month) {
+  text = "Results for the year ended 30 June 2025\n$m\tQ1\tQ2\tQ3\tQ4\nSales\t1\t2\t3\t4"
+  parts = List.filled_by(4, at => Part { count: 1, last: at + 1, year: 2025 })
+  expect filled_in(text, year_end)
+    == if year_end <= 6 { right(parts, year_end) } else { left_open(4) }
 }
 
 // In a wording, "<" and ">" are periods, "#" is a year and "@" is a date.
