@@ -2,6 +2,7 @@
 import time
 
 import ../rules/metrics
+import ../rules/periods { Month }
 import ./quarters
 import ./scales
 
@@ -11,7 +12,7 @@ import ./scales
 // `is_ending` follows a word such as "ended". A length that `is_trailing` has no date of its own,
 // and runs to the end of whatever is under it. One that `has_trailing_word`, such as "LTM", is
 // twelve months that needn't be a fiscal year. `title_end` is what a title says of a column that
-// goes by the year end.
+// names its part of a fiscal year. `reported_to` is the last month that the table's title covers.
 pub data Clue {
   months: Int? = none,
   months_in: Int? = none,
@@ -27,6 +28,7 @@ pub data Clue {
   is_trailing: Bool = false,
   has_trailing_word: Bool = false,
   title_end: TitleEnd? = none,
+  reported_to: Month? = none,
 }
 
 // A fiscal year is named as in "FY26" or "2025/26", or else in full along with how much of it is
@@ -65,6 +67,7 @@ pub fn Clue.over(self, fallback: Clue) -> Clue {
     naming: @naming else fallback.naming,
     is_trailing: sized.is_trailing and (@speaks_of_months() or @month is none),
     has_trailing_word: sized.has_trailing_word or (fallback.has_trailing_word and @months == 12),
+    reported_to: @reported_to else fallback.reported_to,
   }
 }
 

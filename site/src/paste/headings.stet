@@ -12,6 +12,12 @@ import ./trailing_words
 pub fn for_columns(lines: [List<Text>], positions: [Int]) -> List<Clue> {
   claim result.size == positions.size
 
+  // Every column knows when its titles say that the period ended.
+  claim if titles.part(unstacked(lines, positions.size), positions) returns split
+      and titles.reported_to(split.titles) returns last {
+    every clue in result { last is none or clue.reported_to == last }
+  }
+
   // However the titles and the lower lines read, a trailing year never comes out as a quarter.
   claim if titles.part(unstacked(lines, positions.size), positions) returns split
       and read_across(split.headings, positions) returns headed {
@@ -27,7 +33,10 @@ pub fn for_columns(lines: [List<Text>], positions: [Int]) -> List<Clue> {
   parted = titles.part(unstacked(lines, positions.size), positions)
   alone = stacked(read_across(parted.headings, positions), positions.size)
   if parted.titles.is_empty() { return alone }
-  titles.apply(parted, alone, stacked(read_across(parted.mixed, positions), positions.size))
+  mixed = stacked(read_across(parted.mixed, positions), positions.size)
+  reported_to = titles.reported_to(parted.titles)
+  titles.apply(parted, alone, mixed)
+    .map(clue => Clue { ..clue, reported_to: reported_to else clue.reported_to })
 }
 
 // `found` has a clue for each column, or is empty if the line can't be matched up with them.
@@ -140,7 +149,7 @@ fn under(found: [Clue], above: [Clue], is_binding: Bool) -> List<Clue> {
       or is_apart
       or (is_range and is_shared and upper.months is none)
       or (is_other_length and (clue.spans_quarters or (upper.spans_quarters and not names_lengths)))
-    var whole = clue.over(if is_other_period { Clue { year: upper.year } } else { upper })
+    var whole = clue.over(if is_other_period { without_period(upper) } else { upper })
     if clue.spans_quarters or (clue.is_to_date and clue.month is not none) {
       whole.months_in = clue.months_in
     }
@@ -167,6 +176,12 @@ fn under(found: [Clue], above: [Clue], is_binding: Bool) -> List<Clue> {
 
     trailing(whole, clue, upper, group_of(found, above, at), is_shared)
   })
+}
+
+// "Year ended June 30, 2025" doesn't date Q1 and Q2, but limits them as a title would.
+fn without_period(heading: Clue) -> Clue {
+  says_end = heading.has_length() and heading.month is not none and heading.year is not none
+  Clue { year: heading.year, reported_to: if says_end { end_of(heading, 12) } else { none } }
 }
 
 // The columns that are under the same heading as this one.
@@ -502,25 +517,45 @@ fn continues(phrase: Clue, clue: Clue, to_date: Placing) -> Bool {
 }
 
 // Resolves a table's columns. Those that go by the year end are left open if none of them would end
-// when the title says.
+// when the title says, or if one would end later.
 pub fn resolve_all(columns: [Clue], year_end: time.Month) -> List<(Month?, Int?)> {
   claim result.size == columns.size
   spec is_confirmed = any clue in columns { ends_when_said(clue, year_end) }
+  spec is_overrun = any clue in columns { ends_too_late(clue, year_end) }
   claim every at, period in result {
     period
-      == if columns[at].title_end is none or is_confirmed {
-        resolve(columns[at], year_end)
-      } else {
-        (none, none)
-      }
+      == if (columns[at].title_end is none or is_confirmed)
+          and (columns[at].month is not none or not is_overrun) {
+            resolve(columns[at], year_end)
+          } else {
+            (none, none)
+          }
+  }
+
+  // Only a column with a date of its own ends after the months that its title reports on.
+  claim every at, period in result {
+    if period.0 is some(end) and columns[at].reported_to is some(last) {
+      end <= last or columns[at].month is not none
+    }
   }
 
   agrees = columns.any(clue => ends_as_titled(clue, year_end))
-  columns.map(clue => if clue.title_end is none or agrees {
-    resolve(clue, year_end)
-  } else {
-    (none, none)
-  })
+  overruns = columns.any(clue => ends_too_late(clue, year_end))
+  columns.map(
+    clue => if (clue.title_end is none or agrees) and not (overruns and clue.month is none) {
+      resolve(clue, year_end)
+    } else {
+      (none, none)
+    }
+  )
+}
+
+// A forecast has no end, and so is never too late.
+fn ends_too_late(clue: Clue, year_end: time.Month) -> Bool {
+  clue.month is none
+    and clue.reported_to is some(last)
+    and resolve(clue, year_end).0 is some(end)
+    and end > last
 }
 
 // The column ends in the title's month, and in its year too if it gives one.

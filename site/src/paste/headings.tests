@@ -399,3 +399,27 @@ expect guesses(["FY24 Three months ended Sep 30, 2025 9M 2025 LTM Sep 2025"], 4)
 
 expect guesses(["FY23 FY24 restated LTM 2025 Q3"], 3)
   == ["Jan–Dec 2023", "Jan–Dec 2024", "Oct 2024–Sep 2025"]
+
+test "a forecast or a dated column may end after the title's period" {
+  title = "Results for the year ended 30 June 2025"
+  forecast = each("FY26E", "FY26F", "FY26 forecast", "FY26 guidance")
+  expect guesses([title, "|FY25|{forecast}|Jul–Sep 2025"], 3, year_end: 6)
+    == ["Jul 2024–Jun 2025", "?", "Jul–Sep 2025"]
+  expect guesses([title, "|1H25|FY25|Apr–Jun 2025"], 3) == ["?", "?", "Apr–Jun 2025"]
+}
+
+test "a title's period runs to the last of the ends that it lists" {
+  title = each(
+    "Statements of income for the years ended June 30, 2024 and 2025",
+    "Results for the year ended 30 June 2024 and the year ended 30 June 2025",
+    "Results for the year ended 30 June 2025\nSales rose compared to June 2024",
+  )
+  expect guesses("{title}\n|FY24|FY25|2H25".lines(), 3, year_end: 6)
+    == ["Jul 2023–Jun 2024", "Jul 2024–Jun 2025", "Jan–Jun 2025"]
+}
+
+test "an outlook or a later dateline doesn't lengthen a title's period" {
+  more = each(" and outlook for 2026", " and FY26 guidance", "\nSydney, 20 February 2026")
+  expect guesses("Results for the year ended 30 June 2025{more}\n|1H25|FY25".lines(), 2)
+    == ["?", "?"]
+}

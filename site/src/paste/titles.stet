@@ -3,7 +3,7 @@
 import time
 
 import ../rules/metrics
-import ../rules/periods { month_of, number_of, year_of }
+import ../rules/periods { Month, month_of, number_of, year_of }
 import ./clues { Clue, TitleEnd }
 import ./headings
 import ./quarters
@@ -242,6 +242,25 @@ fn end_in(found: [Clue]) -> TitleEnd? {
     year: date.year.map(_ => year_of(end)),
     months: date.months else found.get(at - 1)?.months,
   }
+}
+
+// The month and year in which the titles first say that a period ended. If that title lists more,
+// as "years ended June 30, 2024 and 2025" does, it's the latest of them.
+pub fn reported_to(titles: [Text]) -> Month? {
+  for title in titles {
+    said = end_in(clues_in(title).filter(clue => clue.year is not none)) else continue
+    var last = month_of(try said.year, said.month)
+    for more in title.lower_ascii().split_text(" and ")[1..].filter(text => not is_worded(text)) {
+      clue = headings.whole_cell(more)
+      is_bare_year = headings.is_lone_year(clue) and clue.naming is none
+      date = if is_bare_year { Clue { ..clue, month: said.month } } else { clue }
+      if date.month is not none { last = max(last, headings.resolve(date, 12).0 else continue) }
+    }
+
+    return last
+  }
+
+  none
 }
 
 spec fn is_same_or_open(titled: Clue, alone: Clue) -> Bool {

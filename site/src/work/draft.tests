@@ -83,6 +83,8 @@ test "a saved filing keeps its scale and periods, however its text is read now" 
     "Results for the quarter ended October 27, 2024\n$m\tQ3 FY25",
     "Q4 and FY 2025 Highlights\n$m\tFY2025",
     "$m\tLTM\n\tQ3 2025",
+    "$m\tLTM 2025",
+    "Results for the year ended 30 June 2025\n$m\tQ3 2025",
   )
   between = each("", "$bn\tFY2024\n", "Trailing twelve months\n")
   text = "{heading}\nSales\t5\n{between}Revenue\t7\nEBIT\t2"

@@ -199,7 +199,11 @@ test "no column that goes by the year end is filled in as ending after its title
 }
 
 test "quarters that take their year from a title don't end after it either" (year_end: time.Month) {
-  text = "Results for the year ended 30 June 2025\n$m\tQ1\tQ2\tQ3\tQ4\nSales\t1\t2\t3\t4"
+  above = each(
+    "Results for the year ended 30 June 2025\n$m",
+    "Year ended June 30, 2025{each("", "\n$m")}",
+  )
+  text = "{above}\tQ1\tQ2\tQ3\tQ4\nSales\t1\t2\t3\t4"
   parts = List.filled_by(4, at => Part { count: 1, last: at + 1, year: 2025 })
   expect filled_in(text, year_end)
     == if year_end <= 6 { right(parts, year_end) } else { left_open(4) }
