@@ -48,6 +48,8 @@ fn read_across(lines: [List<Text>], positions: [Int]) -> List<HeadingLine> {
   speaking = lines.filter(cells => cells.any(cell => not clues.find_all(cell).is_empty()))
   var headed = List<HeadingLine>()
   for cells in reverse speaking {
+    invariant every line in headed { line.found.is_empty() or line.found.size == positions.size }
+
     headed.insert(0, HeadingLine { cells, found: across(cells, positions, headed) })
   }
 
@@ -142,6 +144,7 @@ fn under(found: [Clue], above: [Clue], is_binding: Bool) -> List<Clue> {
 
     // Nor does a heading that's over other columns too say when "LTM 2025" ends.
     is_apart = clue.has_trailing_word
+      and clue.months == 12
       and clue.year is not none
       and upper.names_an_end()
       and group_of(found, above, at).any(other => not other.has_trailing_word)
@@ -277,6 +280,8 @@ pub fn is_one_date(text: Str) -> Bool {
 
 // Returns a clue for each column, or nothing if the line can't be matched up with them.
 fn across(cells: [Text], positions: [Int], below: [HeadingLine]) -> List<Clue> {
+  claim result.is_empty() or result.size == positions.size
+
   if cells[1..].all(cell => clues.find_all(cell).is_empty()) {
     found = across_text(cells[0], positions.size, below)
 
@@ -388,6 +393,8 @@ fn spread_over(found: [Clue], count: Int, below: [HeadingLine]) -> List<Clue> {
 
 // Two headings over four columns cover two each.
 fn spread(found: [Clue], count: Int) -> List<Clue> {
+  claim result.is_empty() or result.size == count
+
   if found is [only] {
     return List.filled(count, Clue { ..only, is_restated: none, is_other: false })
   }
@@ -521,15 +528,11 @@ fn continues(phrase: Clue, clue: Clue, to_date: Placing) -> Bool {
 pub fn resolve_all(columns: [Clue], year_end: time.Month) -> List<(Month?, Int?)> {
   claim result.size == columns.size
   spec is_confirmed = any clue in columns { ends_when_said(clue, year_end) }
-  spec is_overrun = any clue in columns { ends_too_late(clue, year_end) }
+  spec are_in_time = every clue in columns { clue.month is not none or is_in_time(clue, year_end) }
   claim every at, period in result {
-    period
-      == if (columns[at].title_end is none or is_confirmed)
-          and (columns[at].month is not none or not is_overrun) {
-            resolve(columns[at], year_end)
-          } else {
-            (none, none)
-          }
+    is_titled_rightly = columns[at].title_end is none or is_confirmed
+    is_filled = is_titled_rightly and (columns[at].month is not none or are_in_time)
+    period == if is_filled { resolve(columns[at], year_end) } else { (none, none) }
   }
 
   // Only a column with a date of its own ends after the months that its title reports on.
@@ -548,6 +551,12 @@ pub fn resolve_all(columns: [Clue], year_end: time.Month) -> List<(Month?, Int?)
       (none, none)
     }
   )
+}
+
+spec fn is_in_time(clue: Clue, year_end: time.Month) -> Bool {
+  last = clue.reported_to else return true
+  end = resolve(clue, year_end).0 else return true
+  end <= last
 }
 
 // A forecast has no end, and so is never too late.
