@@ -423,3 +423,5 @@ test "an outlook or a later dateline doesn't lengthen a title's period" {
   expect guesses("Results for the year ended 30 June 2025{more}\n|1H25|FY25".lines(), 2)
     == ["?", "?"]
 }
+
+expect guesses([each("LTM Sep 9M", "LTM Sep 12M"), "2025 2024"], 2) == ["?", "?"]

@@ -68,11 +68,12 @@ fn runs_of(found: [Clue]) -> List<List<Clue>>? {
 }
 
 // In "2024 Sep 2025", the month may go with either year. In "FY24 Sep 2025" and "Q3'24 Sep 2025",
-// the "24" is read as its day.
+// the "24" is read as its day, and so is the "9" of "Sep 9M".
 fn is_unclear_date(date: Clue, before: Clue, heading: Clue) -> Bool {
   if date.month is none { return false }
   lacks_year = before.year is none and (before.naming is not none or before.months_in is not none)
   (date.year is none and headings.is_lone_year(heading))
+    or (date.year is none and date.day is some(9 | 12))
     or (lacks_year and date.day is not none and not date.is_ending)
 }
 
