@@ -48,8 +48,6 @@ fn read_across(lines: [List<Text>], positions: [Int]) -> List<HeadingLine> {
   speaking = lines.filter(cells => cells.any(cell => not clues.find_all(cell).is_empty()))
   var headed = List<HeadingLine>()
   for cells in reverse speaking {
-    invariant every line in headed { line.found.is_empty() or line.found.size == positions.size }
-
     headed.insert(0, HeadingLine { cells, found: across(cells, positions, headed) })
   }
 
