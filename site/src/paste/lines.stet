@@ -5,6 +5,7 @@ import unicode
 import ../rules/metrics
 import ./clues
 import ./numbers
+import ./titles
 
 // `position` is the entry's place among its line's cells.
 pub data Entry { position: Int, text: Text }
@@ -168,11 +169,19 @@ fn entries_of(cells: [Text], start: Int) -> List<Entry> {
   entries
 }
 
-// A run of years is a heading, unless it's in a row such as Revenue.
+// Years are a heading if they're a run, or beside one such as "Q3 2025", unless they're in a row such
+// as Revenue.
 fn has_figures(row: RawRow) -> Bool {
   figures = row.entries.filter(entry => numbers.is_entry(entry.text))
   if figures.is_empty() { return false }
   years = figures.filter_map(entry => clues.year_in(entry.text.cut_in(ascii_set("%*(")).0.trim()))
-  is_run = years.size == figures.size and years.all(year => (year - years[0]).abs() < years.size)
-  not is_run or metrics.guess(row.name) is not none
+  if years.size < figures.size or metrics.guess(row.name) is not none { return true }
+  is_run = years.all(year => (year - years[0]).abs() < years.size)
+  not (is_run or is_heading(row.name) or row.entries.any(entry => is_heading(entry.text)))
+}
+
+fn is_heading(text: Str) -> Bool {
+  not numbers.is_entry(text)
+    and clues.find_all(text).any(clue => clue.year is not none or clue.has_length())
+    and not titles.is_worded(text)
 }

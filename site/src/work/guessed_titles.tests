@@ -427,3 +427,10 @@ test "a quarter ends at its own date, above its name or below it, whatever its f
   expect filled_in("{heading}{lines}{layout.row("Sales", parts.map(_ => "500"))}", 12)
     == parts.map(part => (some(part.end(year_end)), some(if is_trailing { 12 } else { 3 })))
 }
+
+test "headings that end in years are no figures, though the years aren't a run" {
+  title = "Results for the quarter ended 28 January 2020\nStockholm, 23 October 2025"
+  text = "{title}\n$m\tQ1 2020\tQ1 2022\t2022\t2020\nSales\t1\t2\t3\t4"
+  expect filled_in(text.replace("\t", each("\t", " ")), 1) == left_open(4)
+  expect pasted("$m 2025 2024\nProfit for the year 2025 1990").filing.rows().size == 1
+}
