@@ -434,3 +434,8 @@ test "headings that end in years are no figures, though the years aren't a run" 
   expect filled_in(text.replace("\t", each("\t", " ")), 1) == left_open(4)
   expect pasted("$m 2025 2024\nProfit for the year 2025 1990").filing.rows().size == 1
 }
+
+test "a title's period and its day of publication aren't two columns' headings" {
+  title = "Interim report First Half 2020 | 1 January 2020"
+  expect filled_in("{title}\nIncome statement, $m FY2020 Q1 FY2020\nSales 1 2", 1) == left_open(2)
+}
