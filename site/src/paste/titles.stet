@@ -105,6 +105,10 @@ fn has_one_each(text: Str, count: Int, below: [Clue]) -> Bool {
     return false
   }
 
+  // The day of publication in "Report H1 2025, 17 July 2025" is no second heading.
+  said = clues_in(text)
+  dates = said.filter(clue => clue.month is not none and not clue.has_length())
+  if dates is [date] and said.last() == date and is_publication(date, text) { return false }
   if found.size == count and below.any(clue => is_other_year(clue, found)) { return false }
 
   // The corner's words come before the headings, and a word such as "Percent" comes with each.

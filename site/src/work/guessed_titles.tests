@@ -436,6 +436,6 @@ test "headings that end in years are no figures, though the years aren't a run" 
 }
 
 test "a title's period and its day of publication aren't two columns' headings" {
-  title = "Interim report First Half 2020 | 1 January 2020"
+  title = "Interim report {each("First Half 2020", "Quarter 2021")} | 1 January 2020"
   expect filled_in("{title}\nIncome statement, $m FY2020 Q1 FY2020\nSales 1 2", 1) == left_open(2)
 }
