@@ -169,8 +169,8 @@ fn entries_of(cells: [Text], start: Int) -> List<Entry> {
   entries
 }
 
-// Years are a heading if they're a run, or beside one such as "Q3 2025", unless they're in a row such
-// as Revenue.
+// Years are a heading if they're a run, or beside one such as "Q3 2025", unless they're in a row
+// such as Revenue.
 fn has_figures(row: RawRow) -> Bool {
   figures = row.entries.filter(entry => numbers.is_entry(entry.text))
   if figures.is_empty() { return false }
