@@ -13,6 +13,8 @@ import ./scales
 // and runs to the end of whatever is under it. One that `has_trailing_word`, such as "LTM", is
 // twelve months that needn't be a fiscal year. `title_end` is what a title says of a column that
 // names its part of a fiscal year. `reported_to` is the last month that the table's title covers.
+// A column `has_open_end` if its end turns on which of several headings it's under, and nothing
+// shows which.
 pub data Clue {
   months: Int? = none,
   months_in: Int? = none,
@@ -29,6 +31,7 @@ pub data Clue {
   has_trailing_word: Bool = false,
   title_end: TitleEnd? = none,
   reported_to: Month? = none,
+  has_open_end: Bool = false,
 }
 
 // A fiscal year is named as in "FY26" or "2025/26", or else in full along with how much of it is
@@ -40,6 +43,7 @@ pub data TitleEnd { month: time.Month, year: Int?, months: Int? }
 
 pub fn Clue.speaks_of_months(self) -> Bool { @months is not none or @spans_quarters }
 pub fn Clue.has_length(self) -> Bool { @speaks_of_months() or @is_to_date }
+pub fn Clue.names_a_time(self) -> Bool { @has_length() or @month is not none or @year is not none }
 
 // Whether it names a date, or a part of the fiscal year such as "Q3". A year alone names no end.
 pub fn Clue.names_an_end(self) -> Bool { @month is not none or @months_in is not none }
@@ -68,6 +72,7 @@ pub fn Clue.over(self, fallback: Clue) -> Clue {
     is_trailing: sized.is_trailing and (@speaks_of_months() or @month is none),
     has_trailing_word: sized.has_trailing_word or (fallback.has_trailing_word and @months == 12),
     reported_to: @reported_to else fallback.reported_to,
+    has_open_end: @has_open_end or fallback.has_open_end,
   }
 }
 

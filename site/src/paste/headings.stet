@@ -4,7 +4,8 @@ import time
 import ../rules/periods { Month, month_of, number_of }
 import ./clues { Clue }
 import ./quarters
-import ./titles
+import ./shares
+import ./titles { Parted }
 import ./trailing_words
 
 // What the lines above a table say about each column. `positions` are the columns' places among a
@@ -20,7 +21,7 @@ pub fn for_columns(lines: [List<Text>], positions: [Int]) -> List<Clue> {
 
   // However the titles and the lower lines read, a trailing year never comes out as a quarter.
   claim if titles.part(unstacked(lines, positions.size), positions) returns split
-      and read_across(split.headings, positions) returns headed {
+      and read_across(split.headings, positions, split) returns headed {
     every at, clue in result {
       if trailing_stage(headed, at) == :quarter {
         every year_end: time.Month {
@@ -31,9 +32,9 @@ pub fn for_columns(lines: [List<Text>], positions: [Int]) -> List<Clue> {
   }
 
   parted = titles.part(unstacked(lines, positions.size), positions)
-  alone = stacked(read_across(parted.headings, positions), positions.size)
+  alone = stacked(read_across(parted.headings, positions, parted), positions.size)
   if parted.titles.is_empty() { return alone }
-  mixed = stacked(read_across(parted.mixed, positions), positions.size)
+  mixed = stacked(read_across(parted.mixed, positions, parted), positions.size)
   reported_to = titles.reported_to(parted.titles)
   titles.apply(parted, alone, mixed)
     .map(clue => Clue { ..clue, reported_to: reported_to else clue.reported_to })
@@ -42,13 +43,22 @@ pub fn for_columns(lines: [List<Text>], positions: [Int]) -> List<Clue> {
 // `found` has a clue for each column, or is empty if the line can't be matched up with them.
 data HeadingLine { cells: List<Text>, found: List<Clue> }
 
-fn read_across(lines: [List<Text>], positions: [Int]) -> List<HeadingLine> {
+// What decides how a line's headings share the columns. `below` has the lines under it that give
+// clues, and `labels` has the text of every line under it.
+data Setting { below: [HeadingLine], labels: [Text], has_years: Bool, is_title: Bool }
+
+fn read_across(lines: [List<Text>], positions: [Int], parted: Parted) -> List<HeadingLine> {
   claim every line in result { line.found.is_empty() or line.found.size == positions.size }
 
-  speaking = lines.filter(cells => cells.any(cell => not clues.find_all(cell).is_empty()))
+  texts = lines.map(cells => cells.join(" "))
+  has_years = parted.mixed.any(cells => not years_in(cells).is_empty())
   var headed = List<HeadingLine>()
-  for cells in reverse speaking {
-    headed.insert(0, HeadingLine { cells, found: across(cells, positions, headed) })
+  for at, cells in reverse lines {
+    speaking = cells.filter(cell => not clues.find_all(cell).is_empty())
+    if speaking.is_empty() { continue }
+    is_title = speaking.all(cell => parted.titles.has(cell))
+    setting = Setting { below: headed, labels: texts[at + 1..], has_years, is_title }
+    headed.insert(0, HeadingLine { cells, found: across(cells, positions, setting) })
   }
 
   headed
@@ -182,7 +192,11 @@ fn under(found: [Clue], above: [Clue], is_binding: Bool) -> List<Clue> {
 // "Year ended June 30, 2025" doesn't date Q1 and Q2, but limits them as a title would.
 fn without_period(heading: Clue) -> Clue {
   says_end = heading.has_length() and heading.month is not none and heading.year is not none
-  Clue { year: heading.year, reported_to: if says_end { end_of(heading, 12) } else { none } }
+  Clue {
+    year: heading.year,
+    reported_to: if says_end { end_of(heading, 12) } else { none },
+    has_open_end: heading.has_open_end,
+  }
 }
 
 // The columns that are under the same heading as this one.
@@ -277,11 +291,11 @@ pub fn is_one_date(text: Str) -> Bool {
 }
 
 // Returns a clue for each column, or nothing if the line can't be matched up with them.
-fn across(cells: [Text], positions: [Int], below: [HeadingLine]) -> List<Clue> {
+fn across(cells: [Text], positions: [Int], setting: Setting) -> List<Clue> {
   claim result.is_empty() or result.size == positions.size
 
   if cells[1..].all(cell => clues.find_all(cell).is_empty()) {
-    found = across_text(cells[0], positions.size, below)
+    found = across_text(cells[0], positions.size, setting)
 
     // The quarters that a sentence speaks of may not be the table's.
     is_sentence = cells[0].ends_with(".") and is_title(cells[0])
@@ -294,16 +308,21 @@ fn across(cells: [Text], positions: [Int], below: [HeadingLine]) -> List<Clue> {
 
   corner = Clue { ..whole_cell(cells[0]), is_other: false }
   if is_lined_up(cells, positions) {
-    return under_corner(lined_up(cells, positions, below.is_empty()), corner, cells[0])
+    return under_corner(lined_up(cells, positions, setting.below.is_empty()), corner, cells[0])
   }
 
   found = cells[1..].map(cell => whole_cell(cell)).filter(clue => clue != Clue {})
-  is_corner_a_heading = starts_with_heading(cells, positions)
-  spread_over(
-    if is_corner_a_heading { [corner] + found } else { under_corner(found, corner, cells[0]) },
-    positions.size,
-    below,
-  )
+  count = positions.size
+  if starts_with_heading(cells, positions) { return spread_over([corner] + found, count, setting) }
+  headings = under_corner(found, corner, cells[0])
+
+  // A spreadsheet's line may have lost its last empty cells, or its rows may have cells for "$".
+  if setting.below.any(line => shares.are_equal_by_cells(cells, line.cells, count))
+      and found.size == cells[1..].count(cell => not cell.is_empty()) {
+    return spread(headings, count)
+  }
+
+  spread_over(headings, count, setting)
 }
 
 fn is_lined_up(cells: [Text], positions: [Int]) -> Bool {
@@ -335,15 +354,15 @@ fn lined_up(cells: [Text], positions: [Int], is_lowest: Bool) -> List<Clue> {
 
 // Without cells, "Cumulative" may end one heading or start the next. A column is left unclear if
 // both readings fit the table, and they differ on it.
-fn across_text(text: Str, count: Int, below: [HeadingLine]) -> List<Clue> {
+fn across_text(text: Str, count: Int, setting: Setting) -> List<Clue> {
   all = clues.find_all(text)
   if all.any(clue => clue.has_trailing_word) {
     found = trailing_words.headings_in(text, count) else [clues.unclear_trailing_word]
-    return spread_over(found, count, below)
+    return spread_over(found, count, setting)
   }
 
   if has_two_readings(all) { return List.filled(count, quarters.unclear) }
-  if not clues.says_cumulative(text) { return spread(phrases(text), count) }
+  if not clues.says_cumulative(text) { return spread_over(phrases(text), count, setting) }
   (leading, trailing) = (phrases(text, to_date: :leads), phrases(text, to_date: :trails))
   readings: List<List<Clue>> = if all.first()?.is_to_date == true {
     // Said once at the start, it may be meant for all of them.
@@ -361,7 +380,10 @@ fn across_text(text: Str, count: Int, below: [HeadingLine]) -> List<Clue> {
     [leading, trailing]
   }
 
-  fitting = readings.filter(found => fits(found, count)).map(found => spread(found, count))
+  has_one_each = readings.any(found => found.size == count)
+  fitting = readings
+    .filter(found => if has_one_each { fits(found, count) } else { 0 < found.size < count })
+    .map(found => spread_over(found, count, setting))
   first = fitting.first() else return spread(readings[0], count)
   List.filled_by(count, at => if fitting.all(other => other[at] == first[at]) {
     first[at]
@@ -372,24 +394,52 @@ fn across_text(text: Str, count: Int, below: [HeadingLine]) -> List<Clue> {
 
 pub fn fits(found: [Clue], count: Int) -> Bool { not found.is_empty() and count % found.size == 0 }
 
-// "Year ended" and "LTM" over four columns may have three and one, unless the lines below repeat
-// themselves under each. And "LTM" below the columns may be under any of them.
-fn spread_over(found: [Clue], count: Int, below: [HeadingLine]) -> List<Clue> {
-  if found.size >= count or not found.any(clue => clue.has_trailing_word) {
+// Two headings over four columns may have three and one, so the lines below have to show which.
+fn spread_over(found: [Clue], count: Int, setting: Setting) -> List<Clue> {
+  claim result.is_empty() or result.size == count
+
+  if found.is_empty() or found.size >= count { return spread(found, count) }
+  lines = setting.below.map(line => line.found)
+  are_alike = found.all(clue => clue == found[0])
+
+  // "LTM" below the columns may be under any of them.
+  if found.any(clue => clue.has_trailing_word) {
+    is_even =
+      are_alike or lines.all(line => not line.is_empty() and shares.repeats(line, found.size))
+    is_clear = is_even and not lines.is_empty()
+    return spread(if is_clear { found } else { [clues.unclear_trailing_word] }, count)
+  }
+
+  if found.size == 1
+      or (setting.is_title and (are_alike or not fits(found, count)))
+      or shares.are_equal(found.size, count, lines, setting.labels) {
     return spread(found, count)
   }
 
-  is_even = found.all(clue => clue == found[0])
-    or below.all(
-      line => Set.of(line.found.chunks(count / found.size).map(it => it.list())).size == 1
-    )
-  spread(
-    if is_even and not below.is_empty() { found } else { [clues.unclear_trailing_word] },
-    count,
-  )
+  // A last line such as "restated %" heads no columns.
+  columns = stacked(setting.below, count)
+  if not (found + columns).any(Clue.names_a_time) { return spread(found, count) }
+  anywhere = for_any_column(found) else Clue {}
+
+  // A title's periods needn't be in the columns' order. It may cast doubt on a column that has its
+  // own period, but lends the others none.
+  if setting.is_title {
+    return List.filled_by(count, at => {
+      has_period = columns[at].names_its_period() or is_lone_year(columns[at])
+      if has_period { found[at * found.size / count] } else { anywhere }
+    })
+  }
+
+  if shares.times_of(columns, found, setting.has_years) is some(times)
+      and shares.only_way(times, found.size) is some(way) {
+    return way.map(at => found[at])
+  }
+
+  doubts = columns.map(own => shares.in_doubt(anywhere, found, own, columns))
+  if doubts.all(clue => clue == Clue {}) { [] } else { doubts }
 }
 
-// Two headings over four columns cover two each.
+// Gives the headings equal shares, if the columns divide evenly.
 fn spread(found: [Clue], count: Int) -> List<Clue> {
   claim result.is_empty() or result.size == count
 
@@ -401,20 +451,22 @@ fn spread(found: [Clue], count: Int) -> List<Clue> {
     return List.filled_by(count, at => found[at * found.size / count])
   }
 
+  List.filled(count, for_any_column(found) else return [])
+}
+
+// What headings say of every column, though they can't be matched up with them.
+fn for_any_column(found: [Clue]) -> Clue? {
   // "Last twelve months (LTM)" says one thing twice.
   periods = found.filter(clue => not clue.is_other)
   if periods.first() is some(first) and first.is_trailing and periods.all(clue => clue == first) {
-    return List.filled(count, first)
+    return first
   }
 
   // There's no telling which of the columns have more than one quarter.
-  if found.any(clue => clue.has_trailing_word) {
-    return List.filled(count, clues.unclear_trailing_word)
-  }
-
-  if found.any(clue => clue.is_to_date) { return List.filled(count, clues.maybe_to_date) }
-  if found.any(clue => clue.is_trailing) { return List.filled(count, clues.maybe_trailing) }
-  if has_several_quarters(found) { List.filled(count, quarters.unclear) } else { [] }
+  if found.any(clue => clue.has_trailing_word) { return clues.unclear_trailing_word }
+  if found.any(clue => clue.is_to_date) { return clues.maybe_to_date }
+  if found.any(clue => clue.is_trailing) { return clues.maybe_trailing }
+  if has_several_quarters(found) { quarters.unclear } else { none }
 }
 
 pub fn whole_cell(text: Str) -> Clue { merged(clues.find_all(text)) }
@@ -584,6 +636,7 @@ fn ends_as_titled(clue: Clue, year_end: time.Month) -> Bool {
 // A date alone has no length.
 pub spec fn stated_period(clue: Clue, year_end: time.Month) -> (Int, Int?)? {
   year = try clue.year
+  if clue.has_open_end { return none }
   if clue.is_other or (clue.spans_quarters and (clue.months else 0) <= 3) { return none }
   if clue.has_trailing_word and (clue.months != 12 or clue.is_to_date) { return none }
   is_to_date = clue.is_to_date and not clue.spans_quarters
@@ -654,7 +707,8 @@ pub fn resolve(clue: Clue, year_end: time.Month) -> (Month?, Int?) {
   (end, if clue.month is none { clue.months else 12 } else { clue.months })
 }
 
-fn end_of(clue: Clue, year_end: time.Month) -> Month? {
+pub fn end_of(clue: Clue, year_end: time.Month) -> Month? {
+  if clue.has_open_end { return none }
   if clue.month is some(month) {
     // A year of 52 weeks that closes on 2 February belongs to January.
     if clue.year is some(year) {
@@ -673,7 +727,7 @@ fn end_of(clue: Clue, year_end: time.Month) -> Month? {
 // A dated column of half a year or more is taken to have started with the fiscal year.
 pub fn suggested_year_end(columns: [Clue]) -> time.Month? {
   dated = columns
-    .filter(clue => clue.month is not none and (clue.months else 0) >= 6)
+    .filter(clue => clue.month is not none and (clue.months else 0) >= 6 and not clue.has_open_end)
     .filter(clue => not clue.has_trailing_word and not (clue.is_trailing and clue.spans_quarters))
 
   // Nine months say more than twelve, which may be a trailing year.

@@ -288,7 +288,7 @@ test "a twelve months that may be over other columns leaves a quarter open" {
   heading = "Three months ended Twelve months ended"
   expect guesses([heading, "Q3 2025 Q2 2025 Q3 2025"], 3) == ["?", "?", "?"]
   expect guesses([heading, "Q4 2025 Q3 2025 Q4 2024 FY2025"], 4)
-    == ["Oct–Dec 2025", "Jul–Sep 2025", "?", "Jan–Dec 2025"]
+    == ["Oct–Dec 2025", "Jul–Sep 2025", "Oct–Dec 2024", "Jan–Dec 2025"]
   expect guesses([heading, "Q4 2025 Q3 2025 FY2025"], 3)
     == ["Oct–Dec 2025", "Jul–Sep 2025", "Jan–Dec 2025"]
   expect guesses(["Trailing twelve months by quarter", "Q3 2025 Q2 2025"], 2) == ["?", "?"]
@@ -425,3 +425,90 @@ test "an outlook or a later dateline doesn't lengthen a title's period" {
 }
 
 expect guesses([each("LTM Sep 9M", "LTM Sep 12M"), "2025 2024"], 2) == ["?", "?"]
+
+// The same lines from a web page, and from a PDF.
+fn shared(text: Str, count: Int) -> List<Text> {
+  guesses(text.replace("|", each("|", " ")).lines(), count)
+}
+
+test "headings get equal shares of labels that repeat, but not of units or of nothing" {
+  expect shared("|2025|2024\n£m|Group|Parent company|Group|Parent company", 4)
+    == ["Jan–Dec 2025", "Jan–Dec 2025", "Jan–Dec 2024", "Jan–Dec 2024"]
+  expect shared("|2025|2024{each("", "\n|£m|£m|£m|£m", "\n|$ m|$ m|$ m|$ m", "\n|Restated")}", 4)
+    == ["?", "?", "?", "?"]
+}
+
+test "a restated column doesn't stop a line from repeating" {
+  expect shared("|Q3|9M\n|2025|2024 restated|Change|2025|2024|Change", 6)
+    == ["Jul–Sep 2025", "Jul–Sep 2024", "?", "Jan–Sep 2025", "Jan–Sep 2024", "?"]
+}
+
+test "a change among the years leaves them open, unless they repeat" {
+  expect shared("|Q3|9M\n|2025|2024|Change|2025", 4) == ["?", "?", "?", "?"]
+  expect shared("|Third quarter|Change\n|2025|2024|%", 3) == ["?", "?", "?"]
+}
+
+test "each of several lines of headings is shared in turn" {
+  lines = "|Year Ended|Nine Months Ended\n|December 31,|September 30,\n|2022|2023|2024|2024|2025"
+  expect shared(lines, 5)
+    == ["Jan–Dec 2022", "Jan–Dec 2023", "Jan–Dec 2024", "Jan–Sep 2024", "Jan–Sep 2025"]
+  expect shared("Nine months\n|June 30,|September 30,\n|2023|2024|2025", 3) == ["?", "?", "?"]
+}
+
+test "quarters that have years run by both" {
+  upper = "|Three months ended|Nine months ended"
+  expect shared("{upper}\n|Q1 2025|Q4 2024|Q3 2024|Q3 2025|Q3 2024", 5)
+    == ["Jan–Mar 2025", "Oct–Dec 2024", "Jul–Sep 2024", "Jan–Sep 2025", "Jan–Sep 2024"]
+}
+
+test "a column keeps the period that it names, unless a heading could change it" {
+  columns = "|Q1 2026|Q4 2025|Q1 2025|FY2025"
+  expect shared("|Quarter ended|Year ended\n{columns}", 4)
+    == ["Jan–Mar 2026", "Oct–Dec 2025", "Jan–Mar 2025", "Jan–Dec 2025"]
+  upper = each("Quarter ended June 30,|Year ended March 31,", "Quarter ended|Nine months ended")
+  expect shared("|{upper}\n{columns}", 4) == ["?", "?", "?", "?"]
+}
+
+test "no title makes up for headings that can't be shared" {
+  title = each("Results for the quarter ended 30 June 2025", "Q2 2025 highlights")
+  expect shared("{title}\n|2024|2025\n|H1|H2|FY|H1", 4) == ["?", "?", "?", "?"]
+  expect guesses(["|2024|2025", "{title}|H1|H2|FY|H1"], 4) == ["?", "?", "?", "?"]
+  expect shared("{title}\n|Quarter|Half year\n|Jun 2025|Jun 2024|Dec 2024", 3)
+    == ["at Jun 2025", "at Jun 2024", "at Dec 2024"]
+}
+
+test "a title of two periods isn't shared among dates by how they run" {
+  dates = "|Dec 2025|Sep 2025|Dec 2024|Dec 2025"
+  expect shared("Acme Reports Full Year and Fourth Quarter Results\n{dates}", 4)
+    == ["at Dec 2025", "at Sep 2025", "at Dec 2024", "at Dec 2025"]
+}
+
+test "dates with no year aren't put in order under fiscal years, nor quarters under dates" {
+  expect shared("|FY2024|FY2025\n|Sep 28|Dec 28|Mar 29|Jun 28|Sep 27", 5)
+    == ["?", "?", "?", "?", "?"]
+  expect shared("|Year ended June 30, 2024|Year ended June 30, 2025\n|Q2|Q3|Q4|Q1", 4)
+    == ["?", "?", "?", "?"]
+}
+
+test "a forecast that may be over any of the columns leaves them open" {
+  expect shared("|Reported|Forecast\n|2023|2024|2025|2026", 4) == ["?", "?", "?", "?"]
+}
+
+test "marks such as restated leave the columns' periods alone" {
+  expect shared("|2025|2024|Change\n|£m|£m restated|%", 3) == ["Jan–Dec 2025", "Jan–Dec 2024", "?"]
+  expect shared("|Restated|Restated\n|2025|2024|2023", 3)
+    == ["Jan–Dec 2025", "Jan–Dec 2024", "Jan–Dec 2023"]
+}
+
+test "a cumulative may be a heading of its own over any number of columns" {
+  expect shared("|Third Quarter|Cumulative\n|2023|2024|2025", 3) == ["?", "?", "?"]
+}
+
+test "a spreadsheet's cells show equal shares, though its line is cut short or has gaps" {
+  (year, nine) = ("Year ended December 31,", "Nine months ended September 30,")
+  lines =
+    each("|{year}||{nine}\n|2022|2023|2024|2025", "|{year}||||{nine}|||\n|2022||2023||2024||2025|")
+  expect guesses(lines.lines(), 4)
+    == ["Jan–Dec 2022", "Jan–Dec 2023", "Jan–Sep 2024", "Jan–Sep 2025"]
+  expect guesses(["|{year}||{nine}", "|2022|2023|2024||2025"], 4) == ["?", "?", "?", "?"]
+}

@@ -72,7 +72,7 @@ fn gives_each_column_a_year(cells: [Text], count: Int) -> Bool {
 // A title is one text for the whole table, so it's in the corner or has no heading beside it.
 fn may_be_title(cells: [Text], at: Int, positions: [Int], below: [Clue]) -> Bool {
   found = clues.find_all(cells[at])
-  if not found.any(clue => names_a_time(clue)) { return false }
+  if not found.any(Clue.names_a_time) { return false }
   beside = cells[1..].count(cell => speaks(cell))
   if at == 0 and beside == 0 { return not has_one_each(cells[0], positions.size, below) }
   if (at > 0 and beside > 1) or headings.starts_with_heading(cells, positions) { return false }
@@ -86,10 +86,6 @@ fn may_be_title(cells: [Text], at: Int, positions: [Int], below: [Clue]) -> Bool
       or (is_worded(cells[at])
         and found.all(clue => not clue.is_other and clue.is_restated is none))
   }
-}
-
-fn names_a_time(clue: Clue) -> Bool {
-  clue.has_length() or clue.month is not none or clue.year is not none
 }
 
 // Whether plain text has a heading for each column, or for each group of them.
@@ -371,8 +367,8 @@ pub fn apply(parted: Parted, alone: [Clue], mixed: [Clue]) -> List<Clue> {
     left_open(alone[at])
   } else if alone[at].names_its_period() {
     named_column(alone[at], mixed[at], title_end, is_cumulative)
-  } else if alone[at].has_trailing_word and alone[at].year is not none {
-    // A title doesn't say when "LTM 2025" ends.
+  } else if alone[at].has_open_end or (alone[at].has_trailing_word and alone[at].year is not none) {
+    // A title doesn't say which heading a column is under, or when "LTM 2025" ends.
     alone[at]
   } else if has_named and headings.is_lone_year(alone[at]) {
     // Beside "Q3 2025", a bare year is a whole one, unless a title may mean less by it.

@@ -1,0 +1,135 @@
+// Shares a table's columns among a line of fewer headings, where no cells show which columns each
+// is over.
+import ./clues { Clue }
+import ./headings
+
+// Whether the lines below repeat themselves under each of `count` headings. Columns that all say
+// the same show nothing, but `labels` such as "Group Parent Group Parent" may tell them apart.
+pub fn are_equal(count: Int, columns: Int, lines: [List<Clue>], labels: [Text]) -> Bool {
+  plain = lines.map(line => line.map(clue => Clue { ..clue, is_restated: none }))
+  columns % count == 0
+    and plain.all(line => repeats(line, count))
+    and (plain.any(line => not repeats(line, columns))
+      or labels.any(text => labels_repeat(text.words().list(), count, columns)))
+}
+
+pub fn repeats<T: Equal>(items: [T], times: Int) -> Bool {
+  size = items.size / times
+  items.size % times == 0 and items[size..] == items[..items.size - size]
+}
+
+// Whether a spreadsheet's empty cells put each heading in `upper` at the start of an equal share of
+// the cells in `lower`. A web page has empty cells too, but a merged one makes its line shorter.
+pub fn are_equal_by_cells(upper: [Text], lower: [Text], columns: Int) -> Bool {
+  (starts, places) = (filled(upper), filled(lower))
+  places.size == columns
+    and (upper.size == lower.size or places.last() == columns)
+    and not starts.is_empty()
+    and columns % starts.size == 0
+    and starts == places.chunks(columns / starts.size).map(share => share[0])
+}
+
+// The places of the cells that have text, after the corner.
+fn filled(cells: [Text]) -> List<Int> {
+  List.filled_by(cells.size, at => at).filter(at => at > 0 and not cells[at].is_empty())
+}
+
+// The corner's words may come first.
+fn labels_repeat(words: [Str], count: Int, columns: Int) -> Bool {
+  for start in 0..=words.size - columns {
+    if repeats(words[start..], count) { return not repeats(words[start..], columns) }
+  }
+
+  false
+}
+
+// Puts columns that are all dates, all years or all quarters in order of time. If the table
+// `has_years` anywhere, the "26" of "Mar 26" is a day.
+pub fn times_of(columns: [Clue], above: [Clue], has_years: Bool) -> List<Int>? {
+  first = try columns.first()
+  is_one_kind = columns.all(
+    clue => not clue.is_other
+      and not clue.has_open_end
+      and not clue.is_to_date
+      and (clue.months, clue.month is none, clue.year is none)
+        == (first.months, first.month is none, first.year is none)
+  )
+  if not is_one_kind { return none }
+  times = columns.filter_map(clue => time_of(clue, above, has_years))
+  if times.size == columns.size { times } else { none }
+}
+
+fn time_of(column: Clue, above: [Clue], has_years: Bool) -> Int? {
+  if column.month is not none {
+    if column.year is not none or not has_years { return headings.end_of(column, 12) }
+
+    // Only a calendar year is known to start with January. Any one will do for the order.
+    are_years = above.all(heading => heading.year is not none and heading.naming is none)
+    return if are_years { headings.end_of(Clue { ..column, year: 2000 }, 12) } else { none }
+  }
+
+  if headings.is_lone_year(column) { return column.year }
+
+  // A heading's date can't be the end of each of its quarters.
+  if column.months != 3 or above.any(heading => heading.month is not none) { return none }
+  (column.year else 0) * 12 + try column.months_in
+}
+
+// The heading that each column is under, if there's just one way for the columns to run oldest
+// first under every heading, or newest first under every one.
+pub fn only_way(times: [Int], count: Int) -> List<Int>? {
+  require 0 < count < times.size
+
+  // With a heading to spare, the runs could be cut in more than one place.
+  (oldest_first, newest_first) = (runs(times, true), runs(times, false))
+  (rising, falling) = (oldest_first[times.size - 1] + 1, newest_first[times.size - 1] + 1)
+  if rising == count and falling > count { return oldest_first }
+  if falling == count and rising > count { newest_first } else { none }
+}
+
+// Numbers the longest runs from 0, and gives each column its run's number.
+fn runs(times: [Int], is_rising: Bool) -> List<Int> {
+  var numbers: List<Int> = [0]
+  for at in 1..times.size {
+    numbers.push(numbers[at - 1] + if goes_on(times, at, is_rising) { 0 } else { 1 })
+  }
+
+  numbers
+}
+
+fn goes_on(times: [Int], at: Int, is_rising: Bool) -> Bool {
+  if is_rising { times[at - 1] < times[at] } else { times[at - 1] > times[at] }
+}
+
+// What a line says of a column that may be under any of its headings. The column keeps only what
+// none of them could change. `own` is what the lines below say of it, and `columns` of them all.
+pub fn in_doubt(take clue: Clue, above: [Clue], own: Clue, columns: [Clue]) -> Clue {
+  for heading in above {
+    is_new = not is_accounted_for(heading, columns)
+    may_lengthen = heading.is_trailing or heading.is_to_date or heading.spans_quarters
+    gives_length = heading.has_length() and not own.speaks_of_months()
+    if gives_length and (is_new or not headings.is_lone_year(own)) { clue.spans_quarters = true }
+
+    // A column with no date of its own gets its end from its length.
+    moves_end = heading.month is not none or (is_new and (gives_length or may_lengthen))
+    if (moves_end and own.month is none)
+        or (heading.year is not none and own.year is none)
+        or (heading.is_other and is_new) {
+      clue.has_open_end = true
+    }
+  }
+
+  clue
+}
+
+// Whether a column says itself what this heading does, as "FY25" does under "Year ended".
+fn is_accounted_for(heading: Clue, columns: [Clue]) -> Bool {
+  columns.any(column => if heading.is_other {
+    column.is_other
+  } else if heading.is_to_date {
+    column.is_to_date or column.months is some(6 | 9)
+  } else {
+    heading.months is not none
+      and heading.months == if headings.is_lone_year(column) { some(12) } else { column.months }
+  })
+}
