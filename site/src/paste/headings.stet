@@ -419,14 +419,13 @@ fn spread_over(found: [Clue], count: Int, setting: Setting) -> List<Clue> {
   // A last line such as "restated %" heads no columns.
   columns = stacked(setting.below, count)
   if not (found + columns).any(Clue.names_a_time) { return spread(found, count) }
-  anywhere = for_any_column(found) else Clue {}
 
   // A title's periods needn't be in the columns' order. It may cast doubt on a column that has its
   // own period, but lends the others none.
   if setting.is_title {
     return List.filled_by(count, at => {
       has_period = columns[at].names_its_period() or is_lone_year(columns[at])
-      if has_period { found[at * found.size / count] } else { anywhere }
+      if has_period { found[at * found.size / count] } else { for_any_column(found) else Clue {} }
     })
   }
 
@@ -435,7 +434,7 @@ fn spread_over(found: [Clue], count: Int, setting: Setting) -> List<Clue> {
     return way.map(at => found[at])
   }
 
-  doubts = columns.map(own => shares.in_doubt(anywhere, found, own, columns))
+  doubts = columns.map(own => shares.in_doubt(found, own, columns))
   if doubts.all(clue => clue == Clue {}) { [] } else { doubts }
 }
 

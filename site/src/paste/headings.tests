@@ -512,3 +512,11 @@ test "a spreadsheet's cells show equal shares, though its line is cut short or h
     == ["Jan–Dec 2022", "Jan–Dec 2023", "Jan–Sep 2024", "Jan–Sep 2025"]
   expect guesses(["|{year}||{nine}", "|2022|2023|2024||2025"], 4) == ["?", "?", "?", "?"]
 }
+
+test "columns that name their periods keep them under a title, whatever the groups" {
+  upper = "Q3 2025 highlights\n|Three months ended|Nine months ended"
+  expect shared("{upper}\n|Q3 2025|Q3 2024|9M 2025|9M 2024", 4)
+    == ["Jul–Sep 2025", "Jul–Sep 2024", "Jan–Sep 2025", "Jan–Sep 2024"]
+  expect shared("{upper}\n|Q3 2025|Q3 2024|9M 2025", 3)
+    == ["Jul–Sep 2025", "Jul–Sep 2024", "Jan–Sep 2025"]
+}

@@ -103,15 +103,20 @@ fn goes_on(times: [Int], at: Int, is_rising: Bool) -> Bool {
 
 // What a line says of a column that may be under any of its headings. The column keeps only what
 // none of them could change. `own` is what the lines below say of it, and `columns` of them all.
-pub fn in_doubt(take clue: Clue, above: [Clue], own: Clue, columns: [Clue]) -> Clue {
+pub fn in_doubt(above: [Clue], own: Clue, columns: [Clue]) -> Clue {
+  var clue = Clue {}
   for heading in above {
     is_new = not is_accounted_for(heading, columns)
-    may_lengthen = heading.is_trailing or heading.is_to_date or heading.spans_quarters
-    gives_length = heading.has_length() and not own.speaks_of_months()
-    if gives_length and (is_new or not headings.is_lone_year(own)) { clue.spans_quarters = true }
+    may_lengthen = is_new and (heading.is_trailing or heading.is_to_date or heading.spans_quarters)
+    may_give_length = heading.has_length()
+      and not own.speaks_of_months()
+      and (is_new or not headings.is_lone_year(own))
+    if may_lengthen or may_give_length { clue.spans_quarters = true }
+    if may_lengthen and heading.is_trailing { clue.is_trailing = true }
+    if may_lengthen and heading.is_to_date { clue.is_to_date = true }
 
     // A column with no date of its own gets its end from its length.
-    moves_end = heading.month is not none or (is_new and (gives_length or may_lengthen))
+    moves_end = heading.month is not none or may_lengthen or may_give_length
     if (moves_end and own.month is none)
         or (heading.year is not none and own.year is none)
         or (heading.is_other and is_new) {
