@@ -520,3 +520,19 @@ test "columns that name their periods keep them under a title, whatever the grou
   expect shared("{upper}\n|Q3 2025|Q3 2024|9M 2025", 3)
     == ["Jul–Sep 2025", "Jul–Sep 2024", "Jan–Sep 2025"]
 }
+
+test "a line of headings is shared though words stand in its corner, or it has no corner" {
+  upper = each(
+    "Particulars|Quarter ended|Year ended",
+    "Income statement|3 months ended|12 months ended",
+    "Quarter ended|Year ended",
+  )
+  expect shared("{upper}\n|Jun 2025|Mar 2025|Jun 2024|Mar 2025|Mar 2024", 5)
+    == ["Apr–Jun 2025", "Jan–Mar 2025", "Apr–Jun 2024", "Apr 2024–Mar 2025", "Apr 2023–Mar 2024"]
+}
+
+test "years with words in their corner, or with no corner, are shared under a title too" {
+  upper = each("Income statement|2024|2025", "2024|2025")
+  expect shared("Acme results 2025\n{upper}\n|Q2|Q3|Q4|Q1|Q2", 5)
+    == ["Apr–Jun 2024", "Jul–Sep 2024", "Oct–Dec 2024", "Jan–Mar 2025", "Apr–Jun 2025"]
+}
