@@ -14,7 +14,9 @@ type Kind = dates | wrapped_dates | short_dates | years | quarters | days | halv
 type Order = oldest_first | newest_first | as_drawn | repeated
 type Source = pdf | web_page | spreadsheet
 
-data Drawn { groups: Groups, kind: Kind, order: Order, is_turned: Bool }
+type Corner = empty | units | worded | missing
+
+data Drawn { groups: Groups, kind: Kind, order: Order, is_turned: Bool, corner: Corner }
 
 // The headings come in either order.
 fn Drawn.heading(self, group: Int) -> Int {
@@ -93,9 +95,15 @@ fn Drawn.columns(self) -> List<Column> { @arranged().flatten() }
 
 fn Drawn.text(self, source: Source) -> Text {
   gap = if source == :pdf { " " } else { "\t" }
-  var text = "$m\n"
+  var text: Text = match @corner {
+    :empty => gap
+    :units => "$m{gap}"
+    :worded => "Income statement{gap}"
+    :missing => if source == :spreadsheet { gap } else { "" }
+  }
+
   for at, group in @arranged() {
-    text += "{gap}{@heading_text(at)}"
+    text += "{if at > 0 { gap } else { "" }}{@heading_text(at)}"
     if source == :spreadsheet { text += gap.repeat(group.size - 1) }
   }
 
