@@ -333,10 +333,20 @@ fn is_lined_up(cells: [Text], positions: [Int]) -> Bool {
 
 // A copy that starts at the first heading leaves out the empty corner.
 pub fn starts_with_heading(cells: [Text], positions: [Int]) -> Bool {
-  others = cells[1..].count(cell => whole_cell(cell) != Clue {})
+  others = cells[1..].filter(cell => whole_cell(cell) != Clue {})
   Clue { ..whole_cell(cells[0]), is_other: false } != Clue {}
-    and positions.size % (others + 1) == 0
+    and others.size < positions.size
+    and (positions.size % (others.size + 1) == 0 or others.any(cell => is_like(cells[0], cell)))
     and not is_lined_up(cells, positions)
+}
+
+// As "Quarter ended" is like "Year ended", and "FY24" like "H1 2025". Neither is over the other.
+fn is_like(first: Str, second: Str) -> Bool {
+  (left, right) = (whole_cell(first), whole_cell(second))
+  titles.is_worded(first) == titles.is_worded(second)
+    and right.names_a_time()
+    and (left.year is none) == (right.year is none)
+    and (left.has_length() == right.has_length() or (left.year is not none and right.month is none))
 }
 
 // In an upper line, a merged cell is followed by an empty one for each further column under it.

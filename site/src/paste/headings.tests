@@ -525,6 +525,7 @@ test "a line of headings is shared though words stand in its corner, or it has n
   upper = each(
     "Particulars|Quarter ended|Year ended",
     "Income statement|3 months ended|12 months ended",
+    "Table 2 Segment results|Quarter ended|Year ended",
     "Quarter ended|Year ended",
   )
   expect shared("{upper}\n|Jun 2025|Mar 2025|Jun 2024|Mar 2025|Mar 2024", 5)

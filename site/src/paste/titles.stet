@@ -92,7 +92,7 @@ fn may_be_title(cells: [Text], at: Int, positions: [Int], below: [Clue]) -> Bool
 fn has_one_each(text: Str, count: Int, below: [Clue]) -> Bool {
   all = headings.phrases(text)
   found = all.filter(clue => not clue.is_other)
-  if found.size < 2 or not headings.fits(all, count) or joins_periods(text) { return false }
+  if found.size < 2 or all.size > count or joins_periods(text) { return false }
   is_even = found.all(clue => clue.has_length() == found[0].has_length())
     and found.all(clue => (clue.year is none) == (found[0].year is none))
   if not is_worded(text) { return is_even }
@@ -109,8 +109,18 @@ fn has_one_each(text: Str, count: Int, below: [Clue]) -> Bool {
 
   // The corner's words come before the headings, and a word such as "Percent" comes with each.
   words = text.words().list()
-  rest = words_in(words[words.find_where(word => speaks(word)) else 0..].join(" "))
+  rest = words_in(words[first_heading_at(words) else 0..].join(" "))
   is_even and rest.all(word => not is_other_word(word) or rest.count(other => other == word) > 1)
+}
+
+// Neither word of "3 months" says anything by itself.
+fn first_heading_at(words: [Str]) -> Int? {
+  for at, word in words {
+    is_count = word.parse_digits(10) is not none and speaks(words[at..].first_items(2).join(" "))
+    if is_count or speaks(word) { return at }
+  }
+
+  none
 }
 
 fn is_other_year(clue: Clue, found: [Clue]) -> Bool {
