@@ -537,3 +537,10 @@ test "years with words in their corner, or with no corner, are shared under a ti
   expect shared("Acme results 2025\n{upper}\n|Q2|Q3|Q4|Q1|Q2", 5)
     == ["Apr–Jun 2024", "Jul–Sep 2024", "Oct–Dec 2024", "Jan–Mar 2025", "Apr–Jun 2025"]
 }
+
+test "a web page's spacing cells don't show which columns a heading is over" {
+  upper = "|Quarter ended||Year ended|"
+  expect guesses([upper, "|Jun 2025||Mar 2025||Jun 2024||Mar 2025|"], 4)
+    == ["Apr–Jun 2025", "Jan–Mar 2025", "Apr–Jun 2024", "Apr 2024–Mar 2025"]
+  expect guesses(["|2024||2025|", "|H1||H2||FY||H1|"], 4) == ["?", "?", "?", "?"]
+}
