@@ -12,7 +12,9 @@ type Groups = List<Group> where 2 <= it.size <= 3
 // What the columns say of themselves. Dates and years have lengths over them, and the rest years.
 type Kind = dates | wrapped_dates | short_dates | years | quarters | days | halves
 type Order = oldest_first | newest_first | as_drawn | repeated
-type Source = pdf | web_page | spreadsheet
+
+// A `spaced_page` has an empty cell after each heading and each figure, and a cell for each "$".
+type Source = pdf | web_page | spaced_page | spreadsheet
 
 type Corner = empty | units | worded | missing
 
@@ -95,6 +97,7 @@ fn Drawn.columns(self) -> List<Column> { @arranged().flatten() }
 
 fn Drawn.text(self, source: Source) -> Text {
   gap = if source == :pdf { " " } else { "\t" }
+  (sign, spacer) = if source == :spaced_page { ("$\t", "\t") } else { ("", "") }
   var text: Text = match @corner {
     :empty => gap
     :units => "$m{gap}"
@@ -103,16 +106,16 @@ fn Drawn.text(self, source: Source) -> Text {
   }
 
   for at, group in @arranged() {
-    text += "{if at > 0 { gap } else { "" }}{@heading_text(at)}"
+    text += "{if at > 0 { gap } else { "" }}{@heading_text(at)}{spacer}"
     if source == :spreadsheet { text += gap.repeat(group.size - 1) }
   }
 
   columns = @columns()
   for line in 0..@texts(columns[0]).size {
-    text += "\n{gap}{columns.map(column => @texts(column)[line]).join(gap)}"
+    text += "\n{gap}{columns.map(column => @texts(column)[line]).join("{spacer}{gap}")}{spacer}"
   }
 
-  "{text}\nSales{"{gap}500".repeat(columns.size)}"
+  "{text}\nSales{"{gap}{sign}500{spacer}".repeat(columns.size)}"
 }
 
 // A line of years that aren't a run is taken for figures.
@@ -164,10 +167,10 @@ fn Drawn.by_the_rules(self) -> Filled {
 
 test "with no cells to show it, columns are shared as they repeat or run, or else left open" (
   drawn: Drawn,
-  is_pdf: Bool,
+  source: Source,
 ) {
-  if not drawn.is_table() { return }
-  expect filled_in(drawn.text(if is_pdf { :pdf } else { :web_page }), 12) == drawn.by_the_rules()
+  if not drawn.is_table() or source == :spreadsheet { return }
+  expect filled_in(drawn.text(source), 12) == drawn.by_the_rules()
 }
 
 test "a column of a table that's in order is never filled in with another period than its own" (
