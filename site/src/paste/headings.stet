@@ -306,23 +306,28 @@ fn across(cells: [Text], positions: [Int], setting: Setting) -> List<Clue> {
     })
   }
 
+  count = positions.size
   corner = Clue { ..whole_cell(cells[0]), is_other: false }
-  if is_lined_up(cells, positions) {
-    return under_corner(lined_up(cells, positions, setting.below.is_empty()), corner, cells[0])
+  beside = cells[1..].map(cell => whole_cell(cell)).filter(clue => clue != Clue {})
+  found = if may_lack_corner(cells, count) {
+    [corner] + beside
+  } else {
+    under_corner(beside, corner, cells[0])
   }
 
-  found = cells[1..].map(cell => whole_cell(cell)).filter(clue => clue != Clue {})
-  count = positions.size
-  if starts_with_heading(cells, positions) { return spread_over([corner] + found, count, setting) }
-  headings = under_corner(found, corner, cells[0])
+  is_by_chance = 1 < found.size < count
+    and setting.below.any(line => shares.is_spaced_out(cells, line.cells, positions))
+  if is_lined_up(cells, positions) and not is_by_chance {
+    return under_corner(lined_up(cells, positions, setting.below.is_empty()), corner, cells[0])
+  }
 
   // A spreadsheet's line may have lost its last empty cells, or its rows may have cells for "$".
   if setting.below.any(line => shares.are_equal_by_cells(cells, line.cells, count))
       and found.size == cells[1..].count(cell => not cell.is_empty()) {
-    return spread(headings, count)
+    return spread(found, count)
   }
 
-  spread_over(headings, count, setting)
+  spread_over(found, count, setting)
 }
 
 fn is_lined_up(cells: [Text], positions: [Int]) -> Bool {
@@ -333,11 +338,14 @@ fn is_lined_up(cells: [Text], positions: [Int]) -> Bool {
 
 // A copy that starts at the first heading leaves out the empty corner.
 pub fn starts_with_heading(cells: [Text], positions: [Int]) -> Bool {
+  may_lack_corner(cells, positions.size) and not is_lined_up(cells, positions)
+}
+
+fn may_lack_corner(cells: [Text], count: Int) -> Bool {
   others = cells[1..].filter(cell => whole_cell(cell) != Clue {})
   Clue { ..whole_cell(cells[0]), is_other: false } != Clue {}
-    and others.size < positions.size
-    and (positions.size % (others.size + 1) == 0 or others.any(cell => is_like(cells[0], cell)))
-    and not is_lined_up(cells, positions)
+    and others.size < count
+    and (count % (others.size + 1) == 0 or others.any(cell => is_like(cells[0], cell)))
 }
 
 // As "Quarter ended" is like "Year ended", and "FY24" like "H1 2025". Neither is over the other.

@@ -29,6 +29,13 @@ pub fn are_equal_by_cells(upper: [Text], lower: [Text], columns: Int) -> Bool {
     and starts == places.chunks(columns / starts.size).map(share => share[0])
 }
 
+// Whether `lower` heads each column, but has spacing cells that put its headings beyond the
+// figures' `positions`. Then the empty cells of a shorter `upper` are only for spacing too.
+pub fn is_spaced_out(upper: [Text], lower: [Text], positions: [Int]) -> Bool {
+  places = filled(lower)
+  upper.size < lower.size and places.size == positions.size and places.last() != positions.last()
+}
+
 // The places of the cells that have text, after the corner.
 fn filled(cells: [Text]) -> List<Int> {
   List.filled_by(cells.size, at => at).filter(at => at > 0 and not cells[at].is_empty())
