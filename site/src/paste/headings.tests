@@ -544,3 +544,11 @@ test "a web page's spacing cells don't show which columns a heading is over" {
     == ["Apr–Jun 2025", "Jan–Mar 2025", "Apr–Jun 2024", "Apr 2024–Mar 2025"]
   expect guesses(["|2024||2025|", "|H1||H2||FY||H1|"], 4) == ["?", "?", "?", "?"]
 }
+
+test "in plain text, the year to date may be a heading of its own after a quarter with no number" {
+  dates = "Sep 2025 Jun 2025 Sep 2025"
+  expect guesses(["Quarter ended Year to date", dates], 3)
+    == ["at Sep 2025", "at Jun 2025", "at Sep 2025"]
+  expect guesses(["Q3 YTD", "2025 2024 2023"], 3)
+    == ["Jan–Sep 2025", "Jan–Sep 2024", "Jan–Sep 2023"]
+}
