@@ -190,3 +190,26 @@ test "a spreadsheet's empty cells give each column its heading, in any order" (d
   if not drawn.is_table() { return }
   expect filled_in(drawn.text(:spreadsheet), 12) == drawn.right()
 }
+
+test "quarters beside the year to date are never filled in as longer" (
+  groups: (Group, Group),
+  is_pdf: Bool,
+) {
+  first = each("Quarter", "Quarter ended", "Three months ended", "3 months")
+  second = each("YTD", "Year to date", "Cumulative")
+  drawn = Drawn {
+    groups: [groups.0, groups.1],
+    kind: :dates,
+    order: :newest_first,
+    is_turned: false,
+    corner: :empty,
+  }
+
+  text = drawn.text(if is_pdf { :pdf } else { :web_page })
+    .replace(drawn.heading_text(0), first)
+    .replace(drawn.heading_text(1), second)
+  for at, (_, months) in filled_in(text, 12) {
+    right = if at < drawn.arranged()[0].size { 3 } else { drawn.columns()[at].quarter * 3 }
+    expect months is none or months == right
+  }
+}
