@@ -380,7 +380,16 @@ fn across_text(text: Str, count: Int, setting: Setting) -> List<Clue> {
   }
 
   if has_two_readings(all) { return List.filled(count, quarters.unclear) }
-  if not clues.says_cumulative(text) { return spread_over(phrases(text), count, setting) }
+  usual = phrases(text)
+
+  // "Q3 YTD" is one heading, but "Quarter ended Year to date" may be two.
+  may_be_two = not setting.is_title
+    and usual.size < count
+    and usual.any(clue => clue.is_to_date and clue.months == 3 and clue.months_in is none)
+  if not may_be_two and not clues.says_cumulative(text) {
+    return spread_over(usual, count, setting)
+  }
+
   (leading, trailing) = (phrases(text, to_date: :leads), phrases(text, to_date: :trails))
   readings: List<List<Clue>> = if all.first()?.is_to_date == true {
     // Said once at the start, it may be meant for all of them.
@@ -402,11 +411,12 @@ fn across_text(text: Str, count: Int, setting: Setting) -> List<Clue> {
   fitting = readings
     .filter(found => if has_one_each { fits(found, count) } else { 0 < found.size < count })
     .map(found => spread_over(found, count, setting))
+    .map(found => if found.is_empty() { List.filled(count, Clue {}) } else { found })
   first = fitting.first() else return spread(readings[0], count)
   List.filled_by(count, at => if fitting.all(other => other[at] == first[at]) {
     first[at]
   } else {
-    clues.maybe_to_date
+    Clue { ..clues.maybe_to_date, has_open_end: fitting.any(other => other[at].has_open_end) }
   })
 }
 

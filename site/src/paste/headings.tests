@@ -502,6 +502,8 @@ test "marks such as restated leave the columns' periods alone" {
 
 test "a cumulative may be a heading of its own over any number of columns" {
   expect shared("|Third Quarter|Cumulative\n|2023|2024|2025", 3) == ["?", "?", "?"]
+  expect shared("|Quarter|Cumulative\n|Q3 2025|Q2 2025|9M 2025", 3)
+    == ["Jul–Sep 2025", "Apr–Jun 2025", "Jan–Sep 2025"]
 }
 
 test "a spreadsheet's cells show equal shares, though its line is cut short or has gaps" {
