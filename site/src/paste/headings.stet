@@ -56,7 +56,7 @@ fn read_across(lines: [List<Text>], positions: [Int], parted: Parted) -> List<He
   for at, cells in reverse lines {
     speaking = cells.filter(cell => not clues.find_all(cell).is_empty())
     if speaking.is_empty() { continue }
-    is_title = speaking.all(cell => parted.titles.has(cell))
+    is_title = speaking.all(cell => parted.titles.has(cell) or titles.joins_periods(cell))
     setting = Setting { below: headed, labels: texts[at + 1..], has_years, is_title }
     headed.insert(0, HeadingLine { cells, found: across(cells, positions, setting) })
   }

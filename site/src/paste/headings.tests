@@ -477,10 +477,11 @@ test "no title makes up for headings that can't be shared" {
     == ["at Jun 2025", "at Jun 2024", "at Dec 2024"]
 }
 
-test "a title of two periods isn't shared among dates by how they run" {
+test "a title of two periods isn't shared among columns by how they run" {
   dates = "|Dec 2025|Sep 2025|Dec 2024|Dec 2025"
   expect shared("Acme Reports Full Year and Fourth Quarter Results\n{dates}", 4)
     == ["at Dec 2025", "at Sep 2025", "at Dec 2024", "at Dec 2025"]
+  expect shared("Q4 2024 and Q1 2025\n|Q3|Q4|Q1|Q2|Q3", 5) == ["?", "?", "?", "?", "?"]
 }
 
 test "dates with no year aren't put in order under fiscal years, nor quarters under dates" {

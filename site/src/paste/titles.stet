@@ -166,7 +166,7 @@ fn is_other_word(word: Str) -> Bool {
 
 // As in "Q4 and FY 2025", "Fourth quarter and 2025" or "three and nine months", but not in "Years
 // ended June 30, 2025 and 2024".
-fn joins_periods(text: Str) -> Bool {
+pub fn joins_periods(text: Str) -> Bool {
   var plain = text.lower_ascii()
   for joint in ["&", "+", "/ ", " vs ", " vs. ", " versus "] {
     plain = plain.replace(joint, " and ")
