@@ -31,6 +31,18 @@ pub fn for_columns(lines: [List<Text>], positions: [Int]) -> List<Clue> {
     }
   }
 
+  // No title or other line gives a column the end that one line leaves open.
+  claim if titles.part(unstacked(lines, positions.size), positions) returns split
+      and read_across(split.headings, positions, split) returns headed {
+    every at, clue in result {
+      if is_left_open(headed, at) {
+        every year_end: time.Month {
+          if resolve(clue, year_end) returns period { period.0 is none }
+        }
+      }
+    }
+  }
+
   parted = titles.part(unstacked(lines, positions.size), positions)
   alone = stacked(read_across(parted.headings, positions, parted), positions.size)
   if parted.titles.is_empty() { return alone }
@@ -43,12 +55,16 @@ pub fn for_columns(lines: [List<Text>], positions: [Int]) -> List<Clue> {
 // `found` has a clue for each column, or is empty if the line can't be matched up with them.
 data HeadingLine { cells: List<Text>, found: List<Clue> }
 
+spec fn are_over(lines: [HeadingLine], count: Int) -> Bool {
+  every line in lines { line.found.is_empty() or line.found.size == count }
+}
+
 // What decides how a line's headings share the columns. `below` has the lines under it that give
 // clues, and `labels` has the text of every line under it.
 data Setting { below: [HeadingLine], labels: [Text], has_years: Bool, is_title: Bool }
 
 fn read_across(lines: [List<Text>], positions: [Int], parted: Parted) -> List<HeadingLine> {
-  claim every line in result { line.found.is_empty() or line.found.size == positions.size }
+  claim are_over(result, positions.size)
 
   texts = lines.map(cells => cells.join(" "))
   has_years = parted.mixed.any(cells => not years_in(cells).is_empty())
@@ -93,11 +109,18 @@ spec fn is_at_stage(clue: Clue, stage: TrailingStage) -> Bool {
   }
 }
 
+spec fn is_left_open(lines: [HeadingLine], at: Int) -> Bool {
+  any line in lines { line.found.get(at) is some(clue) and clue.has_open_end }
+}
+
 // Lower lines are nearer to the figures, and so they win.
 fn stacked(lines: [HeadingLine], count: Size) -> List<Clue> {
-  proved require every line in lines { line.found.is_empty() or line.found.size == count }
+  proved require are_over(lines, count)
   claim result.size == count
   claim every at, clue in result { is_at_stage(clue, trailing_stage(lines, at)) }
+  claim every at, clue in result {
+    if is_left_open(lines, at) { clue.has_open_end }
+  }
 
   var columns = List.filled(count, Clue {}), is_binding = false
   var dates = List.filled(count, Clue {})
@@ -130,63 +153,73 @@ fn under(found: [Clue], above: [Clue], is_binding: Bool) -> List<Clue> {
     }
   }
 
+  claim every at, upper in above {
+    if found.get(at) is some(clue) and (clue.has_open_end or upper.has_open_end) {
+      result[at].has_open_end
+    }
+  }
+
+  List.filled_by(found.size, at => one_under(found, above, is_binding, at))
+}
+
+fn one_under(found: [Clue], above: [Clue], is_binding: Bool, at: Int) -> Clue {
+  claim every stage: TrailingStage {
+    if is_at_stage(above[at], stage) { is_at_stage(result, next_stage(stage, found[at], found)) }
+  }
+
+  claim if found[at].has_open_end or above[at].has_open_end { result.has_open_end }
+
   is_shared = above.all(clue => clue == above[0])
   names_quarters = is_shared and found.any(clue => clue.months_in != found[0].months_in)
   names_lengths = is_shared and found.any(clue => clue.months is some(6 | 9))
   marks_to_date = is_shared and found.any(clue => clue.is_to_date)
-  List.filled_by(found.size, at => {
-    clue = found[at]
+  clue = found[at]
 
-    // Where a trailing length fits no columns, those that are that long themselves account for it.
-    upper = if above[at] == clues.maybe_trailing and found.any(is_long) {
-      Clue {}
-    } else {
-      above[at]
-    }
+  // Where a trailing length fits no columns, those that are that long themselves account for it.
+  upper = if above[at] == clues.maybe_trailing and found.any(is_long) { Clue {} } else { above[at] }
 
-    // A title such as "January–September 2026" can't date both Q2 and Q3, or "Q1-Q2", so only its
-    // year is kept.
-    is_other_length =
-      clue.speaks_of_months() and upper.speaks_of_months() and clue.months != upper.months
-    is_range = clue.spans_quarters and clue.months_in is not none
+  // A title such as "January–September 2026" can't date both Q2 and Q3, or "Q1-Q2", so only its
+  // year is kept.
+  is_other_length =
+    clue.speaks_of_months() and upper.speaks_of_months() and clue.months != upper.months
+  is_range = clue.spans_quarters and clue.months_in is not none
 
-    // Nor does a heading that's over other columns too say when "LTM 2025" ends.
-    is_apart = clue.has_trailing_word
-      and clue.months == 12
-      and clue.year is not none
-      and upper.names_an_end()
-      and group_of(found, above, at).any(other => not other.has_trailing_word)
-    is_other_period = names_quarters
-      or is_apart
-      or (is_range and is_shared and upper.months is none)
-      or (is_other_length and (clue.spans_quarters or (upper.spans_quarters and not names_lengths)))
-    var whole = clue.over(if is_other_period { without_period(upper) } else { upper })
-    if clue.spans_quarters or (clue.is_to_date and clue.month is not none) {
-      whole.months_in = clue.months_in
-    }
+  // Nor does a heading that's over other columns too say when "LTM 2025" ends.
+  is_apart = clue.has_trailing_word
+    and clue.months == 12
+    and clue.year is not none
+    and upper.names_an_end()
+    and group_of(found, above, at).any(other => not other.has_trailing_word)
+  is_other_period = names_quarters
+    or is_apart
+    or (is_range and is_shared and upper.months is none)
+    or (is_other_length and (clue.spans_quarters or (upper.spans_quarters and not names_lengths)))
+  var whole = clue.over(if is_other_period { without_period(upper) } else { upper })
+  if clue.spans_quarters or (clue.is_to_date and clue.month is not none) {
+    whole.months_in = clue.months_in
+  }
 
-    // Q1, Q2 and Q3 are the parts of "Q1-Q3", but each may be "Cumulative" or "Four quarters to".
-    fits_any_quarter = upper.months_in is none and (upper.is_to_date or upper.months is not none)
-    is_overruled = marks_to_date
-      or (names_lengths and upper.speaks_of_months())
-      or (names_quarters and not (is_binding and fits_any_quarter and clue.months_in is not none))
-    if upper.spans_quarters and is_binding and not is_overruled and clue.months == 3 {
-      whole.spans_quarters = true
-    }
+  // Q1, Q2 and Q3 are the parts of "Q1-Q3", but each may be "Cumulative" or "Four quarters to".
+  fits_any_quarter = upper.months_in is none and (upper.is_to_date or upper.months is not none)
+  is_overruled = marks_to_date
+    or (names_lengths and upper.speaks_of_months())
+    or (names_quarters and not (is_binding and fits_any_quarter and clue.months_in is not none))
+  if upper.spans_quarters and is_binding and not is_overruled and clue.months == 3 {
+    whole.spans_quarters = true
+  }
 
-    whole.is_to_date =
-      clue.is_to_date or (upper.is_to_date and not upper.spans_quarters and not is_overruled)
+  whole.is_to_date =
+    clue.is_to_date or (upper.is_to_date and not upper.spans_quarters and not is_overruled)
 
-    if not upper.is_trailing { return whole }
-    if upper.has_trailing_word and not clue.has_trailing_word {
-      whole.has_trailing_word = true
+  if not upper.is_trailing { return whole }
+  if upper.has_trailing_word and not clue.has_trailing_word {
+    whole.has_trailing_word = true
 
-      // In "Rolling" over "12M", the twelve months aren't the fiscal year's.
-      if clue.months == 12 and not clue.spans_quarters { whole.months_in = none }
-    }
+    // In "Rolling" over "12M", the twelve months aren't the fiscal year's.
+    if clue.months == 12 and not clue.spans_quarters { whole.months_in = none }
+  }
 
-    trailing(whole, clue, upper, group_of(found, above, at), is_shared)
-  })
+  trailing(whole, clue, upper, group_of(found, above, at), is_shared)
 }
 
 // "Year ended June 30, 2025" doesn't date Q1 and Q2, but limits them as a title would.
@@ -292,6 +325,7 @@ pub fn is_one_date(text: Str) -> Bool {
 
 // Returns a clue for each column, or nothing if the line can't be matched up with them.
 fn across(cells: [Text], positions: [Int], setting: Setting) -> List<Clue> {
+  proved require are_over(setting.below, positions.size)
   claim result.is_empty() or result.size == positions.size
 
   if cells[1..].all(cell => clues.find_all(cell).is_empty()) {
@@ -373,6 +407,8 @@ fn lined_up(cells: [Text], positions: [Int], is_lowest: Bool) -> List<Clue> {
 // Without cells, "Cumulative" may end one heading or start the next. A column is left unclear if
 // both readings fit the table, and they differ on it.
 fn across_text(text: Str, count: Int, setting: Setting) -> List<Clue> {
+  proved require are_over(setting.below, count)
+
   all = clues.find_all(text)
   if all.any(clue => clue.has_trailing_word) {
     found = trailing_words.headings_in(text, count) else [clues.unclear_trailing_word]
@@ -424,6 +460,7 @@ pub fn fits(found: [Clue], count: Int) -> Bool { not found.is_empty() and count 
 
 // Two headings over four columns may have three and one, so the lines below have to show which.
 fn spread_over(found: [Clue], count: Int, setting: Setting) -> List<Clue> {
+  proved require are_over(setting.below, count)
   claim result.is_empty() or result.size == count
 
   if found.is_empty() or found.size >= count { return spread(found, count) }
@@ -699,7 +736,7 @@ pub fn resolve(clue: Clue, year_end: time.Month) -> (Month?, Int?) {
 
   // A change or a forecast gets none, and no end is made up for a heading that has no date.
   claim if clue.is_other { result == (none, none) }
-  claim if clue.year is none and clue.month is none { result.0 is none }
+  claim if clue.has_open_end or (clue.year is none and clue.month is none) { result.0 is none }
 
   // A trailing word gives twelve months or nothing, and only a date, quarter or half gives its end.
   claim if clue.has_trailing_word {

@@ -82,10 +82,25 @@ fn time_of(column: Clue, above: [Clue], has_years: Bool) -> Int? {
   (column.year else 0) * 12 + try column.months_in
 }
 
+// `way` has each column's heading. They come in order, and each has a column. Under every one, the
+// times rise, or else under every one they fall.
+spec fn is_way(way: [Int], times: [Int], count: Int, is_rising: Bool) -> Bool {
+  way.size == times.size
+    and way.first() == 0
+    and way.last() == count - 1
+    and every at in 1..way.size {
+      is_in_order = if is_rising { times[at - 1] < times[at] } else { times[at - 1] > times[at] }
+      way[at] == way[at - 1] + 1 or (way[at] == way[at - 1] and is_in_order)
+    }
+}
+
 // The heading that each column is under, if there's just one way for the columns to run oldest
 // first under every heading, or newest first under every one.
 pub fn only_way(times: [Int], count: Int) -> List<Int>? {
   require 0 < count < times.size
+  claim if result is some(way) {
+    is_way(way, times, count, true) or is_way(way, times, count, false)
+  }
 
   // With a heading to spare, the runs could be cut in more than one place.
   (oldest_first, newest_first) = (runs(times, true), runs(times, false))
@@ -94,8 +109,37 @@ pub fn only_way(times: [Int], count: Int) -> List<Int>? {
   if falling == count and rising > count { newest_first } else { none }
 }
 
+// No other way fits the columns than the one that's used.
+pub proof fn is_only_way(times: [Int], count: Int, other: [Int], is_rising: Bool) {
+  require 0 < count < times.size and is_way(other, times, count, is_rising)
+  claim if only_way(times, count) is some(way) { way == other }
+
+  numbers = runs(times, is_rising)
+  last = times.size - 1
+  prove every at in 0..times.size {
+    other[at] >= numbers[at] and other[last] - other[at] >= numbers[last] - numbers[at]
+  } by {
+    keeps_up(times, count, other, is_rising, 0, at)
+    keeps_up(times, count, other, is_rising, at, last)
+  }
+}
+
+// Every way starts a heading wherever a run starts.
+proof fn keeps_up(times: [Int], count: Int, way: [Int], is_rising: Bool, from: Int, to: Int) {
+  require is_way(way, times, count, is_rising) and 0 <= from <= to < times.size
+  claim way[to] - way[from] >= runs(times, is_rising)[to] - runs(times, is_rising)[from]
+
+  if from < to { keeps_up(times, count, way, is_rising, from, to - 1) }
+}
+
 // Numbers the longest runs from 0, and gives each column its run's number.
 fn runs(times: [Int], is_rising: Bool) -> List<Int> {
+  require not times.is_empty()
+  claim result.size == times.size and result[0] == 0
+  claim every at in 1..times.size {
+    result[at] == result[at - 1] + if goes_on(times, at, is_rising) { 0 } else { 1 }
+  }
+
   var numbers: List<Int> = [0]
   for at in 1..times.size {
     numbers.push(numbers[at - 1] + if goes_on(times, at, is_rising) { 0 } else { 1 })
@@ -111,6 +155,17 @@ fn goes_on(times: [Int], at: Int, is_rising: Bool) -> Bool {
 // What a line says of a column that may be under any of its headings. The column keeps only what
 // none of them could change. `own` is what the lines below say of it, and `columns` of them all.
 pub fn in_doubt(above: [Clue], own: Clue, columns: [Clue]) -> Clue {
+  // The column takes no length, date or year from any of them.
+  claim result.months is none and result.month is none and result.year is none
+
+  // It gets no end if it lacks a date or a year that one of them gives.
+  claim every heading in above {
+    if (heading.month is not none and own.month is none)
+        or (heading.year is not none and own.year is none) {
+      result.has_open_end
+    }
+  }
+
   var clue = Clue {}
   for heading in above {
     is_new = not is_accounted_for(heading, columns)

@@ -346,6 +346,11 @@ pub fn apply(parted: Parted, alone: [Clue], mixed: [Clue]) -> List<Clue> {
     }
   }
 
+  // An end that the headings leave open stays open.
+  claim every at, clue in alone {
+    if clue.has_open_end { result[at].has_open_end or result[at] == left_open(clue) }
+  }
+
   // Bare years take the one period that the titles name.
   claim if latest_of_years(parted) is some(latest)
       and one_period(parted.titles, latest) is some(period)

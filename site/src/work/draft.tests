@@ -100,3 +100,16 @@ test "a saved filing keeps its scale and periods, however its text is read now" 
     expect confirmed(draft) == expected
   }
 }
+
+test "a saved filing keeps the periods of columns that are now shared otherwise, or left open" {
+  years = each("2023 2024 2025", "2024 2023 2024")
+  text = "Year Ended December 31, Nine Months Ended September 30,\n{years}\nSales 1 2 3"
+  columns = List.filled_by(3, at => Column { end: month(12) - 12 * at, months: 12 })
+  rows = [Row { ..saved_row("Sales", "1"), cells: ["1", "2", "3"] }]
+  tables = [Table { scale: :millions, columns, rows }]
+  filing = Filing { id: 2, title: "Old", pasted: text, notation: Notation {}, tables }
+  var draft = Draft.of(Company { id: 1, profile: Profile {}, filings: [filing] }, filing)
+  expect draft.finished().1 == filing
+  draft.paste("{text}0")
+  expect draft.finished().1.tables[0].columns == columns
+}
