@@ -119,7 +119,6 @@ pub proof fn is_only_way(times: [Int], count: Int, other: [Int], is_rising: Bool
   prove every at in 0..times.size {
     other[at] >= numbers[at] and other[last] - other[at] >= numbers[last] - numbers[at]
   } by {
-    keeps_up(times, count, other, is_rising, 0, at)
     keeps_up(times, count, other, is_rising, at, last)
   }
 }
