@@ -72,7 +72,7 @@ fn read_across(lines: [List<Text>], positions: [Int], parted: Parted) -> List<He
   for at, cells in reverse lines {
     speaking = cells.filter(cell => not clues.find_all(cell).is_empty())
     if speaking.is_empty() { continue }
-    is_title = speaking.all(cell => parted.titles.has(cell) or titles.joins_periods(cell))
+    is_title = speaking.all(cell => parted.titles.has(cell) or titles.is_prose(cell))
     setting = Setting { below: headed, labels: texts[at + 1..], has_years, is_title }
     headed.insert(0, HeadingLine { cells, found: across(cells, positions, setting) })
   }
@@ -481,9 +481,11 @@ fn spread_over(found: [Clue], count: Int, setting: Setting) -> List<Clue> {
     return spread(found, count)
   }
 
-  // A last line such as "restated %" heads no columns.
+  // "% %" heads no groups, and nor does a last line such as "restated %".
   columns = stacked(setting.below, count)
-  if not (found + columns).any(Clue.names_a_time) { return spread(found, count) }
+  if not found.any(Clue.names_a_time) and (are_alike or not columns.any(Clue.names_a_time)) {
+    return spread(found, count)
+  }
 
   // A title's periods needn't be in the columns' order. It may cast doubt on a column that has its
   // own period, but lends the others none.
@@ -492,6 +494,12 @@ fn spread_over(found: [Clue], count: Int, setting: Setting) -> List<Clue> {
       has_period = columns[at].names_its_period() or is_lone_year(columns[at])
       if has_period { found[at * found.size / count] } else { for_any_column(found) else Clue {} }
     })
+  }
+
+  // "Years ended June 30, 2025 and 2024" is one heading over columns that give their own years.
+  undated = Set.of(found.map(clue => Clue { ..clue, year: none })).keys()
+  if undated is [only] and not are_alike and columns.any(own => own.year is not none) {
+    return columns.map(own => Clue { ..only, has_open_end: own.year is none })
   }
 
   if shares.times_of(columns, found, setting.has_years) is some(times)

@@ -555,3 +555,15 @@ test "in plain text, the year to date may be a heading of its own after a quarte
   expect guesses(["Q3 YTD", "2025 2024 2023"], 3)
     == ["Jan–Sep 2025", "Jan–Sep 2024", "Jan–Sep 2023"]
 }
+
+test "a date with a list of years is one heading or a title, over columns that have years" {
+  upper = "Years ended June 30, 2025 and 2024"
+  expect shared("{upper}\n|2025|2024|Change", 3) == ["Jul 2024–Jun 2025", "Jul 2023–Jun 2024", "?"]
+  expect shared("{upper}\n|2025|2024|Change|%", 4)
+    == ["Jul 2024–Jun 2025", "Jul 2023–Jun 2024", "?", "?"]
+}
+
+test "percentages in a sentence above the table aren't headings" {
+  sentence = each("Up 8%, up 5%", "Sales grew 8% as reported and 5% organically")
+  expect shared("{sentence}\n|2025|2024|2023|2022|2021", 5)[..2] == ["Jan–Dec 2025", "Jan–Dec 2024"]
+}

@@ -93,6 +93,10 @@ fn has_one_each(text: Str, count: Int, below: [Clue]) -> Bool {
   all = headings.phrases(text)
   found = all.filter(clue => not clue.is_other)
   if found.size < 2 or all.size > count or joins_periods(text) { return false }
+
+  // "Years ended June 30, 2025 and 2024" is the title of "2025 2024 Change".
+  has_years_twice = found[0].year is not none and below.any(clue => clue.year is not none)
+  if has_years_twice and not headings.fits(all, count) { return false }
   is_even = found.all(clue => clue.has_length() == found[0].has_length())
     and found.all(clue => (clue.year is none) == (found[0].year is none))
   if not is_worded(text) { return is_even }
@@ -148,6 +152,11 @@ fn is_only_a_year(clue: Clue) -> Bool {
   clue.month is none and (not clue.has_length() or clue.naming == :fy)
 }
 
+// Whether this is no line of headings, even where it wasn't set aside as a title.
+pub fn is_prose(text: Str) -> Bool {
+  joins_periods(text) or (is_worded(text) and not clues.find_all(text).any(Clue.names_a_time))
+}
+
 fn words_in(text: Str) -> List<Text> {
   metrics.plain_name(text).words().list().map(word => "{word}")
 }
@@ -166,7 +175,7 @@ fn is_other_word(word: Str) -> Bool {
 
 // As in "Q4 and FY 2025", "Fourth quarter and 2025" or "three and nine months", but not in "Years
 // ended June 30, 2025 and 2024".
-pub fn joins_periods(text: Str) -> Bool {
+fn joins_periods(text: Str) -> Bool {
   var plain = text.lower_ascii()
   for joint in ["&", "+", "/ ", " vs ", " vs. ", " versus "] {
     plain = plain.replace(joint, " and ")
