@@ -334,7 +334,7 @@ fn across(cells: [Text], positions: [Int], setting: Setting) -> List<Clue> {
     // The quarters that a sentence speaks of may not be the table's.
     is_sentence = cells[0].ends_with(".") and is_title(cells[0])
     return found.map(clue => if is_sentence and clue.spans_quarters {
-      quarters.unclear
+      Clue { ..quarters.unclear, has_open_end: clue.has_open_end }
     } else {
       clue
     })
@@ -487,8 +487,8 @@ fn spread_over(found: [Clue], count: Int, setting: Setting) -> List<Clue> {
     return spread(found, count)
   }
 
-  // A title's periods needn't be in the columns' order. It may cast doubt on a column that has its
-  // own period, but lends the others none.
+  // A title's periods needn't be in the columns' order. `titles.apply` weighs them against columns
+  // that have periods of their own, and the others take none.
   if setting.is_title {
     return List.filled_by(count, at => {
       has_period = columns[at].names_its_period() or is_lone_year(columns[at])
