@@ -140,3 +140,17 @@ test "a total that doesn't add up puts a caution on its quarters, unless that's 
   expect tab.is_visible("Acme, Jan–Mar 2026: 10.0, reported{caution}")
   expect tab.is_visible("Acme, Apr–Jun 2026: 20.0, reported{caution}")
 }
+
+test "retyping a figure in a saved filing keeps its scale and its periods" {
+  tab = pasted("$m Q3 2026 Q3 2025\nRevenue 1,234 1,100\nEBIT 20 10")
+  tab.type("Scale", "In billions")
+  tab.click("Use column 2")
+  tab.click("Confirm and save")
+  tab.click("Filings")
+  tab.click("Edit Results to Sep 2026")
+  for typed in ["1,", "1,2", "1,20", "1,200"] {
+    tab.type("Pasted tables", "$m Q3 2026 Q3 2025\nRevenue 1,234 {typed}\nEBIT 20 10")
+  }
+
+  expect tab.value("Scale") == "billions" and not tab.is_checked("Use column 2")
+}

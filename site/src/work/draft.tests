@@ -113,3 +113,20 @@ test "a saved filing keeps the periods of columns that are now shared otherwise,
   draft.paste("{text}0")
   expect draft.finished().1.tables[0].columns == columns
 }
+
+test "pasting another table above keeps the corrections" {
+  text = "$m Q3 2025\nTakings 2"
+  var draft = pasted(text)
+  draft.filing.tables[0].scale = :thousands
+  draft.filing.tables[0].map_row(0, metrics.guess("Revenue"))
+  draft.paste("$m FY24\nCapex 4\n{text}")
+  expect confirmed(draft)
+    == ["Takings, thousands, 3 to Sep 2025", "Capex, millions, 12 to Dec 2024"]
+}
+
+test "a line item stays with the second of two rows that share a name" {
+  var draft = pasted("FY25\nTotal 5\nTotal 6")
+  draft.filing.tables[0].map_row(1, metrics.guess("Revenue"))
+  draft.paste("FY25\n{each("Other 1\nTotal 5", "Other 1\nOther 2")}\nTotal 6")
+  expect mapped(draft) == ["-", "-", "Revenue"]
+}
