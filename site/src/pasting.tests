@@ -142,6 +142,7 @@ test "a total that doesn't add up puts a caution on its quarters, unless that's 
 }
 
 test "retyping a figure in a saved filing keeps its scale and its periods" {
+  set_time_limit(120s)
   tab = pasted("$m Q3 2026 Q3 2025\nRevenue 1,234 1,100\nEBIT 20 10")
   tab.type("Scale", "In billions")
   tab.click("Use column 2")

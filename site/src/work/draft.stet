@@ -1,6 +1,6 @@
 // A filing that's being pasted or edited. The page guesses all that it can, and guesses again when
 // the text, the company or its year end changes. A field that the analyst has corrected no longer
-// equals its guess, and that's how it's known to be left alone.
+// equals what was filled in, and that's how it's known to be left alone.
 import time
 
 import ../paste/headings
@@ -8,6 +8,7 @@ import ../paste/numbers { Notation }
 import ../paste/tables { PastedTable }
 import ../rules/metrics { Metric }
 import ../rules/periods
+import ./corrections { Corrections }
 import ./filings { Column, ColumnEnd, Filing, Length, Row, Table }
 import ./workspace { Company, Profile }
 
@@ -19,6 +20,7 @@ pub data Draft {
   filing: Filing,
   found: List<PastedTable> = [],
   learned: Map<Text, Metric?> = Map(),
+  corrections: Corrections = Corrections(),
 }
 
 pub fn Draft.new(company: read Company?) -> Draft {
@@ -147,18 +149,22 @@ fn Draft.guess_table(self, index: Int) -> Table {
 fn is_total(row_name: Str) -> Bool { metrics.plain_name(row_name).starts_with("total ") }
 
 fn Draft.guess_again(edit self, before: Draft) {
-  @filing.tables = List.filled_by(@found.size, index => {
-    guess = @guess_table(index)
-    confirmed = before.confirmed_table(index) else return guess
-    if before.found.get(index)?.heading != @found[index].heading { return guess }
-    with_corrections(guess, before.guess_table(index), confirmed)
-  })
+  for index in 0..before.found.size {
+    confirmed = before.confirmed_table(index) else continue
+    @corrections.record(before.found, index, before.filled_table(index), confirmed)
+  }
+
+  @filing.tables = List.filled_by(@found.size, index => @filled_table(index))
+}
+
+fn Draft.filled_table(self, index: Int) -> Table {
+  @corrections.applied_to(@found, index, @guess_table(index))
 }
 
 // A filing may have been saved by a version that split its text into other tables than are found
 // now. Then a table's rows say which saved one it was in.
 fn Draft.confirmed_table(self, index: Int) -> Table? {
-  found = try @found.get(index)
+  found = @found[index]
   if @filing.tables.size == @found.size { return @filing.tables[index] }
   saved = try @filing.tables.max_by(table => table.rows.count(row => is_among(row, found)))
   rows = saved.rows.filter(row => is_among(row, found))
@@ -167,39 +173,6 @@ fn Draft.confirmed_table(self, index: Int) -> Table? {
 
 fn is_among(row: Row, found: PastedTable) -> Bool {
   found.rows.any(other => other.name == row.name and other.cells.join("") == row.cells.join(""))
-}
-
-// Carries over each way in which `confirmed` differs from what had been guessed for it.
-fn with_corrections(take table: Table, guessed: Table, confirmed: Table) -> Table {
-  if confirmed.scale != guessed.scale { table.scale = confirmed.scale }
-  if table.columns.size == confirmed.columns.size {
-    for at, column in confirmed.columns {
-      if guessed.columns.get(at) is some(guess) {
-        table.columns[at] = corrected_column(table.columns[at], guess, column)
-      }
-    }
-  }
-
-  for at, row in confirmed.rows {
-    if guessed.rows.get(at)?.metric == row.metric { continue }
-    place = if table.rows.get(at)?.name == row.name {
-      some(at)
-    } else {
-      table.rows.find_where(other => other.name == row.name)
-    }
-
-    table.map_row(place else continue, row.metric)
-  }
-
-  table
-}
-
-fn corrected_column(fresh: Column, guessed: Column, confirmed: Column) -> Column {
-  Column {
-    ..confirmed,
-    end: if confirmed.end == guessed.end { fresh.end } else { confirmed.end },
-    months: if confirmed.months == guessed.months { fresh.months } else { confirmed.months },
-  }
 }
 
 // Reads a month that's typed, such as "Jun 2026" or "30/6/26".
