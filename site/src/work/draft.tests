@@ -130,3 +130,35 @@ test "a line item stays with the second of two rows that share a name" {
   draft.paste("FY25\n{each("Other 1\nTotal 5", "Other 1\nOther 2")}\nTotal 6")
   expect mapped(draft) == ["-", "-", "Revenue"]
 }
+
+fn next_filing(earlier: [Draft], text: Str) -> Draft {
+  var draft = pasted(text)
+  filings = earlier.map(it => it.filing).reversed()
+  draft.choose_company(Company { id: 1, profile: Profile {}, filings })
+  draft
+}
+
+test "a balance that's remembered doesn't take the cash flow statement's row of that name" {
+  (sheet, flows) = ("30 June 2025\nInventories 500\n", "H1 2025\nInventories (50)\n")
+  var first = pasted(sheet + each("", flows))
+  first.filing.tables[0].map_row(0, Metric { name: "Inventories", kind: :balance })
+  expect mapped(next_filing([first], sheet + flows)) == ["Inventories", "-"]
+  expect mapped(next_filing([first], flows + sheet)) == ["-", "Inventories"]
+  expect mapped(next_filing([first], flows)) == ["-"]
+}
+
+test "the second of two rows that share a name is remembered, and not the first" {
+  text = "FY25\nRetail\nRevenue 5\nGroup\nRevenue 9"
+  var first = pasted(text)
+  first.filing.tables[0].map_row(1, metrics.guess("Revenue"))
+  expect mapped(next_filing([first], text)) == ["-", "Revenue"]
+  expect mapped(next_filing([first], "FY26\nRevenue 9")) == ["Revenue"]
+  expect mapped(next_filing([first], "FY26\nRevenue 2\nRevenue 3\nRevenue 5")) == ["-", "-", "-"]
+}
+
+test "the row that last had a line item keeps it" {
+  text = "FY25\nSales 1\nTakings 2"
+  var second = pasted(text)
+  second.filing.tables[0].map_row(1, metrics.guess("Revenue"))
+  expect mapped(next_filing([pasted(text), second], text)) == ["-", "Revenue"]
+}
