@@ -53,3 +53,14 @@ test "a new row changes no other" (sheets: Sheets, place: u8, is_saved: Bool) {
   draft.paste(lines.flatten().join("\n"))
   expect draft.filing.rows().filter(row => row.name != "Other") == before
 }
+
+test "a saved filing's rows keep their line items beside new rows of the same names" (
+  sheets: Sheets,
+  added: Sheets,
+) {
+  lines = lines_of(sheets, 2025).flatten()
+  var draft = corrected(lines.join("\n"), sheets, true)
+  before = copy draft.filing.tables
+  draft.paste((lines_of(added, 2015).flatten() + lines).join("\n"))
+  expect draft.filing.tables[added.size..] == before
+}

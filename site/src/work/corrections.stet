@@ -34,6 +34,12 @@ pub fn Corrections.record(
   if not made.is_empty() { @made.get_or_insert(table_key(found, index), []).extend(made) }
 }
 
+// Has every row keep the line item that it has, whatever is guessed for it later.
+pub fn Corrections.keep_rows(edit self, found: [PastedTable], index: Int, rows: [Row]) {
+  edit made = @made.get_or_insert(table_key(found, index), [])
+  for at, row in rows { made.push(:row(row_key(rows, at), row.metric)) }
+}
+
 fn differences(filled: Table, confirmed: Table) -> List<Correction> {
   var found = List<Correction>()
   if confirmed.scale != filled.scale { found.push(:scale(confirmed.scale)) }

@@ -6,20 +6,20 @@ import time
 import ../paste/headings
 import ../paste/numbers { Notation }
 import ../paste/tables { PastedTable }
-import ../rules/metrics { Metric }
 import ../rules/periods
 import ./corrections { Corrections }
 import ./filings { Column, ColumnEnd, Filing, Length, Row, Table }
+import ./row_names { Remembered }
 import ./workspace { Company, Profile }
 
-// `found` has what was read for each of the filing's tables. `learned` has the line item that the
-// company's other filings give to each row name.
+// `found` has what was read for each of the filing's tables. `remembered` has the line items that
+// the company's other filings give to their rows.
 pub data Draft {
   company_id: Int? = none,
   profile: Profile = Profile {},
   filing: Filing,
   found: List<PastedTable> = [],
-  learned: Map<Text, Metric?> = Map(),
+  remembered: Remembered = Remembered([]),
   corrections: Corrections = Corrections(),
 }
 
@@ -39,7 +39,13 @@ pub fn Draft.new(company: read Company?) -> Draft {
 }
 
 pub fn Draft.of(company: Company, filing: Filing) -> Draft {
-  Draft { ..Draft(company), filing, found: tables.read(filing.pasted) }
+  var draft = Draft { ..Draft(company), filing, found: tables.read(filing.pasted) }
+  for index in 0..draft.found.size {
+    saved = draft.confirmed_table(index) else continue
+    draft.corrections.keep_rows(draft.found, index, saved.rows)
+  }
+
+  draft
 }
 
 pub fn Draft.paste(edit self, pasted: Str) {
@@ -63,7 +69,7 @@ pub fn Draft.choose_company(edit self, company: read Company?) {
   @company_id = company?.id
   @profile = company?.profile
     else Profile { year_end: @guess_year_end(), currency: @guess_currency() }
-  @learned = if company is some(known) { mappings_of(known) } else { Map() }
+  @remembered = Remembered(company?.filings else [])
   @guess_again(before)
 }
 
@@ -100,16 +106,6 @@ fn Draft.guess_decimal_comma(self) -> Bool {
   numbers.suggests_decimal_comma(@found.flat_map(table => table.rows.flat_map(row => row.cells)))
 }
 
-fn mappings_of(company: Company) -> Map<Text, Metric?> {
-  var learned = Map<Text, Metric?>()
-  for row in company.filings.flat_map(Filing.rows) {
-    edit metric = learned.get_or_insert(row.name, none)
-    if metric is none { metric = row.metric }
-  }
-
-  learned
-}
-
 fn Draft.guess_table(self, index: Int) -> Table {
   found = @found[index]
 
@@ -118,7 +114,7 @@ fn Draft.guess_table(self, index: Int) -> Table {
     @found[..=index].find_last_where(earlier => not earlier.scales.is_empty()) else index
   ].scales
   resolved = headings.resolve_all(found.columns, @profile.year_end)
-  var table = Table {
+  Table {
     scale: if scales is [only] { only } else { none },
     columns: List.filled_by(found.columns.size, at => {
       (clue, (end, months)) = (found.columns[at], resolved[at])
@@ -131,34 +127,21 @@ fn Draft.guess_table(self, index: Int) -> Table {
     }),
     rows: found.rows.map(row => Row { name: row.name, cells: row.cells, metric: none }),
   }
-
-  for at, row in found.rows {
-    metric = (@learned.get(row.name) else metrics.guess(row.name)) else continue
-
-    if row.cells.all(cell => cell.has('%')) { continue }
-
-    // The first row with a name wins, unless a total follows its parts.
-    holder: read Row? = table.rows.first_where(other => other.metric == metric)
-    if holder is some(first) and (is_total(first.name) or not is_total(row.name)) { continue }
-    table.map_row(at, metric)
-  }
-
-  table
 }
-
-fn is_total(row_name: Str) -> Bool { metrics.plain_name(row_name).starts_with("total ") }
 
 fn Draft.guess_again(edit self, before: Draft) {
-  for index in 0..before.found.size {
+  for index, filled in before.filled_tables() {
     confirmed = before.confirmed_table(index) else continue
-    @corrections.record(before.found, index, before.filled_table(index), confirmed)
+    @corrections.record(before.found, index, filled, confirmed)
   }
 
-  @filing.tables = List.filled_by(@found.size, index => @filled_table(index))
+  @filing.tables = @filled_tables()
 }
 
-fn Draft.filled_table(self, index: Int) -> Table {
-  @corrections.applied_to(@found, index, @guess_table(index))
+fn Draft.filled_tables(self) -> List<Table> {
+  var guesses = List.filled_by(@found.size, index => @guess_table(index))
+  @remembered.map_rows(edit guesses)
+  List.filled_by(guesses.size, index => @corrections.applied_to(@found, index, guesses[index]))
 }
 
 // A filing may have been saved by a version that split its text into other tables than are found

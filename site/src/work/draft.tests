@@ -1,4 +1,5 @@
 import ../rules/helpers { month }
+import ../rules/metrics
 
 fn pasted(text: Str) -> Draft {
   var draft = Draft(none)
@@ -141,7 +142,7 @@ fn next_filing(earlier: [Draft], text: Str) -> Draft {
 test "a balance that's remembered doesn't take the cash flow statement's row of that name" {
   (sheet, flows) = ("30 June 2025\nInventories 500\n", "H1 2025\nInventories (50)\n")
   var first = pasted(sheet + each("", flows))
-  first.filing.tables[0].map_row(0, Metric { name: "Inventories", kind: :balance })
+  first.filing.tables[0].map_row(0, metrics.Metric { name: "Inventories", kind: :balance })
   expect mapped(next_filing([first], sheet + flows)) == ["Inventories", "-"]
   expect mapped(next_filing([first], flows + sheet)) == ["-", "Inventories"]
   expect mapped(next_filing([first], flows)) == ["-"]
