@@ -567,3 +567,8 @@ test "percentages in a sentence above the table aren't headings" {
   sentence = each("Up 8%, up 5%", "Sales grew 8% as reported and 5% organically")
   expect shared("{sentence}\n|2025|2024|2023|2022|2021", 5)[..2] == ["Jan–Dec 2025", "Jan–Dec 2024"]
 }
+
+test "a part of a year that's named by two short years is in the year that ends in the second" {
+  expect guesses(["|Q1 24/25|H1 24-25|9M 23/24".replace("|", each("|", " "))], 3, year_end: 3)
+    == ["Apr–Jun 2024", "Apr–Sep 2024", "Apr–Dec 2023"]
+}
