@@ -102,14 +102,7 @@ pub fn find_all(text: Str) -> List<Clue> {
   var found = among(opening)
   for index, mention in mentions {
     words = words_of(plain[mention.to..mentions.get(index + 1)?.from else plain.size])
-
-    // A number after "Q1-Q3" is its year, unless it starts a date.
-    (clue, used) = if numeric_date(words) is none {
-      with_short_year(mention.clue, words, 0)
-    } else {
-      (mention.clue, 0)
-    }
-
+    (clue, used) = with_short_year(mention.clue, words, 0)
     found += [clue] + among(words[used..])
   }
 
@@ -218,9 +211,11 @@ fn short_year_at(words: [Text], at: Int) -> Int? {
   2000 + try number_at(words, at)
 }
 
+// The number after "Q1" is its year, unless it starts a date or a pair of years such as "24/25".
 fn with_short_year(clue: Clue, words: [Text], used: Int) -> Match {
   at = if word_at(words, used) == "/" { used + 1 } else { used }
   year = short_year_at(words, at) else return (clue, used)
+  if numeric_date(words[at..]) is not none { return (clue, used) }
   (Clue { ..clue, year }, at + 1)
 }
 
@@ -239,7 +234,9 @@ fn numeric_date(words: [Text]) -> Match? {
     return (Clue { year, month: time.Month.of(min(a, b)), day: max(a, b) }, 5)
   }
 
-  if b > 12 and b % 100 == (a + 1) % 100 { return (Clue { year: 2000 + b % 100, naming: :fy }, 3) }
+  if b > 12 and b % 100 == (a % 100 + 1) % 100 {
+    return (Clue { year: 2000 + b % 100, naming: :fy }, 3)
+  }
 
   (
     Clue {
