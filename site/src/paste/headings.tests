@@ -572,3 +572,19 @@ test "a part of a year that's named by two short years is in the year that ends 
   expect guesses(["|Q1 24/25|H1 24-25|9M 23/24".replace("|", each("|", " "))], 3, year_end: 3)
     == ["Apr–Jun 2024", "Apr–Sep 2024", "Apr–Dec 2023"]
 }
+
+test "months that are named with a fiscal year are in that year, and not the calendar's" {
+  lines = each(
+    "|Apr–Jun 2025/26|Jan–Mar 2025/26",
+    "|Apr-Jun FY26|Jan-Mar FY26",
+    "Apr–Jun Jan–Mar\n2025/26 2025/26",
+    "FY2026\nApr–Jun Jan–Mar",
+    "Fiscal year 2026\nQuarter ended\n|Jun 30|Mar 31",
+  )
+  expect guesses(lines.lines(), 2, year_end: 3) == ["Apr–Jun 2025", "Jan–Mar 2026"]
+}
+
+test "months under a period that has a date are no later than that date" {
+  heading = each("Year ended March 31, 2026", "Results for the year ended 31 March 2026")
+  expect guesses([heading, "|Apr–Jun|Jan–Mar"], 2) == ["Apr–Jun 2025", "Jan–Mar 2026"]
+}
