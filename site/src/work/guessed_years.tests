@@ -1,7 +1,7 @@
 // A company's quarters are drawn first, and then their year is written in some way.
 import time
 
-import ../rules/periods { Month, month_of }
+import ../rules/periods { Month, month_of, short_name }
 import ./guessed_titles { Filled, filled_in }
 
 type Quarter = Int where 1 <= it <= 4
@@ -38,4 +38,49 @@ test "a quarter is in the fiscal year that's beside it, however that's named" (
 ) {
   line = parts.map(part => "Q{part.quarter} {fiscal_name(part.year, style)}")
   expect filled_in(table([line], has_cells), year_end) == right(parts, year_end)
+}
+
+// What a quarter's own heading says, if it gives its months and no year.
+fn Part.months(self, year_end: time.Month, style: u8) -> Text {
+  end = @end(year_end)
+  [
+    "{short_name(end - 2)}–{short_name(end)}",
+    "Quarter ended {short_name(end)} 28,",
+    "13 weeks to 2 {short_name(end + 1)}",
+  ][style % 3]
+}
+
+test "months are in the fiscal year that's beside, above or below them" (
+  parts: Parts,
+  styles: (u8, u8),
+  has_cells: Bool,
+  year_end: time.Month,
+) {
+  months = parts.map(part => part.months(year_end, styles.0))
+  years = parts.map(part => fiscal_name(part.year, styles.1))
+  layout = each(0, 1, 2)
+  text = match layout {
+    0 => table([List.filled_by(parts.size, at => "{months[at]} ({years[at]})")], true)
+    1 => table([years, months], true)
+    else => table([months, years], has_cells)
+  }
+
+  expect filled_in(text, year_end) == right(parts, year_end)
+}
+
+test "months under a year that has a date are in that year, or else left open" (
+  drawn: Parts,
+  style: u8,
+  has_cells: Bool,
+  has_names: Bool,
+  year_end: time.Month,
+  chosen_end: time.Month,
+) {
+  parts = drawn.map(part => Part { ..part, year: 2025 })
+  heading = "{each("Year", "Results for the year")} ended {short_name(year_end - 1)} 28, 2025"
+  (names, months) =
+    (parts.map(part => "Q{part.quarter}"), parts.map(part => part.months(year_end, style)))
+  text = "{heading}\n{table(if has_names { [names, months].list() } else { [months] }, has_cells)}"
+  expect filled_in(text, year_end) == right(parts, year_end)
+  expect filled_in(text, chosen_end).all(period => (period.0 else 0) <= month_of(2025, year_end))
 }
