@@ -14,7 +14,8 @@ import ./scales
 // twelve months that needn't be a fiscal year. `title_end` is what a title says of a column that
 // names its part of a fiscal year. `reported_to` is the last month that the table's title covers.
 // A column `has_open_end` if its end turns on which of several headings it's under, and nothing
-// shows which.
+// shows which. A `year` that `is_fiscal`, as in "FY26", isn't the calendar year of every month in
+// it.
 pub data Clue {
   months: Int? = none,
   months_in: Int? = none,
@@ -23,6 +24,7 @@ pub data Clue {
   day: Int? = none,
   month: time.Month? = none,
   year: Int? = none,
+  is_fiscal: Bool = false,
   is_restated: Bool? = none,
   is_other: Bool = false,
   naming: Naming? = none,
@@ -45,6 +47,9 @@ pub fn Clue.speaks_of_months(self) -> Bool { @months is not none or @spans_quart
 pub fn Clue.has_length(self) -> Bool { @speaks_of_months() or @is_to_date }
 pub fn Clue.names_a_time(self) -> Bool { @has_length() or @month is not none or @year is not none }
 
+// Whether it gives its end whatever the company's year end is.
+pub fn Clue.has_own_date(self) -> Bool { @month is not none and not @is_fiscal }
+
 // Whether it names a date, or a part of the fiscal year such as "Q3". A year alone names no end.
 pub fn Clue.names_an_end(self) -> Bool { @month is not none or @months_in is not none }
 
@@ -66,6 +71,7 @@ pub fn Clue.over(self, fallback: Clue) -> Clue {
     day: dated.day,
     month: dated.month,
     year: @year else fallback.year,
+    is_fiscal: if @year is none { fallback.is_fiscal } else { @is_fiscal },
     is_restated: @is_restated else fallback.is_restated,
     is_other: @is_other or fallback.is_other,
     naming: @naming else fallback.naming,
@@ -234,9 +240,7 @@ fn numeric_date(words: [Text]) -> Match? {
     return (Clue { year, month: time.Month.of(min(a, b)), day: max(a, b) }, 5)
   }
 
-  if b > 12 and b % 100 == (a % 100 + 1) % 100 {
-    return (Clue { year: 2000 + b % 100, naming: :fy }, 3)
-  }
+  if b > 12 and b % 100 == (a % 100 + 1) % 100 { return (fiscal_year(2000 + b % 100), 3) }
 
   (
     Clue {
@@ -247,6 +251,8 @@ fn numeric_date(words: [Text]) -> Match? {
   )
 }
 
+fn fiscal_year(year: Int) -> Clue { Clue { year, is_fiscal: true, naming: :fy } }
+
 // Reads "Q3", "3Q26", "second half", "9M" and "FY26".
 fn fiscal_part(words: [Text]) -> Match? {
   if words[0] == "fy" and number_at(words, 1) is not none {
@@ -254,7 +260,7 @@ fn fiscal_part(words: [Text]) -> Match? {
       return (clue, used + 1)
     }
 
-    return (Clue { year: try (year_in(words[1]) else short_year_at(words, 1)), naming: :fy }, 2)
+    return (fiscal_year(try (year_in(words[1]) else short_year_at(words, 1))), 2)
   }
 
   (unit, count) = if words[0] is "q" | "h" {

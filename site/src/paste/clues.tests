@@ -8,7 +8,7 @@ test "a part of a fiscal year is read either way round" {
   expect find_all(each("3Q26", "Q3'26", "Third quarter 26"))
     == [Clue { months: 3, months_in: 9, year: 2026 }]
   expect find_all(each("FY26", "Fiscal 2026", "2025/26", "FY 2025-2026"))
-    == [Clue { year: 2026, naming: :fy }]
+    == [Clue { year: 2026, is_fiscal: true, naming: :fy }]
 }
 
 test "a date in digits is read unless it could be two dates" {

@@ -130,6 +130,7 @@ fn stacked(lines: [HeadingLine], count: Size) -> List<Clue> {
     for at, clue in found {
       if columns[at].month is none or dates[at].year is none { continue }
       columns[at].year = year_under_date(clue, dates[at], group_of(found, dates, at)) else continue
+      columns[at].is_fiscal = dates[at].is_fiscal
     }
 
     if found.any(clue => clue.month is not none) { dates = found }
@@ -195,6 +196,7 @@ fn one_under(found: [Clue], above: [Clue], is_binding: Bool, at: Int) -> Clue {
     or (is_range and is_shared and upper.months is none)
     or (is_other_length and (clue.spans_quarters or (upper.spans_quarters and not names_lengths)))
   var whole = clue.over(if is_other_period { without_period(upper) } else { upper })
+  if year_within(clue, upper) is some(year) { (whole.year, whole.is_fiscal) = (year, false) }
   if clue.spans_quarters or (clue.is_to_date and clue.month is not none) {
     whole.months_in = clue.months_in
   }
@@ -222,11 +224,20 @@ fn one_under(found: [Clue], above: [Clue], is_binding: Bool, at: Int) -> Clue {
   trailing(whole, clue, upper, group_of(found, above, at), is_shared)
 }
 
+// Under "Year ended March 31, 2026", a "June 30" that has no year is in 2025.
+fn year_within(clue: Clue, heading: Clue) -> Int? {
+  if clue.month is none or clue.year is not none { return none }
+  if not heading.has_length() or not heading.has_own_date() { return none }
+  year = try heading.year
+  year + ((try end_of(heading, 12)) - (try end_of(Clue { ..clue, year }, 12))).floor_div(12)
+}
+
 // "Year ended June 30, 2025" doesn't date Q1 and Q2, but limits them as a title would.
 fn without_period(heading: Clue) -> Clue {
   says_end = heading.has_length() and heading.month is not none and heading.year is not none
   Clue {
     year: heading.year,
+    is_fiscal: heading.is_fiscal or (says_end and heading.months == 12),
     reported_to: if says_end { end_of(heading, 12) } else { none },
     has_open_end: heading.has_open_end,
   }
@@ -650,24 +661,24 @@ fn continues(phrase: Clue, clue: Clue, to_date: Placing) -> Bool {
 pub fn resolve_all(columns: [Clue], year_end: time.Month) -> List<(Month?, Int?)> {
   claim result.size == columns.size
   spec is_confirmed = any clue in columns { ends_when_said(clue, year_end) }
-  spec are_in_time = every clue in columns { clue.month is not none or is_in_time(clue, year_end) }
+  spec are_in_time = every clue in columns { clue.has_own_date() or is_in_time(clue, year_end) }
   claim every at, period in result {
     is_titled_rightly = columns[at].title_end is none or is_confirmed
-    is_filled = is_titled_rightly and (columns[at].month is not none or are_in_time)
+    is_filled = is_titled_rightly and (columns[at].has_own_date() or are_in_time)
     period == if is_filled { resolve(columns[at], year_end) } else { (none, none) }
   }
 
   // Only a column with a date of its own ends after the months that its title reports on.
   claim every at, period in result {
     if period.0 is some(end) and columns[at].reported_to is some(last) {
-      end <= last or columns[at].month is not none
+      end <= last or columns[at].has_own_date()
     }
   }
 
   agrees = columns.any(clue => ends_as_titled(clue, year_end))
   overruns = columns.any(clue => ends_too_late(clue, year_end))
   columns.map(
-    clue => if (clue.title_end is none or agrees) and not (overruns and clue.month is none) {
+    clue => if (clue.title_end is none or agrees) and (clue.has_own_date() or not overruns) {
       resolve(clue, year_end)
     } else {
       (none, none)
@@ -683,7 +694,7 @@ spec fn is_in_time(clue: Clue, year_end: time.Month) -> Bool {
 
 // A forecast has no end, and so is never too late.
 fn ends_too_late(clue: Clue, year_end: time.Month) -> Bool {
-  clue.month is none
+  not clue.has_own_date()
     and clue.reported_to is some(last)
     and resolve(clue, year_end).0 is some(end)
     and end > last
@@ -715,8 +726,15 @@ pub spec fn stated_period(clue: Clue, year_end: time.Month) -> (Int, Int?)? {
   year_start = (year - 1) * 12 + year_end - 1
   match (clue.month, clue.months_in) {
     // "Nine months ended September 30, 2025" and "YTD September 2025" go to the nearest month end.
+    // "Apr–Jun 2025/26" ends in the June of that fiscal year.
     (some(month), _) => {
-      end = year * 12 + month - if clue.day is some(day) and day < 15 { 2 } else { 1 }
+      dated = year * 12 + month - if clue.day is some(day) and day < 15 { 2 } else { 1 }
+      end = if clue.is_fiscal {
+        year_start + (dated - year_start - 1).floor_mod(12) + 1
+      } else {
+        dated
+      }
+
       since_start = (end - year_start - 1).floor_mod(12) + 1
       if not is_to_date { return (end, clue.months) }
       if (clue.months_in else since_start) == since_start { (end, since_start) } else { none }
@@ -784,7 +802,9 @@ pub fn end_of(clue: Clue, year_end: time.Month) -> Month? {
   if clue.month is some(month) {
     // A year of 52 weeks that closes on 2 February belongs to January.
     if clue.year is some(year) {
-      return month_of(year, month) - if (clue.day else 31) < 15 { 1 } else { 0 }
+      end = month_of(year, month) - if (clue.day else 31) < 15 { 1 } else { 0 }
+      last = month_of(year, year_end)
+      return if clue.is_fiscal { last - (last - end).floor_mod(12) } else { end }
     }
 
     // With no year in sight, "Mar 26" has one, but "Mar 31" is only a day.

@@ -68,6 +68,7 @@ pub fn times_of(columns: [Clue], above: [Clue], has_years: Bool) -> List<Int>? {
 
 fn time_of(column: Clue, above: [Clue], has_years: Bool) -> Int? {
   if column.month is not none {
+    if column.is_fiscal { return none }
     if column.year is not none or not has_years { return headings.end_of(column, 12) }
 
     // Only a calendar year is known to start with January. Any one will do for the order.
