@@ -588,3 +588,9 @@ test "months under a period that has a date are no later than that date" {
   heading = each("Year ended March 31, 2026", "Results for the year ended 31 March 2026")
   expect guesses([heading, "|Apr–Jun|Jan–Mar"], 2) == ["Apr–Jun 2025", "Jan–Mar 2026"]
 }
+
+test "a year with an apostrophe is no day, whatever else gives a year or a day" {
+  lines =
+    each("Annual report 2025\n|Mar'25|Dec'24", "2025\nMar ’25 Dec ’24", "Mar 29, '25 Dec 28, '24")
+  expect guesses(lines.lines(), 2) == ["at Mar 2025", "at Dec 2024"]
+}
