@@ -84,3 +84,30 @@ test "months under a year that has a date are in that year, or else left open" (
   expect filled_in(text, year_end) == right(parts, year_end)
   expect filled_in(text, chosen_end).all(period => (period.0 else 0) <= month_of(2025, year_end))
 }
+
+test "a date whose year has an apostrophe is read as it is with the whole year" (
+  parts: Parts,
+  style: u8,
+  above: u8,
+  has_cells: Bool,
+  year_end: time.Month,
+) {
+  wording = ["@#", "@ #", "@ 28, #", "28 @ #", "@. 2, #"][style % 5]
+  title = [
+    "",
+    "Annual report 2025",
+    "Quarter ended",
+    "Results for the year ended 30 June 2025",
+  ][above % 4]
+  var texts = List<Text>()
+  for mark in ["20", each("'", "’")] {
+    line = parts.map(
+      part => wording
+        .replace("@", short_name(part.end(year_end)))
+        .replace("#", "{mark}{part.year % 100}")
+    )
+    texts.push("{title}\n{table([line], has_cells)}")
+  }
+
+  expect filled_in(texts[1], year_end) == filled_in(texts[0], year_end)
+}
