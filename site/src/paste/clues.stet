@@ -91,6 +91,7 @@ pub fn year_in(word: Str) -> Int? {
 pub fn find_all(text: Str) -> List<Clue> {
   var plain = text.lower_ascii()
   for dash in ["–", "—", "−", "‐", "‑", "‒", "~", "--", ".."] { plain = plain.replace(dash, "-") }
+  plain = plain.replace("’", "'").replace("‘", "'")
 
   // In "Quarterly report Q1-Q3", the first word gives no length.
   if plain.contains("quarterly") and not quarters.find_all(plain).is_empty() {
@@ -175,13 +176,15 @@ const spellings: List<(Text, Text)> = [
 ]
 
 // Letters and digits come apart, so "1Q26" is three words. A "/" stands for any mark between two
-// digits, and "to" for a dash after a month.
+// digits, and "to" for a dash after a month. "Dec'24" gets its whole year, which can't pass for a
+// day.
 fn words_of(text: Str) -> List<Text> {
   bytes = text.bytes
   var spaced = ""
   for at, byte in bytes {
     (before, after) = (bytes.get(at - 1) else ' ', bytes.get(at + 1) else ' ')
     if byte.is_digit() != before.is_digit() { spaced.push(' ') }
+    if before == '\'' and is_two_digits(bytes[at..]) and ends_in_date(spaced) { spaced.add("20") }
     match byte {
       'a'..='z' | '0'..='9' => spaced.push(byte)
       '-' | '/' | '.' if before.is_digit() and after.is_digit() => spaced.add("/")
@@ -194,6 +197,18 @@ fn words_of(text: Str) -> List<Text> {
   var plain = spaced.words().list().join(" ")
   for (long, short) in spellings { plain = plain.replace(long, short) }
   plain.words().list().filter(word => word is not "st" | "nd" | "rd" | "th").map(word => "{word}")
+}
+
+fn is_two_digits(bytes: [u8]) -> Bool {
+  (bytes.find_where(byte => not byte.is_digit()) else bytes.size) == 2
+}
+
+// As "Dec" and "Dec 28" do.
+fn ends_in_date(text: Str) -> Bool {
+  words = text.words().list()
+  last = words.last() else return false
+  month_in(if last.parse_digits(10) is none { last } else { words.get(words.size - 2) else "" })
+    is not none
 }
 
 pub fn month_in(word: Str) -> time.Month? {
