@@ -594,3 +594,9 @@ test "a year with an apostrophe is no day, whatever else gives a year or a day" 
     each("Annual report 2025\n|Mar'25|Dec'24", "2025\nMar ’25 Dec ’24", "Mar 29, '25 Dec 28, '24")
   expect guesses(lines.lines(), 2) == ["at Mar 2025", "at Dec 2024"]
 }
+
+test "a title's year to date doesn't lengthen a dated quarter" {
+  title = each("Q3 and YTD 2025", "Acme Reports Third Quarter and Year-to-Date Results")
+  lines = each("Three months ended September 30,\n2025 2024", "|Sep 30, 2025|Sep 30, 2024")
+  expect guesses("{title}\n{lines}".lines(), 2) == ["at Sep 2025", "at Sep 2024"]
+}
