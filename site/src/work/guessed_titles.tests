@@ -439,3 +439,32 @@ test "a title's period and its day of publication aren't two columns' headings" 
   title = "Interim report {each("First Half 2020", "Quarter 2021")} | 1 January 2020"
   expect filled_in("{title}\nIncome statement, $m FY2020 Q1 FY2020\nSales 1 2", 1) == left_open(2)
 }
+
+test "under any title, a column with a length and a date is read as it is alone, or has no length" (
+  parts: Parts,
+  layout: Layout,
+  style: u8,
+  named: (u8, u8, Year),
+  date: (Year, time.Month, Day, u8),
+  year_end: time.Month,
+) {
+  periods_named = title_periods + ["YTD", "Year to date"]
+  title = titles[style % titles.size]
+    .replace("<", periods_named[named.0 % periods_named.size])
+    .replace(">", periods_named[named.1 % periods_named.size])
+    .replace("#", "{named.2}")
+    .replace("@", date_text(month_of(date.0, date.1), date.2, date.3))
+  lengths = parts.map(part => "{part.count * 3} months ended")
+  dates = parts.map(part => date_text(part.end(year_end), 28, 1))
+  heading = if layout.is_stacked {
+    layout.row("", lengths) + layout.row("$m", dates)
+  } else {
+    layout.row("$m", List.filled_by(parts.size, at => "{lengths[at]} {dates[at]}"))
+  }
+
+  filled = filled_in("{title}\n{heading}{layout.row("Sales", parts.map(_ => "500"))}", year_end)
+  expect filled.size == parts.size
+  for at, period in right(parts, year_end) {
+    expect filled[at] == period or filled[at] == (period.0, none) or filled[at] == (none, none)
+  }
+}
