@@ -407,9 +407,22 @@ pub fn apply(parted: Parted, alone: [Clue], mixed: [Clue]) -> List<Clue> {
   } else if alone[at].spans_quarters and changes_length(mixed[at], alone[at]) {
     // A title's date between "LTM" and "Q3" would make one quarter of that year.
     left_open(alone[at])
+  } else if mixed[at].is_to_date and not alone[at].is_to_date {
+    under_to_date(alone[at], mixed[at], parted.titles)
   } else {
     mixed[at]
   })
+}
+
+// A title's "year to date" gives a length only to a column that has none, and only if the title
+// names no other period. "Cumulative" by itself counts for a quarter too.
+fn under_to_date(alone: Clue, mixed: Clue, titles: [Text]) -> Clue {
+  claim if alone.spans_quarters and not changes_length(mixed, alone) { keeps_length(result, alone) }
+
+  is_meant = not alone.speaks_of_months() or titles.any(title => clues.says_cumulative(title))
+  if is_meant and not titles.any(title => joins_periods(title)) { return mixed }
+  months = if (alone.months else 0) > 3 { alone.months } else { none }
+  Clue { ..mixed, months, is_to_date: false, spans_quarters: alone.spans_quarters or months is none }
 }
 
 fn changes_length(mixed: Clue, alone: Clue) -> Bool {
