@@ -600,3 +600,13 @@ test "a title's year to date doesn't lengthen a dated quarter" {
   lines = each("Three months ended September 30,\n2025 2024", "|Sep 30, 2025|Sep 30, 2024")
   expect guesses("{title}\n{lines}".lines(), 2) == ["at Sep 2025", "at Sep 2024"]
 }
+
+test "a sentence about growth doesn't make the columns under it into changes" {
+  sentence = each(
+    "Sales grew 8% and margins 5%.",
+    "Sales grew 8 % in 2025.",
+    "Strong growth in the third quarter",
+  )
+  expect guesses([sentence, "|Quarter ended Sep 30, 2025|Quarter ended Sep 30, 2024"], 2)
+    == ["Jul–Sep 2025", "Jul–Sep 2024"]
+}
