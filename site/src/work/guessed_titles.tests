@@ -468,3 +468,33 @@ test "under any title, a column with a length and a date is read as it is alone,
     expect filled[at] == period or filled[at] == (period.0, none) or filled[at] == (none, none)
   }
 }
+
+// In a wording, "<" is a change and ">" is a period.
+const sentences: List<Text> = [
+  "Sales had < and margins <.",
+  "Sales had < in >.",
+  "Record > brings <",
+  "Acme reports < in >, and < in orders",
+  "Sales had < in > and < in >.",
+  "Highlights: <\nOrders had <, with < abroad",
+]
+
+test "no sentence or title unticks a column" (
+  parts: Parts,
+  layout: Layout,
+  styles: (u8, u8, u8),
+  is_dated: Bool,
+) {
+  change = ["8%", "8 %", "7.5%", "strong growth", "no change", "8% YoY"][styles.1 % 6]
+  period = ["2025", "the quarter", "Q3 2025", "September"][styles.2 % 4]
+  above = sentences[styles.0 % sentences.size].replace("<", change).replace(">", period)
+  table = if is_dated {
+    layout.row("$m", parts.map(part => date_text(part.end(12), 30, 0)))
+      + layout.row("Cash", parts.map(_ => "500"))
+  } else {
+    layout.table(parts)
+  }
+
+  expect pasted("{above}\n{table}").filing.tables
+    .all(it => it.columns.all(column => column.is_used))
+}
