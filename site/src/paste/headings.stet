@@ -427,7 +427,12 @@ fn across_text(text: Str, count: Int, setting: Setting) -> List<Clue> {
   }
 
   if has_two_readings(all) { return List.filled(count, quarters.unclear) }
-  usual = phrases(text)
+
+  // The growth that a title or a sentence speaks of is no column's. But "As previously reported
+  // Adjustments As restated" only looks like one.
+  is_comment =
+    titles.is_sentence(text) or (setting.is_title and not all.any(clue => clue.is_restated == true))
+  usual = phrases(text).filter(clue => not (is_comment and clue.is_other))
 
   // "Q3 YTD" is one heading, but "Quarter ended Year to date" may be two.
   may_be_two = not setting.is_title

@@ -157,6 +157,12 @@ pub fn is_prose(text: Str) -> Bool {
   joins_periods(text) or (is_worded(text) and not clues.find_all(text).any(Clue.names_a_time))
 }
 
+// The point after "% chg." ends no sentence.
+pub fn is_sentence(text: Str) -> Bool {
+  last = text.strip_suffix(".")?.words().list().last() else return false
+  is_worded(text) and (last.size > 4 or last.bytes.any(byte => byte.is_digit()))
+}
+
 fn words_in(text: Str) -> List<Text> {
   metrics.plain_name(text).words().list().map(word => "{word}")
 }
