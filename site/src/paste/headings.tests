@@ -610,3 +610,11 @@ test "a sentence about growth doesn't make the columns under it into changes" {
   expect guesses([sentence, "|Quarter ended Sep 30, 2025|Quarter ended Sep 30, 2024"], 2)
     == ["Jul–Sep 2025", "Jul–Sep 2024"]
 }
+
+test "a budget or a forecast isn't filled in as a result" {
+  word = each("Budget", "Estimate", "Outlook", "Forecast")
+  expect guesses(["|Q3 2025|Q4 2025 {word}"], 2) == ["Jul–Sep 2025", "?"]
+  expect guesses(["|Q3 2025|Q4 2025", "|Actual|{word}"], 2) == ["Jul–Sep 2025", "?"]
+  expect guesses(["Q3 2025 Q4 2025", "Actual {word}"], 2) == ["?", "?"]
+  expect guesses([each("|{word}", "{word}"), "|FY26|FY27"], 2) == ["?", "?"]
+}
