@@ -111,3 +111,33 @@ test "a date whose year has an apostrophe is read as it is with the whole year" 
 
   expect filled_in(texts[1], year_end) == filled_in(texts[0], year_end)
 }
+
+const forecasts: List<Text> = [
+  "Budget", "Estimate", "Est.", "Estimated", "Plan", "Outlook", "Target", "Consensus", "Projected",
+  "Forecast", "Guidance",
+]
+
+test "a column that's marked as a forecast gets no end, and the others get their own or none" (
+  drawn: List<(Part, Bool)>,
+  word: u8,
+  says_actual: Bool,
+  has_cells: Bool,
+) {
+  columns = drawn.first_items(4)
+  if columns.is_empty() { return }
+  other = if says_actual { "Actual" } else { "" }
+  marks: List<Text> =
+    columns.map(column => if column.1 { forecasts[word % forecasts.size] } else { other })
+  names = columns.map(column => "Q{column.0.quarter} {column.0.year}")
+  lines: List<List<Text>> = match each(0, 1, 2) {
+    0 => [marks, names]
+    1 => [names, marks]
+    else => [List.filled_by(names.size, at => "{names[at]} {marks[at]}")]
+  }
+
+  filled = filled_in(table(lines, has_cells), 12)
+  expect filled.size == columns.size
+  for at, (part, is_forecast) in columns {
+    expect filled[at].0 is none or (not is_forecast and filled[at].0 == part.end(12))
+  }
+}
