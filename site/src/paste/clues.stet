@@ -389,10 +389,19 @@ pub fn has_other_words(text: Str) -> Bool {
 }
 
 fn is_other_word(word: Str) -> Bool {
-  is_filler = word is "ended" | "ending" | "through" | "period" | "unaudited" | "actual"
+  is_filler = word is "ended" | "ending" | "through" | "period" | "unaudited" | "actual" | "actuals"
     | "trailing" | "rolling" | "consecutive"
   is_clue = is_cumulative(word) or month_in(word) is not none or single_word([word]) is not none
   word.size > 4 and not is_filler and not is_clue and not scales.is_unit(word)
+}
+
+pub fn says_forecast(text: Str) -> Bool {
+  words_of(text.lower_ascii()).any(word => is_forecast(word))
+}
+
+fn is_forecast(word: Str) -> Bool {
+  word is "forecast" | "guidance" | "outlook" | "budget" | "plan" | "target" | "consensus"
+    | "projected" | "estimate" | "estimated" | "est"
 }
 
 fn single_word(words: [Text]) -> Match? {
@@ -406,9 +415,8 @@ fn single_word(words: [Text]) -> Match? {
     "reported" => Clue { is_restated: false }
     "adjustment" | "adjustments" => Clue { is_other: true }
     "%" if word_at(words, 1) == "change" => return none
-    "%" | "change" | "variance" | "growth" | "yoy" | "e" | "f" | "forecast" | "guidance" => Clue {
-      is_other: true,
-    }
+    "%" | "change" | "variance" | "growth" | "yoy" | "e" | "f" => Clue { is_other: true }
+    word if is_forecast(word) => Clue { is_other: true }
     else => return none
   }
 

@@ -74,7 +74,17 @@ fn read_across(lines: [List<Text>], positions: [Int], parted: Parted) -> List<He
     if speaking.is_empty() { continue }
     is_title = speaking.all(cell => parted.titles.has(cell) or titles.is_prose(cell))
     setting = Setting { below: headed, labels: texts[at + 1..], has_years, is_title }
-    headed.insert(0, HeadingLine { cells, found: across(cells, positions, setting) })
+    var found = across(cells, positions, setting)
+
+    // A forecast that falls to no column may be any of them.
+    if not is_title and clues.says_forecast(texts[at]) and not found.any(clue => clue.is_other) {
+      found = List.filled_by(positions.size, column => Clue {
+        ..found.get(column) else Clue {},
+        has_open_end: true,
+      })
+    }
+
+    headed.insert(0, HeadingLine { cells, found })
   }
 
   headed
@@ -239,6 +249,7 @@ fn without_period(heading: Clue) -> Clue {
     year: heading.year,
     is_fiscal: heading.is_fiscal or (says_end and heading.months == 12),
     reported_to: if says_end { end_of(heading, 12) } else { none },
+    is_other: heading.is_other,
     has_open_end: heading.has_open_end,
   }
 }

@@ -67,9 +67,10 @@ fn names_columns(cells: [Text]) -> Bool {
     return true
   }
 
-  // The words of a row's name are in the first cell. Asides and numbers aren't counted.
+  // The words of a row's name are in the first cell. Asides and numbers aren't counted, and nor
+  // is the "plan" of "Share option plan 2020" a forecast.
   words = metrics.plain_name(cells[0]).words().list().size
-  dates >= 1 and words <= found.size * 2
+  dates >= 1 and words <= (found.size - if clues.says_forecast(cells[0]) { 1 } else { 0 }) * 2
 }
 
 // Takes out the column of references to the notes, which would pass for figures.

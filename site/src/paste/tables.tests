@@ -38,6 +38,8 @@ test "a second statement gets its own columns, but a year in a row's name doesn'
   expect rows_of(pasted) == [["Revenue=2025|2026", "Interest=5|6"], ["Cash=70|80"], ["Capex=1|2"]]
 }
 
+expect rows_of("FY26\nRevenue 5\nShare option plan 2020\nCosts 4") == [["Revenue=5", "Costs=4"]]
+
 test "references to notes aren't figures" {
   pasted = each(
     "2026 2025\nNote £m £m\nRevenue 3 500 400\nEBIT 50 40",
