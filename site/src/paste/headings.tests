@@ -618,3 +618,8 @@ test "a budget or a forecast isn't filled in as a result" {
   expect guesses(["Q3 2025 Q4 2025", "Actual {word}"], 2) == ["?", "?"]
   expect guesses([each("|{word}", "{word}"), "|FY26|FY27"], 2) == ["?", "?"]
 }
+
+test "bare years aren't put a year early by a title whose year ends in the next" {
+  expect guesses(["Year ended January 3, 2026", "2025 2024"], 2) == ["Jan–Dec 2025", "Jan–Dec 2024"]
+  expect guesses(["Fiscal year ended February 1, 2025", "2024 2023"], 2) == ["?", "?"]
+}
