@@ -498,3 +498,25 @@ test "no sentence or title unticks a column" (
   expect pasted("{above}\n{table}").filing.tables
     .all(it => it.columns.all(column => column.is_used))
 }
+
+test "the latest of some bare years ends when their title says, or else they're left open" (
+  layout: Layout,
+  count: Quarter,
+  ended: (Bool, time.Month),
+  is_just_after: Bool,
+  date_style: u8,
+  year_end: time.Month,
+) {
+  end = month_of(if ended.0 { 2026 } else { 2025 }, ended.1)
+  date = if is_just_after {
+    date_text(end + 1, 2, date_style)
+  } else {
+    date_text(end, 27, date_style)
+  }
+
+  title = each("Year ended", "Results for the quarter ended")
+  filled = filled_in("{title} {date}\n{layout.years("#", count)}", year_end)
+  expect filled == left_open(count)
+    or filled.map(it => it.0) == List.filled_by(count, at => some(end - 12 * at))
+  expect year_of(end) > 2025 or filled[0].0 == end
+}
