@@ -458,8 +458,8 @@ fn trails_no_column(title: Str, count: Int) -> Bool {
   found.size != 1 and found.size != count
 }
 
-// What the titles say of the period, or none if they name several. A date after the columns'
-// `latest` year is the day of publication, unless it's said to end the period.
+// What the titles say of the period, or none if they name several, or one that ends after the
+// columns' `latest` year. Any other date after that year is the day of publication.
 fn one_period(titles: [Text], latest: Int) -> Clue? {
   if joins_periods(titles.join(" ")) { return none }
   var found = List<Clue>()
@@ -478,7 +478,8 @@ fn one_period(titles: [Text], latest: Int) -> Clue? {
   }
 
   var period = Clue {}
-  for clue in found {
+  for said in found {
+    clue = try within_year(said, latest)
     if differ(clue.months, period.months)
         or differ(clue.months_in, period.months_in)
         or differ(clue.month, period.month) {
@@ -489,6 +490,13 @@ fn one_period(titles: [Text], latest: Int) -> Clue? {
   }
 
   Clue { ..period, year: none, is_restated: none, is_other: false }
+}
+
+// A year of whole weeks that closes on 3 January 2026 is still that of December 2025.
+fn within_year(clue: Clue, latest: Int) -> Clue? {
+  if not clue.has_own_date() or (clue.year else latest) <= latest { return clue }
+  is_new_year = headings.end_of(clue, 12) == month_of(latest, 12)
+  if is_new_year { Clue { ..clue, month: 12, day: none } } else { none }
 }
 
 fn differ<T: Equal>(a: T?, b: T?) -> Bool { a is not none and b is not none and a != b }
