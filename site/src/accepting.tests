@@ -505,3 +505,16 @@ test "headings get equal shares of columns that repeat themselves" {
   expect exported(tab)
     == ["Revenue, Jul–Sep 2024: 270 reported", "Revenue, Jul–Sep 2025: 290 reported"]
 }
+
+test "a table of restated figures wins over the originals in the same filing" {
+  table = "$m\tQ1 2025\tQ2 2025\nSales"
+  text = "As previously reported\n{table}\t50\t40\nAs restated\n{table}\t30\t20"
+  expect exported(pasted_with(each("\t", " "), text))
+    == ["Revenue, Jan–Mar 2025: 30 reported", "Revenue, Apr–Jun 2025: 20 reported"]
+}
+
+test "a column can be marked as restated where its original is in another table" {
+  tab = pasted("$m FY25\nSales 50\nAmended\n$m Q1 2026 FY25\nSales 9 30")
+  tab.click("Column 2 is restated")
+  expect exported(tab).has("Revenue, Jan–Dec 2025: 30 reported")
+}
