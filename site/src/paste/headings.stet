@@ -249,6 +249,7 @@ fn without_period(heading: Clue) -> Clue {
     year: heading.year,
     is_fiscal: heading.is_fiscal or (says_end and heading.months == 12),
     reported_to: if says_end { end_of(heading, 12) } else { none },
+    is_restated: heading.is_restated,
     is_other: heading.is_other,
     has_open_end: heading.has_open_end,
   }
@@ -542,9 +543,7 @@ fn spread_over(found: [Clue], count: Int, setting: Setting) -> List<Clue> {
 fn spread(found: [Clue], count: Int) -> List<Clue> {
   claim result.is_empty() or result.size == count
 
-  if found is [only] {
-    return List.filled(count, Clue { ..only, is_restated: none, is_other: false })
-  }
+  if found is [only] { return List.filled(count, Clue { ..only, is_other: false }) }
 
   if fits(found, count) {
     return List.filled_by(count, at => found[at * found.size / count])

@@ -177,6 +177,7 @@ view Confirming(edit draft: Draft) {
       <Mapping
         sheet={edit @draft.filing.tables[index]}
         number={index + 1}
+        are_repeated={@draft.filing.repeated_columns(index)}
         notation={@draft.filing.notation}
         year_end={@draft.profile.year_end}
       />

@@ -16,7 +16,7 @@ import ./listing
 data SheetRow { place: Int, name: Text }
 pub SheetRow is fields.Fields
 
-pub view Mapping(edit sheet: Table, number: Int, notation: Notation, year_end: time.Month) {
+pub view Mapping(edit sheet: Table, number: Int, are_repeated: [Bool], notation: Notation, year_end: time.Month) {
   live rows =
     List.filled_by(@sheet.rows.size, place => SheetRow { place, name: @sheet.rows[place].name })
   live columns = [
@@ -50,7 +50,7 @@ pub view Mapping(edit sheet: Table, number: Int, notation: Notation, year_end: t
                 column={edit @sheet.columns[at]}
                 name={column.label}
                 year_end={year_end}
-                has_twin={not @sheet.twins(at).is_empty()}
+                is_repeated={are_repeated.get(at) == true}
                 has_problem={checks.column_problem(@sheet, at) is not none}
               />
             }
@@ -88,7 +88,7 @@ view ColumnHead(
   edit column: Column,
   name: Str,
   year_end: time.Month,
-  has_twin: Bool,
+  is_repeated: Bool,
   has_problem: Bool,
 ) {
   <div class="head" class.problem={has_problem}>
@@ -109,7 +109,7 @@ view ColumnHead(
       value={@column.end.map(end => month_text(end)) else ""}
       on.change={@column.end = draft.typed_end(value)}
     />
-    if has_twin and @column.is_used {
+    if is_repeated and @column.is_used {
       <label>
         <input type="checkbox" aria-label="{name} is restated" checked={edit @column.is_restated}/>
         "Restated"

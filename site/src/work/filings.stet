@@ -38,6 +38,17 @@ pub fn Table.twins(self, at: Int) -> List<Column> {
   )
 }
 
+// Whether each of a table's columns has the same period as another in use, in that table or in one
+// that shares a line item with it. Either may then be the other's restatement.
+pub fn Filing.repeated_columns(self, index: Int) -> List<Bool> {
+  own = @tables.get(index) else return []
+  items = own.rows.filter_map(row => row.metric)
+  others = (@tables[..index] + @tables[index + 1..])
+    .filter(table => table.rows.any(row => row.metric is some(metric) and items.has(metric)))
+  together = Table { scale: none, columns: own.columns + others.flat_map(it => it.columns), rows: [] }
+  List.filled_by(own.columns.size, at => not together.twins(at).is_empty())
+}
+
 // `rank` is the filing's place among its company's, counted from the oldest.
 pub fn Filing.readings(self, metric: Metric, rank: Int) -> List<Reading> {
   // There's a reading for each of the line item's numbers, and no other.

@@ -31,6 +31,8 @@ test "each restated figure outranks its original, wherever the table says so" (
   is_first: Bool,
   marks_original: Bool,
 ) {
+  // Without cells, a word in the corner may be the first column's alone.
+  if drawn.place == :corner and not drawn.has_cells and drawn.count > 1 { return }
   restated = drawn.table(each("As restated", "(Restated)", "Recast"), 700)
   original = drawn.table(if marks_original { "As reported" } else { "" }, 500)
   filing = pasted(if is_first { restated + original } else { original + restated }).filing
