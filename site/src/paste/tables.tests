@@ -112,3 +112,11 @@ test "the short year of a plain heading's last column isn't a figure" {
   expect rows_of("Q4 2025 Results\n{name} 25\nProfit for the year 12")
     == [["Profit for the year=12"]]
 }
+
+test "rows under another length, scale or restatement don't pass for those above" {
+  (above, below) = ("$m Q3 2025\nRevenue 5", "Capex 7")
+  between = each("Year to date", "Nine months", "(in thousands)", "As restated")
+  expect rows_of("{above}\n{between}\n{below}") == [["Revenue=5"], ["Capex=7"]]
+  expect rows_of("{above}\n{each("Cash flow, $m", "Profit for the year")}\n{below}")
+    == [["Revenue=5", "Capex=7"]]
+}
