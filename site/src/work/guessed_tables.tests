@@ -1,0 +1,25 @@
+// Two groups of rows are drawn, each with its own scale and length, and only what differs is said
+// between them.
+import ../rules/amounts { Scale }
+import ./guessed_titles { pasted }
+
+const lengths: List<(Text, Int)> = [
+  ("Three months", 3), ("Third quarter", 3), ("Quarter", 3), ("Nine months", 9), ("9M", 9),
+  ("Year to date", 9), ("YTD", 9), ("39 weeks", 9), ("Last twelve months", 12),
+]
+
+test "a row never takes a scale or a length that a line between them has replaced" (
+  scales: (Scale, Scale),
+  length: u8,
+  says_length: Bool,
+  has_cells: Bool,
+) {
+  if scales.0 == :units or scales.1 == :units { return }
+  (name, months) = if says_length { lengths[length % lengths.size] } else { ("", 3) }
+  unit = if scales.1 == scales.0 { "" } else { "(in {scales.1.name})" }
+  text = "(in {scales.0.name})\tQ3 2025\tQ3 2024\nSales\t5\t4\n{name} {unit}\nCapex\t7\t6"
+  table = pasted(text.replace("\t", if has_cells { "\t" } else { " " })).filing.tables.last()
+    else panic("it has rows")
+  expect table.scale == scales.1
+  expect table.columns.all(column => column.end is none or column.months == months)
+}
