@@ -22,7 +22,7 @@ pub data PastedTable {
   unplaced: List<Text>,
 }
 
-data Block { loose_number: Text, heading: List<List<Text>>, rows: List<RawRow> }
+data Block { scales: List<Scale>, heading: List<List<Text>>, rows: List<RawRow> }
 
 pub fn read(pasted: Str) -> List<PastedTable> {
   var blocks = List<Block>(), above = List<List<Text>>()
@@ -30,11 +30,7 @@ pub fn read(pasted: Str) -> List<PastedTable> {
     match line {
       :words(cells) => above.push(cells)
       :row(row) => {
-        if blocks.is_empty() or above.any(cells => names_columns(cells)) {
-          loose_number = loose_number_in(blocks.last()?.rows.last()) else ""
-          blocks.push(Block { loose_number, heading: above, rows: [] })
-        }
-
+        if new_block(blocks, above) is some(block) { blocks.push(block) }
         blocks[blocks.size - 1].rows.push(row)
         above = []
       }
@@ -42,6 +38,20 @@ pub fn read(pasted: Str) -> List<PastedTable> {
   }
 
   blocks.map(block => arrange(without_notes(block)))
+}
+
+// The table that these lines start, unless the rows after them go on with the last of `blocks`.
+fn new_block(blocks: [Block], heading: [List<Text>]) -> Block? {
+  loose_number = loose_number_in(blocks.last()?.rows.last()) else ""
+  named = scales.for_money([loose_number] + heading.flatten())
+  if blocks.is_empty() or heading.any(cells => names_columns(cells)) {
+    return Block { scales: named, heading, rows: [] }
+  }
+
+  // A new scale among the rows may be the money's, or only that of "Volumes (thousands)".
+  earlier = (try blocks.last_where(block => not block.scales.is_empty())).scales
+  if named.all(scale => earlier.has(scale)) { return none }
+  Block { scales: Set.of(earlier + named).keys(), heading, rows: [] }
 }
 
 // A sentence that wraps between "$1.2" and "billion" leaves a line that passes for a row.
@@ -63,14 +73,18 @@ fn names_columns(cells: [Text]) -> Bool {
   is_prose = cells[1..].all(cell => cell.is_empty())
     and (cells[0].ends_with(".") or (dates == 0 and clues.has_other_words(cells[0])))
   if is_longer and not is_prose { return true }
-  if cells.any(cell => headings.whole_cell(cell).is_trailing and not titles.is_worded(cell)) {
-    return true
-  }
+  if cells.any(cell => qualifies_rows(cell)) { return true }
 
   // The words of a row's name are in the first cell. Asides and numbers aren't counted, and nor
   // is the "plan" of "Share option plan 2020" a forecast.
   words = metrics.plain_name(cells[0]).words().list().size
   dates >= 1 and words <= (found.size - if clues.says_forecast(cells[0]) { 1 } else { 0 }) * 2
+}
+
+// As "Year to date" and "As restated" do, but not "Profit for the year".
+fn qualifies_rows(cell: Str) -> Bool {
+  clue = headings.whole_cell(cell)
+  (clue.has_length() or clue.is_restated == true) and not titles.is_worded(cell)
 }
 
 // Takes out the column of references to the notes, which would pass for figures.
@@ -128,7 +142,7 @@ fn arrange(block: Block) -> PastedTable {
   heading = block.heading.map(cells => cells.join(" ")).join("\n")
   PastedTable {
     heading,
-    scales: scales.for_money([block.loose_number] + block.heading.flatten()),
+    scales: block.scales,
     columns: headings.for_columns(block.heading, positions),
     rows,
     unplaced,

@@ -20,6 +20,11 @@ test "a row never takes a scale or a length that a line between them has replace
   text = "(in {scales.0.name})\tQ3 2025\tQ3 2024\nSales\t5\t4\n{name} {unit}\nCapex\t7\t6"
   table = pasted(text.replace("\t", if has_cells { "\t" } else { " " })).filing.tables.last()
     else panic("it has rows")
-  expect table.scale == scales.1
+  expect table.scale == scales.1 or (table.scale is none and scales.1 != scales.0)
   expect table.columns.all(column => column.end is none or column.months == months)
+}
+
+test "a scale among the rows isn't passed on to the next table as its money's" {
+  text = "$m Q3 2025\nSales 5\nVolumes (thousands)\nCars 9\n30 Sep 2025\nCash 7"
+  expect pasted(text).filing.tables.map(table => table.scale) == [:millions, none, none]
 }
