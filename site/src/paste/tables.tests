@@ -120,3 +120,10 @@ test "rows under another length, scale or restatement don't pass for those above
   expect rows_of("{above}\n{each("Cash flow, $m", "Profit for the year")}\n{below}")
     == [["Revenue=5", "Capex=7"]]
 }
+
+test "a row whose figures look like years far from the table's is no heading" {
+  expect rows_of("Q3 2025\nSales 5000\nCost of sales 2010\nNet income 500")
+    == [["Sales=5000", "Cost of sales=2010", "Net income=500"]]
+  expect rows_of("Q3 2025\nSales 5000\nBalance sheet 2025\nCash 500")
+    == [["Sales=5000"], ["Cash=500"]]
+}
