@@ -28,3 +28,19 @@ test "a scale among the rows isn't passed on to the next table as its money's" {
   text = "$m Q3 2025\nSales 5\nVolumes (thousands)\nCars 9\n30 Sep 2025\nCash 7"
   expect pasted(text).filing.tables.map(table => table.scale) == [:millions, none, none]
 }
+
+type Figure = Int where 1950 <= it <= 2120
+
+test "figures that are years away from every heading leave a table whole" (
+  first: Figure,
+  step: Bool,
+  has_cells: Bool,
+) {
+  if 2018 <= first <= 2031 { return }
+  second = if step { first + 1 } else { first }
+  row = each("Cost of sales\t{first}\t{second}", "Impairment\t{second}\t{first}")
+  text = "$m\tFY25\tFY24\nSales\t5\t4\n{row}\nCapex\t7\t6"
+  expect pasted(text.replace("\t", if has_cells { "\t" } else { " " })).filing.tables
+      .map(it => it.rows.size)
+    == [3]
+}
