@@ -14,7 +14,8 @@ pub data Entry { position: Int, text: Text }
 // web page gives "$" and ")" cells of their own.
 pub data RawRow { name: Text, entries: List<Entry>, is_padded: Bool }
 
-pub type Line = row(RawRow) | words(List<Text>)
+// `years` are words and then a run of years, as in "Balance sheet 2025" or "Cost of sales 2010".
+pub type Line = row(RawRow) | words(List<Text>) | years(RawRow, List<Text>)
 
 // Tries each way that cells may be separated, and keeps the one that finds the most rows.
 pub fn read(pasted: Str) -> List<Line> {
@@ -101,7 +102,7 @@ fn from_cells(cells: [Text]) -> Line {
     is_padded: cells.any(cell => is_padding(cell)),
   }
 
-  if has_figures(row) { :row(row) } else { :words(cells) }
+  line_of(row, cells)
 }
 
 // In text from a PDF, the figures are the words at the end of the line.
@@ -121,7 +122,16 @@ fn from_words(line: Str) -> Line {
 
   ends_in_date =
     (may_end_period(row.entries) or may_end_trailing_year(row)) and ends_in_period(row.name)
-  if has_figures(row) and not ends_in_date { :row(row) } else { :words([line.trim()]) }
+  if ends_in_date { :words([line.trim()]) } else { line_of(row, [line.trim()]) }
+}
+
+fn line_of(take row: RawRow, cells: [Text]) -> Line {
+  if has_figures(row) { return :row(row) }
+  may_be_figures = not row.entries.is_empty()
+    and row.entries.all(entry => clues.year_in(entry.text) is not none)
+    and titles.is_worded(row.name)
+    and clues.find_all(row.name).is_empty()
+  if may_be_figures { :years(row, cells) } else { :words(cells) }
 }
 
 // As in "June 30", "Q2 26", "FY 26" or "Q1 – 3 2026", whose numbers are no figures.

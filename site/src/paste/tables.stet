@@ -29,7 +29,9 @@ pub fn read(pasted: Str) -> List<PastedTable> {
   for line in lines.read(pasted) {
     match line {
       :words(cells) => above.push(cells)
-      :row(row) => {
+      :years(row, cells) if not are_far_off(row, blocks.last()?.heading else [], above) =>
+        above.push(cells)
+      :row(row) | :years(row, _) => {
         if new_block(blocks, above) is some(block) { blocks.push(block) }
         blocks[blocks.size - 1].rows.push(row)
         above = []
@@ -38,6 +40,16 @@ pub fn read(pasted: Str) -> List<PastedTable> {
   }
 
   blocks.map(block => arrange(without_notes(block)))
+}
+
+// A report's tables are about much the same years, so numbers that are far from those in the
+// `heading` of the last, and in the lines `since`, are figures.
+fn are_far_off(row: RawRow, heading: [List<Text>], since: [List<Text>]) -> Bool {
+  // Among the headings, a plain line may be a title's, as "Companies Act 2006" is.
+  if row.is_padded and since.any(cells => names_columns(cells)) { return false }
+  known = headings.years_in(heading.flatten() + since.flatten())
+  numbers_read = row.entries.filter_map(entry => clues.year_in(entry.text))
+  not known.is_empty() and numbers_read.all(it => known.all(year => (it - year).abs() > 10))
 }
 
 // The table that these lines start, unless the rows after them go on with the last of `blocks`.

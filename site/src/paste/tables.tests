@@ -127,3 +127,6 @@ test "a row whose figures look like years far from the table's is no heading" {
   expect rows_of("Q3 2025\nSales 5000\nBalance sheet 2025\nCash 500")
     == [["Sales=5000"], ["Cash=500"]]
 }
+
+expect rows_of("Half year 2025\nUnder the Companies Act 2006\n2025 2024\nSales 5 4")
+  == [["Sales=5|4"]]

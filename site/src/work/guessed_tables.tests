@@ -31,12 +31,12 @@ test "a scale among the rows isn't passed on to the next table as its money's" {
 
 type Figure = Int where 1950 <= it <= 2120
 
-test "figures that are years away from every heading leave a table whole" (
+test "figures that are over ten years away from every heading leave a table whole" (
   first: Figure,
   step: Bool,
   has_cells: Bool,
 ) {
-  if 2018 <= first <= 2031 { return }
+  if 2013 <= first <= 2035 { return }
   second = if step { first + 1 } else { first }
   row = each("Cost of sales\t{first}\t{second}", "Impairment\t{second}\t{first}")
   text = "$m\tFY25\tFY24\nSales\t5\t4\n{row}\nCapex\t7\t6"
