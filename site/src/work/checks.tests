@@ -42,3 +42,9 @@ test "an odd quarter end, another currency and a short row are pointed out" {
   expect warnings(draft).map(warning => warning.first_bytes(19))
     == ["Apr 2026 isn't a qu", "This looks like GBP", "Left out, for not h"]
 }
+
+test "another country's dollar isn't taken for the US one" {
+  (heading, code) =
+    each(("HK$ million", "HKD"), ("A$m", "AUD"), ("R$ million", "BRL"), ("SGD $m", "SGD"))
+  expect pasted("{heading} FY25\nRevenue 5").profile.currency == code
+}
