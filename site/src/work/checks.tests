@@ -48,3 +48,9 @@ test "another country's dollar isn't taken for the US one" {
     each(("HK$ million", "HKD"), ("A$m", "AUD"), ("R$ million", "BRL"), ("SGD $m", "SGD"))
   expect pasted("{heading} FY25\nRevenue 5").profile.currency == code
 }
+
+test "a point that may stand between thousands is pointed out" {
+  expect warnings(pasted("TEUR FY25 FY24\nSales 12.345 11.200\nEBIT 980 1.020")) == [
+    "“12.345” is read with three decimal places. If it's a whole number, change “Decimal comma”.",
+  ]
+}
