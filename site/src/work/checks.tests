@@ -54,3 +54,19 @@ test "a point that may stand between thousands is pointed out" {
     "“12.345” is read with three decimal places. If it's a whole number, change “Decimal comma”.",
   ]
 }
+
+type Figures = List<u32> where 1 <= it.size <= 4
+
+test "whole numbers are read rightly or with a warning, however their thousands are marked" (
+  figures: Figures,
+  is_small: Bool,
+) {
+  mark = each(",", ".")
+  wholes = figures.map(figure => Int(figure) % if is_small { 1_000_000 } else { 1_000_000_000 })
+  rows = wholes.map(whole => "Other\t{whole.with_commas().replace(",", mark)}")
+  draft = pasted("€m\tFY25\n{rows.join("\n")}")
+  amounts = draft.filing.rows()
+    .map(row => numbers.read(row.cells[0], :thousands, draft.filing.notation)?.amount)
+  is_right = amounts == wholes.map(whole => some(i128(whole) * 100_000))
+  expect warnings(draft).is_empty() == is_right
+}
