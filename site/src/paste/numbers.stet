@@ -49,6 +49,13 @@ pub fn suggests_decimal_comma(entries: [Text]) -> Bool {
     > entries.count(entry => digits_of(entry, false) is not none)
 }
 
+// An entry such as "12.345" that's read with decimals, if all of them would read the other way too.
+pub fn may_be_whole(entries: [Text], has_decimal_comma: Bool) -> Text? {
+  figures = entries.filter(entry => digits_of(entry, has_decimal_comma) is not none)
+  if figures.any(entry => digits_of(entry, not has_decimal_comma) is none) { return none }
+  try figures.first_where(entry => digits_of(entry, has_decimal_comma)?.1 == 3)
+}
+
 pub fn without_currency(text: Str) -> Text {
   var bare: Text = text
   for (sign, _) in currency_signs { bare = bare.replace(sign, "") }

@@ -92,6 +92,13 @@ pub fn warnings(draft: Draft) -> List<Text> {
     )
   }
 
+  cells = filing.rows().flat_map(row => row.cells)
+  if numbers.may_be_whole(cells, filing.notation.has_decimal_comma) is some(entry) {
+    found.push(
+      "“{entry}” is read with three decimal places. If it's a whole number, change “Decimal comma”."
+    )
+  }
+
   unplaced = draft.found.flat_map(table => table.unplaced)
   if not unplaced.is_empty() {
     found.push(
