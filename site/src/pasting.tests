@@ -155,3 +155,20 @@ test "retyping a figure in a saved filing keeps its scale and its periods" {
 
   expect tab.value("Scale") == "billions" and not tab.is_checked("Use column 2")
 }
+
+test "a filing isn't saved into a company that another tab made after an undo" {
+  set_time_limit(120s)
+  first = pasted("$m Q2 2026\nRevenue 5")
+  first.click("Confirm and save")
+  second = pasted("$m Q3 2026\nRevenue 6")
+  second.type("Company", "Acme")
+  first.click("Undo")
+  first.click("Paste a filing")
+  first.paste("Pasted tables", "$m Q2 2026\nRevenue 70")
+  first.type("Company name", "Zenith")
+  first.click("Confirm and save")
+  second.type("Title to cite", "Third quarter")
+  second.click("Confirm and save")
+  expect first.texts(css(".company strong"))[3..] == ["Zenith", "Acme"]
+  expect row(first, 3).ends_with("70.0 R, —") and row(first, 4).ends_with("—, 6.0 R")
+}
