@@ -428,7 +428,12 @@ fn under_to_date(alone: Clue, mixed: Clue, titles: [Text]) -> Clue {
   is_meant = not alone.speaks_of_months() or titles.any(title => clues.says_cumulative(title))
   if is_meant and not titles.any(title => joins_periods(title)) { return mixed }
   months = if (alone.months else 0) > 3 { alone.months } else { none }
-  Clue { ..mixed, months, is_to_date: false, spans_quarters: alone.spans_quarters or months is none }
+  Clue {
+    ..mixed,
+    months,
+    is_to_date: false,
+    spans_quarters: alone.spans_quarters or months is none,
+  }
 }
 
 fn changes_length(mixed: Clue, alone: Clue) -> Bool {

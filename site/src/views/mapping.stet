@@ -16,7 +16,13 @@ import ./listing
 data SheetRow { place: Int, name: Text }
 pub SheetRow is fields.Fields
 
-pub view Mapping(edit sheet: Table, number: Int, are_repeated: [Bool], notation: Notation, year_end: time.Month) {
+pub view Mapping(
+  edit sheet: Table,
+  number: Int,
+  are_repeated: [Bool],
+  notation: Notation,
+  year_end: time.Month,
+) {
   live rows =
     List.filled_by(@sheet.rows.size, place => SheetRow { place, name: @sheet.rows[place].name })
   live columns = [

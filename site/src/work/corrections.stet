@@ -31,7 +31,9 @@ pub fn Corrections.record(
   confirmed: Table,
 ) {
   made = differences(filled, confirmed)
-  if not made.is_empty() { @made.get_or_insert(table_key(found, index), []).extend(made) }
+  if not made.is_empty() {
+    @made.get_or_insert(table_key(found, index), []).extend(made)
+  }
 }
 
 // Has every row keep the line item that it has, whatever is guessed for it later.

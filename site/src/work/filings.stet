@@ -43,9 +43,15 @@ pub fn Table.twins(self, at: Int) -> List<Column> {
 pub fn Filing.repeated_columns(self, index: Int) -> List<Bool> {
   own = @tables.get(index) else return []
   items = own.rows.filter_map(row => row.metric)
-  others = (@tables[..index] + @tables[index + 1..])
-    .filter(table => table.rows.any(row => row.metric is some(metric) and items.has(metric)))
-  together = Table { scale: none, columns: own.columns + others.flat_map(it => it.columns), rows: [] }
+  others = (@tables[..index] + @tables[index + 1..]).filter(
+    table => table.rows.any(row => row.metric is some(metric) and items.has(metric))
+  )
+  together = Table {
+    scale: none,
+    columns: own.columns + others.flat_map(it => it.columns),
+    rows: [],
+  }
+
   List.filled_by(own.columns.size, at => not together.twins(at).is_empty())
 }
 

@@ -18,7 +18,9 @@ pub fn Remembered.new(filings: [Filing]) -> Remembered {
     taken = filing.rows().filter_map(row => row.metric)
     for name, items in mappings_in(filing.tables) {
       earlier = (mappings.get(name) else []).filter_map(item => item)
-      if earlier.is_empty() or items.any(item => item is not none) or earlier.any(it => taken.has(it)) {
+      if earlier.is_empty()
+          or items.any(item => item is not none)
+          or earlier.any(it => taken.has(it)) {
         mappings[name] = items
       }
     }
@@ -30,7 +32,9 @@ pub fn Remembered.new(filings: [Filing]) -> Remembered {
 fn mappings_in(tables: [Table]) -> Mappings {
   var found: Mappings = Map()
   for table in tables {
-    for row in table.rows { found.get_or_insert(name_in(table, row.name), []).push(row.metric) }
+    for row in table.rows {
+      found.get_or_insert(name_in(table, row.name), []).push(row.metric)
+    }
   }
 
   found
@@ -67,10 +71,14 @@ fn Remembered.line_item(self, name: RowName, nth: Int, count: Int) -> Metric? {
   usual = metrics.guess(name.text)
 
   // A table may look dated only because its lengths have still to be given.
-  items = @mappings.get(name) else @mappings.get(RowName { ..name, is_dated: false }) else return usual
+  items =
+    @mappings.get(name) else @mappings.get(RowName { ..name, is_dated: false }) else return usual
   if items.size == count { return items[nth] }
 
   // Otherwise there's no telling which row is which, so it's left unless that makes no difference.
-  if items.all(item => item == items[0]) and (count < items.size or items[0] is none) { return items[0] }
+  if items.all(item => item == items[0]) and (count < items.size or items[0] is none) {
+    return items[0]
+  }
+
   if count == 1 or items[0] == usual { usual } else { none }
 }
