@@ -125,7 +125,7 @@ view Welcome() {
       <button on.click={@opened = Draft(none)}>"Paste the first filing"</button>
       <button
         class="ghost"
-        on.click={saved.change(work => if work.companies.is_empty() { work = example.work })}
+        on.click={saved.change(work => if work.companies.is_empty() { work.restore(example.work) })}
       >
         "Show the example"
       </button>

@@ -25,10 +25,10 @@ pub fn change(make_change: pure fn(edit Workspace)) {
 
 pub fn step_back() {
   var restored = copy @work
-  if @history.undo(edit restored) { @slot.set(restored) }
+  if @history.undo(edit restored) { @slot.change(work => work.restore(restored)) }
 }
 
 pub fn step_forward() {
   var restored = copy @work
-  if @history.redo(edit restored) { @slot.set(restored) }
+  if @history.redo(edit restored) { @slot.change(work => work.restore(restored)) }
 }

@@ -188,6 +188,16 @@ fn Workspace.take_id(edit self) -> Int {
   @next_id - 1
 }
 
+// Puts other work in the place of this, as an undo does.
+pub fn Workspace.restore(edit self, other: Workspace) {
+  claim @companies == other.companies
+
+  // No id is given out twice, since an editor in another tab may still hold it.
+  claim @next_id >= old @next_id and @next_id >= other.next_id
+
+  self = other
+}
+
 // A company goes with its last filing.
 pub fn Workspace.remove_filing(edit self, id: Int) {
   for edit company in @companies { company.filings.retain(filing => filing.id != id) }
