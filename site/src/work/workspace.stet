@@ -195,7 +195,8 @@ pub fn Workspace.restore(edit self, other: Workspace) {
   // No id is given out twice, since an editor in another tab may still hold it.
   claim @next_id >= old @next_id and @next_id >= other.next_id
 
-  self = other
+  @companies = other.companies
+  @next_id = max(@next_id, other.next_id)
 }
 
 // A company goes with its last filing.
