@@ -623,3 +623,8 @@ test "bare years aren't put a year early by a title whose year ends in the next"
   expect guesses(["Year ended January 3, 2026", "2025 2024"], 2) == ["Jan–Dec 2025", "Jan–Dec 2024"]
   expect guesses(["Fiscal year ended February 1, 2025", "2024 2023"], 2) == ["?", "?"]
 }
+
+test "a quarter beside the year to date isn't one heading over years that repeat" {
+  expect guesses(["Third Quarter YTD", "2025 2024 2025 2024"], 4) == ["?", "?", "?", "?"]
+  expect guesses(["Third Quarter YTD", "2025 2024"], 2) == ["Jan–Sep 2025", "Jan–Sep 2024"]
+}
