@@ -213,3 +213,17 @@ test "quarters beside the year to date are never filled in as longer" (
     expect months is none or months == right
   }
 }
+
+test "a named quarter beside the year to date is never filled in as longer, if the years repeat" (
+  quarter: Quarter,
+  count: Quarter,
+) {
+  first = each(
+    "Q{quarter}",
+    "{quarter}Q",
+    "{["First", "Second", "Third", "Fourth"][quarter - 1]} Quarter",
+  )
+  years = List.filled_by(count, at => "{2025 - at}").join(" ")
+  text = "{first} {each("YTD", "Year to date")}\n{years} {years}\nSales{" 500".repeat(count * 2)}"
+  expect filled_in(text, 12)[..count].all(period => (period.1 else 3) == 3)
+}
