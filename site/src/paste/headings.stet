@@ -446,10 +446,17 @@ fn across_text(text: Str, count: Int, setting: Setting) -> List<Clue> {
     titles.is_sentence(text) or (setting.is_title and not all.any(clue => clue.is_restated == true))
   usual = phrases(text).filter(clue => not (is_comment and clue.is_other))
 
-  // "Q3 YTD" is one heading, but "Quarter ended Year to date" may be two.
+  // "Q3 YTD" is one heading, unless the lines below repeat. "Quarter ended Year to date" may be
+  // two.
+  is_repeated = setting.below.any(line => not line.found.is_empty())
+    and setting.below.all(line => shares.repeats(line.found, 2))
   may_be_two = not setting.is_title
     and usual.size < count
-    and usual.any(clue => clue.is_to_date and clue.months == 3 and clue.months_in is none)
+    and usual.any(
+      clue => clue.is_to_date
+        and clue.months == 3
+        and (clue.months_in is none or (is_repeated and usual.size == 1))
+    )
   if not may_be_two and not clues.says_cumulative(text) {
     return spread_over(usual, count, setting)
   }
