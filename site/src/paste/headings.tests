@@ -628,3 +628,8 @@ test "a quarter beside the year to date isn't one heading over years that repeat
   expect guesses(["Third Quarter YTD", "2025 2024 2025 2024"], 4) == ["?", "?", "?", "?"]
   expect guesses(["Third Quarter YTD", "2025 2024"], 2) == ["Jan–Sep 2025", "Jan–Sep 2024"]
 }
+
+test "a year that's restated beside its original doesn't start the next heading" {
+  upper = "|Year ended December 31,|Nine months ended September 30,"
+  expect guesses([upper, "|2024 as reported|2024 restated|2023"], 3) == ["?", "?", "?"]
+}
