@@ -227,3 +227,28 @@ test "a named quarter beside the year to date is never filled in as longer, if t
   text = "{first} {each("YTD", "Year to date")}\n{years} {years}\nSales{" 500".repeat(count * 2)}"
   expect filled_in(text, 12)[..count].all(period => (period.1 else 3) == 3)
 }
+
+test "a restatement beside its original is never filled in with another period" (
+  drawn: Drawn,
+  place: (u8, u8),
+) {
+  var groups = Drawn { ..drawn, kind: :dates, order: :newest_first }.arranged()
+  group = place.0 % groups.size
+  at = place.1 % groups[group].size
+  groups[group].insert(at, copy groups[group][at])
+  dated = Drawn { ..drawn, kind: :dates }
+  var texts = List<Text>(), right: Filled = []
+  for index, columns in groups {
+    for nth, column in columns {
+      mark = if index == group and nth == at + 1 { " restated" } else { "" }
+      texts.push("{dated.texts(column)[0]}{mark}")
+      right.push(dated.period(column, index))
+    }
+  }
+
+  upper = List.filled_by(groups.size, index => dated.heading_text(index))
+  text = "\t{upper.join("\t")}\n\t{texts.join("\t")}\nSales{"\t500".repeat(texts.size)}"
+  for nth, (end, months) in filled_in(text, 12) {
+    expect end == right[nth].0 and (months is none or months == right[nth].1)
+  }
+}
