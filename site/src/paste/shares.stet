@@ -63,7 +63,15 @@ pub fn times_of(columns: [Clue], above: [Clue], has_years: Bool) -> List<Int>? {
   )
   if not is_one_kind { return none }
   times = columns.filter_map(clue => time_of(clue, above, has_years))
-  if times.size == columns.size { times } else { none }
+  if times.size != columns.size { return none }
+
+  // A restatement beside its original would pass for the start of another heading.
+  for at in 1..times.size {
+    is_restatement = (columns[at].is_restated == true) != (columns[at - 1].is_restated == true)
+    if is_restatement and times[at] == times[at - 1] { return none }
+  }
+
+  times
 }
 
 fn time_of(column: Clue, above: [Clue], has_years: Bool) -> Int? {
