@@ -440,11 +440,13 @@ fn across_text(text: Str, count: Int, setting: Setting) -> List<Clue> {
 
   if has_two_readings(all) { return List.filled(count, quarters.unclear) }
 
-  // The growth that a title or a sentence speaks of is no column's. But "As previously reported
-  // Adjustments As restated" only looks like one.
+  // The growth or the restatement that a title or a sentence speaks of is no column's. But "As
+  // previously reported Adjustments As restated" only looks like one.
   is_comment =
     titles.is_sentence(text) or (setting.is_title and not all.any(clue => clue.is_restated == true))
-  usual = phrases(text).filter(clue => not (is_comment and clue.is_other))
+  usual = phrases(text)
+    .filter(clue => not (is_comment and clue.is_other))
+    .map(clue => if is_comment { Clue { ..clue, is_restated: none } } else { clue })
 
   // "Q3 YTD" is one heading, unless the lines below repeat. "Quarter ended Year to date" may be
   // two.

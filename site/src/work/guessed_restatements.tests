@@ -40,3 +40,10 @@ test "each restated figure outranks its original, wherever the table says so" (
   expect readings.size == drawn.count * 2
   expect readings.all(it => it.source.recency == if it.source.printed == "700" { 1 } else { 0 })
 }
+
+test "a sentence about a restatement marks no column" (drawn: Drawn) {
+  sentence =
+    each("Some figures have been restated.", "Both are shown, as reported and as restated.")
+  filing = pasted("{sentence}\n{drawn.table("", 500)}").filing
+  expect filing.tables.all(table => table.columns.all(column => not column.is_restated))
+}
