@@ -495,7 +495,10 @@ test "no sentence or title unticks a column" (
     layout.table(parts)
   }
 
-  expect pasted("{above}\n{table}").filing.tables
+  // A spreadsheet may have it in the second cell.
+  is_indented = layout.has_cells and each(false, true)
+  lines = above.lines().map(line => if is_indented { "\t{line}\t\t\t" } else { "{line}" })
+  expect pasted("{lines.join("\n")}\n{table}").filing.tables
     .all(it => it.columns.all(column => column.is_used))
 }
 
