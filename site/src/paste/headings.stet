@@ -76,8 +76,15 @@ fn read_across(lines: [List<Text>], positions: [Int], parted: Parted) -> List<He
     setting = Setting { below: headed, labels: texts[at + 1..], has_years, is_title }
     var found = across(cells, positions, setting)
 
+    // A title in a spreadsheet's second cell looks like a heading over all the columns. "Company
+    // guidance" there does head them.
+    says_forecast = clues.says_forecast(texts[at])
+    if is_title and not says_forecast and speaking.size == 1 and found.all(clue => clue.is_other) {
+      found = found.map(clue => Clue { ..clue, is_other: false })
+    }
+
     // A forecast that falls to no column may be any of them.
-    if not is_title and clues.says_forecast(texts[at]) and not found.any(clue => clue.is_other) {
+    if not is_title and says_forecast and not found.any(clue => clue.is_other) {
       found = List.filled_by(positions.size, column => Clue {
         ..found.get(column) else Clue {},
         has_open_end: true,

@@ -633,3 +633,5 @@ test "a year that's restated beside its original doesn't start the next heading"
   upper = "|Year ended December 31,|Nine months ended September 30,"
   expect guesses([upper, "|2024 as reported|2024 restated|2023"], 3) == ["?", "?", "?"]
 }
+
+expect guesses(["|Company guidance|", "|FY26|FY27"], 2) == ["?", "?"]
