@@ -635,3 +635,9 @@ test "a year that's restated beside its original doesn't start the next heading"
 }
 
 expect guesses(["|Company guidance|", "|FY26|FY27"], 2) == ["?", "?"]
+
+test "a title's year to date and its date aren't two dated columns' headings" {
+  columns = "3 months ended Sep 30, 2025 3 months ended Jun 30, 2025"
+  expect guesses(["Interim report YTD 2025, 30 September 2025", columns], 2)
+    == ["at Sep 2025", "at Jun 2025"]
+}
