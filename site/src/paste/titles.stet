@@ -105,10 +105,14 @@ fn has_one_each(text: Str, count: Int, below: [Clue]) -> Bool {
     return false
   }
 
-  // The day of publication in "Report H1 2025, 17 July 2025" is no second heading.
+  // The day of publication in "Report H1 2025, 17 July 2025" is no second heading, and nor is any
+  // such date over columns that have their own.
   said = clues_in(text)
   dates = said.filter(clue => clue.month is not none and not clue.has_length())
-  if dates is [date] and said.last() == date and is_publication(date, text) { return false }
+  if dates is [date] and said.last() == date {
+    if is_publication(date, text) or below.any(clue => clue.month is not none) { return false }
+  }
+
   if found.size == count and below.any(clue => is_other_year(clue, found)) { return false }
 
   // The corner's words come before the headings, and a word such as "Percent" comes with each.
