@@ -518,3 +518,24 @@ test "a column can be marked as restated where its original is in another table"
   tab.click("Column 2 is restated")
   expect exported(tab).has("Revenue, Jan–Dec 2025: 30 reported")
 }
+
+fn ticks(tab: BrowserTab, count: Int) -> List<Bool> {
+  List.filled_by(count, at => tab.is_checked("Use column {at + 1}"))
+}
+
+test "a comparison, an increase and a pro forma quarter aren't exported as results" {
+  text = """
+    $m\tQ3 2025\tvs Q2 2025\tIncrease over Q3 2024\tPro forma Q1 2025
+    Revenue\t290\t30\t20\t330
+    """
+  expect asks_for_each_end(pasted_with(" ", text), 4)
+  tab = pasted(text)
+  expect ticks(tab, 4) == [true, false, false, false]
+  expect exported(tab) == ["Revenue, Jul–Sep 2025: 290 reported"]
+}
+
+test "a title that compares two quarters unticks neither" {
+  tab = pasted_with(each("\t", " "), "Q3 2025 vs Q3 2024\n$m\tQ3 2025\tQ3 2024\nRevenue\t290\t270")
+  expect exported(tab)
+    == ["Revenue, Jul–Sep 2024: 270 reported", "Revenue, Jul–Sep 2025: 290 reported"]
+}
