@@ -3,6 +3,7 @@ import time
 
 import ../rules/metrics
 import ../rules/periods { Month }
+import ./marks
 import ./quarters
 import ./scales
 
@@ -173,7 +174,10 @@ const spellings: List<(Text, Text)> = [
   ("three", "3"), ("six ", "6 "), ("nine ", "9 "), ("twelve", "12"), ("thirteen", "13"),
   ("fourteen", "14"),
   ("twenty 6", "26"), ("thirty 9", "39"), ("fifty two", "52"), ("fifty 3", "53"),
+  ("pro forma", "proforma"), ("versus", "vs"),
 ]
+
+pub fn words_in(text: Str) -> List<Text> { words_of(text.lower_ascii()) }
 
 // Letters and digits come apart, so "1Q26" is three words. A "/" stands for any mark between two
 // digits, and "to" for a dash after a month. "Dec'24" gets its whole year, which can't pass for a
@@ -365,9 +369,7 @@ pub const maybe_to_date = Clue { is_to_date: true, spans_quarters: true }
 // A column that may or may not be under a trailing length.
 pub const maybe_trailing = Clue { is_trailing: true, spans_quarters: true }
 
-pub fn says_cumulative(text: Str) -> Bool {
-  words_of(text.lower_ascii()).any(word => is_cumulative(word))
-}
+pub fn says_cumulative(text: Str) -> Bool { words_in(text).any(word => is_cumulative(word)) }
 
 fn is_cumulative(word: Str) -> Bool { word is "cumulative" | "cumulatively" | "cumulated" | "cum" }
 
@@ -395,9 +397,7 @@ fn is_other_word(word: Str) -> Bool {
   word.size > 4 and not is_filler and not is_clue and not scales.is_unit(word)
 }
 
-pub fn says_forecast(text: Str) -> Bool {
-  words_of(text.lower_ascii()).any(word => is_forecast(word))
-}
+pub fn says_forecast(text: Str) -> Bool { words_in(text).any(word => is_forecast(word)) }
 
 fn is_forecast(word: Str) -> Bool {
   word is "forecast" | "guidance" | "outlook" | "budget" | "plan" | "target" | "consensus"
@@ -406,6 +406,7 @@ fn is_forecast(word: Str) -> Bool {
 
 fn single_word(words: [Text]) -> Match? {
   if year_in(words[0]) is some(year) { return (Clue { year }, 1) }
+  if marks.goes_on_from(words[0], word_at(words, 1)) { return none }
   clue = match words[0] {
     "quarter" | "quarters" | "quarterly" => Clue { months: 3 }
     "half" | "hy" => Clue { months: 6 }
@@ -414,9 +415,8 @@ fn single_word(words: [Text]) -> Match? {
     "restated" | "recast" | "revised" => Clue { is_restated: true }
     "reported" => Clue { is_restated: false }
     "adjustment" | "adjustments" => Clue { is_other: true }
-    "%" if word_at(words, 1) == "change" => return none
-    "%" | "change" | "variance" | "growth" | "yoy" | "e" | "f" => Clue { is_other: true }
-    word if is_forecast(word) => Clue { is_other: true }
+    "%" | "variance" | "growth" | "yoy" | "e" | "f" => Clue { is_other: true }
+    word if is_forecast(word) or marks.is_mark(word) => Clue { is_other: true }
     else => return none
   }
 

@@ -3,6 +3,7 @@ import time
 
 import ../rules/periods { Month, month_of, number_of }
 import ./clues { Clue }
+import ./marks
 import ./quarters
 import ./shares
 import ./titles { Parted }
@@ -60,8 +61,15 @@ spec fn are_over(lines: [HeadingLine], count: Int) -> Bool {
 }
 
 // What decides how a line's headings share the columns. `below` has the lines under it that give
-// clues, and `labels` has the text of every line under it.
-data Setting { below: [HeadingLine], labels: [Text], has_years: Bool, is_title: Bool }
+// clues, and `labels` has the text of every line under it. A line that `is_marked` has a heading
+// with a word such as "vs" or "pro forma".
+data Setting {
+  below: [HeadingLine],
+  labels: [Text],
+  has_years: Bool,
+  is_title: Bool,
+  is_marked: Bool,
+}
 
 fn read_across(lines: [List<Text>], positions: [Int], parted: Parted) -> List<HeadingLine> {
   claim are_over(result, positions.size)
@@ -72,29 +80,77 @@ fn read_across(lines: [List<Text>], positions: [Int], parted: Parted) -> List<He
   for at, cells in reverse lines {
     speaking = cells.filter(cell => not clues.find_all(cell).is_empty())
     if speaking.is_empty() { continue }
-    is_title = speaking.all(cell => parted.titles.has(cell) or titles.is_prose(cell))
-    setting = Setting { below: headed, labels: texts[at + 1..], has_years, is_title }
+    marked = marked_cells(cells, parted)
+    is_marked = not marked.is_empty()
+    is_title =
+      not is_marked and speaking.all(cell => parted.titles.has(cell) or titles.is_prose(cell))
+    setting = Setting { below: headed, labels: texts[at + 1..], has_years, is_title, is_marked }
     var found = across(cells, positions, setting)
 
     // A title in a spreadsheet's second cell looks like a heading over all the columns. "Company
     // guidance" there does head them.
     says_forecast = clues.says_forecast(texts[at])
-    if is_title and not says_forecast and speaking.size == 1 and found.all(clue => clue.is_other) {
+    is_over_all = found.all(clue => clue.is_other) or marks.are_in(cells[0])
+    if is_title and not says_forecast and speaking.size == 1 and is_over_all {
       found = found.map(clue => Clue { ..clue, is_other: false })
     }
 
     // A forecast that falls to no column may be any of them.
     if not is_title and says_forecast and not found.any(clue => clue.is_other) {
-      found = List.filled_by(positions.size, column => Clue {
-        ..found.get(column) else Clue {},
-        has_open_end: true,
-      })
+      found = with_open_ends(found, positions.size)
+    }
+
+    // So may a mark, unless it heads them all or is part of a change that another line places.
+    is_in_corner =
+      marked.has(cells[0]) and speaking.size > 1 and not starts_with_heading(cells, positions)
+    is_placed = found.any(clue => clue.is_other)
+    is_wrapped = marked.all(cell => marks.may_be_wrapped(cell))
+      and (is_placed or has_change(texts[..at], headed))
+    if is_marked and (is_in_corner or not is_placed) and not is_wrapped {
+      found = if heads_all(cells, positions.size, setting) {
+        List.filled(positions.size, Clue { is_other: true })
+      } else {
+        with_open_ends(found, positions.size)
+      }
     }
 
     headed.insert(0, HeadingLine { cells, found })
   }
 
   headed
+}
+
+fn with_open_ends(found: [Clue], count: Size) -> List<Clue> {
+  List.filled_by(count, at => Clue { ..found.get(at) else Clue {}, has_open_end: true })
+}
+
+fn marked_cells(cells: [Text], parted: Parted) -> List<Text> {
+  is_alone = cells[1..].count(cell => not cell.is_empty()) == 1
+  cells.filter(
+    cell => not parted.titles.has(cell) and marks.are_in_heading(cell, is_alone or cell == cells[0])
+  )
+}
+
+fn has_change(above: [Text], below: [HeadingLine]) -> Bool {
+  below.any(line => line.found.any(clue => clue.is_other))
+    or above
+      .map(text => clues.find_all(text))
+      .any(found => found.any(clue => clue.is_other) and found.any(Clue.names_a_time))
+}
+
+// Whether a marked line is about the only column, or has just merged cells that are all marked.
+fn heads_all(cells: [Text], count: Int, setting: Setting) -> Bool {
+  if count == 1 and not titles.is_worded(cells[0]) { return true }
+
+  // If the copy has no corner, its first cell is over the first column.
+  has_corner = clues.find_all(cells[0]).is_empty()
+    and setting.below.all(line => clues.find_all(line.cells[0]).is_empty())
+  not setting.below.is_empty()
+    and has_corner
+    and marks.are_in(cells.get(1) else "")
+    and cells[1..].all(
+      cell => cell.is_empty() or (marks.are_in(cell) and not titles.is_worded(cell))
+    )
 }
 
 // How far a column's headings have got, from the top, with "LTM" over "Q3" over "2025".
@@ -374,7 +430,7 @@ fn across(cells: [Text], positions: [Int], setting: Setting) -> List<Clue> {
   corner = Clue { ..whole_cell(cells[0]), is_other: false }
   beside = cells[1..].map(cell => whole_cell(cell)).filter(clue => clue != Clue {})
   found = if may_lack_corner(cells, count) {
-    [corner] + beside
+    [Clue { ..corner, is_other: marks.are_in_heading(cells[0], true) }] + beside
   } else {
     under_corner(beside, corner, cells[0])
   }
@@ -439,6 +495,13 @@ fn lined_up(cells: [Text], positions: [Int], is_lowest: Bool) -> List<Clue> {
 fn across_text(text: Str, count: Int, setting: Setting) -> List<Clue> {
   proved require are_over(setting.below, count)
 
+  is_repeated = setting.below.any(line => not line.found.is_empty())
+    and setting.below.all(line => shares.repeats(line.found, 2))
+  if setting.is_marked
+      and marks.may_join_a_period(text, stacked(setting.below, count), is_repeated) {
+    return List.filled(count, for_any_column(phrases(text)) else return [])
+  }
+
   all = clues.find_all(text)
   if all.any(clue => clue.has_trailing_word) {
     found = trailing_words.headings_in(text, count) else [clues.unclear_trailing_word]
@@ -457,8 +520,6 @@ fn across_text(text: Str, count: Int, setting: Setting) -> List<Clue> {
 
   // "Q3 YTD" is one heading, unless the lines below repeat. "Quarter ended Year to date" may be
   // two.
-  is_repeated = setting.below.any(line => not line.found.is_empty())
-    and setting.below.all(line => shares.repeats(line.found, 2))
   may_be_two = not setting.is_title
     and usual.size < count
     and usual.any(
@@ -510,6 +571,14 @@ fn spread_over(found: [Clue], count: Int, setting: Setting) -> List<Clue> {
   if found.is_empty() or found.size >= count { return spread(found, count) }
   lines = setting.below.map(line => line.found)
   are_alike = found.all(clue => clue == found[0])
+
+  // Nothing shows which columns "Change Change" is for, or a last line such as "restated pro
+  // forma".
+  if setting.is_marked
+      and not found.any(Clue.names_a_time)
+      and (found.all(clue => clue.is_other) or lines.is_empty()) {
+    return []
+  }
 
   // "LTM" below the columns may be under any of them.
   if found.any(clue => clue.has_trailing_word) {

@@ -4,6 +4,7 @@ import unicode
 
 import ../rules/metrics
 import ./clues
+import ./marks
 import ./numbers
 import ./titles
 
@@ -130,7 +131,7 @@ fn line_of(take row: RawRow, cells: [Text]) -> Line {
   may_be_figures = not row.entries.is_empty()
     and row.entries.all(entry => clues.year_in(entry.text) is not none)
     and titles.is_worded(row.name)
-    and clues.find_all(row.name).is_empty()
+    and marks.other_clues(row.name).is_empty()
   if may_be_figures { :years(row, cells) } else { :words(cells) }
 }
 

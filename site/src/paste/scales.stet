@@ -5,6 +5,7 @@ import unicode
 import ../rules/amounts { Scale }
 import ../rules/metrics
 import ./clues
+import ./marks
 import ./numbers
 import ./quarters
 
@@ -97,7 +98,7 @@ fn announces_scale(lead: [Word]) -> Bool {
 fn ends_in_figure(lead: [Word], is_before_currency: Bool = false) -> Bool {
   at = lead.size - if last_text(lead) == ")" and not is_before_currency { 2 } else { 1 }
   (number, before) = (text_at(lead, at), text_at(lead, at - 1))
-  is_in_prose = lead.get(at - 1)?.is_plain == true and clues.find_all(before).is_empty()
+  is_in_prose = lead.get(at - 1)?.is_plain == true and marks.other_clues(before).is_empty()
   if clues.year_in(number) is not none {
     return not is_before_currency and (before == "$" or is_in_prose)
   }
@@ -116,7 +117,7 @@ fn starts_with_figure(rest: [Word]) -> Bool {
   numbers.is_entry(number)
     and is_number(number)
     and scale_named(number) is none
-    and clues.find_all(date).is_empty()
+    and marks.other_clues(date).is_empty()
 }
 
 fn stands_alone(lead: [Word], rest: [Word]) -> Bool {
@@ -191,7 +192,7 @@ fn runs_on(above: [Word], below: [Word]) -> Bool {
   is_broken_amount = is_number(last)
     and first is "000" | "thousand" | "million" | "billion" | "bn" | "mn" | "m" | "msek" | "meur"
       | "musd"
-    and (last.size > 2 or clues.find_all(text_at(above, above.size - 2)).is_empty())
+    and (last.size > 2 or marks.other_clues(text_at(above, above.size - 2)).is_empty())
   is_broken_amount
     or (last is "in" | "of" | "and" and text_at(above, above.size - 2) != "as")
     or above.last_where(word => word.text is "(" | ")")?.text == "("

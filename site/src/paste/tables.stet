@@ -5,6 +5,7 @@ import ../rules/metrics
 import ./clues { Clue }
 import ./headings
 import ./lines { RawRow }
+import ./marks
 import ./numbers
 import ./scales
 import ./titles
@@ -88,9 +89,12 @@ fn names_columns(cells: [Text]) -> Bool {
   if cells.any(cell => qualifies_rows(cell)) { return true }
 
   // The words of a row's name are in the first cell. Asides and numbers aren't counted, and nor
-  // is the "plan" of "Share option plan 2020" a forecast.
+  // is the "plan" of "Share option plan 2020" a forecast, or the first word of "Increase in debt
+  // due 2031" a mark.
   words = metrics.plain_name(cells[0]).words().list().size
-  dates >= 1 and words <= (found.size - if clues.says_forecast(cells[0]) { 1 } else { 0 }) * 2
+  is_in_name =
+    clues.says_forecast(cells[0]) or (marks.are_in(cells[0]) and titles.is_worded(cells[0]))
+  dates >= 1 and words <= (found.size - if is_in_name { 1 } else { 0 }) * 2
 }
 
 // As "Year to date" and "As restated" do, but not "Profit for the year".

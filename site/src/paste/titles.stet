@@ -6,6 +6,7 @@ import ../rules/metrics
 import ../rules/periods { Month, month_of, number_of, year_of }
 import ./clues { Clue, TitleEnd }
 import ./headings
+import ./marks
 import ./quarters
 import ./scales
 import ./trailing_words
@@ -19,11 +20,13 @@ pub fn part(pasted: [List<Text>], positions: [Int]) -> Parted {
   lines = unwrapped(pasted)
   var parted = Parted { titles: [], headings: lines, mixed: lines }
   var below = List<Clue>()
+  is_plain = lines.all(cells => cells.size == 1)
   years_at = lines.find_where(cells => gives_each_column_a_year(cells, positions.size))
   for index, cells in reverse lines {
     is_under_years = years_at is some(at) and at < index
     for at, cell in reverse cells {
-      if may_be_title(cells, at, positions, below) and is_title(cell, below, is_under_years) {
+      if may_be_title(cells, at, positions, below)
+          and is_title(cell, below, is_under_years, is_plain) {
         parted.titles.insert(0, cell)
         parted.headings[index][at] = ""
         if is_dateline(cell) or trails_no_column(cell, positions.size) {
@@ -92,7 +95,8 @@ fn may_be_title(cells: [Text], at: Int, positions: [Int], below: [Clue]) -> Bool
 fn has_one_each(text: Str, count: Int, below: [Clue]) -> Bool {
   all = headings.phrases(text)
   found = all.filter(clue => not clue.is_other)
-  if found.size < 2 or all.size > count or joins_periods(text) { return false }
+  if found.size < 2 or all.size > count { return false }
+  if joins_periods(text) or marks.compares_periods(text) { return false }
 
   // "Years ended June 30, 2025 and 2024" is the title of "2025 2024 Change".
   has_years_twice = found[0].year is not none and below.any(clue => clue.year is not none)
@@ -117,8 +121,8 @@ fn has_one_each(text: Str, count: Int, below: [Clue]) -> Bool {
 
   // The corner's words come before the headings, and a word such as "Percent" comes with each.
   words = text.words().list()
-  rest = words_in(words[first_heading_at(words) else 0..].join(" "))
-  is_even and rest.all(word => not is_other_word(word) or rest.count(other => other == word) > 1)
+  rest = other_words(words[first_heading_at(words) else 0..].join(" "))
+  is_even and rest.all(word => rest.count(other => other == word) > 1)
 }
 
 // Neither word of "3 months" says anything by itself.
@@ -135,10 +139,21 @@ fn is_other_year(clue: Clue, found: [Clue]) -> Bool {
   clue.year is not none and found.all(other => differ(other.year, clue.year))
 }
 
-// `below` is what the headings under it say.
-fn is_title(text: Str, below: [Clue], is_under_years: Bool) -> Bool {
+// `below` is what the headings under it say. They have no cells if the table `is_plain`.
+fn is_title(text: Str, below: [Clue], is_under_years: Bool, is_plain: Bool) -> Bool {
   if is_worded(text) {
     return is_under_years or below.any(clue => clue.year is not none or clue.has_length())
+  }
+
+  // In plain text, "Q3 2025 vs Q3 2024" may be the headings of columns that have only dates.
+  if marks.are_in(text) {
+    is_needed = is_plain
+      and names_a_period(text)
+      and below.any(clue => clue.month is not none)
+      and not below.any(Clue.has_length)
+    return marks.compares_periods(text)
+      and below.any(clue => clue.year is not none)
+      and not is_needed
   }
 
   if is_dateline(text) and below.any(clue => clue.months_in is not none) { return true }
@@ -171,7 +186,12 @@ fn words_in(text: Str) -> List<Text> {
   metrics.plain_name(text).words().list().map(word => "{word}")
 }
 
-pub fn is_worded(text: Str) -> Bool { words_in(text).any(word => is_other_word(word)) }
+pub fn is_worded(text: Str) -> Bool { not other_words(text).is_empty() }
+
+fn other_words(text: Str) -> List<Text> {
+  found = words_in(text).filter(word => is_other_word(word))
+  if marks.are_in(text) { found.filter(word => not marks.is_companion(word)) } else { found }
+}
 
 // In plain text, a note on the units may share a line with a heading. "LTM by quarter" is a title.
 fn is_other_word(word: Str) -> Bool {

@@ -1,0 +1,96 @@
+// A mark is a word such as "vs", "increase" or "pro forma", which says that a column holds no
+// results. Titles and sentences have those words too, and plain text may not show their column.
+import ./clues { Clue }
+import ./headings
+import ./titles
+
+// These words are as `clues.words_in` gives them.
+pub fn is_mark(word: Str) -> Bool { is_change(word) or word == "proforma" }
+
+fn is_change(word: Str) -> Bool {
+  word is "vs" | "increase" | "increases" | "decrease" | "decreases" | "change" | "changes"
+}
+
+// Whether a mark only goes on from the word before it, as in "% change" or "Increase (decrease)".
+pub fn goes_on_from(word: Str, next: Str) -> Bool {
+  if next == "change" { return word == "%" }
+  is_change(next) and word != next and (is_change(word) or word is "%" | "yoy" | "growth")
+}
+
+// Beside a mark, these don't make a heading into a title.
+pub fn is_companion(word: Str) -> Bool {
+  is_link(word)
+    or word is "pro" | "forma" | "with" | "prior" | "previous" | "previously" | "same" | "percent"
+      | "percentage" | "amount" | "absolute" | "total" | "sequential" | "qoq" | "organic"
+      | "underlying" | "historical" | "statutory" | "combined" | "adjusted" | "gaap" | "ifrs"
+}
+
+fn is_link(word: Str) -> Bool {
+  word is "over" | "from" | "on" | "since" | "against" | "compared"
+}
+
+pub fn are_in(text: Str) -> Bool { clues.words_in(text).any(word => is_mark(word)) }
+
+// The clues that a text has apart from its marks.
+pub fn other_clues(text: Str) -> List<Clue> {
+  found = clues.find_all(text)
+  if are_in(text) { found.filter(clue => not clue.is_other) } else { found }
+}
+
+// As in "Q3 2025 vs Q3 2024", which has no other mark.
+pub fn compares_periods(text: Str) -> Bool {
+  clues.words_in(text).all(word => word == "vs" or not is_mark(word))
+    and are_in(text)
+    and headings.phrases(text) is [first, second, .., last]
+    and first.names_a_time()
+    and second.is_other
+    and last.names_a_time()
+}
+
+// Whether a cell that wasn't set aside as a title has a heading's mark. If it `stands_apart`, as
+// the corner does, it may be a comment such as "Change in working capital". But "Acme Pro forma"
+// may be two headings.
+pub fn are_in_heading(cell: Str, stands_apart: Bool) -> Bool {
+  is_comment = stands_apart
+    and titles.is_worded(cell)
+    and not cell.lower_ascii().ends_with("forma")
+    and other_clues(cell).all(clue => not clue.names_a_time() and clue.is_restated is none)
+  are_in(cell) and not is_comment and not titles.is_sentence(cell)
+}
+
+// The words from the first mark that goes with a period, as "pro forma" and "change from" do. "vs
+// PY" has its own.
+fn from_binding_mark(text: Str) -> Text? {
+  words = clues.words_in(text)
+  for at, word in words {
+    next = words.get(at + 1) else ""
+    if word == "proforma"
+        or (word == "vs" and next is not "py" | "ly" | "pcp")
+        or (is_change(word) and is_link(next)) {
+      return words[at..].join(" ")
+    }
+  }
+
+  none
+}
+
+// Whether this could be just a piece of a change's heading, which has wrapped onto another line.
+pub fn may_be_wrapped(text: Str) -> Bool {
+  from_binding_mark(text) is none and not clues.find_all(text).any(Clue.names_a_time)
+}
+
+// Whether a mark in plain text may be part of the heading beside it, and not a heading by itself.
+// `columns` are what the lines below say, and they may show two groups if they `are_repeated`.
+pub fn may_join_a_period(text: Str, columns: [Clue], are_repeated: Bool) -> Bool {
+  found = headings.phrases(text)
+  periods = found.filter(Clue.names_a_time)
+  if periods.is_empty() { return false }
+  if from_binding_mark(text) is some(rest)
+      and (clues.find_all(rest).any(Clue.names_a_time) or rest.starts_with("proforma ")) {
+    return true
+  }
+
+  // "Quarterly change" may head both "Q3 2025" and "Q2 2025".
+  has_groups = are_repeated and columns.any(column => column != columns[0])
+  headings.fits(periods, columns.size) and columns.all(Clue.names_a_time) and not has_groups
+}
