@@ -539,3 +539,48 @@ test "a title that compares two quarters unticks neither" {
   expect exported(tab)
     == ["Revenue, Jul–Sep 2024: 270 reported", "Revenue, Jul–Sep 2025: 290 reported"]
 }
+
+fn lengths(tab: BrowserTab, count: Int) -> List<Text> {
+  List.filled_by(count, at => tab.value("Column {at + 1} covers"))
+}
+
+test "lengths that each have a line to themselves are asked for" {
+  set_time_limit(120s)
+  gap = each("\t", " ")
+  dated = pasted_with(gap, """
+    ₹ million
+    Quarter ended
+    Year ended
+    30.06.2025\t30.06.2024\t31.03.2025
+    Revenue\t310\t250\t1,100
+    """)
+  dated.type("Year ends in", "March")
+  expect lengths(dated, 3) == ["", "", ""] and dated.is_disabled("Confirm and save")
+  wrapped = pasted_with(gap, """
+    $m
+    Three Months Ended
+    September 30,
+    Nine Months Ended
+    September 30,
+    2025\t2024\t2025\t2024
+    Revenue\t290\t270\t800\t720
+    """)
+  expect lengths(wrapped, 4) == ["", "", "", ""] and wrapped.is_disabled("Confirm and save")
+}
+
+test "a dated year and its quarters may each have a line to themselves" {
+  tab = pasted_with(each("\t", " "), """
+    $m
+    Year ended December 31, 2025
+    Quarter ended
+    \tMar 31\tJun 30\tSep 30\tDec 31
+    Revenue\t250\t260\t290\t300
+    """)
+  expect exported(tab) == [
+    "Revenue, Jan–Mar 2025: 250 reported",
+    "Revenue, Apr–Jun 2025: 260 reported",
+    "Revenue, Jul–Sep 2025: 290 reported",
+    "Revenue, Oct–Dec 2025: 300 reported",
+    "Revenue, Jan–Dec 2025: 1100 derived",
+  ]
+}
