@@ -252,3 +252,27 @@ test "a restatement beside its original is never filled in with another period" 
     expect end == right[nth].0 and (months is none or months == right[nth].1)
   }
 }
+
+test "where a PDF gives each length its own lines, no column gets another's period" (
+  drawn: Drawn,
+  wrap: u8,
+) {
+  if not drawn.is_table() or drawn.kind is :quarters | :days | :halves { return }
+  var text = Drawn { ..drawn, corner: :missing }.text(:pdf)
+  for group in 0..drawn.groups.size {
+    heading = drawn.heading_text(group)
+    lines = match wrap % 3 {
+      0 => heading
+      1 => heading.replace("nded ", "nded\n")
+      else => heading.replace(" ended", "\nended").replace(" Ended", "\nEnded")
+    }
+
+    text = text.replace(heading, "\n{lines}\n")
+  }
+
+  (filled, right) = (filled_in(text, 12), drawn.right())
+  expect filled.size == right.size
+  for at, (end, months) in filled {
+    expect months is none and (end is none or end == right[at].0)
+  }
+}
