@@ -3,6 +3,7 @@ import time
 
 import ../rules/periods { Month, month_of, number_of }
 import ./clues { Clue }
+import ./ended
 import ./marks
 import ./quarters
 import ./shares
@@ -44,8 +45,23 @@ pub fn for_columns(lines: [List<Text>], positions: [Int]) -> List<Clue> {
     }
   }
 
+  // No column gets a length under two lines that give different ones.
+  claim if ended.doubt_in(lines) returns doubt and doubt is not none {
+    every clue in result {
+      every year_end: time.Month {
+        if resolve(clue, year_end) returns period { period.1 is none }
+      }
+    }
+  }
+
   parted = titles.part(unstacked(lines, positions.size), positions)
   alone = stacked(read_across(parted.headings, positions, parted), positions.size)
+  columns = under_titles(parted, alone, positions)
+  doubt = ended.doubt_in(lines) else return columns
+  columns.map(clue => ended.in_doubt(clue, doubt))
+}
+
+fn under_titles(parted: Parted, alone: [Clue], positions: [Int]) -> List<Clue> {
   if parted.titles.is_empty() { return alone }
   mixed = stacked(read_across(parted.mixed, positions, parted), positions.size)
   reported_to = titles.reported_to(parted.titles)

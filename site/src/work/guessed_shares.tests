@@ -270,6 +270,8 @@ test "where a PDF gives each length its own lines, no column gets another's peri
     text = text.replace(heading, "\n{lines}\n")
   }
 
+  if drawn.corner == :worded and wrap % 3 == 1 { text = "Particulars {text.trim()}" }
+
   (filled, right) = (filled_in(text, 12), drawn.right())
   expect filled.size == right.size
   for at, (end, months) in filled {
