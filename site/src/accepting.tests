@@ -584,3 +584,37 @@ test "a dated year and its quarters may each have a line to themselves" {
     "Revenue, Jan–Dec 2025: 1100 derived",
   ]
 }
+
+fn with_cash_flows(line: Str) -> BrowserTab {
+  pasted_with(each("\t", " "), """
+    $m
+    \tThree months ended September 30,
+    \t2025\t2024
+    Revenue\t290\t270
+    {line}
+    Operating cash flow\t150\t120
+    """)
+}
+
+test "a long line that gives another length starts a table, whose periods are asked for" {
+  set_time_limit(120s)
+  tab = with_cash_flows("Cash flows for the nine months ended September 30, 2025 and 2024")
+  expect problems(tab)
+    == [1, 2].map(number => "Table 2: Column {number} needs the month that it ends in.")
+  for (column, end) in [("Column 1", "Sep 2025"), ("Column 2", "Sep 2024")] {
+    tab.type(css("[aria-label='Table 2'] [aria-label='{column} ends']"), end)
+    tab.type(css("[aria-label='Table 2'] [aria-label='{column} covers']"), "9 months to")
+  }
+
+  expect exported(tab)
+    == ["Revenue, Jul–Sep 2024: 270 reported", "Revenue, Jul–Sep 2025: 290 reported"]
+}
+
+test "a long line that gives no length starts no table" {
+  expect exported(with_cash_flows("Cash generated in the period")) == [
+    "Revenue, Jul–Sep 2024: 270 reported",
+    "Revenue, Jul–Sep 2025: 290 reported",
+    "Operating cash flow, Jul–Sep 2024: 120 reported",
+    "Operating cash flow, Jul–Sep 2025: 150 reported",
+  ]
+}
