@@ -1,6 +1,7 @@
 // Two groups of rows are drawn, each with its own scale and length, and only what differs is said
 // between them.
 import ../rules/amounts { Scale }
+import ./filled { laid_out }
 import ./guessed_titles { pasted }
 
 const lengths: List<(Text, Int)> = [
@@ -43,4 +44,40 @@ test "figures that are over ten years away from every heading leave a table whol
   expect pasted(text.replace("\t", if has_cells { "\t" } else { " " })).filing.tables
       .map(it => it.rows.size)
     == [3]
+}
+
+const ended_lengths: List<(Text, Int)> = [
+  ("nine months", 9), ("nine-month period", 9), ("39 weeks", 9), ("year", 12), ("half year", 6),
+  ("three quarters", 9), ("twelve months", 12), ("quarter", 3),
+]
+
+type Words = Int where 0 <= it <= 12
+
+test "however long a line with an ended length is, the rows under it get that length or none" (
+  length: u8,
+  words: Words,
+  date: u8,
+  has_headings: Bool,
+  has_cells: Bool,
+) {
+  (name, months) = ended_lengths[length % ended_lengths.size]
+  ending = [
+    "September 30, 2025 and 2024",
+    "September 30 2025",
+    "30 September 2025.",
+    "September 30",
+  ][date % 4]
+  line = "Cash flows{" and more".repeat(words)} for the {name} ended {ending}"
+  below = if has_headings { "\t2025\t2024\n" } else { "" }
+  text = "$m\tQ2 2025\tQ2 2024\nSales\t5\t4\n{line}\n{below}Capex\t7\t6"
+  tables = pasted(laid_out(text, has_cells)).filing.tables
+  expect tables.map(table => (table.scale, table.rows.size)) == [(:millions, 1), (:millions, 1)]
+  for column in tables[1].columns {
+    expect if has_headings { column.months == months } else { column.end is none }
+  }
+}
+
+test "an end that isn't a period's starts no table" {
+  line = each("The strike ended in the third quarter", "In the third quarter we ended the lease")
+  expect pasted("Q3 2025\nSales 5\n{line}\nCapex 7").filing.tables.size == 1
 }
