@@ -4,6 +4,7 @@ import unicode
 
 import ../rules/metrics
 import ./clues
+import ./ended
 import ./marks
 import ./numbers
 import ./titles
@@ -122,7 +123,7 @@ fn from_words(line: Str) -> Line {
   }
 
   ends_in_date =
-    (may_end_period(row.entries) or may_end_trailing_year(row)) and ends_in_period(row.name)
+    (may_end_period(row.entries) or may_end_dated_period(row)) and ends_in_period(row.name)
   if ends_in_date { :words([line.trim()]) } else { line_of(row, [line.trim()]) }
 }
 
@@ -145,12 +146,13 @@ fn may_end_period(entries: [Entry]) -> Bool {
   }
 }
 
-// As in "LTM Sep 30 2025" or "LTM Q3 2025 2023", which have only years after any day.
-fn may_end_trailing_year(row: RawRow) -> Bool {
+// As in "LTM Sep 30 2025", "Year ended June 30 2025" or "LTM Q3 2025 2023", which have only years
+// after any day.
+fn may_end_dated_period(row: RawRow) -> Bool {
   [first, .., _] = row.entries else return false
   row.entries[if first.text.size <= 2 { 1 } else { 0 }..].all(
     entry => clues.year_in(entry.text) is not none
-  ) and clues.has_trailing_word(row.name)
+  ) and (clues.has_trailing_word(row.name) or not ended.lengths_in(row.name).is_empty())
 }
 
 fn ends_in_period(name: Str) -> Bool {

@@ -3,6 +3,7 @@
 import ../rules/amounts { Scale }
 import ../rules/metrics
 import ./clues { Clue }
+import ./ended
 import ./headings
 import ./lines { RawRow }
 import ./marks
@@ -23,7 +24,13 @@ pub data PastedTable {
   unplaced: List<Text>,
 }
 
-data Block { scales: List<Scale>, heading: List<List<Text>>, rows: List<RawRow> }
+// A block that `lacks_columns` was started by a title, with no headings under it.
+data Block {
+  scales: List<Scale>,
+  heading: List<List<Text>>,
+  rows: List<RawRow>,
+  lacks_columns: Bool = false,
+}
 
 pub fn read(pasted: Str) -> List<PastedTable> {
   var blocks = List<Block>(), above = List<List<Text>>()
@@ -57,14 +64,28 @@ fn are_far_off(row: RawRow, heading: [List<Text>], since: [List<Text>]) -> Bool 
 fn new_block(blocks: [Block], heading: [List<Text>]) -> Block? {
   loose_number = loose_number_in(blocks.last()?.rows.last()) else ""
   named = scales.for_money([loose_number] + heading.flatten())
-  if blocks.is_empty() or heading.any(cells => names_columns(cells)) {
+  if blocks.is_empty() or heading.any(cells => names_columns(cells) and not is_ended_title(cells)) {
     return Block { scales: named, heading, rows: [] }
+  }
+
+  if not ended.lengths_in(heading.flatten().join(" ")).is_empty() {
+    return Block { scales: named, heading, rows: [], lacks_columns: true }
   }
 
   // A new scale among the rows may be the money's, or only that of "Volumes (thousands)".
   earlier = (try blocks.last_where(block => not block.scales.is_empty())).scales
   if named.all(scale => earlier.has(scale)) { return none }
   Block { scales: Set.of(earlier + named).keys(), heading, rows: [] }
+}
+
+// As in "Cash flows for the year ended June 30, 2025", but not "Cash flows Year ended June 30,
+// 2025", which may be a corner and a heading.
+fn is_ended_title(cells: [Text]) -> Bool {
+  [text] = cells.filter(cell => not cell.is_empty()) else return false
+  words = clues.words_in(text)
+  not ended.lengths_in(text).is_empty()
+    and titles.is_worded(text)
+    and (words.has("and") or (words.has("for") and headings.years_in(cells).size <= 1))
 }
 
 // A sentence that wraps between "$1.2" and "billion" leaves a line that passes for a row.
@@ -159,7 +180,7 @@ fn arrange(block: Block) -> PastedTable {
   PastedTable {
     heading,
     scales: block.scales,
-    columns: headings.for_columns(block.heading, positions),
+    columns: headings.for_columns(if block.lacks_columns { [] } else { block.heading }, positions),
     rows,
     unplaced,
   }

@@ -72,8 +72,11 @@ test "however long a line with an ended length is, the rows under it get that le
   text = "$m\tQ2 2025\tQ2 2024\nSales\t5\t4\n{line}\n{below}Capex\t7\t6"
   tables = pasted(laid_out(text, has_cells)).filing.tables
   expect tables.map(table => (table.scale, table.rows.size)) == [(:millions, 1), (:millions, 1)]
+
+  // The quarters that a sentence speaks of may not be the table's.
+  is_read = has_headings and not (name == "three quarters" and line.ends_with("."))
   for column in tables[1].columns {
-    expect if has_headings { column.months == months } else { column.end is none }
+    expect if is_read { column.months == months } else { column.end is none }
   }
 }
 
