@@ -618,3 +618,24 @@ test "a long line that gives no length starts no table" {
     "Operating cash flow, Jul–Sep 2025: 150 reported",
   ]
 }
+
+fn with_second_table(corner: Str, figure: Str) -> BrowserTab {
+  pasted_with(
+    each("\t", " "),
+    "$ in millions\tQ3 2025\nRevenue\t290\n\n{corner}\tQ3 2025\nNet income\t{figure}",
+  )
+}
+
+test "a later table in dollars or crore doesn't take the scale above it" {
+  set_time_limit(120s)
+  tab = with_second_table(each("(in dollars)", "₹ crore"), "30,000,000")
+  expect problems(tab) == ["Table 2: Choose the scale that the figures are in."]
+  tab.type(css("[aria-label='Table 2'] [aria-label='Scale']"), "In units")
+  expect exported(tab)
+    == ["Revenue, Jul–Sep 2025: 290 reported", "Net income, Jul–Sep 2025: 30 reported"]
+}
+
+test "a later table that says nothing of its scale takes the scale above it" {
+  expect exported(with_second_table("", "30"))
+    == ["Revenue, Jul–Sep 2025: 290 reported", "Net income, Jul–Sep 2025: 30 reported"]
+}
