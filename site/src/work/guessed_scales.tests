@@ -120,3 +120,42 @@ test "no wording for shares and no sentence gives a scale, or hides the money's"
     }
   }
 }
+
+const unknown: List<Text> = [
+  "(in dollars)",
+  "In US$",
+  "(in U.S. dollars, except shares in thousands)",
+  "Amounts in EUR",
+  "in €",
+  "(expressed in Hong Kong dollars)",
+  "(in whole dollars)",
+  "(In Rs.)",
+  "₹ crore",
+  "Rs. in Crores",
+  "INR lakh",
+  "(₹ in lakhs)",
+]
+
+test "a scale that the page doesn't know is asked for, and so is that of a bare table below it" (
+  above: Heading,
+  wording: u8,
+  place: u8,
+  has_cells: Bool,
+) {
+  (unit, gap) = (unknown[wording % unknown.size], if has_cells { "\t" } else { " " })
+  columns = "{gap}Q2 2025{gap}Q2 2024\n"
+  heading = ["{unit}{columns}", "{unit}\n{columns}", "{columns}{unit}\n", "{unit}\n"][place % 4]
+  row = "Capex{gap}5{gap}4\n"
+  text = "{Heading { ..above, has_cells }.table()}\n{heading}{row}{columns}{row}"
+  expect filled_in(text) == [above.right_scale(none), none, none]
+}
+
+test "a known scale counts beside a currency, and an amount or a price per share asks for none" {
+  first = "$m Q3 2025\nRevenue 5"
+  expect filled_in("{first}\n(in dollars, in thousands) Q2 2025\nCapex 4")
+    == [:millions, :thousands]
+  expect filled_in("{first}\nThat resulted in $5 of savings.\nQ2 2025\nCapex 4")
+    == [:millions, :millions]
+  line = each("Earnings per share (in dollars)", "Most of our sales are in euros.")
+  expect filled_in("{first}\n{line}\nBasic 2\nCapex 4") == [:millions]
+}
