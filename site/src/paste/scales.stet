@@ -14,6 +14,27 @@ pub fn for_money(pieces: [Text]) -> List<Scale> {
   Set.of(statements(pieces).flat_map(words => stated_in(words))).keys()
 }
 
+// Whether these speak of a scale that the page may not know, as "₹ crore" and "(in dollars)" do.
+pub fn hint_at_another(pieces: [Text]) -> Bool {
+  for words in statements(pieces) {
+    for at, word in words {
+      if word.text is "crore" | "crores" | "lakh" | "lakhs" | "lacs" { return true }
+      if word.text == "in" and starts_with_currency(words[at + 1..]) { return true }
+    }
+  }
+
+  false
+}
+
+// As "New Taiwan dollars" does, but not "$5".
+fn starts_with_currency(words: [Word]) -> Bool {
+  at = words.first_items(4).find_where(word => word.text == "$" or rarer_currencies.has(word.text))
+    else return false
+  words[..at].all(
+    word => not is_break(word.text) and not is_number(word.text) and scale_named(word.text) is none
+  ) and not starts_with_figure(words[at + 1..])
+}
+
 // Whether a word in lower case names a scale or a currency.
 pub fn is_unit(word: Str) -> Bool { scale_named(word) is not none or currencies.has(word) }
 
@@ -247,6 +268,11 @@ const currencies: List<Text> = [
   "kr", "yuan", "renminbi", "rupees", "won", "pesos", "reais", "rand", "baht", "rupiah", "ringgit",
   "usd", "eur", "gbp", "jpy", "chf", "cad", "aud", "sek", "nok", "dkk", "cny", "hkd", "inr", "krw",
   "rmb", "nzd", "sgd", "twd", "pln", "czk", "huf", "zar", "brl", "mxn", "ils", "nis",
+]
+
+const rarer_currencies: List<Text> = [
+  "rs", "rupee", "pound", "franc", "krona", "krone", "peso", "lira", "zloty", "shekels", "dirhams",
+  "riyals", "naira", "tenge",
 ]
 
 const number_words: List<Text> = quarters.counts + [

@@ -14,11 +14,11 @@ import ./titles
 // `cells` has one for each column.
 pub data PastedRow { name: Text, cells: List<Text> }
 
-// `scales` are those that the heading gives for money. `unplaced` names the rows whose figures
-// couldn't be matched up with the columns.
+// `scales` are those that the heading gives for money, with none for one that the page doesn't
+// know. `unplaced` names the rows whose figures couldn't be matched up with the columns.
 pub data PastedTable {
   heading: Text,
-  scales: List<Scale>,
+  scales: List<Scale?>,
   columns: List<Clue>,
   rows: List<PastedRow>,
   unplaced: List<Text>,
@@ -26,7 +26,7 @@ pub data PastedTable {
 
 // A block that `lacks_columns` was started by a title, with no headings under it.
 data Block {
-  scales: List<Scale>,
+  scales: List<Scale?>,
   heading: List<List<Text>>,
   rows: List<RawRow>,
   lacks_columns: Bool = false,
@@ -63,7 +63,13 @@ fn are_far_off(row: RawRow, heading: [List<Text>], since: [List<Text>]) -> Bool 
 // The table that these lines start, unless the rows after them go on with the last of `blocks`.
 fn new_block(blocks: [Block], heading: [List<Text>]) -> Block? {
   loose_number = loose_number_in(blocks.last()?.rows.last()) else ""
-  named = scales.for_money([loose_number] + heading.flatten())
+  known = scales.for_money([loose_number] + heading.flatten())
+  named: List<Scale?> = if known.is_empty() and scales.hint_at_another(heading.flatten()) {
+    [none]
+  } else {
+    known.map(scale => some(scale))
+  }
+
   if blocks.is_empty() or heading.any(cells => names_columns(cells) and not is_ended_title(cells)) {
     return Block { scales: named, heading, rows: [] }
   }
@@ -72,10 +78,22 @@ fn new_block(blocks: [Block], heading: [List<Text>]) -> Block? {
     return Block { scales: named, heading, rows: [], lacks_columns: true }
   }
 
+  // "Per share (in dollars)" says nothing of the line items below it, and nor do most sentences.
+  if known.is_empty()
+      and not scales.hint_at_another(heading.flatten().filter(cell => is_about_rows(cell))) {
+    return none
+  }
+
   // A new scale among the rows may be the money's, or only that of "Volumes (thousands)".
   earlier = (try blocks.last_where(block => not block.scales.is_empty())).scales
   if named.all(scale => earlier.has(scale)) { return none }
   Block { scales: Set.of(earlier + named).keys(), heading, rows: [] }
+}
+
+fn is_about_rows(cell: Str) -> Bool {
+  words = clues.words_in(cell.lower_ascii().cut_text("except").0)
+  is_aside = titles.is_sentence(cell) and not words.any(word => word is "amounts" | "figures")
+  not is_aside and not words.any(word => word is "per" | "eps")
 }
 
 // As in "Cash flows for the year ended June 30, 2025", but not "Cash flows Year ended June 30,

@@ -134,6 +134,7 @@ const unknown: List<Text> = [
   "Rs. in Crores",
   "INR lakh",
   "(₹ in lakhs)",
+  "All amounts are in dollars.",
 ]
 
 test "a scale that the page doesn't know is asked for, and so is that of a bare table below it" (
@@ -147,7 +148,11 @@ test "a scale that the page doesn't know is asked for, and so is that of a bare 
   heading = ["{unit}{columns}", "{unit}\n{columns}", "{columns}{unit}\n", "{unit}\n"][place % 4]
   row = "Capex{gap}5{gap}4\n"
   text = "{Heading { ..above, has_cells }.table()}\n{heading}{row}{columns}{row}"
-  expect filled_in(text) == [above.right_scale(none), none, none]
+
+  // A table that has no scale of its own isn't split by one among its rows.
+  is_split = place % 4 < 3 or above.clauses.any(clause => clause is :money(_))
+  expect filled_in(text)
+    == if is_split { [above.right_scale(none), none, none] } else { [none, none] }
 }
 
 test "a known scale counts beside a currency, and an amount or a price per share asks for none" {
