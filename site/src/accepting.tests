@@ -639,3 +639,19 @@ test "a later table that says nothing of its scale takes the scale above it" {
   expect exported(with_second_table("", "30"))
     == ["Revenue, Jul–Sep 2025: 290 reported", "Net income, Jul–Sep 2025: 30 reported"]
 }
+
+fn under_first_quarter(dates: Str) -> BrowserTab {
+  pasted_with(each("\t", " "), "Q1 2026 results\n$m\n\tQuarter ended\n\t{dates}\nRevenue\t290\t280")
+}
+
+test "a date takes no year from a title, or from its day" {
+  expect asks_for_periods(under_first_quarter("Mar 31\tDec 31"))
+  expect asks_for_periods(
+    pasted_with(each("\t", " "), "$m\n\tQuarter ended\n\t28 Dec\t28 Sep\nRevenue\t290\t280")
+  )
+}
+
+test "a date under a title keeps a year of its own" {
+  expect exported(under_first_quarter("Mar 31, 2026\tDec 31, 2025"))
+    == ["Revenue, Oct–Dec 2025: 280 reported", "Revenue, Jan–Mar 2026: 290 reported"]
+}
