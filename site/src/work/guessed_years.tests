@@ -141,3 +141,51 @@ test "a column that's marked as a forecast gets no end, and the others get their
     expect filled[at].0 is none or (not is_forecast and filled[at].0 == part.end(12))
   }
 }
+
+// None of these says when a period of some length ended.
+const undated_titles: List<Text> = [
+  "Q1 2026 results",
+  "Annual report 2025",
+  "FY26 highlights",
+  "Balance sheet as at 31 March 2026",
+  "Results for the period ended 31 March 2026",
+  "Stockholm, 23 April 2026",
+]
+
+test "a date or a month gets no end if only a title has a year" (
+  parts: Parts,
+  styles: (u8, u8),
+  has_length: Bool,
+  has_cells: Bool,
+  is_in_corner: Bool,
+  year_end: time.Month,
+) {
+  wording = ["@ 31", "@ 28", "28 @", "@", "<–@"][styles.0 % 5]
+  line = parts.map(
+    part => wording
+      .replace("@", short_name(part.end(year_end)))
+      .replace("<", short_name(part.end(year_end) - 2))
+  )
+  title = undated_titles[styles.1 % undated_titles.size]
+  rest = table([[if has_length { "Quarter ended" } else { "" }], line], has_cells)
+  text = "{title}{if is_in_corner and has_cells { ", " } else { "\n" }}{rest}"
+  filled = filled_in(text, year_end)
+  expect filled.size == parts.size and filled.all(period => period.0 is none)
+}
+
+test "one quarter's name gives its year to no dates that differ" (has_cells: Bool) {
+  text = "Q1 2026\n{table([["Quarter ended"], ["Mar 31", "Dec 31"]], has_cells)}"
+  expect filled_in(text, 12).map(period => period.0) == [none, none]
+}
+
+test "a number before its month is never a year" (
+  dates: List<(time.Day, time.Month)>,
+  style: u8,
+  has_cells: Bool,
+) {
+  if dates.is_empty() { return }
+  wording = ["# @", "#-@", "#th @", "Quarter ended # @", "1 Jan to # @"][style % 5]
+  line = dates.first_items(4)
+    .map(((day, month)) => wording.replace("#", "{day}").replace("@", short_name(month - 1)))
+  expect filled_in(table([line], has_cells), 12).all(period => period.0 is none)
+}
