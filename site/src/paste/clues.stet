@@ -16,13 +16,14 @@ import ./scales
 // names its part of a fiscal year. `reported_to` is the last month that the table's title covers.
 // A column `has_open_end` if its end turns on which of several headings it's under, and nothing
 // shows which. A `year` that `is_fiscal`, as in "FY26", isn't the calendar year of every month in
-// it.
+// it. A `day_may_be_year` if it follows its month, as in "Mar 26".
 pub data Clue {
   months: Int? = none,
   months_in: Int? = none,
   is_to_date: Bool = false,
   spans_quarters: Bool = false,
   day: Int? = none,
+  day_may_be_year: Bool = false,
   month: time.Month? = none,
   year: Int? = none,
   is_fiscal: Bool = false,
@@ -70,6 +71,7 @@ pub fn Clue.over(self, fallback: Clue) -> Clue {
     months_in: @months_in else fallback.months_in,
     is_to_date: @is_to_date or fallback.is_to_date,
     day: dated.day,
+    day_may_be_year: dated.day_may_be_year,
     month: dated.month,
     year: @year else fallback.year,
     is_fiscal: if @year is none { fallback.is_fiscal } else { @is_fiscal },
@@ -314,7 +316,8 @@ fn written_date(words: [Text]) -> Match? {
     return month_range(words) else with_short_year(Clue { month }, words[..min(3, words.size)], 2)
   }
 
-  if day_at(words, 1) is some(day) { (Clue { day, month }, 2) } else { (Clue { month }, 1) }
+  day = day_at(words, 1) else return (Clue { month }, 1)
+  (Clue { day, month, day_may_be_year: day < 30 }, 2)
 }
 
 fn month_range(words: [Text]) -> Match? {

@@ -65,8 +65,13 @@ fn under_titles(parted: Parted, alone: [Clue], positions: [Int]) -> List<Clue> {
   if parted.titles.is_empty() { return alone }
   mixed = stacked(read_across(parted.mixed, positions, parted), positions.size)
   reported_to = titles.reported_to(parted.titles)
-  titles.apply(parted, alone, mixed)
-    .map(clue => Clue { ..clue, reported_to: reported_to else clue.reported_to })
+  titled = titles.apply(parted, alone, mixed)
+  List.filled_by(alone.size, at => Clue {
+    ..titled[at],
+    reported_to: reported_to else titled[at].reported_to,
+    has_open_end: titled[at].has_open_end
+      or titles.lend_a_year(parted.titles, alone[at], titled[at]),
+  })
 }
 
 // `found` has a clue for each column, or is empty if the line can't be matched up with them.
@@ -923,9 +928,8 @@ pub fn end_of(clue: Clue, year_end: time.Month) -> Month? {
       return if clue.is_fiscal { last - (last - end).floor_mod(12) } else { end }
     }
 
-    // With no year in sight, "Mar 26" has one, but "Mar 31" is only a day.
-    short_year = try clue.day
-    return if short_year < 30 { month_of(2000 + short_year, month) } else { none }
+    // With no year in sight, "Mar 26" has one, but "Mar 31" and "26 Mar" are only days.
+    return if clue.day_may_be_year { month_of(2000 + try clue.day, month) } else { none }
   }
 
   if clue.months_in is none and (clue.is_to_date or clue.months == 3) { return none }

@@ -22,11 +22,13 @@ pub fn part(pasted: [List<Text>], positions: [Int]) -> Parted {
   var below = List<Clue>()
   is_plain = lines.all(cells => cells.size == 1)
   years_at = lines.find_where(cells => gives_each_column_a_year(cells, positions.size))
+  lacks_years = positions.size > 1 and has_dates_without_years(lines)
   for index, cells in reverse lines {
     is_under_years = years_at is some(at) and at < index
     for at, cell in reverse cells {
-      if may_be_title(cells, at, positions, below)
-          and is_title(cell, below, is_under_years, is_plain) {
+      if (may_be_title(cells, at, positions, below)
+            and is_title(cell, below, is_under_years, is_plain))
+          or (lacks_years and not headings.years_in([cell]).is_empty()) {
         parted.titles.insert(0, cell)
         parted.headings[index][at] = ""
         if is_dateline(cell) or trails_no_column(cell, positions.size) {
@@ -39,6 +41,18 @@ pub fn part(pasted: [List<Text>], positions: [Int]) -> Parted {
   }
 
   parted
+}
+
+// Whether there are dates or months, and only first cells such as "Q1 2026 results" have a year.
+// Those are titles, wherever they stand.
+fn has_dates_without_years(lines: [List<Text>]) -> Bool {
+  has_month =
+    lines.flatten().any(cell => headings.whole_cell(cell).month is not none and not is_worded(cell))
+  has_month and lines.all(cells => {
+    years = headings.years_in(cells)
+    years.is_empty()
+      or (years.size == 1 and is_worded(cells[0]) and years == headings.years_in(cells[..1]))
+  })
 }
 
 // Joins "Quarter ended" to the one date or year that's on the next line.
@@ -141,9 +155,7 @@ fn is_other_year(clue: Clue, found: [Clue]) -> Bool {
 
 // `below` is what the headings under it say. They have no cells if the table `is_plain`.
 fn is_title(text: Str, below: [Clue], is_under_years: Bool, is_plain: Bool) -> Bool {
-  if is_worded(text) {
-    return is_under_years or below.any(clue => clue.year is not none or clue.has_length())
-  }
+  if is_worded(text) { return is_under_years or below.any(Clue.names_a_time) }
 
   // In plain text, "Q3 2025 vs Q3 2024" may be the headings of columns that have only dates.
   if marks.are_in(text) {
@@ -157,9 +169,14 @@ fn is_title(text: Str, below: [Clue], is_under_years: Bool, is_plain: Bool) -> B
   }
 
   if is_dateline(text) and below.any(clue => clue.months_in is not none) { return true }
-  latest = below.filter_map(clue => clue.year).max() else return false
-  if joins_periods(text) { return true }
   whole = headings.whole_cell(text)
+  latest = below.filter_map(clue => clue.year).max() else {
+    // "Q1 2026" can't be the heading of both "Mar 31" and "Dec 31".
+    is_quarter = whole.names_its_period() and whole.months == 3 and not whole.spans_quarters
+    return is_quarter and Set.of(below.filter_map(clue => clue.month)).size > 1
+  }
+
+  if joins_periods(text) { return true }
   if whole.month is none { return whole.year is not none and whole.speaks_of_months() }
 
   // "Year ended 30 June 2026" is the heading of "2026" and "2025".
@@ -310,6 +327,16 @@ pub fn reported_to(titles: [Text]) -> Month? {
   }
 
   none
+}
+
+// Whether a column has a date or a month with no year, and the titles have a year that may not be
+// its own. It's safe only within a period that they date, as "Year ended 31 March 2026" does.
+pub fn lend_a_year(titles: [Text], alone: Clue, titled: Clue) -> Bool {
+  if alone.month is none or alone.year is not none { return false }
+  if headings.years_in(titles).is_empty() { return false }
+  last =
+    reported_to(titles.filter(title => clues.find_all(title).any(Clue.has_length))) else return true
+  titled.year is none or (titled.has_own_date() and (headings.end_of(titled, 12) else last) > last)
 }
 
 spec fn is_same_or_open(titled: Clue, alone: Clue) -> Bool {
