@@ -655,3 +655,8 @@ test "a date under a title keeps a year of its own" {
   expect exported(under_first_quarter("Mar 31, 2026\tDec 31, 2025"))
     == ["Revenue, Oct–Dec 2025: 280 reported", "Revenue, Jan–Mar 2026: 290 reported"]
 }
+
+test "a quarter is asked for under a title that joins it to cumulative results" {
+  text = "Third quarter and cumulative results\n$m\tQ3 2025\tQ3 2024\nRevenue\t290\t270"
+  expect asks_for_periods(pasted_with(each("\t", " "), text))
+}
