@@ -523,3 +523,27 @@ test "the latest of some bare years ends when their title says, or else they're 
     or filled.map(it => it.0) == List.filled_by(count, at => some(end - 12 * at))
   expect year_of(end) > 2025 or filled[0].0 == end
 }
+
+test "under a title that joins a period to cumulative ones, a column gets its own period or none" (
+  parts: Parts,
+  layout: Layout,
+  style: u8,
+  named: u8,
+  is_first: Bool,
+  year_end: time.Month,
+) {
+  name = ["Q1", "Third Quarter", "Quarterly", "First Half", "H2"][named % 5]
+  wording = [
+    "< and > results",
+    "Acme Reports < & > Figures 2025",
+    "Acme Reports < and\n> Results",
+    "< and >",
+  ][style % 4]
+  (left, right_side) = if is_first { ("Cumulative", name) } else { (name, "Cumulative") }
+  title = wording.replace("<", left).replace(">", right_side)
+  filled = filled_in("{title}\n{layout.table(parts)}", year_end)
+  expect filled.size == parts.size
+  for at, period in right(parts, year_end) {
+    expect filled[at] == period or filled[at] == (none, none)
+  }
+}
