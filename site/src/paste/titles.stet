@@ -382,7 +382,7 @@ spec fn may_be_part_of_year(parted: Parted) -> Bool {
 // `alone` is what each column's headings say, and `mixed` what they say with the titles over them.
 pub fn apply(parted: Parted, alone: [Clue], mixed: [Clue]) -> List<Clue> {
   require mixed.size == alone.size
-  spec says_cumulative = clues.says_cumulative(parted.titles.join(" "))
+  spec says_cumulative = are_cumulative(parted.titles)
   claim result.size == alone.size
   claim says_cumulative or every at, clue in alone {
     if clue.names_its_period() { is_same_or_open(result[at], clue) }
@@ -435,7 +435,7 @@ pub fn apply(parted: Parted, alone: [Clue], mixed: [Clue]) -> List<Clue> {
   }
 
   title_end = end_in(clues_in(text))
-  is_cumulative = clues.says_cumulative(text)
+  is_cumulative = are_cumulative(parted.titles)
   may_trail = parted.titles.any(title => has_trailing(title) and not joins_periods(title))
   has_rolling = alone.any(clue => clue.has_trailing_word)
   may_roll = title_end is none
@@ -469,6 +469,13 @@ pub fn apply(parted: Parted, alone: [Clue], mixed: [Clue]) -> List<Clue> {
   } else {
     mixed[at]
   })
+}
+
+// "Figures are cumulative" speaks for every column, but "Third quarter and cumulative results"
+// doesn't.
+fn are_cumulative(titles: [Text]) -> Bool {
+  whole = titles.join("\n").replace(" and\n", " and ").replace("\nand ", " and ")
+  whole.lines().any(title => clues.says_cumulative(title) and not joins_periods(title))
 }
 
 // A title's "year to date" gives a length only to a column that has none, and only if the title
