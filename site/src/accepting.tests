@@ -660,3 +660,14 @@ test "a quarter is asked for under a title that joins it to cumulative results" 
   text = "Third quarter and cumulative results\n$m\tQ3 2025\tQ3 2024\nRevenue\t290\t270"
   expect asks_for_periods(pasted_with(each("\t", " "), text))
 }
+
+test "a date that could be two dates stays ticked, and is asked for" {
+  text = "$m\n\tQuarter ended\n\t04/05/2025\t03/30/2024\nRevenue\t290\t270"
+  tab = pasted_with(each("\t", " "), text)
+  expect ticks(tab, 2) == [true, true]
+  expect problems(tab) == ["Column 1 needs the month that it ends in."]
+  tab.type("Column 1 ends", "Mar 2025")
+  tab.type("Column 1 covers", "3 months to")
+  expect exported(tab)
+    == ["Revenue, Jan–Mar 2024: 270 reported", "Revenue, Jan–Mar 2025: 290 reported"]
+}
