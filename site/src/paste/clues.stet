@@ -15,8 +15,9 @@ import ./scales
 // twelve months that needn't be a fiscal year. `title_end` is what a title says of a column that
 // names its part of a fiscal year. `reported_to` is the last month that the table's title covers.
 // A column `has_open_end` if its end turns on which of several headings it's under, and nothing
-// shows which. A `year` that `is_fiscal`, as in "FY26", isn't the calendar year of every month in
-// it. A `day_may_be_year` if it follows its month, as in "Mar 26".
+// shows which, or if its date could be two dates. A `year` that `is_fiscal`, as in "FY26", isn't
+// the calendar year of every month in it. A `day_may_be_year` if it follows its month, as in "Mar
+// 26".
 pub data Clue {
   months: Int? = none,
   months_in: Int? = none,
@@ -255,9 +256,13 @@ fn numeric_date(words: [Text]) -> Match? {
       return (Clue { year, month: time.Month.of(b), day: c }, 5)
     }
 
-    // Only the analyst can say whether 02/05 is in February or in May.
-    if a != b and max(a, b) <= 12 { return (Clue { is_other: true }, 5) }
     year = year_in(words[4]) else short_year_at(words, 4)
+
+    // Only the analyst can say whether 02/05 is in February or in May. It still counts as a date.
+    if a != b and max(a, b) <= 12 {
+      return (Clue { year, month: time.Month.of(a), day: b, has_open_end: true }, 5)
+    }
+
     return (Clue { year, month: time.Month.of(min(a, b)), day: max(a, b) }, 5)
   }
 

@@ -14,7 +14,7 @@ test "a part of a fiscal year is read either way round" {
 test "a date in digits is read unless it could be two dates" {
   expect find_all(each("2026-03-31", "31.03.2026", "3/31/26", "31-Mar-26"))
     == [Clue { day: 31, month: 3, year: 2026 }]
-  expect find_all("02/05/2026") == [Clue { is_other: true }]
+  expect find_all("02/05/2026").map(clue => (clue.has_open_end, clue.is_other)) == [(true, false)]
 }
 
 test "a range of months gives a length" {

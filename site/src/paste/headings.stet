@@ -736,7 +736,9 @@ pub fn phrases(text: Str, to_date: Placing = :before_year) -> List<Clue> {
   for at in 1..found.size {
     (earlier, clue) = (copy found[at - 1], copy found[at])
     if earlier.month is not none and not clue.is_other and not clue.has_length() {
-      found[at] = clue.over(earlier)
+      // A date of its own is as clear as it was.
+      has_open_end = clue.has_open_end or (earlier.has_open_end and clue.month is none)
+      found[at] = Clue { ..clue.over(earlier), has_open_end }
     }
   }
 

@@ -285,7 +285,8 @@ fn is_number(word: Str) -> Bool {
 
   // "1.2-1.3" and "RMB950" end in numbers too, but "2025-26" and "Q3" are periods.
   (word.bytes.last() else ' ').is_digit()
-    and (numbers.is_entry(word) or clues.find_all(word).all(clue => clue.is_other))
+    and (numbers.is_entry(word)
+      or clues.find_all(word).all(clue => clue.is_other or clue.has_open_end))
 }
 
 fn is_money(word: Str) -> Bool {

@@ -451,6 +451,9 @@ pub fn apply(parted: Parted, alone: [Clue], mixed: [Clue]) -> List<Clue> {
   } else if alone[at].has_open_end or (alone[at].has_trailing_word and alone[at].year is not none) {
     // A title doesn't say which heading a column is under, or when "LTM 2025" ends.
     alone[at]
+  } else if mixed[at].has_open_end and alone[at].has_own_date() and alone[at].year is not none {
+    // Nor does a title's "04/05/2025" cast doubt on a date that's clear.
+    alone[at]
   } else if has_named and headings.is_lone_year(alone[at]) {
     // Beside "Q3 2025", a bare year is a whole one, unless a title may mean less by it.
     if (mixed[at].months else 12) == 12 { alone[at] } else { left_open(alone[at]) }

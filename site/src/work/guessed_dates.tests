@@ -31,7 +31,13 @@ test "a date in digits is read if it can be only one date, and otherwise it's as
   above: u8,
   has_cells: Bool,
 ) {
-  before = ["", "Q1 2025 results\n", "Published 04/05/2025\n", "FY25\nCapex\t5\n"][above % 4]
+  before = [
+    "",
+    "Q1 2025 results\n",
+    "Results for the quarter ended 04/05/2025\n",
+    "Published 04/05/2025\n",
+    "FY25\nCapex\t5\n",
+  ][above % 5]
   line = dates.map(date => date.digits(style)).join("\t")
   text = "{before}\tQuarter ended\n\t{line}\nSales{"\t500".repeat(dates.size)}"
   expect columns_of(laid_out(text, has_cells)) == dates.map(Date.quarter)
