@@ -671,3 +671,9 @@ test "a date that could be two dates stays ticked, and is asked for" {
   expect exported(tab)
     == ["Revenue, Jan–Mar 2024: 270 reported", "Revenue, Jan–Mar 2025: 290 reported"]
 }
+
+test "a quarter of whole weeks that starts in December is three months" {
+  text = "$m\tDecember 29, 2024 to March 29, 2025\nRevenue\t290"
+  expect asks_for_each_end(pasted_with(" ", text), 1)
+  expect exported(pasted(text)) == ["Revenue, Jan–Mar 2025: 290 reported"]
+}
