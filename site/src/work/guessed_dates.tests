@@ -3,6 +3,7 @@ import time
 
 import ../rules/periods { Period, month_of }
 import ./filled { columns_of, laid_out }
+import ./guessed_titles { pasted }
 
 type Year = Int where 2020 <= it <= 2029
 type Day = Int where 1 <= it <= 28
@@ -49,4 +50,54 @@ test "such a date starts a table as any other does, and a dateline with one chan
   expect columns_of(laid_out("\tQ1 2025\nSales\t5\n\t04/05/2025\nCash\t7", has_cells)) == ["?"]
   dateline = each("04/05/2025", "Oslo, 04/05/2025")
   expect columns_of(laid_out("{dateline}\n\tQ1 2025\nSales\t5", has_cells)) == ["Jan–Mar 2025"]
+}
+
+type Slack = Int where -6 <= it <= 6
+type Months = Int where 1 <= it <= 18
+
+// The day that's some `days` from the first of a month. In a wording, "@" is its month, "<" its day
+// and "#" its year. "=" is all three in digits.
+fn day_near(month: Int, days: Int, wording: Str) -> Text {
+  first = time.Date.parse("{periods.year_of(month)}-{periods.number_of(month).zero_pad(2)}-01")
+    else panic("every month has a first")
+  date = first.plus_days(days) else panic("it's in this century")
+  wording
+    .replace("@", periods.short_name(date.month - 1))
+    .replace("<", "{date.day}")
+    .replace("#", "{date.year}")
+    .replace("=", "{date}")
+}
+
+test "a range of days covers the months that it's nearest to" (
+  start: (Year, time.Month),
+  months: Months,
+  slack: (Slack, Slack),
+  style: u8,
+) {
+  first = month_of(start.0, start.1)
+  (opening, link, closing) = [
+    ("@ <, #", " to ", "@ <, #"),
+    ("< @ #", " – ", "< @ #"),
+    ("=", " to ", "="),
+    ("@ <", " – ", "@ <, #"),
+    ("< @", " to ", "< @ #"),
+  ][style % 5]
+
+  // With one year, a range can't be told from one that's twelve months shorter.
+  if months >= 12 and opening is "@ <" | "< @" { return }
+  range =
+    "{day_near(first, slack.0, opening)}{link}{day_near(first + months, slack.1 - 1, closing)}"
+  expect columns_of("$m\t{range}\nSales\t5") == [Period.ending(first + months - 1, months).text()]
+}
+
+test "a range whose numbers may be days or years is read as whichever it has to be" {
+  expect columns_of("\tJan 25 – Mar 25\tOct 24 – Mar 25\nSales\t5\t4")
+    == ["Jan–Mar 2025", "Oct 2024–Mar 2025"]
+  expect columns_of("\t2025\n\tDec 29 – Mar 29\nSales\t5") == ["Jan–Mar 2025"]
+  expect columns_of("\t2025\n\tJan 27 – Apr 27\nSales\t5") == ["Feb–Apr 2025"]
+}
+
+test "a range gets no length if one of its days is unclear, or it's just a few days" {
+  range = each("01/04/2025 - 30/06/2025", "Dec 29, 2024 to Jan 4, 2025")
+  expect pasted("$m\t{range}\nSales\t5").filing.tables[0].columns[0].months is none
 }
