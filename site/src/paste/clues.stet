@@ -333,7 +333,10 @@ fn month_range(words: [Text]) -> Match? {
 
   // In "Mar-25 Jun-25", the number is a year.
   if day is not none and word_at(words, at + 1) == "to" { return none }
-  with_short_year(Clue { months: (month - first).floor_mod(12) + 1, day, month }, words, at + 1)
+
+  // "January to 5 April" ends with March.
+  last = month - if (day else 31) < 15 and month != first { 1 } else { 0 }
+  with_short_year(Clue { months: (last - first).floor_mod(12) + 1, day, month }, words, at + 1)
 }
 
 fn day_at(words: [Text], at: Int) -> Int? { try time.Day.of(try number_at(words, at)) }

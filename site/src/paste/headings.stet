@@ -448,8 +448,10 @@ fn across(cells: [Text], positions: [Int], setting: Setting) -> List<Clue> {
   }
 
   count = positions.size
-  corner = Clue { ..whole_cell(cells[0]), is_other: false }
-  beside = cells[1..].map(cell => whole_cell(cell)).filter(clue => clue != Clue {})
+  has_years = setting.has_years and years_in(cells).is_empty()
+  corner = Clue { ..whole_cell(cells[0], has_years: has_years), is_other: false }
+  beside =
+    cells[1..].map(cell => whole_cell(cell, has_years: has_years)).filter(clue => clue != Clue {})
   found = if may_lack_corner(cells, count) {
     [Clue { ..corner, is_other: marks.are_in_heading(cells[0], true) }] + beside
   } else {
@@ -459,7 +461,11 @@ fn across(cells: [Text], positions: [Int], setting: Setting) -> List<Clue> {
   is_by_chance = 1 < found.size < count
     and setting.below.any(line => shares.is_spaced_out(cells, line.cells, positions))
   if is_lined_up(cells, positions) and not is_by_chance {
-    return under_corner(lined_up(cells, positions, setting.below.is_empty()), corner, cells[0])
+    return under_corner(
+      lined_up(cells, positions, setting.below.is_empty(), has_years),
+      corner,
+      cells[0],
+    )
   }
 
   // A spreadsheet's line may have lost its last empty cells, or its rows may have cells for "$".
@@ -499,12 +505,16 @@ fn is_like(first: Str, second: Str) -> Bool {
 }
 
 // In an upper line, a merged cell is followed by an empty one for each further column under it.
-fn lined_up(cells: [Text], positions: [Int], is_lowest: Bool) -> List<Clue> {
+fn lined_up(cells: [Text], positions: [Int], is_lowest: Bool, has_years: Bool) -> List<Clue> {
   var found = List<Clue>()
   for at in positions {
     is_merged = cells[at].is_empty() and not is_lowest
     found.push(
-      if is_merged and found.last() is some(left) { copy left } else { whole_cell(cells[at]) }
+      if is_merged and found.last() is some(left) {
+        copy left
+      } else {
+        whole_cell(cells[at], has_years: has_years)
+      }
     )
   }
 
@@ -673,15 +683,25 @@ fn for_any_column(found: [Clue]) -> Clue? {
   if has_several_quarters(found) { quarters.unclear } else { none }
 }
 
-pub fn whole_cell(text: Str) -> Clue { merged(clues.find_all(text)) }
+// Unless another line `has_years`, the numbers in "Jan 25 – Mar 25" are its years.
+pub fn whole_cell(text: Str, has_years: Bool = true) -> Clue {
+  merged(clues.find_all(text), has_years: has_years)
+}
 
 // The longer length wins, so that "Q3 LTM" is twelve months.
-pub fn merged(found: [Clue]) -> Clue {
-  var whole = Clue {}
-  for clue in found {
+pub fn merged(found: [Clue], has_years: Bool = true) -> Clue {
+  var whole = Clue {}, are_days = false
+  for at, clue in found {
     var months = [whole.months, clue.months].filter_map(length => length).max()
-    if whole.month is some(first) and clue.month is some(last) {
-      months = (last - first).floor_mod(12) + 1
+    if whole.month is not none and clue.month is not none {
+      last = if found.get(at + 1) is some(next) and is_lone_year(next) {
+        clue.over(next)
+      } else {
+        clue
+      }
+
+      are_days = has_years or not may_be_years(whole, last)
+      months = months_between(whole, last, are_days)
     }
 
     whole = Clue { ..clue.over(whole), months }
@@ -692,6 +712,7 @@ pub fn merged(found: [Clue]) -> Clue {
   Clue {
     ..whole,
     months: several else whole.months,
+    day_may_be_year: whole.day_may_be_year and not are_days,
     spans_quarters: has_several_quarters(found),
     is_trailing: whole.month is none
         and whole.months_in is none
@@ -699,6 +720,37 @@ pub fn merged(found: [Clue]) -> Clue {
       or whole.is_trailing,
     has_trailing_word: found.any(clue => clue.has_trailing_word),
   }
+}
+
+// As in "Oct 24 – Mar 25", but not "Dec 29 – Mar 29".
+fn may_be_years(first: Clue, last: Clue) -> Bool {
+  years = if (last.month else 0) < (first.month else 0) { 1 } else { 0 }
+  first.day_may_be_year
+    and last.day_may_be_year
+    and first.year is none
+    and last.year is none
+    and (last.day else 0) - (first.day else 0) == years
+}
+
+// A range runs from the start of a month that's nearest its first day, to the end of one that's
+// nearest its last.
+fn months_between(first: Clue, last: Clue, are_days: Bool) -> Int? {
+  if first.has_open_end or last.has_open_end { return none }
+  var months = (try last.month) - (try first.month) + 1
+  if are_days {
+    if (first.day else 1) > 15 { months -= 1 }
+    if (last.day else 31) < 15 { months -= 1 }
+  }
+
+  if first.has_own_date()
+      and last.has_own_date()
+      and first.year is some(from)
+      and last.year is some(to)
+      and months + (to - from) * 12 >= 0 {
+    return months + (to - from) * 12
+  }
+
+  (months - 1).floor_mod(12) + 1
 }
 
 // Two that are named one by one, as in "Q1, Q2", are several too.

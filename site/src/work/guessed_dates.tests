@@ -93,6 +93,8 @@ test "a range of days covers the months that it's nearest to" (
 test "a range whose numbers may be days or years is read as whichever it has to be" {
   expect columns_of("\tJan 25 – Mar 25\tOct 24 – Mar 25\nSales\t5\t4")
     == ["Jan–Mar 2025", "Oct 2024–Mar 2025"]
+  expect columns_of("\tFY24\tJan 25 – Mar 25\nSales\t5\t4")[1] == "Jan–Mar 2025"
+  expect columns_of("\tDec 29 – Mar 29\nSales\t5") == ["?"]
   expect columns_of("\t2025\n\tDec 29 – Mar 29\nSales\t5") == ["Jan–Mar 2025"]
   expect columns_of("\t2025\n\tJan 27 – Apr 27\nSales\t5") == ["Feb–Apr 2025"]
 }
