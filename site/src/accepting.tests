@@ -677,3 +677,13 @@ test "a quarter of whole weeks that starts in December is three months" {
   expect asks_for_each_end(pasted_with(" ", text), 1)
   expect exported(pasted(text)) == ["Revenue, Jan–Mar 2025: 290 reported"]
 }
+
+test "a loss whose minus is a hyphen is exported" {
+  text = "$m\tQ3 2025\tQ3 2024\nRevenue\t29\t27\nNet income\t\u{2011}3\t\u{2010}2"
+  expect exported(pasted_with(each("\t", " "), text)) == [
+    "Revenue, Jul–Sep 2024: 27 reported",
+    "Revenue, Jul–Sep 2025: 29 reported",
+    "Net income, Jul–Sep 2024: -2 reported",
+    "Net income, Jul–Sep 2025: -3 reported",
+  ]
+}
