@@ -163,3 +163,11 @@ test "the row that last had a line item keeps it" {
   second.filing.tables[0].map_row(1, metrics.guess("Revenue"))
   expect mapped(next_filing([pasted(text), second], text)) == ["-", "Revenue"]
 }
+
+test "a saved filing gains no figure from a minus that wasn't read, until it's edited" {
+  text = "$000\tQ3 2025\nSales\t5\nEBIT\t\u{2011}2"
+  var draft = reopened(text, [saved_row("Sales", "5"), saved_row("EBIT", "\u{2011}2")])
+  expect confirmed(draft) == ["Sales, thousands, 3 to Sep 2025"]
+  draft.paste("{text}0")
+  expect confirmed(draft) == ["Sales, thousands, 3 to Sep 2025", "EBIT, thousands, 3 to Sep 2025"]
+}

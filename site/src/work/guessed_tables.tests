@@ -84,3 +84,33 @@ test "an end that isn't a period's starts no table" {
   line = each("The strike ended in the third quarter", "In the third quarter we ended the lease")
   expect pasted("Q3 2025\nSales 5\n{line}\nCapex 7").filing.tables.size == 1
 }
+
+test "a table is read the same whichever character is its minus" (
+  amounts: List<i16>,
+  style: u8,
+  gap: u8,
+) {
+  if amounts.is_empty() { return }
+  wording = ["-#", "$-#", "-$#", "-1,234.#", "-#%", "-#*"][style % 6]
+  figures = amounts.first_items(3).map(amount => if amount < 0 {
+    wording.replace("#", "{-Int(amount)}")
+  } else if amount == 0 {
+    "-"
+  } else {
+    "5"
+  })
+
+  heading = List.filled_by(figures.size, at => "Q{at + 1} 2025").join("\t")
+  text = "$m\t{heading}\nNet income\t{figures.join("\t")}\nEBIT\t{figures.join("\t")}".replace(
+    "\t",
+    ["\t", " ", ";"][gap % 3],
+  )
+  expect pasted(text.replace("-", each("\u{2010}", "\u{2011}"))).filing.tables
+    == pasted(text).filing.tables
+}
+
+// A company's row names are remembered as they're spelled.
+test "a hyphen in a row's name stays as it is" {
+  name = each("Non\u{2011}current debt", "Sales \u{2010} net", "Covid\u{2011}19 grants")
+  expect pasted("Q3 2025\n{name}{each("\t", " ")}5").filing.rows().map(row => row.name) == [name]
+}
