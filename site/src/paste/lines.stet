@@ -22,7 +22,7 @@ pub type Line = row(RawRow) | words(List<Text>) | years(RawRow, List<Text>)
 // Tries each way that cells may be separated, and keeps the one that finds the most rows.
 pub fn read(pasted: Str) -> List<Line> {
   text = pasted.replace("\u{a0}", " ").replace("\u{202f}", "").replace("\u{200b}", "")
-  filled = mended(text.lines().filter(line => not line.is_blank()))
+  filled = mended(with_plain_minus(text).lines().filter(line => not line.is_blank()))
   var attempts = List<List<Line>>()
   for separator in separators {
     if text.has(separator) {
@@ -34,6 +34,25 @@ pub fn read(pasted: Str) -> List<Line> {
 
   attempts.push(filled.map(line => from_words(line)))
   attempts.min_by(lines => -lines.count(line => line is :row(_))) else panic("one was just added")
+}
+
+// A minus may be a hyphen or a non-breaking one. It's changed here, and not where a cell is read,
+// so that a saved filing keeps the figures that were confirmed. Those in words are left alone.
+fn with_plain_minus(pasted: Str) -> Text {
+  var text: Text = pasted
+  for hyphen in ["\u{2010}", "\u{2011}"] {
+    pieces = text.split_text(hyphen).map(piece => "{piece}")
+    text = pieces[0]
+    for at in 1..pieces.size {
+      (before, after) =
+        (pieces[at - 1].bytes.last(), pieces[at].trim_start_chars(ascii_set(" ")).bytes.first())
+      is_in_words =
+        before is some('a'..='z' | 'A'..='Z' | '0'..='9') or after is some('a'..='z' | 'A'..='Z')
+      text += "{if is_in_words { hyphen } else { "-" }}{pieces[at]}"
+    }
+  }
+
+  text
 }
 
 // Lines without tabs are titles, unless they make a table of their own, with a date over a line

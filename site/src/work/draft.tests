@@ -165,7 +165,7 @@ test "the row that last had a line item keeps it" {
 }
 
 test "a saved filing gains no figure from a minus that wasn't read, until it's edited" {
-  text = "$000\tQ3 2025\nSales\t5\nEBIT\t\u{2011}2"
+  text = "(in thousands)\tQ3 2025\nSales\t5\nEBIT\t\u{2011}2"
   var draft = reopened(text, [saved_row("Sales", "5"), saved_row("EBIT", "\u{2011}2")])
   expect confirmed(draft) == ["Sales, thousands, 3 to Sep 2025"]
   draft.paste("{text}0")
