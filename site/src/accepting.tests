@@ -687,3 +687,17 @@ test "a loss whose minus is a hyphen is exported" {
     "Net income, Jul–Sep 2025: -3 reported",
   ]
 }
+
+test "a mention of the notes drops no column, but a column of them is still dropped" {
+  set_time_limit(120s)
+  gap = each("\t", " ")
+  revenue: List<Text> = ["Revenue, Jul–Sep 2024: 27 reported", "Revenue, Jul–Sep 2025: 29 reported"]
+  (text, more): (Text, List<Text>) = each(
+    (
+      "See Notes\n$m\tQ3 2025\tQ3 2024\nRevenue\t29\t27\nNet income\t\u{2011}3\t\u{2010}2",
+      ["Net income, Jul–Sep 2024: -2 reported", "Net income, Jul–Sep 2025: -3 reported"],
+    ),
+    ("$m\tNotes\tQ3 2025\tQ3 2024\nRevenue\t3\t29\t27", []),
+  )
+  expect exported(pasted_with(gap, text)) == revenue + more
+}
