@@ -114,3 +114,40 @@ test "a hyphen in a row's name stays as it is" {
   name = each("Non\u{2011}current debt", "Sales \u{2010} net", "Covid\u{2011}19 grants")
   expect pasted("Q3 2025\n{name}{each("\t", " ")}5").filing.rows().map(row => row.name) == [name]
 }
+
+type Small = Int where 1 <= it <= 99
+type Count = Int where 1 <= it <= 3
+
+const change_columns: List<(Text, List<Text>)> = [
+  ("", []),
+  ("\tChange", ["7%"]),
+  ("\tChange %", ["7%"]),
+  ("\t$ Change\t% Change", ["2", "7%"]),
+  ("\t$\t%", ["2", "7%"]),
+]
+
+test "a table that speaks of notes keeps each of its figures, and none of its references" (
+  first: Small,
+  count: Count,
+  styles: (u8, u8),
+  has_references: Bool,
+  source: u8,
+) {
+  quarters = List.filled_by(count, at => "Q3 {2025 - at}")
+  (changes, cells) = change_columns[styles.0 % change_columns.size]
+  figures = List.filled_by(count, at => "{first + at * 100}") + cells
+  above = if has_references {
+    "\tNote"
+  } else {
+    [
+      "See Notes\n",
+      "See Note 4 below\n",
+      "The accompanying Notes are part of these statements.\n",
+    ][styles.1 % 3]
+  }
+
+  (gap, sign) = [("\t", ""), (" ", ""), ("\t", "$\t")][source % 3]
+  row = "Sales{if has_references { "\t3" } else { "" }}\t{sign}{figures.join("\t")}"
+  text = "{above}\t{quarters.join("\t")}{changes}\n{row}".replace("\t", gap)
+  expect pasted(text).filing.rows().map(it => it.cells) == [figures]
+}
