@@ -5,6 +5,7 @@ import ../rules/periods { Month, month_of, number_of }
 import ./clues { Clue }
 import ./ended
 import ./marks
+import ./numbers
 import ./quarters
 import ./shares
 import ./titles { Parted }
@@ -420,6 +421,36 @@ fn unstacked(lines: [List<Text>], count: Int) -> List<List<Text>> {
   var joined: List<List<Text>> = lines[..end - count]
   joined.push([run.map(cells => cells[0]).join(" ")])
   joined + lines[end..]
+}
+
+// Whether a line has a heading for each of `count` columns. "Change %" may be one or two, and is
+// one if the table `may_have_more` columns than its headings name.
+pub fn name_as_many(lines: [List<Text>], count: Size, may_have_more: Bool) -> Bool {
+  parted = titles.part(unstacked(lines, count), List.filled_by(count, at => at + 1))
+  texts = parted.headings.map(cells => cells.join(" "))
+  for at, text in texts {
+    found = phrases(with_amounts_as_percent(text))
+    periods = found.count(Clue.names_a_time)
+    changes = if not may_have_more {
+      found.size - periods
+    } else if marks.go_with_a_period(text) {
+      0
+    } else {
+      found.chunks_by(clue => clue.is_other).count(run => run[0].is_other)
+    }
+
+    has_labels = periods > 1 and shares.are_equal(periods, count, [], texts[at + 1..])
+    if has_labels or 0 < periods <= count <= periods + changes { return true }
+  }
+
+  false
+}
+
+// The "$" of "$ %" heads a column of changes, as the "%" does.
+fn with_amounts_as_percent(text: Str) -> Text {
+  var plain: Text = text.words().list().join(" ")
+  for (sign, _) in numbers.currency_signs { plain = plain.replace(" {sign} %", " % %") }
+  plain
 }
 
 pub fn years_in(cells: [Text]) -> List<Int> {

@@ -74,9 +74,11 @@ fn from_binding_mark(text: Str) -> Text? {
   none
 }
 
+pub fn go_with_a_period(text: Str) -> Bool { from_binding_mark(text) is not none }
+
 // Whether this could be just a piece of a change's heading, which has wrapped onto another line.
 pub fn may_be_wrapped(text: Str) -> Bool {
-  from_binding_mark(text) is none and not clues.find_all(text).any(Clue.names_a_time)
+  not go_with_a_period(text) and not clues.find_all(text).any(Clue.names_a_time)
 }
 
 // Whether a mark in plain text may be part of the heading beside it, and not a heading by itself.

@@ -149,6 +149,11 @@ fn without_notes(take block: Block) -> Block {
   position = block.heading.filter_map(cells => cells.find_where(cell => is_note(cell))).first()
   widest = block.rows.map(row => row.entries.size).max() else return block
   has_references = block.rows.all(row => row.entries.size < widest or row.entries[0].text.size <= 2)
+    and not headings.name_as_many(
+      block.heading,
+      widest,
+      block.heading.any(cells => heads_notes(cells)),
+    )
   for edit row in block.rows {
     is_reference = if row.is_padded {
       has_references and row.entries.size == widest
@@ -166,6 +171,13 @@ fn without_notes(take block: Block) -> Block {
   }
 
   block
+}
+
+// As "Note £m £m" does, but not "See Notes".
+fn heads_notes(cells: [Text]) -> Bool {
+  text = cells.join(" ")
+  at = text.words().list().find_where(is_note) else return false
+  at == 0 or clues.find_all(text).any(Clue.names_a_time)
 }
 
 fn is_note(word: Str) -> Bool { word is "Note" | "Notes" | "NOTE" | "NOTES" }
