@@ -701,3 +701,27 @@ test "a mention of the notes drops no column, but a column of them is still drop
   )
   expect exported(pasted_with(gap, text)) == revenue + more
 }
+
+test "each Change gets its columns of $ and %, and the periods share the rest" {
+  set_time_limit(120s)
+  gap = each("\t", " ")
+  quarters: List<Text> = [
+    "Revenue, Jul–Sep 2024: 270 reported",
+    "Revenue, Jul–Sep 2025: 290 reported",
+  ]
+  if each(false, true) {
+    text = "$m\n\tThree months ended September 30,\tChange\n\t2025\t2024\t$\t%\nRevenue\t290\t270\t20\t7%"
+    expect exported(pasted_with(gap, text)) == quarters
+    return
+  }
+
+  tab = pasted_with(gap, """
+    $m
+    \tThree months ended September 30,\tChange\tNine months ended September 30,\tChange
+    \t2025\t2024\t$\t%\t2025\t2024\t$\t%
+    Revenue\t290\t270\t20\t7%\t800\t720\t80\t11%
+    """)
+  expect ticks(tab, 8) == [true, true, false, false, true, true, false, false]
+  expect lengths(tab, 8)[4..6] == ["9", "9"]
+  expect exported(tab) == quarters
+}
