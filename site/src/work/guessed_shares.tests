@@ -1,6 +1,6 @@
 // A group of columns is drawn for each heading first, so the right reading is known.
 import ../rules/periods { month_of }
-import ./guessed_titles { Filled, filled_in }
+import ./guessed_titles { Filled, filled_in, pasted }
 
 type Quarter = Int where 1 <= it <= 4
 type Year = Int where 2023 <= it <= 2025
@@ -277,4 +277,50 @@ test "where a PDF gives each length its own lines, no column gets another's peri
   for at, (end, months) in filled {
     expect months is none and (end is none or end == right[at].0)
   }
+}
+
+const change_runs: List<List<Text>> = [["$", "%"], ["%"], ["€", "%"], ["%", "$"]]
+
+test "changes beside the headings are unticked, and the rest are shared as they are without them" (
+  drawn: Drawn,
+  has_change: [Bool; 3],
+  style: u8,
+  source: Source,
+) {
+  if not drawn.is_table() or drawn.order == :as_drawn or drawn.kind == :wrapped_dates { return }
+  if source == :spreadsheet or drawn.corner == :worded { return }
+  run = change_runs[style % change_runs.size]
+  var upper = List<Text>(), lower = List<Text>(), expected: Filled = [], ticks = List<Bool>()
+  var rest = drawn.by_the_rules()[..]
+  for at, group in drawn.arranged() {
+    upper.push(drawn.heading_text(at))
+    lower += group.map(column => drawn.texts(column)[0])
+    expected += rest[..group.size]
+    ticks += group.map(_ => true)
+    rest = rest[group.size..]
+    if has_change[at] {
+      upper.push("Change")
+      lower += run
+      expected += List<(Int?, Int?)>.filled(run.size, (none, none))
+      ticks += run.map(_ => false)
+    }
+  }
+
+  gap = if source == :spaced_page { "\t\t" } else { "\t" }
+  corner = if drawn.corner == :missing { "" } else { "\t" }
+  figure = if source == :spaced_page { "\t$\t500" } else { "\t500" }
+  text = "{corner}{upper.join(gap)}\n{corner}{lower.join(gap)}\nSales{figure.repeat(lower.size)}"
+
+  // Plain text may ask, if it doesn't show a column of amounts.
+  if source == :pdf {
+    for at, (end, months) in filled_in(text.replace("\t", " "), 12) {
+      expect end is none
+        or (ticks[at] and (end, months) == (expected[at].0, months.map(_ => expected[at].1 else 0)))
+    }
+
+    return
+  }
+
+  expect filled_in(text, 12) == expected
+  expect pasted(text).filing.tables[0].columns.map(column => column.is_used) == ticks
 }
