@@ -505,11 +505,95 @@ fn across(cells: [Text], positions: [Int], setting: Setting) -> List<Clue> {
     return spread(found, count)
   }
 
-  spread_over(found, count, setting)
+  // As in "2025 2024 $ %", where the "$" has a column though it gives no clue.
+  if shares.cells_with_sign(cells, count) is some(own)
+      and own.any(cell => whole_cell(cell).names_a_time()) {
+    each_column = own.map(cell => whole_cell(cell, has_years: has_years))
+    return if own[0] == cells[0] {
+      each_column
+    } else {
+      under_corner(each_column, corner, cells[0])
+    }
+  }
+
+  texts = cells.filter(cell => whole_cell(cell) != Clue {}).last_items(found.size)
+  are_changes = texts.map(cell => marks.are_all_changes(cell))
+
+  // "Increase over 2024" in the first column's cell may head them all.
+  may_head_all = are_changes.all(it => it) and cells[1] != "" and not marks.may_be_wrapped(cells[1])
+  if may_head_all { return spread_over(found, count, setting) }
+  beside_changes(found, are_changes, corner, count, setting) else spread_over(found, count, setting)
+}
+
+// Gives each heading that's a change its run of "$" and "%" columns, and shares the others among
+// the rest. If there are no others, the rest get the `corner`. Returns none if the runs don't fit.
+fn beside_changes(
+  found: [Clue],
+  are_changes: [Bool],
+  corner: Clue,
+  count: Int,
+  setting: Setting,
+) -> List<Clue>? {
+  proved require are_over(setting.below, count)
+  claim if result is some(columns) { columns.size == count }
+
+  if not setting.is_marked or not are_changes.has(true) or found.size >= count { return none }
+  in_run = try change_columns(setting.below, count)
+  places = List.filled_by(count, at => at).filter(at => not in_run[at])
+  change = Clue { is_other: true }
+  order = List.filled_by(found.size, at => if are_changes[at] { change } else { found[at] })
+  others =
+    List.filled_by(found.size, at => at).filter(at => not are_changes[at]).map(at => found[at])
+  if others.is_empty() {
+    return in_run.map(is_change => if is_change { change } else { corner })
+  }
+
+  if shares.in_runs(are_changes) != shares.in_runs(in_run) or others.size > places.size {
+    return none
+  }
+
+  below = setting.below
+    .filter(line => not line.found.is_empty())
+    .map(line => HeadingLine { cells: [""], found: places.map(at => line.found[at]) })
+  shared = if others is [only] {
+    List.filled(places.size, only)
+  } else {
+    spread_over(others, places.size, Setting { ..setting, below, labels: [] })
+  }
+
+  columns = List.filled_by(count, at => shared.get(places.find(at) else return change) else Clue {})
+
+  // The changes have to come out between the same headings as they're printed between.
+  if shares.in_runs(columns) == shares.in_runs(order) { return columns }
+  own = stacked(below, places.size)
+  List.filled_by(count, at => shares.in_doubt(others, own[places.find(at) else return change], own))
+}
+
+// Which columns have only "$" or "%", if some do and all the others name a time.
+fn change_columns(below: [HeadingLine], count: Int) -> List<Bool>? {
+  proved require are_over(below, count)
+  claim if result is some(in_run) { in_run.size == count }
+
+  lowest = try below.last_where(line => line.found.any(Clue.names_a_time))
+  in_run = lowest.found.map(clue => not clue.names_a_time())
+  signed = below.filter_map(line => shares.cells_with_sign(line.cells, count))
+  for at, own in stacked(below, count) {
+    if in_run[at] and not own.is_other and not signed.any(cells => shares.is_sign(cells[at])) {
+      return none
+    }
+  }
+
+  if in_run.has(true) { in_run } else { none }
 }
 
 fn is_lined_up(cells: [Text], positions: [Int]) -> Bool {
-  positions.all(at => at < cells.size)
+  // A web page may have no corner, and an empty cell between each column's heading and the next.
+  is_spaced = positions.size > 1
+    and List.filled_by(cells.size, at => at).filter(at => cells[at] != "")
+      == List.filled_by(positions.size, at => at * 2)
+    and is_like(cells[0], cells[2])
+  not is_spaced
+    and positions.all(at => at < cells.size)
     and cells[1..].count(cell => not cell.is_empty())
       == positions.count(at => not cells[at].is_empty())
 }
@@ -576,7 +660,9 @@ fn across_text(text: Str, count: Int, setting: Setting) -> List<Clue> {
   // previously reported Adjustments As restated" only looks like one.
   is_comment =
     titles.is_sentence(text) or (setting.is_title and not all.any(clue => clue.is_restated == true))
-  usual = phrases(text)
+  with_amounts = phrases(with_amounts_as_percent(text))
+  has_amounts = with_amounts.size == count and with_amounts.any(Clue.names_a_time)
+  usual = (if has_amounts { with_amounts } else { phrases(text) })
     .filter(clue => not (is_comment and clue.is_other))
     .map(clue => if is_comment { Clue { ..clue, is_restated: none } } else { clue })
 
@@ -590,7 +676,14 @@ fn across_text(text: Str, count: Int, setting: Setting) -> List<Clue> {
         and (clue.months_in is none or (is_repeated and usual.size == 1))
     )
   if not may_be_two and not clues.says_cumulative(text) {
-    return spread_over(usual, count, setting)
+    are_changes = marks.are_all_changes(text) and not clues.says_forecast(text)
+    return beside_changes(
+      usual,
+      usual.map(clue => clue.is_other and are_changes),
+      Clue {},
+      count,
+      setting,
+    ) else spread_over(usual, count, setting)
   }
 
   (leading, trailing) = (phrases(text, to_date: :leads), phrases(text, to_date: :trails))

@@ -445,7 +445,19 @@ test "a restated column doesn't stop a line from repeating" {
 
 test "a change among the years leaves them open, unless they repeat" {
   expect shared("|Q3|9M\n|2025|2024|Change|2025", 4) == ["?", "?", "?", "?"]
-  expect shared("|Third quarter|Change\n|2025|2024|%", 3) == ["?", "?", "?"]
+}
+
+expect shared("|Third quarter|Change\n|2025|2024|%", 3) == ["Jul–Sep 2025", "Jul–Sep 2024", "?"]
+
+test "changes that would fall between other headings than they're printed between are no guide" {
+  expect shared("|Q3|Change|9M|Change\n|2025|%|2024|2025|2024|%", 6)
+    == ["?", "?", "?", "?", "?", "?"]
+}
+
+test "a web page's spacing cells show nothing where it has no corner either" {
+  lines = "Quarter ended||Nine months ended||Year ended\nMar'23||Mar'23||Mar'24||Mar'23"
+  expect guesses(lines.lines(), 4) == ["at Mar 2023", "at Mar 2023", "at Mar 2024", "at Mar 2023"]
+  expect guesses(["2023||2024", "H1||H1"], 2) == ["Jan–Jun 2023", "Jan–Jun 2024"]
 }
 
 test "each of several lines of headings is shared in turn" {

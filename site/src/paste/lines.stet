@@ -141,8 +141,10 @@ fn from_words(line: Str) -> Line {
     is_padded: true,
   }
 
-  ends_in_date =
-    (may_end_period(row.entries) or may_end_dated_period(row)) and ends_in_period(row.name)
+  ends_in_date = (may_end_period(row.entries)
+      or may_end_in_change(row)
+      or may_end_dated_period(row))
+    and ends_in_period(row.name)
   if ends_in_date { :words([line.trim()]) } else { line_of(row, [line.trim()]) }
 }
 
@@ -163,6 +165,13 @@ fn may_end_period(entries: [Entry]) -> Bool {
       numbers.is_dash(dash.text) and last.text.size == 1 and clues.year_in(year.text) is not none
     else => false
   }
+}
+
+// As in "Mar 29 Mar 30 %", but not "Margin in March 30 %".
+fn may_end_in_change(row: RawRow) -> Bool {
+  [only] = row.entries else return false
+  only.text.trim_end_chars(ascii_set("%")).size <= 2
+    and clues.find_all(row.name).count(clue => clue.month is not none) > 1
 }
 
 // As in "LTM Sep 30 2025", "Year ended June 30 2025" or "LTM Q3 2025 2023", which have only years

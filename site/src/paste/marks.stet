@@ -31,6 +31,10 @@ fn is_link(word: Str) -> Bool {
 
 pub fn are_in(text: Str) -> Bool { clues.words_in(text).any(word => is_mark(word)) }
 
+pub fn are_all_changes(text: Str) -> Bool {
+  are_in(text) and not clues.words_in(text).has("proforma")
+}
+
 // The clues that a text has apart from its marks.
 pub fn other_clues(text: Str) -> List<Clue> {
   found = clues.find_all(text)

@@ -2,6 +2,7 @@
 // is over.
 import ./clues { Clue }
 import ./headings
+import ./numbers
 
 // Whether the lines below repeat themselves under each of `count` headings. Columns that all say
 // the same show nothing, but `labels` such as "Group Parent Group Parent" may tell them apart.
@@ -32,13 +33,36 @@ pub fn are_equal_by_cells(upper: [Text], lower: [Text], columns: Int) -> Bool {
 // Whether `lower` heads each column, but has spacing cells that put its headings beyond the
 // figures' `positions`. Then the empty cells of a shorter `upper` are only for spacing too.
 pub fn is_spaced_out(upper: [Text], lower: [Text], positions: [Int]) -> Bool {
-  places = filled(lower)
+  // A copy that has no corner starts with the first column.
+  places = filled(if headings.starts_with_heading(lower, positions) { [""] + lower } else { lower })
   upper.size < lower.size and places.size == positions.size and places.last() != positions.last()
 }
 
 // The places of the cells that have text, after the corner.
 fn filled(cells: [Text]) -> List<Int> {
   List.filled_by(cells.size, at => at).filter(at => at > 0 and not cells[at].is_empty())
+}
+
+// Each column's cell in a line that has a lone "$" over one of them, whatever its spacing cells.
+pub fn cells_with_sign(cells: [Text], columns: Int) -> List<Text>? {
+  all = cells.filter(cell => not cell.is_empty())
+  own = if all.size == columns and cells[0] != "" and headings.whole_cell(cells[0]).names_a_time() {
+    all
+  } else {
+    cells[1..].filter(cell => not cell.is_empty())
+  }
+
+  if own.size == columns and own.any(cell => is_sign(cell)) { own } else { none }
+}
+
+pub fn is_sign(cell: Str) -> Bool { numbers.without_currency(cell).is_empty() }
+
+// The items, with each run of equal ones as one.
+pub fn in_runs<T: Equal + Copy>(items: [T]) -> List<T> {
+  List
+    .filled_by(items.size, at => at)
+    .filter(at => at == 0 or items[at] != items[at - 1])
+    .map(at => copy items[at])
 }
 
 // The corner's words may come first.

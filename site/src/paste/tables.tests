@@ -144,3 +144,5 @@ test "a code is the currency, whatever sign is beside it and whatever scale it h
   code = each("SEK", "NZD", "MXN", "CNY", "EUR")
   expect currency_in("{each("", "M", "T", "K")}{code}\nSales {each("$", "¥", "")}5") == code
 }
+
+expect rows_of("2025 2024 Change\nMar 29 Mar 30 %\nSales 5 4 25%") == [["Sales=5|4|25%"]]
