@@ -108,3 +108,23 @@ test "such a word gives no scale, and doesn't make a row or its name into a head
   text = "Q3 2025\nSales 5\n{word} stocks 2010\n{word} debt due 2031\nCapex 7"
   expect pasted(text).filing.tables.map(it => it.rows.size) == [3]
 }
+
+test "a pro forma that wraps onto two lines still marks its column" (has_cells: Bool) {
+  text = "\t\tPro\n\tActual\tForma\n\tQ3 2025\tQ3 2024\nSales\t5\t4"
+  expect columns_of(laid_out(text, has_cells))
+    == if has_cells { ["Jul–Sep 2025", "unticked"] } else { ["?", "?"] }
+}
+
+test "rows under a later line of marks don't pass for the results above" (has_cells: Bool) {
+  line = each("Pro forma", "\tPro forma\tPro forma", "\tChange\tChange", "\t\tvs Q2")
+  text = "\tQ3 2025\tQ3 2024\nSales\t5\t4\n{line}\nCapex\t7\t6"
+  expect columns_of(laid_out(text, has_cells)).all(column => column is "?" | "unticked")
+}
+
+test "a line or a row that only speaks of a change leaves a table whole" {
+  line =
+    each("Increase (decrease) in:", "Changes in working capital", "Pro forma earnings per share")
+  expect pasted("Q3 2025\nSales 5\n{line}\nIncrease 2010\nCapex 7").filing.tables
+      .map(it => it.rows.size)
+    == [3]
+}
