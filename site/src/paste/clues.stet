@@ -177,7 +177,7 @@ const spellings: List<(Text, Text)> = [
   ("three", "3"), ("six ", "6 "), ("nine ", "9 "), ("twelve", "12"), ("thirteen", "13"),
   ("fourteen", "14"),
   ("twenty 6", "26"), ("thirty 9", "39"), ("fifty two", "52"), ("fifty 3", "53"),
-  ("pro forma", "proforma"), ("versus", "vs"),
+  ("pro forma", "forma"), ("proforma", "forma"), ("versus", "vs"),
 ]
 
 pub fn words_in(text: Str) -> List<Text> { words_of(text.lower_ascii()) }

@@ -152,7 +152,7 @@ fn line_of(take row: RawRow, cells: [Text]) -> Line {
   if has_figures(row) { return :row(row) }
   may_be_figures = not row.entries.is_empty()
     and row.entries.all(entry => clues.year_in(entry.text) is not none)
-    and titles.is_worded(row.name)
+    and (titles.is_worded(row.name) or marks.are_in(row.name))
     and marks.other_clues(row.name).is_empty()
   if may_be_figures { :years(row, cells) } else { :words(cells) }
 }

@@ -4,8 +4,8 @@ import ./clues { Clue }
 import ./headings
 import ./titles
 
-// These words are as `clues.words_in` gives them.
-pub fn is_mark(word: Str) -> Bool { is_change(word) or word == "proforma" }
+// These words are as `clues.words_in` gives them. "Pro" may be on the line above its "forma".
+pub fn is_mark(word: Str) -> Bool { is_change(word) or word == "forma" }
 
 fn is_change(word: Str) -> Bool {
   word is "vs" | "increase" | "increases" | "decrease" | "decreases" | "change" | "changes"
@@ -31,9 +31,7 @@ fn is_link(word: Str) -> Bool {
 
 pub fn are_in(text: Str) -> Bool { clues.words_in(text).any(word => is_mark(word)) }
 
-pub fn are_all_changes(text: Str) -> Bool {
-  are_in(text) and not clues.words_in(text).has("proforma")
-}
+pub fn are_all_changes(text: Str) -> Bool { are_in(text) and not clues.words_in(text).has("forma") }
 
 // The clues that a text has apart from its marks.
 pub fn other_clues(text: Str) -> List<Clue> {
@@ -62,13 +60,22 @@ pub fn are_in_heading(cell: Str, stands_apart: Bool) -> Bool {
   are_in(cell) and not is_comment and not titles.is_sentence(cell)
 }
 
+// Whether a line among the rows marks the figures below it. "Increase (decrease) in:" only starts
+// their names.
+pub fn head_rows(cells: [Text]) -> Bool {
+  text = cells.join(" ")
+  are_in(text)
+    and not titles.is_worded(text)
+    and (not are_in(cells[0]) or go_with_a_period(text) or clues.find_all(text).size > 1)
+}
+
 // The words from the first mark that goes with a period, as "pro forma" and "change from" do. "vs
 // PY" has its own.
 fn from_binding_mark(text: Str) -> Text? {
   words = clues.words_in(text)
   for at, word in words {
     next = words.get(at + 1) else ""
-    if word == "proforma"
+    if word == "forma"
         or (word == "vs" and next is not "py" | "ly" | "pcp")
         or (is_change(word) and is_link(next)) {
       return words[at..].join(" ")
@@ -92,7 +99,7 @@ pub fn may_join_a_period(text: Str, columns: [Clue], are_repeated: Bool) -> Bool
   periods = found.filter(Clue.names_a_time)
   if periods.is_empty() { return false }
   if from_binding_mark(text) is some(rest)
-      and (clues.find_all(rest).any(Clue.names_a_time) or rest.starts_with("proforma ")) {
+      and (clues.find_all(rest).any(Clue.names_a_time) or rest.starts_with("forma ")) {
     return true
   }
 

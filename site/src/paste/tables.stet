@@ -125,7 +125,7 @@ fn names_columns(cells: [Text]) -> Bool {
   is_prose = cells[1..].all(cell => cell.is_empty())
     and (cells[0].ends_with(".") or (dates == 0 and clues.has_other_words(cells[0])))
   if is_longer and not is_prose { return true }
-  if cells.any(cell => qualifies_rows(cell)) { return true }
+  if cells.any(cell => qualifies_rows(cell)) or marks.head_rows(cells) { return true }
 
   // The words of a row's name are in the first cell. Asides and numbers aren't counted, and nor
   // is the "plan" of "Share option plan 2020" a forecast, or the first word of "Increase in debt
