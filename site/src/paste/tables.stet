@@ -78,11 +78,7 @@ fn new_block(blocks: [Block], heading: [List<Text>]) -> Block? {
     return Block { scales: named, heading, rows: [], lacks_columns: true }
   }
 
-  // "Per share (in dollars)" says nothing of the line items below it, and nor do most sentences.
-  if known.is_empty()
-      and not scales.hint_at_another(heading.flatten().filter(cell => is_about_rows(cell))) {
-    return none
-  }
+  if known.is_empty() and not heading.flatten().any(cell => rescales_rows(cell)) { return none }
 
   // A new scale among the rows may be the money's, or only that of "Volumes (thousands)".
   earlier = (try blocks.last_where(block => not block.scales.is_empty())).scales
@@ -90,10 +86,23 @@ fn new_block(blocks: [Block], heading: [List<Text>]) -> Block? {
   Block { scales: Set.of(earlier + named).keys(), heading, rows: [] }
 }
 
-fn is_about_rows(cell: Str) -> Bool {
+// "Per share (in dollars)" and "Borrowings in euros" say nothing of the line items below them, and
+// nor do most sentences.
+fn rescales_rows(cell: Str) -> Bool {
   words = clues.words_in(cell.lower_ascii().cut_text("except").0)
-  is_aside = titles.is_sentence(cell) and not words.any(word => word is "amounts" | "figures")
-  not is_aside and not words.any(word => word is "per" | "eps")
+  if words.any(word => word is "per" | "eps") { return false }
+  if words.any(word => word is "amounts" | "figures" | "expressed") {
+    return scales.hint_at_another([cell])
+  }
+
+  name = cell.cut_in(ascii_set("(,")).0
+  rest: Text = if titles.is_worded(name) {
+    name.replace(" in ", " ") + cell[name.size..]
+  } else {
+    cell
+  }
+
+  not titles.is_sentence(cell) and scales.hint_at_another([rest])
 }
 
 // As in "Cash flows for the year ended June 30, 2025", but not "Cash flows Year ended June 30,

@@ -85,9 +85,20 @@ test "a saved filing keeps its scale and periods, however its text is read now" 
     "Q4 and FY 2025 Highlights\n$m\tFY2025",
     "$m\tLTM\n\tQ3 2025",
     "$m\tLTM 2025",
+    "$m\tPro forma Q3 2025",
+    "$m\t04/05/2025",
+    "Q1 2026 results\n$m\tDec 31",
+    "Quarter ended\nYear ended\n$m\t30.09.2025",
+    "$m\tDecember 29, 2024 to March 29, 2025",
     "Results for the year ended 30 June 2025\n$m\tQ3 2025",
   )
-  between = each("", "$bn\tFY2024\n", "Trailing twelve months\n")
+  between = each(
+    "",
+    "$bn\tFY2024\n",
+    "Trailing twelve months\n",
+    "(in dollars)\n",
+    "Cash flows for the year ended June 30, 2025\n",
+  )
   text = "{heading}\nSales\t5\n{between}Revenue\t7\nEBIT\t2"
   var draft = reopened(text, [
     saved_row("Sales", "5"),

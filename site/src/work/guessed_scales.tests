@@ -135,6 +135,8 @@ const unknown: List<Text> = [
   "INR lakh",
   "(₹ in lakhs)",
   "All amounts are in dollars.",
+  "Cash flows (in dollars)",
+  "Cash flows ₹ crore",
 ]
 
 test "a scale that the page doesn't know is asked for, and so is that of a bare table below it" (
@@ -161,6 +163,10 @@ test "a known scale counts beside a currency, and an amount or a price per share
     == [:millions, :thousands]
   expect filled_in("{first}\nThat resulted in $5 of savings.\nQ2 2025\nCapex 4")
     == [:millions, :millions]
-  line = each("Earnings per share (in dollars)", "Most of our sales are in euros.")
+  line = each(
+    "Earnings per share (in dollars)",
+    "Most of our sales are in euros.",
+    "Borrowings in euros:",
+  )
   expect filled_in("{first}\n{line}\nBasic 2\nCapex 4") == [:millions]
 }
