@@ -25,6 +25,7 @@ pub type Doubt = lengths | lengths_and_ends
 // A PDF may put headings that were side by side on lines of their own. The lowest would then head
 // every column.
 pub fn doubt_in(lines: [List<Text>]) -> Doubt? {
+  if lines.count(cells => cells.any(cell => cell.lower_ascii().contains("end"))) < 2 { return none }
   texts = rejoined(lines)
   var places = List
     .filled_by(texts.size, at => at)

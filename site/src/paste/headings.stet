@@ -122,13 +122,9 @@ fn read_across(lines: [List<Text>], positions: [Int], parted: Parted) -> List<He
       found = with_open_ends(found, positions.size)
     }
 
-    // So may a mark, unless it heads them all or is part of a change that another line places.
-    is_in_corner =
-      marked.has(cells[0]) and speaking.size > 1 and not starts_with_heading(cells, positions)
-    is_placed = found.any(clue => clue.is_other)
-    is_wrapped = marked.all(cell => marks.may_be_wrapped(cell))
-      and (is_placed or has_change(texts[..at], headed))
-    if is_marked and (is_in_corner or not is_placed) and not is_wrapped {
+    // So may a mark, unless it heads them all.
+    if is_marked
+        and not is_placed(marked, HeadingLine { cells, found }, positions, texts[..at], headed) {
       found = if heads_all(cells, positions.size, setting) {
         List.filled(positions.size, Clue { is_other: true })
       } else {
@@ -153,11 +149,28 @@ fn marked_cells(cells: [Text], parted: Parted) -> List<Text> {
   )
 }
 
-fn has_change(above: [Text], below: [HeadingLine]) -> Bool {
-  below.any(line => line.found.any(clue => clue.is_other))
+// Whether a line's `marked` cells fall to columns, or may be pieces of a change that does.
+fn is_placed(
+  marked: [Text],
+  line: HeadingLine,
+  positions: [Int],
+  above: [Text],
+  below: [HeadingLine],
+) -> Bool {
+  HeadingLine { cells, found } = line
+  has_other = found.any(clue => clue.is_other)
+  if not marked.all(cell => marks.may_be_wrapped(cell)) {
+    is_in_corner = marked.has(cells[0])
+      and cells[1..].any(cell => not clues.find_all(cell).is_empty())
+      and not starts_with_heading(cells, positions)
+    return has_other and not is_in_corner
+  }
+
+  has_other
+    or below.any(lower => lower.found.any(clue => clue.is_other))
     or above
       .map(text => clues.find_all(text))
-      .any(found => found.any(clue => clue.is_other) and found.any(Clue.names_a_time))
+      .any(upper => upper.any(clue => clue.is_other) and upper.any(Clue.names_a_time))
 }
 
 // Whether a marked line is about the only column, or has just merged cells that are all marked.
@@ -660,7 +673,7 @@ fn across_text(text: Str, count: Int, setting: Setting) -> List<Clue> {
   // previously reported Adjustments As restated" only looks like one.
   is_comment =
     titles.is_sentence(text) or (setting.is_title and not all.any(clue => clue.is_restated == true))
-  with_amounts = phrases(with_amounts_as_percent(text))
+  with_amounts = if text.has('%') { phrases(with_amounts_as_percent(text)) } else { [] }
   has_amounts = with_amounts.size == count and with_amounts.any(Clue.names_a_time)
   usual = (if has_amounts { with_amounts } else { phrases(text) })
     .filter(clue => not (is_comment and clue.is_other))

@@ -29,7 +29,12 @@ fn is_link(word: Str) -> Bool {
   word is "over" | "from" | "on" | "since" | "against" | "compared"
 }
 
-pub fn are_in(text: Str) -> Bool { clues.words_in(text).any(word => is_mark(word)) }
+// Most texts have none, and needn't be split into words to show it.
+pub fn are_in(text: Str) -> Bool {
+  lower = text.lower_ascii()
+  ["vs", "versus", "crease", "change", "forma"].any(part => lower.contains(part))
+    and clues.words_in(text).any(word => is_mark(word))
+}
 
 pub fn are_all_changes(text: Str) -> Bool { are_in(text) and not clues.words_in(text).has("forma") }
 
@@ -41,8 +46,8 @@ pub fn other_clues(text: Str) -> List<Clue> {
 
 // As in "Q3 2025 vs Q3 2024", which has no other mark.
 pub fn compares_periods(text: Str) -> Bool {
-  clues.words_in(text).all(word => word == "vs" or not is_mark(word))
-    and are_in(text)
+  are_in(text)
+    and clues.words_in(text).all(word => word == "vs" or not is_mark(word))
     and headings.phrases(text) is [first, second, .., last]
     and first.names_a_time()
     and second.is_other
@@ -53,11 +58,12 @@ pub fn compares_periods(text: Str) -> Bool {
 // the corner does, it may be a comment such as "Change in working capital". But "Acme Pro forma"
 // may be two headings.
 pub fn are_in_heading(cell: Str, stands_apart: Bool) -> Bool {
+  if not are_in(cell) { return false }
   is_comment = stands_apart
     and titles.is_worded(cell)
     and not cell.lower_ascii().ends_with("forma")
     and other_clues(cell).all(clue => not clue.names_a_time() and clue.is_restated is none)
-  are_in(cell) and not is_comment and not titles.is_sentence(cell)
+  not is_comment and not titles.is_sentence(cell)
 }
 
 // Whether a line among the rows marks the figures below it. "Increase (decrease) in:" only starts

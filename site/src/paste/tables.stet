@@ -78,7 +78,7 @@ fn new_block(blocks: [Block], heading: [List<Text>]) -> Block? {
     return Block { scales: named, heading, rows: [], lacks_columns: true }
   }
 
-  if known.is_empty() and not heading.flatten().any(cell => rescales_rows(cell)) { return none }
+  if named == [none] and not heading.flatten().any(cell => rescales_rows(cell)) { return none }
 
   // A new scale among the rows may be the money's, or only that of "Volumes (thousands)".
   earlier = (try blocks.last_where(block => not block.scales.is_empty())).scales
@@ -109,10 +109,9 @@ fn rescales_rows(cell: Str) -> Bool {
 // 2025", which may be a corner and a heading.
 fn is_ended_title(cells: [Text]) -> Bool {
   [text] = cells.filter(cell => not cell.is_empty()) else return false
+  if ended.lengths_in(text).is_empty() or not titles.is_worded(text) { return false }
   words = clues.words_in(text)
-  not ended.lengths_in(text).is_empty()
-    and titles.is_worded(text)
-    and (words.has("and") or (words.has("for") and headings.years_in(cells).size <= 1))
+  words.has("and") or (words.has("for") and headings.years_in(cells).size <= 1)
 }
 
 // A sentence that wraps between "$1.2" and "billion" leaves a line that passes for a row.
