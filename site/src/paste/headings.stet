@@ -166,11 +166,12 @@ fn is_placed(
     return has_other and not is_in_corner
   }
 
+  pieces = marked.sum(cell => clues.find_all(cell).size)
   has_other
-    or below.any(lower => lower.found.any(clue => clue.is_other))
+    or below.any(lower => lower.found.count(clue => clue.is_other) >= pieces)
     or above
       .map(text => clues.find_all(text))
-      .any(upper => upper.any(clue => clue.is_other) and upper.any(Clue.names_a_time))
+      .any(upper => upper.count(clue => clue.is_other) >= pieces and upper.any(Clue.names_a_time))
 }
 
 // Whether a marked line is about the only column, or has just merged cells that are all marked.
@@ -552,6 +553,7 @@ fn beside_changes(
 
   if not setting.is_marked or not are_changes.has(true) or found.size >= count { return none }
   in_run = try change_columns(setting.below, count)
+  if are_changes.count(it => it) > in_run.count(it => it) { return none }
   places = List.filled_by(count, at => at).filter(at => not in_run[at])
   change = Clue { is_other: true }
   order = List.filled_by(found.size, at => if are_changes[at] { change } else { found[at] })

@@ -128,3 +128,9 @@ test "a line or a row that only speaks of a change leaves a table whole" {
       .map(it => it.rows.size)
     == [3]
 }
+
+test "a line of changes is taken for wrapped headings only if there's a column of % for each" {
+  rest = "Q3 2025 Q2 2025 %\nSales 5 4 25%"
+  expect columns_of("Change\n{rest}") == ["Jul–Sep 2025", "Apr–Jun 2025", "unticked"]
+  expect columns_of("Change Change\n{rest}") == ["?", "?", "unticked"]
+}
