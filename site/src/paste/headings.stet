@@ -46,6 +46,14 @@ pub fn for_columns(lines: [List<Text>], positions: [Int]) -> List<Clue> {
     }
   }
 
+  // No title or other line makes a result of a column that one line marks as something else.
+  claim if titles.part(unstacked(lines, positions.size), positions) returns split
+      and read_across(split.headings, positions, split) returns headed {
+    every at, clue in result {
+      if is_no_result(headed, at) { clue.is_other }
+    }
+  }
+
   // No column gets a length under two lines that give different ones.
   claim if ended.doubt_in(lines) returns doubt and doubt is not none {
     every clue in result {
@@ -69,6 +77,7 @@ fn under_titles(parted: Parted, alone: [Clue], positions: [Int]) -> List<Clue> {
   titled = titles.apply(parted, alone, mixed)
   List.filled_by(alone.size, at => Clue {
     ..titled[at],
+    is_other: titled[at].is_other or alone[at].is_other,
     reported_to: reported_to else titled[at].reported_to,
     has_open_end: titled[at].has_open_end
       or titles.lend_a_year(parted.titles, alone[at], titled[at]),
@@ -222,6 +231,10 @@ spec fn is_left_open(lines: [HeadingLine], at: Int) -> Bool {
   any line in lines { line.found.get(at) is some(clue) and clue.has_open_end }
 }
 
+spec fn is_no_result(lines: [HeadingLine], at: Int) -> Bool {
+  any line in lines { line.found.get(at) is some(clue) and clue.is_other }
+}
+
 // Lower lines are nearer to the figures, and so they win.
 fn stacked(lines: [HeadingLine], count: Size) -> List<Clue> {
   proved require are_over(lines, count)
@@ -229,6 +242,10 @@ fn stacked(lines: [HeadingLine], count: Size) -> List<Clue> {
   claim every at, clue in result { is_at_stage(clue, trailing_stage(lines, at)) }
   claim every at, clue in result {
     if is_left_open(lines, at) { clue.has_open_end }
+  }
+
+  claim every at, clue in result {
+    if is_no_result(lines, at) { clue.is_other }
   }
 
   var columns = List.filled(count, Clue {}), is_binding = false
@@ -269,6 +286,10 @@ fn under(found: [Clue], above: [Clue], is_binding: Bool) -> List<Clue> {
     }
   }
 
+  claim every at, upper in above {
+    if found.get(at) is some(clue) and (clue.is_other or upper.is_other) { result[at].is_other }
+  }
+
   List.filled_by(found.size, at => one_under(found, above, is_binding, at))
 }
 
@@ -278,6 +299,7 @@ fn one_under(found: [Clue], above: [Clue], is_binding: Bool, at: Int) -> Clue {
   }
 
   claim if found[at].has_open_end or above[at].has_open_end { result.has_open_end }
+  claim if found[at].is_other or above[at].is_other { result.is_other }
 
   is_shared = above.all(clue => clue == above[0])
   names_quarters = is_shared and found.any(clue => clue.months_in != found[0].months_in)
