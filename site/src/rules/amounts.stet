@@ -60,10 +60,10 @@ pub fn magnitude(amount: Amount) -> Amount {
   if amount < 0 { -amount } else { amount }
 }
 
-fn with_point(number: Amount, places: Int) -> Text {
+pub fn with_point(number: Amount, places: Int) -> Text {
   digits = "{magnitude(number)}".pad_start(places + 1, fill: '0')
   sign = if number < 0 { "-" } else { "" }
   "{sign}{digits.first_bytes(digits.size - places)}.{digits.last_bytes(places)}"
 }
 
-fn typeset(number: Str) -> Text { number.with_commas().replace("-", "−") }
+pub fn typeset(number: Str) -> Text { number.with_commas().replace("-", "−") }

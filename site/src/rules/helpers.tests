@@ -1,4 +1,6 @@
 import ./figures { Balance, Figure, Precision, Source }
+import ./formulas { Addend, Formula, Part }
+import ./metrics
 import ./periods { Period }
 
 pub fn source(recency: Int) -> Source {
@@ -29,4 +31,12 @@ pub fn figure(
 
 pub fn balance(at: Int, amount: Int, recency: Int = 0) -> Balance {
   Balance { at: month(at), amount, source: source(recency) }
+}
+
+pub fn item(name: Str) -> Part { :item(metrics.guess(name) else panic("it's a standard name")) }
+
+// The first part less all the others.
+pub fn sum_of(id: Int, parts: [Part]) -> Formula {
+  addends = List.filled_by(parts.size, at => Addend { part: parts[at], is_subtracted: at > 0 })
+  Formula { id, name: "Sum {id}", form: :sum(addends) }
 }
