@@ -39,11 +39,13 @@ fn is_among(part: Part, list: [Formula]) -> Bool {
 
 fn is_mixed(formula: Formula, list: [Formula]) -> Bool {
   formula.form is :sum(addends)
-    and addends.any(addend => kind_in(list, addend.part) != kind_in(list, addends[0].part))
+    and addends.any(addend => kind_in(list, addend.part) != kind_in(list, :sum(formula.id)))
 }
 
 // A sum is of the same kind as its first part.
 fn kind_in(list: [Formula], part: Part) -> Kind {
+  claim if part is :item(metric) { result == metric.kind }
+
   var first = part
   for formula in reverse list {
     if first == :sum(formula.id) and formula.form is :sum(addends) { first = addends[0].part }
@@ -81,33 +83,80 @@ pub fn Refusal.text(self) -> Text {
 
 // Adds the formula, or puts it in the place of the one with its id.
 pub fn Formulas.put(edit self, formula: Formula) {
+  claim if fails { identical(self, old self) }
+  claim if succeeds {
+    every it: Formula {
+      @list.has(it) == (it == formula or (it.id != formula.id and (old @list).has(it)))
+    }
+  }
+
   if @list.has(formula) { return }
+  (above, users) = @split_at(formula.id)
+  if formula.parts().any(part => is_affected(part, formula.id, users)) { fail Refusal.circular }
+  if formula.form is not :sum(_) { @check_unused(formula.id) }
+  if not formula.parts().all(part => is_among(part, above)) { fail Refusal.unknown_part }
+  self = unmixed(above + [formula] + users)
+}
+
+// Returns the formulas that don't use the one with this id, and those that do, however indirectly.
+fn Formulas.split_at(self, id: Int) -> (List<Formula>, List<Formula>) {
+  claim is_split(result.0, result.1, @list, id)
+
   var above = List<Formula>(), users = List<Formula>()
-  var affected: List<Part> = [:sum(formula.id)]
-  for other in @list {
-    if other.id == formula.id { continue }
-    if other.parts().any(part => affected.has(part)) {
+  for at, other in @list {
+    invariant is_split(above, users, @list[..at], id)
+
+    if other.id == id { continue }
+    if other.parts().any(part => is_affected(part, id, users)) {
       users.push(other)
-      affected.push(:sum(other.id))
     } else {
       above.push(other)
     }
   }
 
-  if formula.parts().any(part => affected.has(part)) { fail Refusal.circular }
-  if formula.form is not :sum(_) { @check_unused(formula.id) }
-  if not formula.parts().all(part => is_among(part, above)) { fail Refusal.unknown_part }
-  list = above + [formula] + users
+  (above, users)
+}
+
+// Between them they have all the others, and they'd be in order with a sum of this id between them.
+spec fn is_split(above: [Formula], users: [Formula], list: [Formula], id: Int) -> Bool {
+  (every it in above { it.id != id and list.has(it) })
+    and (every it in users { it.id != id and list.has(it) })
+    and (every it in list { it.id == id or above.has(it) or users.has(it) })
+    and is_in_order(above)
+    and every at, user in users {
+      (every other in above { other.id != user.id })
+        and (every other in users[..at] { other.id != user.id })
+        and every part in user.parts() {
+          part == :sum(id) or is_among(part, above) or is_among(part, users[..at])
+        }
+    }
+}
+
+fn is_affected(part: Part, id: Int, users: [Formula]) -> Bool {
+  part == :sum(id) or users.any(user => part == :sum(user.id))
+}
+
+fn unmixed(take list: List<Formula>) -> Formulas {
+  proved require is_in_order(list)
+
   if list.first_where(it => is_mixed(it, list)) is some(sum) { fail Refusal.mixed(sum.name) }
-  @list = list
+  Formulas { list }
 }
 
 pub fn Formulas.remove(edit self, id: Int) {
+  claim if fails {
+    identical(self, old self)
+  } else {
+    @list == (old @list).filter(it => it.id != id)
+  }
+
   @check_unused(id)
-  @list.retain(formula => formula.id != id)
+  self = unmixed(@list.filter(formula => formula.id != id))
 }
 
 fn Formulas.check_unused(self, id: Int) {
+  claim succeeds == every formula in @list { not formula.parts().has(:sum(id)) }
+
   users = @list.filter(formula => formula.parts().has(:sum(id)))
   if @get(id) is some(sum) and not users.is_empty() {
     fail Refusal.in_use(sum.name, users.map(user => user.name))
