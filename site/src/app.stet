@@ -11,6 +11,7 @@ import ./views/export_menu { ExportMenu }
 import ./views/library { Library }
 import ./work/draft { Draft }
 import ./work/example
+import ./work/workspace { Workspace }
 
 table Section | label: Str {
   comparison  | "Compare"
@@ -114,6 +115,12 @@ view Sections() {
   </tabs.Panel>
 }
 
+fn show_example() {
+  saved.change(work => if work.companies.is_empty() {
+    work.restore(Workspace { ..example.work, formulas: work.formulas })
+  })
+}
+
 view Welcome() {
   <div class="empty">
     <Icon name={icons.calendar_range}/>
@@ -123,12 +130,7 @@ view Welcome() {
     </p>
     <div class="row">
       <button on.click={@opened = Draft(none)}>"Paste the first filing"</button>
-      <button
-        class="ghost"
-        on.click={saved.change(work => if work.companies.is_empty() { work.restore(example.work) })}
-      >
-        "Show the example"
-      </button>
+      <button class="ghost" on.click={show_example()}>"Show the example"</button>
     </div>
   </div>
 }

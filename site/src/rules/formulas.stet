@@ -1,4 +1,6 @@
 // The analyst's own sums, ratios and growth, which she defines once for every company.
+import json { Json }
+
 import ./metrics { Kind, Metric }
 import ./quotients { Unit }
 
@@ -20,11 +22,21 @@ pub fn Formula.parts(self) -> List<Part> {
   }
 }
 
+// The parts that are line items.
+pub fn Formula.items(self) -> List<Metric> {
+  @parts().filter_map(part => if part is :item(metric) { some(metric) } else { none })
+}
+
 // Each sum comes before the formulas that use it, so they can be worked out from the top down.
 pub type Formulas { pub readonly list: List<Formula> = [] }
   // So no formula uses itself, however indirectly, or a ratio, a growth or a sum that's gone.
+  // allow(slow-guard): each formula is entered by hand, so there are few.
   claim is_in_order(@list)
+  // Each part of a sum is of the same kind as the sum.
+  // allow(slow-guard): as above.
   claim every formula in @list { not is_mixed(formula, @list) }
+
+pub Formulas is Json
 
 spec fn is_in_order(list: [Formula]) -> Bool {
   every at, formula in list {

@@ -33,7 +33,9 @@ pub fn balance(at: Int, amount: Int, recency: Int = 0) -> Balance {
   Balance { at: month(at), amount, source: source(recency) }
 }
 
-pub fn item(name: Str) -> Part { :item(metrics.guess(name) else panic("it's a standard name")) }
+pub fn item(name: Str) -> Part {
+  :item(metrics.guess(name) else panic("it's a standard name"))
+}
 
 // The first part less all the others.
 pub fn sum_of(id: Int, parts: [Part]) -> Formula {

@@ -1,8 +1,10 @@
 // All of the analyst's work, which is saved and undone as one value.
 import json { Json }
 import time
+import unicode
 
 import ../rules/figures { Balance, Figure }
+import ../rules/formulas { Formula, Formulas, Refusal }
 import ../rules/metrics { Metric }
 import ../rules/periods { Period }
 import ../rules/reconcile { Flows }
@@ -19,7 +21,12 @@ pub data Company {
   is_example: Bool = false,
 }
 
-pub data Workspace { companies: List<Company> = [], next_id: Int = 1 }
+pub data Workspace {
+  companies: List<Company> = [],
+  formulas: Formulas = Formulas(),
+  next_id: Int = 1,
+}
+
 pub Workspace is Json
 
 pub fn Company.series(self, metric: Metric) -> Series {
@@ -151,7 +158,7 @@ pub fn Workspace.company(self, id: Int?) -> read Company? {
   @companies.first_where(company => company.id == id)
 }
 
-// The id of a filing that hasn't been saved yet.
+// The id of a filing or a formula that hasn't been saved yet.
 pub const unsaved = 0
 
 // Adds the company if it's new, or if another tab has deleted it meanwhile. Returns its id.
@@ -190,12 +197,13 @@ fn Workspace.take_id(edit self) -> Int {
 
 // Puts other work in the place of this, as an undo does.
 pub fn Workspace.restore(edit self, other: Workspace) {
-  claim @companies == other.companies
+  claim @companies == other.companies and @formulas == other.formulas
 
   // No id is given out twice, since an editor in another tab may still hold it.
   claim @next_id >= old @next_id and @next_id >= other.next_id
 
   @companies = other.companies
+  @formulas = other.formulas
   @next_id = max(@next_id, other.next_id)
 }
 
@@ -210,4 +218,29 @@ pub fn Workspace.metrics(self) -> List<Metric> {
   rows = @companies.flat_map(company => company.filings.flat_map(Filing.rows))
   used = Set.of(rows.filter_map(row => row.metric)).keys()
   used.sorted_by(metric => metrics.standard.find(metric) else metrics.standard.size)
+}
+
+// The standard line items, and those that a row or a formula has.
+pub fn Workspace.known_metrics(self) -> List<Metric> {
+  Set.of(metrics.standard + @metrics() + @formulas.list.flat_map(Formula.items)).keys()
+}
+
+pub fn is_same_name(a: Str, b: Str) -> Bool { unicode.name_key(a) == unicode.name_key(b) }
+
+// Adds the formula if it's new, or if another tab has deleted it meanwhile.
+pub fn Workspace.save_formula(edit self, formula: Formula) {
+  claim if fails { identical(self, old self) } else { @companies == old @companies }
+
+  name: Text = unicode.trim(formula.name)
+  if name.is_empty() { fail Refusal.blank_name }
+  var after = self
+  id = if formula.id == unsaved { after.take_id() } else { formula.id }
+  after.formulas.put(Formula { ..formula, id, name })
+  others = after.formulas.list.filter(other => other.id != id).map(other => other.name)
+  names = others + after.known_metrics().map(metric => metric.name)
+  if names.first_where(it => is_same_name(it, name)) is some(taken) {
+    fail Refusal.taken_name(taken)
+  }
+
+  self = after
 }

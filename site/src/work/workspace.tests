@@ -1,6 +1,8 @@
+import json
+
 import ../paste/numbers { Notation }
 import ../rules/amounts { Scale }
-import ../rules/helpers { month, span }
+import ../rules/helpers { item, month, span }
 import ./filings { Column, Row, Table }
 
 fn named(name: Str) -> Metric { metrics.guess(name) else panic("it's a standard name") }
@@ -109,4 +111,50 @@ test "only the columns in use of a table with a line item date a filing" {
   report.tables += filing("", "Sales", :millions, [(to_date(9), "7")]).tables
   report.tables[1].map_row(0, none)
   expect report.latest_end() == month(3)
+}
+
+fn growth(name: Str, id: Int = unsaved) -> Formula {
+  Formula { id, name, form: :growth(item("Cash")) }
+}
+
+// It has a line item of its own, and a formula.
+fn with_own_item() -> Workspace {
+  var work = Workspace {}, report = filing("Q1", "Sales", :millions, [(to_date(3), "10")])
+  report.tables[0].map_row(0, Metric { name: "Écart", kind: :balance })
+  _ = work.save(none, Profile {}, report)
+  work.save_formula(growth(" Cash growth "))
+  work
+}
+
+test "a formula's name can't be blank, or that of a line item or another formula" {
+  var work = with_own_item()
+  expect work.save_formula(growth(each("", " \u{a0}"))) fails Refusal.blank_name
+  expect work.save_formula(
+    growth(each(" revenue ", "EQUITY", "éCART", "cash Growth"))
+  ) fails Refusal.taken_name(_)
+  expect work == with_own_item()
+}
+
+test "a formula may keep its name, or take one that a row only goes by" {
+  var work = with_own_item()
+  (name, id) = (each("Cash growth", "CASH GROWTH", "Turnover"), work.formulas.list[0].id)
+  work.save_formula(growth(name, id: id))
+  expect work.formulas.list == [growth(name, id: id)]
+}
+
+test "a line item that only a formula still has keeps its name" {
+  var work = with_own_item()
+  work.save_formula(Formula { ..growth("Change"), form: :growth(:item(work.metrics()[0])) })
+  work.remove_filing(work.companies[0].filings[0].id)
+  expect work.companies.is_empty() and work.formulas.list.size == 2
+  expect work.save_formula(growth("écart")) fails Refusal.taken_name(_)
+}
+
+test "formulas are saved with the work, and work from before them still opens" {
+  expect json.decode<Workspace>(json.encode(with_own_item())) == with_own_item()
+  before = `{"companies":[{"id":2,"profile":{"name":"Ash","year_end":12,"currency":"USD"},"filings":[],"is_example":false}],"next_id":3}`
+  expect json.decode<Workspace>(before) == Workspace {
+    companies: [Company { id: 2, profile: Profile { name: "Ash", currency: "USD" } }],
+    next_id: 3,
+  }
 }
