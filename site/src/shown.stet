@@ -38,8 +38,8 @@ pub live selection = find_cell(
   @lines,
   (line, cell) => (line.company_id, cell.quarter) == @chosen_cell,
 )
-  else find_cell(@lines, (_, cell) => cell.value?.status() == :derived)
-  else find_cell(@lines, (_, cell) => cell.value is not none)
+  else find_cell(@lines, (_, cell) => cell.outcome().status() == :derived)
+  else find_cell(@lines, (_, cell) => cell.outcome() != :undetermined)
   else find_cell(@lines, (_, _) => true)
 
 fn find_cell(among: [Line], is_wanted: fn(Line, Cell) -> Bool) -> (Line, Cell)? {

@@ -1,12 +1,12 @@
 // Works out a formula for one company and one period, from the numbers of its parts.
-import ./amounts { Amount }
 import ./figures { Source }
 import ./formulas { Formula, Formulas, Part }
 import ./metrics { Kind, Metric }
+import ./outcomes { Outcome }
 import ./periods { Period }
 import ./quotients { Quotient, Unit }
 import ./sheets { Number, Sheet }
-import ./values { Series, Status, Value }
+import ./values { Series, Value }
 
 // A formula, with all the line items and sums that it rests on. A sum is the last of its own
 // `sums`. `kinds` has both only for a ratio between a flow and a balance.
@@ -29,9 +29,6 @@ pub fn Plan.new(formula: Formula, all: Formulas) -> Plan {
     kinds: Kind.all.filter(kind => items.any(metric => metric.kind == kind)),
   }
 }
-
-pub type Quantity = money(Amount) | quotient(Quotient)
-pub type Outcome = undetermined | meaningless | number(Quantity, Status)
 
 // Growth alone has a sheet for a year `earlier`.
 pub data Calculation { formula: Formula, now: Sheet, earlier: Sheet?, outcome: Outcome }

@@ -49,3 +49,6 @@ pub fn Quotient.full(self) -> Text { "{amounts.typeset(@plain())}{@unit.sign}" }
 pub fn Quotient.rounded(self) -> Text {
   "{amounts.typeset(amounts.with_point(@digits(table_places), table_places))}{@unit.sign}"
 }
+
+// For the chart, as a count of the working's last decimal place.
+pub fn Quotient.height(self) -> i128 { @digits(full_places) }

@@ -1,5 +1,5 @@
-// One company's numbers in one period, for the line items and the sums that a formula rests on. Each
-// is worked out once, however many sums use it.
+// One company's numbers in one period, for the line items and the sums that a formula rests on.
+// Each is worked out once, however many sums use it.
 import ./amounts { Amount }
 import ./formulas { Addend, Addends, Formula, Part }
 import ./metrics { Kind, Metric }
@@ -20,7 +20,12 @@ pub fn Sheet.new(period: Period, found: Map<Metric, Value?>, sums: [Formula]) ->
   var entries = Map<Part, Entry>()
   for metric, value in found {
     number = value.map(it => Number { amount: it.amount, status: it.status() })
-    entries[:item(metric)] = Entry { name: metric.name, kind: metric.kind, number, basis: :item(value) }
+    entries[:item(metric)] = Entry {
+      name: metric.name,
+      kind: metric.kind,
+      number,
+      basis: :item(value),
+    }
   }
 
   for sum in sums {

@@ -7,7 +7,8 @@ import ../work/comparison { Cell, Line }
 import ./labels
 
 pub view Chart() {
-  drawn = shown.lines.flat_map(line => line.cells.filter_map(cell => cell.value?.amount))
+  drawn =
+    shown.lines.flat_map(line => line.cells.filter_map(cell => cell.outcome().quantity()?.height()))
 
   if drawn.is_empty() { return }
 
@@ -38,15 +39,16 @@ pub view Chart() {
 }
 
 view Bar(line: Line, cell: Cell, scale: Axis) {
-  value = cell.value else return
-  (bottom, top) = (scale.percent(min(0, value.amount)), scale.percent(max(0, value.amount)))
+  :number(quantity, status) = cell.outcome() else return
+  height = quantity.height()
+  (bottom, top) = (scale.percent(min(0, height)), scale.percent(max(0, height)))
 
   <button
-    class="plain column series-{labels.color_of(line.company_id)} {value.status().name}"
+    class="plain column series-{labels.color_of(line.company_id)} {status.name}"
     class.selected={shown.is_selected(line.company_id, cell.quarter)}
     tabindex="-1"
     aria-label="Bar for {line.profile.name}, {periods.quarter_name(cell.quarter)}"
-    data-tip="{line.profile.name}: {amounts.rounded(value.amount, shown.options.scale)}, {value.status().name}"
+    data-tip="{line.profile.name}: {quantity.rounded(shown.options.scale)}, {status.name}"
     style.bottom="{bottom}%"
     style.height="{top - bottom}%"
     on.click={shown.select(line.company_id, cell.quarter)}

@@ -3,7 +3,6 @@ import fields
 import icons { Icon }
 import extra/data_table
 
-import ../rules/amounts
 import ../rules/periods { quarter_name, short_name }
 import ../shown
 import ../work/comparison { Cell, Line }
@@ -54,21 +53,22 @@ view CompanyName(line: Line) {
 }
 
 view Number(line: Line, cell: Cell) {
-  text = cell.value.map(value => amounts.rounded(value.amount, shown.options.scale)) else "—"
-  spoken = cell.value.map(value => "{text}, {value.status().name}") else "empty"
+  outcome = cell.outcome()
+  text = outcome.quantity()?.rounded(shown.options.scale) else "—"
+  spoken = outcome.status().map(status => "{text}, {status.name}") else "empty"
   caution = if cell.has_caution() { ", with a caution" } else { "" }
 
   <button
     class="plain figure"
-    class.is-estimate={cell.value?.status() == :estimated}
+    class.is-estimate={outcome.status() == :estimated}
     aria-label="{line.profile.name}, {cell.dates(shown.metric.kind)}: {spoken}{caution}"
     aria-pressed={shown.is_selected(line.company_id, cell.quarter)}
     on.click={open_working(line.company_id, cell.quarter)}
   >
-    <span class="amount" class.muted={cell.value is none}>
+    <span class="amount" class.muted={outcome is not :number(_, _)}>
       if cell.has_caution() { <Icon name={icons.triangle_alert} class="warning"/> }
       "{text} "
-      if cell.value is some(value) { <Letter status={value.status()}/> }
+      if outcome.status() is some(status) { <Letter status={status}/> }
     </span>
     if cell.period.to != cell.quarter { <small>"to {short_name(cell.period.to)}"</small> }
   </button>

@@ -3,6 +3,7 @@ import time
 
 import ../rules/amounts { Scale }
 import ../rules/metrics { Kind, Metric }
+import ../rules/outcomes { Outcome }
 import ../rules/periods { Month, Period }
 import ../rules/values { Series, Value }
 import ./changes { Change, Note }
@@ -94,6 +95,10 @@ fn cell_of(series: Series, year_end: time.Month, quarter: Month, options: Option
   value = series.value(period, options.may_estimate)
   notes = value.map(found => changes.notes_on(found, period, series, year_end, options.scale))
   Cell { quarter, period, value, notes: notes else [] }
+}
+
+pub fn Cell.outcome(self) -> Outcome {
+  @value.map(value => Outcome.number(:money(value.amount), value.status())) else :undetermined
 }
 
 pub fn Cell.has_caution(self) -> Bool { @notes.any(note => note.is_caution) }

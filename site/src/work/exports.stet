@@ -21,10 +21,9 @@ table Detail | heading: Str {
 fn Detail.of(self, line: Line, cell: Cell, metric: Metric, scale: Scale) -> Text {
   match (self, cell.value) {
     (:dates, _) => cell.dates(metric.kind)
-    (:label, none) => "not determined"
+    (:amount, _) => cell.outcome().quantity()?.plain(scale) else ""
+    (:label, _) => cell.outcome().label()
     (_, none) => ""
-    (:amount, some(value)) => amounts.plain(value.amount, scale)
-    (:label, some(value)) => value.status().name
     (:arithmetic, some(value)) =>
       working.arithmetic(value, cell.period, line.profile.year_end, scale)
     (:sources, some(value)) =>
