@@ -1,7 +1,7 @@
 // Works out a formula for one company and one period, from the numbers of its parts.
 import ./figures { Source }
 import ./formulas { Formula, Formulas, Part }
-import ./metrics { Kind, Metric }
+import ./metrics { Metric }
 import ./outcomes { Outcome }
 import ./periods { Period }
 import ./quotients { Quotient, Unit }
@@ -9,8 +9,8 @@ import ./sheets { Number, Sheet }
 import ./values { Series, Value }
 
 // A formula, with all the line items and sums that it rests on. A sum is the last of its own
-// `sums`. `kinds` has both only for a ratio between a flow and a balance.
-pub data Plan { formula: Formula, items: List<Metric>, sums: List<Formula>, kinds: List<Kind> }
+// `sums`.
+pub data Plan { formula: Formula, items: List<Metric>, sums: List<Formula> }
 
 pub fn Plan.new(formula: Formula, all: Formulas) -> Plan {
   var needed = Set.of(formula.parts()), items = formula.items(), sums = List<Formula>()
@@ -22,12 +22,12 @@ pub fn Plan.new(formula: Formula, all: Formulas) -> Plan {
     sums.push(other)
   }
 
-  Plan {
-    formula,
-    items: Set.of(items).keys(),
-    sums: sums.reversed(),
-    kinds: Kind.all.filter(kind => items.any(metric => metric.kind == kind)),
-  }
+  Plan { formula, items: Set.of(items).keys(), sums: sums.reversed() }
+}
+
+// Only a ratio between a flow and a balance does.
+pub fn Plan.has_both_kinds(self) -> Bool {
+  @items.any(it => it.kind == :flow) and @items.any(it => it.kind == :balance)
 }
 
 // Growth alone has a sheet for a year `earlier`.

@@ -1,4 +1,3 @@
-import ./figures { Figure }
 import ./helpers { balance, figure, item, span, sum_of }
 import ./reconcile { Flows }
 

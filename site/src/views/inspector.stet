@@ -14,13 +14,14 @@ pub view Inspector() {
   (line, cell) = shown.selection else return
   company = saved.work.company(line.company_id) else return
   series = company.series(shown.metric)
+  :item(found) = cell.content else return
 
   <aside id="working" class="stack" aria-label="Working">
     <hgroup>
       <h3><Swatch company_id={line.company_id}/>{line.profile.name}</h3>
       <p>"{shown.metric.name} · {cell.dates(shown.metric.kind)}"</p>
     </hgroup>
-    match cell.value {
+    match found {
       some(value) => {
         <p class="headline" aria-live="polite">
           <strong>"{exact(value.amount, shown.options.scale)} "</strong>

@@ -2,7 +2,9 @@
 import time
 
 import ../rules/amounts { Amount, Scale, exact }
+import ../rules/calculations { Calculation }
 import ../rules/figures { Balance }
+import ../rules/metrics { Metric }
 import ../rules/periods { Period }
 import ../rules/reconcile { Reason, SetAside }
 import ../rules/values { Series, Value }
@@ -25,6 +27,12 @@ pub fn of_series(series: Series, year_end: time.Month) -> List<Change> {
   }
 
   Set.of(found).keys().sorted_by(change => (change.period.to, change.period.months()))
+}
+
+// A formula may have several line items, so each change is named with its own.
+pub fn of_items(series: Map<Metric, Series>, year_end: time.Month) -> List<Change> {
+  series.keys().flat_map(metric => of_series(series[metric], year_end)
+    .map(change => Change { ..change, name: "{metric.name}: {change.name}" }))
 }
 
 fn of_flow(entry: SetAside, year_end: time.Month) -> Change {
@@ -102,4 +110,23 @@ pub fn notes_on(
   }
 
   notes
+}
+
+// All that's noted on the formula's line items, each once.
+pub fn notes_on_formula(
+  found: Calculation,
+  series: Map<Metric, Series>,
+  year_end: time.Month,
+  scale: Scale,
+) -> List<Note> {
+  if found.outcome == :undetermined { return [] }
+  var notes = List<Note>()
+  for sheet in found.sheets() {
+    for metric, figures in series {
+      value = sheet.value(metric) else panic("the formula would be empty too")
+      notes += notes_on(value, sheet.period, figures, year_end, scale)
+    }
+  }
+
+  Set.of(notes).keys()
 }

@@ -2,9 +2,12 @@
 import time
 
 import ../rules/amounts { Scale }
+import ../rules/calculations { Calculation, Plan }
+import ../rules/figures { Source }
 import ../rules/metrics { Kind, Metric }
 import ../rules/outcomes { Outcome }
 import ../rules/periods { Month, Period }
+import ../rules/quotients { Unit }
 import ../rules/values { Series, Value }
 import ./changes { Change, Note }
 import ./filings { Column }
@@ -28,15 +31,62 @@ pub data Options {
   scale: Scale = :millions,
 }
 
+// What the companies are compared on.
+pub type Subject = item(Metric) | formula(Plan)
+
+// The line items in use, and then the formulas in the order that they were added.
+pub fn subjects(work: Workspace) -> List<Subject> {
+  work.metrics().map(metric => Subject.item(metric))
+    + work.formulas.list.sorted_by(it => it.id).map(it => Subject.formula(Plan(it, work.formulas)))
+}
+
+pub fn Subject.name(self) -> Text {
+  match self {
+    :item(metric) => metric.name
+    :formula(plan) => plan.formula.name
+  }
+}
+
+// A ratio between a flow and a balance covers a period, as a flow does.
+pub fn Subject.kind(self) -> Kind {
+  match self {
+    :item(metric) => metric.kind
+    :formula(plan) => if plan.items.all(it => it.kind == :balance) { :balance } else { :flow }
+  }
+}
+
+pub fn Subject.is_always_trailing(self) -> Bool { self is :formula(plan) and plan.has_both_kinds() }
+
+// It's none for money.
+pub fn Subject.unit(self) -> Unit? {
+  :formula(plan) = self else return none
+  match plan.formula.form {
+    :sum(_) => none
+    :ratio(_, _, unit) => unit
+    :growth(_) => :percentage
+  }
+}
+
+pub fn Subject.line(self, company: Company, quarters: [Month], options: Options) -> Line {
+  match self {
+    :item(metric) => line(company, metric, quarters, options)
+    :formula(plan) => formula_line(company, plan, quarters, options)
+  }
+}
+
+pub type Content = item(Value?) | formula(Calculation)
+
 // `quarter` is the end of the cell's column, and `period` is what the value really covers.
-pub data Cell { quarter: Month, period: Period, value: Value?, notes: List<Note> }
+pub data Cell { quarter: Month, period: Period, content: Content, notes: List<Note> }
 
 pub data Line { key company_id: Int, profile: Profile, cells: List<Cell>, changes: List<Change> }
+
+pub fn Line.money_unit(self, scale: Scale) -> Text { "{@profile.currency} {scale.name}".trim() }
 
 pub fn line(company: Company, metric: Metric, quarters: [Month], options: Options) -> Line {
   // The table, the chart and the export are all made from these lines.
   claim every cell in result.cells {
-    if cell.value is some(value) {
+    if cell.content is :item(some(value)) {
       is_allowed(value, metric.kind == :balance, options.may_estimate)
     }
   }
@@ -46,8 +96,9 @@ pub fn line(company: Company, metric: Metric, quarters: [Month], options: Option
   claim result.cells.size == quarters.size
   claim every at, cell in result.cells {
     is_column(cell, quarters[at], company.profile.year_end, options)
-      and values.is_answer(cell.value, company.series(metric), cell.period, options.may_estimate)
-      and cell.value == company.series(metric).value(cell.period, options.may_estimate)
+      and cell.content is :item(value)
+      and values.is_answer(value, company.series(metric), cell.period, options.may_estimate)
+      and value == company.series(metric).value(cell.period, options.may_estimate)
   }
 
   series = company.series(metric)
@@ -78,27 +129,68 @@ pub spec fn is_column(cell: Cell, quarter: Month, year_end: time.Month, options:
 }
 
 fn cell_of(series: Series, year_end: time.Month, quarter: Month, options: Options) -> Cell {
-  claim if result.value is some(value) {
+  claim if result.content is :item(some(value)) {
     is_allowed(value, series is :balances(_), options.may_estimate)
   }
 
   claim is_column(result, quarter, year_end, options)
-  claim values.is_answer(result.value, series, result.period, options.may_estimate)
-  claim result.value == series.value(result.period, options.may_estimate)
+  claim result.content is :item(found)
+    and values.is_answer(found, series, result.period, options.may_estimate)
+  claim result.content == :item(series.value(result.period, options.may_estimate))
 
+  period = period_of(quarter, year_end, options)
+  value = series.value(period, options.may_estimate)
+  notes = value.map(found => changes.notes_on(found, period, series, year_end, options.scale))
+  Cell { quarter, period, content: :item(value), notes: notes else [] }
+}
+
+fn period_of(quarter: Month, year_end: time.Month, options: Options) -> Period {
   end = match options.alignment {
     :nearest => periods.nearest_fiscal_quarter(quarter, year_end)
     :calendar => quarter
   }
 
-  period = Period.ending(end, options.span.months)
-  value = series.value(period, options.may_estimate)
-  notes = value.map(found => changes.notes_on(found, period, series, year_end, options.scale))
-  Cell { quarter, period, value, notes: notes else [] }
+  Period.ending(end, options.span.months)
+}
+
+fn formula_line(company: Company, plan: Plan, quarters: [Month], chosen: Options) -> Line {
+  options = if plan.has_both_kinds() { Options { ..chosen, span: :trailing_year } } else { chosen }
+  series = Map.of(plan.items, metric => (metric, company.series(metric)))
+  year_end = company.profile.year_end
+  Line {
+    company_id: company.id,
+    profile: company.profile,
+    cells: quarters.map(quarter => formula_cell(plan, series, year_end, quarter, options)),
+    changes: changes.of_items(series, year_end),
+  }
+}
+
+fn formula_cell(
+  plan: Plan,
+  series: Map<Metric, Series>,
+  year_end: time.Month,
+  quarter: Month,
+  options: Options,
+) -> Cell {
+  period = period_of(quarter, year_end, options)
+  found = plan.calculate(series, period, options.may_estimate)
+  notes = changes.notes_on_formula(found, series, year_end, options.scale)
+  Cell { quarter, period, content: :formula(found), notes }
 }
 
 pub fn Cell.outcome(self) -> Outcome {
-  @value.map(value => Outcome.number(:money(value.amount), value.status())) else :undetermined
+  match @content {
+    :item(some(value)) => :number(:money(value.amount), value.status())
+    :item(none) => :undetermined
+    :formula(found) => found.outcome
+  }
+}
+
+pub fn Cell.sources(self) -> List<Source> {
+  match @content {
+    :item(value) => value?.sources() else []
+    :formula(found) => found.sources()
+  }
 }
 
 pub fn Cell.has_caution(self) -> Bool { @notes.any(note => note.is_caution) }

@@ -7,10 +7,11 @@ fn year_2025(company: Int, name: Str, options: Options = Options {}) -> Line {
 }
 
 fn texts(found: Line) -> List<Text> {
-  found.cells.map(
-    cell => cell.value.map(it => "{amounts.exact(it.amount, :millions)} {it.status().letter}")
-      else ""
-  )
+  found.cells.map(cell => if cell.outcome() is :number(it, status) {
+    "{it.full(:millions)} {status.letter}"
+  } else {
+    ""
+  })
 }
 
 test "the quarters run from the first filing's start to the last one's end" {

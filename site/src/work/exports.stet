@@ -2,9 +2,9 @@
 import csv
 
 import ../rules/amounts { Scale }
-import ../rules/metrics { Metric }
 import ../rules/periods { Month, quarter_name }
-import ./comparison { Cell, Line, Options, Span }
+import ./comparison { Cell, Line, Options, Span, Subject }
+import ./formula_working
 import ./working
 import ./workspace { Workspace }
 
@@ -18,43 +18,62 @@ table Detail | heading: Str {
   notes      | "Notes"
 }
 
-fn Detail.of(self, line: Line, cell: Cell, metric: Metric, scale: Scale) -> Text {
-  match (self, cell.value) {
-    (:dates, _) => cell.dates(metric.kind)
-    (:amount, _) => cell.outcome().quantity()?.plain(scale) else ""
-    (:label, _) => cell.outcome().label()
-    (_, none) => ""
-    (:arithmetic, some(value)) =>
-      working.arithmetic(value, cell.period, line.profile.year_end, scale)
-    (:sources, some(value)) =>
-      value.sources().map(source => "{source.filing}, {working.place(source)}").join("; ")
+fn Detail.of(self, line: Line, cell: Cell, subject: Subject, scale: Scale) -> Text {
+  match (self, cell.outcome()) {
+    (:dates, _) => cell.dates(subject.kind())
+    (:label, outcome) => outcome.label()
+    (_, :undetermined) => ""
+    (:amount, outcome) => outcome.quantity()?.plain(scale) else ""
+    (:arithmetic, _) => arithmetic(line, cell, subject, scale)
+    (:sources, _) =>
+      cell.sources().map(source => "{source.filing}, {working.place(source)}").join("; ")
     (:notes, _) => cell.notes
       .map(note => if note.is_caution { "Caution: {note.text}" } else { note.text })
       .join(" ")
   }
 }
 
-fn unit(line: Line, scale: Scale) -> Text { "{line.profile.currency} {scale.name}".trim() }
+fn arithmetic(line: Line, cell: Cell, subject: Subject, scale: Scale) -> Text {
+  year_end = line.profile.year_end
+  match cell.content {
+    :item(value) => working.arithmetic(value else return "", cell.period, year_end, scale)
+    :formula(found) => {
+      steps = formula_working.arithmetic(found, year_end, scale)
 
-fn measure(metric: Metric, span: Span) -> Str {
-  match (metric.kind, span) {
-    (:balance, _) => "Balance"
-    (:flow, :quarter) => "Quarter"
-    (:flow, :trailing_year) => "Trailing 12 months"
+      // A ratio's unit doesn't say what its parts are in.
+      if subject.unit() is none {
+        steps
+      } else {
+        "{steps} Amounts are in {line.money_unit(scale)}."
+      }
+    }
   }
 }
 
-// A row for each company, line item and quarter, and another for each trailing year.
+fn unit(line: Line, subject: Subject, scale: Scale) -> Text {
+  (subject.unit() else return line.money_unit(scale)).sign
+}
+
+fn measure(subject: Subject, span: Span) -> Str {
+  match (subject.kind(), span) {
+    (:balance, _) => "Balance"
+    (:flow, :quarter) if not subject.is_always_trailing() => "Quarter"
+    (:flow, _) => "Trailing 12 months"
+  }
+}
+
+// A row for each company, line item or formula, and quarter, and another for each trailing year.
 pub fn everything(work: Workspace, options: Options) -> List<List<Text>> {
   headings: List<Text> = ["Company", "Line item", "Measure", "Calendar quarter", "Unit"]
   var rows: List<List<Text>> = [headings + Detail.all.map(detail => "{detail.heading}")]
   quarters = comparison.quarters_of(work)
-  for metric in work.metrics() {
+  for subject in comparison.subjects(work) {
     for span in Span.all {
-      if metric.kind == :balance and span != :quarter { continue }
+      if subject.kind() == :balance and span != :quarter { continue }
+      if subject.is_always_trailing() and span != :trailing_year { continue }
       for company in work.companies {
-        line = comparison.line(company, metric, quarters, Options { ..options, span })
-        rows += line.cells.map(cell => long_row(line, cell, metric, span, options.scale))
+        line = subject.line(company, quarters, Options { ..options, span })
+        rows += line.cells.map(cell => long_row(line, cell, subject, span, options.scale))
       }
     }
   }
@@ -62,28 +81,28 @@ pub fn everything(work: Workspace, options: Options) -> List<List<Text>> {
   rows
 }
 
-fn long_row(line: Line, cell: Cell, metric: Metric, span: Span, scale: Scale) -> List<Text> {
+fn long_row(line: Line, cell: Cell, subject: Subject, span: Span, scale: Scale) -> List<Text> {
   start: List<Text> = [
     line.profile.name,
-    metric.name,
-    measure(metric, span),
+    subject.name(),
+    measure(subject, span),
     quarter_name(cell.quarter),
-    unit(line, scale),
+    unit(line, subject, scale),
   ]
-  start + Detail.all.map(detail => detail.of(line, cell, metric, scale))
+  start + Detail.all.map(detail => detail.of(line, cell, subject, scale))
 }
 
 // The table as it's shown, and under it a table of the same shape for each other detail.
 pub fn side_by_side(
   lines: [Line],
   quarters: [Month],
-  metric: Metric,
+  subject: Subject,
   options: Options,
 ) -> List<List<Text>> {
   var rows = List<List<Text>>()
   for detail in Detail.all {
     title: Text = if detail == :amount {
-      "{metric.name}: {measure(metric, options.span)}"
+      "{subject.name()}: {measure(subject, options.span)}"
     } else {
       detail.heading
     }
@@ -92,8 +111,8 @@ pub fn side_by_side(
     rows.push([title, "Unit"] + quarters.map(quarter_name))
     for line in lines {
       rows.push(
-        [line.profile.name, unit(line, options.scale)]
-          + line.cells.map(cell => detail.of(line, cell, metric, options.scale))
+        [line.profile.name, unit(line, subject, options.scale)]
+          + line.cells.map(cell => detail.of(line, cell, subject, options.scale))
       )
     }
   }

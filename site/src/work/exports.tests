@@ -190,6 +190,6 @@ test "a number and its arithmetic are exported in the scale that their unit name
   quarters = comparison.quarters_of(work)
   revenue = work.metrics()[0]
   line = comparison.line(work.companies[0], revenue, quarters, Options { scale })
-  copied = side_by_side([line], quarters, revenue, Options { scale })[1]
+  copied = side_by_side([line], quarters, :item(revenue), Options { scale })[1]
   expect (copied[1], copied[3]) == (named, value)
 }

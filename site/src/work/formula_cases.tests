@@ -1,0 +1,212 @@
+// Six common formulas, and small companies whose numbers are worked out by hand.
+import time
+
+import ../rules/formulas { Form, Formula, Formulas }
+import ../rules/helpers { item, sum_of }
+import ./comparison { Options }
+import ./draft { Draft }
+import ./exports
+import ./workspace { Workspace }
+
+pub const ash: Text = """
+  $m\tQ1 2025\tH1 2025\t9M 2025\tFY2025
+  Revenue\t200\t450\t750\t1,150
+  Operating income\t20\t70\t100\t200
+  Operating cash flow\t30\t20\t90\t210
+  Capital expenditure\t(10)\t(25)\t(45)\t(70)
+
+  $m\tDec 31, 2025\tSep 30, 2025
+  Cash\t50\t80
+  Total debt\t300\t320
+  """
+
+pub const birch: Text =
+  "€m\tH1 2025\tFY2025\tFY2024\nRevenue\t400\t900\t800\nOperating income\t40\t140\t80"
+
+pub const losing: Text = "$m\tQ3 2025\tQ3 2024\tQ2 2025\tQ2 2024\nRevenue\t0\t50\t80\t40\nOperating income\t5\t(10)\t(4)\t8"
+
+pub const restating: List<Text> = [
+  "$m\tFY2024\tFY2023\nRevenue\t900\t850",
+  "$m\t9M 2025\nRevenue\t600\nOperating income\t78",
+  "$m\tFY2025\tFY2024\nRevenue\t742\t700\nOperating income\t100\t90",
+]
+
+// Returns its id.
+pub fn define(edit work: Workspace, name: Str, form: Form) -> Int {
+  work.save_formula(Formula { id: workspace.unsaved, name, form })
+  work.next_id - 1
+}
+
+pub fn add_company(edit work: Workspace, name: Str, pastes: [Text], year_end: time.Month = 12) {
+  var id: Int? = none
+  for pasted in pastes {
+    var next = Draft(work.company(id))
+    next.paste(pasted)
+    next.set_year_end(year_end)
+    next.profile.name = name
+    (profile, filing) = next.finished()
+    id = work.save(id, profile, filing)
+  }
+}
+
+// One company, and the six formulas.
+pub fn work_of(name: Str, pastes: [Text], year_end: time.Month = 12) -> Workspace {
+  var work = Workspace {}
+  add_company(edit work, name, pastes, year_end: year_end)
+  _ = define(
+    edit work,
+    "Free cash flow",
+    sum_of(0, [item("Operating cash flow"), item("Capex")]).form,
+  )
+  net_debt = define(edit work, "Net debt", sum_of(0, [item("Debt"), item("Cash")]).form)
+  _ = define(edit work, "Operating margin", :ratio(item("EBIT"), item("Revenue"), :percentage))
+  _ = define(edit work, "Leverage", :ratio(:sum(net_debt), item("EBIT"), :multiple))
+  _ = define(edit work, "Revenue growth", :growth(item("Revenue")))
+  _ = define(edit work, "Profit growth", :growth(item("EBIT")))
+  work
+}
+
+// The last company's exported rows for a formula, but for those that aren't determined.
+fn rows_of(work: Workspace, name: Str, options: Options = Options {}) -> List<List<Text>> {
+  company = work.companies.last()?.profile.name
+  exports.everything(work, options)
+    .filter(row => row[0] == company and row[1] == name and row[6] != "not determined")
+}
+
+fn numbers(work: Workspace, name: Str, options: Options = Options {}) -> List<Text> {
+  rows_of(work, name, options: options).map(row => "{row[2]} {row[3]}: {row[5]} {row[4]}, {row[6]}")
+}
+
+test "free cash flow is derived for each quarter and the trailing year, with its parts' working" {
+  work = work_of("Ash", [ash])
+  expect numbers(work, "Free cash flow") == [
+    "Quarter Q1 2025: 20 USD millions, derived",
+    "Quarter Q2 2025: -25 USD millions, derived",
+    "Quarter Q3 2025: 50 USD millions, derived",
+    "Quarter Q4 2025: 95 USD millions, derived",
+    "Trailing 12 months Q4 2025: 140 USD millions, derived",
+  ]
+  second = rows_of(work, "Free cash flow")[1]
+  expect second[8]
+    == "−10 (Operating cash flow, Q2 FY25, derived) − 15 (Capital expenditure, Q2 FY25, derived) = −25. "
+      + "Operating cash flow, Q2 FY25: 20 (H1 FY25) − 30 (Q1 FY25) = −10. "
+      + "Capital expenditure, Q2 FY25: 25 (H1 FY25) − 10 (Q1 FY25) = 15."
+  expect second[9].split(';').list().size == 4
+  expect numbers(work, "Free cash flow", options: Options { scale: :thousands })[1]
+    == "Quarter Q2 2025: -25000 USD thousands, derived"
+}
+
+test "a margin is the same in any scale, and its trailing year isn't made from its quarters" {
+  expect numbers(work_of("Ash", [ash]), "Operating margin", options: Options {
+    scale: each(:millions, :thousands),
+  })
+    == [
+      "Quarter Q1 2025: 10 %, derived",
+      "Quarter Q2 2025: 20 %, derived",
+      "Quarter Q3 2025: 10 %, derived",
+      "Quarter Q4 2025: 25 %, derived",
+      "Trailing 12 months Q4 2025: 17.3913 %, derived",
+    ]
+}
+
+test "net debt is a balance, and leverage sets it against the trailing year" {
+  work = work_of("Ash", [ash])
+  options = Options { may_estimate: each(false, true), span: each(:quarter, :trailing_year) }
+  expect numbers(work, "Net debt", options: options)
+    == ["Balance Q3 2025: 240 USD millions, derived", "Balance Q4 2025: 250 USD millions, derived"]
+  expect numbers(work, "Leverage", options: options)
+    == ["Trailing 12 months Q4 2025: 1.25 x, derived"]
+  expect rows_of(work, "Net debt")[0][7] == "End of Sep 2025"
+  expect rows_of(work, "Leverage")[0][7..9] == [
+    "Jan–Dec 2025",
+    "250 (Net debt, End of Dec 2025, derived) ÷ 200 (Operating income, FY25, reported) = 1.25x. "
+      + "Net debt, End of Dec 2025: 300 (Total debt, End of Dec 2025, reported) − 50 (Cash, End of Dec 2025, reported) = 250. "
+      + "Operating income, FY25: As printed. Total debt, End of Dec 2025: As printed. "
+      + "Cash, End of Dec 2025: As printed. Amounts are in USD millions.",
+  ]
+}
+
+test "half years give trailing numbers, and quarters only as estimates" {
+  var work = work_of("Ash", [ash])
+  add_company(edit work, "Birch", [birch])
+  margins = numbers(work, "Operating margin")
+  expect margins == [
+    "Trailing 12 months Q4 2024: 10 %, derived",
+    "Trailing 12 months Q4 2025: 15.5556 %, derived",
+  ]
+  growth = numbers(work, "Revenue growth")
+  expect growth == ["Trailing 12 months Q4 2025: 12.5 %, derived"]
+
+  estimating = Options { may_estimate: true }
+  expect numbers(work, "Free cash flow", options: each(Options {}, estimating)).is_empty()
+  more = numbers(work, "Operating margin", options: estimating)
+  expect more.has("Quarter Q1 2025: 10 %, estimated")
+    and more.has("Quarter Q3 2025: 20 %, estimated")
+  expect more.filter(it => it.ends_with("derived")) == margins
+  more_growth = numbers(work, "Revenue growth", options: estimating)
+  expect more_growth.has("Quarter Q3 2025: 25 %, estimated")
+  expect more_growth.filter(it => it.ends_with("derived")) == growth
+}
+
+test "a divisor of zero, or growth from a loss, isn't meaningful, even with estimating on" {
+  work = work_of("Cedar", [losing])
+  options = Options { may_estimate: each(false, true) }
+  expect numbers(work, "Operating margin", options: options) == [
+    "Quarter Q2 2024: 20 %, derived",
+    "Quarter Q3 2024: -20 %, derived",
+    "Quarter Q2 2025: -5 %, derived",
+    "Quarter Q3 2025:  %, not meaningful",
+  ]
+  expect numbers(work, "Revenue growth", options: options)
+    == ["Quarter Q2 2025: 100 %, derived", "Quarter Q3 2025: -100 %, derived"]
+  expect numbers(work, "Profit growth", options: options)
+    == ["Quarter Q2 2025: -150 %, derived", "Quarter Q3 2025:  %, not meaningful"]
+  expect rows_of(work, "Operating margin")[3][8]
+    .contains("is not meaningful, since the divisor is zero.")
+  loss = rows_of(work, "Profit growth")[1]
+  expect loss[8].starts_with(
+    "5 (Operating income, Q3 FY25, reported) ÷ −10 (Operating income, Q3 FY24, reported) − 1 is not meaningful, since the earlier number is negative."
+  )
+  expect loss[9].split(';').list().size == 2
+}
+
+const restated_note: Text =
+  "FY24 was 900 in “Results to Dec 2024”, and is restated to 700 by “Results to Dec 2025”."
+
+test "a margin has its parts' notes and cautions" {
+  work = work_of("Dogwood", restating)
+  expect numbers(work, "Operating margin") == [
+    "Quarter Q4 2025: 15.493 %, derived",
+    "Trailing 12 months Q4 2024: 12.8571 %, derived",
+    "Trailing 12 months Q4 2025: 13.4771 %, derived",
+  ]
+  revenue = rows_of(work, "Revenue")[0][10]
+  expect revenue.starts_with("Caution: 9M FY25 was printed before a restatement")
+  expect rows_of(work, "Operating margin").map(row => row[10]) == [revenue, restated_note, ""]
+}
+
+test "a part that's used twice has its sources and its notes once" {
+  var work = work_of("Dogwood", restating)
+  costs = define(edit work, "Costs", sum_of(0, [item("Revenue"), item("EBIT")]).form)
+  _ = define(edit work, "Cost ratio", :ratio(:sum(costs), item("Revenue"), :percentage))
+  expect rows_of(work, "Cost ratio").map(row => row[9..].join("|"))
+    == rows_of(work, "Costs").map(row => row[9..].join("|"))
+}
+
+test "growth follows the company's own quarters, unless calendar months are asked for" {
+  pasted: Text =
+    "$m\n\tQuarter ended\n\tJan 31, 2026\tOct 31, 2025\tJan 31, 2025\nRevenue\t330\t310\t300"
+  work = work_of("Elm", [pasted], year_end: 1)
+  expect numbers(work, "Revenue growth") == ["Quarter Q4 2025: 10 %, derived"]
+  expect rows_of(work, "Revenue growth")[0][7] == "Nov 2025–Jan 2026"
+  expect numbers(work, "Revenue growth", options: Options { alignment: :calendar }).is_empty()
+}
+
+test "formulas leave the line items' rows as they were" {
+  work = work_of("Ash", [ash])
+  before = exports.everything(Workspace { ..work, formulas: Formulas() }, Options {})
+  after = exports.everything(work, Options {})
+
+  // Four of the formulas have two measures, and the other two have one.
+  expect after[..before.size] == before and after.size == before.size + 4 * 10
+}
