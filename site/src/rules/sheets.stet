@@ -54,9 +54,10 @@ fn total(addends: [Addend], entries: Map<Part, Entry>) -> Number? {
   Number { amount, status: if is_estimated { :estimated } else { :derived } }
 }
 
-// The line item's own number, with its working.
-pub fn Sheet.value(self, metric: Metric) -> Value? {
-  if @entries[:item(metric)].basis is :item(value) { value } else { panic("it's a line item") }
+// A line item's own number, for a formula whose parts all have one.
+pub fn Sheet.value(self, metric: Metric) -> Value {
+  :item(some(value)) = @entries[:item(metric)].basis else panic("the formula would be empty too")
+  value
 }
 
 pub fn Sheet.values(self) -> List<Value> {

@@ -6,8 +6,11 @@ import ../rules/calculations { Calculation }
 import ../rules/figures { Balance }
 import ../rules/metrics { Metric }
 import ../rules/periods { Period }
-import ../rules/reconcile { Reason, SetAside }
+import ../rules/reconcile { Flows, Reason, SetAside }
+import ../rules/sheets { Sheet }
 import ../rules/values { Series, Value }
+import ./filings { rank_of }
+import ./working
 
 // For a balance, `period` is the month that ends at its date.
 pub data Change {
@@ -50,10 +53,7 @@ fn of_flow(entry: SetAside, year_end: time.Month) -> Change {
 fn of_balance(balance: Balance, all: [Balance]) -> Change? {
   latest = try values.latest_at(all, balance.at)
   if latest.amount == balance.amount { return none }
-  is_rounding = reconcile.is_rounding(
-    latest.amount - balance.amount,
-    latest.source.precision + balance.source.precision,
-  )
+  is_rounding = are_within_rounding(latest, balance)
   is_later = latest.source.recency > balance.source.recency
   Change {
     period: Period.ending(balance.at, 1),
@@ -64,6 +64,10 @@ fn of_balance(balance: Balance, all: [Balance]) -> Change? {
     now: latest.amount,
     now_in: [latest.source.filing],
   }
+}
+
+fn are_within_rounding(a: Balance, b: Balance) -> Bool {
+  reconcile.is_rounding(a.amount - b.amount, a.source.precision + b.source.precision)
 }
 
 pub fn Change.text(self, scale: Scale) -> Text {
@@ -112,10 +116,12 @@ pub fn notes_on(
   notes
 }
 
-// All that's noted on the formula's line items, each once.
+// All that's noted on the formula's line items, each once, and growth's own cautions. For growth,
+// `restating` has each line item's `restating_ranks`.
 pub fn notes_on_formula(
   found: Calculation,
   series: Map<Metric, Series>,
+  restating: Map<Metric, List<Int>>,
   year_end: time.Month,
   scale: Scale,
 ) -> List<Note> {
@@ -123,10 +129,62 @@ pub fn notes_on_formula(
   var notes = List<Note>()
   for sheet in found.sheets() {
     for metric, figures in series {
-      value = sheet.value(metric) else panic("the formula would be empty too")
-      notes += notes_on(value, sheet.period, figures, year_end, scale)
+      notes += notes_on(sheet.value(metric), sheet.period, figures, year_end, scale)
+    }
+  }
+
+  if found.earlier is some(earlier) {
+    for metric, ranks in restating {
+      notes.push(
+        growth_caution(metric, ranks, earlier, found.now, year_end)
+          else growth_caution(metric, ranks, found.now, earlier, year_end)
+          else continue
+      )
     }
   }
 
   Set.of(notes).keys()
+}
+
+// It's due if `after` uses a restating filing or a newer one, and `before` uses an older one.
+fn growth_caution(
+  metric: Metric,
+  restating: [Int],
+  before: Sheet,
+  after: Sheet,
+  year_end: time.Month,
+) -> Note? {
+  oldest = try before.value(metric).sources().map(it => rank_of(it.recency)).min()
+  newest = try after.value(metric).sources().map(it => rank_of(it.recency)).max()
+  if not restating.any(rank => oldest < rank <= newest) { return none }
+  older = working.period_name(before.period, metric.kind, year_end)
+  newer = working.period_name(after.period, metric.kind, year_end)
+  Note {
+    is_caution: true,
+    text: "{metric.name} ({older}) uses a figure that was printed before a restatement, and {metric.name} ({newer}) one that was printed after it. The growth may compare different bases.",
+  }
+}
+
+// The rank of each filing that restated the line item.
+pub fn restating_ranks(series: Series) -> List<Int> {
+  recencies = match series {
+    :flows(flows) => restating_flows(flows)
+    :balances(balances) => balances.filter_map(was => first_to_restate(was, balances))
+  }
+
+  Set.of(recencies.map(rank_of)).keys()
+}
+
+// A later reprint can hide which filing first contradicted a figure, so each is judged as it came.
+fn restating_flows(flows: Flows) -> List<Int> {
+  last = flows.restating_filings().max() else return []
+  recencies = Set.of(flows.reported.map(it => it.source.recency).filter(at => at < last)).keys()
+  flows.restating_filings() + recencies.flat_map(
+    at => Flows(flows.reported.filter(it => it.source.recency <= at)).restating_filings()
+  )
+}
+
+fn first_to_restate(was: Balance, balances: [Balance]) -> Int? {
+  later = balances.filter(it => it.at == was.at and it.source.recency > was.source.recency)
+  try later.filter(it => not are_within_rounding(it, was)).map(it => it.source.recency).min()
 }

@@ -156,11 +156,15 @@ fn period_of(quarter: Month, year_end: time.Month, options: Options) -> Period {
 fn formula_line(company: Company, plan: Plan, quarters: [Month], chosen: Options) -> Line {
   options = if plan.has_both_kinds() { Options { ..chosen, span: :trailing_year } } else { chosen }
   series = Map.of(plan.items, metric => (metric, company.series(metric)))
+  grown: List<Metric> = if plan.formula.form is :growth(_) { plan.items } else { [] }
+  restating = Map.of(grown, metric => (metric, changes.restating_ranks(series[metric])))
   year_end = company.profile.year_end
   Line {
     company_id: company.id,
     profile: company.profile,
-    cells: quarters.map(quarter => formula_cell(plan, series, year_end, quarter, options)),
+    cells: quarters.map(
+      quarter => formula_cell(plan, series, restating, year_end, quarter, options)
+    ),
     changes: changes.of_items(series, year_end),
   }
 }
@@ -168,13 +172,14 @@ fn formula_line(company: Company, plan: Plan, quarters: [Month], chosen: Options
 fn formula_cell(
   plan: Plan,
   series: Map<Metric, Series>,
+  restating: Map<Metric, List<Int>>,
   year_end: time.Month,
   quarter: Month,
   options: Options,
 ) -> Cell {
   period = period_of(quarter, year_end, options)
   found = plan.calculate(series, period, options.may_estimate)
-  notes = changes.notes_on_formula(found, series, year_end, options.scale)
+  notes = changes.notes_on_formula(found, series, restating, year_end, options.scale)
   Cell { quarter, period, content: :formula(found), notes }
 }
 

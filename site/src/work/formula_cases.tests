@@ -210,3 +210,61 @@ test "formulas leave the line items' rows as they were" {
   // Four of the formulas have two measures, and the other two have one.
   expect after[..before.size] == before and after.size == before.size + 4 * 10
 }
+
+test "growth has a caution if its periods are on either side of a restatement" {
+  work = work_of("Dogwood", restating)
+  expect numbers(work, "Revenue growth") == [
+    "Trailing 12 months Q4 2024: -17.6471 %, derived",
+    "Trailing 12 months Q4 2025: 6 %, derived",
+  ]
+  caution = "Caution: Revenue (FY23) uses a figure that was printed before a restatement, and Revenue (FY24) one that was printed after it. The growth may compare different bases."
+  expect rows_of(work, "Revenue growth").map(row => row[10])
+    == ["{restated_note} {caution}", restated_note]
+}
+
+// The quarters with a caution, for the growth of one line item or of the difference of several.
+fn cautioned(pastes: [Text], names: [Str]) -> List<Text> {
+  var work = work_of("Fir", pastes), grown = item(names[0])
+  if names.size > 1 {
+    grown = :sum(define(edit work, "Grown", sum_of(0, names.map(item)).form))
+  }
+
+  _ = define(edit work, "Change", :growth(grown))
+  rows_of(work, "Change").filter(row => row[10].contains("Caution")).map(row => row[3])
+}
+
+test "a balance is restated by the first filing that changes it by more than rounding" {
+  (reprinted, expected): (Text, List<Text>) = each(("90", ["Q1 2025"]), ("100", []), ("100.2", []))
+  pastes: List<Text> = [
+    "$m\tDec 31, 2024\tMar 31, 2024\nCash\t100\t70",
+    "$m\tMar 31, 2025\tDec 31, 2024\nCash\t75\t{reprinted}",
+    "$m\tMar 31, 2026\tDec 31, 2024\nCash\t80\t{reprinted}",
+  ]
+  expect cautioned(pastes, ["Cash"]) == expected
+}
+
+test "the earlier period may be the one that's from the newer filing" {
+  pastes: List<Text> = [
+    "$m\tFY2024\tFY2023\nRevenue\t900\t850",
+    "$m\tQ1 2025\tFY2023\nRevenue\t200\t800",
+  ]
+  expect cautioned(pastes, ["Revenue"]) == ["Q4 2024"]
+}
+
+test "a restatement counts for its own line item, also inside a sum" {
+  pastes: List<Text> = [
+    "$m\tFY2024\tFY2023\nRevenue\t900\t850\nEBIT\t90\t80\nGross profit\t300\t280",
+    "$m\tFY2025\tFY2024\nRevenue\t742\t700\nEBIT\t100\t90\nGross profit\t310\t300",
+  ]
+  expect cautioned(pastes, ["Gross profit", "EBIT"]).is_empty()
+  expect cautioned(pastes, ["EBIT", "Revenue"]) == ["Q4 2024"]
+}
+
+test "a restatement that's only implied still counts once a later filing has printed it" {
+  pastes: List<Text> = [
+    "$m\tQ1 2024\tQ2 2023\nRevenue\t10\t20",
+    "$m\tQ2 2024\tH1 2024\nRevenue\t25\t30",
+    "$m\tQ4 2024\tQ1 2024\nRevenue\t40\t5",
+  ]
+  expect cautioned(pastes[..each(2, 3)], ["Revenue"]) == ["Q2 2024"]
+}

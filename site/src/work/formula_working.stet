@@ -4,7 +4,7 @@ import time
 import ../rules/amounts { Scale, exact }
 import ../rules/calculations { Calculation }
 import ../rules/formulas { Addend, Part }
-import ../rules/periods { Period, month_text }
+import ../rules/periods { Period }
 import ../rules/sheets { Entry, Number, Sheet }
 import ../rules/values { Status }
 import ./working
@@ -17,10 +17,7 @@ fn operand(sheet: Sheet, part: Part, sign: Str = "") -> Operand {
 }
 
 pub fn Operand.dates(self, year_end: time.Month) -> Text {
-  match @entry.kind {
-    :flow => @period.name(year_end)
-    :balance => "End of {month_text(@period.to)}"
-  }
+  working.period_name(@period, @entry.kind, year_end)
 }
 
 pub fn Operand.name(self, year_end: time.Month) -> Text { "{@entry.name}, {@dates(year_end)}" }

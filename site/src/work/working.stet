@@ -5,6 +5,7 @@ import ../rules/amounts { Amount, Scale, exact }
 import ../rules/estimates { Share }
 import ../rules/figures { Source, Term }
 import ../rules/ledger { Ledger }
+import ../rules/metrics { Kind }
 import ../rules/periods { Period, month_text }
 import ../rules/values { Value }
 
@@ -50,6 +51,13 @@ fn sum_text(terms: [Term], year_end: time.Month, scale: Scale) -> Text {
   })
 
   parts.join(" ").trim_prefix("+ ")
+}
+
+pub fn period_name(period: Period, kind: Kind, year_end: time.Month) -> Text {
+  match kind {
+    :flow => period.name(year_end)
+    :balance => "End of {month_text(period.to)}"
+  }
 }
 
 // Where in its filing to find the number.
