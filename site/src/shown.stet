@@ -1,24 +1,24 @@
 // Which part of the comparison is on the screen. None of this is saved, so estimating is off
 // whenever the page is opened.
-import ./rules/metrics { Metric }
+import ./rules/metrics
 import ./rules/periods { Month }
 import ./saved
-import ./work/comparison { Cell, Line, Options }
+import ./work/comparison { Cell, Line, Options, Subject }
 import ./work/filings { Filing }
 
 const most_columns = 8
 const step = 4
 
 pub var options = Options {}
-var chosen_metric: Metric? = none
+var chosen_subject: Subject? = none
 var quarters_back = 0
 var chosen_cell: (Int, Month)? = none
 
-pub live metrics_in_use = saved.work.metrics()
+pub live subjects = comparison.subjects(saved.work)
 
-pub live metric = @metrics_in_use.first_where(it => it == @chosen_metric)
-  else @metrics_in_use.first()
-  else metrics.standard[0]
+pub live subject: Subject = @subjects.first_where(it => it.key() == @chosen_subject?.key())
+  else @subjects.first()
+  else Subject.item(metrics.standard[0])
 
 live all_quarters = comparison.quarters_of(saved.work)
 live hidden_count = max(0, @all_quarters.size - most_columns)
@@ -30,8 +30,7 @@ pub live quarters: List<Month> =
 pub live has_earlier = @first_column > 0
 pub live has_later = @first_column < @hidden_count
 
-pub live lines =
-  saved.work.companies.map(company => comparison.line(company, @metric, @quarters, @options))
+pub live lines = saved.work.companies.map(company => @subject.line(company, @quarters, @options))
 
 // Until a number is picked, the working shows the latest one that took some arithmetic.
 pub live selection = find_cell(
@@ -55,7 +54,7 @@ pub fn is_selected(company_id: Int, quarter: Month) -> Bool {
 }
 
 pub fn select(company_id: Int, quarter: Month) { @chosen_cell = (company_id, quarter) }
-pub fn choose_metric(chosen: Metric) { @chosen_metric = chosen }
+pub fn choose_subject(chosen: Subject) { @chosen_subject = chosen }
 pub fn set_options(chosen: Options) { @options = chosen }
 pub fn show_earlier() { @quarters_back = min(@quarters_back + step, @hidden_count) }
 
@@ -67,7 +66,13 @@ pub fn show_later() {
 pub fn go_to_filing(company_name: Str, filing: Filing) {
   company = saved.work.companies.first_where(it => it.profile.name == company_name) else return
   mapped = filing.rows().filter_map(row => row.metric)
-  @chosen_metric = if mapped.has(@metric) { some(@metric) } else { mapped.first() }
+  is_touched = @subject.items().any(metric => mapped.has(metric))
+  @chosen_subject = if is_touched {
+    some(@subject)
+  } else {
+    mapped.first().map(it => Subject.item(it))
+  }
+
   quarter = periods.nearest_quarter(filing.latest_end() else return)
   select(company.id, quarter)
   if not @quarters.has(quarter) {

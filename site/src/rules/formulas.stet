@@ -74,6 +74,26 @@ pub fn Formulas.new() -> Formulas { Formulas {} }
 pub fn Formulas.get(self, id: Int) -> read Formula? { @list.first_where(it => it.id == id) }
 pub fn Formulas.kind_of(self, part: Part) -> Kind { kind_in(@list, part) }
 
+pub fn Formulas.name_of(self, part: Part) -> Text {
+  match part {
+    :item(metric) => metric.name
+    :sum(id) => (@get(id) else panic("a sum that's in use can't be deleted")).name
+  }
+}
+
+// As in "Total debt − Cash".
+pub fn Formulas.definition(self, form: Form) -> Text {
+  match form {
+    :sum(addends) => addends
+      .map(it => "{if it.is_subtracted { "−" } else { "+" }} {@name_of(it.part)}")
+      .join(" ")
+      .trim_prefix("+ ")
+    :ratio(dividend, divisor, unit) =>
+      "{@name_of(dividend)} ÷ {@name_of(divisor)}, as a {unit.name}"
+    :growth(part) => "Growth of {@name_of(part)} from a year earlier"
+  }
+}
+
 pub type Refusal =
   | blank_name
   | taken_name(Text)

@@ -52,3 +52,7 @@ pub fn Quotient.rounded(self) -> Text {
 
 // For the chart, as a count of the working's last decimal place.
 pub fn Quotient.height(self) -> i128 { @digits(full_places) }
+
+pub fn Quotient.at_height(height: i128, unit: Unit) -> Quotient {
+  Quotient { dividend: height, divisor: amounts.power_of_ten(full_places) * unit.factor, unit }
+}

@@ -2,6 +2,7 @@
 import ../rules/amounts
 import ../rules/axis { Axis }
 import ../rules/periods
+import ../rules/quotients { Quotient }
 import ../shown
 import ../work/comparison { Cell, Line }
 import ./labels
@@ -18,11 +19,11 @@ pub view Chart() {
     <div class="chart">
       for tick in scale.ticks() key "{tick}" {
         <div class="tick" style.bottom="{scale.percent(tick)}%">
-          <span>{amounts.exact(tick, shown.options.scale)}</span>
+          <span>{tick_label(tick)}</span>
         </div>
       }
       // This takes up the width of the longest label, since the labels themselves take none.
-      <div class="gutter">"−{amounts.exact(max(scale.high, -scale.low), shown.options.scale)}"</div>
+      <div class="gutter">"−{tick_label(max(scale.high, -scale.low))}"</div>
       for index, quarter in shown.quarters key quarter {
         <div class="group">
           for line in shown.lines {
@@ -36,6 +37,11 @@ pub view Chart() {
       "Solid bars are reported, shaded ones derived and striped ones estimated."
     </figcaption>
   </figure>
+}
+
+fn tick_label(height: i128) -> Text {
+  unit = shown.subject.unit() else return amounts.exact(height, shown.options.scale)
+  Quotient.at_height(height, unit).full()
 }
 
 view Bar(line: Line, cell: Cell, scale: Axis) {

@@ -2,7 +2,9 @@
 import icons { Icon }
 
 import ../rules/amounts { Scale }
+import ../rules/formulas { Formula }
 import ../rules/values { Status }
+import ../saved
 import ../shown
 import ../work/comparison { Alignment, Options, Span }
 import ./chart { Chart }
@@ -28,9 +30,9 @@ pub view Compare() {
 
 view MetricChoice() {
   <div class="row metrics" role="group" aria-label="Line item">
-    for metric in shown.metrics_in_use key "{metric.kind.name} {metric.name}" {
-      <button aria-pressed={metric == shown.metric} on.click={shown.choose_metric(metric)}>
-        {metric.name}
+    for subject in shown.subjects key subject.key() {
+      <button aria-pressed={subject == shown.subject} on.click={shown.choose_subject(subject)}>
+        {subject.name()}
       </button>
     }
   </div>
@@ -39,26 +41,42 @@ view MetricChoice() {
 view Heading() {
   currencies = Set.of(shown.lines.map(line => line.profile.currency)).keys()
   currency = if currencies is [only] and only != "" { "{only} " } else { "" }
+  unit: Text = match shown.subject.unit() {
+    none => "in {currency}{shown.options.scale.name}"
+    some(it) => "as a {it.name}"
+  }
 
   <header class="row">
-    <h2>"{shown.metric.name} " <small>"in {currency}{shown.options.scale.name}"</small></h2>
+    <h2>"{shown.subject.name()} " <small>{unit}</small></h2>
     <Controls/>
   </header>
-  if currencies.count(code => code != "") > 1 {
+  if shown.subject is :formula(plan) { <Definition formula={plan.formula}/> }
+  if shown.subject.unit() is none and currencies.count(code => code != "") > 1 {
     <p class="alert warning">
       "These companies report in different currencies, which aren't converted."
     </p>
   }
-  if shown.metric.kind == :balance {
+  if shown.subject.is_always_trailing() {
     <p class="muted">
-      "This is a balance at each quarter's end, so it's never added up over twelve months."
+      "This always uses the trailing twelve months, and the balance at their end."
+    </p>
+  } else if shown.subject.kind() == :balance {
+    what = if shown.subject.unit() is none { "is a balance" } else { "comes from balances" }
+    <p class="muted">
+      "This {what} at each quarter's end, so it's never added up over twelve months."
     </p>
   }
 }
 
+view Definition(formula: Formula) {
+  <div class="row definition">
+    <p>{saved.work.formulas.definition(formula.form)}</p>
+  </div>
+}
+
 view Controls() {
   <div class="row end controls">
-    if shown.metric.kind == :flow {
+    if shown.subject.kind() == :flow and not shown.subject.is_always_trailing() {
       <div class="segmented" role="group" aria-label="Period">
         for span in Span.all {
           <button
@@ -93,6 +111,7 @@ view Legend() {
   <div class="row legend">
     for status in Status.all { <span><Letter status={status}/>{status.label}</span> }
     <span>"— Not determined"</span>
+    if shown.subject.unit() is not none { <span>"n.m. Not meaningful"</span> }
     <div class="row end controls">
       if shown.lines.any(line => line.profile.year_end % 3 != 0) {
         <select

@@ -54,14 +54,21 @@ view CompanyName(line: Line) {
 
 view Number(line: Line, cell: Cell) {
   outcome = cell.outcome()
-  text = outcome.quantity()?.rounded(shown.options.scale) else "—"
-  spoken = outcome.status().map(status => "{text}, {status.name}") else "empty"
+  (text, spoken): (Text, Text) = match outcome {
+    :undetermined => ("—", "empty")
+    :meaningless => ("n.m.", outcome.label())
+    :number(quantity, status) => {
+      rounded = quantity.rounded(shown.options.scale)
+      (rounded, "{rounded}, {status.name}")
+    }
+  }
+
   caution = if cell.has_caution() { ", with a caution" } else { "" }
 
   <button
     class="plain figure"
     class.is-estimate={outcome.status() == :estimated}
-    aria-label="{line.profile.name}, {cell.dates(shown.metric.kind)}: {spoken}{caution}"
+    aria-label="{line.profile.name}, {cell.dates(shown.subject.kind())}: {spoken}{caution}"
     aria-pressed={shown.is_selected(line.company_id, cell.quarter)}
     on.click={open_working(line.company_id, cell.quarter)}
   >

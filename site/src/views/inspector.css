@@ -16,3 +16,8 @@ li { margin: 0 }
 .parts li { flex: 1 0 auto; padding: 0.3rem 0.4rem; border-radius: 5px; background: var(--secondary); font-size: 0.85rem; text-align: center }
 .parts .current { color: var(--label-ink); background: var(--label-tint); font-weight: 600 }
 .sources { display: grid; gap: 0.4rem; font-size: 0.85rem }
+.missing { font-weight: 600 }
+
+.step { display: grid; gap: 0.35rem; padding-top: 0.7rem; border-top: 1px dashed var(--input); font-size: 0.88rem }
+.step h4 { display: flex; justify-content: space-between; align-items: baseline; gap: 0.5rem; margin: 0 }
+.step h4 > :global(.label) { flex: none; font-size: 0.7rem }

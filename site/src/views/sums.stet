@@ -4,10 +4,13 @@ import time
 import ../rules/amounts { Amount }
 import ../rules/estimates { Share }
 import ../rules/figures { Term }
+import ../rules/outcomes { Outcome }
 import ../rules/periods { Period, month_text }
 import ../rules/values { Value }
 import ../shown
+import ../work/formula_working { Operand }
 import ../work/working
+import ./labels { Letter }
 
 table Role   | sign: Str {
   first      | ""
@@ -51,6 +54,41 @@ pub view Sum(value: Value, period: Period, year_end: time.Month) {
           amount={value.amount}
         />
       }
+    }
+  </ol>
+}
+
+// A formula, or one of its sums, with each part's number and label.
+pub view Equation(
+  operands: [Operand],
+  is_growth: Bool = false,
+  name: Str,
+  outcome: Outcome,
+  year_end: time.Month,
+) {
+  <ol class="sum">
+    for index, operand in operands key index {
+      number = operand.entry.number else continue
+      <li>
+        <span class="sign">"{operand.sign} "</span>
+        <span>"{operand.entry.name} " <small>"{operand.dates(year_end)} "</small></span>
+        <span class="number">
+          "{amounts.exact(number.amount, shown.options.scale)} " <Letter status={number.status}/>
+        </span>
+      </li>
+    }
+    if is_growth {
+      <li><span class="sign">"− "</span><span></span><span class="number">"1"</span></li>
+    }
+    if outcome is :number(quantity, status) {
+      role: Role = if status == :estimated { :estimate } else { :result }
+      <li class={role.name}>
+        <span class="sign">"{role.sign} "</span>
+        <span>"{name} "</span>
+        <span class="number">
+          "{quantity.full(shown.options.scale)} " <Letter status={status}/>
+        </span>
+      </li>
     }
   </ol>
 }

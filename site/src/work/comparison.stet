@@ -47,12 +47,25 @@ pub fn Subject.name(self) -> Text {
   }
 }
 
+// It stays the same when a formula is renamed or edited.
+pub fn Subject.key(self) -> Text {
+  match self {
+    :item(metric) => "{metric.kind.name} {metric.name}"
+    :formula(plan) => "formula {plan.formula.id}"
+  }
+}
+
+// The line items that its numbers come from.
+pub fn Subject.items(self) -> List<Metric> {
+  match self {
+    :item(metric) => [metric]
+    :formula(plan) => plan.items
+  }
+}
+
 // A ratio between a flow and a balance covers a period, as a flow does.
 pub fn Subject.kind(self) -> Kind {
-  match self {
-    :item(metric) => metric.kind
-    :formula(plan) => if plan.items.all(it => it.kind == :balance) { :balance } else { :flow }
-  }
+  if @items().all(it => it.kind == :balance) { :balance } else { :flow }
 }
 
 pub fn Subject.is_always_trailing(self) -> Bool { self is :formula(plan) and plan.has_both_kinds() }
