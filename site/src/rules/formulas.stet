@@ -108,7 +108,7 @@ pub fn Refusal.text(self) -> Text {
     :taken_name(name) => "There's already a line item or a formula called “{name}”."
     :mixed(sum) => "“{sum}” would mix flows and balances, which can't be added or subtracted."
     :circular => "A formula can't use itself, even through another sum."
-    :in_use(sum, users) => "“{sum}” is used by {users.map(name => "“{name}”").join(" and ")}, so it has to stay as a sum."
+    :in_use(sum, users) => "“{sum}” is used by {users.map(name => "“{name}”").join(" and ")}, so it can't be deleted, or made a ratio or growth."
     :unknown_part => "Each part has to be a line item or a sum that's still here."
   }
 }

@@ -2,15 +2,18 @@
 import icons { Icon }
 
 import ../rules/amounts { Scale }
-import ../rules/formulas { Formula }
 import ../rules/values { Status }
-import ../saved
 import ../shown
 import ../work/comparison { Alignment, Options, Span }
+import ../work/formula_draft { FormulaDraft }
 import ./chart { Chart }
+import ./formula_editor { Definition, FormulaEditor }
 import ./grid { Grid }
 import ./inspector { Inspector }
 import ./labels { Letter }
+
+// The formula that's open in its dialog, as it was when it was opened.
+var opened: FormulaDraft? = none
 
 pub view Compare() {
   <div class="compare">
@@ -26,6 +29,7 @@ pub view Compare() {
       <Disagreements/>
     </section>
   </div>
+  if @opened is some(start) { <FormulaEditor start={start} on.close={@opened = none}/> }
 }
 
 view MetricChoice() {
@@ -35,6 +39,9 @@ view MetricChoice() {
         {subject.name()}
       </button>
     }
+    <button class="ghost" on.click={@opened = FormulaDraft {}}>
+      <Icon name={icons.plus}/>"Add a formula"
+    </button>
   </div>
 }
 
@@ -50,7 +57,9 @@ view Heading() {
     <h2>"{shown.subject.name()} " <small>{unit}</small></h2>
     <Controls/>
   </header>
-  if shown.subject is :formula(plan) { <Definition formula={plan.formula}/> }
+  if shown.subject is :formula(plan) {
+    <Definition formula={plan.formula} on.edit={@opened = FormulaDraft.of(plan.formula)}/>
+  }
   if shown.subject.unit() is none and currencies.count(code => code != "") > 1 {
     <p class="alert warning">
       "These companies report in different currencies, which aren't converted."
@@ -66,12 +75,6 @@ view Heading() {
       "This {what} at each quarter's end, so it's never added up over twelve months."
     </p>
   }
-}
-
-view Definition(formula: Formula) {
-  <div class="row definition">
-    <p>{saved.work.formulas.definition(formula.form)}</p>
-  </div>
 }
 
 view Controls() {
