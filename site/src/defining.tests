@@ -174,3 +174,42 @@ test "two tabs keep each other's formulas, and neither takes a name or a part fr
   second.click("Save the formula")
   expect formula_names(first)[4..] == ["Trend", "Other trend"]
 }
+
+test "a row can't be mapped to a formula, or become a line item with its name" {
+  tab = with_six_formulas()
+  paste(tab, "Birch", "€m\tFY2025\nFREE CASH FLOW\t5\nBacklog\t7")
+  offered = tab.texts(css("select.metric option")).map(name => name.lower_ascii())
+  expect offered.has("backlog (new flow)")
+  expect not offered.any(name => six.any(formula => name.starts_with(formula.lower_ascii())))
+  expect tab.texts(css(".taken")) == ["A formula has this name, so a new line item can't."]
+}
+
+test "a filing isn't saved with a line item whose name another tab has just given to a formula" {
+  set_time_limit(120s)
+  (first, second) = (with_six_formulas(), open_tab("/"))
+  paste(first, "Birch", "€m\tFY2025\nBacklog\t7")
+  first.type("Line item for Backlog", "Backlog (new balance)")
+  expect not first.is_disabled("Confirm and save")
+  begin(second, "backlog", "Growth", [("Growth of", "Cash")])
+  second.click("Save the formula")
+  expect first.is_disabled("Confirm and save")
+  expect first.texts(css(".problems li"))
+    == ["“Backlog” is a formula's name, so it can't be a line item's too."]
+}
+
+test "a formula finds its own line item again once a new filing has it" {
+  set_time_limit(120s)
+  tab = with_six_formulas()
+  paste(tab, "Birch", "€m\tFY2023\nBacklog\t7")
+  tab.type("Line item for Backlog", "Backlog (new balance)")
+  tab.click("Confirm and save")
+  begin(tab, "Cover", "Ratio", [("Divide", "Backlog"), ("By", "Cash")])
+  tab.click("Save the formula")
+  tab.click("Filings")
+  tab.click("Remove Birch")
+  paste(tab, "Cedar", "$m\tDec 31, 2025\nOrders in hand\t9\nCash\t12")
+  tab.type("Line item for Orders in hand", "Backlog")
+  tab.click("Confirm and save")
+  tab.click("Compare")
+  expect row(tab, 0) == "—, —, —, —" and row(tab, 1) == "—, —, —, 75.0% D"
+}

@@ -104,10 +104,17 @@ pub fn plain_name(row_name: Str) -> Text {
 }
 
 // What a row may be mapped to. It can become a line item of its own, of either kind, unless its
-// name is already known. So a row called "Cash" can't be made into a new flow.
-pub fn offered(row_name: Str, existing: [Metric], chosen: Metric?) -> List<Metric> {
+// name is already known or is a formula's. So a row called "Cash" can't be made into a new flow.
+pub fn offered(
+  row_name: Str,
+  existing: [Metric],
+  chosen: Metric?,
+  is_formula: Bool,
+) -> List<Metric> {
   var choices: List<Metric> = existing
-  if guess(row_name) is none and existing.all(metric => metric.name != row_name) {
+  if not is_formula
+      and guess(row_name) is none
+      and existing.all(metric => metric.name != row_name) {
     choices += Kind.all.map(kind => Metric { name: row_name, kind })
   }
 

@@ -10,3 +10,4 @@ th { padding-inline: 0.15rem; vertical-align: top }
 .head > select, .head > input { width: 100%; min-width: 0; font-size: 0.85rem }
 .head label { display: flex; align-items: center; gap: 0.4rem }
 .problem { background: var(--warning-soft); box-shadow: inset 0 0 0 1px var(--warning-mark) }
+.taken { display: block; width: min(13rem, 40vw); color: var(--muted-foreground); white-space: normal }

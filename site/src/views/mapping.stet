@@ -35,7 +35,7 @@ pub view Mapping(
     )
   live table =
     data_table.table(@rows, row => "{row.place}", @columns, query: listing.all_rows(@rows.size))
-  live known = Set.of(metrics.standard + saved.work.metrics()).keys()
+  live known = saved.work.known_metrics()
 
   <div class="card stack sheet" role="group" aria-label="Table {number}">
     <header class="row">
@@ -134,7 +134,8 @@ fn period_name(column: Column, year_end: time.Month) -> Text? {
 }
 
 view MetricChoice(row_name: Str, chosen: Metric?, known: [Metric], on.choose: Metric?) {
-  offered = metrics.offered(row_name, known, chosen)
+  is_formula = saved.work.is_formula_name(row_name)
+  offered = metrics.offered(row_name, known, chosen, is_formula)
 
   <select
     class="metric"
@@ -154,4 +155,7 @@ view MetricChoice(row_name: Str, chosen: Metric?, known: [Metric], on.choose: Me
       </optgroup>
     }
   </select>
+  if is_formula and chosen is none {
+    <small class="taken">"A formula has this name, so a new line item can't."</small>
+  }
 }

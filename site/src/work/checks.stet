@@ -28,6 +28,12 @@ pub fn problems(draft: Draft, work: Workspace) -> List<Text> {
   }
 
   mapped = draft.filing.rows().filter_map(row => row.metric)
+
+  // The row wasn't offered this, but another tab may have named the formula since.
+  if mapped.first_where(metric => work.is_formula_name(metric.name)) is some(taken) {
+    found.push("“{taken.name}” is a formula's name, so it can't be a line item's too.")
+  }
+
   if found.is_empty() and mapped.all(metric => draft.filing.readings(metric, 0).is_empty()) {
     found.push("Choose a line item for at least one row that has figures.")
   }

@@ -227,6 +227,11 @@ pub fn Workspace.known_metrics(self) -> List<Metric> {
 
 pub fn is_same_name(a: Str, b: Str) -> Bool { unicode.name_key(a) == unicode.name_key(b) }
 
+// No line item can have such a name.
+pub fn Workspace.is_formula_name(self, name: Str) -> Bool {
+  @formulas.list.any(formula => is_same_name(formula.name, name))
+}
+
 // Adds the formula if it's new, or if another tab has deleted it meanwhile.
 pub fn Workspace.save_formula(edit self, formula: Formula) {
   claim if fails { identical(self, old self) } else { @companies == old @companies }
