@@ -13,6 +13,9 @@ import ./values { Series, Value }
 pub data Plan { formula: Formula, items: List<Metric>, sums: List<Formula> }
 
 pub fn Plan.new(formula: Formula, all: Formulas) -> Plan {
+  claim result.formula == formula
+  claim every sum in result.sums { sum == formula or all.list.has(sum) }
+
   var needed = Set.of(formula.parts()), items = formula.items(), sums = List<Formula>()
   if formula.form is :sum(_) { sums.push(formula) }
   for other in reverse all.list {
@@ -33,6 +36,63 @@ pub fn Plan.has_both_kinds(self) -> Bool {
 // Growth alone has a sheet for a year `earlier`.
 pub data Calculation { formula: Formula, now: Sheet, earlier: Sheet?, outcome: Outcome }
 
+// The outcome is just what the parts' numbers give, and those are for this period alone, or for
+// growth the one a year earlier too.
+pub spec fn Calculation.follows(self, plan: Plan, period: Period) -> Bool {
+  @formula == plan.formula
+    and @now.period == period
+    and sheets.is_worked_out(@now.entries, plan.sums)
+    and match plan.formula.form {
+      :sum(_) => @earlier is none
+        and @now.entries.has(:sum(@formula.id))
+        and match @now.number(:sum(@formula.id)) {
+          some(total) => @outcome == :number(:money(total.amount), total.status)
+          none => @outcome == :undetermined
+        }
+      :ratio(dividend, divisor, unit) => @earlier is none
+        and @now.entries.has(dividend)
+        and @now.entries.has(divisor)
+        and is_quotient(@outcome, @now.number(dividend), @now.number(divisor), unit, 0)
+      :growth(part) => @earlier is some(earlier)
+        and earlier.period.from == period.from - 12
+        and earlier.period.to == period.to - 12
+        and sheets.is_worked_out(earlier.entries, plan.sums)
+        and @now.entries.has(part)
+        and earlier.entries.has(part)
+        and is_quotient(@outcome, @now.number(part), earlier.number(part), :percentage, 1)
+    }
+}
+
+// It's exactly `top` ÷ `bottom` − `less`, if both have numbers and `bottom` is above zero.
+pub spec fn is_quotient(
+  outcome: Outcome,
+  top: Number?,
+  bottom: Number?,
+  unit: Unit,
+  less: Int,
+) -> Bool {
+  (some(a), some(b)) = (top, bottom) else return outcome == :undetermined
+  if b.amount <= 0 { return outcome == :meaningless }
+  outcome is :number(:quotient(quotient), status)
+    and quotient.dividend == a.amount - less * b.amount
+    and quotient.divisor == b.amount
+    and quotient.unit == unit
+    and status != :reported
+    and (status == :estimated) == (a.status == :estimated or b.status == :estimated)
+}
+
+// Each line item in the sheet has what its series gives for the sheet's period.
+pub spec fn is_from(sheet: Sheet, series: Map<Metric, Series>, may_estimate: Bool) -> Bool {
+  every part, entry in sheet.entries {
+    if part is :item(metric) {
+      series.get(metric) is some(figures)
+        and entry.basis is :item(value)
+        and values.is_answer(value, figures, sheet.period, may_estimate)
+        and value == figures.value(sheet.period, may_estimate)
+    }
+  }
+}
+
 // `series` has the company's figures for each of the plan's line items.
 pub fn Plan.calculate(
   self,
@@ -40,6 +100,10 @@ pub fn Plan.calculate(
   period: Period,
   may_estimate: Bool,
 ) -> Calculation {
+  claim result.follows(self, period)
+  claim is_from(result.now, series, may_estimate)
+  claim if result.earlier is some(earlier) { is_from(earlier, series, may_estimate) }
+
   now = @sheet(series, period, may_estimate)
   match @formula.form {
     :sum(_) => {
@@ -60,6 +124,9 @@ pub fn Plan.calculate(
 }
 
 fn Plan.sheet(self, series: Map<Metric, Series>, period: Period, may_estimate: Bool) -> Sheet {
+  claim result.period == period and sheets.is_worked_out(result.entries, @sums)
+  claim is_from(result, series, may_estimate)
+
   var found = Map<Metric, Value?>()
   for metric, figures in series { found[metric] = figures.value(period, may_estimate) }
   Sheet(period, found, @sums)
@@ -85,6 +152,16 @@ pub fn Calculation.sheets(self) -> List<Sheet> {
   if @earlier is some(earlier) { [@now, earlier] } else { [@now] }
 }
 
+// The line items' own values, in each period.
+pub fn Calculation.values(self) -> List<Value> { @sheets().flat_map(Sheet.values) }
+
 pub fn Calculation.sources(self) -> List<Source> {
-  Set.of(@sheets().flat_map(Sheet.values).flat_map(Value.sources)).keys()
+  // Every printed number that went into a part is cited once, and no other.
+  claim every source: Source {
+    result.has(source) == any value in @values() { value.rests_on(source) }
+  }
+
+  claim every at, source in result { not result[..at].has(source) }
+
+  Set.of(@values().flat_map(Value.sources)).keys()
 }

@@ -55,7 +55,7 @@ fn is_mixed(formula: Formula, list: [Formula]) -> Bool {
 }
 
 // A sum is of the same kind as its first part.
-fn kind_in(list: [Formula], part: Part) -> Kind {
+fn kind_in(list: [Formula], part: Part) -> Kind? {
   claim if part is :item(metric) { result == metric.kind }
 
   var first = part
@@ -63,16 +63,16 @@ fn kind_in(list: [Formula], part: Part) -> Kind {
     if first == :sum(formula.id) and formula.form is :sum(addends) { first = addends[0].part }
   }
 
-  match first {
-    :item(metric) => metric.kind
-    :sum(_) => panic("a sum comes before the formulas that use it")
-  }
+  if first is :item(metric) { metric.kind } else { none }
 }
 
 pub fn Formulas.new() -> Formulas { Formulas {} }
 
 pub fn Formulas.get(self, id: Int) -> read Formula? { @list.first_where(it => it.id == id) }
-pub fn Formulas.kind_of(self, part: Part) -> Kind { kind_in(@list, part) }
+
+pub fn Formulas.kind_of(self, part: Part) -> Kind {
+  kind_in(@list, part) else panic("it's a line item or one of these sums")
+}
 
 pub fn Formulas.name_of(self, part: Part) -> Text {
   match part {

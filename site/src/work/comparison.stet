@@ -8,6 +8,7 @@ import ../rules/metrics { Kind, Metric }
 import ../rules/outcomes { Outcome }
 import ../rules/periods { Month, Period }
 import ../rules/quotients { Unit }
+import ../rules/sheets { Sheet }
 import ../rules/values { Series, Value }
 import ./changes { Change, Note }
 import ./filings { Column }
@@ -36,6 +37,14 @@ pub type Subject = item(Metric) | formula(Plan)
 
 // The line items in use, and then the formulas in the order that they were added.
 pub fn subjects(work: Workspace) -> List<Subject> {
+  // A formula is worked out by the definitions that are saved.
+  claim every subject in result {
+    if subject is :formula(plan) {
+      work.formulas.list.has(plan.formula)
+        and every sum in plan.sums { work.formulas.list.has(sum) }
+    }
+  }
+
   work.metrics().map(metric => Subject.item(metric))
     + work.formulas.list.sorted_by(it => it.id).map(it => Subject.formula(Plan(it, work.formulas)))
 }
@@ -167,6 +176,22 @@ fn period_of(quarter: Month, year_end: time.Month, options: Options) -> Period {
 }
 
 fn formula_line(company: Company, plan: Plan, quarters: [Month], chosen: Options) -> Line {
+  claim result.company_id == company.id and result.profile == company.profile
+  claim result.cells.size == quarters.size
+
+  // Each column has what this company's line items give for that column's period. A flow and a
+  // balance meet only over twelve months.
+  spec is_mixed =
+    (any it in plan.items { it.kind == :flow }) and (any it in plan.items { it.kind == :balance })
+  spec used = if is_mixed { Options { ..chosen, span: :trailing_year } } else { chosen }
+  claim every at, cell in result.cells {
+    is_column(cell, quarters[at], company.profile.year_end, used)
+      and cell.content is :formula(found)
+      and found.follows(plan, cell.period)
+      and is_of(found.now, company, chosen.may_estimate)
+      and (if found.earlier is some(earlier) { is_of(earlier, company, chosen.may_estimate) })
+  }
+
   options = if plan.has_both_kinds() { Options { ..chosen, span: :trailing_year } } else { chosen }
   series = Map.of(plan.items, metric => (metric, company.series(metric)))
   grown: List<Metric> = if plan.formula.form is :growth(_) { plan.items } else { [] }
@@ -182,6 +207,15 @@ fn formula_line(company: Company, plan: Plan, quarters: [Month], chosen: Options
   }
 }
 
+// Each line item in the sheet has the value that its own cell would.
+pub spec fn is_of(sheet: Sheet, company: Company, may_estimate: Bool) -> Bool {
+  every part, entry in sheet.entries {
+    if part is :item(metric) {
+      entry.basis == :item(company.series(metric).value(sheet.period, may_estimate))
+    }
+  }
+}
+
 fn formula_cell(
   plan: Plan,
   series: Map<Metric, Series>,
@@ -190,6 +224,14 @@ fn formula_cell(
   quarter: Month,
   options: Options,
 ) -> Cell {
+  claim is_column(result, quarter, year_end, options)
+  claim result.content is :formula(found)
+    and found.follows(plan, result.period)
+    and calculations.is_from(found.now, series, options.may_estimate)
+    and (if found.earlier is some(earlier) {
+      calculations.is_from(earlier, series, options.may_estimate)
+    })
+
   period = period_of(quarter, year_end, options)
   found = plan.calculate(series, period, options.may_estimate)
   notes = changes.notes_on_formula(found, series, restating, year_end, options.scale)

@@ -236,16 +236,41 @@ pub fn Workspace.is_formula_name(self, name: Str) -> Bool {
 pub fn Workspace.save_formula(edit self, formula: Formula) {
   claim if fails { identical(self, old self) } else { @companies == old @companies }
 
-  name: Text = unicode.trim(formula.name)
-  if name.is_empty() { fail Refusal.blank_name }
-  var after = self
-  id = if formula.id == unsaved { after.take_id() } else { formula.id }
-  after.formulas.put(Formula { ..formula, id, name })
-  others = after.formulas.list.filter(other => other.id != id).map(other => other.name)
-  names = others + after.known_metrics().map(metric => metric.name)
-  if names.first_where(it => is_same_name(it, name)) is some(taken) {
-    fail Refusal.taken_name(taken)
+  // It's saved as it was given, under a name that nothing else has.
+  spec saved_id = if formula.id == unsaved { old @next_id } else { formula.id }
+  claim if succeeds {
+    any it in @formulas.list {
+      it.id == saved_id and it.form == formula.form and @has_own_name(it)
+    }
   }
 
+  var after = self
+  id = if formula.id == unsaved { after.take_id() } else { formula.id }
+  named = Formula { ..formula, id, name: unicode.trim(formula.name) }
+  if named.name.is_empty() { fail Refusal.blank_name }
+  after.formulas.put(named)
+  if after.namesake(named) is some(taken) { fail Refusal.taken_name(taken) }
+  prove after.formulas.list.has(named) and after.has_own_name(named)
   self = after
+}
+
+spec fn Workspace.has_own_name(self, formula: Formula) -> Bool {
+  opaque
+
+  formula.name != ""
+    and (every other in @formulas.list {
+      other.id == formula.id or not is_same_name(other.name, formula.name)
+    })
+    and (every metric in @known_metrics() { not is_same_name(metric.name, formula.name) })
+}
+
+fn Workspace.namesake(self, formula: Formula) -> Text? {
+  claim if formula.name != "" { (result is none) == @has_own_name(formula) }
+
+  if @formulas.list.first_where(it => it.id != formula.id and is_same_name(it.name, formula.name))
+      is some(other) {
+    return other.name
+  }
+
+  (try @known_metrics().first_where(it => is_same_name(it.name, formula.name))).name
 }
