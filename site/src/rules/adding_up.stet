@@ -88,12 +88,12 @@ proof fn sums_add_up(
     sums_add_up(year, all, series, may_estimate, count - 1)
     sum = all.list[count - 1]
     if year.whole.entries.has(:sum(sum.id)) and year.total_of_quarters(:sum(sum.id)) is not none {
-      prove sum.form is :sum(_)
       if sum.form is :sum(addends) {
         prove every addend in addends { year.adds_up(addend.part) } by {
           if addend.part is :item(metric) { item_adds_up(year, all, series, may_estimate, metric) }
         }
 
+        // Ids are distinct, so all five sheets go by this one definition.
         has_total(year.first, all, count - 1, addends)
         has_total(year.second, all, count - 1, addends)
         has_total(year.third, all, count - 1, addends)
@@ -153,11 +153,7 @@ proof fn total_adds_up(year: Year, sum: Part, addends: [Addend]) {
   require every addend in addends { year.adds_up(addend.part) }
   claim year.adds_up(sum)
 
-  if year.total_of_quarters(sum) is not none {
-    prove every addend in addends { year.total_of_quarters(addend.part) is not none }
-    prove year.whole.number(sum) is not none
-    addends_add_up(year, addends)
-  }
+  if year.total_of_quarters(sum) is not none { addends_add_up(year, addends) }
 }
 
 proof fn addends_add_up(year: Year, addends: [Addend]) {

@@ -105,9 +105,7 @@ fn total(addends: [Addend], entries: Map<Part, Entry>) -> Number? {
   claim is_total(result, addends, entries)
 
   var amount: Amount = 0, is_estimated = false
-  for at, addend in addends {
-    invariant amount == addends[..at].sum(done => signed(entries, done))
-
+  for addend in addends {
     number = try entries[addend.part].number
     amount += if addend.is_subtracted { -number.amount } else { number.amount }
     if number.status == :estimated { is_estimated = true }

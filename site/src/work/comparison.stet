@@ -194,6 +194,14 @@ fn formula_line(company: Company, plan: Plan, quarters: [Month], chosen: Options
 
   options = if plan.has_both_kinds() { Options { ..chosen, span: :trailing_year } } else { chosen }
   series = Map.of(plan.items, metric => (metric, company.series(metric)))
+
+  // So what's from these series is from this company.
+  prove every sheet: Sheet {
+    if calculations.is_from(sheet, series, chosen.may_estimate) {
+      is_of(sheet, company, chosen.may_estimate)
+    }
+  }
+
   grown: List<Metric> = if plan.formula.form is :growth(_) { plan.items } else { [] }
   restating = Map.of(grown, metric => (metric, changes.restating_ranks(series[metric])))
   year_end = company.profile.year_end
@@ -209,6 +217,8 @@ fn formula_line(company: Company, plan: Plan, quarters: [Month], chosen: Options
 
 // Each line item in the sheet has the value that its own cell would.
 pub spec fn is_of(sheet: Sheet, company: Company, may_estimate: Bool) -> Bool {
+  opaque
+
   every part, entry in sheet.entries {
     if part is :item(metric) {
       entry.basis == :item(company.series(metric).value(sheet.period, may_estimate))

@@ -250,7 +250,6 @@ pub fn Workspace.save_formula(edit self, formula: Formula) {
   if named.name.is_empty() { fail Refusal.blank_name }
   after.formulas.put(named)
   if after.namesake(named) is some(taken) { fail Refusal.taken_name(taken) }
-  prove after.formulas.list.has(named) and after.has_own_name(named)
   self = after
 }
 
