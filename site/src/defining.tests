@@ -213,3 +213,22 @@ test "a formula finds its own line item again once a new filing has it" {
   tab.click("Compare")
   expect row(tab, 0) == "—, —, —, —" and row(tab, 1) == "—, —, —, 75.0% D"
 }
+
+test "a formula with a long name fits a phone" {
+  set_time_limit(120s)
+  tab = with_six_formulas()
+  tab.resize(390, 800)
+  name = "Net debt as a multiple of trailing operating income, before lease liabilities"
+  begin(tab, name, "Ratio", [("Divide", "Net debt"), ("By", "Operating income")])
+  expect not tab.overflows_horizontally(css("dialog"))
+  tab.click("Save the formula")
+  expect not tab.overflows_horizontally(css("html"))
+}
+
+test "random use of formulas doesn't break the page" {
+  set_time_limit(120s)
+  tab = with_six_formulas()
+  tab.click("Net debt")
+  if each(false, true) { tab.click("Edit Net debt") }
+  tab.run_random_steps(60)
+}

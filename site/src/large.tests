@@ -3,6 +3,7 @@ import test_tabs { open_tab }
 
 import ./reading { row }
 import ./work/draft { Draft }
+import ./work/formula_cases { add_company, work_of }
 import ./work/workspace { Workspace }
 
 // Each quarter has 900 trillion of revenue, so the running total passes what an Int holds.
@@ -38,4 +39,25 @@ test "ten companies with thirty years each are shown and exported" with test_tab
   tab.click("Export")
   tab.click("Download every number as CSV")
   expect tab.downloads()[0].text().lines().size == 1 + 10 * 120 * 5
+}
+
+// Each year's revenue is restated in the next.
+fn restating_report(year: Int) -> Text {
+  "KRW billions\nQ1 {year} FY{year} FY{year - 1}\nRevenue 900,000 3,600,000 3,000,000\nEBIT 1 10 10"
+}
+
+test "six formulas are shown and exported for ten companies that restate every year"
+    with test_tabs {
+  set_time_limit(120s)
+  reports = List.filled_by(30, at => restating_report(1997 + at))
+  var work = work_of("Company 1", reports)
+  for number in 2..=10 { add_company(edit work, "Company {number}", reports) }
+  tab = open_tab("/")
+  tab.store(:unsent, "workspace", json.encode(work))
+  tab.click("Revenue growth")
+  tab.click("Trailing 12 months")
+  expect row(tab, 9).ends_with("—, 20.0% D")
+  tab.click("Export")
+  tab.click("Download every number as CSV")
+  expect tab.downloads()[0].text().lines().size == 1 + 10 * 124 * (4 + 10)
 }

@@ -1,11 +1,11 @@
 .compare { display: grid; grid-template-columns: minmax(0, 1fr); gap: 1rem 1.75rem; align-items: start }
 .compare > section { --gap: 0.85rem }
 .compare > section > :global(*) { min-width: 0 }
-h2 { font-size: 1.6rem }
+h2 { font-size: 1.6rem; overflow-wrap: anywhere }
 h2 small { color: var(--muted-foreground); font: 400 0.9rem var(--font-sans); letter-spacing: 0 }
 
 .metrics { --gap: 0.4rem }
-.metrics button { border-radius: 2rem }
+.metrics button { max-width: 100%; border-radius: 2rem; white-space: normal; overflow-wrap: anywhere }
 .metrics button[aria-pressed="true"] { color: var(--background); background: var(--foreground); border-color: transparent }
 .pager { display: flex }
 .legend, .controls { --gap: 0.5rem 0.9rem }
