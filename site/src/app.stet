@@ -1,4 +1,5 @@
 import icons { Icon }
+import router
 import widgets/dialog
 import widgets/tabs
 import widgets/toasts
@@ -27,6 +28,11 @@ fn close_editor() {
   @opened = none
   Window.focus("paste")
 }
+
+// What's shown starts afresh after a reload, so the old scroll position may be out of reach. Stet
+// then keeps pulling the page towards it, even from under a click, until a link is followed or the
+// person scrolls. A link to the same address adds nothing to the history.
+task start_at_top { router.push(router.with_current_query("/")) }
 
 view Page() {
   <div class="page">

@@ -154,3 +154,13 @@ test "an estimate that's carried into another shows its own working first" {
   ]
   expect tab.count(css(".sources li")) == 2
 }
+
+test "a reload that makes the page shorter doesn't hold it away from its top" {
+  tab = open_tab("/")
+  tab.click("Trailing 12 months")
+  tab.hover(css(".sources li:last-child"))
+  expect tab.bounding_box(css("h1")).y < 0.0
+  tab.reload()
+  tab.click("Export")
+  expect tab.is_visible("Download every number as CSV")
+}
