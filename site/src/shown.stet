@@ -3,7 +3,7 @@
 import ./rules/metrics
 import ./rules/periods { Month }
 import ./saved
-import ./work/comparison { Cell, Line, Options, Subject }
+import ./work/comparison { Cell, Column, Line, Options, Subject }
 import ./work/filings { Filing }
 
 const most_columns = 8
@@ -12,7 +12,7 @@ const step = 4
 pub var options = Options {}
 var chosen_subject: Subject? = none
 var quarters_back = 0
-var chosen_cell: (Int, Month)? = none
+var chosen_cell: (Int, Column)? = none
 
 pub live subjects = comparison.subjects(saved.work)
 
@@ -30,12 +30,13 @@ pub live quarters: List<Month> =
 pub live has_earlier = @first_column > 0
 pub live has_later = @first_column < @hidden_count
 
-pub live lines = saved.work.companies.map(company => @subject.line(company, @quarters, @options))
+pub live columns = comparison.columns_of(@quarters)
+pub live lines = saved.work.companies.map(company => @subject.line(company, @columns, @options))
 
 // Until a number is picked, the working shows the latest one that took some arithmetic.
 pub live selection = find_cell(
   @lines,
-  (line, cell) => (line.company_id, cell.quarter) == @chosen_cell,
+  (line, cell) => (line.company_id, cell.column) == @chosen_cell,
 )
   else find_cell(@lines, (_, cell) => cell.outcome().status() == :derived)
   else find_cell(@lines, (_, cell) => cell.outcome() != :undetermined)
@@ -49,11 +50,11 @@ fn find_cell(among: [Line], is_wanted: fn(Line, Cell) -> Bool) -> (Line, Cell)? 
   none
 }
 
-pub fn is_selected(company_id: Int, quarter: Month) -> Bool {
-  @selection is some((line, cell)) and line.company_id == company_id and cell.quarter == quarter
+pub fn is_selected(company_id: Int, column: Column) -> Bool {
+  @selection is some((line, cell)) and line.company_id == company_id and cell.column == column
 }
 
-pub fn select(company_id: Int, quarter: Month) { @chosen_cell = (company_id, quarter) }
+pub fn select(company_id: Int, column: Column) { @chosen_cell = (company_id, column) }
 pub fn choose_subject(chosen: Subject) { @chosen_subject = chosen }
 pub fn set_options(chosen: Options) { @options = chosen }
 pub fn show_earlier() { @quarters_back = min(@quarters_back + step, @hidden_count) }
@@ -74,7 +75,7 @@ pub fn go_to_filing(company_name: Str, filing: Filing) {
   }
 
   quarter = periods.nearest_quarter(filing.latest_end() else return)
-  select(company.id, quarter)
+  select(company.id, :quarter(quarter))
   if not @quarters.has(quarter) {
     @quarters_back = @all_quarters.count(other => other > quarter)
   }

@@ -51,12 +51,12 @@ view Bar(line: Line, cell: Cell, scale: Axis) {
 
   <button
     class="plain column series-{labels.color_of(line.company_id)} {status.name}"
-    class.selected={shown.is_selected(line.company_id, cell.quarter)}
+    class.selected={shown.is_selected(line.company_id, cell.column)}
     tabindex="-1"
-    aria-label="Bar for {line.profile.name}, {periods.quarter_name(cell.quarter)}"
+    aria-label="Bar for {line.profile.name}, {cell.column.name()}"
     data-tip="{line.profile.name}: {quantity.rounded(shown.options.scale)}, {status.name}"
     style.bottom="{bottom}%"
     style.height="{top - bottom}%"
-    on.click={shown.select(line.company_id, cell.quarter)}
+    on.click={shown.select(line.company_id, cell.column)}
   ></button>
 }

@@ -19,7 +19,7 @@ pub view ExportMenu() {
 action copy_table() {
   skip if running
 
-  rows = exports.side_by_side(shown.lines, shown.quarters, shown.subject, shown.options)
+  rows = exports.side_by_side(shown.lines, shown.columns, shown.subject, shown.options)
   if await Clipboard.write(clipboard_text.write(rows)) {
     toasts.show("Copied, with each number's label and sources.", kind: :success)
   } else {

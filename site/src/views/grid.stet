@@ -3,9 +3,9 @@ import fields
 import icons { Icon }
 import extra/data_table
 
-import ../rules/periods { quarter_name, short_name }
+import ../rules/periods { short_name }
 import ../shown
-import ../work/comparison { Cell, Line }
+import ../work/comparison { Cell, Column, Line }
 import ./labels { Letter, Swatch }
 import ./listing
 
@@ -18,8 +18,8 @@ pub view Grid() {
     company: shown.lines[place].profile.name,
   })
 
-  live columns = [data_table.column("company", "Company", sortable: false)] + shown.quarters.map(
-    quarter => data_table.column("{quarter}", quarter_name(quarter), numeric: true, has_data: false)
+  live columns = [data_table.column("company", "Company", sortable: false)] + shown.columns.map(
+    column => data_table.column(column.name(), column.name(), numeric: true, has_data: false)
   )
   live table =
     data_table.table(@rows, row => "{row.place}", @columns, query: listing.all_rows(@rows.size))
@@ -27,7 +27,7 @@ pub view Grid() {
   <data_table.Table table={@table} label="Comparison" cards={false} class="pin-first quarters">
     view cell(row, field) {
       line = shown.lines.get(row.place) else return
-      match line.cells.first_where(it => "{it.quarter}" == field) {
+      match line.cells.first_where(it => it.column.name() == field) {
         some(found) => <Number line={line} cell={found}/>
         none => <CompanyName line={line}/>
       }
@@ -35,8 +35,8 @@ pub view Grid() {
   </data_table.Table>
 }
 
-fn open_working(company_id: Int, quarter: periods.Month) {
-  shown.select(company_id, quarter)
+fn open_working(company_id: Int, column: Column) {
+  shown.select(company_id, column)
 
   // On a narrow screen, compare.css puts the working under the table, where it may be out of sight.
   if not Window.matches_media("(min-width: 70rem)") { Window.scroll_into_view("working") }
@@ -69,14 +69,14 @@ view Number(line: Line, cell: Cell) {
     class="plain figure"
     class.is-estimate={outcome.status() == :estimated}
     aria-label="{line.profile.name}, {cell.dates(shown.subject.kind())}: {spoken}{caution}"
-    aria-pressed={shown.is_selected(line.company_id, cell.quarter)}
-    on.click={open_working(line.company_id, cell.quarter)}
+    aria-pressed={shown.is_selected(line.company_id, cell.column)}
+    on.click={open_working(line.company_id, cell.column)}
   >
     <span class="amount" class.muted={outcome is not :number(_, _)}>
       if cell.has_caution() { <Icon name={icons.triangle_alert} class="warning"/> }
       "{text} "
       if outcome.status() is some(status) { <Letter status={status}/> }
     </span>
-    if cell.period.to != cell.quarter { <small>"to {short_name(cell.period.to)}"</small> }
+    if cell.period.to != cell.column.end() { <small>"to {short_name(cell.period.to)}"</small> }
   </button>
 }

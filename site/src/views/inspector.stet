@@ -168,7 +168,7 @@ view Gap(cell: Cell, series: Series, year_end: time.Month) {
 view FormulaGap(found: Calculation, cell: Cell, company: Company) {
   empty = formula_working.steps(found).filter(step => step.part.entry.basis is :item(none))
   estimated =
-    shown.subject.line(company, [cell.quarter], Options { ..shown.options, may_estimate: true })
+    shown.subject.line(company, [cell.column], Options { ..shown.options, may_estimate: true })
 
   <p>"A missing part is never taken for zero, and there's no number for:"</p>
   <ul class="missing">

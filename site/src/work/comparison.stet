@@ -11,7 +11,7 @@ import ../rules/quotients { Unit }
 import ../rules/sheets { Sheet }
 import ../rules/values { Series, Value }
 import ./changes { Change, Note }
-import ./filings { Column }
+import ./filings
 import ./workspace { Company, Profile, Workspace }
 
 pub table Span  | months: Int | label: Str {
@@ -31,6 +31,23 @@ pub data Options {
   may_estimate: Bool = false,
   scale: Scale = :millions,
 }
+
+// A column of the table, which is known by the end of its calendar quarter.
+pub type Column = quarter(Month)
+
+pub fn Column.name(self) -> Text {
+  match self {
+    :quarter(end) => periods.quarter_name(end)
+  }
+}
+
+pub fn Column.end(self) -> Month {
+  match self {
+    :quarter(end) => end
+  }
+}
+
+pub fn columns_of(quarters: [Month]) -> List<Column> { quarters.map(end => Column.quarter(end)) }
 
 // What the companies are compared on.
 pub type Subject = item(Metric) | formula(Plan)
@@ -89,23 +106,23 @@ pub fn Subject.unit(self) -> Unit? {
   }
 }
 
-pub fn Subject.line(self, company: Company, quarters: [Month], options: Options) -> Line {
+pub fn Subject.line(self, company: Company, columns: [Column], options: Options) -> Line {
   match self {
-    :item(metric) => line(company, metric, quarters, options)
-    :formula(plan) => formula_line(company, plan, quarters, options)
+    :item(metric) => line(company, metric, columns, options)
+    :formula(plan) => formula_line(company, plan, columns, options)
   }
 }
 
 pub type Content = item(Value?) | formula(Calculation)
 
-// `quarter` is the end of the cell's column, and `period` is what the value really covers.
-pub data Cell { quarter: Month, period: Period, content: Content, notes: List<Note> }
+// `period` is what the value really covers, which may be off its column's calendar months.
+pub data Cell { column: Column, period: Period, content: Content, notes: List<Note> }
 
 pub data Line { key company_id: Int, profile: Profile, cells: List<Cell>, changes: List<Change> }
 
 pub fn Line.money_unit(self, scale: Scale) -> Text { "{@profile.currency} {scale.name}".trim() }
 
-pub fn line(company: Company, metric: Metric, quarters: [Month], options: Options) -> Line {
+pub fn line(company: Company, metric: Metric, columns: [Column], options: Options) -> Line {
   // The table, the chart and the export are all made from these lines.
   claim every cell in result.cells {
     if cell.content is :item(some(value)) {
@@ -115,9 +132,9 @@ pub fn line(company: Company, metric: Metric, quarters: [Month], options: Option
 
   // Each column has this company's number for this line item, in that column's period.
   claim result.company_id == company.id and result.profile == company.profile
-  claim result.cells.size == quarters.size
+  claim result.cells.size == columns.size
   claim every at, cell in result.cells {
-    is_column(cell, quarters[at], company.profile.year_end, options)
+    is_column(cell, columns[at], company.profile.year_end, options)
       and cell.content is :item(value)
       and values.is_answer(value, company.series(metric), cell.period, options.may_estimate)
       and value == company.series(metric).value(cell.period, options.may_estimate)
@@ -128,7 +145,7 @@ pub fn line(company: Company, metric: Metric, quarters: [Month], options: Option
   Line {
     company_id: company.id,
     profile: company.profile,
-    cells: quarters.map(quarter => cell_of(series, year_end, quarter, options)),
+    cells: columns.map(column => cell_of(series, year_end, column, options)),
     changes: changes.of_series(series, year_end),
   }
 }
@@ -140,9 +157,10 @@ pub spec fn is_allowed(value: Value, is_balance: Bool, may_estimate: Bool) -> Bo
 
 // The cell covers a quarter or a year. That ends with the calendar quarter, or else with the
 // company's own quarter that's at most a month from it.
-pub spec fn is_column(cell: Cell, quarter: Month, year_end: time.Month, options: Options) -> Bool {
+pub spec fn is_column(cell: Cell, column: Column, year_end: time.Month, options: Options) -> Bool {
   Period { from, to } = cell.period
-  cell.quarter == quarter
+  :quarter(quarter) = column
+  cell.column == column
     and to - from == (if options.span == :quarter { 3 } else { 12 })
     and match options.alignment {
       :calendar => to == quarter
@@ -150,34 +168,34 @@ pub spec fn is_column(cell: Cell, quarter: Month, year_end: time.Month, options:
     }
 }
 
-fn cell_of(series: Series, year_end: time.Month, quarter: Month, options: Options) -> Cell {
+fn cell_of(series: Series, year_end: time.Month, column: Column, options: Options) -> Cell {
   claim if result.content is :item(some(value)) {
     is_allowed(value, series is :balances(_), options.may_estimate)
   }
 
-  claim is_column(result, quarter, year_end, options)
+  claim is_column(result, column, year_end, options)
   claim result.content is :item(found)
     and values.is_answer(found, series, result.period, options.may_estimate)
   claim result.content == :item(series.value(result.period, options.may_estimate))
 
-  period = period_of(quarter, year_end, options)
+  period = period_of(column, year_end, options)
   value = series.value(period, options.may_estimate)
   notes = value.map(found => changes.notes_on(found, period, series, year_end, options.scale))
-  Cell { quarter, period, content: :item(value), notes: notes else [] }
+  Cell { column, period, content: :item(value), notes: notes else [] }
 }
 
-fn period_of(quarter: Month, year_end: time.Month, options: Options) -> Period {
+fn period_of(column: Column, year_end: time.Month, options: Options) -> Period {
   end = match options.alignment {
-    :nearest => periods.nearest_fiscal_quarter(quarter, year_end)
-    :calendar => quarter
+    :nearest => periods.nearest_fiscal_quarter(column.end(), year_end)
+    :calendar => column.end()
   }
 
   Period.ending(end, options.span.months)
 }
 
-fn formula_line(company: Company, plan: Plan, quarters: [Month], chosen: Options) -> Line {
+fn formula_line(company: Company, plan: Plan, columns: [Column], chosen: Options) -> Line {
   claim result.company_id == company.id and result.profile == company.profile
-  claim result.cells.size == quarters.size
+  claim result.cells.size == columns.size
 
   // Each column has what this company's line items give for that column's period. A flow and a
   // balance meet only over twelve months.
@@ -185,7 +203,7 @@ fn formula_line(company: Company, plan: Plan, quarters: [Month], chosen: Options
     (any it in plan.items { it.kind == :flow }) and (any it in plan.items { it.kind == :balance })
   spec used = if is_mixed { Options { ..chosen, span: :trailing_year } } else { chosen }
   claim every at, cell in result.cells {
-    is_column(cell, quarters[at], company.profile.year_end, used)
+    is_column(cell, columns[at], company.profile.year_end, used)
       and cell.content is :formula(found)
       and found.follows(plan, cell.period)
       and is_of(found.now, company, chosen.may_estimate)
@@ -208,9 +226,7 @@ fn formula_line(company: Company, plan: Plan, quarters: [Month], chosen: Options
   Line {
     company_id: company.id,
     profile: company.profile,
-    cells: quarters.map(
-      quarter => formula_cell(plan, series, restating, year_end, quarter, options)
-    ),
+    cells: columns.map(column => formula_cell(plan, series, restating, year_end, column, options)),
     changes: changes.of_items(series, year_end),
   }
 }
@@ -231,10 +247,10 @@ fn formula_cell(
   series: Map<Metric, Series>,
   restating: Map<Metric, List<Int>>,
   year_end: time.Month,
-  quarter: Month,
+  column: Column,
   options: Options,
 ) -> Cell {
-  claim is_column(result, quarter, year_end, options)
+  claim is_column(result, column, year_end, options)
   claim result.content is :formula(found)
     and found.follows(plan, result.period)
     and calculations.is_from(found.now, series, options.may_estimate)
@@ -242,10 +258,10 @@ fn formula_cell(
       calculations.is_from(earlier, series, options.may_estimate)
     })
 
-  period = period_of(quarter, year_end, options)
+  period = period_of(column, year_end, options)
   found = plan.calculate(series, period, options.may_estimate)
   notes = changes.notes_on_formula(found, series, restating, year_end, options.scale)
-  Cell { quarter, period, content: :formula(found), notes }
+  Cell { column, period, content: :formula(found), notes }
 }
 
 pub fn Cell.outcome(self) -> Outcome {
@@ -300,6 +316,6 @@ pub fn quarters_of(work: Workspace) -> List<Month> {
   List.filled_by((last - first) / 3 + 1, index => first + index * 3)
 }
 
-fn used_columns(work: Workspace) -> List<Column> {
+fn used_columns(work: Workspace) -> List<filings.Column> {
   work.companies.flat_map(company => company.filings.flat_map(it => it.used_columns()))
 }

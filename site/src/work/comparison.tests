@@ -3,7 +3,7 @@ import ./example
 
 fn year_2025(company: Int, name: Str, options: Options = Options {}) -> Line {
   metric = metrics.guess(name) else panic("it's a standard name")
-  line(example.work.companies[company], metric, [3, 6, 9, 12].map(month), options)
+  line(example.work.companies[company], metric, columns_of([3, 6, 9, 12].map(month)), options)
 }
 
 fn texts(found: Line) -> List<Text> {

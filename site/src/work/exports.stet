@@ -2,8 +2,7 @@
 import csv
 
 import ../rules/amounts { Scale }
-import ../rules/periods { Month, quarter_name }
-import ./comparison { Cell, Line, Options, Span, Subject }
+import ./comparison { Cell, Column, Line, Options, Span, Subject }
 import ./formula_working
 import ./working
 import ./workspace { Workspace }
@@ -66,13 +65,13 @@ fn measure(subject: Subject, span: Span) -> Str {
 pub fn everything(work: Workspace, options: Options) -> List<List<Text>> {
   headings: List<Text> = ["Company", "Line item", "Measure", "Calendar quarter", "Unit"]
   var rows: List<List<Text>> = [headings + Detail.all.map(detail => "{detail.heading}")]
-  quarters = comparison.quarters_of(work)
+  columns = comparison.columns_of(comparison.quarters_of(work))
   for subject in comparison.subjects(work) {
     for span in Span.all {
       if subject.kind() == :balance and span != :quarter { continue }
       if subject.is_always_trailing() and span != :trailing_year { continue }
       for company in work.companies {
-        line = subject.line(company, quarters, Options { ..options, span })
+        line = subject.line(company, columns, Options { ..options, span })
         rows += line.cells.map(cell => long_row(line, cell, subject, span, options.scale))
       }
     }
@@ -86,7 +85,7 @@ fn long_row(line: Line, cell: Cell, subject: Subject, span: Span, scale: Scale) 
     line.profile.name,
     subject.name(),
     measure(subject, span),
-    quarter_name(cell.quarter),
+    cell.column.name(),
     unit(line, subject, scale),
   ]
   start + Detail.all.map(detail => detail.of(line, cell, subject, scale))
@@ -95,7 +94,7 @@ fn long_row(line: Line, cell: Cell, subject: Subject, span: Span, scale: Scale) 
 // The table as it's shown, and under it a table of the same shape for each other detail.
 pub fn side_by_side(
   lines: [Line],
-  quarters: [Month],
+  columns: [Column],
   subject: Subject,
   options: Options,
 ) -> List<List<Text>> {
@@ -108,7 +107,7 @@ pub fn side_by_side(
     }
 
     if not rows.is_empty() { rows.push([""]) }
-    rows.push([title, "Unit"] + quarters.map(quarter_name))
+    rows.push([title, "Unit"] + columns.map(Column.name))
     for line in lines {
       rows.push(
         [line.profile.name, unit(line, subject, options.scale)]

@@ -187,9 +187,9 @@ test "a number and its arithmetic are exported in the scale that their unit name
   row = everything(work, Options { scale })[2]
   expect (row[3], row[4], row[5], row[8]) == ("Q2 2024", named, value, arithmetic)
 
-  quarters = comparison.quarters_of(work)
+  columns = comparison.columns_of(comparison.quarters_of(work))
   revenue = work.metrics()[0]
-  line = comparison.line(work.companies[0], revenue, quarters, Options { scale })
-  copied = side_by_side([line], quarters, :item(revenue), Options { scale })[1]
+  line = comparison.line(work.companies[0], revenue, columns, Options { scale })
+  copied = side_by_side([line], columns, :item(revenue), Options { scale })[1]
   expect (copied[1], copied[3]) == (named, value)
 }
