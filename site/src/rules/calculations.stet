@@ -33,6 +33,11 @@ pub fn Plan.has_both_kinds(self) -> Bool {
   @items.any(it => it.kind == :flow) and @items.any(it => it.kind == :balance)
 }
 
+// Only a sum of flows can be added up across periods.
+pub fn Plan.adds_up(self) -> Bool {
+  @formula.form is :sum(_) and @items.all(it => it.kind == :flow)
+}
+
 // Growth alone has a sheet for a year `earlier`.
 pub data Calculation { formula: Formula, now: Sheet, earlier: Sheet?, outcome: Outcome }
 

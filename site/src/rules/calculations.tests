@@ -24,6 +24,7 @@ fn written(form: formulas.Form, period: Period, may_estimate: Bool = false) -> T
   match last_of([Formula { id: 1, name: "", form }], period, may_estimate: may_estimate).outcome {
     :undetermined => "—"
     :meaningless => "n.m."
+    :no_total => panic("only a cell of the Total column has that")
     :number(:money(amount), status) => "{amount} {status.letter}"
     :number(:quotient(quotient), status) => "{quotient.full()} {status.letter}"
   }

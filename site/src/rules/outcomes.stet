@@ -4,7 +4,9 @@ import ./quotients { Quotient }
 import ./values { Status }
 
 pub type Quantity = money(Amount) | quotient(Quotient)
-pub type Outcome = undetermined | meaningless | number(Quantity, Status)
+
+// `no_total` is for the total of something that's never added up, whatever the figures are.
+pub type Outcome = undetermined | meaningless | no_total | number(Quantity, Status)
 
 pub fn Outcome.quantity(self) -> Quantity? {
   if self is :number(quantity, _) { quantity } else { none }
@@ -18,6 +20,7 @@ pub fn Outcome.label(self) -> Text {
   match self {
     :undetermined => "not determined"
     :meaningless => "not meaningful"
+    :no_total => "no total"
     :number(_, status) => status.name
   }
 }

@@ -56,6 +56,7 @@ view Number(line: Line, cell: Cell) {
   outcome = cell.outcome()
   (text, spoken): (Text, Text) = match outcome {
     :undetermined => ("—", "empty")
+    :no_total => ("—", outcome.label())
     :meaningless => ("n.m.", outcome.label())
     :number(quantity, status) => {
       rounded = quantity.rounded(shown.options.scale)

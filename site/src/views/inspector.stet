@@ -39,6 +39,7 @@ pub view Inspector() {
       } else {
         <FormulaWorking found={found} cell={cell} line={line}/>
       }
+      :no_total => {}
     }
   </aside>
 }
@@ -53,6 +54,7 @@ view Headline(line: Line, outcome: Outcome) {
       <Label status={status}/>
     </p>
     :meaningless => <p class="headline"><strong class="muted">"Not meaningful"</strong></p>
+    :no_total => <p class="headline"><strong class="muted">"No total"</strong></p>
     :undetermined => <p class="headline"><strong class="muted">"Not determined"</strong></p>
   }
 }

@@ -32,18 +32,20 @@ pub data Options {
   scale: Scale = :millions,
 }
 
-// A column of the table, which is known by the end of its calendar quarter.
-pub type Column = quarter(Month)
+// A column of the table is for one calendar quarter, or for `count` of them together. A quarter is
+// known by its end.
+pub type Column = quarter(Month) | total(last: Month, count: Int)
 
 pub fn Column.name(self) -> Text {
   match self {
     :quarter(end) => periods.quarter_name(end)
+    :total(_, _) => "Total"
   }
 }
 
 pub fn Column.end(self) -> Month {
   match self {
-    :quarter(end) => end
+    :quarter(end) | :total(end, _) => end
   }
 }
 
@@ -106,6 +108,13 @@ pub fn Subject.unit(self) -> Unit? {
   }
 }
 
+// The quarters, which are in a row, and then their total. Trailing years overlap, so they have none.
+pub fn Subject.columns(self, quarters: [Month], span: Span) -> List<Column> {
+  last = quarters.last() else return []
+  if span == :trailing_year or @is_always_trailing() { return columns_of(quarters) }
+  columns_of(quarters) + [Column.total(last, quarters.size)]
+}
+
 pub fn Subject.line(self, company: Company, columns: [Column], options: Options) -> Line {
   match self {
     :item(metric) => line(company, metric, columns, options)
@@ -113,7 +122,7 @@ pub fn Subject.line(self, company: Company, columns: [Column], options: Options)
   }
 }
 
-pub type Content = item(Value?) | formula(Calculation)
+pub type Content = item(Value?) | formula(Calculation) | no_total
 
 // `period` is what the value really covers, which may be off its column's calendar months.
 pub data Cell { column: Column, period: Period, content: Content, notes: List<Note> }
@@ -135,9 +144,13 @@ pub fn line(company: Company, metric: Metric, columns: [Column], options: Option
   claim result.cells.size == columns.size
   claim every at, cell in result.cells {
     is_column(cell, columns[at], company.profile.year_end, options)
-      and cell.content is :item(value)
-      and values.is_answer(value, company.series(metric), cell.period, options.may_estimate)
-      and value == company.series(metric).value(cell.period, options.may_estimate)
+      and if cell.column is :total(_, _) and metric.kind == :balance {
+        cell.content is :no_total
+      } else {
+        cell.content is :item(value)
+          and values.is_answer(value, company.series(metric), cell.period, options.may_estimate)
+          and value == company.series(metric).value(cell.period, options.may_estimate)
+      }
   }
 
   series = company.series(metric)
@@ -155,13 +168,17 @@ pub spec fn is_allowed(value: Value, is_balance: Bool, may_estimate: Bool) -> Bo
   (may_estimate or value.status() != :estimated) and is_balance == value.is_balance()
 }
 
-// The cell covers a quarter or a year. That ends with the calendar quarter, or else with the
-// company's own quarter that's at most a month from it.
+// The cell covers a quarter, a year or all of a total's quarters. That ends with the calendar
+// quarter, or else with the company's own quarter that's at most a month from it.
 pub spec fn is_column(cell: Cell, column: Column, year_end: time.Month, options: Options) -> Bool {
   Period { from, to } = cell.period
-  :quarter(quarter) = column
+  (quarter, months) = match column {
+    :quarter(end) => (end, if options.span == :quarter { 3 } else { 12 })
+    :total(last, count) => (last, count * 3)
+  }
+
   cell.column == column
-    and to - from == (if options.span == :quarter { 3 } else { 12 })
+    and to - from == months
     and match options.alignment {
       :calendar => to == quarter
       :nearest => quarter - 1 <= to <= quarter + 1 and (to + 1 - year_end) % 3 == 0
@@ -174,11 +191,19 @@ fn cell_of(series: Series, year_end: time.Month, column: Column, options: Option
   }
 
   claim is_column(result, column, year_end, options)
-  claim result.content is :item(found)
-    and values.is_answer(found, series, result.period, options.may_estimate)
-  claim result.content == :item(series.value(result.period, options.may_estimate))
+  claim if column is :total(_, _) and series is :balances(_) {
+    result.content is :no_total
+  } else {
+    result.content is :item(found)
+      and values.is_answer(found, series, result.period, options.may_estimate)
+      and found == series.value(result.period, options.may_estimate)
+  }
 
   period = period_of(column, year_end, options)
+  if column is :total(_, _) and series is :balances(_) {
+    return Cell { column, period, content: :no_total, notes: [] }
+  }
+
   value = series.value(period, options.may_estimate)
   notes = value.map(found => changes.notes_on(found, period, series, year_end, options.scale))
   Cell { column, period, content: :item(value), notes: notes else [] }
@@ -190,7 +215,7 @@ fn period_of(column: Column, year_end: time.Month, options: Options) -> Period {
     :calendar => column.end()
   }
 
-  Period.ending(end, options.span.months)
+  Period.ending(end, if column is :total(_, count) { count * 3 } else { options.span.months })
 }
 
 fn formula_line(company: Company, plan: Plan, columns: [Column], chosen: Options) -> Line {
@@ -204,10 +229,14 @@ fn formula_line(company: Company, plan: Plan, columns: [Column], chosen: Options
   spec used = if is_mixed { Options { ..chosen, span: :trailing_year } } else { chosen }
   claim every at, cell in result.cells {
     is_column(cell, columns[at], company.profile.year_end, used)
-      and cell.content is :formula(found)
-      and found.follows(plan, cell.period)
-      and is_of(found.now, company, chosen.may_estimate)
-      and (if found.earlier is some(earlier) { is_of(earlier, company, chosen.may_estimate) })
+      and if cell.column is :total(_, _) and not is_sum_of_flows(plan) {
+        cell.content is :no_total
+      } else {
+        cell.content is :formula(found)
+          and found.follows(plan, cell.period)
+          and is_of(found.now, company, chosen.may_estimate)
+          and (if found.earlier is some(earlier) { is_of(earlier, company, chosen.may_estimate) })
+      }
   }
 
   options = if plan.has_both_kinds() { Options { ..chosen, span: :trailing_year } } else { chosen }
@@ -231,6 +260,10 @@ fn formula_line(company: Company, plan: Plan, columns: [Column], chosen: Options
   }
 }
 
+pub spec fn is_sum_of_flows(plan: Plan) -> Bool {
+  plan.formula.form is :sum(_) and every item in plan.items { item.kind == :flow }
+}
+
 // Each line item in the sheet has the value that its own cell would.
 pub spec fn is_of(sheet: Sheet, company: Company, may_estimate: Bool) -> Bool {
   opaque
@@ -251,14 +284,22 @@ fn formula_cell(
   options: Options,
 ) -> Cell {
   claim is_column(result, column, year_end, options)
-  claim result.content is :formula(found)
-    and found.follows(plan, result.period)
-    and calculations.is_from(found.now, series, options.may_estimate)
-    and (if found.earlier is some(earlier) {
-      calculations.is_from(earlier, series, options.may_estimate)
-    })
+  claim if column is :total(_, _) and not is_sum_of_flows(plan) {
+    result.content is :no_total
+  } else {
+    result.content is :formula(found)
+      and found.follows(plan, result.period)
+      and calculations.is_from(found.now, series, options.may_estimate)
+      and (if found.earlier is some(earlier) {
+        calculations.is_from(earlier, series, options.may_estimate)
+      })
+  }
 
   period = period_of(column, year_end, options)
+  if column is :total(_, _) and not plan.adds_up() {
+    return Cell { column, period, content: :no_total, notes: [] }
+  }
+
   found = plan.calculate(series, period, options.may_estimate)
   notes = changes.notes_on_formula(found, series, restating, year_end, options.scale)
   Cell { column, period, content: :formula(found), notes }
@@ -269,6 +310,7 @@ pub fn Cell.outcome(self) -> Outcome {
     :item(some(value)) => :number(:money(value.amount), value.status())
     :item(none) => :undetermined
     :formula(found) => found.outcome
+    :no_total => :no_total
   }
 }
 
@@ -276,15 +318,16 @@ pub fn Cell.sources(self) -> List<Source> {
   match @content {
     :item(value) => value?.sources() else []
     :formula(found) => found.sources()
+    :no_total => []
   }
 }
 
 pub fn Cell.has_caution(self) -> Bool { @notes.any(note => note.is_caution) }
 
 pub fn Cell.dates(self, kind: Kind) -> Text {
-  match kind {
-    :flow => @period.text()
-    :balance => "End of {periods.month_text(@period.to)}"
+  match (kind, @column) {
+    (:balance, :quarter(_)) => "End of {periods.month_text(@period.to)}"
+    else => @period.text()
   }
 }
 

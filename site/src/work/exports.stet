@@ -35,6 +35,7 @@ fn Detail.of(self, line: Line, cell: Cell, subject: Subject, scale: Scale) -> Te
 fn arithmetic(line: Line, cell: Cell, subject: Subject, scale: Scale) -> Text {
   year_end = line.profile.year_end
   match cell.content {
+    :no_total => ""
     :item(value) => working.arithmetic(value else return "", cell.period, year_end, scale)
     :formula(found) => {
       steps = formula_working.arithmetic(found, year_end, scale)

@@ -1,0 +1,131 @@
+// Small companies whose totals are worked out by hand, and read back from the copied table.
+import ./comparison { Options }
+import ./exports
+import ./formula_cases { add_company, ash, birch, work_of }
+import ./workspace { Workspace }
+
+pub const ten_quarters: Text = """
+  $m\tQ3 2023\tQ4 2023\tQ1 2024\tQ2 2024\tQ3 2024\tQ4 2024\tQ1 2025\tQ2 2025\tQ3 2025\tQ4 2025
+  Revenue\t10\t20\t30\t40\t50\t60\t70\t80\t90\t100
+  """
+
+pub const years_and_a_quarter: Text = "$m\tQ1 2026\tFY2025\tFY2024\nRevenue\t260\t900\t800"
+
+pub const small_quarters: Text =
+  "$m\tQ1 2025\tQ2 2025\tQ3 2025\tQ4 2025\nRevenue\t10.04\t10.04\t10.04\t10.04"
+
+pub const to_january: Text = "$m\n\tQuarter ended\n\tJan 31, 2026\tOct 31, 2025\nRevenue\t330\t310"
+
+pub const restated_year: List<Text> = [
+  "$m\tFY2024\nRevenue\t900",
+  "$m\tFY2025\tFY2024\nRevenue\t742\t700",
+]
+
+// The copy of a table that has the last eight quarters.
+fn copied(work: Workspace, name: Str, options: Options) -> List<List<Text>> {
+  subject = comparison.subjects(work).first_where(it => it.name() == name) else panic("it's there")
+  columns = subject.columns(comparison.quarters_of(work).last_items(8), options.span)
+  lines = work.companies.map(company => subject.line(company, columns, options))
+  exports.side_by_side(lines, columns, subject, options)
+}
+
+// The last company's total: its value, label, dates, arithmetic, sources and notes.
+fn total(work: Workspace, name: Str = "Revenue", options: Options = Options {}) -> List<Text> {
+  rows = copied(work, name, options)
+  expect rows.count(row => row.last() == "Total") == 6
+  rows.filter(row => row[0] == work.companies.last()?.profile.name).map(row => row[row.size - 1])
+}
+
+test "a total is reported if the company printed just those months, and a formula's is derived" {
+  work = work_of("Ash", [ash])
+  expect total(work) == [
+    "1150",
+    "reported",
+    "Jan–Dec 2025",
+    "As printed",
+    "Results to Dec 2025, “Revenue”, table 1, column 4: 1,150 in millions",
+    "",
+  ]
+  expect total(work, options: Options { scale: :thousands })[0] == "1150000"
+  expect total(work, name: "Free cash flow")[..3] == ["140", "derived", "Jan–Dec 2025"]
+}
+
+test "trailing years have no total, and nor has a ratio that always uses them" {
+  (name, span) = each(
+    ("Revenue", comparison.Span.trailing_year),
+    ("Free cash flow", :trailing_year),
+    ("Cash", :trailing_year),
+    ("Leverage", :quarter),
+  )
+  expect copied(work_of("Ash", [ash]), name, Options { span })[0].last() == "Q4 2025"
+}
+
+test "a balance, a sum of balances, a ratio and growth are never added up, even in a full row" {
+  pasted: Text = """
+    $m\tQ1 2024\tQ2 2024\tQ3 2024\tQ4 2024\tQ1 2025\tQ2 2025\tQ3 2025\tQ4 2025
+    Revenue\t10\t20\t30\t40\t50\t60\t70\t80
+    Operating income\t1\t2\t3\t4\t5\t6\t7\t8
+    Cash\t9\t9\t9\t9\t9\t9\t9\t9
+    Total debt\t12\t12\t12\t12\t12\t12\t12\t12
+    """
+  work = work_of("Fir", [pasted, "$m\tFY2023\nRevenue\t90"])
+  name = each("Cash", "Net debt", "Operating margin", "Revenue growth")
+  expect total(work, name: name, options: Options { may_estimate: each(false, true) })
+    == ["", "no total", "Jan 2024–Dec 2025", "", "", ""]
+}
+
+test "months that are determined as a whole have their total, though no quarter is" {
+  var work = work_of("Ash", [ash])
+  add_company(edit work, "Birch", [birch])
+  options = Options { may_estimate: each(false, true) }
+  expect total(work, options: options)[..4]
+    == ["1700", "derived", "Jan 2024–Dec 2025", "800 (FY24) + 900 (FY25) = 1,700"]
+
+  // Ash has nothing for 2024, which isn't taken for zero.
+  expect copied(work, "Revenue", options)[1][2..]
+    == ["", "", "", "", "200", "250", "300", "400", ""]
+}
+
+test "a total that starts within a known year is only estimated" {
+  work = work_of("Cedar", [years_and_a_quarter])
+  expect total(work) == ["", "not determined", "Apr 2024–Mar 2026", "", "", ""]
+  estimated = total(work, options: Options { may_estimate: true })
+  expect estimated[..2] == ["1760", "estimated"] and estimated[4].split(';').list().size == 3
+  expect estimated[3]
+    == "9/12 × [800 (FY24)] + 12/12 × [900 (FY25)] + 3/3 × [260 (Q1 FY26)] ≈ 1,760"
+}
+
+test "a total follows the company's own quarters, unless calendar months are asked for" {
+  work = work_of("Elm", [to_january], year_end: 1)
+  expect total(work)[..3] == ["640", "derived", "Aug 2025–Jan 2026"]
+  options = Options { alignment: :calendar, may_estimate: each(false, true) }
+  expect total(work, options: options)[..3] == ["", "not determined", "Jul–Dec 2025"]
+}
+
+test "a total has a restatement's note, and a caution only if it subtracts across one" {
+  note = "FY24 was 900 in “Results to Dec 2024”, and is restated to 700 by “Results to Dec 2025”."
+  found = total(work_of("Dogwood", restated_year))
+  expect found[..2] == ["1442", "derived"] and found[5] == note
+
+  // The table starts with Q4 2024, which is the restated year less an older nine months.
+  pastes: List<Text> = [
+    "$m\t9M 2024\nRevenue\t600",
+    "$m\tFY2024\nRevenue\t900",
+    "$m\t9M 2026\tFY2025\tFY2024\nRevenue\t500\t742\t700",
+  ]
+  across = total(work_of("Dogwood", pastes))
+  expect across[..3] == ["1342", "derived", "Oct 2024–Sep 2026"]
+  expect across[5].starts_with("Caution: 9M FY24 was printed before a restatement")
+}
+
+test "a printed year that's off by rounding gives way to the sum of its row" {
+  pasted: Text = "$m\tQ1 2025\tQ2 2025\tQ3 2025\tQ4 2025\tFY2025\nRevenue\t10\t10\t10\t10\t41"
+  found = total(work_of("Fir", [pasted]))
+  expect found[..2] == ["40", "derived"] and found[5].ends_with("That's within rounding.")
+}
+
+test "one quarter is its own total, and a table with none has no columns" {
+  expect total(work_of("Fir", ["$m\tQ2 2025\nRevenue\t7"]))[..3]
+    == ["7", "reported", "Apr–Jun 2025"]
+  expect comparison.subjects(work_of("Ash", [ash]))[0].columns([], :quarter).is_empty()
+}
