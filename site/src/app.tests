@@ -7,7 +7,7 @@ with test_tabs
 test "the example's three kinds of reporting line up by quarter" {
   tab = open_tab("/")
   expect tab.texts(css(".quarters thead th")).join(",")
-    == "Company,Q4 2024,Q1 2025,Q2 2025,Q3 2025,Q4 2025,Q1 2026,Q2 2026,Q3 2026"
+    == "Company,Q4 2024,Q1 2025,Q2 2025,Q3 2025,Q4 2025,Q1 2026,Q2 2026,Q3 2026,Total"
   expect row(tab, 0) == "489.3 D, 398.1 D, 431.6 R, 464.5 R, 536.8 D, 426.8 D, 468.2 R, 503.7 R"
   expect row(tab, 1) == "—, —, 286.2 R, 316.5 D, —, —, 309.8 R, 345.3 D"
   expect row(tab, 2) == "701.0 D, 538.0 R, 590.0 D, 577.0 D, 748.0 D, 561.0 R, 624.0 D, 603.0 D"

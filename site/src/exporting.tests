@@ -58,7 +58,7 @@ test "the copy has the table on the screen, with labels and sources under it" wi
   tab.click("Copy this table for a spreadsheet")
   lines = (tab.copied() else "").replace("\t", "|").lines()
   expect lines[0].starts_with("Cash: Balance|Unit|Q4 2024|Q1 2025")
-  expect lines[2] == "Brackenfell|USD millions||124||118.3||149.6||141.2"
+  expect lines[2] == "Brackenfell|USD millions||124||118.3||149.6||141.2|"
   expect lines[7].starts_with("Brackenfell|USD millions|not determined|reported|")
   expect lines[22].contains(
     "Annual report, FY26, “Cash at bank and in hand”, column 2: 124.0 in millions"

@@ -1,7 +1,9 @@
 import test_tabs { BrowserTab, css }
 
-// One company's numbers in the comparison, each with its label's letter.
+// One company's quarters in the comparison, each with its label's letter.
 pub fn row(tab: BrowserTab, index: Int) -> Text {
-  count = tab.count(css(".quarters thead th")) - 1
-  tab.texts(css(".figure .amount"))[index * count..(index + 1) * count].join(", ")
+  tab.texts(css(".quarters tbody tr:nth-child({index + 1}) .figure:not(.is-total) .amount")).join(", ")
 }
+
+// Each company's total, with its label's letter.
+pub fn totals(tab: BrowserTab) -> Text { tab.texts(css(".is-total .amount")).join(", ") }

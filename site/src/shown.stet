@@ -12,7 +12,9 @@ const step = 4
 pub var options = Options {}
 var chosen_subject: Subject? = none
 var quarters_back = 0
-var chosen_cell: (Int, Column)? = none
+
+// A company's id and a column's name, so a total stays picked while its quarters change.
+var chosen_cell: (Int, Text)? = none
 
 pub live subjects = comparison.subjects(saved.work)
 
@@ -30,17 +32,21 @@ pub live quarters: List<Month> =
 pub live has_earlier = @first_column > 0
 pub live has_later = @first_column < @hidden_count
 
-pub live columns = comparison.columns_of(@quarters)
+pub live columns = @subject.columns(@quarters, @options.span)
 pub live lines = saved.work.companies.map(company => @subject.line(company, @columns, @options))
 
-// Until a number is picked, the working shows the latest one that took some arithmetic.
+// Until a number is picked, the working shows the latest quarter that took some arithmetic.
 pub live selection = find_cell(
   @lines,
-  (line, cell) => (line.company_id, cell.column) == @chosen_cell,
+  (line, cell) => (line.company_id, cell.column.name()) == @chosen_cell,
 )
-  else find_cell(@lines, (_, cell) => cell.outcome().status() == :derived)
-  else find_cell(@lines, (_, cell) => cell.outcome() != :undetermined)
-  else find_cell(@lines, (_, _) => true)
+  else find_quarter(@lines, cell => cell.outcome().status() == :derived)
+  else find_quarter(@lines, cell => cell.outcome() != :undetermined)
+  else find_quarter(@lines, _ => true)
+
+fn find_quarter(among: [Line], is_wanted: fn(Cell) -> Bool) -> (Line, Cell)? {
+  find_cell(among, (_, cell) => cell.column is :quarter(_) and is_wanted(cell))
+}
 
 fn find_cell(among: [Line], is_wanted: fn(Line, Cell) -> Bool) -> (Line, Cell)? {
   for line in among {
@@ -54,7 +60,7 @@ pub fn is_selected(company_id: Int, column: Column) -> Bool {
   @selection is some((line, cell)) and line.company_id == company_id and cell.column == column
 }
 
-pub fn select(company_id: Int, column: Column) { @chosen_cell = (company_id, column) }
+pub fn select(company_id: Int, column: Column) { @chosen_cell = (company_id, column.name()) }
 pub fn choose_subject(chosen: Subject) { @chosen_subject = chosen }
 pub fn set_options(chosen: Options) { @options = chosen }
 pub fn show_earlier() { @quarters_back = min(@quarters_back + step, @hidden_count) }

@@ -1,4 +1,4 @@
-// The table's numbers as bars. It adds nothing for a screen reader, which has the table.
+// The table's quarters as bars. It adds nothing for a screen reader, which has the table.
 import ../rules/amounts
 import ../rules/axis { Axis }
 import ../rules/periods
@@ -9,7 +9,7 @@ import ./labels
 
 pub view Chart() {
   drawn =
-    shown.lines.flat_map(line => line.cells.filter_map(cell => cell.outcome().quantity()?.height()))
+    shown.lines.flat_map(line => line.quarter_cells().filter_map(cell => cell.outcome().quantity()?.height()))
 
   if drawn.is_empty() { return }
 

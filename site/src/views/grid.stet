@@ -1,4 +1,4 @@
-// The table of companies and quarters. Each number is a button that opens its working.
+// The table of companies, quarters and totals. Each number is a button that opens its working.
 import fields
 import icons { Icon }
 import extra/data_table
@@ -65,11 +65,14 @@ view Number(line: Line, cell: Cell) {
   }
 
   caution = if cell.has_caution() { ", with a caution" } else { "" }
+  is_total = cell.column is :total(_, _)
+  dates = "{if is_total { "total for " } else { "" }}{cell.dates(shown.subject.kind())}"
 
   <button
     class="plain figure"
+    class.is-total={is_total}
     class.is-estimate={outcome.status() == :estimated}
-    aria-label="{line.profile.name}, {cell.dates(shown.subject.kind())}: {spoken}{caution}"
+    aria-label="{line.profile.name}, {dates}: {spoken}{caution}"
     aria-pressed={shown.is_selected(line.company_id, cell.column)}
     on.click={open_working(line.company_id, cell.column)}
   >

@@ -18,13 +18,16 @@ pub view Inspector() {
   (line, cell) = shown.selection else return
   company = saved.work.company(line.company_id) else return
   year_end = line.profile.year_end
+  is_total = cell.column is :total(_, _)
+  name = "{shown.subject.name()}{if is_total { " · Total" } else { "" }}"
 
   <aside id="working" class="stack" aria-label="Working">
     <hgroup>
       <h3><Swatch company_id={line.company_id}/>{line.profile.name}</h3>
-      <p>"{shown.subject.name()} · {cell.dates(shown.subject.kind())}"</p>
+      <p>"{name} · {cell.dates(shown.subject.kind())}"</p>
     </hgroup>
     <Headline line={line} outcome={cell.outcome()}/>
+    if is_total and cell.outcome() == :undetermined { <EmptyQuarters line={line}/> }
     match cell.content {
       :item(found) => {
         :item(metric) = shown.subject else return
@@ -39,7 +42,7 @@ pub view Inspector() {
       } else {
         <FormulaWorking found={found} cell={cell} line={line}/>
       }
-      :no_total => {}
+      :no_total => <NoTotal/>
     }
   </aside>
 }
@@ -152,6 +155,25 @@ view AddsUp(found: CrossCheck, cell: Cell, year_end: time.Month) {
       }
     </ul>
   </div>
+}
+
+view NoTotal() {
+  <p>
+    match shown.subject {
+      :formula(plan) if plan.formula.form is :ratio(_, _, _) =>
+        "A ratio is never added up across periods, since the sum would mean nothing."
+      :formula(plan) if plan.formula.form is :growth(_) =>
+        "Growth is never added up across periods, since the sum would mean nothing."
+      else => "A balance stands at a date, so it's never added up across periods."
+    }
+  </p>
+}
+
+view EmptyQuarters(line: Line) {
+  empty = line.quarter_cells().filter(cell => cell.outcome() == :undetermined)
+  names = empty.map(cell => cell.column.name()).join(", ")
+
+  <p>"An empty quarter is never taken for zero, and this row has no number for {names}."</p>
 }
 
 view Gap(cell: Cell, series: Series, year_end: time.Month) {

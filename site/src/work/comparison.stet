@@ -131,6 +131,9 @@ pub data Line { key company_id: Int, profile: Profile, cells: List<Cell>, change
 
 pub fn Line.money_unit(self, scale: Scale) -> Text { "{@profile.currency} {scale.name}".trim() }
 
+// Leaves out the total.
+pub fn Line.quarter_cells(self) -> List<Cell> { @cells.filter(cell => cell.column is :quarter(_)) }
+
 pub fn line(company: Company, metric: Metric, columns: [Column], options: Options) -> Line {
   // The table, the chart and the export are all made from these lines.
   claim every cell in result.cells {
