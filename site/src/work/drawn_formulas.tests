@@ -198,3 +198,47 @@ test "four quarters of a sum of flows add up to its trailing year, estimated or 
     }
   }
 }
+
+test "a copied total is the sum of a full row, estimated or not, and has its label and sources" (
+  printed: Filings,
+  drawn: Definitions,
+  year_end: time.Month,
+  alignment: Alignment,
+  may_estimate: Bool,
+  window: (u8, u8),
+) {
+  set_time_limit(120s)
+  work = work_of(printed, drawn, year_end)
+  options = Options { alignment, may_estimate }
+  all = comparison.quarters_of(work)
+  quarters = all[Int(window.0) % all.size..].first_items(Int(window.1 % 8) + 1)
+  for subject in comparison.subjects(work) {
+    (kinds, is_quotient): (List<metrics.Kind>, Bool) = match subject {
+      :item(metric) => ([metric.kind], false)
+      :formula(plan) => (
+        plan.formula.parts().map(part => work.formulas.kind_of(part)),
+        plan.formula.form is not :sum(_),
+      )
+    }
+
+    columns = subject.columns(quarters, :quarter)
+    line = subject.line(work.companies[0], columns, options)
+    rows = exports.side_by_side([line], columns, subject, options)
+    last = 2 + quarters.size
+    expect (rows[0].get(last) == "Total") == not (kinds.has(:flow) and kinds.has(:balance))
+    if rows[0].size == last { continue }
+
+    (total, label, sources) = (Millions.read(rows[1][last])?.units, rows[4][last], rows[13][last])
+    numbers = rows[1][2..last].filter_map(it => Millions.read(it)?.units)
+    if is_quotient or kinds.has(:balance) {
+      expect total is none and label == "no total"
+    } else if numbers.size == quarters.size {
+      expect total == numbers.sum()
+    } else {
+      expect label != "estimated"
+    }
+
+    expect (total is not none) == (label is "reported" | "derived" | "estimated")
+    expect (total is not none) == (sources != "")
+  }
+}

@@ -3,6 +3,7 @@
 import csv
 import time
 
+import ../rules/periods
 import ./draft { Draft }
 
 // Quarters count from the start of FY24, so 5 is Q1 FY25.
@@ -192,4 +193,35 @@ test "a number and its arithmetic are exported in the scale that their unit name
   line = comparison.line(work.companies[0], revenue, columns, Options { scale })
   copied = side_by_side([line], columns, :item(revenue), Options { scale })[1]
   expect (copied[1], copied[3]) == (named, value)
+}
+
+test "the copy has a total just when the filings determine its months, and it's what was earned" (
+  results: Results,
+  reports: Reports,
+  year_end: time.Month,
+  may_estimate: Bool,
+) {
+  columns = reports.flat_map(Report.columns)
+  work = pasted(reports.map(report => (report, results)), year_end)
+  (revenue, options) = (comparison.subjects(work)[0], Options { may_estimate })
+  for to in 1..=8 {
+    for from in 0..to {
+      quarters = List.filled_by(
+        to - from,
+        at => periods.nearest_quarter(periods.month_of(2023, year_end) + (from + at + 1) * 3),
+      )
+      shown = revenue.columns(quarters, :quarter)
+      rows =
+        side_by_side([revenue.line(work.companies[0], shown, options)], shown, revenue, options)
+      (value, label) = (rows[1].last(), rows[4].last())
+      if is_linked(columns, from, to) {
+        expect value == "{results.sales_in(from, to)}"
+        expect label == if columns.has((from, to)) { "reported" } else { "derived" }
+      } else if may_estimate and every at in from..to { columns.any(it => it.0 <= at < it.1) } {
+        expect value != "" and label == "estimated"
+      } else {
+        expect value == "" and label == "not determined"
+      }
+    }
+  }
 }
