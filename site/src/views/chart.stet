@@ -8,8 +8,9 @@ import ../work/comparison { Cell, Line }
 import ./labels
 
 pub view Chart() {
-  drawn =
-    shown.lines.flat_map(line => line.quarter_cells().filter_map(cell => cell.outcome().quantity()?.height()))
+  drawn = shown.lines.flat_map(
+    line => line.quarter_cells().filter_map(cell => cell.outcome().quantity()?.height())
+  )
 
   if drawn.is_empty() { return }
 

@@ -160,10 +160,14 @@ view AddsUp(found: CrossCheck, cell: Cell, year_end: time.Month) {
 view NoTotal() {
   <p>
     match shown.subject {
-      :formula(plan) if plan.formula.form is :ratio(_, _, _) =>
-        "A ratio is never added up across periods, since the sum would mean nothing."
-      :formula(plan) if plan.formula.form is :growth(_) =>
-        "Growth is never added up across periods, since the sum would mean nothing."
+      :formula(plan)
+        if plan.formula.form is :ratio(
+          _, _, _,
+        ) => "A ratio is never added up across periods, since the sum would mean nothing."
+      :formula(plan)
+        if plan.formula.form is :growth(
+          _
+        ) => "Growth is never added up across periods, since the sum would mean nothing."
       else => "A balance stands at a date, so it's never added up across periods."
     }
   </p>

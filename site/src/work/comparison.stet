@@ -108,7 +108,8 @@ pub fn Subject.unit(self) -> Unit? {
   }
 }
 
-// The quarters, which are in a row, and then their total. Trailing years overlap, so they have none.
+// The quarters, which are in a row, and then their total. Trailing years overlap, so they have
+// none.
 pub fn Subject.columns(self, quarters: [Month], span: Span) -> List<Column> {
   last = quarters.last() else return []
   if span == :trailing_year or @is_always_trailing() { return columns_of(quarters) }
@@ -180,12 +181,10 @@ pub spec fn is_column(cell: Cell, column: Column, year_end: time.Month, options:
     :total(last, count) => (last, count * 3)
   }
 
-  cell.column == column
-    and to - from == months
-    and match options.alignment {
-      :calendar => to == quarter
-      :nearest => quarter - 1 <= to <= quarter + 1 and (to + 1 - year_end) % 3 == 0
-    }
+  cell.column == column and to - from == months and match options.alignment {
+    :calendar => to == quarter
+    :nearest => quarter - 1 <= to <= quarter + 1 and (to + 1 - year_end) % 3 == 0
+  }
 }
 
 fn cell_of(series: Series, year_end: time.Month, column: Column, options: Options) -> Cell {
