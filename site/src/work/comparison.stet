@@ -117,9 +117,21 @@ pub fn Subject.columns(self, quarters: [Month], span: Span) -> List<Column> {
 }
 
 pub fn Subject.line(self, company: Company, columns: [Column], options: Options) -> Line {
+  // A balance, a ratio or growth never has a total, and nothing else is refused one.
+  claim every cell in result.cells {
+    (cell.content is :no_total) == (cell.column is :total(_, _) and not @can_be_added())
+  }
+
   match self {
     :item(metric) => line(company, metric, columns, options)
     :formula(plan) => formula_line(company, plan, columns, options)
+  }
+}
+
+pub spec fn Subject.can_be_added(self) -> Bool {
+  match self {
+    :item(metric) => metric.kind == :flow
+    :formula(plan) => is_sum_of_flows(plan)
   }
 }
 
@@ -236,13 +248,14 @@ fn formula_line(company: Company, plan: Plan, columns: [Column], chosen: Options
       } else {
         cell.content is :formula(found)
           and found.follows(plan, cell.period)
+          and calculations.is_from(found.now, series_for(company, plan), chosen.may_estimate)
           and is_of(found.now, company, chosen.may_estimate)
           and (if found.earlier is some(earlier) { is_of(earlier, company, chosen.may_estimate) })
       }
   }
 
   options = if plan.has_both_kinds() { Options { ..chosen, span: :trailing_year } } else { chosen }
-  series = Map.of(plan.items, metric => (metric, company.series(metric)))
+  series = series_for(company, plan)
 
   // So what's from these series is from this company.
   prove every sheet: Sheet {
@@ -260,6 +273,14 @@ fn formula_line(company: Company, plan: Plan, columns: [Column], chosen: Options
     cells: columns.map(column => formula_cell(plan, series, restating, year_end, column, options)),
     changes: changes.of_items(series, year_end),
   }
+}
+
+pub fn series_for(company: Company, plan: Plan) -> Map<Metric, Series> {
+  claim every metric, series in result {
+    plan.items.has(metric) and (series is :flows(_)) == (metric.kind == :flow)
+  }
+
+  Map.of(plan.items, metric => (metric, company.series(metric)))
 }
 
 pub spec fn is_sum_of_flows(plan: Plan) -> Bool {
