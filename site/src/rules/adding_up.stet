@@ -36,16 +36,8 @@ pub proof fn periods_add_up(known: Ledger, parts: [Period], whole: Period) {
   claim known.implies(whole) == parts.sum(part => known.implies(part) else 0)
 
   if parts.size > 1 {
-    starts_first(parts[..parts.size - 1])
     periods_add_up(known, parts[..parts.size - 1], Period { ..whole, to: parts[parts.size - 2].to })
   }
-}
-
-proof fn starts_first(parts: [Period]) {
-  require parts.size > 0 and every at in 1..parts.size { parts[at].from == parts[at - 1].to }
-  claim parts[0].from < parts[parts.size - 1].to
-
-  if parts.size > 1 { starts_first(parts[..parts.size - 1]) }
 }
 
 // This is what `Plan.calculate` claims of its sheets.
@@ -115,11 +107,8 @@ proof fn sums_add_up(
         // Ids are distinct, so all the sheets go by this one definition.
         prove every sheet in run.quarters {
           sheets.is_total(sheet.number(:sum(sum.id)), addends, sheet.entries)
-        } by {
-          has_total(sheet, all, count - 1, addends)
         }
 
-        has_total(run.whole, all, count - 1, addends)
         total_adds_up(run, :sum(sum.id), addends)
       }
     }
@@ -142,8 +131,6 @@ proof fn item_adds_up(
       and series.get(metric) is some(:flows(flows)) {
     prove every sheet in run.quarters {
       exactly(sheet, :item(metric)) == flows.ledger.implies(sheet.period)
-    } by {
-      item_is_implied(sheet, all, series, may_estimate, metric)
     }
 
     periods_add_up(flows.ledger, run.quarters.map(sheet => sheet.period), run.whole.period)
@@ -164,12 +151,6 @@ proof fn item_is_implied(
         exactly(sheet, :item(metric)) == flows.ledger.implies(sheet.period)
       }
   }
-}
-
-proof fn has_total(sheet: Sheet, all: Formulas, at: Int, addends: Addends) {
-  require 0 <= at < all.list.size and all.list[at].form == :sum(addends)
-  require is_worked_out(sheet.entries, all.list) and sheet.entries.has(:sum(all.list[at].id))
-  claim sheets.is_total(sheet.number(:sum(all.list[at].id)), addends, sheet.entries)
 }
 
 proof fn total_adds_up(run: Run, sum: Part, addends: [Addend]) {

@@ -49,10 +49,6 @@ pub proof fn total_is_sum_of_row(
       and subject.line(company, columns, options) returns line {
     count = quarters.size
     prove columns.size == count + 1 and line.cells.size == count + 1
-    prove every at in 0..count { columns[at] == :quarter(quarters[0] + at * 3) }
-    prove every at, cell in line.cells {
-      comparison.is_column(cell, columns[at], company.profile.year_end, options)
-    }
 
     periods_are_in_row(line.cells, columns, quarters[0], company.profile.year_end, options)
     match subject {
@@ -91,11 +87,6 @@ proof fn periods_are_in_row(
   require every at, cell in cells { comparison.is_column(cell, columns[at], year_end, options) }
 
   claim is_row(cells)
-
-  prove every at in 0..count {
-    cells[at].period.to == cells[0].period.to + at * 3
-      and cells[at].period.from == cells[at].period.to - 3
-  }
 }
 
 proof fn item_adds_up(cells: [Cell], series: Series, may_estimate: Bool) {
