@@ -1,7 +1,7 @@
 import json
 import test_tabs { open_tab }
 
-import ./reading { row }
+import ./reading { row, totals }
 import ./work/draft { Draft }
 import ./work/formula_cases { add_company, work_of }
 import ./work/workspace { Workspace }
@@ -36,6 +36,10 @@ test "ten companies with thirty years each are shown and exported" with test_tab
   tab.type("Show in", "In billions")
   tab.click("Estimate gaps")
   expect row(tab, 9).ends_with("900,000.0 R, 900,000.0 D, 900,000.0 E, 900,000.0 E")
+  expect totals(tab) == List.filled(10, "7,200,000.0 D").join(", ")
+  tab.click("Export")
+  tab.click("Copy this table for a spreadsheet")
+  expect (tab.copied() else "").lines()[10].ends_with("\t900000\t7200000")
   tab.click("Export")
   tab.click("Download every number as CSV")
   expect tab.downloads()[0].text().lines().size == 1 + 10 * 120 * 5
