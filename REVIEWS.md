@@ -131,3 +131,155 @@ README.md names or allows each of these. I tried them, and each could hurt witho
 - **"June 28", typed as a column's end, is June 2028.**
 
 On a phone, scrolled digits still show in a strip to the left of the pinned company names.
+
+## 2027-01-08, second review, at 8a0e6ad
+
+I looked where the first review didn't: what one filing leaves for the next (row names, order and
+currency), what a PDF does to rows, estimates from few digits, and files. I tried about 70 pastes and
+runs of filings. I also ran 20,000 pastes, spliced from the tests' and mostly damaged at random, through
+the editor's code. None panicked, and each of the 14,000 that could be saved kept its corrections when it
+was reopened, and its text was cleared and put back. On the page, figures of 18 digits stayed exact after
+a reload, a company called "=1+1" was escaped in both exports, and 120 filings were saved and exported in
+11 seconds. **I found no wrong sum or difference of confirmed figures.**
+
+"→" stands for a tab. Each case starts from a cleared example and accepts what the page fills in, unless
+it says otherwise. I saw each on the page or in its CSV. **None gave a warning or a caution, or stopped
+the save.** Bugs 3 and 10 can't be seen on the confirming screen.
+
+### Bugs, worst first
+
+1. **A row that the analyst chose loses to one that the page guesses, so a quarter mixes two rows.** Save
+   the first of these with "Attributable to owners" as Net income, and then add the second:
+
+       £m→9M 2025
+       Profit for the period→150
+       Attributable to owners→120
+
+       £m→FY2025
+       Profit for the year→200
+       Attributable to owners→160
+
+   README.md says that a company's row names are remembered, so Q4 is 160 − 120 = 40. The page gives that
+   if both say "period". It maps "Profit for the year" instead, and exports **200 − 120 = 80, derived**.
+
+2. **The end of a row's name that wraps in a PDF is taken for the whole name.**
+
+       $m 9M 2025 9M 2024
+       Effect of exchange rate changes on
+       cash and cash equivalents (3) 2
+       Cash and cash equivalents at end of period 470 390
+
+   Cash is 470 and 390. The page exports **−3 and 2, reported**, and leaves the last row unmapped.
+
+3. **After a drag, an old filing can overrule a later one's restatement.** Save the first two of these,
+   and drag the second to the top, as README.md suggests for a late amendment. Then add the third.
+
+       $m→Q3 2025→Q3 2024 (restated)
+       Revenue→120→80
+
+       $m→FY2023
+       Revenue→350
+
+       $m→Q3 2024
+       Revenue→100
+
+   Q3 2024 is 80, as it is without the drag. SPEC.md prefers restated figures, and README.md says that a
+   filing that reaches a later date counts as newer. The third goes above both, and the page exports
+   **100, with a note that 80 "is restated to 100"**. The proved rule "Filings are in order" allows this.
+
+4. **A cash flow's change is remembered as a balance, if the balance sheet had only years.** Save the
+   first with Inventories as a new balance, and then add the second:
+
+       Balance sheet
+       £m→2024→2023
+       Inventories→300→280
+
+       Cash flow statement
+       £m→H1 2025→H1 2024
+       Inventories→(20)→(15)
+       Operating cash flow→70→60
+
+   README.md says that a balance sheet's names are remembered apart, and they are under "31 Dec 2024".
+   Here the page exports **Inventories of −20 at the end of June 2025, and −15 a year before, reported**.
+
+5. **Two currencies can be subtracted or compared with no warning.** Save "CAD millions→9M 2025" over
+   "Revenue→900", and add "USD millions→FY2025" over "Revenue→950". With GBP in place of CAD, the page
+   warns. Here it exports **Q4 as 50 CAD millions, derived**. AUD does the same.
+
+   "(in millions of euros)", which README.md lists as a scale, gives no currency. Such a company sits
+   beside one in "$m" without the warning about currencies. Added to the "$m" company, its 700 million
+   euros are exported as **700 USD millions**.
+
+6. **A loss that's marked with "△" and a space becomes a profit.** Japanese reports use that for a minus.
+
+       ¥m Q1 2025 Q1 2024
+       Net sales 5,000 4,000
+       Operating profit △ 500 300
+
+   That's −500, or else the row should be left out with the usual warning. It's exported as **500, reported**.
+
+7. **Every figure moves a column along if the copy has no corner and its last column is still blank.**
+
+       $m
+       Q1 2025→Q2 2025→Q3 2025→Q4 2025
+       Revenue→100→110→120→
+
+   These are Q1 to Q3. The page exports **100, 110 and 120 as reported for Q2 to Q4**. With "$m" in the
+   corner, it asks for the periods.
+
+8. **One plain row with a comma in its name is split as if it were CSV.**
+
+       $m Q3 2025 Q3 2024
+       Revenue, net 1,234 987
+
+   That's 1,234 and 987. The page exports **234,987 as reported for Q3 2024**, and nothing for 2025, whose
+   cell it shows as "net 1 (no figure)".
+
+9. **A column that says "not restated" is taken for the restated one.** Under "$m→Q3 2024 (not
+   restated)→Q3 2024", "Revenue→450→400" should give 400, or the page should ask. It exports **450, with a
+   note that 400 "is restated to 450"**.
+
+10. **An estimate from a figure with few digits isn't spread evenly.** Save "$bn→FY2025" over "Revenue→3",
+    and switch estimating on. README.md says that it's spread evenly, which is 750 million a quarter. The
+    page gives **0, 1,000, 1,000 and 1,000**, and its arithmetic reads "3/12 × [3,000 (FY25)] ≈ 0". Cash
+    that goes from 2 to 3 stays at 2,000 for three quarters, where README.md promises a straight line.
+
+11. **Some rows vanish without being named among those left out.** "Net income→.5→.4" under a row of
+    Revenue isn't in the table at all. Nor is the plain "Net income $ ( 50 ) $ ( 30 )". They're 0.5 and
+    0.4, and −50 and −30, or else the usual warning is due.
+
+12. **Not every row can become a line item of its own,** as README.md says it can. Once one company has
+    "Inventories" as a flow, another's balance sheet row of that name isn't offered as a new balance. Nor
+    is "Net sales" offered as a new flow, to compare it beside "Total revenues".
+
+Two more are like the first review's bugs 2 and 4, so try them when those are mended:
+
+- Under "$m Three months ended June 30,", the plain "2025 2024 Inc/(Dec) %" exports 2024's figure for
+  **Oct–Dec 2024**.
+- In a "$m" table, "Revenue ($bn)→1.2" is exported as **1.2 million**.
+
+The first review's bug 1 also happens through "Open a CSV file", where the save was enabled.
+
+### For the owner to decide
+
+README.md allows each of these, or says nothing of it. I tried them, and each could hurt.
+
+- **A rolling year can set the year end.** Under "Jan–Mar→Jan–Mar→Apr–Mar→Jan–Dec" over
+  "2025→2024→2024/25→2024", a new company's year ends in March. The next filing's "Q2 2025" is then
+  exported for Jul–Sep 2024.
+- **An empty cell puts a full year under the heading to its left.** With "Jan–Sep" and then empty cells over
+  "2025→2024→Full year 2024", the last column is Oct 2023–Sep 2024, and a Q4 2023 is derived from it.
+- **A wrapped row's dates start a new table.** In a balance sheet headed "September 30, 2025 December 31,
+  2024", the line "December 31, 2024 and September 30, 2025," in the name of the common stock's row swaps
+  the dates of the equity below it.
+- **The original wins if it's pasted second,** even over a column that says "Q4 2024 (restated)". The note
+  then calls the original the restatement.
+- **Within one filing, a rounded highlight beats the statement below it.** With FY2025 = 1.2 in "$bn" above
+  FY2025 = 1,249 and 9M = 905 in "$m", Q4 is 295 and not 344, with a note but no caution.
+- **A row's sign can't be turned round.** "Net loss→30", mapped to Net income, is a profit of 30.
+- **Typing can take back "Decimal comma".** Tick it for "Revenue→1.234", and type "30,5" and then "%" in a
+  new row. It's unticked again, though the warning about decimals does come back.
+- **"Open a CSV file" replaces what's in the box without asking,** and refuses a Windows-1252 file with
+  "£" in it, saying "That isn't a text or CSV file".
+- **Long prose above a table is slow.** In the simulated browser, 1,000 lines took about 6 seconds, and
+  3,000 took 48. Fifty tables with 40 lines between them took about 7.
