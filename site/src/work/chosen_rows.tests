@@ -1,0 +1,86 @@
+// The page never puts its own guess in place of a row that the analyst chose for a company.
+import ./checks
+import ./draft { Draft }
+import ./saving { items_of, next_draft, numbers, save, saved, with_row }
+import ./workspace { Workspace }
+
+fn choosing(text: Str, at: Int, item: Str, earlier: [Text] = []) -> Workspace {
+  var work = saved(earlier)
+  save(edit work, with_row(next_draft(work, text), at, item))
+  work
+}
+
+const nine_months: Text = "£m\t9M 2025\nProfit for the period\t150\nAttributable to owners\t120"
+
+fn annual_report(owners: Str) -> Text {
+  """
+    £m\tFY2025
+    Profit for the year\t200
+    {owners}\t160
+
+    Cash flow statement
+    £m\tFY2025
+    Profit for the year\t200
+    Operating cash flow\t250
+    """
+}
+
+test "a chosen row beats a guess in its own table, and none is guessed in another" {
+  var work = choosing(nine_months, 1, "Net income")
+  draft = next_draft(work, annual_report("Attributable to owners"))
+  expect items_of(draft) == ["-", "Net income", "-", "Operating cash flow"]
+  expect checks.warnings(draft).is_empty()
+  save(edit work, draft)
+  expect numbers(work, "Net income") == ["Oct–Dec 2025: 40 derived", "Jan–Dec 2025: 160 reported"]
+}
+
+test "a chosen row that's missing is named, until another is chosen, and stops no save" {
+  work = choosing(nine_months, 1, "Net income")
+  draft = next_draft(work, annual_report("Owners of the parent"))
+  expect items_of(draft) == ["-", "-", "-", "Operating cash flow"]
+  expect checks.warnings(draft) == [
+    "Net income was last taken from “Attributable to owners”, and that row wasn't found here. Check which row it should be.",
+  ]
+  expect checks.problems(draft, work).is_empty()
+  expect checks.warnings(with_row(draft, 1, "Net income")).is_empty()
+}
+
+test "a remembered row beats a total, and a guess still follows a guess" {
+  var work = saved(["$m\t9M 2025\nNet sales\t300\nProfit for the period\t150"])
+  draft =
+    next_draft(work, "$m\tFY2025\nNet sales\t420\nTotal revenues\t460\nProfit for the year\t200")
+  expect checks.warnings(draft).is_empty()
+  save(edit work, draft)
+  expect numbers(work, "Revenue")[0] == "Oct–Dec 2025: 120 derived"
+  expect numbers(work, "Net income")[0] == "Oct–Dec 2025: 50 derived"
+}
+
+test "a row with a usual name is a choice too, if the page would have taken another" {
+  work = choosing("$m\t9M 2025\nNet sales\t300\nTotal revenues\t330", 0, "Revenue")
+  draft = next_draft(work, "$m\tFY2025\nTotal revenue\t460")
+  expect items_of(draft) == ["-"] and checks.warnings(draft).size == 1
+}
+
+test "a guess that was accepted before the choice doesn't come back" {
+  half = "£m\tH1 2024\nProfit for the period\t90"
+  work = choosing(annual_report("Attributable to owners"), 1, "Net income", earlier: [half])
+  expect items_of(next_draft(work, "£m\tH1 2026\nProfit for the period\t95")) == ["-"]
+}
+
+test "an earlier choice is still remembered, but gives way to the latest" {
+  var work = choosing(nine_months, 1, "Net income")
+  save(edit work, with_row(next_draft(work, "£m\tFY2025\nOwners\t160"), 0, "Net income"))
+  earlier_only: Text = "£m\tQ1 2026\nAttributable to owners\t50"
+  expect items_of(next_draft(work, "{earlier_only}\nOwners\t45")) == ["-", "Net income"]
+  draft = next_draft(work, earlier_only)
+  expect items_of(draft) == ["Net income"] and checks.warnings(draft)[0].contains("“Owners”")
+}
+
+test "a choice outlasts a filing without its line item, and ends when a usual row is chosen" {
+  var work = choosing(nine_months, 1, "Net income")
+  save(edit work, next_draft(work, "£m\tFY2025\nRevenue\t900"))
+  draft = next_draft(work, "£m\tQ1 2026\nNet profit\t50")
+  expect items_of(draft) == ["-"]
+  save(edit work, with_row(draft, 0, "Net income"))
+  expect items_of(next_draft(work, "£m\tH1 2026\nNet earnings\t95")) == ["Net income"]
+}
