@@ -1,6 +1,7 @@
 // The page never puts its own guess in place of a row that the analyst chose for a company.
 import ./checks
 import ./draft { Draft }
+import ./filings { Row }
 import ./saving { items_of, next_draft, numbers, save, saved, with_row }
 import ./workspace { Workspace }
 
@@ -83,4 +84,75 @@ test "a choice outlasts a filing without its line item, and ends when a usual ro
   expect items_of(draft) == ["-"]
   save(edit work, with_row(draft, 0, "Net income"))
   expect items_of(next_draft(work, "£m\tH1 2026\nNet earnings\t95")) == ["Net income"]
+}
+
+// The page knows the first four for Revenue.
+const names: List<Text> = [
+  "Net sales", "Turnover", "Total revenues", "Total sales", "Takings", "Fees",
+]
+
+type Names = List<u8> where 1 <= it.size <= 4
+type Tables = List<Names> where 1 <= it.size <= 2
+
+// The analyst may give Revenue to a row of the first table.
+data Drawn { tables: Tables, choice: u8? }
+type Filings = List<Drawn> where 2 <= it.size <= 4
+
+fn Drawn.text(self, year: Int) -> Text {
+  @tables
+    .map(rows => "$m\tFY{year}\n{rows.map(at => "{names[at % names.size]}\t500").join("\n")}")
+    .join("\n")
+}
+
+fn mapped_names(rows: [Row]) -> List<Text> {
+  rows.filter(row => row.metric is not none).map(row => row.name)
+}
+
+// The mapped rows that the page would have left, had it known nothing of the company.
+fn unguessed(draft: Draft) -> List<Text> {
+  (rows, guessed) =
+    (draft.filing.rows(), next_draft(Workspace {}, draft.filing.pasted).filing.rows())
+  List
+    .filled_by(rows.size, at => at)
+    .filter(at => rows[at].metric is not none and guessed[at].metric is none)
+    .map(at => rows[at].name)
+}
+
+test "whatever a company prints next, no guess takes the place of its last rows" (
+  filings: Filings,
+) {
+  var work = Workspace {}, last = List<Row>(), chosen = List<Text>(), ever_chosen = List<Text>()
+  for index, drawn in filings {
+    var draft = next_draft(work, drawn.text(2020 + index))
+    (rows, held, warnings) = (draft.filing.rows(), mapped_names(last), checks.warnings(draft))
+
+    // A name that's printed once in each filing can only be the same row.
+    same = held.filter(name => [rows, last].all(it => it.count(row => row.name == name) == 1))
+    for table in draft.filing.tables {
+      if table.rows.any(row => same.has(row.name)) {
+        expect mapped_names(table.rows) is [only] and held.has(only)
+      }
+    }
+
+    if chosen.is_empty() {
+      expect warnings.is_empty()
+    } else {
+      expect mapped_names(rows).all(name => held.has(name) or ever_chosen.has(name))
+    }
+
+    for missing in chosen.filter(name => rows.all(row => row.name != name)) {
+      expect warnings.any(it => it.contains("“{missing}”") and it.contains("Revenue"))
+    }
+
+    if drawn.choice is some(at) {
+      draft = with_row(draft, at % draft.filing.tables[0].rows.size, "Revenue")
+    }
+
+    if mapped_names(draft.filing.rows()).is_empty() { continue }
+    expect checks.problems(draft, work).is_empty()
+    last = draft.filing.rows()
+    chosen = unguessed(draft)
+    ever_chosen += chosen
+    save(edit work, draft)
+  }
 }
