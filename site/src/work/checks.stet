@@ -105,6 +105,12 @@ pub fn warnings(draft: Draft) -> List<Text> {
     )
   }
 
+  for (name, metric) in draft.remembered.missing_rows(filing.tables) {
+    found.push(
+      "{metric.name} was last taken from “{name}”, and that row wasn't found here. Check which row it should be."
+    )
+  }
+
   unplaced = draft.found.flat_map(table => table.unplaced)
   if not unplaced.is_empty() {
     found.push(

@@ -9,7 +9,17 @@ data RowName { text: Text, is_dated: Bool }
 // The line items of one filing's rows, in order, for each name.
 type Mappings = Map<RowName, List<Metric?>>
 
-pub type Remembered { mappings: Mappings }
+// The names of the rows that have had one line item. `last` are those in the newest filing that has
+// it. `chosen` are those of them that the page wouldn't have guessed, and `ever_chosen` are such
+// rows in any filing.
+data Holders { last: List<Text> = [], chosen: List<Text> = [], ever_chosen: List<Text> = [] }
+
+pub type Remembered { mappings: Mappings = Map(), holders: Map<Metric, Holders> = Map() }
+
+// Why a row might get a line item, from the weakest reason to the strongest.
+type Reason = guessed | remembered | last | chosen
+
+data Suggestion { metric: Metric, reason: Reason }
 
 // `filings` are newest first. A name keeps its last line item until that's given to another row.
 pub fn Remembered.new(filings: [Filing]) -> Remembered {
@@ -26,7 +36,28 @@ pub fn Remembered.new(filings: [Filing]) -> Remembered {
     }
   }
 
-  Remembered { mappings }
+  Remembered { mappings, holders: holders_in(filings) }
+}
+
+fn holders_in(filings: [Filing]) -> Map<Metric, Holders> {
+  var all = Map<Metric, Holders>()
+  for filing in filings.reversed() {
+    var guessed = copy filing, latest = Map<Metric, Holders>()
+    Remembered {}.map_rows(edit guessed.tables)
+    guesses = guessed.rows()
+    for at, row in filing.rows() {
+      edit holders = latest.get_or_insert(row.metric else continue, Holders {})
+      holders.last.push(row.name)
+      if guesses[at].metric != row.metric { holders.chosen.push(row.name) }
+    }
+
+    for metric, holders in latest {
+      ever_chosen = Set.of((all.get(metric)?.ever_chosen else []) + holders.chosen).keys()
+      all[metric] = Holders { ..holders, ever_chosen }
+    }
+  }
+
+  all
 }
 
 fn mappings_in(tables: [Table]) -> Mappings {
@@ -44,35 +75,82 @@ fn name_in(table: Table, text: Str) -> RowName {
   RowName { text, is_dated: table.columns.all(column => column.months is none) }
 }
 
+// Gives each row the line item that it starts with, or none.
 pub fn Remembered.map_rows(self, edit tables: List<Table>) {
-  all = mappings_in(tables)
-  var seen = Map<RowName, Int>()
-  for edit table in tables {
-    for at in 0..table.rows.size {
-      row = copy table.rows[at]
-      name = name_in(table, row.name)
-      nth = seen.get(name) else 0
-      seen[name] = nth + 1
-      metric = @line_item(name, nth, all[name].size) else continue
-      if row.cells.all(cell => cell.has('%')) { continue }
+  for index, suggestions in @suggestions(tables) {
+    edit rows = tables[index].rows
+    for edit row in rows { row.metric = none }
 
-      // The first row with a name wins, unless a total follows its parts.
-      holder = table.rows.first_where(other => other.metric == metric)?.name
-      if holder is some(first) and (is_total(first) or not is_total(row.name)) { continue }
-      table.map_row(at, metric)
+    // Of rows with as good a reason, the first wins, unless a total follows its parts.
+    var best = Map<Metric, (Int, Bool, Int)>()
+    for at, suggestion in suggestions {
+      Suggestion { metric, reason } = suggestion else continue
+      rank = (Int(reason), is_total(rows[at].name), -at)
+      best[metric] = max(rank, best.get(metric) else rank)
     }
+
+    for metric, (_, _, place) in best { rows[-place].metric = metric }
   }
 }
 
 fn is_total(row_name: Str) -> Bool { metrics.plain_name(row_name).starts_with("total ") }
 
-// For the `nth` of the `count` rows that have this name.
-fn Remembered.line_item(self, name: RowName, nth: Int, count: Int) -> Metric? {
-  usual = metrics.guess(name.text)
+// The chosen rows that the page can't find in these tables, each with its line item. One is left
+// out once the analyst has given that line item to a row herself.
+pub fn Remembered.missing_rows(self, tables: [Table]) -> List<(Text, Metric)> {
+  var found = Set<Text>(), settled = Set<Metric>(), missing = Set<(Text, Metric)>()
+  for index, suggestions in @suggestions(tables) {
+    for at, row in tables[index].rows {
+      if suggestions[at] is not none { found.add(row.name) }
+      if row.metric is some(metric) and suggestions[at]?.metric != metric { settled.add(metric) }
+    }
+  }
 
+  for metric, holders in @holders {
+    if settled.has(metric) { continue }
+    for name in holders.chosen.filter(name => not found.has(name)) { missing.add((name, metric)) }
+  }
+
+  missing.keys()
+}
+
+// For each row of each table.
+fn Remembered.suggestions(self, tables: [Table]) -> List<List<Suggestion?>> {
+  all = mappings_in(tables)
+  var seen = Map<RowName, Int>()
+  tables.map(table => table.rows.map(row => {
+    name = name_in(table, row.name)
+    nth = seen.get(name) else 0
+    seen[name] = nth + 1
+    if row.cells.all(cell => cell.has('%')) { return none }
+    @suggestion(name, nth, all[name].size)
+  }))
+}
+
+// For the `nth` of the `count` rows that have this name.
+fn Remembered.suggestion(self, name: RowName, nth: Int, count: Int) -> Suggestion? {
   // A table may look dated only because its lengths have still to be given.
-  items =
-    @mappings.get(name) else @mappings.get(RowName { ..name, is_dated: false }) else return usual
+  items = @mappings.get(name) else @mappings.get(RowName { ..name, is_dated: false }) else []
+  metric = try line_item(items, metrics.guess(name.text), nth, count)
+  holders = @holders.get(metric) else Holders {}
+  reason: Reason = match items.has(metric) {
+    false => :guessed
+    true if holders.chosen.has(name.text) => :chosen
+    true if holders.last.has(name.text) => :last
+    true => :remembered
+  }
+
+  // While a chosen row has the line item, the page guesses no other, and doesn't go back to one
+  // that it guessed before.
+  is_allowed = holders.chosen.is_empty()
+    or (reason == :last and items.size == count)
+    or (reason != :guessed and holders.ever_chosen.has(name.text))
+  if is_allowed { Suggestion { metric, reason } } else { none }
+}
+
+// `items` are those that the rows of its name had, and `usual` is the guess for that name.
+fn line_item(items: [Metric?], usual: Metric?, nth: Int, count: Int) -> Metric? {
+  if items.is_empty() { return usual }
   if items.size == count { return items[nth] }
 
   // Otherwise there's no telling which row is which, so it's left unless that makes no difference.
