@@ -72,3 +72,44 @@ test "nor does a line that ends in a colon, is in another column, or isn't direc
   expect names_in("$m\tH1 2025\tH1 2024\nRevenue\t5\t4\n{between}\nexports\t3\t2")
     == ["Revenue", "exports"]
 }
+
+const names: List<Text> = [
+  "Revenue",
+  "Cost of sales",
+  "Deferred revenue",
+  "Return on Equity",
+  "Income from Operations",
+  "Net cash provided by (used in) operating activities",
+  "Purchases of property, plant and equipment",
+  "Repayment of long-term debt",
+  "Effect of exchange rate changes on cash and cash equivalents",
+  "Net Increase in Cash and Cash Equivalents",
+  "Cash and cash equivalents at end of period",
+]
+
+// A row wraps before each word that's in `breaks`, if the rule can tell. It may have a line above
+// it that's no part of its name.
+data Drawn { name: u8, breaks: [u8; 3], has_section: Bool }
+type Rows = List<Drawn> where 1 <= it.size <= 5
+
+fn Drawn.lines(self, is_wrapped: Bool) -> Text {
+  words = names[@name % names.size].words().list()
+  var text: Text = "{if @has_section { "Continuing operations\n" } else { "" }}{words[0]}"
+  for at in 1..words.size {
+    can_tell =
+      words[at][0] is 'a'..='z' or words[at - 1] is "of" | "on" | "in" | "and" | "from" | "by"
+    is_break = is_wrapped and can_tell and @breaks.any(it => it % words.size == at)
+    text += "{if is_break { "\n" } else { " " }}{words[at]}"
+  }
+
+  "{text}\t1,{100 + Int(@name)}\t(250)"
+}
+
+test "a table is read the same wherever its names wrap" (rows: Rows, has_cells: Bool) {
+  [wrapped, whole] = [true, false].map(is_wrapped => {
+    lines = rows.map(row => row.lines(is_wrapped)).join("\n")
+    pasted(laid_out("$m\tQ1 2025\tQ1 2024\n{lines}", has_cells)).filing.tables
+  }) else panic("there are two")
+
+  expect wrapped == whole
+}
