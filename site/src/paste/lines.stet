@@ -17,12 +17,13 @@ pub data Entry { position: Int, text: Text }
 pub data RawRow { name: Text, entries: List<Entry>, is_padded: Bool }
 
 // `years` are words and then a run of years, as in "Balance sheet 2025" or "Cost of sales 2010".
-pub type Line = row(RawRow) | words(List<Text>) | years(RawRow, List<Text>)
+pub type Line = row(RawRow) | words(List<Text>) | years(RawRow, List<Text>) | blank
 
 // Tries each way that cells may be separated, and keeps the one that finds the most rows.
 pub fn read(pasted: Str) -> List<Line> {
   text = pasted.replace("\u{a0}", " ").replace("\u{202f}", "").replace("\u{200b}", "")
-  filled = mended(with_plain_minus(text).lines().filter(line => not line.is_blank()))
+  all = mended(with_plain_minus(text).lines())
+  filled = all.filter(line => not line.is_blank())
   var attempts = List<List<Line>>()
   for separator in separators {
     if text.has(separator) {
@@ -33,7 +34,10 @@ pub fn read(pasted: Str) -> List<Line> {
   }
 
   attempts.push(filled.map(line => from_words(line)))
-  attempts.min_by(lines => -lines.count(line => line is :row(_))) else panic("one was just added")
+  best =
+    attempts.min_by(lines => -lines.count(line => line is :row(_))) else panic("one was just added")
+  var rest = best.reversed()
+  all.map(line => if line.is_blank() { Line.blank } else { rest.pop() else panic("each is read") })
 }
 
 // A minus may be a hyphen or a non-breaking one. It's changed here, and not where a cell is read,
@@ -72,8 +76,11 @@ fn read_run(run: [Text], separator: csv.Separator) -> List<Line> {
 fn mended(lines: [Str]) -> List<Text> {
   var whole = List<Text>()
   for line in lines {
-    if whole.last() is some(above) and is_broken_date(above, line) {
-      whole[whole.size - 1] += " {line}"
+    if not line.is_blank()
+        and whole.find_last_where(above => not above.is_blank()) is some(at)
+        and is_broken_date(whole[at], line) {
+      whole.truncate(at + 1)
+      whole[at] += " {line}"
     } else if line.cut_last_text("...") is (name, some(figures)) {
       whole.push("{name.trim_end_chars(ascii_set(". "))} {figures}")
     } else {

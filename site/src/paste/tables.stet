@@ -10,6 +10,7 @@ import ./marks
 import ./numbers
 import ./scales
 import ./titles
+import ./wraps
 
 // `cells` has one for each column.
 pub data PastedRow { name: Text, cells: List<Text> }
@@ -33,21 +34,45 @@ data Block {
 }
 
 pub fn read(pasted: Str) -> List<PastedTable> {
-  var blocks = List<Block>(), above = List<List<Text>>()
+  // `above` has the lines since the last row. The first `apart` have a blank line below them.
+  var blocks = List<Block>(), above = List<List<Text>>(), apart = 0
   for line in lines.read(pasted) {
     match line {
+      :blank => apart = above.size
       :words(cells) => above.push(cells)
       :years(row, cells) if not are_far_off(row, blocks.last()?.heading else [], above) =>
         above.push(cells)
       :row(row) | :years(row, _) => {
+        whole = with_whole_name(row, edit above, apart, blocks)
         if new_block(blocks, above) is some(block) { blocks.push(block) }
-        blocks[blocks.size - 1].rows.push(row)
+        blocks[blocks.size - 1].rows.push(whole)
         above = []
+        apart = 0
       }
     }
   }
 
   blocks.map(block => arrange(without_notes(block)))
+}
+
+// Takes the lines that start the row's name off the end of those `above` it.
+fn with_whole_name(
+  take row: RawRow,
+  edit above: List<List<Text>>,
+  apart: Int,
+  blocks: [Block],
+) -> RawRow {
+  while above.size > apart and above.last() is some(line) {
+    start = wraps.start_of_name(
+      line,
+      row,
+      () => new_block(blocks, above[..above.size - 1]) is not none,
+    ) else break
+    row.name = "{start} {row.name}".trim()
+    _ = above.pop()
+  }
+
+  row
 }
 
 // A report's tables are about much the same years, so numbers that are far from those in the
@@ -123,7 +148,7 @@ fn loose_number_in(above: read RawRow?) -> Text? {
 
 // A line with a date heads new columns, unless it's mostly about something else, as in "Senior
 // notes due 2031".
-fn names_columns(cells: [Text]) -> Bool {
+pub fn names_columns(cells: [Text]) -> Bool {
   found = cells.flat_map(cell => clues.find_all(cell))
   dates = found.count(clue => clue.year is not none or clue.month is not none)
 

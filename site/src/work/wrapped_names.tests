@@ -37,6 +37,8 @@ test "a name's first line may speak of a period, a change or a currency" {
   (start, end) = each(
     ("Profit for the year attributable", "to owners"),
     ("Increase (decrease) in", "Cash"),
+    ("Increase", "in cash"),
+    ("Changes from", "financing"),
     ("NET CHANGE IN", "CASH"),
     ("Net cash provided by (used in)", "Operating Activities"),
     ("Effect of changes in US dollar rates on", "cash"),
