@@ -15,6 +15,8 @@ import ./wraps
 // `cells` has one for each column.
 pub data PastedRow { name: Text, cells: List<Text> }
 
+pub const no_name = "(no name)"
+
 // `scales` are those that the heading gives for money, with none for one that the page doesn't
 // know. `unplaced` names the rows whose figures couldn't be matched up with the columns.
 pub data PastedTable {
@@ -226,7 +228,7 @@ fn arrange(block: Block) -> PastedTable {
 
   var rows = List<PastedRow>(), unplaced = List<Text>()
   for row in block.rows {
-    name = if row.name.is_empty() { "(no name)" } else { row.name[..] }
+    name = if row.name.is_empty() { no_name } else { row.name[..] }
     if is_grid {
       cells = positions.map(
         at => "{row.entries.first_where(entry => entry.position == at)?.text else ""}"

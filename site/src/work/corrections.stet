@@ -1,6 +1,6 @@
 // What the analyst has set otherwise than the page filled it in. A half-typed figure can hide a row
 // or a whole table for a moment, so corrections are kept apart from the tables that they're for.
-import ../paste/tables { PastedTable }
+import ../paste/tables { PastedRow, PastedTable }
 import ../rules/amounts { Scale }
 import ../rules/metrics { Metric }
 import ./filings { Column, Row, Table }
@@ -16,6 +16,7 @@ type Correction =
   | scale(Scale?)
   | column(at: Int, count: Int, was: Column, now: Column)
   | row(RowKey, Metric?)
+  | name(RowKey, Text)
 
 // Each table's corrections, in the order that they were made.
 pub type Corrections { made: Map<TableKey, List<Correction>> = Map() }
@@ -36,10 +37,25 @@ pub fn Corrections.record(
   }
 }
 
-// Has every row keep the line item that it has, whatever is guessed for it later.
-pub fn Corrections.keep_rows(edit self, found: [PastedTable], index: Int, rows: [Row]) {
+// Has every saved row keep its name and its line item, whatever is read or guessed for it later.
+pub fn Corrections.keep_rows(edit self, found: [PastedTable], index: Int, saved: [Row]) {
   edit made = @made.get_or_insert(table_key(found, index), [])
-  for at, row in rows { made.push(:row(row_key(rows, at), row.metric)) }
+  var rows = found[index].rows.map(it => Row { name: it.name, cells: it.cells, metric: none })
+  var next = 0
+  for row in saved {
+    at = next + (found[index].rows[next..].find_where(it => was_saved_as(it, row)) else continue)
+    if rows[at].name != row.name { made.push(:name(row_key(rows, at), row.name)) }
+    rows[at].name = row.name
+    next = at + 1
+  }
+
+  for at, row in saved { made.push(:row(row_key(saved, at), row.metric)) }
+}
+
+// An earlier version may have saved only the last line of a row's name.
+pub fn was_saved_as(read_now: PastedRow, saved: Row) -> Bool {
+  read_now.cells.join("") == saved.cells.join("")
+    and (saved.name == tables.no_name or read_now.name.ends_with(saved.name))
 }
 
 fn differences(filled: Table, confirmed: Table) -> List<Correction> {
@@ -70,6 +86,7 @@ pub fn Corrections.applied_to(self, found: [PastedTable], index: Int, take table
         table.columns[at] = corrected_column(table.columns[at], was, now)
       }
       :row(key, metric) => table.map_row(place_of(key, table.rows) else continue, metric)
+      :name(key, name) => table.rows[place_of(key, table.rows) else continue].name = name
     }
   }
 

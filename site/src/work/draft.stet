@@ -155,7 +155,7 @@ fn Draft.confirmed_table(self, index: Int) -> Table? {
 }
 
 fn is_among(row: Row, found: PastedTable) -> Bool {
-  found.rows.any(other => other.name == row.name and other.cells.join("") == row.cells.join(""))
+  found.rows.any(other => corrections.was_saved_as(other, row))
 }
 
 // Reads a month that's typed, such as "Jun 2026" or "30/6/26".

@@ -182,3 +182,27 @@ test "a saved filing gains no figure from a minus that wasn't read, until it's e
   draft.paste("{text}0")
   expect confirmed(draft) == ["Sales, thousands, 3 to Sep 2025", "EBIT, thousands, 3 to Sep 2025"]
 }
+
+test "a saved filing keeps the names and line items of rows that are now read whole" {
+  (wrapped, name) = each(
+    ("Net cash provided by\noperating activities", "operating activities"),
+    ("Effect of changes on\ncash", "cash"),
+    ("Cash at end of\n", "(no name)"),
+  )
+  between = each("", "$bn\tFY2024\n")
+  text = "$m\tQ3 2025\n{wrapped}\t5\n{wrapped}\t5\n{between}{wrapped}\t7"
+  rows: List<Row> = [
+    Row { name, cells: ["5"], metric: none },
+    Row { name, cells: ["5"], metric: metrics.guess("EBIT") },
+    Row { name, cells: ["7"], metric: metrics.guess("Sales") },
+  ]
+  var draft = reopened(text, rows)
+  expect draft.finished().1.rows() == rows
+  for mended in ["{text}1", "{text}12"] {
+    draft.paste(mended)
+    expect draft.filing.rows().map(row => (row.name, row.metric))
+      == rows.map(row => (row.name, row.metric))
+    expect confirmed(draft)
+      == ["{name}, thousands, 3 to Sep 2025", "{name}, thousands, 3 to Sep 2025"]
+  }
+}
