@@ -1,9 +1,15 @@
 // A number that subtracts across a restatement takes all of it, and so it needs a caution.
-import ../rules/helpers { item }
+import ../paste/numbers { Notation }
+import ../rules/helpers { item, month }
+import ../rules/metrics
+import ../rules/periods { Period }
+import ./comparison { Cell, Options, Span }
+import ./filings { Column, Filing, Row, Table }
 import ./formula_cases { define }
-import ./saving { numbers, saved }
+import ./saving { saved }
+import ./workspace { Company, Profile }
 
-fn revenue(pastes: [Text]) -> List<Text> { numbers(saved(pastes), "Revenue") }
+fn revenue(pastes: [Text]) -> List<Text> { saving.numbers(saved(pastes), "Revenue") }
 
 test "a quarter keeps its caution though the older filing restated something too" {
   pastes: List<Text> = [
@@ -37,7 +43,7 @@ test "nor does it bring growth a caution" {
   ]
   var work = saved(pastes)
   _ = define(edit work, "Growth", :growth(item("Revenue")))
-  expect numbers(work, "Growth")
+  expect saving.numbers(work, "Growth")
     == ["Jan–Mar 2025: -50 derived, caution", "Jan–Mar 2026: 20 derived"]
 }
 
@@ -74,7 +80,7 @@ test "a restatement that's printed again beside its original isn't another" {
     "$m\tFY2025\t{both}\n{name}\t550\t400\t380",
   ])
   _ = define(edit work, "Growth", :growth(item(name)))
-  expect numbers(work, "Growth").last()?.ends_with("Dec 2025: 10 derived") == true
+  expect saving.numbers(work, "Growth").last()?.ends_with("Dec 2025: 10 derived") == true
 }
 
 test "nor does that make its filing one that a restatement rolls through" {
@@ -85,4 +91,99 @@ test "nor does that make its filing one that a restatement rolls through" {
     "$m\t9M 2025\t{both}\nRevenue\t300\t100\t80",
     "$m\tFY2025\tFY2023\nRevenue\t320\t350",
   ]).has("Oct–Dec 2025: 20 derived, caution")
+}
+
+// A figure for some quarters of 2025 or 2026. Few amounts are used, so that many are printed again.
+type Quarter = Int where 1 <= it <= 4
+data Printed { is_later_year: Bool, last: Quarter, count: Quarter, change: u8 }
+type Report = List<Printed> where 1 <= it.size <= 3
+type Reports = List<Report> where 2 <= it.size <= 6
+
+fn Printed.end(self) -> Int {
+  @last * 3 + if @is_later_year { 12 } else { 0 }
+}
+
+fn Printed.months(self) -> Int { min(@count, @last) * 3 }
+fn Printed.amount(self) -> Int { @months() * 100 - Int(@change % 3) * 20 }
+
+fn once_each(report: [Printed]) -> List<Printed> {
+  Map.of(report, it => ((it.end(), it.months()), it)).values()
+}
+
+fn filing_of(id: Int, report: [Printed]) -> Filing {
+  columns = report.map(it => Column { end: month(it.end()), months: it.months() })
+  row = Row {
+    name: "Sales",
+    cells: report.map(it => "{it.amount()}"),
+    metric: metrics.guess("Sales"),
+  }
+
+  tables: List<Table> = [Table { scale: :millions, columns, rows: [row] }]
+  Filing { id, title: "F{id}", pasted: "", notation: Notation {}, tables }
+}
+
+fn filings_of(reports: [List<Printed>]) -> List<Filing> {
+  List.filled_by(reports.size, at => filing_of(at, reports[at]))
+}
+
+// The eight quarters, or the trailing years that end with them. `filings` are oldest first.
+fn cells_of(filings: [Filing], span: Span = :quarter) -> List<Cell> {
+  company = Company { id: 1, profile: Profile {}, filings: filings.reversed() }
+  columns = comparison.columns_of(List.filled_by(8, at => month(at * 3 + 3)))
+  comparison.line(company, metrics.standard[0], columns, Options { span }).cells
+}
+
+// The last of these reports that has the year to date at this end, and its amount there.
+fn last_printing(reports: [List<Printed>], end: Int) -> (Int, Int)? {
+  at = try reports.find_last_where(report => report.any(it => it.end() == end))
+  (at, (try reports[at].first_where(it => it.end() == end)).amount())
+}
+
+// For each figure that this report changes, the one that printed it last.
+fn changed_by(reports: [List<Printed>], at: Int) -> List<Int> {
+  reports[at].filter_map(it => {
+    (printed_in, amount) = try last_printing(reports[..at], it.end())
+    if amount == it.amount() { none } else { printed_in }
+  })
+}
+
+test "a quarter of the year to date has a caution just when the rule gives it one" (
+  drawn: Reports,
+) {
+  reports = drawn.map(report => once_each(report.map(it => Printed { ..it, count: 4 })))
+  for index, cell in cells_of(filings_of(reports)) {
+    if index % 4 == 0 { continue }
+    (a, _) = last_printing(reports, index * 3) else continue
+    (b, _) = last_printing(reports, index * 3 + 3) else continue
+    older = min(a, b)
+    between =
+      List.filled_by((a - b).abs(), at => older + 1 + at).flat_map(at => changed_by(reports, at))
+    has_rolled = not changed_by(reports, older).is_empty() and between.all(at => at < older)
+    expect cell.has_caution() == (not between.is_empty() and not has_rolled)
+  }
+}
+
+fn cited(cell: Cell) -> List<Text> { cell.sources().map(it => "{it.filing}, {it.column}") }
+
+fn is_mixed(cell: Cell) -> Bool {
+  cell.notes.any(note => note.text.contains("different bases"))
+}
+
+test "whatever is printed again unchanged, a number from other figures keeps its caution" (
+  drawn: Reports,
+) {
+  reports = drawn.map(report => once_each(report))
+  filings = filings_of(reports)
+  series =
+    Company { id: 1, profile: Profile {}, filings: filings.reversed() }.series(metrics.standard[0])
+  span = each(Span.quarter, Span.trailing_year)
+  before = cells_of(filings, span: span)
+  for again in reports.flatten() {
+    in_use = series.value(Period.ending(month(again.end()), again.months()), false)
+    if in_use?.amount != i128(again.amount()) * 100_000_000 { continue }
+    for at, after in cells_of(filings + [filing_of(9, [again])], span: span) {
+      expect after.outcome().quantity() == before[at].outcome().quantity()
+      if cited(after) == cited(before[at]) { expect is_mixed(after) == is_mixed(before[at]) }
+    }
+  }
 }
