@@ -15,6 +15,15 @@ pub data Source {
   precision: Precision,
 }
 
+// The place among its company's filings of the one that has this `recency`. Each has two, so that
+// an original can count as a little older than the restatement that's printed with it.
+pub fn rank_of(recency: Int) -> Int { recency / 2 }
+
+// Whether these are an original and its restatement in one filing, given that their dates agree.
+pub fn Source.is_original_of(self, other: Source) -> Bool {
+  @recency < other.recency and rank_of(@recency) == rank_of(other.recency)
+}
+
 pub type Precision = Amount where it >= 1
 
 pub data Figure { period: Period, amount: Amount, source: Source }

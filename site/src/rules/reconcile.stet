@@ -4,6 +4,7 @@ import ./amounts { Amount, magnitude }
 import ./figures { Figure, Term }
 import ./ledger { History, Ledger }
 import ./periods { Period }
+import ./restatements { Restatement }
 
 pub table Reason | label: Str {
   restated       | "Restated"
@@ -38,6 +39,7 @@ pub type Flows {
   pub readonly reported: List<Figure>,
   pub readonly ledger: Ledger,
   pub readonly set_aside: List<SetAside>,
+  restatements: List<Restatement> = [],
 }
   claim every figure in @ledger.figures { is_current(figure, @reported) }
   // No figure is lost. One that's current is either used or on record.
@@ -88,6 +90,15 @@ pub spec fn is_current(figure: Figure, reported: [Figure]) -> Bool {
 }
 
 pub fn Flows.new(take reported: List<Figure>) -> Flows {
+  claim result.reported == reported
+
+  var flows = reconciled(reported)
+  flows.restatements = restatements.find_all(flows.reported, flows.set_aside)
+  flows
+}
+
+// Settles which figures are used, without looking for when each restatement came.
+pub fn reconciled(take reported: List<Figure>) -> Flows {
   claim result.reported == reported
 
   var set_aside = List<SetAside>()
@@ -276,46 +287,9 @@ fn offer(edit ledger: Ledger, figure: Figure) -> SetAside? {
 }
 
 // The `recency` of each filing that restated something in this line item.
-pub fn Flows.restating_filings(self) -> List<Int> {
-  @set_aside
-    .filter(entry => entry.reason() == :restated)
-    .filter_map(entry => entry.instead.map(term => term.figure.source.recency).max())
-}
+pub fn Flows.restating_filings(self) -> List<Int> { @restatements.map(it => it.recency) }
 
-// Finds two overlapping figures in a sum, of which only the newer can reflect a restatement. Taking
-// one from the other puts the whole restatement into what's left. Returns the newer one first.
+// The figures of a sum that are on either side of a restatement, with the newer one first.
 pub fn Flows.mixed_bases(self, terms: [Term]) -> (Figure, Figure)? {
-  // A caution always names two overlapping figures of the sum, with a restatement between them.
-  claim if result is some((newer, older)) {
-    (any term in terms { term.figure == newer })
-      and (any term in terms { term.figure == older })
-      and newer.period.from < older.period.to
-      and older.period.from < newer.period.to
-      and any at in @restating_filings() { older.source.recency < at <= newer.source.recency }
-  }
-
-  restating = @restating_filings()
-  used = terms.map(term => term.figure)
-  for older in used {
-    for newer in used {
-      is_across = restating.any(at => older.source.recency < at <= newer.source.recency)
-      if not is_across or not newer.period.overlaps(older.period) { continue }
-
-      // A restatement rolls through a year of filings, so two that both restate usually agree.
-      if not restating.has(older.source.recency) or @was_restated_since(newer, older) {
-        return (newer, older)
-      }
-    }
-  }
-
-  none
-}
-
-// Whether `newer` replaced a figure that's no older than `older`.
-fn Flows.was_restated_since(self, newer: Figure, older: Figure) -> Bool {
-  @set_aside.any(
-    entry => entry.figure.period == newer.period
-      and entry.figure.source.recency >= older.source.recency
-      and entry.reason() == :restated
-  )
+  restatements.mixed_bases(@restatements, terms)
 }

@@ -163,8 +163,6 @@ test "a quarter of the year to date has a caution just when the rule gives it on
   }
 }
 
-fn cited(cell: Cell) -> List<Text> { cell.sources().map(it => "{it.filing}, {it.column}") }
-
 fn is_mixed(cell: Cell) -> Bool {
   cell.notes.any(note => note.text.contains("different bases"))
 }
@@ -183,7 +181,9 @@ test "whatever is printed again unchanged, a number from other figures keeps its
     if in_use?.amount != i128(again.amount()) * 100_000_000 { continue }
     for at, after in cells_of(filings + [filing_of(9, [again])], span: span) {
       expect after.outcome().quantity() == before[at].outcome().quantity()
-      if cited(after) == cited(before[at]) { expect is_mixed(after) == is_mixed(before[at]) }
+      if after.sources().all(it => it.filing != "F9") {
+        expect is_mixed(after) == is_mixed(before[at])
+      }
     }
   }
 }

@@ -3,13 +3,13 @@ import time
 
 import ../rules/amounts { Amount, Scale, exact }
 import ../rules/calculations { Calculation }
-import ../rules/figures { Balance }
+import ../rules/figures { Balance, rank_of }
 import ../rules/metrics { Metric }
 import ../rules/periods { Period }
-import ../rules/reconcile { Flows, Reason, SetAside }
+import ../rules/reconcile { Reason, SetAside }
+import ../rules/restatements
 import ../rules/sheets { Sheet }
 import ../rules/values { Series, Value }
-import ./filings { rank_of }
 import ./working
 
 // For a balance, `period` is the month that ends at its date.
@@ -53,7 +53,7 @@ fn of_flow(entry: SetAside, year_end: time.Month) -> Change {
 fn of_balance(balance: Balance, all: [Balance]) -> Change? {
   latest = try values.latest_at(all, balance.at)
   if latest.amount == balance.amount { return none }
-  is_rounding = are_within_rounding(latest, balance)
+  is_rounding = restatements.are_within_rounding(latest, balance)
   is_later = latest.source.recency > balance.source.recency
   Change {
     period: Period.ending(balance.at, 1),
@@ -64,10 +64,6 @@ fn of_balance(balance: Balance, all: [Balance]) -> Change? {
     now: latest.amount,
     now_in: [latest.source.filing],
   }
-}
-
-fn are_within_rounding(a: Balance, b: Balance) -> Bool {
-  reconcile.is_rounding(a.amount - b.amount, a.source.precision + b.source.precision)
 }
 
 pub fn Change.text(self, scale: Scale) -> Text {
@@ -168,23 +164,9 @@ fn growth_caution(
 // The rank of each filing that restated the line item.
 pub fn restating_ranks(series: Series) -> List<Int> {
   recencies = match series {
-    :flows(flows) => restating_flows(flows)
-    :balances(balances) => balances.filter_map(was => first_to_restate(was, balances))
+    :flows(flows) => flows.restating_filings()
+    :balances(balances) => restatements.among_balances(balances)
   }
 
   Set.of(recencies.map(rank_of)).keys()
-}
-
-// A later reprint can hide which filing first contradicted a figure, so each is judged as it came.
-fn restating_flows(flows: Flows) -> List<Int> {
-  last = flows.restating_filings().max() else return []
-  recencies = Set.of(flows.reported.map(it => it.source.recency).filter(at => at < last)).keys()
-  flows.restating_filings() + recencies.flat_map(
-    at => Flows(flows.reported.filter(it => it.source.recency <= at)).restating_filings()
-  )
-}
-
-fn first_to_restate(was: Balance, balances: [Balance]) -> Int? {
-  later = balances.filter(it => it.at == was.at and it.source.recency > was.source.recency)
-  try later.filter(it => not are_within_rounding(it, was)).map(it => it.source.recency).min()
 }

@@ -78,9 +78,6 @@ pub fn Filing.readings(self, metric: Metric, rank: Int) -> List<Reading> {
   found
 }
 
-// The rank of the filing that a source with this `recency` is in.
-pub fn rank_of(recency: Int) -> Int { recency / 2 }
-
 fn Filing.reading(self, index: Int, at: Int, metric: Metric, rank: Int) -> Reading? {
   claim match result {
     some(reading) => @is_cell(reading, @tables[index], at, metric, rank)
