@@ -42,3 +42,80 @@ test "a row's scale has to agree with the table's, or with the other rows' if th
   expect items_of(pasted("\tFY2025\nRevenue ($m)\t5\nStores (thousands)\t4")) == ["Revenue", "-"]
   expect items_of(pasted("\tFY2025\nRevenue ($m)\t5\nTotal debt ($bn)\t4")) == ["-", "-"]
 }
+
+// Each has a row's name, its line item, and the remarks that leave just that item alone.
+const rows: List<(Text, Text, List<Text>)> = [
+  ("Net sales", "Revenue", ["turnover", "total revenue"]),
+  ("Operating profit", "Operating income", ["EBIT", "“EBIT”", "loss"]),
+  ("Net income", "Net income", ["Loss", "net earnings"]),
+  ("Net cash from operating activities", "Operating cash flow", ["used in", "used for"]),
+  ("Cash", "Cash", ["end of year", "at the end of the period", "period-end", "closing balance"]),
+  ("Total equity", "Equity", ["deficit", "end of quarter", "shareholders’ equity"]),
+]
+
+const harmless: List<Text> = [
+  "1", "12", "a", "ii", "*", "1,2", "¹", "Note 4", "notes 3 and 12", "see note 5.1", "Note 2(b)",
+  "unaudited", "GAAP", "U.S. GAAP", "IFRS", "$m", "in millions", "USD million", "m",
+]
+
+const harmful: List<Text> = [
+  "adjusted",
+  "non-GAAP",
+  "%",
+  "% of sales",
+  "beginning of year",
+  "opening",
+  "per share",
+  "x",
+  "2024",
+  "excl. leases",
+  "note 4 excl. leases",
+  "unaudited pro forma",
+  "gross profit",
+  "net of debt",
+  "continuing operations",
+  "$bn",
+  "$000",
+  "000",
+  "in thousands",
+  "k",
+  "€m",
+  "$",
+  "in dollars",
+  "$m per store",
+  "shares in millions",
+  "調整後",
+  "ajusté",
+]
+
+data Remark { at: u8, is_harmless: Bool, shares_brackets: Bool }
+type Remarks = List<Remark> where 1 <= it.size <= 3
+
+test "a row is guessed just when all that's in its brackets leaves its meaning alone" (
+  row: u8,
+  remarks: Remarks,
+  place: u8,
+) {
+  (name, item, own) = rows[row % rows.size]
+  var asides = List<Text>()
+  for remark in remarks {
+    choices = if remark.is_harmless { harmless + own } else { harmful }
+    words = choices[remark.at % choices.size]
+    if remark.shares_brackets and edit asides.last() is some(last) {
+      last += ", {words}"
+    } else {
+      asides.push(words)
+    }
+  }
+
+  var words = name.words().list().map(word => "{word}")
+  words.insert(1 + place % words.size, asides.map(it => "({it})").join(" "))
+  expect items_of(pasted("$m\tFY2025\n{words.join(" ")}\t500"))
+    == [if remarks.all(it => it.is_harmless) { item } else { "-" }]
+}
+
+test "what leaves a flow alone may not leave a balance, and the other way round" {
+  name =
+    each("Revenue (end of year)", "Cash (used in)", "Equity (loss)", "Revenue (EBIT)", "Debt (net)")
+  expect items_of(pasted("$m\tFY2025\n{name}\t500")) == ["-"]
+}
