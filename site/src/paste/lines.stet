@@ -64,7 +64,7 @@ fn with_plain_minus(pasted: Str) -> Text {
 fn read_run(run: [Text], separator: csv.Separator) -> List<Line> {
   if separator == '\t' and not run[0].has('\t') {
     plain = run.map(line => from_words(line))
-    item = plain.find_last_where(line => line is :row(row) and metrics.guess(row.name) is not none)
+    item = plain.find_last_where(line => line is :row(row) and metrics.looks_like_one(row.name))
     above = run[..item else 0].flat_map(line => clues.find_all(line))
     if above.any(clue => clue.year is not none) { return plain }
   }
@@ -223,7 +223,7 @@ fn has_figures(row: RawRow) -> Bool {
   figures = row.entries.filter(entry => numbers.is_entry(entry.text))
   if figures.is_empty() { return false }
   years = figures.filter_map(entry => clues.year_in(entry.text.cut_in(ascii_set("%*(")).0.trim()))
-  if years.size < figures.size or metrics.guess(row.name) is not none { return true }
+  if years.size < figures.size or metrics.looks_like_one(row.name) { return true }
   is_run = years.all(year => (year - years[0]).abs() < years.size)
   not (is_run or is_heading(row.name) or row.entries.any(entry => is_heading(entry.text)))
 }

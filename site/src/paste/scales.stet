@@ -14,6 +14,20 @@ pub fn for_money(pieces: [Text]) -> List<Scale> {
   Set.of(statements(pieces).flat_map(words => stated_in(words))).keys()
 }
 
+// The scale that a text gives, if it says nothing else, as "$m" and "in thousands of euros" do.
+pub fn alone_in(text: Str) -> Scale? {
+  words = words_of(text)
+  [scale] = words.filter_map(word => scale_named(word.text)) else return none
+  for at, word in words {
+    // As in "HK$" and "US dollars".
+    is_country = word.text.size <= 2 and text_at(words, at + 1) == "$" and not is_number(word.text)
+    is_filler = word.text is "$" | "in" | "of" | "amounts" | ","
+    if not is_country and not is_filler and scale_named(word.text) is none { return none }
+  }
+
+  scale
+}
+
 // Whether these speak of a scale that the page may not know, as "₹ crore" and "(in dollars)" do.
 pub fn hint_at_another(pieces: [Text]) -> Bool {
   for words in statements(pieces) {
@@ -290,7 +304,7 @@ fn is_number(word: Str) -> Bool {
 }
 
 fn is_money(word: Str) -> Bool {
-  word is "$" | "amounts" | "figures" | "income" | "earnings" or metrics.guess(word) is not none
+  word is "$" | "amounts" | "figures" | "income" | "earnings" or metrics.looks_like_one(word)
 }
 
 fn is_break(word: Str) -> Bool {

@@ -145,7 +145,7 @@ fn is_ended_title(cells: [Text]) -> Bool {
 fn loose_number_in(above: read RawRow?) -> Text? {
   row = try above
   [only] = row.entries else return none
-  if row.is_padded and metrics.guess(row.name) is none { only.text } else { none }
+  if row.is_padded and not metrics.looks_like_one(row.name) { only.text } else { none }
 }
 
 // A line with a date heads new columns, unless it's mostly about something else, as in "Senior

@@ -1,4 +1,5 @@
 // The line items that companies are compared on, and the row names that they go by.
+import ./asides
 
 // A flow is earned or spent over a period, and a balance stands at a date.
 pub type Kind = flow | balance
@@ -82,8 +83,25 @@ const known: List<(Metric, List<Text>)> = [
 
 pub const standard: List<Metric> = known.map(((metric, _)) => metric)
 
-pub fn guess(row_name: Str) -> Metric? {
-  plain = plain_name(row_name)
+// `own_scales` are what may stand in brackets to give the scale that the row's table has.
+pub fn guess(row_name: Str, own_scales: [Text] = []) -> Metric? {
+  parted = asides.part(row_name)
+  metric = try named(plain_name(parted.rest))
+  others = parted.asides
+    .filter(aside => not own_scales.has(aside))
+    .flat_map(aside => asides.remarks_in(aside))
+  if others.all(it => own_scales.has(it) or asides.leaves_alone(it, metric)) {
+    metric
+  } else {
+    none
+  }
+}
+
+// Whatever is in its brackets, such a name is a row's, and not a heading or a sentence.
+pub fn looks_like_one(row_name: Str) -> Bool { named(plain_name(row_name)) is not none }
+
+// `plain` is in lower case, and has no punctuation.
+pub fn named(plain: Str) -> Metric? {
   (metric, _) = try known.first_where(((_, names)) => names.has(plain.trim_prefix("total ")))
   metric
 }
@@ -110,10 +128,11 @@ pub fn offered(
   existing: [Metric],
   chosen: Metric?,
   is_formula: Bool,
+  own_scales: [Text] = [],
 ) -> List<Metric> {
   var choices: List<Metric> = existing
   if not is_formula
-      and guess(row_name) is none
+      and guess(row_name, own_scales: own_scales) is none
       and existing.all(metric => metric.name != row_name) {
     choices += Kind.all.map(kind => Metric { name: row_name, kind })
   }

@@ -20,6 +20,7 @@ pub view Mapping(
   edit sheet: Table,
   number: Int,
   are_repeated: [Bool],
+  own_scales: [Text],
   notation: Notation,
   year_end: time.Month,
 ) {
@@ -80,6 +81,7 @@ pub view Mapping(
             row_name={row.name}
             chosen={row.metric}
             known={@known}
+            own_scales={own_scales}
             on.choose={@sheet.map_row(listed.place, value)}
           />
         } else {
@@ -133,9 +135,9 @@ fn period_name(column: Column, year_end: time.Month) -> Text? {
   Period.ending(end, column.months else return month_text(end)).name(year_end)
 }
 
-view MetricChoice(row_name: Str, chosen: Metric?, known: [Metric], on.choose: Metric?) {
+view MetricChoice(row_name: Str, chosen: Metric?, known: [Metric], own_scales: [Text], on.choose: Metric?) {
   is_formula = saved.work.is_formula_name(row_name)
-  offered = metrics.offered(row_name, known, chosen, is_formula)
+  offered = metrics.offered(row_name, known, chosen, is_formula, own_scales: own_scales)
 
   <select
     class="metric"

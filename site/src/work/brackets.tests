@@ -80,8 +80,6 @@ const harmful: List<Text> = [
   "in thousands",
   "k",
   "€m",
-  "$",
-  "in dollars",
   "$m per store",
   "shares in millions",
   "調整後",
@@ -118,4 +116,9 @@ test "what leaves a flow alone may not leave a balance, and the other way round"
   name =
     each("Revenue (end of year)", "Cash (used in)", "Equity (loss)", "Revenue (EBIT)", "Debt (net)")
   expect items_of(pasted("$m\tFY2025\n{name}\t500")) == ["-"]
+}
+
+test "a currency is passed over only as part of a scale" {
+  (aside, item) = each(("$", "-"), ("in dollars", "-"), ("USD, in millions", "Revenue"))
+  expect items_of(pasted("$m\tFY2025\nRevenue ({aside})\t500")) == [item]
 }

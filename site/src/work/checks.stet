@@ -105,7 +105,7 @@ pub fn warnings(draft: Draft) -> List<Text> {
     )
   }
 
-  for (name, metric) in draft.remembered.missing_rows(filing.tables) {
+  for (name, metric) in draft.remembered.missing_rows(filing) {
     found.push(
       "{metric.name} was last taken from “{name}”, and that row wasn't found here. Check which row it should be."
     )

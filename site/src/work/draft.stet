@@ -139,9 +139,16 @@ fn Draft.guess_again(edit self, before: Draft) {
 }
 
 fn Draft.filled_tables(self) -> List<Table> {
-  var guesses = List.filled_by(@found.size, index => @guess_table(index))
-  @remembered.map_rows(edit guesses)
-  List.filled_by(guesses.size, index => @corrections.applied_to(@found, index, guesses[index]))
+  var guessed = Filing {
+    ..@filing,
+    tables: List.filled_by(@found.size, index => @guess_table(index)),
+  }
+
+  @remembered.map_rows(edit guessed)
+  List.filled_by(
+    @found.size,
+    index => @corrections.applied_to(@found, index, guessed.tables[index]),
+  )
 }
 
 // A filing may have been saved by a version that split its text into other tables than are found

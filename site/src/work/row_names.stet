@@ -1,5 +1,8 @@
 // Suggests each row's line item, from its name and from the company's other filings. A name may be
 // printed more than once, as "Inventories" is for a balance and for the change in it.
+import ../paste/scales
+import ../paste/tables { currency_in }
+import ../rules/asides
 import ../rules/metrics { Metric }
 import ./filings { Filing, Table }
 
@@ -43,7 +46,7 @@ fn holders_in(filings: [Filing]) -> Map<Metric, Holders> {
   var all = Map<Metric, Holders>()
   for filing in filings.reversed() {
     var guessed = copy filing, latest = Map<Metric, Holders>()
-    Remembered {}.map_rows(edit guessed.tables)
+    Remembered {}.map_rows(edit guessed)
     guesses = guessed.rows()
     for at, row in filing.rows() {
       edit holders = latest.get_or_insert(row.metric else continue, Holders {})
@@ -76,9 +79,9 @@ fn name_in(table: Table, text: Str) -> RowName {
 }
 
 // Gives each row the line item that it starts with, or none.
-pub fn Remembered.map_rows(self, edit tables: List<Table>) {
-  for index, suggestions in @suggestions(tables) {
-    edit rows = tables[index].rows
+pub fn Remembered.map_rows(self, edit filing: Filing) {
+  for index, suggestions in @suggestions(filing) {
+    edit rows = filing.tables[index].rows
     for edit row in rows { row.metric = none }
 
     // Of rows with as good a reason, the first wins, unless a total follows its parts.
@@ -95,12 +98,12 @@ pub fn Remembered.map_rows(self, edit tables: List<Table>) {
 
 fn is_total(row_name: Str) -> Bool { metrics.plain_name(row_name).starts_with("total ") }
 
-// The chosen rows that the page can't find in these tables, each with its line item. One is left
+// The chosen rows that the page can't find in a filing, each with its line item. One is left
 // out once the analyst has given that line item to a row herself.
-pub fn Remembered.missing_rows(self, tables: [Table]) -> List<(Text, Metric)> {
+pub fn Remembered.missing_rows(self, filing: Filing) -> List<(Text, Metric)> {
   var found = Set<Text>(), settled = Set<Metric>(), missing = Set<(Text, Metric)>()
-  for index, suggestions in @suggestions(tables) {
-    for at, row in tables[index].rows {
+  for index, suggestions in @suggestions(filing) {
+    for at, row in filing.tables[index].rows {
       if suggestions[at] is not none { found.add(row.name) }
       if row.metric is some(metric) and suggestions[at]?.metric != metric { settled.add(metric) }
     }
@@ -115,23 +118,52 @@ pub fn Remembered.missing_rows(self, tables: [Table]) -> List<(Text, Metric)> {
 }
 
 // For each row of each table.
-fn Remembered.suggestions(self, tables: [Table]) -> List<List<Suggestion?>> {
-  all = mappings_in(tables)
+fn Remembered.suggestions(self, filing: Filing) -> List<List<Suggestion?>> {
+  all = mappings_in(filing.tables)
   var seen = Map<RowName, Int>()
-  tables.map(table => table.rows.map(row => {
-    name = name_in(table, row.name)
-    nth = seen.get(name) else 0
-    seen[name] = nth + 1
-    if row.cells.all(cell => cell.has('%')) { return none }
-    @suggestion(name, nth, all[name].size)
-  }))
+  filing.tables.map(table => {
+    own_scales = own_scales_in(table, filing)
+    table.rows.map(row => {
+      name = name_in(table, row.name)
+      nth = seen.get(name) else 0
+      seen[name] = nth + 1
+      if row.cells.all(cell => cell.has('%')) { return none }
+      @suggestion(name, metrics.guess(row.name, own_scales: own_scales), nth, all[name].size)
+    })
+  })
 }
 
-// For the `nth` of the `count` rows that have this name.
-fn Remembered.suggestion(self, name: RowName, nth: Int, count: Int) -> Suggestion? {
+// What the rows say in brackets that only gives their table's scale. While the table has none, the
+// line items' scales have to agree with each other.
+pub fn own_scales_in(table: Table, filing: Filing) -> List<Text> {
+  stated = table.rows
+    .filter(row => row.name.has('('))
+    .map(row => asides.part(row.name))
+    .filter(name => metrics.looks_like_one(name.rest))
+    .flat_map(name => name.asides)
+    .flat_map(aside => [aside] + asides.remarks_in(aside))
+    .filter_map(text => (text, try scales.alone_in(text)))
+  (_, first) = stated.first() else return []
+  if table.scale is none and stated.any(((_, scale)) => scale != first) { return [] }
+  var headings = copy filing.pasted
+  for row in filing.rows() { headings = headings.replace(row.name, "") }
+  currency = currency_in(headings)
+  stated
+    .filter(((text, scale)) => scale == (table.scale else first) and may_be_in(text, currency))
+    .map(((text, _)) => text)
+}
+
+// A bare "$" may be any dollar.
+fn may_be_in(text: Str, currency: Text?) -> Bool {
+  (some(own), some(code)) = (currency_in(text), currency) else return true
+  own == code or (own == "USD" and code.ends_with("D") and not text.contains("US"))
+}
+
+// For the `nth` of the `count` rows that have this name. `usual` is the guess for that name.
+fn Remembered.suggestion(self, name: RowName, usual: Metric?, nth: Int, count: Int) -> Suggestion? {
   // A table may look dated only because its lengths have still to be given.
   items = @mappings.get(name) else @mappings.get(RowName { ..name, is_dated: false }) else []
-  metric = try line_item(items, metrics.guess(name.text), nth, count)
+  metric = try line_item(items, usual, nth, count)
   holders = @holders.get(metric) else Holders {}
   reason: Reason = match items.has(metric) {
     false => :guessed
@@ -148,7 +180,7 @@ fn Remembered.suggestion(self, name: RowName, nth: Int, count: Int) -> Suggestio
   if is_allowed { Suggestion { metric, reason } } else { none }
 }
 
-// `items` are those that the rows of its name had, and `usual` is the guess for that name.
+// `items` are those that the rows of its name had.
 fn line_item(items: [Metric?], usual: Metric?, nth: Int, count: Int) -> Metric? {
   if items.is_empty() { return usual }
   if items.size == count { return items[nth] }
