@@ -33,24 +33,23 @@ fn overlapping(reported: [Figure]) -> List<List<Figure>> {
   groups
 }
 
-// Judges each filing by what had been printed up to then.
+// Judges each filing by the figures that still stood when it came. So a figure gives way only once.
 fn as_they_came(reported: [Figure]) -> List<Restatement> {
-  var shown = List<Figure>(), earlier = List<Ledger>()
-  var gone = Set<Figure>(), found = List<Restatement>()
+  var standing = List<Figure>(), earlier = List<Ledger>(), found = List<Restatement>()
   for recency in Set.of(reported.map(figure => figure.source.recency)).keys().sorted() {
-    for figure in reported.filter(it => it.source.recency == recency) {
-      // An original beside its restatement only recalls what an earlier filing gave.
-      is_recalled =
-        reported.any(it => it.period == figure.period and figure.source.is_original_of(it.source))
-          and earlier.any(known => known.amount(figure.period) == figure.amount)
-      if not is_recalled { shown.push(figure) }
-    }
+    // An original beside its restatement may only recall what an earlier filing gave.
+    printed = reported.filter(figure => figure.source.recency == recency and not (
+      reported.any(it => it.period == figure.period and figure.source.is_original_of(it.source))
+        and earlier.any(known => known.amount(figure.period) == figure.amount)
+    ))
 
-    so_far = reconcile.reconciled(copy shown)
+    so_far = reconcile.reconciled(standing + printed)
+    standing.retain(figure => printed.all(it => it.period != figure.period))
+    standing += printed
     for entry in so_far.set_aside {
       reason = entry.reason()
-      is_new = reason != :rounding and gone.add(entry.figure)
-      if is_new and reason == :restated { found.push(Restatement { recency, figure: entry.figure }) }
+      if reason == :restated { found.push(Restatement { recency, figure: entry.figure }) }
+      if reason != :rounding { standing.retain(figure => figure != entry.figure) }
     }
 
     earlier.push(so_far.ledger)
