@@ -7,6 +7,7 @@ import ./clues
 import ./ended
 import ./marks
 import ./numbers
+import ./quotes
 import ./titles
 
 // `position` is the entry's place among its line's cells.
@@ -21,8 +22,8 @@ pub type Line = row(RawRow) | words(List<Text>) | years(RawRow, List<Text>) | bl
 
 // Tries each way that cells may be separated, and keeps the one that finds the most rows.
 pub fn read(pasted: Str) -> List<Line> {
-  text = pasted.replace("\u{a0}", " ").replace("\u{202f}", "").replace("\u{200b}", "")
-  all = mended(with_plain_minus(text).lines())
+  text = pasted.trim_prefix("\u{feff}").replace("\u{a0}", " ").replace("\u{202f}", "").replace("\u{200b}", "")
+  all = mended(with_plain_minus(quotes.with_whole_cells(text)).lines())
   filled = all.filter(line => not line.is_blank())
   var attempts = List<List<Line>>()
   for separator in separators {
@@ -99,15 +100,18 @@ fn is_broken_date(above: Str, line: Str) -> Bool {
     and words.count(word => clues.year_in(word) is not none) == 1
 }
 
-const separators: List<csv.Separator> = ['\t', '|', ';', ',']
+pub const separators: List<csv.Separator> = ['\t', '|', ';', ',']
 
-fn cells_of(line: Str, separator: csv.Separator) -> List<Text> {
-  if separator == ',' and is_first_comma_in_number(line) { return [line] }
+pub fn cells_of(line: Str, separator: csv.Separator) -> List<Text> {
+  is_quoted = line.starts_with("\"") and line.contains("\",")
+  if separator == ',' and not is_quoted and is_first_comma_in_number(line) { return [line] }
 
   // Markdown has a bar before the first cell too.
   inner = if separator == '|' and line.ends_with("|") { line.trim_prefix("|") } else { line }
-  rows = csv.rows(inner, separator) catch _ {
-    // A stray quote isn't CSV's, and so is part of its cell.
+
+  // A stray quote isn't CSV's, and so is part of its cell.
+  lenient = csv.Leniency { quotes: :allow_stray, trim_around_quotes: true }
+  rows = csv.rows(csv.repair(inner, separator, leniency: lenient), separator) catch _ {
     return inner.split_text("{Char(separator)}").map(cell => "{unicode.trim(cell)}")
   }
 
@@ -121,7 +125,7 @@ fn is_first_comma_in_number(line: Str) -> Bool {
   numbers.is_entry("{last_word},{after.words().list().first() else ""}")
 }
 
-fn from_cells(cells: [Text]) -> Line {
+pub fn from_cells(cells: [Text]) -> Line {
   name_at = cells.find_where(cell => not cell.is_empty()) else return :words(cells)
   has_name = not numbers.is_entry(cells[name_at]) and not is_padding(cells[name_at])
   row = RawRow {
@@ -134,7 +138,7 @@ fn from_cells(cells: [Text]) -> Line {
 }
 
 // In text from a PDF, the figures are the words at the end of the line.
-fn from_words(line: Str) -> Line {
+pub fn from_words(line: Str) -> Line {
   // A line with tabs has cells, in which a space may be part of a number.
   if line.has('\t') { return :words([line.trim()]) }
   words = line.words().list().map(word => "{word}")

@@ -257,7 +257,7 @@ const currency_codes: List<Text> = [
 ]
 
 pub fn currency_in(pasted: Str) -> Text? {
-  words = pasted.replace("RMB", "CNY").split_in(ascii_set(" \t\r\n(),.;:|'"))
+  words = pasted.replace("RMB", "CNY").split_in(ascii_set(" \t\r\n(),.;:|'\""))
   for code in currency_codes {
     // As in "MSEK" and "TEUR".
     if ["", "M", "T", "K"].any(scale => words.has("{scale}{code}")) { return code }

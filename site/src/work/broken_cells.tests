@@ -26,6 +26,17 @@ test "so is a length above its date" {
   expect pasted(text).profile.year_end == 12
 }
 
+test "a quoted cell is one cell beside spaces or a stray mark, and at the start of a file" {
+  text = each(
+    "$m, \"Q3\n2025\", \"Q3\n2024\" \n\"Net \n\nsales\", \"1,500\", 400",
+    "\u{feff}\"In\nmillions\",Q3 2025,Q3 2024\n\"Net\rsales\",\"1,500\",400",
+    "$m,Q3 2025,Q3 2024\n\"Net\nsales\",\"1,500\",12\" pipes",
+  )
+  row = pasted(text).filing.rows()[0]
+  expect (row.name, row.cells[0]) == ("Net sales", "1,500")
+  expect columns_of(text) == ["Jul–Sep 2025", "Jul–Sep 2024"]
+}
+
 test "a stray quote mark swallows no rows" {
   text = each(
     "\"Sales\t500\t400\nEBIT\t50\t40\nCash\t5\t4",

@@ -52,10 +52,10 @@ pub fn Corrections.keep_rows(edit self, found: [PastedTable], index: Int, saved:
   for at, row in saved { made.push(:row(row_key(saved, at), row.metric)) }
 }
 
-// An earlier version may have saved only the last line of a row's name.
+// An earlier version may have saved only the last line of a row's name, with any quote marks.
 pub fn was_saved_as(read_now: PastedRow, saved: Row) -> Bool {
   read_now.cells.join("") == saved.cells.join("")
-    and (saved.name == tables.no_name or read_now.name.ends_with(saved.name))
+    and (saved.name == tables.no_name or read_now.name.replace("\"", "").ends_with(saved.name.replace("\"", "").trim()))
 }
 
 fn differences(filled: Table, confirmed: Table) -> List<Correction> {

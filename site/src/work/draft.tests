@@ -87,6 +87,7 @@ test "a saved filing keeps its scale and periods, however its text is read now" 
     "$m\tLTM 2025",
     "$m\tPro forma Q3 2025",
     "$m\t04/05/2025",
+    "$m\t\"Q1\n2024\"",
     "Q1 2026 results\n$m\tDec 31",
     "Quarter ended\nYear ended\n$m\t30.09.2025",
     "$m\tDecember 29, 2024 to March 29, 2025",
@@ -186,6 +187,7 @@ test "a saved filing gains no figure from a minus that wasn't read, until it's e
 test "a saved filing keeps the names and line items of rows that are now read whole" {
   (wrapped, name) = each(
     ("Net cash provided by\noperating activities", "operating activities"),
+    ("\"Net cash provided by\noperating activities\"", "operating activities\""),
     ("Effect of changes on\ncash", "cash"),
     ("Cash at end of\n", "(no name)"),
   )

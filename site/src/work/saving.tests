@@ -39,5 +39,7 @@ pub fn items_of(draft: Draft) -> List<Text> {
 pub fn numbers(work: Workspace, name: Str) -> List<Text> {
   exports.everything(work, Options {})
     .filter(row => row[1] == name and row[5] != "")
-    .map(row => "{row[7]}: {row[5]} {row[6]}{if row[10].contains("Caution") { ", caution" } else { "" }}")
+    .map(
+      row => "{row[7]}: {row[5]} {row[6]}{if row[10].contains("Caution") { ", caution" } else { "" }}"
+    )
 }
