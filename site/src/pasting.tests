@@ -172,3 +172,46 @@ test "a filing isn't saved into a company that another tab made after an undo" {
   expect first.texts(css(".company strong"))[3..] == ["Zenith", "Acme"]
   expect row(first, 3).ends_with("70.0 R, —") and row(first, 4).ends_with("—, 6.0 R")
 }
+
+test "a chosen row that's missing is named, and the filing can still be saved" {
+  set_time_limit(120s)
+  warning = "Net income was last taken from “Attributable to owners”, and that row wasn't found here. Check which row it should be."
+  tab = pasted("$m\t9M 2025\nProfit for the period\t150\nAttributable to owners\t120")
+  tab.type("Line item for Attributable to owners", "Net income")
+  tab.click("Confirm and save")
+  tab.click("Paste a filing")
+  tab.paste(
+    "Pasted tables",
+    "$m\tFY2025\nRevenue\t900\nProfit for the year\t200\nOwners of the parent\t160",
+  )
+  tab.type("Company", "Acme")
+  expect tab.is_visible(warning) and not tab.is_disabled("Confirm and save")
+  expect tab.value("Line item for Profit for the year") == ""
+  tab.type("Line item for Owners of the parent", "Net income")
+  expect not tab.is_visible(warning)
+  tab.click("Confirm and save")
+  tab.click("Net income")
+  expect tab.is_visible("Acme, Oct–Dec 2025: 40.0, derived")
+}
+
+test "a row that its brackets leave unmapped is offered as a line item of its own" {
+  tab = pasted("$m\tFY2025\nRevenue ($m)\t500\nEBIT (adjusted)\t90\nTotal debt ($bn)\t1.2")
+  expect tab.texts(css("option")).filter(it => it.ends_with("(new flow)"))
+    == ["EBIT (adjusted) (new flow)", "Total debt ($bn) (new flow)"]
+  tab.type("Line item for EBIT (adjusted)", "EBIT (adjusted) (new flow)")
+  tab.click("Confirm and save")
+  tab.click("EBIT (adjusted)")
+  tab.click("Trailing 12 months")
+  expect tab.is_visible("Acme, Jan–Dec 2025: 90.0, reported")
+}
+
+test "a CSV file's cells may have line breaks" {
+  tab = pasted("")
+  text = "$m,\"Q3\n2025\",\"Q3\n2024\"\r\nRevenue,500,400\r\n\"Net cash provided by\noperating activities\",70,60\r\n"
+  tab.add_file("results.csv", "text/csv", text.bytes)
+  tab.type(css("input[type=file]"), "results.csv")
+  expect tab.texts(css(".head strong")) == ["Q3 FY25", "Q3 FY24"]
+  tab.click("Confirm and save")
+  tab.click("Operating cash flow")
+  expect tab.is_visible("Acme, Jul–Sep 2025: 70.0, reported")
+}
