@@ -6,12 +6,14 @@ import ./lines
 
 // Puts each quoted cell on one line, with a space for each break.
 pub fn with_whole_cells(pasted: Str) -> Text {
+  if not pasted.has('"') { return pasted }
+  in_use = lines.separators.filter(it => separates_cells(it, pasted))
   var whole = "", from = 0
   while pasted.bytes[from..].find('"') is some(offset) {
     open = from + offset
     whole.add(pasted[from..open])
     close = closing_mark(pasted, open)
-    if close is some(at) and joined(pasted, open, at, whole) is some(cell) {
+    if close is some(at) and joined(pasted, open, at, whole, in_use) is some(cell) {
       whole.add(cell)
       from = at + 1
     } else {
@@ -43,14 +45,13 @@ fn is_edge(byte: u8?) -> Bool { byte is none | some('\n' | '\r') or separator_of
 fn separator_of(byte: u8?) -> csv.Separator? { try lines.separators.first_where(it => it == byte) }
 
 // The cell between these marks, unless they're stray. `above` has the text before it, joined.
-fn joined(pasted: Str, open: Int, close: Int, above: Str) -> Text? {
+fn joined(pasted: Str, open: Int, close: Int, above: Str, in_use: [csv.Separator]) -> Text? {
   pieces = pasted[open + 1..close].split_in(ascii_set("\r\n"))
   if pieces.size == 1 { return pasted[open..=close] }
   rest = past(pasted, close)
   (before, after) = (separator_of(up_to(pasted, open).bytes.last()), separator_of(rest.get(0)))
   if before is not none and after is not none and before != after { return none }
-  beside = before else after
-  separator = if beside is some(it) and separates_cells(it, pasted) { beside } else { none }
+  separator: csv.Separator? = in_use.first_where(it => it == (before else after))
   if pieces.any(piece => hides_row(piece, separator)) { return none }
 
   // A ditto mark may end one row and start the next.
@@ -66,7 +67,7 @@ fn joined(pasted: Str, open: Int, close: Int, above: Str) -> Text? {
 
 // In prose, a comma may be beside a quote mark too, but then a space or a new line follows it.
 fn separates_cells(separator: csv.Separator, pasted: Str) -> Bool {
-  pasted.lines().any(
+  pasted.lines().filter(line => line.has(separator)).any(
     line => row_width(line, separator) is not none
       or line.split_text("\"{Char(separator)}")[1..].any(rest => (rest.get(0) else ' ') != ' ')
   )

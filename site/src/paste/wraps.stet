@@ -14,7 +14,7 @@ import ./titles
 pub fn start_of_name(line: [Text], row: RawRow, follows_headings: fn() -> Bool) -> Text? {
   [text] = line.filter(cell => not cell.is_empty()) else return none
   is_over_figures = (try line.find(text)) >= max(1, row.entries[0].position)
-  is_small = row.name.char_list().first() is some(first) and unicode.is_lower(first)
+  is_small = row.name.first_chars(1).char_list().any(first => unicode.is_lower(first))
   is_open = is_joining(text.words().list().last() else "")
   if not (is_small or is_open) or is_over_figures or text.ends_with(":") { return none }
   if not ended.lengths_in(text).is_empty() or not scales.for_money([text]).is_empty() {
