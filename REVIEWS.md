@@ -17,7 +17,8 @@ someone who checks it.
 
 ### Bugs, worst first
 
-1. **Spreadsheet headings that have a line break get another column's year, or lose their quarter.**
+1. *Mended on 2027-01-09.*
+   **Spreadsheet headings that have a line break get another column's year, or lose their quarter.**
    This is how a spreadsheet copies two cells that each have "Q3" above the year:
 
        $m→"Q3
@@ -41,7 +42,8 @@ someone who checks it.
    2024–May 2025. In plain text, such a note under "Nine months ended September 30," and its years
    moves both columns to May.
 
-3. **A fourth quarter that takes a whole restatement can lose its caution.** README.md promises one for
+3. *Mended on 2027-01-09.*
+   **A fourth quarter that takes a whole restatement can lose its caution.** README.md promises one for
    a restated year less an older nine months. Nothing on the confirming screen would show this. Save
    these as three filings of one company:
 
@@ -61,7 +63,8 @@ someone who checks it.
    2024 = 300; then FY2024 = 320 and H1 2024 = 160. Q4 2024 is 20, with a caution. Add H1 2025 = 170 and
    H1 2024 = 160, and Q4 2024 is the same 20 with none.
 
-4. **A row is mapped as if its words in brackets weren't there, even over the right row.**
+4. *Mended on 2027-01-09.*
+   **A row is mapped as if its words in brackets weren't there, even over the right row.**
 
        $m→FY2025→FY2024
        Cash and cash equivalents (beginning of year)→50→40
@@ -148,7 +151,8 @@ the save.** Bugs 3 and 10 can't be seen on the confirming screen.
 
 ### Bugs, worst first
 
-1. **A row that the analyst chose loses to one that the page guesses, so a quarter mixes two rows.** Save
+1. *Mended on 2027-01-09.*
+   **A row that the analyst chose loses to one that the page guesses, so a quarter mixes two rows.** Save
    the first of these with "Attributable to owners" as Net income, and then add the second:
 
        £m→9M 2025
@@ -162,7 +166,8 @@ the save.** Bugs 3 and 10 can't be seen on the confirming screen.
    README.md says that a company's row names are remembered, so Q4 is 160 − 120 = 40. The page gives that
    if both say "period". It maps "Profit for the year" instead, and exports **200 − 120 = 80, derived**.
 
-2. **The end of a row's name that wraps in a PDF is taken for the whole name.**
+2. *Mended on 2027-01-09.*
+   **The end of a row's name that wraps in a PDF is taken for the whole name.**
 
        $m 9M 2025 9M 2024
        Effect of exchange rate changes on
@@ -256,9 +261,10 @@ Two more are like the first review's bugs 2 and 4, so try them when those are me
 
 - Under "$m Three months ended June 30,", the plain "2025 2024 Inc/(Dec) %" exports 2024's figure for
   **Oct–Dec 2024**.
-- In a "$m" table, "Revenue ($bn)→1.2" is exported as **1.2 million**.
+- In a "$m" table, "Revenue ($bn)→1.2" is exported as **1.2 million**. *Mended on 2027-01-09.*
 
 The first review's bug 1 also happens through "Open a CSV file", where the save was enabled.
+*Mended on 2027-01-09.*
 
 ### For the owner to decide
 
