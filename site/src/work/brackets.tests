@@ -1,7 +1,7 @@
 // Words in brackets may make a row something other than the line item that it's named like.
 import ../rules/metrics { Metric }
 import ./guessed_titles { pasted }
-import ./saving { items_of, numbers, saved }
+import ./saving { items_of, next_draft, numbers, saved }
 
 test "a row isn't guessed as if its words in brackets weren't there" {
   text = """
@@ -41,6 +41,12 @@ test "a row's scale has to agree with the table's, or with the other rows' if th
     == ["Revenue", "-", "Operating income"]
   expect items_of(pasted("\tFY2025\nRevenue ($m)\t5\nStores (thousands)\t4")) == ["Revenue", "-"]
   expect items_of(pasted("\tFY2025\nRevenue ($m)\t5\nTotal debt ($bn)\t4")) == ["-", "-"]
+}
+
+test "a row that was guessed in a table of its own scale isn't remembered in another" {
+  work = saved(["$bn\tFY2024\nTotal debt ($bn)\t1.1"])
+  (scale, item) = each(("$bn", "Total debt"), ("$m", "-"))
+  expect items_of(next_draft(work, "{scale}\tFY2025\nTotal debt ($bn)\t1.2")) == [item]
 }
 
 // Each has a row's name, its line item, and the remarks that leave just that item alone.

@@ -77,6 +77,12 @@ test "an earlier choice is still remembered, but gives way to the latest" {
   expect items_of(draft) == ["Net income"] and checks.warnings(draft)[0].contains("“Owners”")
 }
 
+test "a choice beats a guess that was accepted in a newer filing, which lacked the chosen row" {
+  work = choosing(nine_months, 1, "Net income", earlier: ["£m\tFY2025\nProfit for the year\t200"])
+  expect items_of(next_draft(work, annual_report("Attributable to owners")))[..2]
+    == ["-", "Net income"]
+}
+
 test "a choice outlasts a filing without its line item, and ends when a usual row is chosen" {
   var work = choosing(nine_months, 1, "Net income")
   save(edit work, next_draft(work, "£m\tFY2025\nRevenue\t900"))
@@ -130,7 +136,7 @@ test "whatever a company prints next, no guess takes the place of its last rows"
     same = held.filter(name => [rows, last].all(it => it.count(row => row.name == name) == 1))
     for table in draft.filing.tables {
       if table.rows.any(row => same.has(row.name)) {
-        expect mapped_names(table.rows) is [only] and held.has(only)
+        expect mapped_names(table.rows) is [only] and (held + ever_chosen).has(only)
       }
     }
 

@@ -20,7 +20,7 @@ data Holders { last: List<Text> = [], chosen: List<Text> = [], ever_chosen: List
 pub type Remembered { mappings: Mappings = Map(), holders: Map<Metric, Holders> = Map() }
 
 // Why a row might get a line item, from the weakest reason to the strongest.
-type Reason = guessed | remembered | last | chosen
+type Reason = guessed | remembered | last | chosen_before | chosen
 
 data Suggestion { metric: Metric, reason: Reason }
 
@@ -168,15 +168,15 @@ fn Remembered.suggestion(self, name: RowName, usual: Metric?, nth: Int, count: I
   reason: Reason = match items.has(metric) {
     false => :guessed
     true if holders.chosen.has(name.text) => :chosen
+    true if holders.ever_chosen.has(name.text) => :chosen_before
     true if holders.last.has(name.text) => :last
     true => :remembered
   }
 
-  // While a chosen row has the line item, the page guesses no other, and doesn't go back to one
-  // that it guessed before.
-  is_allowed = holders.chosen.is_empty()
-    or (reason == :last and items.size == count)
-    or (reason != :guessed and holders.ever_chosen.has(name.text))
+  // Any other row is or was a guess, so it has to be one here too. While a chosen row has the line
+  // item, only the rows that were saved along with it may have it.
+  is_allowed = reason is :chosen | :chosen_before
+    or (usual == metric and (holders.chosen.is_empty() or (reason == :last and items.size == count)))
   if is_allowed { Suggestion { metric, reason } } else { none }
 }
 
