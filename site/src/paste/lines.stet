@@ -22,7 +22,10 @@ pub type Line = row(RawRow) | words(List<Text>) | years(RawRow, List<Text>) | bl
 
 // Tries each way that cells may be separated, and keeps the one that finds the most rows.
 pub fn read(pasted: Str) -> List<Line> {
-  text = pasted.trim_prefix("\u{feff}").replace("\u{a0}", " ").replace("\u{202f}", "").replace("\u{200b}", "")
+  text = pasted.trim_prefix("\u{feff}")
+    .replace("\u{a0}", " ")
+    .replace("\u{202f}", "")
+    .replace("\u{200b}", "")
   all = mended(with_plain_minus(quotes.with_whole_cells(text)).lines())
   filled = all.filter(line => not line.is_blank())
   var attempts = List<List<Line>>()

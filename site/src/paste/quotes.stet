@@ -31,7 +31,10 @@ fn closing_mark(pasted: Str, open: Int) -> Int? {
   var at = open + 1
   loop {
     at += try pasted.bytes[at..].find('"')
-    if pasted.get(at + 1) != '"' { return if is_edge(past(pasted, at).get(0)) { at } else { none } }
+    if pasted.get(at + 1) != '"' {
+      return if is_edge(past(pasted, at).get(0)) { at } else { none }
+    }
+
     at += 2
   }
 }
@@ -40,7 +43,9 @@ fn closing_mark(pasted: Str, open: Int) -> Int? {
 fn up_to(pasted: Str, mark: Int) -> Str { pasted[..mark].trim_end_chars(ascii_set(" ")) }
 fn past(pasted: Str, mark: Int) -> Str { pasted[mark + 1..].trim_start_chars(ascii_set(" ")) }
 
-fn is_edge(byte: u8?) -> Bool { byte is none | some('\n' | '\r') or separator_of(byte) is not none }
+fn is_edge(byte: u8?) -> Bool {
+  byte is none | some('\n' | '\r') or separator_of(byte) is not none
+}
 
 fn separator_of(byte: u8?) -> csv.Separator? { try lines.separators.first_where(it => it == byte) }
 
@@ -67,10 +72,12 @@ fn joined(pasted: Str, open: Int, close: Int, above: Str, in_use: [csv.Separator
 
 // In prose, a comma may be beside a quote mark too, but then a space or a new line follows it.
 fn separates_cells(separator: csv.Separator, pasted: Str) -> Bool {
-  pasted.lines().filter(line => line.has(separator)).any(
-    line => row_width(line, separator) is not none
-      or line.split_text("\"{Char(separator)}")[1..].any(rest => (rest.get(0) else ' ') != ' ')
-  )
+  pasted.lines()
+    .filter(line => line.has(separator))
+    .any(
+      line => row_width(line, separator) is not none
+        or line.split_text("\"{Char(separator)}")[1..].any(rest => (rest.get(0) else ' ') != ' ')
+    )
 }
 
 // Unless the marks stand among cells that have a `separator`, it could be any kind of row.

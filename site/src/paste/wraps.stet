@@ -41,7 +41,10 @@ fn is_joining(word: Str) -> Bool {
 // As "(Unaudited)", "EUR EUR", "Group Parent Group Parent" and a ruled line are.
 fn is_label(text: Str) -> Bool {
   words = clues.words_in(text)
-  if words.is_empty() { return not text.char_list().any(char => unicode.is_letter(char)) }
+  if words.is_empty() {
+    return not text.char_list().any(char => unicode.is_letter(char))
+  }
+
   words.all(
     word => scales.is_unit(word)
       or word is "unaudited" | "audited" | "actual" | "note" | "notes" | "shares" | "in"

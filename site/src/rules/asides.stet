@@ -60,11 +60,12 @@ fn is_footnote(word: Str) -> Bool {
 // As in "Note 4", "notes 3 and 12a" or "see note B1".
 fn is_reference(words: [Text]) -> Bool {
   rest = words[if words.first() == "see" { 1 } else { 0 }..]
-  rest is ["note" | "notes", _, ..] and rest[1..].all(
-    word => is_footnote(word)
-      or word == "and"
-      or (word.size <= 3 and word.bytes.any(byte => byte.is_digit()) and not word.has('%'))
-  )
+  rest is ["note" | "notes", _, ..]
+    and rest[1..].all(
+      word => is_footnote(word)
+        or word == "and"
+        or (word.size <= 3 and word.bytes.any(byte => byte.is_digit()) and not word.has('%'))
+    )
 }
 
 fn is_period_end(words: [Text]) -> Bool {

@@ -38,12 +38,14 @@ fn as_they_came(reported: [Figure]) -> List<Restatement> {
   var standing = List<Figure>(), earlier = List<Ledger>(), found = List<Restatement>()
   for recency in Set.of(reported.map(figure => figure.source.recency)).keys().sorted() {
     // An original beside its restatement may only recall what an earlier filing gave.
-    printed = reported.filter(figure => figure.source.recency == recency and not (
-      reported.any(it => it.period == figure.period and figure.source.is_original_of(it.source))
-        and earlier.any(known => known.amount(figure.period) == figure.amount)
-    ))
+    printed = reported.filter(
+      figure => figure.source.recency == recency
+        and not (reported.any(
+          it => it.period == figure.period and figure.source.is_original_of(it.source)
+        ) and earlier.any(known => known.amount(figure.period) == figure.amount))
+    )
 
-    so_far = reconcile.reconciled(standing + printed)
+    so_far = reconcile.reconciled((copy standing) + printed)
     standing.retain(figure => printed.all(it => it.period != figure.period))
     standing += printed
     for entry in so_far.set_aside {
@@ -102,7 +104,9 @@ pub fn mixed_bases(all: [Restatement], terms: [Term]) -> (Figure, Figure)? {
 // are on the same basis.
 fn changes_basis(all: [Restatement], older: Int, newer: Int) -> Bool {
   is_rolling = all.any(it => it.recency == older)
-  all.any(it => older < it.recency <= newer and not (is_rolling and it.figure.source.recency < older))
+  all.any(
+    it => older < it.recency <= newer and not (is_rolling and it.figure.source.recency < older)
+  )
 }
 
 // The `recency` of each filing that was the first to change a balance by more than rounding.
@@ -117,7 +121,9 @@ pub fn among_balances(reported: [Balance]) -> List<Int> {
 fn is_recalled(balance: Balance, reported: [Balance]) -> Bool {
   Balance { at, amount, source } = balance
   reported.any(it => it.at == at and source.is_original_of(it.source))
-    and reported.any(it => it.at == at and it.amount == amount and it.source.recency < source.recency)
+    and reported.any(
+      it => it.at == at and it.amount == amount and it.source.recency < source.recency
+    )
 }
 
 pub fn are_within_rounding(a: Balance, b: Balance) -> Bool {

@@ -179,7 +179,10 @@ view Confirming(edit draft: Draft) {
         sheet={edit @draft.filing.tables[index]}
         number={index + 1}
         are_repeated={@draft.filing.repeated_columns(index)}
-        own_scales={@draft.filing.tables.get(index).map(it => row_names.own_scales_in(it, @draft.filing)) else []}
+        own_scales={
+          @draft.filing.tables.get(index).map(it => row_names.own_scales_in(it, @draft.filing))
+            else []
+        }
         notation={@draft.filing.notation}
         year_end={@draft.profile.year_end}
       />

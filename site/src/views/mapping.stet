@@ -135,7 +135,13 @@ fn period_name(column: Column, year_end: time.Month) -> Text? {
   Period.ending(end, column.months else return month_text(end)).name(year_end)
 }
 
-view MetricChoice(row_name: Str, chosen: Metric?, known: [Metric], own_scales: [Text], on.choose: Metric?) {
+view MetricChoice(
+  row_name: Str,
+  chosen: Metric?,
+  known: [Metric],
+  own_scales: [Text],
+  on.choose: Metric?,
+) {
   is_formula = saved.work.is_formula_name(row_name)
   offered = metrics.offered(row_name, known, chosen, is_formula, own_scales: own_scales)
 

@@ -55,7 +55,8 @@ pub fn Corrections.keep_rows(edit self, found: [PastedTable], index: Int, saved:
 // An earlier version may have saved only the last line of a row's name, with any quote marks.
 pub fn was_saved_as(read_now: PastedRow, saved: Row) -> Bool {
   read_now.cells.join("") == saved.cells.join("")
-    and (saved.name == tables.no_name or read_now.name.replace("\"", "").ends_with(saved.name.replace("\"", "").trim()))
+    and (saved.name == tables.no_name
+      or read_now.name.replace("\"", "").ends_with(saved.name.replace("\"", "").trim()))
 }
 
 fn differences(filled: Table, confirmed: Table) -> List<Correction> {

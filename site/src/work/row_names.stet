@@ -176,7 +176,8 @@ fn Remembered.suggestion(self, name: RowName, usual: Metric?, nth: Int, count: I
   // Any other row is or was a guess, so it has to be one here too. While a chosen row has the line
   // item, only the rows that were saved along with it may have it.
   is_allowed = reason is :chosen | :chosen_before
-    or (usual == metric and (holders.chosen.is_empty() or (reason == :last and items.size == count)))
+    or (usual == metric
+      and (holders.chosen.is_empty() or (reason == :last and items.size == count)))
   if is_allowed { Suggestion { metric, reason } } else { none }
 }
 
