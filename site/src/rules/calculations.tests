@@ -1,4 +1,4 @@
-import ./helpers { balance, figure, item, span, sum_of }
+import ../helpers/builders { balance, figure, item, span, sum_of }
 import ./reconcile { Flows }
 
 // Revenue is known by the quarter, EBIT only for the first half, and Capex not at all.
@@ -61,5 +61,6 @@ test "a sum that's used many times is worked out once, and so cited once" {
 
   found = last_of(defined, span(0, 6))
   expect found.outcome == :number(:money(i128(260) * 2.pow(59)), :derived)
-  expect found.now.entries.size == 62 and found.sources() == [helpers.source(0), helpers.source(1)]
+  expect found.now.entries.size == 62
+    and found.sources() == [builders.source(0), builders.source(1)]
 }

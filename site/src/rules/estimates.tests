@@ -1,5 +1,5 @@
 import ./figures { Figure }
-import ./helpers { balance, figure, month, span }
+import ../helpers/builders { balance, figure, month, span }
 import ./reconcile { Flows }
 
 fn estimate(reported: List<Figure>, from: Int, to: Int) -> Amount? {

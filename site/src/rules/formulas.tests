@@ -1,4 +1,4 @@
-import ./helpers { item, sum_of }
+import ../helpers/builders { item, sum_of }
 
 fn refusal(edit formulas: Formulas, formula: Formula) -> Refusal? {
   before = copy formulas

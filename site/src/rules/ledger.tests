@@ -1,4 +1,4 @@
-import ./helpers { figure, span }
+import ../helpers/builders { figure, span }
 
 fn ledger_of(reported: [Figure]) -> Ledger {
   var ledger = Ledger()

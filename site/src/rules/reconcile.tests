@@ -1,4 +1,4 @@
-import ./helpers { figure, span }
+import ../helpers/builders { figure, span }
 
 fn changes(flows: Flows) -> List<(Amount, Amount, Reason)> {
   flows.set_aside.map(entry => (entry.figure.amount, entry.new_amount(), entry.reason()))

@@ -1,4 +1,4 @@
-import ./helpers { balance, figure, span }
+import ../helpers/builders { balance, figure, span }
 
 fn answer(series: Series, from: Int, to: Int, may_estimate: Bool = false) -> (Amount, Status)? {
   series.value(span(from, to), may_estimate).map(value => (value.amount, value.status()))
@@ -30,5 +30,5 @@ test "a balance is estimated from the nearest two, and cites both" {
     balance(3, 10, recency: 2),
   ])
   expect answer(cash, 3, 6, may_estimate: true) == (25, :estimated)
-  expect cash.value(span(3, 6), true)?.sources() == [helpers.source(2), helpers.source(1)]
+  expect cash.value(span(3, 6), true)?.sources() == [builders.source(2), builders.source(1)]
 }

@@ -1,7 +1,7 @@
 // Words in brackets may make a row something other than the line item that it's named like.
+import ../helpers/drafts { items_of, pasted }
 import ../rules/metrics { Metric }
-import ./guessed_titles { pasted }
-import ./saving { items_of, next_draft, numbers, saved }
+import ./saving { next_draft, numbers, saved }
 
 test "a row isn't guessed as if its words in brackets weren't there" {
   text = """

@@ -1,6 +1,5 @@
 // A spreadsheet puts quote marks round a cell that has a line break.
-import ./filled { columns_of }
-import ./guessed_titles { pasted }
+import ../helpers/drafts { columns_of, pasted }
 import ./saving { numbers, saved }
 
 fn with_headings(first: Str, second: Str) -> Text {

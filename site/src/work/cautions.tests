@@ -1,6 +1,6 @@
 // A number that subtracts across a restatement takes all of it, and so it needs a caution.
 import ../paste/numbers { Notation }
-import ../rules/helpers { item, month }
+import ../helpers/builders { item, month }
 import ../rules/metrics
 import ../rules/periods { Period }
 import ./comparison { Cell, Options, Span }

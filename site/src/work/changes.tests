@@ -1,5 +1,5 @@
 import ../rules/figures { Source }
-import ../rules/helpers { balance, span }
+import ../helpers/builders { balance, span }
 
 test "a balance that gives way is restated, rounded, or at odds with its own filing" {
   (first, second, reason) = each(
@@ -7,7 +7,7 @@ test "a balance that gives way is restated, rounded, or at odds with its own fil
     (balance(3, 50), balance(3, 40), Reason.conflict),
     (
       balance(3, 40),
-      Balance { ..balance(3, 50), source: Source { ..helpers.source(1), precision: 100 } },
+      Balance { ..balance(3, 50), source: Source { ..builders.source(1), precision: 100 } },
       Reason.rounding,
     ),
   )

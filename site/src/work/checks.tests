@@ -1,9 +1,4 @@
-fn pasted(text: Str) -> Draft {
-  var draft = Draft(none)
-  draft.paste(text)
-  draft.profile.name = "Acme"
-  draft
-}
+import ../helpers/drafts { pasted }
 
 test "a scale and a period are asked for, and never assumed" {
   expect problems(pasted("Revenue 5"), Workspace {})

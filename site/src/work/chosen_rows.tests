@@ -1,8 +1,9 @@
 // The page never puts its own guess in place of a row that the analyst chose for a company.
+import ../helpers/drafts { items_of, with_row }
 import ./checks
 import ./draft { Draft }
 import ./filings { Row }
-import ./saving { items_of, next_draft, numbers, save, saved, with_row }
+import ./saving { next_draft, numbers, save, saved }
 import ./workspace { Workspace }
 
 fn choosing(text: Str, at: Int, item: Str, earlier: [Text] = []) -> Workspace {

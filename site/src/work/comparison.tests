@@ -1,4 +1,4 @@
-import ../rules/helpers { month }
+import ../helpers/builders { month }
 import ./example
 
 fn year_2025(company: Int, name: Str, options: Options = Options {}) -> Line {

@@ -1,11 +1,11 @@
 // Whatever the analyst has set has to outlast any editing of the text around it.
+import ../helpers/drafts { pasted }
+import ../helpers/drawn_pastes { Sheets, choose, lines_of }
 import ./draft { Draft }
-import ./drawn_pastes { Sheets, choose, lines_of }
 import ./workspace { Workspace }
 
 fn corrected(text: Str, sheets: Sheets, is_saved: Bool) -> Draft {
-  var draft = Draft(none), work = Workspace {}
-  draft.paste(text)
+  var draft = pasted(text), work = Workspace {}
   choose(edit draft, sheets)
   if not is_saved { return draft }
   _ = work.save(none, draft.profile, draft.filing)

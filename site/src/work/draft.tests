@@ -1,23 +1,14 @@
-import ../rules/helpers { month }
+import ../helpers/builders { month }
+import ../helpers/drafts { items_of, pasted }
 import ../rules/metrics
-
-fn pasted(text: Str) -> Draft {
-  var draft = Draft(none)
-  draft.paste(text)
-  draft
-}
-
-fn mapped(draft: Draft) -> List<Text> {
-  draft.filing.rows().map(row => "{row.metric?.name else "-"}")
-}
 
 test "a paste suggests the year end, the currency, the notation and the line items" {
   draft = pasted(
     "EUR millions\nNine months ended 31 December 2025\nSales 1.200,5\nOther 4,5\nTotal revenue 1.205,0"
   )
-  expect draft.profile == Profile { year_end: 3, currency: "EUR" }
+  expect draft.profile == Profile { name: "Acme", year_end: 3, currency: "EUR" }
   expect draft.filing.notation.has_decimal_comma
-  expect mapped(draft) == ["-", "-", "Revenue"]
+  expect items_of(draft) == ["-", "-", "Revenue"]
   expect draft.finished().1.title == "Results to Dec 2025"
 }
 
@@ -33,7 +24,7 @@ test "mending a figure in the text keeps the corrections" {
   draft.filing.tables[0].scale = :billions
   draft.filing.tables[0].map_row(1, metrics.guess("Revenue"))
   draft.paste("FY25\nCash 9\nSales 1\nTakings 25")
-  expect mapped(draft) == ["Cash", "-", "Revenue"]
+  expect items_of(draft) == ["Cash", "-", "Revenue"]
   expect draft.filing.tables[0].scale == :billions
 }
 
@@ -42,7 +33,7 @@ test "a company's row names are remembered" {
   first.filing.tables[0].map_row(1, metrics.guess("Revenue"))
   var second = pasted("FY26\nSales 3\nTakings 4")
   second.choose_company(Company { id: 1, profile: Profile {}, filings: [first.filing] })
-  expect mapped(second) == ["-", "Revenue"]
+  expect items_of(second) == ["-", "Revenue"]
 }
 
 test "a typed end needs a month and a year" {
@@ -51,8 +42,8 @@ test "a typed end needs a month and a year" {
 }
 
 test "neither percentages nor a second total take a line item" {
-  expect mapped(pasted("FY25\nSales 9\nTotal sales 100%")) == ["Revenue", "-"]
-  expect mapped(pasted("FY25\nTotal sales 9\nTotal sales 4")) == ["Revenue", "-"]
+  expect items_of(pasted("FY25\nSales 9\nTotal sales 100%")) == ["Revenue", "-"]
+  expect items_of(pasted("FY25\nTotal sales 9\nTotal sales 4")) == ["Revenue", "-"]
 }
 
 // Opens a filing that was saved with one table, in thousands, for July to September.
@@ -141,7 +132,7 @@ test "a line item stays with the second of two rows that share a name" {
   var draft = pasted("FY25\nTotal 5\nTotal 6")
   draft.filing.tables[0].map_row(1, metrics.guess("Revenue"))
   draft.paste("FY25\n{each("Other 1\nTotal 5", "Other 1\nOther 2")}\nTotal 6")
-  expect mapped(draft) == ["-", "-", "Revenue"]
+  expect items_of(draft) == ["-", "-", "Revenue"]
 }
 
 fn next_filing(earlier: [Draft], text: Str) -> Draft {
@@ -155,25 +146,25 @@ test "a balance that's remembered doesn't take the cash flow statement's row of 
   (sheet, flows) = ("30 June 2025\nInventories 500\n", "H1 2025\nInventories (50)\n")
   var first = pasted(sheet + each("", flows))
   first.filing.tables[0].map_row(0, metrics.Metric { name: "Inventories", kind: :balance })
-  expect mapped(next_filing([first], sheet + flows)) == ["Inventories", "-"]
-  expect mapped(next_filing([first], flows + sheet)) == ["-", "Inventories"]
-  expect mapped(next_filing([first], flows)) == ["-"]
+  expect items_of(next_filing([first], sheet + flows)) == ["Inventories", "-"]
+  expect items_of(next_filing([first], flows + sheet)) == ["-", "Inventories"]
+  expect items_of(next_filing([first], flows)) == ["-"]
 }
 
 test "the second of two rows that share a name is remembered, and not the first" {
   text = "FY25\nRetail\nRevenue 5\nGroup\nRevenue 9"
   var first = pasted(text)
   first.filing.tables[0].map_row(1, metrics.guess("Revenue"))
-  expect mapped(next_filing([first], text)) == ["-", "Revenue"]
-  expect mapped(next_filing([first], "FY26\nRevenue 9")) == ["Revenue"]
-  expect mapped(next_filing([first], "FY26\nRevenue 2\nRevenue 3\nRevenue 5")) == ["-", "-", "-"]
+  expect items_of(next_filing([first], text)) == ["-", "Revenue"]
+  expect items_of(next_filing([first], "FY26\nRevenue 9")) == ["Revenue"]
+  expect items_of(next_filing([first], "FY26\nRevenue 2\nRevenue 3\nRevenue 5")) == ["-", "-", "-"]
 }
 
 test "the row that last had a line item keeps it" {
   text = "FY25\nSales 1\nTakings 2"
   var second = pasted(text)
   second.filing.tables[0].map_row(1, metrics.guess("Revenue"))
-  expect mapped(next_filing([pasted(text), second], text)) == ["-", "Revenue"]
+  expect items_of(next_filing([pasted(text), second], text)) == ["-", "Revenue"]
 }
 
 test "a saved filing gains no figure from a minus that wasn't read, until it's edited" {

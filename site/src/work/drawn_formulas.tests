@@ -4,7 +4,7 @@ import time
 
 import ../paste/numbers { Notation }
 import ../rules/formulas { Addend, Form, Formula, Part }
-import ../rules/helpers { month }
+import ../helpers/builders { month }
 import ../rules/metrics
 import ../rules/quotients { Unit }
 import ./comparison { Alignment, Options }
@@ -48,7 +48,7 @@ fn work_of(printed: [Printed], drawn: [Drawn], year_end: time.Month) -> Workspac
   }
 
   // There's always a sum of flows, and a sum of balances.
-  var parts = items.map(name => helpers.item(name))
+  var parts = items.map(name => builders.item(name))
   for index, it in [Drawn.sum(0, 1, 0, true), :sum(2, 1, 0, false)] + drawn {
     form = form_of(it, parts, work)
     work.save_formula(Formula { id: workspace.unsaved, name: "Formula {index}", form })

@@ -2,7 +2,7 @@
 import time
 
 import ../rules/formulas { Form, Formula, Formulas }
-import ../rules/helpers { item, sum_of }
+import ../helpers/builders { item, sum_of }
 import ./comparison { Options }
 import ./draft { Draft }
 import ./exports

@@ -1,9 +1,8 @@
 // Dates are drawn first and then written as headings, so the right reading is known.
 import time
 
+import ../helpers/drafts { columns_of, laid_out, pasted }
 import ../rules/periods { Period, month_of }
-import ./filled { columns_of, laid_out }
-import ./guessed_titles { pasted }
 
 type Year = Int where 2020 <= it <= 2029
 type Day = Int where 1 <= it <= 28

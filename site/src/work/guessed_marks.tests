@@ -1,6 +1,5 @@
 // Columns are drawn first, and then some are marked as changes or as pro forma.
-import ./filled { columns_of, laid_out }
-import ./guessed_titles { pasted }
+import ../helpers/drafts { columns_of, laid_out, pasted }
 
 type Quarter = Int where 1 <= it <= 4
 type Year = Int where 2020 <= it <= 2029

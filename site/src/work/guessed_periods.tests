@@ -1,6 +1,7 @@
 // Periods are drawn first and then written as headings, so the right reading is known.
 import time
 
+import ../helpers/drafts { Filled, filled_in, laid_out }
 import ../rules/periods { month_of }
 import ./draft { Draft }
 
@@ -27,19 +28,14 @@ fn Span.text(self, wording: Str) -> Text {
     .replace("@", "{@year % 100}")
 }
 
-// Each line has a heading for each column. Returns the end and the length that are filled in.
-fn filled_in(lines: [List<Text>], has_cells: Bool, year_end: time.Month) -> List<(Int?, Int?)> {
-  gap = if has_cells { "\t" } else { " " }
-  heading = lines.map(line => "{gap}{line.join(gap)}").join("\n")
-  var draft = Draft(none)
-  draft.paste("€ million{heading}\nSales{"{gap}500".repeat(lines[0].size)}")
-  draft.set_year_end(year_end)
-  draft.filing.tables[0].columns.map(
-    column => (column.end.map(it => Int(it)), column.months.map(it => Int(it)))
-  )
+// Each line has a heading for each column.
+fn filled_under(lines: [List<Text>], has_cells: Bool, year_end: time.Month) -> Filled {
+  heading = lines.map(line => "\t{line.join("\t")}").join("\n")
+  text = "€ million{heading}\nSales{"\t500".repeat(lines[0].size)}"
+  filled_in(laid_out(text, has_cells), year_end)
 }
 
-fn right(spans: [Span], year_end: time.Month) -> List<(Int?, Int?)> {
+fn right(spans: [Span], year_end: time.Month) -> Filled {
   spans.map(span => (some(span.end(year_end)), some(span.count() * 3)))
 }
 
@@ -75,7 +71,7 @@ test "a range runs from the start of its first quarter to the end of its last" (
   dash = if is_long_dash { "–" } else { "-" }
   line =
     spans.map(span => span.text(if span.count() == 1 { one } else { several }).replace("-", dash))
-  expect filled_in([line], has_cells, year_end) == right(spans, year_end)
+  expect filled_under([line], has_cells, year_end) == right(spans, year_end)
 }
 
 const counts: List<List<Text>> = [
@@ -111,7 +107,7 @@ test "a count covers three months for each quarter, up to its date" (
     [List.filled_by(spans.size, at => "{lengths[at]} {dates[at]}")]
   }
 
-  expect filled_in(lines, has_cells, year_end) == right(spans, year_end)
+  expect filled_under(lines, has_cells, year_end) == right(spans, year_end)
 }
 
 const cumulatives: List<List<Text>> = [
@@ -135,13 +131,13 @@ test "a cumulative column starts with the fiscal year" (
   spans = drawn.map(span => Span { ..span, first: 1 })
   lines =
     cumulatives[style % cumulatives.size].map(wording => spans.map(span => span.text(wording)))
-  expect filled_in(lines, has_cells, year_end) == right(spans, year_end)
+  expect filled_under(lines, has_cells, year_end) == right(spans, year_end)
 }
 
 test "a cumulative column leaves the quarters beside it alone" (drawn: Spans, has_cells: Bool) {
   spans = drawn.map(span => if span.count() == 1 { span } else { Span { ..span, first: 1 } })
   line = spans.map(span => span.text(if span.count() == 1 { "Q> #" } else { "Q> # cumulative" }))
-  expect filled_in([line], has_cells, 12) == right(spans, 12)
+  expect filled_under([line], has_cells, 12) == right(spans, 12)
 }
 
 const unclear: List<List<Text>> = [
@@ -161,13 +157,13 @@ test "several quarters that can't be told get no length, whatever the title says
   if span.count() == 1 { return }
   above: Text = ["", "Third quarter report", "Quarter ended September 30, 2025"][title % 3]
   lines = unclear[style % unclear.size].map(wording => [span.text(wording)].list())
-  expect filled_in([[above].list()] + lines, has_cells, 12).map(it => it.1) == [none]
+  expect filled_under([[above].list()] + lines, has_cells, 12).map(it => it.1) == [none]
 }
 
 test "bare years date the columns above them if they're a run, and otherwise the page asks" {
   upper: List<Text> = ["Cumulative Q3", "Q1-Q3"]
   has_cells = each(false, true)
-  expect filled_in([upper, ["2025", "2024"]], has_cells, 12)
+  expect filled_under([upper, ["2025", "2024"]], has_cells, 12)
     == right([Span { first: 1, last: 3, year: 2025 }, Span { first: 1, last: 3, year: 2024 }], 12)
-  expect filled_in([upper, ["2022", "2020"]], has_cells, 12).map(it => it.0) == [none, none]
+  expect filled_under([upper, ["2022", "2020"]], has_cells, 12).map(it => it.0) == [none, none]
 }

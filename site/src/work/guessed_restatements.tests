@@ -1,6 +1,6 @@
 // The same columns are printed twice, as they were and as they're restated.
+import ../helpers/drafts { pasted }
 import ../rules/metrics
-import ./guessed_titles { pasted }
 
 type Count = Int where 1 <= it <= 3
 type Kind = quarters | years | dates

@@ -1,4 +1,5 @@
 // Headings are put together from parts whose meaning is known, so the right scale is known too.
+import ../helpers/drafts { pasted }
 import ../rules/amounts { Scale }
 import ./draft { Draft }
 
@@ -84,39 +85,37 @@ fn Heading.right_scale(self, otherwise: Scale?) -> Scale? {
 }
 
 // The scale that's filled in for each table that has a line item.
-fn filled_in(pasted: Str) -> List<Scale?> {
-  var draft = Draft(none)
-  draft.paste(pasted)
-  draft.filing.tables
+fn scales_in(text: Str) -> List<Scale?> {
+  pasted(text).filing.tables
     .filter(table => table.rows.any(row => row.metric is not none))
     .map(table => table.scale)
 }
 
 test "a table's scale is the one that its heading gives for its money" (heading: Heading) {
-  expect filled_in(heading.table()) == [heading.right_scale(none)]
+  expect scales_in(heading.table()) == [heading.right_scale(none)]
 }
 
 test "a table keeps the scale of the one above only if it names none" (
   headings: (Heading, Heading, Heading),
 ) {
-  var pasted = "", expected = List<Scale?>(), scale: Scale? = none
+  var text = "", expected = List<Scale?>(), scale: Scale? = none
   for heading in [headings.0, headings.1, headings.2] {
-    pasted += "{heading.table()}\n"
+    text += "{heading.table()}\n"
     scale = heading.right_scale(scale)
     expected.push(scale)
   }
 
-  expect filled_in(pasted) == expected
+  expect scales_in(text) == expected
 }
 
 test "no wording for shares and no sentence gives a scale, or hides the money's" {
   rest = "Q3 2025\nRevenue 5"
   for wording in for_shares + sentences {
     other = wording.replace("#", "billion")
-    expect filled_in("{other}\n{rest}") == [none]
+    expect scales_in("{other}\n{rest}") == [none]
     for money in for_money.map(it => it.replace("#", "thousand")) {
-      expect filled_in("{other}\n{money}\n{rest}") == [:thousands]
-      expect filled_in("{other} ({money})\n{rest}") == [:thousands]
+      expect scales_in("{other}\n{money}\n{rest}") == [:thousands]
+      expect scales_in("{other} ({money})\n{rest}") == [:thousands]
     }
   }
 }
@@ -153,20 +152,20 @@ test "a scale that the page doesn't know is asked for, and so is that of a bare 
 
   // A table that has no scale of its own isn't split by one among its rows.
   is_split = place % 4 < 3 or above.clauses.any(clause => clause is :money(_))
-  expect filled_in(text)
+  expect scales_in(text)
     == if is_split { [above.right_scale(none), none, none] } else { [none, none] }
 }
 
 test "a known scale counts beside a currency, and an amount or a price per share asks for none" {
   first = "$m Q3 2025\nRevenue 5"
-  expect filled_in("{first}\n(in dollars, in thousands) Q2 2025\nCapex 4")
+  expect scales_in("{first}\n(in dollars, in thousands) Q2 2025\nCapex 4")
     == [:millions, :thousands]
-  expect filled_in("{first}\nThat resulted in $5 of savings.\nQ2 2025\nCapex 4")
+  expect scales_in("{first}\nThat resulted in $5 of savings.\nQ2 2025\nCapex 4")
     == [:millions, :millions]
   line = each(
     "Earnings per share (in dollars)",
     "Most of our sales are in euros.",
     "Borrowings in euros:",
   )
-  expect filled_in("{first}\n{line}\nBasic 2\nCapex 4") == [:millions]
+  expect scales_in("{first}\n{line}\nBasic 2\nCapex 4") == [:millions]
 }

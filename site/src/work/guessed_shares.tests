@@ -1,6 +1,6 @@
 // A group of columns is drawn for each heading first, so the right reading is known.
+import ../helpers/drafts { Filled, filled_in, pasted }
 import ../rules/periods { month_of }
-import ./guessed_titles { Filled, filled_in, pasted }
 
 type Quarter = Int where 1 <= it <= 4
 type Year = Int where 2023 <= it <= 2025

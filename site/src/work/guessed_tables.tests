@@ -1,8 +1,7 @@
 // Two groups of rows are drawn, each with its own scale and length, and only what differs is said
 // between them.
+import ../helpers/drafts { laid_out, pasted }
 import ../rules/amounts { Scale }
-import ./filled { laid_out }
-import ./guessed_titles { pasted }
 
 const lengths: List<(Text, Int)> = [
   ("Three months", 3), ("Third quarter", 3), ("Quarter", 3), ("Nine months", 9), ("9M", 9),
@@ -19,8 +18,7 @@ test "a row never takes a scale or a length that a line between them has replace
   (name, months) = if says_length { lengths[length % lengths.size] } else { ("", 3) }
   unit = if scales.1 == scales.0 { "" } else { "(in {scales.1.name})" }
   text = "(in {scales.0.name})\tQ3 2025\tQ3 2024\nSales\t5\t4\n{name} {unit}\nCapex\t7\t6"
-  table = pasted(text.replace("\t", if has_cells { "\t" } else { " " })).filing.tables.last()
-    else panic("it has rows")
+  table = pasted(laid_out(text, has_cells)).filing.tables.last() else panic("it has rows")
   expect table.scale == scales.1 or (table.scale is none and scales.1 != scales.0)
   expect table.columns.all(column => column.end is none or column.months == months)
 }
@@ -41,9 +39,7 @@ test "figures that are over ten years away from every heading leave a table whol
   second = if step { first + 1 } else { first }
   row = each("Cost of sales\t{first}\t{second}", "Impairment\t{second}\t{first}")
   text = "$m\tFY25\tFY24\nSales\t5\t4\n{row}\nCapex\t7\t6"
-  expect pasted(text.replace("\t", if has_cells { "\t" } else { " " })).filing.tables
-      .map(it => it.rows.size)
-    == [3]
+  expect pasted(laid_out(text, has_cells)).filing.tables.map(it => it.rows.size) == [3]
 }
 
 const ended_lengths: List<(Text, Int)> = [

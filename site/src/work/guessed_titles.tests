@@ -1,6 +1,7 @@
 // Columns are drawn first, and then a title is put above them, so the right reading is known.
 import time
 
+import ../helpers/drafts { Filled, filled_in, pasted }
 import ../rules/periods { Month, month_of, number_of, year_of }
 import ./draft { Draft }
 
@@ -49,23 +50,6 @@ fn Layout.table(self, parts: [Part]) -> Text {
   }
 
   heading + @row("Sales", parts.map(_ => "500"))
-}
-
-// The end and the length that are filled in for each column.
-pub type Filled = List<(Int?, Int?)>
-
-pub fn pasted(text: Str) -> Draft {
-  var draft = Draft(none)
-  draft.paste(text)
-  draft
-}
-
-pub fn filled_in(text: Str, year_end: time.Month) -> Filled {
-  var draft = pasted(text)
-  draft.set_year_end(year_end)
-  draft.filing.tables.last_items(1)
-    .flat_map(table => table.columns)
-    .map(column => (column.end.map(it => Int(it)), column.months.map(it => Int(it))))
 }
 
 fn right(parts: [Part], year_end: time.Month) -> Filled {

@@ -2,8 +2,8 @@
 // known.
 import time
 
+import ../helpers/drafts { filled_in, pasted }
 import ../rules/periods { Month, month_of }
-import ./guessed_titles { filled_in, pasted }
 
 type Quarter = Int where 1 <= it <= 4
 type Year = Int where 2020 <= it <= 2029

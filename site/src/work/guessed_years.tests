@@ -1,8 +1,8 @@
 // A company's quarters are drawn first, and then their year is written in some way.
 import time
 
+import ../helpers/drafts { Filled, filled_in }
 import ../rules/periods { Month, month_of, short_name }
-import ./guessed_titles { Filled, filled_in }
 
 type Quarter = Int where 1 <= it <= 4
 type Year = Int where 2020 <= it <= 2029

@@ -1,4 +1,5 @@
 // Pastes and saves one company's filings as the editor does, and reads the export back.
+import ../helpers/drafts { pasted }
 import ../rules/metrics
 import ./comparison { Options }
 import ./draft { Draft }
@@ -7,10 +8,7 @@ import ./workspace { Workspace }
 
 // What the page fills in for the company's next filing.
 pub fn next_draft(work: Workspace, text: Str) -> Draft {
-  var draft = Draft(work.companies.first())
-  draft.paste(text)
-  draft.profile.name = "Acme"
-  draft
+  pasted(text, company: work.companies.first())
 }
 
 pub fn save(edit work: Workspace, draft: Draft) {
@@ -23,16 +21,6 @@ pub fn saved(pastes: [Text]) -> Workspace {
   var work = Workspace {}
   for text in pastes { save(edit work, next_draft(work, text)) }
   work
-}
-
-// Gives a standard line item to a row of the first table.
-pub fn with_row(take draft: Draft, at: Int, item: Str) -> Draft {
-  draft.filing.tables[0].map_row(at, metrics.guess(item))
-  draft
-}
-
-pub fn items_of(draft: Draft) -> List<Text> {
-  draft.filing.rows().map(row => "{row.metric?.name else "-"}")
 }
 
 // Each number that's exported for a line item or a formula.

@@ -1,4 +1,4 @@
-import ../rules/helpers { balance, figure, span }
+import ../helpers/builders { balance, figure, span }
 import ../rules/reconcile { Flows }
 import ../rules/values { Series }
 
@@ -38,5 +38,5 @@ test "an estimate that's carried into another has its own arithmetic and sources
     == "{first} 3/9 × [490 (Oct 2025–Sep 2026) − 100 (Q4 FY25, estimated)] ≈ 130"
   expect written(revenue, span(21, 24))
     == "{first} 3/3 × [600 (FY26) − 490 (Oct 2025–Sep 2026) + 100 (Q4 FY25, estimated)] ≈ 210"
-  expect revenue.value(span(12, 15), true)?.sources() == [helpers.source(0), helpers.source(1)]
+  expect revenue.value(span(12, 15), true)?.sources() == [builders.source(0), builders.source(1)]
 }

@@ -2,7 +2,7 @@ import json
 
 import ../paste/numbers { Notation }
 import ../rules/amounts { Scale }
-import ../rules/helpers { item, month, span }
+import ../helpers/builders { item, month, span }
 import ./filings { Column, Row, Table }
 
 fn named(name: Str) -> Metric { metrics.guess(name) else panic("it's a standard name") }

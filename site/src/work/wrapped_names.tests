@@ -1,7 +1,6 @@
 // A row's name may wrap onto several lines, and only the last of them has the figures.
-import ./filled { columns_of, laid_out }
-import ./guessed_titles { pasted }
-import ./saving { items_of, numbers, saved }
+import ../helpers/drafts { columns_of, items_of, laid_out, pasted }
+import ./saving { numbers, saved }
 
 fn names_in(text: Str) -> List<Text> { pasted(text).filing.rows().map(row => row.name) }
 

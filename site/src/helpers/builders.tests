@@ -1,7 +1,7 @@
-import ./figures { Balance, Figure, Precision, Source }
-import ./formulas { Addend, Formula, Part }
-import ./metrics
-import ./periods { Period }
+import ../rules/figures { Balance, Figure, Precision, Source }
+import ../rules/formulas { Addend, Formula, Part }
+import ../rules/metrics
+import ../rules/periods { Period }
 
 pub fn source(recency: Int) -> Source {
   Source {

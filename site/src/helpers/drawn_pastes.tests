@@ -1,8 +1,8 @@
 // A paste and the analyst's choices in it, for tests of what the page has to remember.
 import ../rules/amounts { Scale }
 import ../rules/metrics { Metric }
-import ./draft { Draft }
-import ./filings { Column }
+import ../work/draft { Draft }
+import ../work/filings { Column }
 
 // Two are known to the page, and a table may have any of them more than once.
 const names: List<Text> = ["Revenue", "Net income", "Total", "Inventories"]
