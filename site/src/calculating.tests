@@ -2,8 +2,9 @@
 import json
 import test_tabs { BrowserTab, css, open_tab }
 
+import ./helpers/companies { ash, birch, losing, restating, work_of }
+import ./helpers/workspaces { add_company }
 import ./reading { row }
-import ./work/formula_cases { ash, birch, losing, restating, work_of }
 import ./work/workspace { Workspace }
 
 with test_tabs
@@ -82,7 +83,7 @@ test "leverage uses the trailing year while quarters are chosen, on the page and
 
 test "only money warns of currencies, and an empty margin offers an estimate" {
   var work = work_of("Ash", [ash])
-  formula_cases.add_company(edit work, "Birch", [birch])
+  add_company(edit work, "Birch", [birch])
   warning = "These companies report in different currencies, which aren't converted."
   tab = showing(work, each("Revenue", "Free cash flow"))
   expect tab.is_visible(warning)

@@ -2,8 +2,8 @@
 import json
 import test_tabs { BrowserTab, css, open_tab }
 
+import ./helpers/companies { ash, birch, work_of }
 import ./reading { row }
-import ./work/formula_cases { ash, birch, work_of }
 
 with test_tabs
 

@@ -1,9 +1,9 @@
 import json
 import test_tabs { open_tab }
 
+import ./helpers/companies { work_of }
+import ./helpers/workspaces { add_company }
 import ./reading { row, totals }
-import ./work/draft { Draft }
-import ./work/formula_cases { add_company, work_of }
 import ./work/workspace { Workspace }
 
 // Each quarter has 900 trillion of revenue, so the running total passes what an Int holds.
@@ -19,18 +19,9 @@ fn annual_report(year: Int) -> Text {
 
 test "ten companies with thirty years each are shown and exported" with test_tabs {
   set_time_limit(120s)
+  reports = List.filled_by(30, at => annual_report(1997 + at))
   var work = Workspace {}
-  for number in 1..=10 {
-    var id: Int? = none
-    for year in 1997..=2026 {
-      var next = Draft(none)
-      next.paste(annual_report(year))
-      next.profile.name = "Company {number}"
-      (profile, filing) = next.finished()
-      id = work.save(id, profile, filing)
-    }
-  }
-
+  for number in 1..=10 { add_company(edit work, "Company {number}", reports) }
   tab = open_tab("/")
   tab.store(:unsent, "workspace", json.encode(work))
   tab.type("Show in", "In billions")

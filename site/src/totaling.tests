@@ -3,9 +3,11 @@ import csv
 import json
 import test_tabs { BrowserTab, css, open_tab }
 
+import ./helpers/companies {
+  ash, birch, restated_year, small_quarters, ten_quarters, to_january, work_of, years_and_a_quarter,
+}
+import ./helpers/workspaces { add_company }
 import ./reading { row, totals }
-import ./work/formula_cases { add_company, ash, birch, work_of }
-import ./work/total_cases
 import ./work/workspace { Workspace }
 
 with test_tabs
@@ -48,7 +50,7 @@ test "a total follows the scale and the line item, and goes under trailing twelv
 }
 
 test "a total is of the quarters on screen, stays picked as they change, and isn't charted" {
-  tab = showing(work_of("Beech", [total_cases.ten_quarters]))
+  tab = showing(work_of("Beech", [ten_quarters]))
 
   // It's the only derived number, and yet the working starts with a quarter.
   expect tab.texts(css(".headline")) == ["100 USD millions Reported"]
@@ -85,7 +87,7 @@ test "empty quarters have a total only if their months are determined as a whole
 }
 
 test "a total that needs an estimate offers one" {
-  tab = showing(work_of("Cedar", [total_cases.years_and_a_quarter]))
+  tab = showing(work_of("Cedar", [years_and_a_quarter]))
   expect (headings(tab)[0], headings(tab)[7], totals(tab)) == ("Q2 2024", "Q1 2026", "—")
   tab.click("Cedar, total for Apr 2024–Mar 2026: empty")
   tab.click("Switch on estimating")
@@ -99,7 +101,7 @@ test "a total that needs an estimate offers one" {
 
 test "a total is rounded once, is copied in full, and isn't in the download" {
   var work = Workspace {}
-  add_company(edit work, "Fir", [total_cases.small_quarters])
+  add_company(edit work, "Fir", [small_quarters])
   tab = showing(work)
   expect row(tab, 0) == "10.0 R, 10.0 R, 10.0 R, 10.0 R" and totals(tab) == "40.2 D"
   tab.click("Fir, total for Jan–Dec 2025: 40.2, derived")
@@ -125,7 +127,7 @@ test "a total is rounded once, is copied in full, and isn't in the download" {
 }
 
 test "a total of quarters that are off the calendar follows the alignment" {
-  tab = showing(work_of("Elm", [total_cases.to_january], year_end: 1))
+  tab = showing(work_of("Elm", [to_january], year_end: 1))
   expect headings(tab) == ["Q3 2025", "Q4 2025", "Total"]
   tab.click("Elm, total for Aug 2025–Jan 2026: 640.0, derived")
   tab.type("Quarters that are off the calendar", "Exact calendar months")
@@ -136,7 +138,7 @@ test "a total of quarters that are off the calendar follows the alignment" {
 }
 
 test "a total of a restated year has its note, and no caution" {
-  tab = showing(work_of("Dogwood", total_cases.restated_year))
+  tab = showing(work_of("Dogwood", restated_year))
   tab.click("Dogwood, total for Jan 2024–Dec 2025: 1,442.0, derived")
   expect tab.count(css(".caution")) == 0
     and tab.texts(css(".note"))

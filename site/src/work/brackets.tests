@@ -1,7 +1,8 @@
 // Words in brackets may make a row something other than the line item that it's named like.
 import ../helpers/drafts { items_of, pasted }
+import ../helpers/exported { numbers_of }
+import ../helpers/workspaces { next_draft, saved }
 import ../rules/metrics { Metric }
-import ./saving { next_draft, numbers, saved }
 
 test "a row isn't guessed as if its words in brackets weren't there" {
   text = """
@@ -18,7 +19,9 @@ test "a row isn't guessed as if its words in brackets weren't there" {
   expect items_of(pasted(text))
     == ["Revenue", "-", "-", "Operating income", "Net income", "-", "-", "Cash"]
   work = saved([text])
-  expect ["Revenue", "Operating income", "Net income", "Cash"].flat_map(name => numbers(work, name))
+  expect ["Revenue", "Operating income", "Net income", "Cash"].flat_map(
+    name => numbers_of(work, name)
+  )
     == [
       "Jan–Dec 2025: 500 reported",
       "Jan–Dec 2025: 50 reported",

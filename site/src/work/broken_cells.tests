@@ -1,6 +1,7 @@
 // A spreadsheet puts quote marks round a cell that has a line break.
 import ../helpers/drafts { columns_of, pasted }
-import ./saving { numbers, saved }
+import ../helpers/exported { numbers_of }
+import ../helpers/workspaces { saved }
 
 fn with_headings(first: Str, second: Str) -> Text {
   text = """
@@ -14,8 +15,8 @@ fn with_headings(first: Str, second: Str) -> Text {
 
 test "a heading or a name with a line break is one cell" {
   work = saved([with_headings("Q3\n2025", "Q3\n2024")])
-  expect numbers(work, "Revenue") == ["Jul–Sep 2024: 400 reported", "Jul–Sep 2025: 500 reported"]
-  expect numbers(work, "Operating cash flow")
+  expect numbers_of(work, "Revenue") == ["Jul–Sep 2024: 400 reported", "Jul–Sep 2025: 500 reported"]
+  expect numbers_of(work, "Operating cash flow")
     == ["Jul–Sep 2024: 60 reported", "Jul–Sep 2025: 70 reported"]
 }
 

@@ -1,15 +1,15 @@
 // A number that subtracts across a restatement takes all of it, and so it needs a caution.
-import ../paste/numbers { Notation }
 import ../helpers/builders { item, month }
+import ../helpers/exported { numbers_of }
+import ../helpers/workspaces { define, saved }
+import ../paste/numbers { Notation }
 import ../rules/metrics
 import ../rules/periods { Period }
 import ./comparison { Cell, Options, Span }
 import ./filings { Column, Filing, Row, Table }
-import ./formula_cases { define }
-import ./saving { saved }
 import ./workspace { Company, Profile }
 
-fn revenue(pastes: [Text]) -> List<Text> { saving.numbers(saved(pastes), "Revenue") }
+fn revenue(pastes: [Text]) -> List<Text> { numbers_of(saved(pastes), "Revenue") }
 
 test "a quarter keeps its caution though the older filing restated something too" {
   pastes: List<Text> = [
@@ -43,7 +43,7 @@ test "nor does it bring growth a caution" {
   ]
   var work = saved(pastes)
   _ = define(edit work, "Growth", :growth(item("Revenue")))
-  expect saving.numbers(work, "Growth")
+  expect numbers_of(work, "Growth")
     == ["Jan–Mar 2025: -50 derived, caution", "Jan–Mar 2026: 20 derived"]
 }
 
@@ -80,7 +80,7 @@ test "a restatement that's printed again beside its original isn't another" {
     "$m\tFY2025\t{both}\n{name}\t550\t400\t380",
   ])
   _ = define(edit work, "Growth", :growth(item(name)))
-  expect saving.numbers(work, "Growth").last()?.ends_with("Dec 2025: 10 derived") == true
+  expect numbers_of(work, "Growth").last()?.ends_with("Dec 2025: 10 derived") == true
 }
 
 test "nor does that make its filing one that a restatement rolls through" {

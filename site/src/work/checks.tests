@@ -1,4 +1,5 @@
 import ../helpers/drafts { pasted }
+import ../helpers/workspaces { save }
 
 test "a scale and a period are asked for, and never assumed" {
   expect problems(pasted("Revenue 5"), Workspace {})
@@ -23,11 +24,10 @@ test "two columns may share a period only if one is the restatement" {
 
 test "a company's name and a filing's title can't be used twice" {
   var work = Workspace {}, draft = pasted("$m FY26\nRevenue 5")
-  (profile, filing) = draft.finished()
-  id = work.save(none, profile, filing)
+  save(edit work, draft)
   draft.profile.name = " ACME"
   expect problems(draft, work)[0].starts_with("Acme is already here.")
-  draft.choose_company(work.company(id))
+  draft.choose_company(work.companies[0])
   expect problems(draft, work)[0].starts_with("Another filing is called “Results to Dec 2026”.")
 }
 

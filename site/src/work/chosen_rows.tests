@@ -1,9 +1,10 @@
 // The page never puts its own guess in place of a row that the analyst chose for a company.
 import ../helpers/drafts { items_of, with_row }
+import ../helpers/exported { numbers_of }
+import ../helpers/workspaces { next_draft, save, saved }
 import ./checks
 import ./draft { Draft }
 import ./filings { Row }
-import ./saving { next_draft, numbers, save, saved }
 import ./workspace { Workspace }
 
 fn choosing(text: Str, at: Int, item: Str, earlier: [Text] = []) -> Workspace {
@@ -33,7 +34,8 @@ test "a chosen row beats a guess in its own table, and none is guessed in anothe
   expect items_of(draft) == ["-", "Net income", "-", "Operating cash flow"]
   expect checks.warnings(draft).is_empty()
   save(edit work, draft)
-  expect numbers(work, "Net income") == ["Oct–Dec 2025: 40 derived", "Jan–Dec 2025: 160 reported"]
+  expect numbers_of(work, "Net income")
+    == ["Oct–Dec 2025: 40 derived", "Jan–Dec 2025: 160 reported"]
 }
 
 test "a chosen row that's missing is named, until another is chosen, and stops no save" {
@@ -53,8 +55,8 @@ test "a remembered row beats a total, and a guess still follows a guess" {
     next_draft(work, "$m\tFY2025\nNet sales\t420\nTotal revenues\t460\nProfit for the year\t200")
   expect checks.warnings(draft).is_empty()
   save(edit work, draft)
-  expect numbers(work, "Revenue")[0] == "Oct–Dec 2025: 120 derived"
-  expect numbers(work, "Net income")[0] == "Oct–Dec 2025: 50 derived"
+  expect numbers_of(work, "Revenue")[0] == "Oct–Dec 2025: 120 derived"
+  expect numbers_of(work, "Net income")[0] == "Oct–Dec 2025: 50 derived"
 }
 
 test "a row with a usual name is a choice too, if the page would have taken another" {

@@ -1,6 +1,7 @@
 // Whatever the analyst has set has to outlast any editing of the text around it.
 import ../helpers/drafts { pasted }
 import ../helpers/drawn_pastes { Sheets, choose, lines_of }
+import ../helpers/workspaces { save }
 import ./draft { Draft }
 import ./workspace { Workspace }
 
@@ -8,7 +9,7 @@ fn corrected(text: Str, sheets: Sheets, is_saved: Bool) -> Draft {
   var draft = pasted(text), work = Workspace {}
   choose(edit draft, sheets)
   if not is_saved { return draft }
-  _ = work.save(none, draft.profile, draft.filing)
+  save(edit work, draft)
   Draft.of(work.companies[0], work.companies[0].filings[0])
 }
 

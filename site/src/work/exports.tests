@@ -3,8 +3,8 @@
 import csv
 import time
 
+import ../helpers/workspaces { next_draft, save }
 import ../rules/periods
-import ./draft { Draft }
 
 // Quarters count from the start of FY24, so 5 is Q1 FY25.
 type Quarter = Int where 1 <= it <= 8
@@ -51,22 +51,24 @@ fn printed(millions: Int, scale: Scale) -> Text {
   if millions < 0 { "({digits})" } else { digits }
 }
 
-fn pasted(reports: [(Report, Results)], year_end: time.Month) -> Workspace {
+fn Report.text(self, results: Results) -> Text {
+  columns = @columns()
+  lines: List<List<Text>> = [
+    ["$ in {@scale.name}"] + columns.map(((from, to)) => heading(from, to)),
+    ["Sales"] + columns.map(((from, to)) => printed(results.sales_in(from, to), @scale)),
+    ["Cash"] + columns.map(((_, to)) => printed(results.cash[to - 1], @scale)),
+  ]
+  lines.map(cells => cells.join("\t")).join("\n")
+}
+
+// The page reads no scale from "in units", so that one is chosen by hand.
+fn confirmed(reports: [(Report, Results)], year_end: time.Month) -> Workspace {
   var work = Workspace {}
-  var id: Int? = none
   for (report, results) in reports {
-    (columns, scale) = (report.columns(), report.scale)
-    lines: List<List<Text>> = [
-      ["$ in {scale.name}"] + columns.map(((from, to)) => heading(from, to)),
-      ["Sales"] + columns.map(((from, to)) => printed(results.sales_in(from, to), scale)),
-      ["Cash"] + columns.map(((_, to)) => printed(results.cash[to - 1], scale)),
-    ]
-    var next = Draft(none)
-    next.paste(lines.map(cells => cells.join("\t")).join("\n"))
-    next.set_year_end(year_end)
-    if scale == :units { next.filing.tables[0].scale = :units }
-    (profile, filing) = next.finished()
-    id = work.save(id, profile, filing)
+    var draft = next_draft(work, report.text(results))
+    draft.set_year_end(year_end)
+    if report.scale == :units { draft.filing.tables[0].scale = :units }
+    save(edit work, draft)
   }
 
   work
@@ -119,7 +121,7 @@ test "the export has every number that the filings determine, and no other" (
     }
   }
 
-  work = pasted(reports.map(report => (report, results)), year_end)
+  work = confirmed(reports.map(report => (report, results)), year_end)
   expect exported(work) == expected
 
   // Estimating only fills gaps, and says so.
@@ -135,7 +137,8 @@ test "with estimates, the exported quarters add up to every printed period" (
   reports: Reports,
   year_end: time.Month,
 ) {
-  numbers = exported(pasted(reports.map(report => (report, results)), year_end), may_estimate: true)
+  numbers =
+    exported(confirmed(reports.map(report => (report, results)), year_end), may_estimate: true)
   for (from, to) in reports.flat_map(Report.columns) {
     quarters = List.filled_by(to - from, at => calendar_quarter(from + at + 1, year_end))
     values =
@@ -156,7 +159,7 @@ test "what the latest filing prints is exported, whatever the others say and whe
   (report, results) = latest
   var reports = older.filter(it => it.0.last < report.last)
   reports.insert(turn % (reports.size + 1), latest)
-  numbers = exported(pasted(reports, year_end))
+  numbers = exported(confirmed(reports, year_end))
   for (from, to) in report.columns() {
     quarter = calendar_quarter(to, year_end)
     expect numbers.get(("Balance", quarter)) == ("{results.cash[to - 1]}", "reported")
@@ -184,7 +187,7 @@ test "a number and its arithmetic are exported in the scale that their unit name
   )
   results = Results { sales: [1500, -250, 0, 0, 0, 0, 0, 0], cash: [0; 8] }
   first = Report { last: 1, layout: :to_date, has_year_before: false, scale: :thousands }
-  work = pasted([(first, results), (Report { ..first, last: 2, scale: :billions }, results)], 12)
+  work = confirmed([(first, results), (Report { ..first, last: 2, scale: :billions }, results)], 12)
   row = everything(work, Options { scale })[2]
   expect (row[3], row[4], row[5], row[8]) == ("Q2 2024", named, value, arithmetic)
 
@@ -202,7 +205,7 @@ test "the copy has a total just when the filings determine its months, and it's 
   may_estimate: Bool,
 ) {
   columns = reports.flat_map(Report.columns)
-  work = pasted(reports.map(report => (report, results)), year_end)
+  work = confirmed(reports.map(report => (report, results)), year_end)
   (revenue, options) = (comparison.subjects(work)[0], Options { may_estimate })
   for to in 1..=8 {
     for from in 0..to {

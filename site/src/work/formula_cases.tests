@@ -1,70 +1,11 @@
-// Six common formulas, and small companies whose numbers are worked out by hand.
-import time
-
-import ../rules/formulas { Form, Formula, Formulas }
+// What six common formulas give for small companies, whose numbers are worked out by hand.
 import ../helpers/builders { item, sum_of }
+import ../helpers/companies { ash, birch, losing, restating, work_of }
+import ../helpers/workspaces { add_company, define }
+import ../rules/formulas { Formulas }
 import ./comparison { Options }
-import ./draft { Draft }
 import ./exports
 import ./workspace { Workspace }
-
-pub const ash: Text = """
-  $m\tQ1 2025\tH1 2025\t9M 2025\tFY2025
-  Revenue\t200\t450\t750\t1,150
-  Operating income\t20\t70\t100\t200
-  Operating cash flow\t30\t20\t90\t210
-  Capital expenditure\t(10)\t(25)\t(45)\t(70)
-
-  $m\tDec 31, 2025\tSep 30, 2025
-  Cash\t50\t80
-  Total debt\t300\t320
-  """
-
-pub const birch: Text =
-  "€m\tH1 2025\tFY2025\tFY2024\nRevenue\t400\t900\t800\nOperating income\t40\t140\t80"
-
-pub const losing: Text = "$m\tQ3 2025\tQ3 2024\tQ2 2025\tQ2 2024\nRevenue\t0\t50\t80\t40\nOperating income\t5\t(10)\t(4)\t8"
-
-pub const restating: List<Text> = [
-  "$m\tFY2024\tFY2023\nRevenue\t900\t850",
-  "$m\t9M 2025\nRevenue\t600\nOperating income\t78",
-  "$m\tFY2025\tFY2024\nRevenue\t742\t700\nOperating income\t100\t90",
-]
-
-// Returns its id.
-pub fn define(edit work: Workspace, name: Str, form: Form) -> Int {
-  work.save_formula(Formula { id: workspace.unsaved, name, form })
-  work.next_id - 1
-}
-
-pub fn add_company(edit work: Workspace, name: Str, pastes: [Text], year_end: time.Month = 12) {
-  var id: Int? = none
-  for pasted in pastes {
-    var next = Draft(work.company(id))
-    next.paste(pasted)
-    next.set_year_end(year_end)
-    next.profile.name = name
-    (profile, filing) = next.finished()
-    id = work.save(id, profile, filing)
-  }
-}
-
-// One company, and the six formulas.
-pub fn work_of(name: Str, pastes: [Text], year_end: time.Month = 12) -> Workspace {
-  var work = Workspace {}
-  add_company(edit work, name, pastes, year_end: year_end)
-  _ = define(
-    edit work,
-    "Free cash flow",
-    sum_of(0, [item("Operating cash flow"), item("Capex")]).form,
-  )
-  net_debt = define(edit work, "Net debt", sum_of(0, [item("Debt"), item("Cash")]).form)
-  _ = define(edit work, "Operating margin", :ratio(item("EBIT"), item("Revenue"), :percentage))
-  _ = define(edit work, "Leverage", :ratio(:sum(net_debt), item("EBIT"), :multiple))
-  _ = define(edit work, "Revenue growth", :growth(item("Revenue")))
-  _ = define(edit work, "Profit growth", :growth(item("EBIT")))
-  work
-}
 
 // The last company's exported rows for a formula, but for those that aren't determined.
 fn rows_of(work: Workspace, name: Str, options: Options = Options {}) -> List<List<Text>> {

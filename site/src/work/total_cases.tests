@@ -1,25 +1,9 @@
 // Small companies whose totals are worked out by hand, and read back from the copied table.
+import ../helpers/companies { ash, birch, restated_year, to_january, work_of, years_and_a_quarter }
+import ../helpers/workspaces { add_company }
 import ./comparison { Options }
 import ./exports
-import ./formula_cases { add_company, ash, birch, work_of }
 import ./workspace { Workspace }
-
-pub const ten_quarters: Text = """
-  $m\tQ3 2023\tQ4 2023\tQ1 2024\tQ2 2024\tQ3 2024\tQ4 2024\tQ1 2025\tQ2 2025\tQ3 2025\tQ4 2025
-  Revenue\t10\t20\t30\t40\t50\t60\t70\t80\t90\t100
-  """
-
-pub const years_and_a_quarter: Text = "$m\tQ1 2026\tFY2025\tFY2024\nRevenue\t260\t900\t800"
-
-pub const small_quarters: Text =
-  "$m\tQ1 2025\tQ2 2025\tQ3 2025\tQ4 2025\nRevenue\t10.04\t10.04\t10.04\t10.04"
-
-pub const to_january: Text = "$m\n\tQuarter ended\n\tJan 31, 2026\tOct 31, 2025\nRevenue\t330\t310"
-
-pub const restated_year: List<Text> = [
-  "$m\tFY2024\nRevenue\t900",
-  "$m\tFY2025\tFY2024\nRevenue\t742\t700",
-]
 
 // The copy of a table that has the last eight quarters.
 fn copied(work: Workspace, name: Str, options: Options) -> List<List<Text>> {

@@ -1,6 +1,7 @@
 // A row's name may wrap onto several lines, and only the last of them has the figures.
 import ../helpers/drafts { columns_of, items_of, laid_out, pasted }
-import ./saving { numbers, saved }
+import ../helpers/exported { numbers_of }
+import ../helpers/workspaces { saved }
 
 fn names_in(text: Str) -> List<Text> { pasted(text).filing.rows().map(row => row.name) }
 
@@ -26,10 +27,11 @@ test "the end of a wrapped name isn't taken for the whole name" {
   ]
   expect items_of(pasted(text)) == ["Revenue", "Operating cash flow", "-", "-", "Cash"]
   work = saved([text])
-  expect numbers(work, "Cash") == ["End of Mar 2024: 390 reported", "End of Mar 2025: 470 reported"]
-  expect numbers(work, "Operating cash flow")
+  expect numbers_of(work, "Cash")
+    == ["End of Mar 2024: 390 reported", "End of Mar 2025: 470 reported"]
+  expect numbers_of(work, "Operating cash flow")
     == ["Jan–Mar 2024: 70 reported", "Jan–Mar 2025: 90 reported"]
-  expect numbers(work, "Revenue") == ["Jan–Mar 2024: 400 reported", "Jan–Mar 2025: 500 reported"]
+  expect numbers_of(work, "Revenue") == ["Jan–Mar 2024: 400 reported", "Jan–Mar 2025: 500 reported"]
 }
 
 test "a name's first line may speak of a period, a change or a currency" {
