@@ -1,6 +1,7 @@
 // What reaches the export when the analyst accepts whatever the page fills in.
-import csv
 import test_tabs { BrowserTab, css, open_tab }
+
+import ./helpers/exported { in_download }
 
 with test_tabs
 
@@ -17,9 +18,9 @@ fn exported(tab: BrowserTab) -> List<Text> {
   tab.click("Confirm and save")
   tab.click("Export")
   tab.click("Download every number as CSV")
-  csv.rows(tab.downloads()[0].text(), ',')
-    .filter(row => row[0] == "Acme" and row[5] != "")
-    .map(row => "{row[1]}, {row[7]}: {row[5]} {row[6]}")
+  in_download(tab.downloads()[0].text())
+    .filter(row => row.company == "Acme" and row.value != "")
+    .map(row => "{row.item}, {row.summary()}")
 }
 
 fn asks_for_scale(tab: BrowserTab) -> Bool {

@@ -6,6 +6,7 @@ import test_tabs { BrowserTab, css, open_tab }
 import ./helpers/companies {
   ash, birch, restated_year, small_quarters, ten_quarters, to_january, work_of, years_and_a_quarter,
 }
+import ./helpers/exported { Exported, in_copy }
 import ./helpers/workspaces { add_company }
 import ./reading { row, totals }
 import ./work/workspace { Workspace }
@@ -20,11 +21,15 @@ fn showing(work: Workspace) -> BrowserTab {
 
 fn headings(tab: BrowserTab) -> List<Text> { tab.texts(css(".quarters thead th"))[1..] }
 
-// The last cell of each line of the copied table.
-fn last_copied(tab: BrowserTab) -> List<Text> {
+// One company's cells in the copied table.
+fn copied(tab: BrowserTab, company: Str) -> List<Exported> {
   tab.click("Export")
   tab.click("Copy this table for a spreadsheet")
-  csv.rows(tab.copied() else "", '\t').filter_map(cells => cells.last()).filter(it => it != "")
+  in_copy(csv.rows(tab.copied() else "", '\t'), company)
+}
+
+fn copied_total(tab: BrowserTab, company: Str) -> Exported {
+  copied(tab, company).first_where(it => it.column == "Total") else panic("it has a total")
 }
 
 test "a total follows the scale and the line item, and goes under trailing twelve months" {
@@ -42,10 +47,11 @@ test "a total follows the scale and the line item, and goes under trailing twelv
     "− Capital expenditure FY25 70 R",
     "= Free cash flow 140 D",
   ]
-  expect last_copied(tab)[..4] == ["Total", "140", "Total", "derived"]
+  expect copied_total(tab, "Ash").summary() == "Jan–Dec 2025: 140 derived"
 
   tab.click("Trailing 12 months")
-  expect headings(tab).last() == "Q4 2025" and not last_copied(tab).has("Total")
+  expect headings(tab).last() == "Q4 2025" and copied(tab, "Ash").all(it => it.column != "Total")
+  expect not (tab.copied() else "").contains("Total")
   expect tab.is_visible("Free cash flow · Jan–Dec 2025")
 }
 
@@ -61,7 +67,7 @@ test "a total is of the quarters on screen, stays picked as they change, and isn
   tab.click("Earlier")
   expect (headings(tab)[0], headings(tab)[7], totals(tab)) == ("Q3 2023", "Q2 2025", "360.0 D")
   expect tab.texts(css(".headline")) == ["360 USD millions Derived"]
-  expect tab.count(css(".column")) == 8 and last_copied(tab)[1] == "360"
+  expect tab.count(css(".column")) == 8 and copied_total(tab, "Beech").value == "360"
 }
 
 test "empty quarters have a total only if their months are determined as a whole" {
@@ -109,21 +115,24 @@ test "a total is rounded once, is copied in full, and isn't in the download" {
 
   sum = "10.04 (Q1 FY25) + 10.04 (Q2 FY25) + 10.04 (Q3 FY25) + 10.04 (Q4 FY25) = 40.16"
   sources = [1, 2, 3, 4].map(at => "Results to Dec 2025, “Revenue”, column {at}: 10.04 in millions")
-  expect last_copied(tab).join("|")
-    == "Total|40.16|Total|derived|Total|Jan–Dec 2025|Total|{sum}|Total|{sources.join("; ")}|Total"
+  total = copied_total(tab, "Fir")
+  expect total.summary() == "Jan–Dec 2025: 40.16 derived"
+  expect (total.arithmetic, total.each_source(), total.notes) == (sum, sources, "")
 
   tab.click("Export")
   tab.click("Download every number as CSV")
-  expect csv.rows(tab.downloads()[0].text(), ',')[1..].map(cells => cells[2..].join("|")) == [
-    "Quarter|Q1 2025|USD millions|10.04|reported|Jan–Mar 2025|As printed|{sources[0]}|",
-    "Quarter|Q2 2025|USD millions|10.04|reported|Apr–Jun 2025|As printed|{sources[1]}|",
-    "Quarter|Q3 2025|USD millions|10.04|reported|Jul–Sep 2025|As printed|{sources[2]}|",
-    "Quarter|Q4 2025|USD millions|10.04|reported|Oct–Dec 2025|As printed|{sources[3]}|",
-    "Trailing 12 months|Q1 2025|USD millions||not determined|Apr 2024–Mar 2025|||",
-    "Trailing 12 months|Q2 2025|USD millions||not determined|Jul 2024–Jun 2025|||",
-    "Trailing 12 months|Q3 2025|USD millions||not determined|Oct 2024–Sep 2025|||",
-    "Trailing 12 months|Q4 2025|USD millions|40.16|derived|Jan–Dec 2025|{sum}|{sources.join("; ")}|",
-  ]
+  expect csv.rows(tab.downloads()[0].text(), ',')[1..]
+      .map(cells => cells.join("|").replace("Fir|Revenue|", ""))
+    == [
+      "Quarter|Q1 2025|USD millions|10.04|reported|Jan–Mar 2025|As printed|{sources[0]}|",
+      "Quarter|Q2 2025|USD millions|10.04|reported|Apr–Jun 2025|As printed|{sources[1]}|",
+      "Quarter|Q3 2025|USD millions|10.04|reported|Jul–Sep 2025|As printed|{sources[2]}|",
+      "Quarter|Q4 2025|USD millions|10.04|reported|Oct–Dec 2025|As printed|{sources[3]}|",
+      "Trailing 12 months|Q1 2025|USD millions||not determined|Apr 2024–Mar 2025|||",
+      "Trailing 12 months|Q2 2025|USD millions||not determined|Jul 2024–Jun 2025|||",
+      "Trailing 12 months|Q3 2025|USD millions||not determined|Oct 2024–Sep 2025|||",
+      "Trailing 12 months|Q4 2025|USD millions|40.16|derived|Jan–Dec 2025|{sum}|{sources.join("; ")}|",
+    ]
 }
 
 test "a total of quarters that are off the calendar follows the alignment" {

@@ -2,16 +2,17 @@
 // model that has only the line items' rows to go by, as a spreadsheet would.
 import time
 
+import ../helpers/builders { month }
+import ../helpers/exported { Exported, download_of, in_copy }
 import ../paste/numbers { Notation }
 import ../rules/formulas { Addend, Form, Formula, Part }
-import ../helpers/builders { month }
 import ../rules/metrics
+import ../rules/periods
 import ../rules/quotients { Unit }
 import ./comparison { Alignment, Options }
 import ./exports
 import ./filings { Column, Filing, Row, Table }
 import ./workspace { Profile, Workspace }
-import ../rules/periods
 
 const items: List<Text> = ["Revenue", "Operating income", "Cash", "Total debt"]
 
@@ -77,10 +78,10 @@ fn form_of(drawn: Drawn, parts: [Part], work: Workspace) -> Form {
 type Millions = Decimal(8)
 
 // Each exported row, by its name, its measure and its calendar quarter.
-type Rows = Map<(Text, Text, Text), List<Text>>
+type Rows = Map<(Text, Text, Text), Exported>
 
-fn exported(work: Workspace, options: Options) -> Rows {
-  Map.of(exports.everything(work, options)[1..], row => ((row[1], row[2], row[3]), row))
+fn rows_of(work: Workspace, options: Options) -> Rows {
+  Map.of(download_of(work, options: options), row => ((row.item, row.measure, row.column), row))
 }
 
 data Known { amount: Int, is_estimated: Bool, sources: List<Text> }
@@ -90,12 +91,8 @@ fn known(part: Part, work: Workspace, rows: Rows, measure: Str, quarter: Int) ->
     :item(metric) => {
       own: Text = if metric.kind == :balance { "Balance" } else { measure }
       row = try rows.get((metric.name, own, periods.quarter_name(quarter)))
-      amount = (try Millions.read(row[5])).units
-      Known {
-        amount,
-        is_estimated: row[6] == "estimated",
-        sources: row[9].split_text("; ").map(it => "{it}"),
-      }
+      amount = (try Millions.read(row.value)).units
+      Known { amount, is_estimated: row.label == "estimated", sources: row.each_source() }
     }
     :sum(id) => {
       :sum(addends) = work.formulas.get(id)?.form else panic("it's a sum")
@@ -159,7 +156,7 @@ test "each formula's cells are just what its parts' cells give" (
 ) {
   set_time_limit(120s)
   work = work_of(printed, drawn, year_end)
-  rows = exported(work, Options { alignment, may_estimate })
+  rows = rows_of(work, Options { alignment, may_estimate })
   quarters = comparison.quarters_of(work)
   for formula in work.formulas.list {
     expect rows.count((key, _) => key.0 == formula.name)
@@ -167,8 +164,8 @@ test "each formula's cells are just what its parts' cells give" (
     for measure in measures(formula, work) {
       for quarter in quarters {
         row = rows[(formula.name, measure, periods.quarter_name(quarter))]
-        sources = row[9].split_text("; ").filter(it => it != "").map(it => "{it}").sorted()
-        expect (Millions.read(row[5])?.units, row[6], sources)
+        sources = row.each_source().sorted()
+        expect (Millions.read(row.value)?.units, row.label, sources)
           == expected(formula, work, rows, measure, quarter)
       }
     }
@@ -184,17 +181,17 @@ test "four quarters of a sum of flows add up to its trailing year, estimated or 
 ) {
   set_time_limit(120s)
   work = work_of(printed, drawn.filter(it => it is :sum(_, _, _, _)), year_end)
-  rows = exported(work, Options { alignment, may_estimate })
+  rows = rows_of(work, Options { alignment, may_estimate })
   for formula in work.formulas.list {
     for last in comparison.quarters_of(work) {
       quarters = [0, 3, 6, 9].filter_map(
         back => Millions.read(
-          (try rows.get((formula.name, "Quarter", periods.quarter_name(last - back))))[5]
+          (try rows.get((formula.name, "Quarter", periods.quarter_name(last - back)))).value
         )
       )
       if quarters.size < 4 { continue }
       year = rows[(formula.name, "Trailing 12 months", periods.quarter_name(last))]
-      expect Millions.read(year[5])?.units == quarters.sum(it => it.units)
+      expect Millions.read(year.value)?.units == quarters.sum(it => it.units)
     }
   }
 }
@@ -223,13 +220,14 @@ test "a copied total is the sum of a full row, estimated or not, and has its lab
 
     columns = subject.columns(quarters, :quarter)
     line = subject.line(work.companies[0], columns, options)
-    rows = exports.side_by_side([line], columns, subject, options)
-    last = 2 + quarters.size
-    expect (rows[0].get(last) == "Total") == not (kinds.has(:flow) and kinds.has(:balance))
-    if rows[0].size == last { continue }
+    cells = in_copy(exports.side_by_side([line], columns, subject, options), line.profile.name)
+    has_total = not (kinds.has(:flow) and kinds.has(:balance))
+    expect cells.find_where(it => it.column == "Total")
+      == if has_total { quarters.size } else { none }
+    Exported { value, label, sources, .. } = cells.get(quarters.size) else continue
 
-    (total, label, sources) = (Millions.read(rows[1][last])?.units, rows[4][last], rows[13][last])
-    numbers = rows[1][2..last].filter_map(it => Millions.read(it)?.units)
+    total = Millions.read(value)?.units
+    numbers = cells[..quarters.size].filter_map(it => Millions.read(it.value)?.units)
     if is_quotient or kinds.has(:balance) {
       expect total is none and label == "no total"
     } else if numbers.size == quarters.size {

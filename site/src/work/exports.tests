@@ -1,8 +1,8 @@
 // A company's real results are drawn first. Its filings are written from those and pasted, and the
 // CSV is read back, so the right answer is known without any of the page's arithmetic.
-import csv
 import time
 
+import ../helpers/exported { Exported, download_of, in_copy }
 import ../helpers/workspaces { next_draft, save }
 import ../rules/periods
 
@@ -75,11 +75,14 @@ fn confirmed(reports: [(Report, Results)], year_end: time.Month) -> Workspace {
 }
 
 // The value and the label of each exported number, by its measure and its calendar quarter.
-type Exported = Map<(Text, Text), (Text, Text)>
+type Numbers = Map<(Text, Text), (Text, Text)>
 
-fn exported(work: Workspace, may_estimate: Bool = false) -> Exported {
-  rows = csv.rows(to_csv(everything(work, Options { may_estimate })), ',')[1..]
-  Map.of(rows.filter(row => row[5] != ""), row => ((row[2], row[3]), (row[5], row[6])))
+fn numbers_in(work: Workspace, may_estimate: Bool = false) -> Numbers {
+  rows = download_of(work, options: Options { may_estimate })
+  Map.of(
+    rows.filter(row => row.value != ""),
+    row => ((row.measure, row.column), (row.value, row.label)),
+  )
 }
 
 // It's the one that has the middle month of the company's quarter.
@@ -107,7 +110,7 @@ test "the export has every number that the filings determine, and no other" (
   year_end: time.Month,
 ) {
   columns = reports.flat_map(Report.columns)
-  var expected: Exported = Map()
+  var expected: Numbers = Map()
   for to in 1..=8 {
     quarter = calendar_quarter(to, year_end)
     if columns.any(column => column.1 == to) {
@@ -122,10 +125,10 @@ test "the export has every number that the filings determine, and no other" (
   }
 
   work = confirmed(reports.map(report => (report, results)), year_end)
-  expect exported(work) == expected
+  expect numbers_in(work) == expected
 
   // Estimating only fills gaps, and says so.
-  var estimated = exported(work, may_estimate: true)
+  var estimated = numbers_in(work, may_estimate: true)
   estimated.retain((_, number) => number.1 != "estimated")
   expect estimated == expected
 }
@@ -138,7 +141,7 @@ test "with estimates, the exported quarters add up to every printed period" (
   year_end: time.Month,
 ) {
   numbers =
-    exported(confirmed(reports.map(report => (report, results)), year_end), may_estimate: true)
+    numbers_in(confirmed(reports.map(report => (report, results)), year_end), may_estimate: true)
   for (from, to) in reports.flat_map(Report.columns) {
     quarters = List.filled_by(to - from, at => calendar_quarter(from + at + 1, year_end))
     values =
@@ -159,7 +162,7 @@ test "what the latest filing prints is exported, whatever the others say and whe
   (report, results) = latest
   var reports = older.filter(it => it.0.last < report.last)
   reports.insert(turn % (reports.size + 1), latest)
-  numbers = exported(confirmed(reports, year_end))
+  numbers = numbers_in(confirmed(reports, year_end))
   for (from, to) in report.columns() {
     quarter = calendar_quarter(to, year_end)
     expect numbers.get(("Balance", quarter)) == ("{results.cash[to - 1]}", "reported")
@@ -188,14 +191,14 @@ test "a number and its arithmetic are exported in the scale that their unit name
   results = Results { sales: [1500, -250, 0, 0, 0, 0, 0, 0], cash: [0; 8] }
   first = Report { last: 1, layout: :to_date, has_year_before: false, scale: :thousands }
   work = confirmed([(first, results), (Report { ..first, last: 2, scale: :billions }, results)], 12)
-  row = everything(work, Options { scale })[2]
-  expect (row[3], row[4], row[5], row[8]) == ("Q2 2024", named, value, arithmetic)
+  row = download_of(work, options: Options { scale })[1]
+  expect (row.column, row.unit, row.value, row.arithmetic) == ("Q2 2024", named, value, arithmetic)
 
   columns = comparison.columns_of(comparison.quarters_of(work))
   revenue = work.metrics()[0]
   line = comparison.line(work.companies[0], revenue, columns, Options { scale })
-  copied = side_by_side([line], columns, :item(revenue), Options { scale })[1]
-  expect (copied[1], copied[3]) == (named, value)
+  copied = in_copy(side_by_side([line], columns, :item(revenue), Options { scale }), "Acme")[1]
+  expect (copied.unit, copied.value) == (named, value)
 }
 
 test "the copy has a total just when the filings determine its months, and it's what was earned" (
@@ -216,7 +219,7 @@ test "the copy has a total just when the filings determine its months, and it's 
       shown = revenue.columns(quarters, :quarter)
       rows =
         side_by_side([revenue.line(work.companies[0], shown, options)], shown, revenue, options)
-      (value, label) = (rows[1].last(), rows[4].last())
+      Exported { value, label, .. } = in_copy(rows, "Acme")[to - from]
       if is_linked(columns, from, to) {
         expect value == "{results.sales_in(from, to)}"
         expect label == if columns.has((from, to)) { "reported" } else { "derived" }

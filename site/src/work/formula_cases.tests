@@ -1,6 +1,7 @@
 // What six common formulas give for small companies, whose numbers are worked out by hand.
 import ../helpers/builders { item, sum_of }
 import ../helpers/companies { ash, birch, losing, restating, work_of }
+import ../helpers/exported { Exported, download_of }
 import ../helpers/workspaces { add_company, define }
 import ../rules/formulas { Formulas }
 import ./comparison { Options }
@@ -8,14 +9,15 @@ import ./exports
 import ./workspace { Workspace }
 
 // The last company's exported rows for a formula, but for those that aren't determined.
-fn rows_of(work: Workspace, name: Str, options: Options = Options {}) -> List<List<Text>> {
+fn rows_of(work: Workspace, name: Str, options: Options = Options {}) -> List<Exported> {
   company = work.companies.last()?.profile.name
-  exports.everything(work, options)
-    .filter(row => row[0] == company and row[1] == name and row[6] != "not determined")
+  download_of(work, options: options)
+    .filter(row => row.company == company and row.item == name and row.label != "not determined")
 }
 
 fn numbers(work: Workspace, name: Str, options: Options = Options {}) -> List<Text> {
-  rows_of(work, name, options: options).map(row => "{row[2]} {row[3]}: {row[5]} {row[4]}, {row[6]}")
+  rows_of(work, name, options: options)
+    .map(row => "{row.measure} {row.column}: {row.value} {row.unit}, {row.label}")
 }
 
 test "free cash flow is derived for each quarter and the trailing year, with its parts' working" {
@@ -28,11 +30,11 @@ test "free cash flow is derived for each quarter and the trailing year, with its
     "Trailing 12 months Q4 2025: 140 USD millions, derived",
   ]
   second = rows_of(work, "Free cash flow")[1]
-  expect second[8]
+  expect second.arithmetic
     == "−10 (Operating cash flow, Q2 FY25, derived) − 15 (Capital expenditure, Q2 FY25, derived) = −25. "
       + "Operating cash flow, Q2 FY25: 20 (H1 FY25) − 30 (Q1 FY25) = −10. "
       + "Capital expenditure, Q2 FY25: 25 (H1 FY25) − 10 (Q1 FY25) = 15."
-  expect second[9].split(';').list().size == 4
+  expect second.each_source().size == 4
   expect numbers(work, "Free cash flow", options: Options { scale: :thousands })[1]
     == "Quarter Q2 2025: -25000 USD thousands, derived"
 }
@@ -57,14 +59,14 @@ test "net debt is a balance, and leverage sets it against the trailing year" {
     == ["Balance Q3 2025: 240 USD millions, derived", "Balance Q4 2025: 250 USD millions, derived"]
   expect numbers(work, "Leverage", options: options)
     == ["Trailing 12 months Q4 2025: 1.25 x, derived"]
-  expect rows_of(work, "Net debt")[0][7] == "End of Sep 2025"
-  expect rows_of(work, "Leverage")[0][7..9] == [
-    "Jan–Dec 2025",
-    "250 (Net debt, End of Dec 2025, derived) ÷ 200 (Operating income, FY25, reported) = 1.25x. "
+  expect rows_of(work, "Net debt")[0].dates == "End of Sep 2025"
+  leverage = rows_of(work, "Leverage")[0]
+  expect leverage.dates == "Jan–Dec 2025"
+  expect leverage.arithmetic
+    == "250 (Net debt, End of Dec 2025, derived) ÷ 200 (Operating income, FY25, reported) = 1.25x. "
       + "Net debt, End of Dec 2025: 300 (Total debt, End of Dec 2025, reported) − 50 (Cash, End of Dec 2025, reported) = 250. "
       + "Operating income, FY25: As printed. Total debt, End of Dec 2025: As printed. "
-      + "Cash, End of Dec 2025: As printed. Amounts are in USD millions.",
-  ]
+      + "Cash, End of Dec 2025: As printed. Amounts are in USD millions."
 }
 
 test "half years give trailing numbers, and quarters only as estimates" {
@@ -102,13 +104,13 @@ test "a divisor of zero, or growth from a loss, isn't meaningful, even with esti
     == ["Quarter Q2 2025: 100 %, derived", "Quarter Q3 2025: -100 %, derived"]
   expect numbers(work, "Profit growth", options: options)
     == ["Quarter Q2 2025: -150 %, derived", "Quarter Q3 2025:  %, not meaningful"]
-  expect rows_of(work, "Operating margin")[3][8]
+  expect rows_of(work, "Operating margin")[3].arithmetic
     .contains("is not meaningful, since the divisor is zero.")
   loss = rows_of(work, "Profit growth")[1]
-  expect loss[8].starts_with(
+  expect loss.arithmetic.starts_with(
     "5 (Operating income, Q3 FY25, reported) ÷ −10 (Operating income, Q3 FY24, reported) − 1 is not meaningful, since the earlier number is negative."
   )
-  expect loss[9].split(';').list().size == 2
+  expect loss.each_source().size == 2
 }
 
 const restated_note: Text =
@@ -121,17 +123,17 @@ test "a margin has its parts' notes and cautions" {
     "Trailing 12 months Q4 2024: 12.8571 %, derived",
     "Trailing 12 months Q4 2025: 13.4771 %, derived",
   ]
-  revenue = rows_of(work, "Revenue")[0][10]
+  revenue = rows_of(work, "Revenue")[0].notes
   expect revenue.starts_with("Caution: 9M FY25 was printed before a restatement")
-  expect rows_of(work, "Operating margin").map(row => row[10]) == [revenue, restated_note, ""]
+  expect rows_of(work, "Operating margin").map(row => row.notes) == [revenue, restated_note, ""]
 }
 
 test "a part that's used twice has its sources and its notes once" {
   var work = work_of("Dogwood", restating)
   costs = define(edit work, "Costs", sum_of(0, [item("Revenue"), item("EBIT")]).form)
   _ = define(edit work, "Cost ratio", :ratio(:sum(costs), item("Revenue"), :percentage))
-  expect rows_of(work, "Cost ratio").map(row => row[9..].join("|"))
-    == rows_of(work, "Costs").map(row => row[9..].join("|"))
+  expect rows_of(work, "Cost ratio").map(row => (row.sources, row.notes))
+    == rows_of(work, "Costs").map(row => (row.sources, row.notes))
 }
 
 test "growth follows the company's own quarters, unless calendar months are asked for" {
@@ -139,7 +141,7 @@ test "growth follows the company's own quarters, unless calendar months are aske
     "$m\n\tQuarter ended\n\tJan 31, 2026\tOct 31, 2025\tJan 31, 2025\nRevenue\t330\t310\t300"
   work = work_of("Elm", [pasted], year_end: 1)
   expect numbers(work, "Revenue growth") == ["Quarter Q4 2025: 10 %, derived"]
-  expect rows_of(work, "Revenue growth")[0][7] == "Nov 2025–Jan 2026"
+  expect rows_of(work, "Revenue growth")[0].dates == "Nov 2025–Jan 2026"
   expect numbers(work, "Revenue growth", options: Options { alignment: :calendar }).is_empty()
 }
 
@@ -159,7 +161,7 @@ test "growth has a caution if its periods are on either side of a restatement" {
     "Trailing 12 months Q4 2025: 6 %, derived",
   ]
   caution = "Caution: Revenue (FY23) uses a figure that was printed before a restatement, and Revenue (FY24) one that was printed after it. The growth may compare different bases."
-  expect rows_of(work, "Revenue growth").map(row => row[10])
+  expect rows_of(work, "Revenue growth").map(row => row.notes)
     == ["{restated_note} {caution}", restated_note]
 }
 
@@ -171,7 +173,7 @@ fn cautioned(pastes: [Text], names: [Str]) -> List<Text> {
   }
 
   _ = define(edit work, "Change", :growth(grown))
-  rows_of(work, "Change").filter(row => row[10].contains("Caution")).map(row => row[3])
+  rows_of(work, "Change").filter(row => row.notes.contains("Caution")).map(row => row.column)
 }
 
 test "a balance is restated by the first filing that changes it by more than rounding" {

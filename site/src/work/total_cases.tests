@@ -1,5 +1,6 @@
 // Small companies whose totals are worked out by hand, and read back from the copied table.
 import ../helpers/companies { ash, birch, restated_year, to_january, work_of, years_and_a_quarter }
+import ../helpers/exported { Exported, in_copy }
 import ../helpers/workspaces { add_company }
 import ./comparison { Options }
 import ./exports
@@ -13,16 +14,20 @@ fn copied(work: Workspace, name: Str, options: Options) -> List<List<Text>> {
   exports.side_by_side(lines, columns, subject, options)
 }
 
-// The last company's total: its value, label, dates, arithmetic, sources and notes.
-fn total(work: Workspace, name: Str = "Revenue", options: Options = Options {}) -> List<Text> {
+// The last company's total.
+fn total(work: Workspace, name: Str = "Revenue", options: Options = Options {}) -> Exported {
   rows = copied(work, name, options)
   expect rows.count(row => row.last() == "Total") == 6
-  rows.filter(row => row[0] == work.companies.last()?.profile.name).map(row => row[row.size - 1])
+  in_copy(rows, work.companies.last()?.profile.name else "").last() else panic("it has a total")
+}
+
+fn details(cell: Exported) -> List<Text> {
+  [cell.value, cell.label, cell.dates, cell.arithmetic, cell.sources, cell.notes]
 }
 
 test "a total is reported if the company printed just those months, and a formula's is derived" {
   work = work_of("Ash", [ash])
-  expect total(work) == [
+  expect details(total(work)) == [
     "1150",
     "reported",
     "Jan–Dec 2025",
@@ -30,8 +35,8 @@ test "a total is reported if the company printed just those months, and a formul
     "Results to Dec 2025, “Revenue”, table 1, column 4: 1,150 in millions",
     "",
   ]
-  expect total(work, options: Options { scale: :thousands })[0] == "1150000"
-  expect total(work, name: "Free cash flow")[..3] == ["140", "derived", "Jan–Dec 2025"]
+  expect total(work, options: Options { scale: :thousands }).value == "1150000"
+  expect total(work, name: "Free cash flow").summary() == "Jan–Dec 2025: 140 derived"
 }
 
 test "trailing years have no total, and nor has a ratio that always uses them" {
@@ -54,7 +59,7 @@ test "a balance, a sum of balances, a ratio and growth are never added up, even 
     """
   work = work_of("Fir", [pasted, "$m\tFY2023\nRevenue\t90"])
   name = each("Cash", "Net debt", "Operating margin", "Revenue growth")
-  expect total(work, name: name, options: Options { may_estimate: each(false, true) })
+  expect details(total(work, name: name, options: Options { may_estimate: each(false, true) }))
     == ["", "no total", "Jan 2024–Dec 2025", "", "", ""]
 }
 
@@ -62,34 +67,37 @@ test "months that are determined as a whole have their total, though no quarter 
   var work = work_of("Ash", [ash])
   add_company(edit work, "Birch", [birch])
   options = Options { may_estimate: each(false, true) }
-  expect total(work, options: options)[..4]
-    == ["1700", "derived", "Jan 2024–Dec 2025", "800 (FY24) + 900 (FY25) = 1,700"]
+  found = total(work, options: options)
+  expect found.summary() == "Jan 2024–Dec 2025: 1700 derived"
+  expect found.arithmetic == "800 (FY24) + 900 (FY25) = 1,700"
 
   // Ash has nothing for 2024, which isn't taken for zero.
-  expect copied(work, "Revenue", options)[1][2..]
+  expect in_copy(copied(work, "Revenue", options), "Ash").map(it => it.value)
     == ["", "", "", "", "200", "250", "300", "400", ""]
 }
 
 test "a total that starts within a known year is only estimated" {
   work = work_of("Cedar", [years_and_a_quarter])
-  expect total(work) == ["", "not determined", "Apr 2024–Mar 2026", "", "", ""]
+  expect details(total(work)) == ["", "not determined", "Apr 2024–Mar 2026", "", "", ""]
   estimated = total(work, options: Options { may_estimate: true })
-  expect estimated[..2] == ["1760", "estimated"] and estimated[4].split(';').list().size == 3
-  expect estimated[3]
+  expect (estimated.value, estimated.label) == ("1760", "estimated")
+    and estimated.each_source().size == 3
+  expect estimated.arithmetic
     == "9/12 × [800 (FY24)] + 12/12 × [900 (FY25)] + 3/3 × [260 (Q1 FY26)] ≈ 1,760"
 }
 
 test "a total follows the company's own quarters, unless calendar months are asked for" {
   work = work_of("Elm", [to_january], year_end: 1)
-  expect total(work)[..3] == ["640", "derived", "Aug 2025–Jan 2026"]
+  expect total(work).summary() == "Aug 2025–Jan 2026: 640 derived"
   options = Options { alignment: :calendar, may_estimate: each(false, true) }
-  expect total(work, options: options)[..3] == ["", "not determined", "Jul–Dec 2025"]
+  found = total(work, options: options)
+  expect (found.value, found.label, found.dates) == ("", "not determined", "Jul–Dec 2025")
 }
 
 test "a total has a restatement's note, and a caution only if it subtracts across one" {
   note = "FY24 was 900 in “Results to Dec 2024”, and is restated to 700 by “Results to Dec 2025”."
   found = total(work_of("Dogwood", restated_year))
-  expect found[..2] == ["1442", "derived"] and found[5] == note
+  expect (found.value, found.label) == ("1442", "derived") and found.notes == note
 
   // The table starts with Q4 2024, which is the restated year less an older nine months.
   pastes: List<Text> = [
@@ -98,18 +106,18 @@ test "a total has a restatement's note, and a caution only if it subtracts acros
     "$m\t9M 2026\tFY2025\tFY2024\nRevenue\t500\t742\t700",
   ]
   across = total(work_of("Dogwood", pastes))
-  expect across[..3] == ["1342", "derived", "Oct 2024–Sep 2026"]
-  expect across[5].starts_with("Caution: 9M FY24 was printed before a restatement")
+  expect across.summary() == "Oct 2024–Sep 2026: 1342 derived"
+  expect across.notes.starts_with("Caution: 9M FY24 was printed before a restatement")
 }
 
 test "a printed year that's off by rounding gives way to the sum of its row" {
   pasted: Text = "$m\tQ1 2025\tQ2 2025\tQ3 2025\tQ4 2025\tFY2025\nRevenue\t10\t10\t10\t10\t41"
   found = total(work_of("Fir", [pasted]))
-  expect found[..2] == ["40", "derived"] and found[5].ends_with("That's within rounding.")
+  expect (found.value, found.label) == ("40", "derived")
+    and found.notes.ends_with("That's within rounding.")
 }
 
 test "one quarter is its own total, and a table with none has no columns" {
-  expect total(work_of("Fir", ["$m\tQ2 2025\nRevenue\t7"]))[..3]
-    == ["7", "reported", "Apr–Jun 2025"]
+  expect total(work_of("Fir", ["$m\tQ2 2025\nRevenue\t7"])).summary() == "Apr–Jun 2025: 7 reported"
   expect comparison.subjects(work_of("Ash", [ash]))[0].columns([], :quarter).is_empty()
 }
