@@ -1,6 +1,6 @@
 import test_tabs { css, open_tab }
 
-import ./reading { row }
+import ./helpers/page { editor_with, row }
 
 with test_tabs
 
@@ -131,13 +131,9 @@ test "an estimated balance shows the two that it lies between" {
 }
 
 test "an estimate that's carried into another shows its own working first" {
-  tab = open_tab("/")
-  tab.click("Paste a filing")
-  tab.paste(
-    "Pasted tables",
-    "$m\tYear ended Dec 31, 2025\tTwelve months ended Sep 30, 2026\nSales\t400\t490",
+  tab = editor_with(
+    "$m\tYear ended Dec 31, 2025\tTwelve months ended Sep 30, 2026\nSales\t400\t490"
   )
-  tab.type("Company name", "Acme")
   tab.type("Year ends in", "December")
   tab.click("Confirm and save")
   tab.click("Estimate gaps")

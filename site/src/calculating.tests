@@ -1,23 +1,21 @@
 // What the page shows for formulas that have been saved.
-import json
-import test_tabs { BrowserTab, css, open_tab }
+import test_tabs { BrowserTab, css }
 
 import ./helpers/companies { ash, birch, losing, restating, work_of }
+import ./helpers/page { row, showing }
 import ./helpers/workspaces { add_company }
-import ./reading { row }
 import ./work/workspace { Workspace }
 
 with test_tabs
 
-fn showing(work: Workspace, name: Str) -> BrowserTab {
-  tab = open_tab("/")
-  tab.store(:unsent, "workspace", json.encode(work))
+fn showing_item(work: Workspace, name: Str) -> BrowserTab {
+  tab = showing(work)
   tab.click(name)
   tab
 }
 
 test "a sum's working has each part's number, label and arithmetic" {
-  tab = showing(work_of("Ash", [ash]), "Free cash flow")
+  tab = showing_item(work_of("Ash", [ash]), "Free cash flow")
   expect tab.texts(css("h2")) == ["Free cash flow in USD millions"]
   expect tab.is_visible("Operating cash flow − Capital expenditure")
   expect row(tab, 0) == "20.0 D, −25.0 D, 50.0 D, 95.0 D"
@@ -40,7 +38,7 @@ test "a sum's working has each part's number, label and arithmetic" {
 }
 
 test "a margin is drawn in percent whatever the scale, and follows an edit of its filing" {
-  tab = showing(work_of("Ash", [ash]), "Operating margin")
+  tab = showing_item(work_of("Ash", [ash]), "Operating margin")
   tab.type("Show in", each("In millions", "In thousands"))
   expect row(tab, 0) == "10.0% D, 20.0% D, 10.0% D, 25.0% D"
   expect tab.texts(css(".tick")) == ["0%", "5%", "10%", "15%", "20%", "25%"]
@@ -58,7 +56,7 @@ test "a margin is drawn in percent whatever the scale, and follows an edit of it
 }
 
 test "leverage uses the trailing year while quarters are chosen, on the page and in the copy" {
-  tab = showing(work_of("Ash", [ash]), "Net debt")
+  tab = showing_item(work_of("Ash", [ash]), "Net debt")
   expect row(tab, 0) == "—, —, 240.0 D, 250.0 D"
   tab.click("Leverage")
   expect row(tab, 0) == "—, —, —, 1.3x D" and tab.count(css(".segmented")) == 0
@@ -85,7 +83,7 @@ test "only money warns of currencies, and an empty margin offers an estimate" {
   var work = work_of("Ash", [ash])
   add_company(edit work, "Birch", [birch])
   warning = "These companies report in different currencies, which aren't converted."
-  tab = showing(work, each("Revenue", "Free cash flow"))
+  tab = showing_item(work, each("Revenue", "Free cash flow"))
   expect tab.is_visible(warning)
   tab.click("Operating margin")
   expect not tab.is_visible(warning)
@@ -97,7 +95,7 @@ test "only money warns of currencies, and an empty margin offers an estimate" {
 }
 
 test "what isn't meaningful says why, and has no bar" {
-  tab = showing(work_of("Cedar", [losing]), "Profit growth")
+  tab = showing_item(work_of("Cedar", [losing]), "Profit growth")
   if each(false, true) { tab.click("Estimate gaps") }
   expect row(tab, 0) == "—, —, —, —, −150.0% D, n.m."
   expect tab.count(css(".column")) == 1
@@ -115,7 +113,7 @@ test "what isn't meaningful says why, and has no bar" {
 }
 
 test "growth across a restatement has its caution in the table and the working" {
-  tab = showing(work_of("Dogwood", restating), "Revenue growth")
+  tab = showing_item(work_of("Dogwood", restating), "Revenue growth")
   tab.click("Trailing 12 months")
   expect tab.is_visible("Dogwood, Jan–Dec 2025: 6.0%, derived")
   tab.click("Dogwood, Jan–Dec 2024: −17.6%, derived, with a caution")

@@ -1,23 +1,12 @@
 // Adding, editing and deleting formulas.
-import json
 import test_tabs { BrowserTab, css, open_tab }
 
 import ./helpers/companies { ash, birch, work_of }
-import ./reading { row }
+import ./helpers/page { paste, problems, row, showing }
 
 with test_tabs
 
-fn paste(tab: BrowserTab, name: Str, text: Str) {
-  tab.click("Paste a filing")
-  tab.paste("Pasted tables", text)
-  tab.type("Company name", name)
-}
-
-fn with_six_formulas() -> BrowserTab {
-  tab = open_tab("/")
-  tab.store(:unsent, "workspace", json.encode(work_of("Ash", [ash])))
-  tab
-}
+fn with_six_formulas() -> BrowserTab { showing(work_of("Ash", [ash])) }
 
 fn begin(tab: BrowserTab, name: Str, shape: Str, choices: [(Str, Str)]) {
   tab.click("Add a formula")
@@ -193,8 +182,7 @@ test "a filing isn't saved with a line item whose name another tab has just give
   begin(second, "backlog", "Growth", [("Growth of", "Cash")])
   second.click("Save the formula")
   expect first.is_disabled("Confirm and save")
-  expect first.texts(css(".problems li"))
-    == ["“Backlog” is a formula's name, so it can't be a line item's too."]
+  expect problems(first) == ["“Backlog” is a formula's name, so it can't be a line item's too."]
 }
 
 test "a formula finds its own line item again once a new filing has it" {

@@ -1,5 +1,5 @@
 import csv
-import test_tabs { css, open_tab }
+import test_tabs { open_tab }
 
 import ./helpers/exported { Exported, download_of, in_copy, in_download }
 import ./work/comparison { Options }

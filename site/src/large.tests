@@ -1,9 +1,8 @@
-import json
-import test_tabs { open_tab }
+import test_tabs
 
 import ./helpers/companies { work_of }
+import ./helpers/page { row, showing, totals }
 import ./helpers/workspaces { add_company }
-import ./reading { row, totals }
 import ./work/workspace { Workspace }
 
 // Each quarter has 900 trillion of revenue, so the running total passes what an Int holds.
@@ -22,8 +21,7 @@ test "ten companies with thirty years each are shown and exported" with test_tab
   reports = List.filled_by(30, at => annual_report(1997 + at))
   var work = Workspace {}
   for number in 1..=10 { add_company(edit work, "Company {number}", reports) }
-  tab = open_tab("/")
-  tab.store(:unsent, "workspace", json.encode(work))
+  tab = showing(work)
   tab.type("Show in", "In billions")
   tab.click("Estimate gaps")
   expect row(tab, 9).ends_with("900,000.0 R, 900,000.0 D, 900,000.0 E, 900,000.0 E")
@@ -47,8 +45,7 @@ test "six formulas are shown and exported for ten companies that restate every y
   reports = List.filled_by(30, at => restating_report(1997 + at))
   var work = work_of("Company 1", reports)
   for number in 2..=10 { add_company(edit work, "Company {number}", reports) }
-  tab = open_tab("/")
-  tab.store(:unsent, "workspace", json.encode(work))
+  tab = showing(work)
   tab.click("Revenue growth")
   tab.click("Trailing 12 months")
   expect row(tab, 9).ends_with("—, 20.0% D")

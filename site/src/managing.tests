@@ -1,6 +1,6 @@
 import test_tabs { css, open_tab }
 
-import ./reading { row }
+import ./helpers/page { row }
 
 with test_tabs
 

@@ -1,19 +1,11 @@
-import test_tabs { BrowserTab, css, open_tab }
+import test_tabs { css }
 
-import ./reading { row }
+import ./helpers/page { editor_with, paste, problems, row }
 
 with test_tabs
 
-fn pasted(text: Str) -> BrowserTab {
-  tab = open_tab("/")
-  tab.click("Paste a filing")
-  tab.paste("Pasted tables", text)
-  tab.type("Company name", "Acme")
-  tab
-}
-
 test "the sample is mapped, saved, kept after a reload, and compared" {
-  tab = pasted("")
+  tab = editor_with("")
   tab.click("Try a sample")
   expect tab.texts(css(".head strong")) == ["Q1 FY26", "H1 FY26", "9M FY26", "FY26"]
   tab.type("Line item for Sales to customers", "Revenue")
@@ -24,12 +16,12 @@ test "the sample is mapped, saved, kept after a reload, and compared" {
 }
 
 test "a table with no headings can't be saved until its scale and periods are given" {
-  tab = pasted("Revenue 10 25 99")
+  tab = editor_with("Revenue 10 25 99")
   expect tab.is_disabled("Confirm and save")
   tab.type("Scale", "In billions")
   tab.type("Column 1 ends", "soon")
   tab.press("enter")
-  expect tab.texts(css(".problems li"))[0] == "Column 1 needs the month that it ends in."
+  expect problems(tab)[0] == "Column 1 needs the month that it ends in."
   tab.type("Column 1 ends", "31/3/26")
   tab.type("Column 1 covers", "3 months to")
   tab.type("Column 2 ends", "june 2026")
@@ -41,7 +33,7 @@ test "a table with no headings can't be saved until its scale and periods are gi
 }
 
 test "a restated year is preferred, lifts the caution, and can be undone" {
-  tab = pasted("USD thousands\nYear ended December 31, 2025\nNet sales 1,819,621")
+  tab = editor_with("USD thousands\nYear ended December 31, 2025\nNet sales 1,819,621")
   tab.type("Company", "Alder Outdoor")
   tab.click("Confirm and save")
   expect tab.is_visible("Alder Outdoor, Oct–Dec 2025: 525.4, derived")
@@ -52,7 +44,7 @@ test "a restated year is preferred, lifts the caution, and can be undone" {
 }
 
 test "a row becomes a balance of its own, with fiscal names, a dash and another currency" {
-  tab = pasted("£m\tQ1 FY26\tH1 FY26\t9M FY26\nOrder book\t40\t45\t—")
+  tab = editor_with("£m\tQ1 FY26\tH1 FY26\t9M FY26\nOrder book\t40\t45\t—")
   tab.type("Year ends in", "March")
   tab.type("Line item for Order book", "Order book (new balance)")
   expect tab.texts(css(".entry")) == ["40", "45", "— (no figure)"]
@@ -64,16 +56,16 @@ test "a row becomes a balance of its own, with fiscal names, a dash and another 
 }
 
 test "a long table shows every row, and a smaller paste replaces it" {
-  tab = pasted("$m 2026 2025 2024\n{"Other 1 2 3\n".repeat(120)}")
+  tab = editor_with("$m 2026 2025 2024\n{"Other 1 2 3\n".repeat(120)}")
   expect tab.count(css(".entry")) == 360
   tab.type("Pasted tables", "$m 2026\nRevenue 5")
   expect tab.texts(css(".entry")) == ["5"]
   tab.type("Pasted tables", "hello")
-  expect tab.texts(css(".problems li")) == ["Paste a table that has row names and figures."]
+  expect problems(tab) == ["Paste a table that has row names and figures."]
 }
 
 test "canceling asks before it discards a paste" {
-  tab = pasted("$m 2026\nRevenue 5")
+  tab = editor_with("$m 2026\nRevenue 5")
   tab.click("Cancel")
   tab.click("Keep editing")
   expect tab.value("Company name") == "Acme"
@@ -83,7 +75,7 @@ test "canceling asks before it discards a paste" {
 }
 
 test "two tabs that save together keep each other's work" {
-  (first, second) = (pasted("$m Q3 2026\nRevenue 5"), pasted("$m Q3 2026\nRevenue 7"))
+  (first, second) = (editor_with("$m Q3 2026\nRevenue 5"), editor_with("$m Q3 2026\nRevenue 7"))
   second.type("Company name", "Zenith")
   first.click("Confirm and save")
   second.click("Confirm and save")
@@ -92,7 +84,7 @@ test "two tabs that save together keep each other's work" {
 }
 
 test "a CSV file is opened" {
-  tab = pasted("")
+  tab = editor_with("")
   tab.add_file("results.csv", "text/csv", "EUR m;Q3 2026\nRevenue;1.234,5".bytes)
   tab.type(css("input[type=file]"), "results.csv")
   tab.click("Confirm and save")
@@ -100,14 +92,14 @@ test "a CSV file is opened" {
 }
 
 test "an old filing is brought into view when it's saved" {
-  tab = pasted("$m Q1 2019 H1 2019\nGross profit 5 12")
+  tab = editor_with("$m Q1 2019 H1 2019\nGross profit 5 12")
   tab.click("Confirm and save")
   expect tab.texts(css(".headline")) == ["7 USD millions Derived"]
   expect row(tab, 3).starts_with("5.0 R, 7.0 D, —")
 }
 
 test "a save that doesn't fit is still compared, but isn't called saved" {
-  tab = pasted("$m Q3 2026\nRevenue 5")
+  tab = editor_with("$m Q3 2026\nRevenue 5")
   tab.set_storage_full(true)
   tab.click("Confirm and save")
   expect tab.count(css(".company")) == 4
@@ -116,7 +108,7 @@ test "a save that doesn't fit is still compared, but isn't called saved" {
 
 test "changing a company's year end warns about its other filings" {
   warning = "Its other filings keep the dates that you confirmed, so check those too."
-  tab = pasted("")
+  tab = editor_with("")
   tab.type("Company", "Brackenfell")
   expect not tab.is_visible(warning)
   tab.type("Year ends in", "June")
@@ -124,7 +116,7 @@ test "changing a company's year end warns about its other filings" {
 }
 
 test "a restated balance says what it was" {
-  tab = pasted("$m 30 September 2026\nCash 140.0")
+  tab = editor_with("$m 30 September 2026\nCash 140.0")
   tab.type("Company", "Brackenfell")
   tab.click("Confirm and save")
   expect tab.texts(css(".headline")) == ["140 USD millions Reported"]
@@ -135,7 +127,7 @@ test "a restated balance says what it was" {
 
 test "a total that doesn't add up puts a caution on its quarters, unless that's rounding" {
   (total, caution) = each((40, ", with a caution"), (31, ""))
-  tab = pasted("$m Q1 2026 Q2 2026 H1 2026\nRevenue 10 20 {total}")
+  tab = editor_with("$m Q1 2026 Q2 2026 H1 2026\nRevenue 10 20 {total}")
   tab.click("Confirm and save")
   expect tab.is_visible("Acme, Jan–Mar 2026: 10.0, reported{caution}")
   expect tab.is_visible("Acme, Apr–Jun 2026: 20.0, reported{caution}")
@@ -143,7 +135,7 @@ test "a total that doesn't add up puts a caution on its quarters, unless that's 
 
 test "retyping a figure in a saved filing keeps its scale and its periods" {
   set_time_limit(120s)
-  tab = pasted("$m Q3 2026 Q3 2025\nRevenue 1,234 1,100\nEBIT 20 10")
+  tab = editor_with("$m Q3 2026 Q3 2025\nRevenue 1,234 1,100\nEBIT 20 10")
   tab.type("Scale", "In billions")
   tab.click("Use column 2")
   tab.click("Confirm and save")
@@ -158,14 +150,12 @@ test "retyping a figure in a saved filing keeps its scale and its periods" {
 
 test "a filing isn't saved into a company that another tab made after an undo" {
   set_time_limit(120s)
-  first = pasted("$m Q2 2026\nRevenue 5")
+  first = editor_with("$m Q2 2026\nRevenue 5")
   first.click("Confirm and save")
-  second = pasted("$m Q3 2026\nRevenue 6")
+  second = editor_with("$m Q3 2026\nRevenue 6")
   second.type("Company", "Acme")
   first.click("Undo")
-  first.click("Paste a filing")
-  first.paste("Pasted tables", "$m Q2 2026\nRevenue 70")
-  first.type("Company name", "Zenith")
+  paste(first, "Zenith", "$m Q2 2026\nRevenue 70")
   first.click("Confirm and save")
   second.type("Title to cite", "Third quarter")
   second.click("Confirm and save")
@@ -176,7 +166,7 @@ test "a filing isn't saved into a company that another tab made after an undo" {
 test "a chosen row that's missing is named, and the filing can still be saved" {
   set_time_limit(120s)
   warning = "Net income was last taken from “Attributable to owners”, and that row wasn't found here. Check which row it should be."
-  tab = pasted("$m\t9M 2025\nProfit for the period\t150\nAttributable to owners\t120")
+  tab = editor_with("$m\t9M 2025\nProfit for the period\t150\nAttributable to owners\t120")
   tab.type("Line item for Attributable to owners", "Net income")
   tab.click("Confirm and save")
   tab.click("Paste a filing")
@@ -195,7 +185,7 @@ test "a chosen row that's missing is named, and the filing can still be saved" {
 }
 
 test "a row that its brackets leave unmapped is offered as a line item of its own" {
-  tab = pasted("$m\tFY2025\nRevenue ($m)\t500\nEBIT (adjusted)\t90\nTotal debt ($bn)\t1.2")
+  tab = editor_with("$m\tFY2025\nRevenue ($m)\t500\nEBIT (adjusted)\t90\nTotal debt ($bn)\t1.2")
   expect tab.texts(css("option")).filter(it => it.ends_with("(new flow)"))
     == ["EBIT (adjusted) (new flow)", "Total debt ($bn) (new flow)"]
   tab.type("Line item for EBIT (adjusted)", "EBIT (adjusted) (new flow)")
@@ -206,7 +196,7 @@ test "a row that its brackets leave unmapped is offered as a line item of its ow
 }
 
 test "a CSV file's cells may have line breaks" {
-  tab = pasted("")
+  tab = editor_with("")
   text = "$m,\"Q3\n2025\",\"Q3\n2024\"\r\nRevenue,500,400\r\n\"Net cash provided by\noperating activities\",70,60\r\n"
   tab.add_file("results.csv", "text/csv", text.bytes)
   tab.type(css("input[type=file]"), "results.csv")

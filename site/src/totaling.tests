@@ -1,23 +1,16 @@
 // What the page shows, copies and downloads now that the table has a Total column.
 import csv
-import json
 import test_tabs { BrowserTab, css, open_tab }
 
 import ./helpers/companies {
   ash, birch, restated_year, small_quarters, ten_quarters, to_january, work_of, years_and_a_quarter,
 }
 import ./helpers/exported { Exported, in_copy }
+import ./helpers/page { row, showing, totals }
 import ./helpers/workspaces { add_company }
-import ./reading { row, totals }
 import ./work/workspace { Workspace }
 
 with test_tabs
-
-fn showing(work: Workspace) -> BrowserTab {
-  tab = open_tab("/")
-  tab.store(:unsent, "workspace", json.encode(work))
-  tab
-}
 
 fn headings(tab: BrowserTab) -> List<Text> { tab.texts(css(".quarters thead th"))[1..] }
 

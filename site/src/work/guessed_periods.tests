@@ -3,7 +3,6 @@ import time
 
 import ../helpers/drafts { Filled, filled_in, laid_out }
 import ../rules/periods { month_of }
-import ./draft { Draft }
 
 type Quarter = Int where 1 <= it <= 4
 type Year = Int where 2020 <= it <= 2029

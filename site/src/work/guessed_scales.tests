@@ -1,7 +1,6 @@
 // Headings are put together from parts whose meaning is known, so the right scale is known too.
 import ../helpers/drafts { pasted }
 import ../rules/amounts { Scale }
-import ./draft { Draft }
 
 table Named | scale: Scale | singular: Str {
   thousands | :thousands   | "thousand"

@@ -2,8 +2,8 @@
 import time
 
 import ../helpers/drafts { Filled, filled_in, pasted }
+import ../helpers/page { row }
 import ../rules/periods { Month, month_of, number_of, year_of }
-import ./draft { Draft }
 
 type Quarter = Int where 1 <= it <= 4
 type Year = Int where 2020 <= it <= 2029

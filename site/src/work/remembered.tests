@@ -1,6 +1,7 @@
 // A company prints the same rows each time, so its last filing shows how the next is to be mapped.
 import ../helpers/drafts { pasted }
 import ../helpers/drawn_pastes { Sheet, Sheets, choose, lines_of }
+import ../helpers/page { row }
 import ../rules/metrics { Metric }
 import ./draft { Draft }
 import ./workspace { Company, Profile }
