@@ -1,6 +1,7 @@
 import test_tabs { css }
 
-import ./helpers/page { editor_with, paste, problems, row }
+import ./helpers/exported { in_download }
+import ./helpers/page { editor_with, paste, problems, row, saved_and_exported }
 
 with test_tabs
 
@@ -204,4 +205,23 @@ test "a CSV file's cells may have line breaks" {
   tab.click("Confirm and save")
   tab.click("Operating cash flow")
   expect tab.is_visible("Acme, Jul–Sep 2025: 70.0, reported")
+}
+
+test "so may those of a file with semicolons and decimal commas" {
+  tab = editor_with("")
+  text = """
+    € million;"9M
+    2025";"H1
+    2025"
+    "Net
+    sales";1.234,5;800,25
+    "Profit after tax
+    (Note 4)";(12,5);7,5
+    """
+  tab.add_file("results.csv", "text/csv", text.bytes)
+  tab.type(css("input[type=file]"), "results.csv")
+  expect saved_and_exported(tab)
+    == ["Revenue, Jul–Sep 2025: 434.25 derived", "Net income, Jul–Sep 2025: -20 derived"]
+  expect in_download(tab.downloads()[0].text())
+    .all(it => it.company != "Acme" or it.unit == "EUR millions")
 }

@@ -1,6 +1,6 @@
 // A number that subtracts across a restatement takes all of it, and so it needs a caution.
 import ../helpers/builders { item, month }
-import ../helpers/exported { numbers_of }
+import ../helpers/exported { download_of, numbers_of }
 import ../helpers/workspaces { define, saved }
 import ../paste/numbers { Notation }
 import ../rules/metrics
@@ -91,6 +91,26 @@ test "nor does that make its filing one that a restatement rolls through" {
     "$m\t9M 2025\t{both}\nRevenue\t300\t100\t80",
     "$m\tFY2025\tFY2023\nRevenue\t320\t350",
   ]).has("Oct–Dec 2025: 20 derived, caution")
+}
+
+test "growth has a caution on both sides of a balance that's restated beside its original" {
+  var work = saved([
+    "$m\tDec 31, 2023\tDec 31, 2024\nCash\t40\t50",
+    "$m\tDec 31, 2025\nCash\t60",
+    "$m\tMar 31, 2026\tDec 31, 2024 (restated)\tDec 31, 2024\nCash\t70\t48\t50",
+  ])
+  _ = define(edit work, "Growth", :growth(item("Cash")))
+  rows = download_of(work).filter(it => it.value != "")
+  expect rows.filter(it => it.item == "Cash" and it.notes != "").map(it => (it.summary(), it.notes))
+    == [
+      (
+        "End of Dec 2024: 48 reported",
+        "End of Dec 2024 was 50 in “Results to Dec 2024”, and is restated to 48 by “Results to Mar 2026”. End of Dec 2024 was 50 in “Results to Mar 2026”, and is restated to 48 by “Results to Mar 2026”.",
+      ),
+    ]
+  expect numbers_of(work, "Growth")
+    == ["End of Dec 2024: 20 derived, caution", "End of Dec 2025: 25 derived, caution"]
+  expect rows.all(it => it.item != "Growth" or it.notes.ends_with("may compare different bases."))
 }
 
 // A figure for some quarters of 2025 or 2026. Few amounts are used, so that many are printed again.

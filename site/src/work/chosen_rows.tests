@@ -1,5 +1,5 @@
 // The page never puts its own guess in place of a row that the analyst chose for a company.
-import ../helpers/drafts { items_of, with_row }
+import ../helpers/drafts { items_of, pasted, with_row }
 import ../helpers/exported { numbers_of }
 import ../helpers/workspaces { next_draft, save, saved }
 import ./checks
@@ -47,6 +47,12 @@ test "a chosen row that's missing is named, until another is chosen, and stops n
   ]
   expect checks.problems(draft, work).is_empty()
   expect checks.warnings(with_row(draft, 1, "Net income")).is_empty()
+}
+
+test "of rows that are only guessed, the first total wins" {
+  text = "$m\tQ3 2025\nNet sales\t400\nTotal net sales\t450\nTotal revenues\t500"
+  expect items_of(pasted(text)) == ["-", "Revenue", "-"]
+  expect numbers_of(saved([text]), "Revenue") == ["Jul–Sep 2025: 450 reported"]
 }
 
 test "a remembered row beats a total, and a guess still follows a guess" {

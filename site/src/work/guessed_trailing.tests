@@ -3,6 +3,8 @@
 import time
 
 import ../helpers/drafts { filled_in, pasted }
+import ../helpers/exported { download_of, numbers_of }
+import ../helpers/workspaces { saved }
 import ../rules/periods { Month, month_of }
 
 type Quarter = Int where 1 <= it <= 4
@@ -267,4 +269,18 @@ test "a title's period isn't given to the years beside a trailing one" (
   for at, period in filled_in("{title}\n{table([headings], has_cells)}", 12)[..2] {
     expect period == (some(month_of(2023 + at, 12)), some(12)) or period == (none, none)
   }
+}
+
+test "two rolling years and the quarter that they drop give the quarter that they gain" {
+  work = saved([
+    "MSEK\tRolling 12 months\n\tQ2 2025\tQ3 2025\nNet sales\t400\t430",
+    "MSEK\tQ3 2024\nNet sales\t90",
+  ])
+  expect numbers_of(work, "Revenue") == [
+    "Jul–Sep 2024: 90 reported",
+    "Jul–Sep 2025: 120 derived",
+    "Jul 2024–Jun 2025: 400 reported",
+    "Oct 2024–Sep 2025: 430 reported",
+  ]
+  expect download_of(work).first_where(it => it.dates == "Apr–Jun 2025")?.label == "not determined"
 }

@@ -1,6 +1,6 @@
 // A row's name may wrap onto several lines, and only the last of them has the figures.
 import ../helpers/drafts { columns_of, items_of, laid_out, pasted }
-import ../helpers/exported { numbers_of }
+import ../helpers/exported { Exported, download_of, numbers_of }
 import ../helpers/workspaces { saved }
 
 fn names_in(text: Str) -> List<Text> { pasted(text).filing.rows().map(row => row.name) }
@@ -32,6 +32,21 @@ test "the end of a wrapped name isn't taken for the whole name" {
   expect numbers_of(work, "Operating cash flow")
     == ["Jan–Mar 2024: 70 reported", "Jan–Mar 2025: 90 reported"]
   expect numbers_of(work, "Revenue") == ["Jan–Mar 2024: 400 reported", "Jan–Mar 2025: 500 reported"]
+}
+
+test "a wrapped name with a note is cited whole, under headings that share their columns" {
+  text = """
+    $m Three months ended September 30, Nine months ended September 30,
+    2025 2024 % 2025 2024 %
+    Net cash provided by (used in)
+    operating activities (Note 7) 30 (10) n.m. 90 20 350%
+    """
+  work = saved([text])
+  expect numbers_of(work, "Operating cash flow")
+    == ["Jul–Sep 2024: -10 reported", "Jul–Sep 2025: 30 reported"]
+  row = "Results to Sep 2025, “Net cash provided by (used in) operating activities (Note 7)”"
+  expect download_of(work).flat_map(Exported.each_source)
+    == ["{row}, column 2: (10) in millions", "{row}, column 1: 30 in millions"]
 }
 
 test "a name's first line may speak of a period, a change or a currency" {
