@@ -2,7 +2,9 @@
 import csv
 import test_tabs { BrowserTab, css, open_tab }
 
-import ./helpers/companies { ash, birch, restated_year, small_quarters, ten_quarters, to_january, work_of, years_and_a_quarter }
+import ./helpers/companies {
+  ash, birch, restated_year, small_quarters, ten_quarters, to_january, work_of, years_and_a_quarter,
+}
 import ./helpers/exported { Exported, in_copy }
 import ./helpers/page { row, showing, totals }
 import ./helpers/workspaces { add_company }

@@ -3,9 +3,9 @@ import time
 
 import ../rules/periods { Month, month_of, number_of }
 import ./clues { Clue }
+import ./currencies
 import ./ended
 import ./marks
-import ./numbers
 import ./quarters
 import ./shares
 import ./titles { Parted }
@@ -485,7 +485,7 @@ pub fn name_as_many(lines: [List<Text>], count: Size, may_have_more: Bool) -> Bo
 // The "$" of "$ %" heads a column of changes, as the "%" does.
 fn with_amounts_as_percent(text: Str) -> Text {
   var plain: Text = text.words().list().join(" ")
-  for (sign, _) in numbers.currency_signs { plain = plain.replace(" {sign} %", " % %") }
+  for (sign, _) in currencies.signs { plain = plain.replace(" {sign} %", " % %") }
   plain
 }
 

@@ -4,6 +4,7 @@ import unicode
 
 import ../rules/metrics
 import ./clues
+import ./currencies
 import ./ended
 import ./marks
 import ./numbers
@@ -206,14 +207,14 @@ fn ends_in_period(name: Str) -> Bool {
 
 fn is_padding(cell: Str) -> Bool {
   cell is ")" | "%" | ")%" | "%)"
-    or (not cell.is_empty() and numbers.without_currency(cell).is_empty())
+    or (not cell.is_empty() and currencies.without_signs(cell).is_empty())
 }
 
 fn entries_of(cells: [Text], start: Int) -> List<Entry> {
   var entries = List<Entry>()
   for position in start..cells.size {
     text = cells[position]
-    if numbers.without_currency(text).is_empty() { continue }
+    if currencies.without_signs(text).is_empty() { continue }
     if is_padding(text) and not entries.is_empty() {
       entries[entries.size - 1].text += text
     } else {

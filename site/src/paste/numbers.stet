@@ -1,14 +1,10 @@
 // Reads numbers as financial statements print them, such as "$ (1,234.5)".
 import ../rules/amounts { Amount, Scale, power_of_ten }
 import ../rules/figures { Precision }
+import ./currencies
 
 pub data Notation { has_decimal_comma: Bool = false, dash_is_zero: Bool = false }
 pub data Number { amount: Amount, precision: Precision }
-
-pub const currency_signs: List<(Text, Text)> = [
-  ("£", "GBP"), ("€", "EUR"), ("¥", "JPY"), ("₹", "INR"), ("₩", "KRW"), ("US$", "USD"),
-  ("$", "USD"),
-]
 
 // Returns none for anything but an amount of money, such as a percentage or a fraction of a cent.
 pub fn read(text: Str, scale: Scale, notation: Notation) -> Number? {
@@ -32,7 +28,9 @@ fn as_printed(text: Str, notation: Notation) -> (Int, Size)? {
   digits_of(if is_nil { "0" } else { text }, notation.has_decimal_comma)
 }
 
-pub fn is_dash(text: Str) -> Bool { without_currency(text) is "-" | "--" | "–" | "—" | "−" }
+pub fn is_dash(text: Str) -> Bool {
+  currencies.without_signs(text) is "-" | "--" | "–" | "—" | "−"
+}
 
 // Whether this could stand in a column of figures, even if it isn't an amount.
 pub fn is_entry(text: Str) -> Bool {
@@ -56,15 +54,9 @@ pub fn may_be_whole(entries: [Text], has_decimal_comma: Bool) -> Text? {
   try figures.first_where(entry => digits_of(entry, has_decimal_comma)?.1 == 3)
 }
 
-pub fn without_currency(text: Str) -> Text {
-  var bare: Text = text
-  for (sign, _) in currency_signs { bare = bare.replace(sign, "") }
-  bare.trim()
-}
-
 // Returns the digits as one whole number, and how many of them follow the decimal mark.
 fn digits_of(text: Str, has_decimal_comma: Bool) -> (Int, Size)? {
-  bare = without_currency(without_footnote(text)).replace("−", "-").replace("–", "-")
+  bare = currencies.without_signs(without_footnote(text)).replace("−", "-").replace("–", "-")
   negated = bare.strip_prefix("(")?.strip_suffix(")") else bare.strip_prefix("-")
   unsigned = (negated else bare.trim_prefix("+")).trim()
   (grouped, decimals) = unsigned.cut(if has_decimal_comma { ',' } else { '.' })

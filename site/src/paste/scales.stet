@@ -5,6 +5,7 @@ import unicode
 import ../rules/amounts { Scale }
 import ../rules/metrics
 import ./clues
+import ./currencies
 import ./marks
 import ./numbers
 import ./quarters
@@ -42,7 +43,8 @@ pub fn hint_at_another(pieces: [Text]) -> Bool {
 
 // As "New Taiwan dollars" does, but not "$5".
 fn starts_with_currency(words: [Word]) -> Bool {
-  at = words.first_items(4).find_where(word => word.text == "$" or rarer_currencies.has(word.text))
+  at = words.first_items(4)
+      .find_where(word => word.text == "$" or currencies.is_rarer_word(word.text))
     else return false
   words[..at].all(
     word => not is_break(word.text) and not is_number(word.text) and scale_named(word.text) is none
@@ -50,7 +52,7 @@ fn starts_with_currency(words: [Word]) -> Bool {
 }
 
 // Whether a word in lower case names a scale or a currency.
-pub fn is_unit(word: Str) -> Bool { scale_named(word) is not none or currencies.has(word) }
+pub fn is_unit(word: Str) -> Bool { scale_named(word) is not none or currencies.is_word(word) }
 
 // `text` is in lower case, and is "$" for any currency. A word that `is_plain` was written in small
 // letters alone, as most words of a sentence are.
@@ -163,7 +165,7 @@ fn stands_alone(lead: [Word], rest: [Word]) -> Bool {
 }
 
 fn is_only_for_shares(scale: Word, subject: [Word], object: [Word]) -> Bool {
-  if last_text(subject) == "$" or currencies.has(scale.text[1..]) { return false }
+  if last_text(subject) == "$" or currencies.is_word(scale.text[1..]) { return false }
   if object.any(word => word.text == "$") { return false }
   if last_shares(object) is not none { return true }
   at = last_shares(subject) else return false
@@ -238,7 +240,7 @@ fn runs_on(above: [Word], below: [Word]) -> Bool {
 // A number keeps its marks, and any other mark that ends a phrase is a word of its own.
 fn words_of(piece: Str) -> List<Word> {
   var text = piece.replace("A$", "$").replace("’", "'").replace("–", " - ").replace("—", " - ")
-  for (sign, _) in numbers.currency_signs { text = text.replace(sign, " $ ") }
+  for (sign, _) in currencies.signs { text = text.replace(sign, " $ ") }
   for thousand in ["1 000", "1.000", "1'000"] { text = text.replace(thousand, "1,000") }
 
   chars = text.char_list()
@@ -263,7 +265,7 @@ fn words_of(piece: Str) -> List<Word> {
   spaced.replace(" & ", " and ").words().list().map(written => {
     lower = written.lower_ascii()
     Word {
-      text: if currencies.has(lower) { "$" } else { lower },
+      text: if currencies.is_word(lower) { "$" } else { lower },
       is_plain: written.bytes.all(byte => byte is 'a'..='z'),
     }
   })
@@ -276,18 +278,6 @@ table scale_named(word: Str) -> Scale? {
   "billions" or "billion" or "bn"      => :billions
   else                                 => none
 }
-
-const currencies: List<Text> = [
-  "dollar", "dollars", "euro", "euros", "pounds", "sterling", "yen", "francs", "kronor", "kroner",
-  "kr", "yuan", "renminbi", "rupees", "won", "pesos", "reais", "rand", "baht", "rupiah", "ringgit",
-  "usd", "eur", "gbp", "jpy", "chf", "cad", "aud", "sek", "nok", "dkk", "cny", "hkd", "inr", "krw",
-  "rmb", "nzd", "sgd", "twd", "pln", "czk", "huf", "zar", "brl", "mxn", "ils", "nis",
-]
-
-const rarer_currencies: List<Text> = [
-  "rs", "rupee", "pound", "franc", "krona", "krone", "peso", "lira", "zloty", "shekels", "dirhams",
-  "riyals", "naira", "tenge",
-]
 
 const number_words: List<Text> = quarters.counts + [
   "a", "thirty", "forty", "fifty", "sixty", "seventy", "eighty", "ninety", "hundred", "few",

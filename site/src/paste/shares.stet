@@ -1,6 +1,7 @@
 // Shares a table's columns among a line of fewer headings, where no cells show which columns each
 // is over.
 import ./clues { Clue }
+import ./currencies
 import ./headings
 import ./numbers
 
@@ -55,7 +56,7 @@ pub fn cells_with_sign(cells: [Text], columns: Int) -> List<Text>? {
   if own.size == columns and own.any(cell => is_sign(cell)) { own } else { none }
 }
 
-pub fn is_sign(cell: Str) -> Bool { numbers.without_currency(cell).is_empty() }
+pub fn is_sign(cell: Str) -> Bool { currencies.without_signs(cell).is_empty() }
 
 // The items, with each run of equal ones as one.
 pub fn in_runs<T: Equal + Copy>(items: [T]) -> List<T> {

@@ -7,7 +7,6 @@ import ./ended
 import ./headings
 import ./lines { RawRow }
 import ./marks
-import ./numbers
 import ./scales
 import ./titles
 import ./wraps
@@ -249,38 +248,4 @@ fn arrange(block: Block) -> PastedTable {
     rows,
     unplaced,
   }
-}
-
-const currency_codes: List<Text> = [
-  "USD", "EUR", "GBP", "JPY", "CHF", "CAD", "AUD", "SEK", "NOK", "DKK", "CNY", "HKD", "INR", "KRW",
-  "NZD", "SGD", "TWD", "PLN", "CZK", "HUF", "ZAR", "BRL", "MXN", "ILS",
-]
-
-pub fn currency_in(pasted: Str) -> Text? {
-  words = pasted.replace("RMB", "CNY").split_in(ascii_set(" \t\r\n(),.;:|'\""))
-  for code in currency_codes {
-    // As in "MSEK" and "TEUR".
-    if ["", "M", "T", "K"].any(scale => words.has("{scale}{code}")) { return code }
-  }
-
-  (sign, code) = try numbers.currency_signs.first_where(((sign, _)) => pasted.contains(sign))
-  if sign != "$" { return code }
-  named = pasted.split_text("$").map(text => text[text.trim_end_chars(capitals).size..])
-  dollar_of(named[..named.size - 1].first_where(letters => letters != "") else "")
-}
-
-const capitals = ascii_set_where(byte => byte is 'A'..='Z')
-
-// The currency of a "$" that has these letters before it.
-table dollar_of(letters: Str) -> Text? {
-  "" or "USD" => "USD"
-  "A" or "AU" => "AUD"
-  "C" or "CA" => "CAD"
-  "HK"        => "HKD"
-  "MX"        => "MXN"
-  "NT"        => "TWD"
-  "NZ"        => "NZD"
-  "R"         => "BRL"
-  "S"         => "SGD"
-  else        => none
 }

@@ -51,12 +51,10 @@ test "references to notes aren't figures" {
     == [["Revenue=500|400", "EBIT=50|40"]]
 }
 
-test "the scale and the currency come from the headings" {
+test "the scale comes from the headings" {
   expect scales.for_money(["(In millions, except shares in thousands)"]) == [:millions]
   expect scales.for_money(["£’000 £’000"]) == [:thousands]
   expect scales.for_money(["9M 2026"]).is_empty()
-  expect currency_in("UNAUDITED, in €m") == "EUR"
-  expect currency_in("CAD millions, $") == "CAD"
 }
 
 const pieces: List<Text> = [
@@ -130,19 +128,5 @@ test "a row whose figures look like years far from the table's is no heading" {
 
 expect rows_of("Half year 2025\nUnder the Companies Act 2006\n2025 2024\nSales 5 4")
   == [["Sales=5|4"]]
-
-test "a dollar sign with letters before it gives USD only if they say so" (
-  letters: [u8; 2],
-  is_short: Bool,
-) {
-  prefix =
-    letters[if is_short { 1 } else { 0 }..].map(letter => "{Char(u8('A') + letter % 26)}").join("")
-  expect (currency_in("({prefix}$ million)\nSales $5") == "USD") == (prefix == "US")
-}
-
-test "a code is the currency, whatever sign is beside it and whatever scale it has" {
-  code = each("SEK", "NZD", "MXN", "CNY", "EUR")
-  expect currency_in("{each("", "M", "T", "K")}{code}\nSales {each("$", "¥", "")}5") == code
-}
 
 expect rows_of("2025 2024 Change\nMar 29 Mar 30 %\nSales 5 4 25%") == [["Sales=5|4|25%"]]

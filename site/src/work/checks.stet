@@ -2,6 +2,7 @@
 // would be wrong by a factor, so the page asks.
 import unicode
 
+import ../paste/currencies
 import ../paste/numbers
 import ../rules/periods
 import ./draft { Draft }
@@ -89,10 +90,7 @@ pub fn warnings(draft: Draft) -> List<Text> {
   }
 
   seen = draft.guess_currency()
-
-  // A bare "$" is taken for USD, but may be any dollar.
-  is_dollar = seen == "USD" and profile.currency.ends_with("D")
-  if seen != "" and profile.currency != "" and seen != profile.currency and not is_dollar {
+  if seen != "" and profile.currency != "" and not currencies.may_be(seen, profile.currency) {
     found.push(
       "This looks like {seen}, but the company reports in {profile.currency}. Currencies aren't converted."
     )

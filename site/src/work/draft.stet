@@ -3,6 +3,7 @@
 // equals what was filled in, and that's how it's known to be left alone.
 import time
 
+import ../paste/currencies
 import ../paste/headings
 import ../paste/numbers { Notation }
 import ../paste/tables { PastedTable }
@@ -100,7 +101,7 @@ fn Draft.guess_year_end(self) -> time.Month {
   headings.suggested_year_end(@found.flat_map(table => table.columns)) else 12
 }
 
-pub fn Draft.guess_currency(self) -> Text { tables.currency_in(@filing.pasted) else "" }
+pub fn Draft.guess_currency(self) -> Text { currencies.found_in(@filing.pasted) else "" }
 
 fn Draft.guess_decimal_comma(self) -> Bool {
   numbers.suggests_decimal_comma(@found.flat_map(table => table.rows.flat_map(row => row.cells)))

@@ -1,7 +1,7 @@
 // Suggests each row's line item, from its name and from the company's other filings. A name may be
 // printed more than once, as "Inventories" is for a balance and for the change in it.
+import ../paste/currencies
 import ../paste/scales
-import ../paste/tables { currency_in }
 import ../rules/asides
 import ../rules/metrics { Metric }
 import ./filings { Filing, Table }
@@ -147,16 +147,12 @@ pub fn own_scales_in(table: Table, filing: Filing) -> List<Text> {
   if table.scale is none and stated.any(((_, scale)) => scale != first) { return [] }
   var headings = copy filing.pasted
   for row in filing.rows() { headings = headings.replace(row.name, "") }
-  currency = currency_in(headings)
+  currency = currencies.found_in(headings)
   stated
-    .filter(((text, scale)) => scale == (table.scale else first) and may_be_in(text, currency))
+    .filter(
+      ((text, scale)) => scale == (table.scale else first) and currencies.fits(text, currency)
+    )
     .map(((text, _)) => text)
-}
-
-// A bare "$" may be any dollar.
-fn may_be_in(text: Str, currency: Text?) -> Bool {
-  (some(own), some(code)) = (currency_in(text), currency) else return true
-  own == code or (own == "USD" and code.ends_with("D") and not text.contains("US"))
 }
 
 // For the `nth` of the `count` rows that have this name. `usual` is the guess for that name.
