@@ -83,14 +83,15 @@ const known: List<(Metric, List<Text>)> = [
 
 pub const standard: List<Metric> = known.map(((metric, _)) => metric)
 
-// `own_scales` are what may stand in brackets to give the scale that the row's table has.
-pub fn guess(row_name: Str, own_scales: [Text] = []) -> Metric? {
+// `scale_notes` are texts such as "$m", which may stand in brackets since the row's table has that
+// scale.
+pub fn guess(row_name: Str, scale_notes: [Text] = []) -> Metric? {
   parted = asides.part(row_name)
   metric = try named(plain_name(parted.rest))
   others = parted.asides
-    .filter(aside => not own_scales.has(aside))
+    .filter(aside => not scale_notes.has(aside))
     .flat_map(aside => asides.remarks_in(aside))
-  if others.all(it => own_scales.has(it) or asides.leaves_alone(it, metric)) {
+  if others.all(it => scale_notes.has(it) or asides.leaves_alone(it, metric)) {
     metric
   } else {
     none
@@ -121,19 +122,16 @@ pub fn plain_name(row_name: Str) -> Text {
   letters.words().list().join(" ")
 }
 
-// What a row may be mapped to. It can become a line item of its own, of either kind, unless its
-// name is already known or is a formula's. So a row called "Cash" can't be made into a new flow.
+// What a row may be mapped to. If it `may_be_new`, it can become a line item of its own, of either
+// kind, unless one already has its name.
 pub fn offered(
   row_name: Str,
   existing: [Metric],
   chosen: Metric?,
-  is_formula: Bool,
-  own_scales: [Text] = [],
+  may_be_new: Bool,
 ) -> List<Metric> {
   var choices: List<Metric> = existing
-  if not is_formula
-      and guess(row_name, own_scales: own_scales) is none
-      and existing.all(metric => metric.name != row_name) {
+  if may_be_new and existing.all(metric => metric.name != row_name) {
     choices += Kind.all.map(kind => Metric { name: row_name, kind })
   }
 

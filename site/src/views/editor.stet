@@ -11,7 +11,7 @@ import ../shown
 import ../work/checks
 import ../work/draft { Draft }
 import ../work/example
-import ../work/row_names
+import ../work/guesses
 import ../work/workspace
 import ./mapping { Mapping }
 
@@ -159,6 +159,11 @@ view Naming(edit draft: Draft, is_new: Bool) {
 }
 
 view Confirming(edit draft: Draft) {
+  // These stand between, so that typing a name or a title doesn't have every row guessed again.
+  live tables = @draft.filing.tables
+  live pasted = @draft.filing.pasted
+  live guessed = guesses.for_rows(@tables, @pasted)
+
   <section class="stack">
     <header class="row">
       <h2><span class="step">"3"</span>"Confirm the periods, and map the rows"</h2>
@@ -179,10 +184,7 @@ view Confirming(edit draft: Draft) {
         sheet={edit @draft.filing.tables[index]}
         number={index + 1}
         are_repeated={@draft.filing.repeated_columns(index)}
-        own_scales={
-          @draft.filing.tables.get(index).map(it => row_names.own_scales_in(it, @draft.filing))
-            else []
-        }
+        guessed={@guessed.get(index) else []}
         notation={@draft.filing.notation}
         year_end={@draft.profile.year_end}
       />

@@ -16,11 +16,12 @@ import ./listing
 data SheetRow { place: Int, name: Text }
 pub SheetRow is fields.Fields
 
+// `are_repeated` goes by the columns, and `guessed` has what each row is named like.
 pub view Mapping(
   edit sheet: Table,
   number: Int,
   are_repeated: [Bool],
-  own_scales: [Text],
+  guessed: [Metric?],
   notation: Notation,
   year_end: time.Month,
 ) {
@@ -81,7 +82,7 @@ pub view Mapping(
             row_name={row.name}
             chosen={row.metric}
             known={@known}
-            own_scales={own_scales}
+            is_guessed={guessed.get(listed.place) is some(some(_))}
             on.choose={@sheet.map_row(listed.place, value)}
           />
         } else {
@@ -135,15 +136,17 @@ fn period_name(column: Column, year_end: time.Month) -> Text? {
   Period.ending(end, column.months else return month_text(end)).name(year_end)
 }
 
+// A row that `is_guessed` is named like a standard line item, and can't become one of its own. So a
+// row called "Cash" can't be made into a new flow.
 view MetricChoice(
   row_name: Str,
   chosen: Metric?,
   known: [Metric],
-  own_scales: [Text],
+  is_guessed: Bool,
   on.choose: Metric?,
 ) {
   is_formula = saved.work.is_formula_name(row_name)
-  offered = metrics.offered(row_name, known, chosen, is_formula, own_scales: own_scales)
+  offered = metrics.offered(row_name, known, chosen, not is_guessed and not is_formula)
 
   <select
     class="metric"

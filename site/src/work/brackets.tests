@@ -3,6 +3,7 @@ import ../helpers/drafts { items_of, pasted }
 import ../helpers/exported { numbers_of }
 import ../helpers/workspaces { next_draft, saved }
 import ../rules/metrics { Metric }
+import ./guesses
 
 test "a row isn't guessed as if its words in brackets weren't there" {
   text = """
@@ -33,7 +34,9 @@ test "a row isn't guessed as if its words in brackets weren't there" {
 test "such a row can be mapped, or be a line item of its own" {
   name = each("EBIT (adjusted)", "Total debt ($bn)")
   own = metrics.Kind.all.map(kind => Metric { name, kind })
-  expect metrics.offered(name, metrics.standard, none, false) == metrics.standard + own
+  filing = pasted("$m\tFY2025\n{name}\t5").filing
+  is_guessed = guesses.for_rows(filing.tables, filing.pasted)[0][0] is not none
+  expect metrics.offered(name, metrics.standard, none, not is_guessed) == metrics.standard + own
 }
 
 test "a row's scale has to agree with the table's, or with the other rows' if that has none" {

@@ -1,10 +1,8 @@
 // Suggests each row's line item, from its name and from the company's other filings. A name may be
 // printed more than once, as "Inventories" is for a balance and for the change in it.
-import ../paste/currencies
-import ../paste/scales
-import ../rules/asides
 import ../rules/metrics { Metric }
-import ./filings { Filing, Table }
+import ./filings { Filing, Row, Table }
+import ./guesses
 
 // A table that `is_dated` has only dates and no periods, as a balance sheet does.
 data RowName { text: Text, is_dated: Bool }
@@ -45,13 +43,12 @@ pub fn Remembered.new(filings: [Filing]) -> Remembered {
 fn holders_in(filings: [Filing]) -> Map<Metric, Holders> {
   var all = Map<Metric, Holders>()
   for filing in filings.reversed() {
-    var guessed = copy filing, latest = Map<Metric, Holders>()
-    Remembered {}.map_rows(edit guessed)
-    guesses = guessed.rows()
+    guessed = mapped_by_guesses(filing)
+    var latest = Map<Metric, Holders>()
     for at, row in filing.rows() {
       edit holders = latest.get_or_insert(row.metric else continue, Holders {})
       holders.last.push(row.name)
-      if guesses[at].metric != row.metric { holders.chosen.push(row.name) }
+      if guessed[at] != row.metric { holders.chosen.push(row.name) }
     }
 
     for metric, holders in latest {
@@ -62,6 +59,23 @@ fn holders_in(filings: [Filing]) -> Map<Metric, Holders> {
 
   all
 }
+
+// The line item that each row would start with in a new company's first filing. A saved row that
+// has another is one that the analyst chose.
+fn mapped_by_guesses(filing: Filing) -> List<Metric?> {
+  var items = List<Metric?>()
+  for index, usual in guesses.for_rows(filing.tables, filing.pasted) {
+    rows = filing.tables[index].rows
+    items += winners(rows, List.filled_by(rows.size, at => {
+      if has_only_percentages(rows[at]) { return none }
+      Suggestion { metric: try usual[at], reason: :guessed }
+    }))
+  }
+
+  items
+}
+
+fn has_only_percentages(row: Row) -> Bool { row.cells.all(cell => cell.has('%')) }
 
 fn mappings_in(tables: [Table]) -> Mappings {
   var found: Mappings = Map()
@@ -82,25 +96,39 @@ fn name_in(table: Table, text: Str) -> RowName {
 pub fn Remembered.map_rows(self, edit filing: Filing) {
   for index, suggestions in @suggestions(filing) {
     edit rows = filing.tables[index].rows
-    for edit row in rows { row.metric = none }
-
-    // Of rows with as good a reason, the first wins, unless a total follows its parts.
-    var best = Map<Metric, (Int, Bool, Int)>()
-    for at, suggestion in suggestions {
-      Suggestion { metric, reason } = suggestion else continue
-      rank = (Int(reason), is_total(rows[at].name), -at)
-      best[metric] = max(rank, best.get(metric) else rank)
-    }
-
-    for metric, (_, _, place) in best { rows[-place].metric = metric }
+    for at, metric in winners(rows, suggestions) { rows[at].metric = metric }
   }
 }
 
-fn is_total(row_name: Str) -> Bool { metrics.plain_name(row_name).starts_with("total ") }
+// A table has one row for a line item. Each row keeps its suggestion only if it's that one.
+fn winners(rows: [Row], suggestions: [Suggestion?]) -> List<Metric?> {
+  var best = Map<Metric, Candidate>()
+  for at, suggestion in suggestions {
+    Suggestion { metric, reason } = suggestion else continue
+    is_total = metrics.plain_name(rows[at].name).starts_with("total ")
+    candidate = Candidate { at, reason, is_total }
+    if best.get(metric) is some(above) and not candidate.beats(above) { continue }
+    best[metric] = candidate
+  }
+
+  var items = List<Metric?>.filled(rows.size, none)
+  for metric, winner in best { items[winner.at] = metric }
+  items
+}
+
+// A row that's suggested for some line item.
+data Candidate { at: Int, reason: Reason, is_total: Bool }
+
+// Of rows with as good a reason, the first wins, unless a total follows its parts.
+fn Candidate.beats(self, above: Candidate) -> Bool {
+  if @reason != above.reason { return Int(@reason) > Int(above.reason) }
+  @is_total and not above.is_total
+}
 
 // The chosen rows that the page can't find in a filing, each with its line item. One is left
 // out once the analyst has given that line item to a row herself.
 pub fn Remembered.missing_rows(self, filing: Filing) -> List<(Text, Metric)> {
+  if @holders.all((_, holders) => holders.chosen.is_empty()) { return [] }
   var found = Set<Text>(), settled = Set<Metric>(), missing = Set<(Text, Metric)>()
   for index, suggestions in @suggestions(filing) {
     for at, row in filing.tables[index].rows {
@@ -121,38 +149,17 @@ pub fn Remembered.missing_rows(self, filing: Filing) -> List<(Text, Metric)> {
 fn Remembered.suggestions(self, filing: Filing) -> List<List<Suggestion?>> {
   all = mappings_in(filing.tables)
   var seen = Map<RowName, Int>()
-  filing.tables.map(table => {
-    own_scales = own_scales_in(table, filing)
-    table.rows.map(row => {
-      name = name_in(table, row.name)
+  usual = guesses.for_rows(filing.tables, filing.pasted)
+  List.filled_by(usual.size, index => {
+    rows = filing.tables[index].rows
+    List.filled_by(rows.size, at => {
+      name = name_in(filing.tables[index], rows[at].name)
       nth = seen.get(name) else 0
       seen[name] = nth + 1
-      if row.cells.all(cell => cell.has('%')) { return none }
-      @suggestion(name, metrics.guess(row.name, own_scales: own_scales), nth, all[name].size)
+      if has_only_percentages(rows[at]) { return none }
+      @suggestion(name, usual[index][at], nth, all[name].size)
     })
   })
-}
-
-// What the rows say in brackets that only gives their table's scale. While the table has none, the
-// line items' scales have to agree with each other.
-pub fn own_scales_in(table: Table, filing: Filing) -> List<Text> {
-  stated = table.rows
-    .filter(row => row.name.has('('))
-    .map(row => asides.part(row.name))
-    .filter(name => metrics.looks_like_one(name.rest))
-    .flat_map(name => name.asides)
-    .flat_map(aside => [aside] + asides.remarks_in(aside))
-    .filter_map(text => (text, try scales.alone_in(text)))
-  (_, first) = stated.first() else return []
-  if table.scale is none and stated.any(((_, scale)) => scale != first) { return [] }
-  var headings = copy filing.pasted
-  for row in filing.rows() { headings = headings.replace(row.name, "") }
-  currency = currencies.found_in(headings)
-  stated
-    .filter(
-      ((text, scale)) => scale == (table.scale else first) and currencies.fits(text, currency)
-    )
-    .map(((text, _)) => text)
 }
 
 // For the `nth` of the `count` rows that have this name. `usual` is the guess for that name.
