@@ -3,21 +3,27 @@
 import ./amounts { Amount, Scale }
 import ./periods { Month, Period }
 
-// Where a number was printed. Of two filings, the one with the higher `recency` came later.
-// `precision` is what the number's last printed digit is worth.
+// Of two printed numbers, the one with the higher recency counts as newer. Each filing has two, so
+// that an original is a little older than the restatement that's printed with it.
+pub type Recency = Int
+
+// `rank` is the filing's place among its company's, counted from the oldest.
+pub fn recency_of(rank: Int, is_original: Bool) -> Recency {
+  rank * 2 + if is_original { 0 } else { 1 }
+}
+
+pub fn rank_of(recency: Recency) -> Int { recency / 2 }
+
+// Where a number was printed. `precision` is what its last printed digit is worth.
 pub data Source {
   filing: Text,
-  recency: Int,
+  recency: Recency,
   row: Text,
   column: Text,
   printed: Text,
   scale: Scale,
   precision: Precision,
 }
-
-// The place among its company's filings of the one that has this `recency`. Each has two, so that
-// an original can count as a little older than the restatement that's printed with it.
-pub fn rank_of(recency: Int) -> Int { recency / 2 }
 
 // Whether these are an original and its restatement in one filing, given that their dates agree.
 pub fn Source.is_original_of(self, other: Source) -> Bool {

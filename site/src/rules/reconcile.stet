@@ -1,10 +1,9 @@
 // Decides which figures to believe when a company's filings disagree. The later filing wins, and
 // whatever gives way is kept on record, so that the page can say what changed.
 import ./amounts { Amount, magnitude }
-import ./figures { Figure, Term }
+import ./figures { Balance, Figure, Term }
 import ./ledger { History, Ledger }
 import ./periods { Period }
-import ./restatements { Restatement }
 
 pub table Reason | label: Str {
   restated       | "Restated"
@@ -32,14 +31,17 @@ fn SetAside.undoes_restatement(self) -> Bool {
 }
 
 // Each printed number may be out by half of its last digit. `precisions` adds up those digits.
-pub fn is_rounding(gap: Amount, precisions: Amount) -> Bool { magnitude(gap) * 2 < precisions }
+fn is_rounding(gap: Amount, precisions: Amount) -> Bool { magnitude(gap) * 2 < precisions }
+
+pub fn are_within_rounding(a: Balance, b: Balance) -> Bool {
+  is_rounding(a.amount - b.amount, a.source.precision + b.source.precision)
+}
 
 // All that one company has reported for one line item that's earned or spent over time.
 pub type Flows {
   pub readonly reported: List<Figure>,
   pub readonly ledger: Ledger,
   pub readonly set_aside: List<SetAside>,
-  restatements: List<Restatement> = [],
 }
   claim every figure in @ledger.figures { is_current(figure, @reported) }
   // No figure is lost. One that's current is either used or on record.
@@ -90,15 +92,6 @@ pub spec fn is_current(figure: Figure, reported: [Figure]) -> Bool {
 }
 
 pub fn Flows.new(take reported: List<Figure>) -> Flows {
-  claim result.reported == reported
-
-  var flows = reconciled(reported)
-  flows.restatements = restatements.find_all(flows.reported, flows.set_aside)
-  flows
-}
-
-// Settles which figures are used, without looking for when each restatement came.
-pub fn reconciled(take reported: List<Figure>) -> Flows {
   claim result.reported == reported
 
   var set_aside = List<SetAside>()
@@ -284,12 +277,4 @@ fn offer(edit ledger: Ledger, figure: Figure) -> SetAside? {
 
   if ledger.add(figure) is none { return none }
   SetAside { figure, instead: ledger.terms(figure.period) else panic("a refusal has a cause") }
-}
-
-// The `recency` of each filing that restated something in this line item.
-pub fn Flows.restating_filings(self) -> List<Int> { @restatements.map(it => it.recency) }
-
-// The figures of a sum that are on either side of a restatement, with the newer one first.
-pub fn Flows.mixed_bases(self, terms: [Term]) -> (Figure, Figure)? {
-  restatements.mixed_bases(@restatements, terms)
 }

@@ -13,7 +13,6 @@ test "a restated figure wins, in whichever order it comes" (is_reversed: Bool) {
   flows = Flows(if is_reversed { reported.reversed() } else { reported })
   expect flows.ledger.amount(span(0, 3)) == 99
   expect changes(flows) == [(100, 99, :restated)]
-  expect flows.restating_filings() == [1]
 }
 
 test "a later half year and second quarter restate the first quarter" {
@@ -39,19 +38,6 @@ test "a filing that contradicts itself keeps its quarters" {
   expect changes(flows) == [(250, 210, :conflict)]
 }
 
-fn is_fourth_quarter_mixed(reported: List<Figure>) -> Bool {
-  flows = Flows(reported)
-  flows.mixed_bases(flows.ledger.terms(span(9, 12)) else panic("it's determined")) is not none
-}
-
-test "a restated year less nine months is mixed, until those are restated too" {
-  originals: List<Figure> = [figure(0, 9, 300), figure(0, 12, 400, recency: 1)]
-  year = figure(0, 12, 360, recency: 3)
-  expect not is_fourth_quarter_mixed(originals)
-  expect is_fourth_quarter_mixed(originals + [year])
-  expect not is_fourth_quarter_mixed(originals + [year, figure(0, 9, 270, recency: 2)])
-}
-
 type Few = Int where 0 <= it <= 3
 
 test "no figure is lost, and none is overruled without a record" (
@@ -69,15 +55,6 @@ test "no figure is lost, and none is overruled without a record" (
         entry => entry.figure.period == each.period and entry.figure.amount == each.amount
       )
   }
-}
-
-test "a year that's restated a second time is mixed again" {
-  expect is_fourth_quarter_mixed([
-    figure(0, 9, 300),
-    figure(0, 9, 270, recency: 1),
-    figure(0, 12, 360, recency: 2),
-    figure(0, 12, 340, recency: 3),
-  ])
 }
 
 test "a restatement isn't lost because a still later filing has fewer digits" {
@@ -111,14 +88,4 @@ test "whatever their digits, a figure gives way to no older one but for rounding
     recencies = entry.instead.map(term => term.figure.source.recency)
     expect entry.reason() == :rounding or recencies.all(it => it >= entry.figure.source.recency)
   }
-}
-
-test "a sum isn't mixed if its figures are all from after the restatement, or don't overlap" {
-  expect not is_fourth_quarter_mixed([
-    figure(0, 12, 400),
-    figure(0, 9, 270, recency: 1),
-    figure(0, 12, 360, recency: 1),
-  ])
-  flows = Flows([figure(0, 3, 100), figure(3, 6, 110), figure(3, 6, 105, recency: 1)])
-  expect flows.mixed_bases(flows.ledger.terms(span(0, 6)) else panic("it's determined")) is none
 }

@@ -1,18 +1,30 @@
-// Finds when a line item was restated, and which sums take a whole restatement. That can't be told
-// from the figures in use, since a later reprint hides which filing first showed a change.
-import ./figures { Balance, Figure, Term }
+// Finds when a line item was restated, and which sums and growth cross a restatement, and so need a
+// caution. That can't be told from the figures in use, since a later reprint hides which filing
+// first showed a change.
+import ./figures { Balance, Figure, Recency, Term, rank_of }
 import ./ledger { Ledger }
-import ./reconcile { SetAside }
+import ./metrics { Metric }
+import ./periods { Period }
+import ./reconcile { Flows }
+import ./sheets { Sheet }
+import ./values { Series }
 
-// The filing with this `recency` was the first to show that `figure` no longer holds. If several
-// filings had printed that figure, this is the last of them.
-pub data Restatement { recency: Int, figure: Figure }
+// A number was `last_printed` in one filing, and a later one has `first_shown` that it no longer
+// holds.
+pub data Restatement { last_printed: Recency, first_shown: Recency }
 
-// `set_aside` has what gives way among all that's `reported`. Where nothing does, nothing ever did.
-pub fn find_all(reported: [Figure], set_aside: [SetAside]) -> List<Restatement> {
-  if set_aside.is_empty() { return [] }
-  disputed = Set.of(set_aside.map(entry => entry.figure.period))
-  overlapping(reported)
+pub fn find_all(series: Series) -> List<Restatement> {
+  match series {
+    :flows(flows) => among_flows(flows)
+    :balances(balances) => among_balances(balances)
+  }
+}
+
+// Where nothing gives way now, nothing ever did.
+fn among_flows(flows: Flows) -> List<Restatement> {
+  if flows.set_aside.is_empty() { return [] }
+  disputed = Set.of(flows.set_aside.map(entry => entry.figure.period))
+  overlapping(flows.reported)
     .filter(group => group.any(figure => disputed.has(figure.period)))
     .flat_map(group => as_they_came(group))
 }
@@ -45,12 +57,15 @@ fn as_they_came(reported: [Figure]) -> List<Restatement> {
         ) and earlier.any(known => known.amount(figure.period) == figure.amount))
     )
 
-    so_far = reconcile.reconciled((copy standing) + printed)
+    so_far = Flows((copy standing) + printed)
     standing.retain(figure => printed.all(it => it.period != figure.period))
     standing += printed
     for entry in so_far.set_aside {
       reason = entry.reason()
-      if reason == :restated { found.push(Restatement { recency, figure: entry.figure }) }
+      if reason == :restated {
+        found.push(Restatement { last_printed: entry.figure.source.recency, first_shown: recency })
+      }
+
       if reason != :rounding { standing.retain(figure => figure != entry.figure) }
     }
 
@@ -60,16 +75,38 @@ fn as_they_came(reported: [Figure]) -> List<Restatement> {
   found
 }
 
+// A balance is restated by the first filing that changes it by more than rounding.
+fn among_balances(reported: [Balance]) -> List<Restatement> {
+  shown = reported.filter(balance => not is_recalled(balance, reported))
+  shown.filter_map(was => {
+    later = shown.filter(it => it.at == was.at and it.source.recency > was.source.recency)
+    changed = later.filter(it => not reconcile.are_within_rounding(it, was))
+    first_shown = try changed.map(it => it.source.recency).min()
+    Restatement { last_printed: was.source.recency, first_shown }
+  })
+}
+
+// As with a flow, an original beside its restatement may only recall what an earlier filing gave.
+fn is_recalled(balance: Balance, reported: [Balance]) -> Bool {
+  Balance { at, amount, source } = balance
+  reported.any(it => it.at == at and source.is_original_of(it.source))
+    and reported.any(
+      it => it.at == at and it.amount == amount and it.source.recency < source.recency
+    )
+}
+
 // Finds two overlapping figures in a sum, of which only the newer can reflect a restatement. Taking
 // one from the other puts the whole restatement into what's left. Returns the newer one first.
-pub fn mixed_bases(all: [Restatement], terms: [Term]) -> (Figure, Figure)? {
+pub fn across_sum(all: [Restatement], terms: [Term]) -> (Figure, Figure)? {
   // A caution always names two overlapping figures of the sum, with a restatement between them.
   claim if result is some((newer, older)) {
     (any term in terms { term.figure == newer })
       and (any term in terms { term.figure == older })
       and newer.period.from < older.period.to
       and older.period.from < newer.period.to
-      and any it in all { older.source.recency < it.recency <= newer.source.recency }
+      and any it in all {
+        older.source.recency < it.first_shown <= newer.source.recency
+      }
   }
 
   // Any such two get one, unless the older filing restated something too, and each figure that was
@@ -80,9 +117,9 @@ pub fn mixed_bases(all: [Restatement], terms: [Term]) -> (Figure, Figure)? {
       every it in all {
         if a.period.from < b.period.to
             and b.period.from < a.period.to
-            and a.source.recency < it.recency <= b.source.recency {
-          it.figure.source.recency < a.source.recency
-            and any own in all { own.recency == a.source.recency }
+            and a.source.recency < it.first_shown <= b.source.recency {
+          it.last_printed < a.source.recency
+            and any own in all { own.first_shown == a.source.recency }
         }
       }
     }
@@ -102,30 +139,32 @@ pub fn mixed_bases(all: [Restatement], terms: [Term]) -> (Figure, Figure)? {
 
 // A restatement rolls through a year's filings, as each restates its own comparatives. Two of those
 // are on the same basis.
-fn changes_basis(all: [Restatement], older: Int, newer: Int) -> Bool {
-  is_rolling = all.any(it => it.recency == older)
-  all.any(
-    it => older < it.recency <= newer and not (is_rolling and it.figure.source.recency < older)
-  )
+fn changes_basis(all: [Restatement], older: Recency, newer: Recency) -> Bool {
+  is_rolling = all.any(it => it.first_shown == older)
+  all.any(it => older < it.first_shown <= newer and not (is_rolling and it.last_printed < older))
 }
 
-// The `recency` of each filing that was the first to change a balance by more than rounding.
-pub fn among_balances(reported: [Balance]) -> List<Int> {
-  shown = reported.filter(balance => not is_recalled(balance, reported))
-  shown.filter_map(was => {
-    later = shown.filter(it => it.at == was.at and it.source.recency > was.source.recency)
-    try later.filter(it => not are_within_rounding(it, was)).map(it => it.source.recency).min()
-  })
+// The two periods of a growth, with the one from the newer filing first, if a restatement of this
+// line item lies between their filings. Either period may be the newer one.
+// Unlike a sum, growth goes by whole filings, and has no exception for a restatement that rolls.
+pub fn across_growth(
+  all: [Restatement],
+  metric: Metric,
+  earlier: Sheet,
+  now: Sheet,
+) -> (Period, Period)? {
+  if all.is_empty() { return none }
+  (first, second) = (ranks_in(earlier, metric), ranks_in(now, metric))
+  if lies_between(all, first, second) { return (now.period, earlier.period) }
+  if lies_between(all, second, first) { (earlier.period, now.period) } else { none }
 }
 
-fn is_recalled(balance: Balance, reported: [Balance]) -> Bool {
-  Balance { at, amount, source } = balance
-  reported.any(it => it.at == at and source.is_original_of(it.source))
-    and reported.any(
-      it => it.at == at and it.amount == amount and it.source.recency < source.recency
-    )
+fn ranks_in(sheet: Sheet, metric: Metric) -> List<Int> {
+  sheet.value(metric).sources().map(source => rank_of(source.recency))
 }
 
-pub fn are_within_rounding(a: Balance, b: Balance) -> Bool {
-  reconcile.is_rounding(a.amount - b.amount, a.source.precision + b.source.precision)
+// Whether a restating filing is newer than one of `before`, and no newer than one of `after`.
+fn lies_between(all: [Restatement], before: [Int], after: [Int]) -> Bool {
+  (some(oldest), some(newest)) = (before.min(), after.max()) else return false
+  all.any(it => oldest < rank_of(it.first_shown) <= newest)
 }

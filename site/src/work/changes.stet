@@ -3,12 +3,11 @@ import time
 
 import ../rules/amounts { Amount, Scale, exact }
 import ../rules/calculations { Calculation }
-import ../rules/figures { Balance, rank_of }
+import ../rules/figures { Balance }
 import ../rules/metrics { Metric }
 import ../rules/periods { Period }
 import ../rules/reconcile { Reason, SetAside }
-import ../rules/restatements
-import ../rules/sheets { Sheet }
+import ../rules/restatements { Restatement }
 import ../rules/values { Series, Value }
 import ./working
 
@@ -23,19 +22,28 @@ pub data Change {
   now_in: List<Text>,
 }
 
-pub fn of_series(series: Series, year_end: time.Month) -> List<Change> {
+// All that one company's filings disagree on, for one line item.
+pub data Disputes { changes: List<Change>, restatements: List<Restatement> }
+
+pub fn Disputes.new(series: Series, year_end: time.Month) -> Disputes {
   found = match series {
     :flows(flows) => flows.set_aside.map(entry => of_flow(entry, year_end))
     :balances(balances) => balances.filter_map(balance => of_balance(balance, balances))
   }
 
-  Set.of(found).keys().sorted_by(change => (change.period.to, change.period.months()))
+  if found.is_empty() { return Disputes { changes: [], restatements: [] } }
+  Disputes {
+    changes: Set.of(found).keys().sorted_by(change => (change.period.to, change.period.months())),
+    restatements: restatements.find_all(series),
+  }
 }
 
 // A formula may have several line items, so each change is named with its own.
-pub fn of_items(series: Map<Metric, Series>, year_end: time.Month) -> List<Change> {
-  series.keys().flat_map(metric => of_series(series[metric], year_end)
-    .map(change => Change { ..change, name: "{metric.name}: {change.name}" }))
+pub fn of_items(disputes: Map<Metric, Disputes>) -> List<Change> {
+  disputes.keys().flat_map(metric => disputes[metric].changes.map(change => Change {
+    ..change,
+    name: "{metric.name}: {change.name}",
+  }))
 }
 
 fn of_flow(entry: SetAside, year_end: time.Month) -> Change {
@@ -53,7 +61,7 @@ fn of_flow(entry: SetAside, year_end: time.Month) -> Change {
 fn of_balance(balance: Balance, all: [Balance]) -> Change? {
   latest = try values.latest_at(all, balance.at)
   if latest.amount == balance.amount { return none }
-  is_rounding = restatements.are_within_rounding(latest, balance)
+  is_rounding = reconcile.are_within_rounding(latest, balance)
   is_later = latest.source.recency > balance.source.recency
   Change {
     period: Period.ending(balance.at, 1),
@@ -82,13 +90,13 @@ pub data Note { is_caution: Bool, text: Text }
 pub fn notes_on(
   value: Value,
   period: Period,
-  series: Series,
+  disputes: Disputes,
   year_end: time.Month,
   scale: Scale,
 ) -> List<Note> {
   terms = value.terms()
   var notes = List<Note>()
-  if series is :flows(flows) and flows.mixed_bases(terms) is some((newer, older)) {
+  if restatements.across_sum(disputes.restatements, terms) is some((newer, older)) {
     notes.push(Note {
       is_caution: true,
       text: "{older.period.name(year_end)} was printed before a restatement, and {newer.period.name(year_end)} after it. They may be on different bases, and then the whole difference falls in this number.",
@@ -101,7 +109,7 @@ pub fn notes_on(
     :figure(_) | :sum(_) | :shares(_) => terms.map(term => term.figure.period) + [period]
   }
 
-  for change in of_series(series, year_end) {
+  for change in disputes.changes {
     // When a total doesn't add up, the slip may be in any of its parts.
     is_caution = change.reason == :conflict
     if used.any(part => part == change.period or (is_caution and change.period.contains(part))) {
@@ -112,61 +120,37 @@ pub fn notes_on(
   notes
 }
 
-// All that's noted on the formula's line items, each once, and growth's own cautions. For growth,
-// `restating` has each line item's `restating_ranks`.
+// All that's noted on the formula's line items, each once, and growth's own cautions.
 pub fn notes_on_formula(
   found: Calculation,
-  series: Map<Metric, Series>,
-  restating: Map<Metric, List<Int>>,
+  disputes: Map<Metric, Disputes>,
   year_end: time.Month,
   scale: Scale,
 ) -> List<Note> {
   if found.outcome == :undetermined { return [] }
   var notes = List<Note>()
   for sheet in found.sheets() {
-    for metric, figures in series {
-      notes += notes_on(sheet.value(metric), sheet.period, figures, year_end, scale)
+    for metric, own in disputes {
+      notes += notes_on(sheet.value(metric), sheet.period, own, year_end, scale)
     }
   }
 
   if found.earlier is some(earlier) {
-    for metric, ranks in restating {
-      notes.push(
-        growth_caution(metric, ranks, earlier, found.now, year_end)
-          else growth_caution(metric, ranks, found.now, earlier, year_end)
-          else continue
-      )
+    for metric, own in disputes {
+      (newer, older) =
+        restatements.across_growth(own.restatements, metric, earlier, found.now) else continue
+      notes.push(growth_caution(metric, newer, older, year_end))
     }
   }
 
   Set.of(notes).keys()
 }
 
-// It's due if `after` uses a restating filing or a newer one, and `before` uses an older one.
-fn growth_caution(
-  metric: Metric,
-  restating: [Int],
-  before: Sheet,
-  after: Sheet,
-  year_end: time.Month,
-) -> Note? {
-  oldest = try before.value(metric).sources().map(it => rank_of(it.recency)).min()
-  newest = try after.value(metric).sources().map(it => rank_of(it.recency)).max()
-  if not restating.any(rank => oldest < rank <= newest) { return none }
-  older = working.period_name(before.period, metric.kind, year_end)
-  newer = working.period_name(after.period, metric.kind, year_end)
+fn growth_caution(metric: Metric, newer: Period, older: Period, year_end: time.Month) -> Note {
+  before = working.period_name(older, metric.kind, year_end)
+  after = working.period_name(newer, metric.kind, year_end)
   Note {
     is_caution: true,
-    text: "{metric.name} ({older}) uses a figure that was printed before a restatement, and {metric.name} ({newer}) one that was printed after it. The growth may compare different bases.",
+    text: "{metric.name} ({before}) uses a figure that was printed before a restatement, and {metric.name} ({after}) one that was printed after it. The growth may compare different bases.",
   }
-}
-
-// The rank of each filing that restated the line item.
-pub fn restating_ranks(series: Series) -> List<Int> {
-  recencies = match series {
-    :flows(flows) => flows.restating_filings()
-    :balances(balances) => restatements.among_balances(balances)
-  }
-
-  Set.of(recencies.map(rank_of)).keys()
 }

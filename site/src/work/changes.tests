@@ -12,9 +12,10 @@ test "a balance that gives way is restated, rounded, or at odds with its own fil
     ),
   )
   cash = Series.balances([first, second])
-  expect of_series(cash, 12).map(change => (change.was, change.now, change.reason))
+  disputes = Disputes(cash, 12)
+  expect disputes.changes.map(change => (change.was, change.now, change.reason))
     == [(40, 50, reason)]
   value = cash.value(span(0, 3), false) else panic("it's reported")
-  expect notes_on(value, span(0, 3), cash, 12, :units).map(note => note.is_caution)
+  expect notes_on(value, span(0, 3), disputes, 12, :units).map(note => note.is_caution)
     == [reason == :conflict]
 }

@@ -10,7 +10,7 @@ import ../rules/periods { Month, Period }
 import ../rules/quotients { Unit }
 import ../rules/sheets { Sheet }
 import ../rules/values { Series, Value }
-import ./changes { Change, Note }
+import ./changes { Change, Disputes, Note }
 import ./filings
 import ./workspace { Company, Profile, Workspace }
 
@@ -171,11 +171,12 @@ pub fn line(company: Company, metric: Metric, columns: [Column], options: Option
 
   series = company.series(metric)
   year_end = company.profile.year_end
+  disputes = Disputes(series, year_end)
   Line {
     company_id: company.id,
     profile: company.profile,
-    cells: columns.map(column => cell_of(series, year_end, column, options)),
-    changes: changes.of_series(series, year_end),
+    cells: columns.map(column => cell_of(series, disputes, year_end, column, options)),
+    changes: disputes.changes,
   }
 }
 
@@ -199,7 +200,13 @@ pub spec fn is_column(cell: Cell, column: Column, year_end: time.Month, options:
   }
 }
 
-fn cell_of(series: Series, year_end: time.Month, column: Column, options: Options) -> Cell {
+fn cell_of(
+  series: Series,
+  disputes: Disputes,
+  year_end: time.Month,
+  column: Column,
+  options: Options,
+) -> Cell {
   claim if result.content is :item(some(value)) {
     is_allowed(value, series is :balances(_), options.may_estimate)
   }
@@ -219,7 +226,7 @@ fn cell_of(series: Series, year_end: time.Month, column: Column, options: Option
   }
 
   value = series.value(period, options.may_estimate)
-  notes = value.map(found => changes.notes_on(found, period, series, year_end, options.scale))
+  notes = value.map(found => changes.notes_on(found, period, disputes, year_end, options.scale))
   Cell { column, period, content: :item(value), notes: notes else [] }
 }
 
@@ -264,14 +271,13 @@ fn formula_line(company: Company, plan: Plan, columns: [Column], chosen: Options
     }
   }
 
-  grown: List<Metric> = if plan.formula.form is :growth(_) { plan.items } else { [] }
-  restating = Map.of(grown, metric => (metric, changes.restating_ranks(series[metric])))
   year_end = company.profile.year_end
+  disputes = Map.of(plan.items, metric => (metric, Disputes(series[metric], year_end)))
   Line {
     company_id: company.id,
     profile: company.profile,
-    cells: columns.map(column => formula_cell(plan, series, restating, year_end, column, options)),
-    changes: changes.of_items(series, year_end),
+    cells: columns.map(column => formula_cell(plan, series, disputes, year_end, column, options)),
+    changes: changes.of_items(disputes),
   }
 }
 
@@ -301,7 +307,7 @@ pub spec fn is_of(sheet: Sheet, company: Company, may_estimate: Bool) -> Bool {
 fn formula_cell(
   plan: Plan,
   series: Map<Metric, Series>,
-  restating: Map<Metric, List<Int>>,
+  disputes: Map<Metric, Disputes>,
   year_end: time.Month,
   column: Column,
   options: Options,
@@ -324,7 +330,7 @@ fn formula_cell(
   }
 
   found = plan.calculate(series, period, options.may_estimate)
-  notes = changes.notes_on_formula(found, series, restating, year_end, options.scale)
+  notes = changes.notes_on_formula(found, disputes, year_end, options.scale)
   Cell { column, period, content: :formula(found), notes }
 }
 

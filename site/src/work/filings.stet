@@ -90,12 +90,10 @@ fn Filing.reading(self, index: Int, at: Int, metric: Metric, rank: Int) -> Readi
   (scale, end) = (try table.scale, try column.end)
   row = try table.rows.first_where(row => row.metric == metric)
   number = try numbers.read(row.cells[at], scale, @notation)
-
-  // An original that's printed with its restatement counts as a little older than the filing.
   is_original = not column.is_restated and @restates(column, metric)
   source = Source {
     filing: @title,
-    recency: rank * 2 + if is_original { 0 } else { 1 },
+    recency: figures.recency_of(rank, is_original),
     row: row.name,
     column: if @tables.size == 1 {
       "column {at + 1}"
