@@ -50,6 +50,10 @@ pub fn Clue.speaks_of_months(self) -> Bool { @months is not none or @spans_quart
 pub fn Clue.has_length(self) -> Bool { @speaks_of_months() or @is_to_date }
 pub fn Clue.names_a_time(self) -> Bool { @has_length() or @month is not none or @year is not none }
 
+pub fn Clue.is_lone_year(self) -> Bool {
+  @year is not none and @month is none and not @has_length()
+}
+
 // Whether it gives its end whatever the company's year end is.
 pub fn Clue.has_own_date(self) -> Bool { @month is not none and not @is_fiscal }
 

@@ -1,7 +1,7 @@
 // Finds the lengths that are given with "ended", as in "Nine months ended", and the headings that
 // give them on more than one line.
 import ./clues { Clue }
-import ./headings
+import ./phrases
 import ./titles
 
 // "The strike ended in the third quarter" gives none.
@@ -29,9 +29,7 @@ pub fn doubt_in(lines: [List<Text>]) -> Doubt? {
   texts = rejoined(lines)
   var places = List
     .filled_by(texts.size, at => at)
-    .filter(
-      at => not lengths_in(texts[at]).is_empty() and headings.years_in([texts[at]]).is_empty()
-    )
+    .filter(at => not lengths_in(texts[at]).is_empty() and phrases.years_in([texts[at]]).is_empty())
   last = try places.last()
 
   // "Year ended" has its year on the next line, if it's over a "Quarter ended" that has no date.
@@ -60,13 +58,11 @@ fn rejoined(lines: [List<Text>]) -> List<Text> {
   texts
 }
 
-fn has_date_below(texts: [Text], at: Int) -> Bool {
-  headings.is_one_date(texts.get(at + 1) else "")
-}
+fn has_date_below(texts: [Text], at: Int) -> Bool { phrases.is_one_date(texts.get(at + 1) else "") }
 
 fn dates_in(texts: [Text]) -> List<Clue> {
   texts
-    .flat_map(text => headings.phrases(text))
+    .flat_map(text => phrases.find_all(text))
     .filter(clue => clue.month is not none)
     .map(clue => Clue { month: clue.month, year: clue.year })
 }

@@ -1,12 +1,12 @@
 // Puts the clues in a table's headings together, to guess each column's period.
 import time
 
-import ../rules/periods { Month, month_of, number_of }
 import ./clues { Clue }
-import ./currencies
 import ./ended
 import ./marks
+import ./phrases
 import ./quarters
+import ./resolving
 import ./shares
 import ./titles { Parted }
 import ./trailing_words
@@ -28,7 +28,7 @@ pub fn for_columns(lines: [List<Text>], positions: [Int]) -> List<Clue> {
     every at, clue in result {
       if trailing_stage(headed, at) == :quarter {
         every year_end: time.Month {
-          if resolve(clue, year_end) returns period { period.1 is none or period.1 == 12 }
+          if resolving.resolve(clue, year_end) returns period { period.1 is none or period.1 == 12 }
         }
       }
     }
@@ -40,7 +40,7 @@ pub fn for_columns(lines: [List<Text>], positions: [Int]) -> List<Clue> {
     every at, clue in result {
       if is_left_open(headed, at) {
         every year_end: time.Month {
-          if resolve(clue, year_end) returns period { period.0 is none }
+          if resolving.resolve(clue, year_end) returns period { period.0 is none }
         }
       }
     }
@@ -58,7 +58,7 @@ pub fn for_columns(lines: [List<Text>], positions: [Int]) -> List<Clue> {
   claim if ended.doubt_in(lines) returns doubt and doubt is not none {
     every clue in result {
       every year_end: time.Month {
-        if resolve(clue, year_end) returns period { period.1 is none }
+        if resolving.resolve(clue, year_end) returns period { period.1 is none }
       }
     }
   }
@@ -106,7 +106,7 @@ fn read_across(lines: [List<Text>], positions: [Int], parted: Parted) -> List<He
   claim are_over(result, positions.size)
 
   texts = lines.map(cells => cells.join(" "))
-  has_years = parted.mixed.any(cells => not years_in(cells).is_empty())
+  has_years = parted.mixed.any(cells => not phrases.years_in(cells).is_empty())
   var headed = List<HeadingLine>()
   for at, cells in reverse lines {
     speaking = cells.filter(cell => not clues.find_all(cell).is_empty())
@@ -360,7 +360,10 @@ fn year_within(clue: Clue, heading: Clue) -> Int? {
   if clue.month is none or clue.year is not none { return none }
   if not heading.has_length() or not heading.has_own_date() { return none }
   year = try heading.year
-  year + ((try end_of(heading, 12)) - (try end_of(Clue { ..clue, year }, 12))).floor_div(12)
+  year
+    + (
+      (try resolving.end_of(heading, 12)) - (try resolving.end_of(Clue { ..clue, year }, 12))
+    ).floor_div(12)
 }
 
 // "Year ended June 30, 2025" doesn't date Q1 and Q2, but limits them as a title would.
@@ -369,7 +372,7 @@ fn without_period(heading: Clue) -> Clue {
   Clue {
     year: heading.year,
     is_fiscal: heading.is_fiscal or (says_end and heading.months == 12),
-    reported_to: if says_end { end_of(heading, 12) } else { none },
+    reported_to: if says_end { resolving.end_of(heading, 12) } else { none },
     is_restated: heading.is_restated,
     is_other: heading.is_other,
     has_open_end: heading.has_open_end,
@@ -394,13 +397,13 @@ fn year_under_date(clue: Clue, date: Clue, group: [Clue]) -> Int? {
   if group.size == 1 or dated < latest { own + dated - latest } else { none }
 }
 
-fn is_long(clue: Clue) -> Bool { is_lone_year(clue) or (clue.months else 0) > 3 }
+fn is_long(clue: Clue) -> Bool { clue.is_lone_year() or (clue.months else 0) > 3 }
 
 // Under "LTM" or "Nine months ended", a quarter or a half only says when that length ends.
 fn trailing(whole: Clue, clue: Clue, upper: Clue, group: [Clue], is_shared: Bool) -> Clue {
   claim if upper.months == 12 and clue.months == 3 {
     every year_end: time.Month {
-      resolve(result, year_end).1 is none or resolve(result, year_end).1 == 12
+      resolving.resolve(result, year_end).1 is none or resolving.resolve(result, year_end).1 == 12
     }
   }
 
@@ -450,10 +453,11 @@ fn is_title(text: Str) -> Bool {
 // A PDF may give each column's date a line to itself. This puts those back on one line. Dates that
 // have another year below them aren't the columns'.
 fn unstacked(lines: [List<Text>], count: Int) -> List<List<Text>> {
-  end = 1 + (lines.find_last_where(cells => not years_in(cells).is_empty()) else return lines)
+  end = 1
+    + (lines.find_last_where(cells => not phrases.years_in(cells).is_empty()) else return lines)
   if end < count { return lines }
   run = lines[end - count..end]
-  if not run.all(cells => cells is [text] and is_one_date(text)) { return lines }
+  if not run.all(cells => cells is [text] and phrases.is_one_date(text)) { return lines }
   var joined: List<List<Text>> = lines[..end - count]
   joined.push([run.map(cells => cells[0]).join(" ")])
   joined + lines[end..]
@@ -465,7 +469,7 @@ pub fn name_as_many(lines: [List<Text>], count: Size, may_have_more: Bool) -> Bo
   parted = titles.part(unstacked(lines, count), List.filled_by(count, at => at + 1))
   texts = parted.headings.map(cells => cells.join(" "))
   for at, text in texts {
-    found = phrases(with_amounts_as_percent(text))
+    found = phrases.find_all(phrases.with_amounts_as_percent(text))
     periods = found.count(Clue.names_a_time)
     changes = if not may_have_more {
       found.size - periods
@@ -480,21 +484,6 @@ pub fn name_as_many(lines: [List<Text>], count: Size, may_have_more: Bool) -> Bo
   }
 
   false
-}
-
-// The "$" of "$ %" heads a column of changes, as the "%" does.
-fn with_amounts_as_percent(text: Str) -> Text {
-  var plain: Text = text.words().list().join(" ")
-  for (sign, _) in currencies.signs { plain = plain.replace(" {sign} %", " % %") }
-  plain
-}
-
-pub fn years_in(cells: [Text]) -> List<Int> {
-  cells.flat_map(cell => clues.find_all(cell)).filter_map(clue => clue.year)
-}
-
-pub fn is_one_date(text: Str) -> Bool {
-  phrases(text) is [only] and only.month is not none and only.year is not none
 }
 
 // Returns a clue for each column, or nothing if the line can't be matched up with them.
@@ -515,10 +504,11 @@ fn across(cells: [Text], positions: [Int], setting: Setting) -> List<Clue> {
   }
 
   count = positions.size
-  has_years = setting.has_years and years_in(cells).is_empty()
-  corner = Clue { ..whole_cell(cells[0], has_years: has_years), is_other: false }
-  beside =
-    cells[1..].map(cell => whole_cell(cell, has_years: has_years)).filter(clue => clue != Clue {})
+  has_years = setting.has_years and phrases.years_in(cells).is_empty()
+  corner = Clue { ..phrases.whole_cell(cells[0], has_years: has_years), is_other: false }
+  beside = cells[1..]
+    .map(cell => phrases.whole_cell(cell, has_years: has_years))
+    .filter(clue => clue != Clue {})
   found = if may_lack_corner(cells, count) {
     [Clue { ..corner, is_other: marks.are_in_heading(cells[0], true) }] + beside
   } else {
@@ -543,8 +533,8 @@ fn across(cells: [Text], positions: [Int], setting: Setting) -> List<Clue> {
 
   // As in "2025 2024 $ %", where the "$" has a column though it gives no clue.
   if shares.cells_with_sign(cells, count) is some(own)
-      and own.any(cell => whole_cell(cell).names_a_time()) {
-    each_column = own.map(cell => whole_cell(cell, has_years: has_years))
+      and own.any(cell => phrases.whole_cell(cell).names_a_time()) {
+    each_column = own.map(cell => phrases.whole_cell(cell, has_years: has_years))
     return if own[0] == cells[0] {
       each_column
     } else {
@@ -552,7 +542,7 @@ fn across(cells: [Text], positions: [Int], setting: Setting) -> List<Clue> {
     }
   }
 
-  texts = cells.filter(cell => whole_cell(cell) != Clue {}).last_items(found.size)
+  texts = cells.filter(cell => phrases.whole_cell(cell) != Clue {}).last_items(found.size)
   are_changes = texts.map(cell => marks.are_all_changes(cell))
 
   // "Increase over 2024" in the first column's cell may head them all.
@@ -641,15 +631,15 @@ pub fn starts_with_heading(cells: [Text], positions: [Int]) -> Bool {
 }
 
 fn may_lack_corner(cells: [Text], count: Int) -> Bool {
-  others = cells[1..].filter(cell => whole_cell(cell) != Clue {})
-  Clue { ..whole_cell(cells[0]), is_other: false } != Clue {}
+  others = cells[1..].filter(cell => phrases.whole_cell(cell) != Clue {})
+  Clue { ..phrases.whole_cell(cells[0]), is_other: false } != Clue {}
     and others.size < count
     and (count % (others.size + 1) == 0 or others.any(cell => is_like(cells[0], cell)))
 }
 
 // As "Quarter ended" is like "Year ended", and "FY24" like "H1 2025". Neither is over the other.
 fn is_like(first: Str, second: Str) -> Bool {
-  (left, right) = (whole_cell(first), whole_cell(second))
+  (left, right) = (phrases.whole_cell(first), phrases.whole_cell(second))
   titles.is_worded(first) == titles.is_worded(second)
     and right.names_a_time()
     and (left.year is none) == (right.year is none)
@@ -665,7 +655,7 @@ fn lined_up(cells: [Text], positions: [Int], is_lowest: Bool, has_years: Bool) -
       if is_merged and found.last() is some(left) {
         copy left
       } else {
-        whole_cell(cells[at], has_years: has_years)
+        phrases.whole_cell(cells[at], has_years: has_years)
       }
     )
   }
@@ -682,7 +672,7 @@ fn across_text(text: Str, count: Int, setting: Setting) -> List<Clue> {
     and setting.below.all(line => shares.repeats(line.found, 2))
   if setting.is_marked
       and marks.may_join_a_period(text, stacked(setting.below, count), is_repeated) {
-    return List.filled(count, for_any_column(phrases(text)) else return [])
+    return List.filled(count, for_any_column(phrases.find_all(text)) else return [])
   }
 
   all = clues.find_all(text)
@@ -691,15 +681,20 @@ fn across_text(text: Str, count: Int, setting: Setting) -> List<Clue> {
     return spread_over(found, count, setting)
   }
 
-  if has_two_readings(all) { return List.filled(count, quarters.unclear) }
+  if phrases.has_two_readings(all) { return List.filled(count, quarters.unclear) }
 
   // The growth or the restatement that a title or a sentence speaks of is no column's. But "As
   // previously reported Adjustments As restated" only looks like one.
   is_comment =
     titles.is_sentence(text) or (setting.is_title and not all.any(clue => clue.is_restated == true))
-  with_amounts = if text.has('%') { phrases(with_amounts_as_percent(text)) } else { [] }
+  with_amounts = if text.has('%') {
+    phrases.find_all(phrases.with_amounts_as_percent(text))
+  } else {
+    []
+  }
+
   has_amounts = with_amounts.size == count and with_amounts.any(Clue.names_a_time)
-  usual = (if has_amounts { with_amounts } else { phrases(text) })
+  usual = (if has_amounts { with_amounts } else { phrases.find_all(text) })
     .filter(clue => not (is_comment and clue.is_other))
     .map(clue => if is_comment { Clue { ..clue, is_restated: none } } else { clue })
 
@@ -723,7 +718,8 @@ fn across_text(text: Str, count: Int, setting: Setting) -> List<Clue> {
     ) else spread_over(usual, count, setting)
   }
 
-  (leading, trailing) = (phrases(text, to_date: :leads), phrases(text, to_date: :trails))
+  (leading, trailing) =
+    (phrases.find_all(text, to_date: :leads), phrases.find_all(text, to_date: :trails))
   readings: List<List<Clue>> = if all.first()?.is_to_date == true {
     // Said once at the start, it may be meant for all of them.
     is_once = leading.count(clue => clue.is_to_date) == 1
@@ -742,7 +738,7 @@ fn across_text(text: Str, count: Int, setting: Setting) -> List<Clue> {
 
   has_one_each = readings.any(found => found.size == count)
   fitting = readings
-    .filter(found => if has_one_each { fits(found, count) } else { 0 < found.size < count })
+    .filter(found => if has_one_each { phrases.fit(found, count) } else { 0 < found.size < count })
     .map(found => spread_over(found, count, setting))
     .map(found => if found.is_empty() { List.filled(count, Clue {}) } else { found })
   first = fitting.first() else return spread(readings[0], count)
@@ -752,8 +748,6 @@ fn across_text(text: Str, count: Int, setting: Setting) -> List<Clue> {
     Clue { ..clues.maybe_to_date, has_open_end: fitting.any(other => other[at].has_open_end) }
   })
 }
-
-pub fn fits(found: [Clue], count: Int) -> Bool { not found.is_empty() and count % found.size == 0 }
 
 // Two headings over four columns may have three and one, so the lines below have to show which.
 fn spread_over(found: [Clue], count: Int, setting: Setting) -> List<Clue> {
@@ -781,7 +775,7 @@ fn spread_over(found: [Clue], count: Int, setting: Setting) -> List<Clue> {
   }
 
   if found.size == 1
-      or (setting.is_title and (are_alike or not fits(found, count)))
+      or (setting.is_title and (are_alike or not phrases.fit(found, count)))
       or shares.are_equal(found.size, count, lines, setting.labels) {
     return spread(found, count)
   }
@@ -796,7 +790,7 @@ fn spread_over(found: [Clue], count: Int, setting: Setting) -> List<Clue> {
   // that have periods of their own, and the others take none.
   if setting.is_title {
     return List.filled_by(count, at => {
-      has_period = columns[at].names_its_period() or is_lone_year(columns[at])
+      has_period = columns[at].names_its_period() or columns[at].is_lone_year()
       if has_period { found[at * found.size / count] } else { for_any_column(found) else Clue {} }
     })
   }
@@ -822,7 +816,7 @@ fn spread(found: [Clue], count: Int) -> List<Clue> {
 
   if found is [only] { return List.filled(count, Clue { ..only, is_other: false }) }
 
-  if fits(found, count) {
+  if phrases.fit(found, count) {
     return List.filled_by(count, at => found[at * found.size / count])
   }
 
@@ -841,337 +835,5 @@ fn for_any_column(found: [Clue]) -> Clue? {
   if found.any(clue => clue.has_trailing_word) { return clues.unclear_trailing_word }
   if found.any(clue => clue.is_to_date) { return clues.maybe_to_date }
   if found.any(clue => clue.is_trailing) { return clues.maybe_trailing }
-  if has_several_quarters(found) { quarters.unclear } else { none }
-}
-
-// Unless another line `has_years`, the numbers in "Jan 25 – Mar 25" are its years.
-pub fn whole_cell(text: Str, has_years: Bool = true) -> Clue {
-  merged(clues.find_all(text), has_years: has_years)
-}
-
-// The longer length wins, so that "Q3 LTM" is twelve months.
-pub fn merged(found: [Clue], has_years: Bool = true) -> Clue {
-  var whole = Clue {}, are_days = false
-  for at, clue in found {
-    var months = [whole.months, clue.months].filter_map(length => length).max()
-    if whole.month is not none and clue.month is not none {
-      last = if found.get(at + 1) is some(next) and is_lone_year(next) {
-        clue.over(next)
-      } else {
-        clue
-      }
-
-      are_days = has_years or not may_be_years(whole, last)
-      months = months_between(whole, last, are_days)
-    }
-
-    whole = Clue { ..clue.over(whole), months }
-  }
-
-  // But the "year" of "first three quarters of the year" is no length.
-  several = found.first_where(clue => clue.spans_quarters)?.months
-  Clue {
-    ..whole,
-    months: several else whole.months,
-    day_may_be_year: whole.day_may_be_year and not are_days,
-    spans_quarters: has_several_quarters(found),
-    is_trailing: whole.month is none
-        and whole.months_in is none
-        and found.any(clue => clue.is_trailing)
-      or whole.is_trailing,
-    has_trailing_word: found.any(clue => clue.has_trailing_word),
-  }
-}
-
-// As in "Oct 24 – Mar 25", but not "Dec 29 – Mar 29".
-fn may_be_years(first: Clue, last: Clue) -> Bool {
-  years = if (last.month else 0) < (first.month else 0) { 1 } else { 0 }
-  first.day_may_be_year
-    and last.day_may_be_year
-    and first.year is none
-    and last.year is none
-    and (last.day else 0) - (first.day else 0) == years
-}
-
-// A range runs from the start of a month that's nearest its first day, to the end of one that's
-// nearest its last.
-fn months_between(first: Clue, last: Clue, are_days: Bool) -> Int? {
-  if first.has_open_end or last.has_open_end { return none }
-  var months = (try last.month) - (try first.month) + 1
-  if are_days {
-    if (first.day else 1) > 15 { months -= 1 }
-    if (last.day else 31) < 15 { months -= 1 }
-  }
-
-  if first.has_own_date()
-      and last.has_own_date()
-      and first.year is some(from)
-      and last.year is some(to)
-      and months + (to - from) * 12 >= 0 {
-    return months + (to - from) * 12
-  }
-
-  (months - 1).floor_mod(12) + 1
-}
-
-// Two that are named one by one, as in "Q1, Q2", are several too.
-fn has_several_quarters(found: [Clue]) -> Bool {
-  named = found.filter(clue => clue.months == 3).filter_map(clue => clue.months_in)
-  years = Set.of(found.filter_map(clue => clue.year))
-  found.any(clue => clue.spans_quarters)
-    or Set.of(named).size > 1
-    or (named.size > 1 and years.size > 1)
-}
-
-// Where a word such as "YTD" stands in its heading.
-pub type Placing = leads | before_year | trails
-
-// Text from a PDF has no cells, so a new heading starts wherever something is said a second time.
-pub fn grouped(all: [Clue], to_date: Placing = :before_year) -> List<Clue> {
-  are_years_last = has_years_on(all, side: 1)
-  var found = List<Clue>()
-  for clue in all {
-    if found.last() is some(last)
-        and continues(last, clue, to_date)
-        and not (are_years_last and is_lone_year(last) and clue.speaks_of_months()) {
-      found[found.size - 1] = clue.over(last)
-    } else {
-      found.push(clue)
-    }
-  }
-
-  found
-}
-
-// In "Year ended 30 June 2026 2025", the second year has the words of the first.
-pub fn phrases(text: Str, to_date: Placing = :before_year) -> List<Clue> {
-  var found = grouped(clues.find_all(text), to_date: to_date)
-  for at in 1..found.size {
-    (earlier, clue) = (copy found[at - 1], copy found[at])
-    if earlier.month is not none and not clue.is_other and not clue.has_length() {
-      // A date of its own is as clear as it was.
-      has_open_end = clue.has_open_end or (earlier.has_open_end and clue.month is none)
-      found[at] = Clue { ..clue.over(earlier), has_open_end }
-    }
-  }
-
-  found
-}
-
-// "FY24 Q1 FY25" may be a year and then a quarter, or a quarter and then a year.
-pub fn has_two_readings(found: [Clue]) -> Bool {
-  has_years_on(found, side: 1) and has_years_on(found, side: -1)
-}
-
-// Whether each name such as "Q1" has a year just after it, or with a `side` of -1 just before it.
-fn has_years_on(found: [Clue], side: Int = 1) -> Bool {
-  names = List
-    .filled_by(found.size, at => at)
-    .filter(at => found[at].speaks_of_months() and found[at].year is none)
-  not names.is_empty()
-    and names.all(at => found.get(at + side) is some(next) and is_lone_year(next))
-}
-
-pub fn is_lone_year(clue: Clue) -> Bool {
-  clue.year is not none and clue.month is none and not clue.has_length()
-}
-
-fn continues(phrase: Clue, clue: Clue, to_date: Placing) -> Bool {
-  if phrase.is_other or clue.is_other { return false }
-  if clue.is_to_date {
-    return match to_date {
-      :leads => not phrase.has_length() and phrase.month is none
-      :before_year => phrase.year is none
-      :trails => not phrase.is_to_date
-    }
-  }
-
-  not (phrase.speaks_of_months() and clue.speaks_of_months())
-    and (phrase.month is none or clue.month is none)
-    and (phrase.year is none or clue.year is none)
-    and (phrase.is_restated is none or clue.is_restated is none)
-}
-
-// Resolves a table's columns. Those that go by the year end are left open if none of them would end
-// when the title says, or if one would end later.
-pub fn resolve_all(columns: [Clue], year_end: time.Month) -> List<(Month?, Int?)> {
-  claim result.size == columns.size
-  spec is_confirmed = any clue in columns { ends_when_said(clue, year_end) }
-  spec are_in_time = every clue in columns { clue.has_own_date() or is_in_time(clue, year_end) }
-  claim every at, period in result {
-    is_titled_rightly = columns[at].title_end is none or is_confirmed
-    is_filled = is_titled_rightly and (columns[at].has_own_date() or are_in_time)
-    period == if is_filled { resolve(columns[at], year_end) } else { (none, none) }
-  }
-
-  // Only a column with a date of its own ends after the months that its title reports on.
-  claim every at, period in result {
-    if period.0 is some(end) and columns[at].reported_to is some(last) {
-      end <= last or columns[at].has_own_date()
-    }
-  }
-
-  agrees = columns.any(clue => ends_as_titled(clue, year_end))
-  overruns = columns.any(clue => ends_too_late(clue, year_end))
-  columns.map(
-    clue => if (clue.title_end is none or agrees) and (clue.has_own_date() or not overruns) {
-      resolve(clue, year_end)
-    } else {
-      (none, none)
-    }
-  )
-}
-
-spec fn is_in_time(clue: Clue, year_end: time.Month) -> Bool {
-  last = clue.reported_to else return true
-  end = resolve(clue, year_end).0 else return true
-  end <= last
-}
-
-// A forecast has no end, and so is never too late.
-fn ends_too_late(clue: Clue, year_end: time.Month) -> Bool {
-  not clue.has_own_date()
-    and clue.reported_to is some(last)
-    and resolve(clue, year_end).0 is some(end)
-    and end > last
-}
-
-// The column ends in the title's month, and in its year too if it gives one.
-spec fn ends_when_said(clue: Clue, year_end: time.Month) -> Bool {
-  said = clue.title_end else return false
-  end = resolve(clue, year_end).0 else return false
-  end.floor_mod(12) + 1 == said.month and (said.year is none or said.year == end.floor_div(12))
-}
-
-fn ends_as_titled(clue: Clue, year_end: time.Month) -> Bool {
-  claim result == ends_when_said(clue, year_end)
-
-  clue.title_end is some(said)
-    and resolve(clue, year_end).0 is some(end)
-    and end == month_of(said.year else periods.year_of(end), said.month)
-}
-
-// The end and the length of each form of period that README.md lists, or none for any other clue.
-// A date alone has no length.
-pub spec fn stated_period(clue: Clue, year_end: time.Month) -> (Int, Int?)? {
-  year = try clue.year
-  if clue.has_open_end { return none }
-  if clue.is_other or (clue.spans_quarters and (clue.months else 0) <= 3) { return none }
-  if clue.has_trailing_word and (clue.months != 12 or clue.is_to_date) { return none }
-  is_to_date = clue.is_to_date and not clue.spans_quarters
-  year_start = (year - 1) * 12 + year_end - 1
-  match (clue.month, clue.months_in) {
-    // "Nine months ended September 30, 2025" and "YTD September 2025" go to the nearest month end.
-    // "Apr–Jun 2025/26" ends in the June of that fiscal year.
-    (some(month), _) => {
-      dated = year * 12 + month - if clue.day is some(day) and day < 15 { 2 } else { 1 }
-      end = if clue.is_fiscal {
-        year_start + (dated - year_start - 1).floor_mod(12) + 1
-      } else {
-        dated
-      }
-
-      since_start = (end - year_start - 1).floor_mod(12) + 1
-      if not is_to_date { return (end, clue.months) }
-      if (clue.months_in else since_start) == since_start { (end, since_start) } else { none }
-    }
-    // "Q3 2025", "Q1-Q3 2025" and "Q3 2025 cumulative" go by the year end.
-    (none, some(months_in)) if 1 <= months_in <= 12 =>
-      (year_start + months_in, if is_to_date { months_in } else { try clue.months })
-    // So do "FY25" and "Nine months 2025", but not "LTM 2025".
-    (none, none) if clue.has_trailing_word => none
-    (none, none) if not clue.is_to_date and not clue.spans_quarters and clue.months != 3 =>
-      (year_start + (clue.months else 12), clue.months else 12)
-    else => none
-  }
-}
-
-// Returns the month in which a column ends, and how many months it covers.
-pub fn resolve(clue: Clue, year_end: time.Month) -> (Month?, Int?) {
-  // Several quarters are never filled in as one.
-  claim if clue.spans_quarters and result.1 is some(months) { months > 3 and months == clue.months }
-
-  // A heading that gives a whole period always gets it.
-  claim if stated_period(clue, year_end) is some((end, months)) {
-    result.0 == end and result.1 == months
-  }
-
-  // A change or a forecast gets none, and no end is made up for a heading that has no date.
-  claim if clue.is_other { result == (none, none) }
-  claim if clue.has_open_end or (clue.year is none and clue.month is none) { result.0 is none }
-
-  // A trailing word gives twelve months or nothing, and only a date, quarter or half gives its end.
-  claim if clue.has_trailing_word {
-    result == (none, none)
-      or (result.1 == 12
-        and (result.0 is none or clue.month is not none or clue.months_in is not none))
-  }
-
-  if clue.is_other { return (none, none) }
-  if clue.has_trailing_word {
-    if clue.months != 12 or clue.is_to_date { return (none, none) }
-    if not clue.names_an_end() { return (none, 12) }
-  }
-
-  if clue.spans_quarters {
-    is_dated = clue.month is not none
-    is_clear = (clue.months else 0) > 3 and (is_dated or clue.months_in is not none)
-    return (
-      if is_clear or is_dated { end_of(clue, year_end) } else { none },
-      if is_clear { clue.months } else { none },
-    )
-  }
-
-  end = end_of(clue, year_end) else return (none, clue.months)
-  if clue.is_to_date {
-    months = (number_of(end) - year_end - 1).floor_mod(12) + 1
-
-    // If a dated "Q3 cumulative" doesn't come to nine months, the year end may be wrong.
-    return (end, if (clue.months_in else months) == months { months } else { none })
-  }
-
-  (end, if clue.month is none { clue.months else 12 } else { clue.months })
-}
-
-pub fn end_of(clue: Clue, year_end: time.Month) -> Month? {
-  if clue.has_open_end { return none }
-  if clue.month is some(month) {
-    // A year of 52 weeks that closes on 2 February belongs to January.
-    if clue.year is some(year) {
-      end = month_of(year, month) - if (clue.day else 31) < 15 { 1 } else { 0 }
-      last = month_of(year, year_end)
-      return if clue.is_fiscal { last - (last - end).floor_mod(12) } else { end }
-    }
-
-    // With no year in sight, "Mar 26" has one, but "Mar 31" and "26 Mar" are only days.
-    return if clue.day_may_be_year { month_of(2000 + try clue.day, month) } else { none }
-  }
-
-  if clue.months_in is none and (clue.is_to_date or clue.months == 3) { return none }
-  month_of(try clue.year, year_end) - 12 + (clue.months_in else clue.months else 12)
-}
-
-// A dated column of half a year or more is taken to have started with the fiscal year.
-pub fn suggested_year_end(columns: [Clue]) -> time.Month? {
-  dated = columns
-    .filter(clue => clue.month is not none and (clue.months else 0) >= 6 and not clue.has_open_end)
-    .filter(clue => not clue.has_trailing_word and not (clue.is_trailing and clue.spans_quarters))
-
-  // Nine months say more than twelve, which may be a trailing year.
-  shortest = dated.min_by(clue => clue.months else 0) else return year_end_by_title(columns)
-  (end, months) = resolve(shortest, 12)
-
-  // "Q2-Q3" ends nine months into the year.
-  months_in = if shortest.spans_quarters { shortest.months_in else months } else { months }
-  number_of((try end) - (try months_in))
-}
-
-// So is a title's period, if it's a column's too and no other column ends elsewhere in the year.
-fn year_end_by_title(columns: [Clue]) -> time.Month? {
-  titled = columns.filter(clue => clue.title_end is not none and not clue.is_other)
-  said = try titled.first()?.title_end
-  months = try said.months
-  is_theirs = titled.any(clue => (clue.months else 12) == months)
-    and titled.all(clue => (clue.months_in else clue.months else 12) == months)
-  if is_theirs and months >= 6 { number_of(said.month - 1 - months) } else { none }
+  if phrases.has_several_quarters(found) { quarters.unclear } else { none }
 }

@@ -1,7 +1,10 @@
+import ./resolving
+import ../rules/periods
+
 // Each line's cells are separated by bars.
 fn guesses(lines: [Str], count: Int, year_end: time.Month = 12) -> List<Text> {
   cells = lines.map(line => line.split_text("|").map(cell => "{cell}"))
-  resolve_all(for_columns(cells, List.filled_by(count, at => at + 1)), year_end)
+  resolving.resolve_all(for_columns(cells, List.filled_by(count, at => at + 1)), year_end)
     .map(period => match period {
       (some(end), some(months)) => periods.Period.ending(end, months).text()
       (some(end), none) => "at {periods.month_text(end)}"
@@ -50,9 +53,6 @@ test "a change, a forecast and a heading that doesn't fit get no period" {
   expect guesses(["2026 2025"], 3) == ["?", "?", "?"]
 }
 
-expect suggested_year_end(phrases("Nine months ended 31 December 2026")) == 3
-expect suggested_year_end(phrases("Three months ended 31 December 2026")) is none
-
 test "a title's dates don't override columns that name different quarters" {
   expect guesses(["Interim report January–September 2025", "Q3 Q2 9M 2025 FY2024"], 4)
     == ["Jul–Sep 2025", "Apr–Jun 2025", "Jan–Sep 2025", "Jan–Dec 2024"]
@@ -82,7 +82,6 @@ expect guesses([each("|Q4 2024 – Q2 2025", "4Q24-2Q25", "|Three quarters to Q2
   == ["Oct 2024–Jun 2025"]
 
 expect guesses(["|H1 2025 (Q1+Q2)"], 1) == ["Jan–Jun 2025"]
-expect suggested_year_end(phrases("Q2-Q3 30 September 2025")) == 12
 
 test "a dash or a number beside one quarter doesn't make a range" {
   heading = each(
@@ -206,7 +205,8 @@ test "a title suggests the year end only if its period is the columns' own" {
     ("Results for the quarter ended 31 March 2025", none),
     ("Annual report, 12 June 2025", none),
   )
-  expect suggested_year_end(for_columns([[title], ["FY2025 FY2024"]], [1, 2])).map(it => Int(it))
+  expect resolving.suggested_year_end(for_columns([[title], ["FY2025 FY2024"]], [1, 2]))
+      .map(it => Int(it))
     == year_end
 }
 
@@ -307,7 +307,7 @@ test "twelve months that a title joins to another period head no column" {
     == ["Oct–Dec 2025", "Jan–Dec 2025"]
 }
 
-expect suggested_year_end(for_columns([["LTM"], ["Jul–Sep 2025"]], [1])) is none
+expect resolving.suggested_year_end(for_columns([["LTM"], ["Jul–Sep 2025"]], [1])) is none
 
 test "a date above a fiscal year's name keeps its own year" {
   lines = each(

@@ -1,7 +1,7 @@
 // A mark is a word such as "vs", "increase" or "pro forma", which says that a column holds no
 // results. Titles and sentences have those words too, and plain text may not show their column.
 import ./clues { Clue }
-import ./headings
+import ./phrases
 import ./titles
 
 // These words are as `clues.words_in` gives them. "Pro" may be on the line above its "forma".
@@ -48,7 +48,7 @@ pub fn other_clues(text: Str) -> List<Clue> {
 pub fn compares_periods(text: Str) -> Bool {
   are_in(text)
     and clues.words_in(text).all(word => word == "vs" or not is_mark(word))
-    and headings.phrases(text) is [first, second, .., last]
+    and phrases.find_all(text) is [first, second, .., last]
     and first.names_a_time()
     and second.is_other
     and last.names_a_time()
@@ -101,7 +101,7 @@ pub fn may_be_wrapped(text: Str) -> Bool {
 // Whether a mark in plain text may be part of the heading beside it, and not a heading by itself.
 // `columns` are what the lines below say, and they may show two groups if they `are_repeated`.
 pub fn may_join_a_period(text: Str, columns: [Clue], are_repeated: Bool) -> Bool {
-  found = headings.phrases(text)
+  found = phrases.find_all(text)
   periods = found.filter(Clue.names_a_time)
   if periods.is_empty() { return false }
   if from_binding_mark(text) is some(rest)
@@ -111,5 +111,5 @@ pub fn may_join_a_period(text: Str, columns: [Clue], are_repeated: Bool) -> Bool
 
   // "Quarterly change" may head both "Q3 2025" and "Q2 2025".
   has_groups = are_repeated and columns.any(column => column != columns[0])
-  headings.fits(periods, columns.size) and columns.all(Clue.names_a_time) and not has_groups
+  phrases.fit(periods, columns.size) and columns.all(Clue.names_a_time) and not has_groups
 }

@@ -4,6 +4,8 @@ import ./clues { Clue }
 import ./currencies
 import ./headings
 import ./numbers
+import ./phrases
+import ./resolving
 
 // Whether the lines below repeat themselves under each of `count` headings. Columns that all say
 // the same show nothing, but `labels` such as "Group Parent Group Parent" may tell them apart.
@@ -47,7 +49,7 @@ fn filled(cells: [Text]) -> List<Int> {
 // Each column's cell in a line that has a lone "$" over one of them, whatever its spacing cells.
 pub fn cells_with_sign(cells: [Text], columns: Int) -> List<Text>? {
   all = cells.filter(cell => not cell.is_empty())
-  own = if all.size == columns and cells[0] != "" and headings.whole_cell(cells[0]).names_a_time() {
+  own = if all.size == columns and cells[0] != "" and phrases.whole_cell(cells[0]).names_a_time() {
     all
   } else {
     cells[1..].filter(cell => not cell.is_empty())
@@ -102,14 +104,14 @@ pub fn times_of(columns: [Clue], above: [Clue], has_years: Bool) -> List<Int>? {
 fn time_of(column: Clue, above: [Clue], has_years: Bool) -> Int? {
   if column.month is not none {
     if column.is_fiscal { return none }
-    if column.year is not none or not has_years { return headings.end_of(column, 12) }
+    if column.year is not none or not has_years { return resolving.end_of(column, 12) }
 
     // Only a calendar year is known to start with January. Any one will do for the order.
     are_years = above.all(heading => heading.year is not none and heading.naming is none)
-    return if are_years { headings.end_of(Clue { ..column, year: 2000 }, 12) } else { none }
+    return if are_years { resolving.end_of(Clue { ..column, year: 2000 }, 12) } else { none }
   }
 
-  if headings.is_lone_year(column) { return column.year }
+  if column.is_lone_year() { return column.year }
 
   // A heading's date can't be the end of each of its quarters.
   if column.months != 3 or above.any(heading => heading.month is not none) { return none }
@@ -203,9 +205,8 @@ pub fn in_doubt(above: [Clue], own: Clue, columns: [Clue]) -> Clue {
   for heading in above {
     is_new = not is_accounted_for(heading, columns)
     may_lengthen = is_new and (heading.is_trailing or heading.is_to_date or heading.spans_quarters)
-    may_give_length = heading.has_length()
-      and not own.speaks_of_months()
-      and (is_new or not headings.is_lone_year(own))
+    may_give_length =
+      heading.has_length() and not own.speaks_of_months() and (is_new or not own.is_lone_year())
     if may_lengthen or may_give_length { clue.spans_quarters = true }
     if may_lengthen and heading.is_trailing { clue.is_trailing = true }
     if may_lengthen and heading.is_to_date { clue.is_to_date = true }
@@ -230,6 +231,6 @@ fn is_accounted_for(heading: Clue, columns: [Clue]) -> Bool {
     column.is_to_date or column.months is some(6 | 9)
   } else {
     heading.months is not none
-      and heading.months == if headings.is_lone_year(column) { some(12) } else { column.months }
+      and heading.months == if column.is_lone_year() { some(12) } else { column.months }
   })
 }

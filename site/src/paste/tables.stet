@@ -7,6 +7,7 @@ import ./ended
 import ./headings
 import ./lines { RawRow }
 import ./marks
+import ./phrases
 import ./scales
 import ./titles
 import ./wraps
@@ -81,7 +82,7 @@ fn with_whole_name(
 fn are_far_off(row: RawRow, heading: [List<Text>], since: [List<Text>]) -> Bool {
   // Among the headings, a plain line may be a title's, as "Companies Act 2006" is.
   if row.is_padded and since.any(cells => names_columns(cells)) { return false }
-  known = headings.years_in(heading.flatten() + since.flatten())
+  known = phrases.years_in(heading.flatten() + since.flatten())
   numbers_read = row.entries.filter_map(entry => clues.year_in(entry.text))
   not known.is_empty() and numbers_read.all(it => known.all(year => (it - year).abs() > 10))
 }
@@ -137,7 +138,7 @@ fn is_ended_title(cells: [Text]) -> Bool {
   [text] = cells.filter(cell => not cell.is_empty()) else return false
   if ended.lengths_in(text).is_empty() or not titles.is_worded(text) { return false }
   words = clues.words_in(text)
-  words.has("and") or (words.has("for") and headings.years_in(cells).size <= 1)
+  words.has("and") or (words.has("for") and phrases.years_in(cells).size <= 1)
 }
 
 // A sentence that wraps between "$1.2" and "billion" leaves a line that passes for a row.
@@ -172,7 +173,7 @@ pub fn names_columns(cells: [Text]) -> Bool {
 
 // As "Year to date" and "As restated" do, but not "Profit for the year".
 fn qualifies_rows(cell: Str) -> Bool {
-  clue = headings.whole_cell(cell)
+  clue = phrases.whole_cell(cell)
   (clue.has_length() or clue.is_restated == true) and not titles.is_worded(cell)
 }
 

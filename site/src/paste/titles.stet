@@ -7,7 +7,9 @@ import ../rules/periods { Month, month_of, number_of, year_of }
 import ./clues { Clue, TitleEnd }
 import ./headings
 import ./marks
+import ./phrases
 import ./quarters
+import ./resolving
 import ./scales
 import ./trailing_words
 
@@ -28,7 +30,7 @@ pub fn part(pasted: [List<Text>], positions: [Int]) -> Parted {
     for at, cell in reverse cells {
       if (may_be_title(cells, at, positions, below)
             and is_title(cell, below, is_under_years, is_plain))
-          or (lacks_years and not headings.years_in([cell]).is_empty()) {
+          or (lacks_years and not phrases.years_in([cell]).is_empty()) {
         parted.titles.insert(0, cell)
         parted.headings[index][at] = ""
         if is_dateline(cell) or trails_no_column(cell, positions.size) {
@@ -47,11 +49,11 @@ pub fn part(pasted: [List<Text>], positions: [Int]) -> Parted {
 // Those are titles, wherever they stand.
 fn has_dates_without_years(lines: [List<Text>]) -> Bool {
   has_month =
-    lines.flatten().any(cell => headings.whole_cell(cell).month is not none and not is_worded(cell))
+    lines.flatten().any(cell => phrases.whole_cell(cell).month is not none and not is_worded(cell))
   has_month and lines.all(cells => {
-    years = headings.years_in(cells)
+    years = phrases.years_in(cells)
     years.is_empty()
-      or (years.size == 1 and is_worded(cells[0]) and years == headings.years_in(cells[..1]))
+      or (years.size == 1 and is_worded(cells[0]) and years == phrases.years_in(cells[..1]))
   })
 }
 
@@ -60,7 +62,7 @@ fn unwrapped(lines: [List<Text>]) -> List<List<Text>> {
   var whole = List<List<Text>>()
   for cells in lines {
     if cells.filter(cell => not cell.is_empty()) is [date]
-        and (headings.is_one_date(date) or clues.year_in(date) is not none)
+        and (phrases.is_one_date(date) or clues.year_in(date) is not none)
         and whole.last() is some(above)
         and waiting_for_date(above) is some(at) {
       whole[whole.size - 1][at] += " {date}"
@@ -75,14 +77,14 @@ fn unwrapped(lines: [List<Text>]) -> List<List<Text>> {
 fn waiting_for_date(cells: [Text]) -> Int? {
   at = try cells.find_last_where(cell => not cell.is_empty())
   lead = try words_in(cells[at]).last_where(word => word is not "on" | "of")
-  is_alone = cells[..at].all(cell => not speaks(cell)) and headings.phrases(cells[at]).size <= 1
+  is_alone = cells[..at].all(cell => not speaks(cell)) and phrases.find_all(cells[at]).size <= 1
   if is_alone and clues.leads_to_end(lead) { at } else { none }
 }
 
 fn speaks(text: Str) -> Bool { not clues.find_all(text).is_empty() }
 
 fn gives_each_column_a_year(cells: [Text], count: Int) -> Bool {
-  headings.years_in(cells).size > 1
+  phrases.years_in(cells).size > 1
     and (cells.count(cell => speaks(cell)) > 1 or cells.any(cell => has_one_each(cell, count, [])))
 }
 
@@ -97,7 +99,7 @@ fn may_be_title(cells: [Text], at: Int, positions: [Int], below: [Clue]) -> Bool
   // A date in the corner may be the first of several, and a cell on the right may be over the last
   // columns alone.
   if at == 0 {
-    is_worded(cells[0]) or cells[1..].all(cell => headings.whole_cell(cell).month is none)
+    is_worded(cells[0]) or cells[1..].all(cell => phrases.whole_cell(cell).month is none)
   } else {
     at <= (positions.first() else 0)
       or (is_worded(cells[at])
@@ -107,14 +109,14 @@ fn may_be_title(cells: [Text], at: Int, positions: [Int], below: [Clue]) -> Bool
 
 // Whether plain text has a heading for each column, or for each group of them.
 fn has_one_each(text: Str, count: Int, below: [Clue]) -> Bool {
-  all = headings.phrases(text)
+  all = phrases.find_all(text)
   found = all.filter(clue => not clue.is_other)
   if found.size < 2 or all.size > count { return false }
   if joins_periods(text) or marks.compares_periods(text) { return false }
 
   // "Years ended June 30, 2025 and 2024" is the title of "2025 2024 Change".
   has_years_twice = found[0].year is not none and below.any(clue => clue.year is not none)
-  if has_years_twice and not headings.fits(all, count) { return false }
+  if has_years_twice and not phrases.fit(all, count) { return false }
   is_even = found.all(clue => clue.has_length() == found[0].has_length())
     and found.all(clue => (clue.year is none) == (found[0].year is none))
   if not is_worded(text) { return is_even }
@@ -169,7 +171,7 @@ fn is_title(text: Str, below: [Clue], is_under_years: Bool, is_plain: Bool) -> B
   }
 
   if is_dateline(text) and below.any(clue => clue.months_in is not none) { return true }
-  whole = headings.whole_cell(text)
+  whole = phrases.whole_cell(text)
   latest = below.filter_map(clue => clue.year).max() else {
     // "Q1 2026" can't be the heading of both "Mar 31" and "Dec 31".
     is_quarter = whole.names_its_period() and whole.months == 3 and not whole.spans_quarters
@@ -302,7 +304,7 @@ fn end_in(found: [Clue]) -> TitleEnd? {
   date = found[at]
 
   // Any year will do for finding the nearest month end.
-  end = try headings.resolve(Clue { ..date, year: date.year else 2000 }, 12).0
+  end = try resolving.resolve(Clue { ..date, year: date.year else 2000 }, 12).0
   TitleEnd {
     month: number_of(end),
     year: date.year.map(_ => year_of(end)),
@@ -317,10 +319,12 @@ pub fn reported_to(titles: [Text]) -> Month? {
     said = end_in(clues_in(title).filter(clue => clue.year is not none)) else continue
     var last = month_of(try said.year, said.month)
     for more in title.lower_ascii().split_text(" and ")[1..].filter(text => not is_worded(text)) {
-      clue = headings.whole_cell(more)
-      is_bare_year = headings.is_lone_year(clue) and clue.naming is none
+      clue = phrases.whole_cell(more)
+      is_bare_year = clue.is_lone_year() and clue.naming is none
       date = if is_bare_year { Clue { ..clue, month: said.month } } else { clue }
-      if date.month is not none { last = max(last, headings.resolve(date, 12).0 else continue) }
+      if date.month is not none {
+        last = max(last, resolving.resolve(date, 12).0 else continue)
+      }
     }
 
     return last
@@ -333,16 +337,16 @@ pub fn reported_to(titles: [Text]) -> Month? {
 // its own. It's safe only within a period that they date, as "Year ended 31 March 2026" does.
 pub fn lend_a_year(titles: [Text], alone: Clue, titled: Clue) -> Bool {
   if alone.month is none or alone.year is not none { return false }
-  if headings.years_in(titles).is_empty() { return false }
+  if phrases.years_in(titles).is_empty() { return false }
   last =
     reported_to(titles.filter(title => clues.find_all(title).any(Clue.has_length))) else return true
-  titled.year is none or (titled.has_own_date() and (headings.end_of(titled, 12) else last) > last)
+  titled.year is none or (titled.has_own_date() and (resolving.end_of(titled, 12) else last) > last)
 }
 
 spec fn is_same_or_open(titled: Clue, alone: Clue) -> Bool {
   every year_end: time.Month {
-    headings.resolve(titled, year_end) == headings.resolve(alone, year_end)
-      or headings.resolve(titled, year_end) == (none, none)
+    resolving.resolve(titled, year_end) == resolving.resolve(alone, year_end)
+      or resolving.resolve(titled, year_end) == (none, none)
   }
 }
 
@@ -454,10 +458,10 @@ pub fn apply(parted: Parted, alone: [Clue], mixed: [Clue]) -> List<Clue> {
   } else if mixed[at].has_open_end and alone[at].has_own_date() and alone[at].year is not none {
     // Nor does a title's "04/05/2025" cast doubt on a date that's clear.
     alone[at]
-  } else if has_named and headings.is_lone_year(alone[at]) {
+  } else if has_named and alone[at].is_lone_year() {
     // Beside "Q3 2025", a bare year is a whole one, unless a title may mean less by it.
     if (mixed[at].months else 12) == 12 { alone[at] } else { left_open(alone[at]) }
-  } else if has_rolling and headings.is_lone_year(alone[at]) {
+  } else if has_rolling and alone[at].is_lone_year() {
     // So it is beside "LTM Sep 2025", whose date a title may repeat.
     is_whole = (mixed[at].months else 12) == 12 and mixed[at].month is none
     if is_whole or mixed[at].has_trailing_word { alone[at] } else { left_open(alone[at]) }
@@ -538,7 +542,7 @@ fn one_period(titles: [Text], latest: Int) -> Clue? {
     found += clues_in(title)
       .filter(clue => not is_publication(clue, title))
       .filter(clue => clue.is_ending or clue.has_length() or (clue.year else latest) <= latest)
-    if headings.phrases(title).any(clue => headings.is_lone_year(clue) and clue.naming == :fy) {
+    if phrases.find_all(title).any(clue => clue.is_lone_year() and clue.naming == :fy) {
       found.push(Clue { months: 12 })
     }
   }
@@ -561,7 +565,7 @@ fn one_period(titles: [Text], latest: Int) -> Clue? {
 // A year of whole weeks that closes on 3 January 2026 is still that of December 2025.
 fn within_year(clue: Clue, latest: Int) -> Clue? {
   if not clue.has_own_date() or (clue.year else latest) <= latest { return clue }
-  is_new_year = headings.end_of(clue, 12) == month_of(latest, 12)
+  is_new_year = resolving.end_of(clue, 12) == month_of(latest, 12)
   if is_new_year { Clue { ..clue, month: 12, day: none } } else { none }
 }
 

@@ -1,17 +1,17 @@
 // Decides which heading a trailing word such as "LTM" belongs to in plain text, which has no cells
 // to show it.
 import ./clues { Clue }
-import ./headings
+import ./phrases
 
 // The headings in a line over `count` columns, or none if a word could belong to more than one.
 pub fn headings_in(text: Str, count: Int) -> List<Clue>? {
   if clues.says_cumulative(text) { return none }
   parts = try parts_of(clues.find_all(text))
-  if count == 1 and parts.size == 2 { return [headings.merged(parts)] }
+  if count == 1 and parts.size == 2 { return [phrases.merged(parts)] }
   var found = List<Clue>()
   for part in parts {
     if found.last() is some(word) and is_lone_word(word) and takes_word(found, part) {
-      found[found.size - 1] = headings.merged([word, part])
+      found[found.size - 1] = phrases.merged([word, part])
     } else {
       found.push(part)
     }
@@ -26,8 +26,8 @@ fn is_lone_word(clue: Clue) -> Bool { clue.has_trailing_word and not clue.names_
 fn parts_of(found: [Clue]) -> List<Clue>? {
   var parts = List<Clue>()
   for run in try runs_of(found) {
-    if headings.has_two_readings(run.filter(clue => not clue.is_to_date)) { return none }
-    parts += headings.grouped(run)
+    if phrases.has_two_readings(run.filter(clue => not clue.is_to_date)) { return none }
+    parts += phrases.grouped(run)
   }
 
   // In "LTM September 30, 2025 2024", the second year may have the words of the first. In "2023 LTM
@@ -36,8 +36,8 @@ fn parts_of(found: [Clue]) -> List<Clue>? {
     if parts[at - 1].month is none or parts[at].is_other or parts[at].has_length() { continue }
     is_among_years = parts[..=at] is [.., before, word, _, after]
       and word.has_trailing_word
-      and headings.is_lone_year(before)
-      and headings.is_lone_year(after)
+      and before.is_lone_year()
+      and after.is_lone_year()
     if not is_among_years { return none }
   }
 
@@ -50,11 +50,11 @@ fn runs_of(found: [Clue]) -> List<List<Clue>>? {
   var runs = List<List<Clue>>()
   for at, clue in found {
     (before, after) = (found.get(at - 1) else Clue {}, found.get(at + 1) else Clue {})
-    heading = headings.grouped(runs.last() else []).last() else Clue {}
+    heading = phrases.grouped(runs.last() else []).last() else Clue {}
     if is_unclear_date(clue, before, heading) { return none }
 
     // Only a year can have more after it, as in "2025 Q3".
-    goes_on = headings.is_lone_year(heading) and clue.months_in is not none
+    goes_on = heading.is_lone_year() and clue.months_in is not none
     is_cut = clue.has_trailing_word
       or before.has_trailing_word
       or (before.year is not none and not goes_on and clue.is_restated is none)
@@ -72,7 +72,7 @@ fn runs_of(found: [Clue]) -> List<List<Clue>>? {
 fn is_unclear_date(date: Clue, before: Clue, heading: Clue) -> Bool {
   if date.month is none { return false }
   lacks_year = before.year is none and (before.naming is not none or before.months_in is not none)
-  (date.year is none and headings.is_lone_year(heading))
+  (date.year is none and heading.is_lone_year())
     or (date.year is none and date.day is some(9 | 12))
     or (lacks_year and date.day is not none and not date.is_ending)
 }
@@ -82,8 +82,7 @@ fn takes_word(found: [Clue], next: Clue) -> Bool {
   is_date = next.month is not none and not next.has_length()
   is_part = next.months_in is not none and next.months is some(3 | 6) and not next.is_to_date
   before = found.get(found.size - 2) else return is_date
-  is_whole_year =
-    headings.is_lone_year(before) or (before.months == 12 and not before.has_trailing_word)
+  is_whole_year = before.is_lone_year() or (before.months == 12 and not before.has_trailing_word)
 
   // In "Three months ended June 30, LTM June 30,", only the second date is without a length.
   (is_whole_year and (is_part or is_date))
@@ -104,7 +103,7 @@ fn are_own_headings(found: [Clue], count: Int) -> Bool {
   }
 
   for size in fewest..found.size {
-    if headings.fits(found[..size], count) { return false }
+    if phrases.fit(found[..size], count) { return false }
   }
 
   true

@@ -4,8 +4,9 @@
 import time
 
 import ../paste/currencies
-import ../paste/headings
 import ../paste/numbers { Notation }
+import ../paste/phrases
+import ../paste/resolving
 import ../paste/tables { PastedTable }
 import ../rules/periods
 import ./corrections { Corrections }
@@ -98,7 +99,7 @@ pub fn Draft.finished(self) -> (Profile, Filing) {
 }
 
 fn Draft.guess_year_end(self) -> time.Month {
-  headings.suggested_year_end(@found.flat_map(table => table.columns)) else 12
+  resolving.suggested_year_end(@found.flat_map(table => table.columns)) else 12
 }
 
 pub fn Draft.guess_currency(self) -> Text { currencies.found_in(@filing.pasted) else "" }
@@ -114,7 +115,7 @@ fn Draft.guess_table(self, index: Int) -> Table {
   scales = @found[
     @found[..=index].find_last_where(earlier => not earlier.scales.is_empty()) else index
   ].scales
-  resolved = headings.resolve_all(found.columns, @profile.year_end)
+  resolved = resolving.resolve_all(found.columns, @profile.year_end)
   Table {
     scale: if scales is [only] { only } else { none },
     columns: List.filled_by(found.columns.size, at => {
@@ -168,7 +169,7 @@ fn is_among(row: Row, found: PastedTable) -> Bool {
 
 // Reads a month that's typed, such as "Jun 2026" or "30/6/26".
 pub fn typed_end(text: Str) -> ColumnEnd? {
-  [clue] = headings.phrases(text) else return none
+  [clue] = phrases.find_all(text) else return none
   if clue.month is none { return none }
-  ColumnEnd.of(try headings.resolve(clue, 12).0)
+  ColumnEnd.of(try resolving.resolve(clue, 12).0)
 }
