@@ -3,9 +3,8 @@ import time
 
 import ../rules/metrics
 import ../rules/periods { Month }
-import ./marks
 import ./quarters
-import ./scales
+import ./units
 
 // `months_in` is how far into the fiscal year the period ends, which is 9 for "Q3". A column that
 // `is_other` holds no results, and may be a change or a forecast. One that `spans_quarters` has a
@@ -409,7 +408,7 @@ fn is_other_word(word: Str) -> Bool {
   is_filler = word is "ended" | "ending" | "through" | "period" | "unaudited" | "actual" | "actuals"
     | "trailing" | "rolling" | "consecutive"
   is_clue = is_cumulative(word) or month_in(word) is not none or single_word([word]) is not none
-  word.size > 4 and not is_filler and not is_clue and not scales.is_unit(word)
+  word.size > 4 and not is_filler and not is_clue and not units.is_unit(word)
 }
 
 pub fn says_forecast(text: Str) -> Bool { words_in(text).any(word => is_forecast(word)) }
@@ -421,7 +420,7 @@ fn is_forecast(word: Str) -> Bool {
 
 fn single_word(words: [Text]) -> Match? {
   if year_in(words[0]) is some(year) { return (Clue { year }, 1) }
-  if marks.goes_on_from(words[0], word_at(words, 1)) { return none }
+  if goes_on_from(words[0], word_at(words, 1)) { return none }
   clue = match words[0] {
     "quarter" | "quarters" | "quarterly" => Clue { months: 3 }
     "half" | "hy" => Clue { months: 6 }
@@ -431,9 +430,22 @@ fn single_word(words: [Text]) -> Match? {
     "reported" => Clue { is_restated: false }
     "adjustment" | "adjustments" => Clue { is_other: true }
     "%" | "variance" | "growth" | "yoy" | "e" | "f" => Clue { is_other: true }
-    word if is_forecast(word) or marks.is_mark(word) => Clue { is_other: true }
+    word if is_forecast(word) or is_mark(word) => Clue { is_other: true }
     else => return none
   }
 
   (clue, 1)
+}
+
+// marks.stet says what a mark is. "Pro" may be on the line above its "forma".
+pub fn is_mark(word: Str) -> Bool { is_change(word) or word == "forma" }
+
+pub fn is_change(word: Str) -> Bool {
+  word is "vs" | "increase" | "increases" | "decrease" | "decreases" | "change" | "changes"
+}
+
+// Whether a mark only goes on from the word before it, as in "% change" or "Increase (decrease)".
+fn goes_on_from(word: Str, next: Str) -> Bool {
+  if next == "change" { return word == "%" }
+  is_change(next) and word != next and (is_change(word) or word is "%" | "yoy" | "growth")
 }

@@ -2,7 +2,7 @@
 // give them on more than one line.
 import ./clues { Clue }
 import ./phrases
-import ./titles
+import ./prose
 
 // "The strike ended in the third quarter" gives none.
 pub fn lengths_in(text: Str) -> List<Int?> {
@@ -47,7 +47,7 @@ fn rejoined(lines: [List<Text>]) -> List<Text> {
   whole = lines.map(cells => cells.join(" "))
   for at, cells in lines {
     is_heading = clues.words_in(whole[at]).last() == "ended" and not has_date_below(whole, at)
-    text = cells.filter(cell => is_heading or not titles.is_worded(cell)).join(" ")
+    text = cells.filter(cell => is_heading or not prose.is_worded(cell)).join(" ")
     if clues.words_in(text).first() is some("ended" | "ending") and not texts.is_empty() {
       texts[texts.size - 1] += " {text}"
     } else {

@@ -3,8 +3,10 @@ import time
 
 import ./clues { Clue }
 import ./ended
+import ./layout
 import ./marks
 import ./phrases
+import ./prose
 import ./quarters
 import ./resolving
 import ./shares
@@ -114,7 +116,7 @@ fn read_across(lines: [List<Text>], positions: [Int], parted: Parted) -> List<He
     marked = marked_cells(cells, parted)
     is_marked = not marked.is_empty()
     is_title =
-      not is_marked and speaking.all(cell => parted.titles.has(cell) or titles.is_prose(cell))
+      not is_marked and speaking.all(cell => parted.titles.has(cell) or prose.is_prose(cell))
     setting = Setting { below: headed, labels: texts[at + 1..], has_years, is_title, is_marked }
     var found = across(cells, positions, setting)
 
@@ -154,8 +156,20 @@ fn with_open_ends(found: [Clue], count: Size) -> List<Clue> {
 fn marked_cells(cells: [Text], parted: Parted) -> List<Text> {
   is_alone = cells[1..].count(cell => not cell.is_empty()) == 1
   cells.filter(
-    cell => not parted.titles.has(cell) and marks.are_in_heading(cell, is_alone or cell == cells[0])
+    cell => not parted.titles.has(cell) and has_mark_of_heading(cell, is_alone or cell == cells[0])
   )
+}
+
+// Whether a cell that wasn't set aside as a title has a heading's mark. If it `stands_apart`, as
+// the corner does, it may be a comment such as "Change in working capital". But "Acme Pro forma"
+// may be two headings.
+fn has_mark_of_heading(cell: Str, stands_apart: Bool) -> Bool {
+  if not marks.are_in(cell) { return false }
+  is_comment = stands_apart
+    and prose.is_worded(cell)
+    and not cell.lower_ascii().ends_with("forma")
+    and marks.other_clues(cell).all(clue => not clue.names_a_time() and clue.is_restated is none)
+  not is_comment and not prose.is_sentence(cell)
 }
 
 // Whether a line's `marked` cells fall to columns, or may be pieces of a change that does.
@@ -171,7 +185,7 @@ fn is_placed(
   if not marked.all(cell => marks.may_be_wrapped(cell)) {
     is_in_corner = marked.has(cells[0])
       and cells[1..].any(cell => not clues.find_all(cell).is_empty())
-      and not starts_with_heading(cells, positions)
+      and not layout.starts_with_heading(cells, positions)
     return has_other and not is_in_corner
   }
 
@@ -185,7 +199,7 @@ fn is_placed(
 
 // Whether a marked line is about the only column, or has just merged cells that are all marked.
 fn heads_all(cells: [Text], count: Int, setting: Setting) -> Bool {
-  if count == 1 and not titles.is_worded(cells[0]) { return true }
+  if count == 1 and not prose.is_worded(cells[0]) { return true }
 
   // If the copy has no corner, its first cell is over the first column.
   has_corner = clues.find_all(cells[0]).is_empty()
@@ -194,7 +208,7 @@ fn heads_all(cells: [Text], count: Int, setting: Setting) -> Bool {
     and has_corner
     and marks.are_in(cells.get(1) else "")
     and cells[1..].all(
-      cell => cell.is_empty() or (marks.are_in(cell) and not titles.is_worded(cell))
+      cell => cell.is_empty() or (marks.are_in(cell) and not prose.is_worded(cell))
     )
 }
 
@@ -261,7 +275,7 @@ fn stacked(lines: [HeadingLine], count: Size) -> List<Clue> {
 
     if found.any(clue => clue.month is not none) { dates = found }
     if cells.find_last_where(cell => goes_beyond_a_quarter(cell)) is some(at) {
-      is_binding = at > 0 or not is_title(cells[0])
+      is_binding = at > 0 or not prose.is_title(cells[0])
     }
   }
 
@@ -437,17 +451,11 @@ fn trailing(whole: Clue, clue: Clue, upper: Clue, group: [Clue], is_shared: Bool
 }
 
 fn under_corner(found: [Clue], corner: Clue, text: Str) -> List<Clue> {
-  under(found, List.filled(found.size, corner), not is_title(text))
+  under(found, List.filled(found.size, corner), not prose.is_title(text))
 }
 
 fn goes_beyond_a_quarter(text: Str) -> Bool {
   clues.find_all(text).any(clue => clue.spans_quarters or clue.is_to_date)
-}
-
-// "Income statement, cumulative" heads the columns, but "Cumulative sales doubled." doesn't.
-fn is_title(text: Str) -> Bool {
-  if not clues.says_cumulative(text) { return clues.has_other_words(text) }
-  text.ends_with(".") and clues.find_all(text).has(clues.maybe_to_date)
 }
 
 // A PDF may give each column's date a line to itself. This puts those back on one line. Dates that
@@ -495,7 +503,7 @@ fn across(cells: [Text], positions: [Int], setting: Setting) -> List<Clue> {
     found = across_text(cells[0], positions.size, setting)
 
     // The quarters that a sentence speaks of may not be the table's.
-    is_sentence = cells[0].ends_with(".") and is_title(cells[0])
+    is_sentence = cells[0].ends_with(".") and prose.is_title(cells[0])
     return found.map(clue => if is_sentence and clue.spans_quarters {
       Clue { ..quarters.unclear, has_open_end: clue.has_open_end }
     } else {
@@ -509,30 +517,30 @@ fn across(cells: [Text], positions: [Int], setting: Setting) -> List<Clue> {
   beside = cells[1..]
     .map(cell => phrases.whole_cell(cell, has_years: has_years))
     .filter(clue => clue != Clue {})
-  found = if may_lack_corner(cells, count) {
-    [Clue { ..corner, is_other: marks.are_in_heading(cells[0], true) }] + beside
+  found = if layout.may_lack_corner(cells, count) {
+    [Clue { ..corner, is_other: has_mark_of_heading(cells[0], true) }] + beside
   } else {
     under_corner(beside, corner, cells[0])
   }
 
   is_by_chance = 1 < found.size < count
-    and setting.below.any(line => shares.is_spaced_out(cells, line.cells, positions))
-  if is_lined_up(cells, positions) and not is_by_chance {
+    and setting.below.any(line => layout.is_spaced_out(cells, line.cells, positions))
+  if layout.is_lined_up(cells, positions) and not is_by_chance {
     return under_corner(
-      lined_up(cells, positions, setting.below.is_empty(), has_years),
+      layout.lined_up(cells, positions, setting.below.is_empty(), has_years),
       corner,
       cells[0],
     )
   }
 
   // A spreadsheet's line may have lost its last empty cells, or its rows may have cells for "$".
-  if setting.below.any(line => shares.are_equal_by_cells(cells, line.cells, count))
+  if setting.below.any(line => layout.are_equal_by_cells(cells, line.cells, count))
       and found.size == cells[1..].count(cell => not cell.is_empty()) {
     return spread(found, count)
   }
 
   // As in "2025 2024 $ %", where the "$" has a column though it gives no clue.
-  if shares.cells_with_sign(cells, count) is some(own)
+  if layout.cells_with_sign(cells, count) is some(own)
       and own.any(cell => phrases.whole_cell(cell).names_a_time()) {
     each_column = own.map(cell => phrases.whole_cell(cell, has_years: has_years))
     return if own[0] == cells[0] {
@@ -603,64 +611,14 @@ fn change_columns(below: [HeadingLine], count: Int) -> List<Bool>? {
 
   lowest = try below.last_where(line => line.found.any(Clue.names_a_time))
   in_run = lowest.found.map(clue => not clue.names_a_time())
-  signed = below.filter_map(line => shares.cells_with_sign(line.cells, count))
+  signed = below.filter_map(line => layout.cells_with_sign(line.cells, count))
   for at, own in stacked(below, count) {
-    if in_run[at] and not own.is_other and not signed.any(cells => shares.is_sign(cells[at])) {
+    if in_run[at] and not own.is_other and not signed.any(cells => layout.is_sign(cells[at])) {
       return none
     }
   }
 
   if in_run.has(true) { in_run } else { none }
-}
-
-fn is_lined_up(cells: [Text], positions: [Int]) -> Bool {
-  // A web page may have no corner, and an empty cell between each column's heading and the next.
-  is_spaced = positions.size > 1
-    and List.filled_by(cells.size, at => at).filter(at => cells[at] != "")
-      == List.filled_by(positions.size, at => at * 2)
-    and is_like(cells[0], cells[2])
-  not is_spaced
-    and positions.all(at => at < cells.size)
-    and cells[1..].count(cell => not cell.is_empty())
-      == positions.count(at => not cells[at].is_empty())
-}
-
-// A copy that starts at the first heading leaves out the empty corner.
-pub fn starts_with_heading(cells: [Text], positions: [Int]) -> Bool {
-  may_lack_corner(cells, positions.size) and not is_lined_up(cells, positions)
-}
-
-fn may_lack_corner(cells: [Text], count: Int) -> Bool {
-  others = cells[1..].filter(cell => phrases.whole_cell(cell) != Clue {})
-  Clue { ..phrases.whole_cell(cells[0]), is_other: false } != Clue {}
-    and others.size < count
-    and (count % (others.size + 1) == 0 or others.any(cell => is_like(cells[0], cell)))
-}
-
-// As "Quarter ended" is like "Year ended", and "FY24" like "H1 2025". Neither is over the other.
-fn is_like(first: Str, second: Str) -> Bool {
-  (left, right) = (phrases.whole_cell(first), phrases.whole_cell(second))
-  titles.is_worded(first) == titles.is_worded(second)
-    and right.names_a_time()
-    and (left.year is none) == (right.year is none)
-    and (left.has_length() == right.has_length() or (left.year is not none and right.month is none))
-}
-
-// In an upper line, a merged cell is followed by an empty one for each further column under it.
-fn lined_up(cells: [Text], positions: [Int], is_lowest: Bool, has_years: Bool) -> List<Clue> {
-  var found = List<Clue>()
-  for at in positions {
-    is_merged = cells[at].is_empty() and not is_lowest
-    found.push(
-      if is_merged and found.last() is some(left) {
-        copy left
-      } else {
-        phrases.whole_cell(cells[at], has_years: has_years)
-      }
-    )
-  }
-
-  found
 }
 
 // Without cells, "Cumulative" may end one heading or start the next. A column is left unclear if
@@ -686,7 +644,7 @@ fn across_text(text: Str, count: Int, setting: Setting) -> List<Clue> {
   // The growth or the restatement that a title or a sentence speaks of is no column's. But "As
   // previously reported Adjustments As restated" only looks like one.
   is_comment =
-    titles.is_sentence(text) or (setting.is_title and not all.any(clue => clue.is_restated == true))
+    prose.is_sentence(text) or (setting.is_title and not all.any(clue => clue.is_restated == true))
   with_amounts = if text.has('%') {
     phrases.find_all(phrases.with_amounts_as_percent(text))
   } else {

@@ -8,8 +8,8 @@ import ./currencies
 import ./ended
 import ./marks
 import ./numbers
+import ./prose
 import ./quotes
-import ./titles
 
 // `position` is the entry's place among its line's cells.
 pub data Entry { position: Int, text: Text }
@@ -167,7 +167,7 @@ fn line_of(take row: RawRow, cells: [Text]) -> Line {
   if has_figures(row) { return :row(row) }
   may_be_figures = not row.entries.is_empty()
     and row.entries.all(entry => clues.year_in(entry.text) is not none)
-    and (titles.is_worded(row.name) or marks.are_in(row.name))
+    and (prose.is_worded(row.name) or marks.are_in(row.name))
     and marks.other_clues(row.name).is_empty()
   if may_be_figures { :years(row, cells) } else { :words(cells) }
 }
@@ -239,5 +239,5 @@ fn has_figures(row: RawRow) -> Bool {
 fn is_heading(text: Str) -> Bool {
   not numbers.is_entry(text)
     and clues.find_all(text).any(clue => clue.year is not none or clue.has_length())
-    and not titles.is_worded(text)
+    and not prose.is_worded(text)
 }

@@ -2,22 +2,8 @@
 // results. Titles and sentences have those words too, and plain text may not show their column.
 import ./clues { Clue }
 import ./phrases
-import ./titles
 
-// These words are as `clues.words_in` gives them. "Pro" may be on the line above its "forma".
-pub fn is_mark(word: Str) -> Bool { is_change(word) or word == "forma" }
-
-fn is_change(word: Str) -> Bool {
-  word is "vs" | "increase" | "increases" | "decrease" | "decreases" | "change" | "changes"
-}
-
-// Whether a mark only goes on from the word before it, as in "% change" or "Increase (decrease)".
-pub fn goes_on_from(word: Str, next: Str) -> Bool {
-  if next == "change" { return word == "%" }
-  is_change(next) and word != next and (is_change(word) or word is "%" | "yoy" | "growth")
-}
-
-// Beside a mark, these don't make a heading into a title.
+// Beside a mark, these don't make a heading into a title. They're as `clues.words_in` gives them.
 pub fn is_companion(word: Str) -> Bool {
   is_link(word)
     or word is "pro" | "forma" | "with" | "prior" | "previous" | "previously" | "same" | "percent"
@@ -33,7 +19,7 @@ fn is_link(word: Str) -> Bool {
 pub fn are_in(text: Str) -> Bool {
   lower = text.lower_ascii()
   ["vs", "versus", "crease", "change", "forma"].any(part => lower.contains(part))
-    and clues.words_in(text).any(word => is_mark(word))
+    and clues.words_in(text).any(word => clues.is_mark(word))
 }
 
 pub fn are_all_changes(text: Str) -> Bool { are_in(text) and not clues.words_in(text).has("forma") }
@@ -47,32 +33,11 @@ pub fn other_clues(text: Str) -> List<Clue> {
 // As in "Q3 2025 vs Q3 2024", which has no other mark.
 pub fn compares_periods(text: Str) -> Bool {
   are_in(text)
-    and clues.words_in(text).all(word => word == "vs" or not is_mark(word))
+    and clues.words_in(text).all(word => word == "vs" or not clues.is_mark(word))
     and phrases.find_all(text) is [first, second, .., last]
     and first.names_a_time()
     and second.is_other
     and last.names_a_time()
-}
-
-// Whether a cell that wasn't set aside as a title has a heading's mark. If it `stands_apart`, as
-// the corner does, it may be a comment such as "Change in working capital". But "Acme Pro forma"
-// may be two headings.
-pub fn are_in_heading(cell: Str, stands_apart: Bool) -> Bool {
-  if not are_in(cell) { return false }
-  is_comment = stands_apart
-    and titles.is_worded(cell)
-    and not cell.lower_ascii().ends_with("forma")
-    and other_clues(cell).all(clue => not clue.names_a_time() and clue.is_restated is none)
-  not is_comment and not titles.is_sentence(cell)
-}
-
-// Whether a line among the rows marks the figures below it. "Increase (decrease) in:" only starts
-// their names.
-pub fn head_rows(cells: [Text]) -> Bool {
-  text = cells.join(" ")
-  are_in(text)
-    and not titles.is_worded(text)
-    and (not are_in(cells[0]) or go_with_a_period(text) or clues.find_all(text).size > 1)
 }
 
 // The words from the first mark that goes with a period, as "pro forma" and "change from" do. "vs
@@ -83,7 +48,7 @@ fn from_binding_mark(text: Str) -> Text? {
     next = words.get(at + 1) else ""
     if word == "forma"
         or (word == "vs" and next is not "py" | "ly" | "pcp")
-        or (is_change(word) and is_link(next)) {
+        or (clues.is_change(word) and is_link(next)) {
       return words[at..].join(" ")
     }
   }

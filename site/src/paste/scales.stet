@@ -9,6 +9,7 @@ import ./currencies
 import ./marks
 import ./numbers
 import ./quarters
+import ./units
 
 // `pieces` are the heading's lines or cells, in order. Each scale is returned once.
 pub fn for_money(pieces: [Text]) -> List<Scale> {
@@ -18,12 +19,12 @@ pub fn for_money(pieces: [Text]) -> List<Scale> {
 // The scale that a text gives, if it says nothing else, as "$m" and "in thousands of euros" do.
 pub fn alone_in(text: Str) -> Scale? {
   words = words_of(text)
-  [scale] = words.filter_map(word => scale_named(word.text)) else return none
+  [scale] = words.filter_map(word => units.scale_named(word.text)) else return none
   for at, word in words {
     // As in "HK$" and "US dollars".
     is_country = word.text.size <= 2 and text_at(words, at + 1) == "$" and not is_number(word.text)
     is_filler = word.text is "$" | "in" | "of" | "amounts" | ","
-    if not is_country and not is_filler and scale_named(word.text) is none { return none }
+    if not is_country and not is_filler and units.scale_named(word.text) is none { return none }
   }
 
   scale
@@ -47,12 +48,11 @@ fn starts_with_currency(words: [Word]) -> Bool {
       .find_where(word => word.text == "$" or currencies.is_rarer_word(word.text))
     else return false
   words[..at].all(
-    word => not is_break(word.text) and not is_number(word.text) and scale_named(word.text) is none
+    word => not is_break(word.text)
+      and not is_number(word.text)
+      and units.scale_named(word.text) is none
   ) and not starts_with_figure(words[at + 1..])
 }
-
-// Whether a word in lower case names a scale or a currency.
-pub fn is_unit(word: Str) -> Bool { scale_named(word) is not none or currencies.is_word(word) }
 
 // `text` is in lower case, and is "$" for any currency. A word that `is_plain` was written in small
 // letters alone, as most words of a sentence are.
@@ -64,7 +64,7 @@ fn last_text(words: [Word]) -> Str { text_at(words, words.size - 1) }
 fn stated_in(words: [Word]) -> List<Scale> {
   var found = List<Scale>(), start = 0
   for at, word in words {
-    scale = scale_named(word.text) else continue
+    scale = units.scale_named(word.text) else continue
     (subject, object) = (words[start..at], object_of(words, at))
     if not is_in_amount(words, at, object) and not is_only_for_shares(word, subject, object) {
       found.push(scale)
@@ -82,7 +82,7 @@ fn object_of(words: [Word], at: Int) -> [Word] {
   var object = rest[..rest.find_where(word => is_break(word.text)) else rest.size]
 
   // In "thousands of shares and dollars in millions", the dollars go with the second scale.
-  next_scale = object.find_where(word => scale_named(word.text) is not none)
+  next_scale = object.find_where(word => units.scale_named(word.text) is not none)
   object = object[..next_scale else object.size]
   if object.find_where(word => word.text == "and") is some(joint)
       and (next_scale is not none or text_at(object, joint + 1) != "$") {
@@ -153,14 +153,14 @@ fn starts_with_figure(rest: [Word]) -> Bool {
   date: Text = if number.size <= 2 { "{number} {text_at(rest, 1)}" } else { number }
   numbers.is_entry(number)
     and is_number(number)
-    and scale_named(number) is none
+    and units.scale_named(number) is none
     and marks.other_clues(date).is_empty()
 }
 
 fn stands_alone(lead: [Word], rest: [Word]) -> Bool {
   before = last_text(lead)
   (before == "in" or is_break(before) or clues.year_in(before) is not none)
-    and scale_named(text_at(rest, 0)) is none
+    and units.scale_named(text_at(rest, 0)) is none
     and rest.first_where(word => word.text != "$")?.is_plain != true
 }
 
@@ -269,14 +269,6 @@ fn words_of(piece: Str) -> List<Word> {
       is_plain: written.bytes.all(byte => byte is 'a'..='z'),
     }
   })
-}
-
-table scale_named(word: Str) -> Scale? {
-  "thousands" or "thousand" or "000" or "000s" or "1,000" or "1,000s" => :thousands
-  "keur" or "teur" or "ksek" or "kusd" => :thousands
-  "millions" or "million" or "m" or "mn" or "mm" or "meur" or "msek" or "musd" => :millions
-  "billions" or "billion" or "bn"      => :billions
-  else                                 => none
 }
 
 const number_words: List<Text> = quarters.counts + [

@@ -1,10 +1,7 @@
 // Shares a table's columns among a line of fewer headings, where no cells show which columns each
 // is over.
 import ./clues { Clue }
-import ./currencies
-import ./headings
 import ./numbers
-import ./phrases
 import ./resolving
 
 // Whether the lines below repeat themselves under each of `count` headings. Columns that all say
@@ -21,44 +18,6 @@ pub fn repeats<T: Equal>(items: [T], times: Int) -> Bool {
   size = items.size / times
   items.size % times == 0 and items[size..] == items[..items.size - size]
 }
-
-// Whether a spreadsheet's empty cells put each heading in `upper` at the start of an equal share of
-// the cells in `lower`. A web page has empty cells too, but a merged one makes its line shorter.
-pub fn are_equal_by_cells(upper: [Text], lower: [Text], columns: Int) -> Bool {
-  (starts, places) = (filled(upper), filled(lower))
-  places.size == columns
-    and (upper.size == lower.size or places.last() == columns)
-    and not starts.is_empty()
-    and columns % starts.size == 0
-    and starts == places.chunks(columns / starts.size).map(share => share[0])
-}
-
-// Whether `lower` heads each column, but has spacing cells that put its headings beyond the
-// figures' `positions`. Then the empty cells of a shorter `upper` are only for spacing too.
-pub fn is_spaced_out(upper: [Text], lower: [Text], positions: [Int]) -> Bool {
-  // A copy that has no corner starts with the first column.
-  places = filled(if headings.starts_with_heading(lower, positions) { [""] + lower } else { lower })
-  upper.size < lower.size and places.size == positions.size and places.last() != positions.last()
-}
-
-// The places of the cells that have text, after the corner.
-fn filled(cells: [Text]) -> List<Int> {
-  List.filled_by(cells.size, at => at).filter(at => at > 0 and not cells[at].is_empty())
-}
-
-// Each column's cell in a line that has a lone "$" over one of them, whatever its spacing cells.
-pub fn cells_with_sign(cells: [Text], columns: Int) -> List<Text>? {
-  all = cells.filter(cell => not cell.is_empty())
-  own = if all.size == columns and cells[0] != "" and phrases.whole_cell(cells[0]).names_a_time() {
-    all
-  } else {
-    cells[1..].filter(cell => not cell.is_empty())
-  }
-
-  if own.size == columns and own.any(cell => is_sign(cell)) { own } else { none }
-}
-
-pub fn is_sign(cell: Str) -> Bool { currencies.without_signs(cell).is_empty() }
 
 // The items, with each run of equal ones as one.
 pub fn in_runs<T: Equal + Copy>(items: [T]) -> List<T> {

@@ -8,8 +8,8 @@ import ./headings
 import ./lines { RawRow }
 import ./marks
 import ./phrases
+import ./prose
 import ./scales
-import ./titles
 import ./wraps
 
 // `cells` has one for each column.
@@ -123,20 +123,20 @@ fn rescales_rows(cell: Str) -> Bool {
   }
 
   name = cell.cut_in(ascii_set("(,")).0
-  rest: Text = if titles.is_worded(name) {
+  rest: Text = if prose.is_worded(name) {
     name.replace(" in ", " ") + cell[name.size..]
   } else {
     cell
   }
 
-  not titles.is_sentence(cell) and scales.hint_at_another([rest])
+  not prose.is_sentence(cell) and scales.hint_at_another([rest])
 }
 
 // As in "Cash flows for the year ended June 30, 2025", but not "Cash flows Year ended June 30,
 // 2025", which may be a corner and a heading.
 fn is_ended_title(cells: [Text]) -> Bool {
   [text] = cells.filter(cell => not cell.is_empty()) else return false
-  if ended.lengths_in(text).is_empty() or not titles.is_worded(text) { return false }
+  if ended.lengths_in(text).is_empty() or not prose.is_worded(text) { return false }
   words = clues.words_in(text)
   words.has("and") or (words.has("for") and phrases.years_in(cells).size <= 1)
 }
@@ -160,21 +160,32 @@ pub fn names_columns(cells: [Text]) -> Bool {
   is_prose = cells[1..].all(cell => cell.is_empty())
     and (cells[0].ends_with(".") or (dates == 0 and clues.has_other_words(cells[0])))
   if is_longer and not is_prose { return true }
-  if cells.any(cell => qualifies_rows(cell)) or marks.head_rows(cells) { return true }
+  if cells.any(cell => qualifies_rows(cell)) or marks_rows(cells) { return true }
 
   // The words of a row's name are in the first cell. Asides and numbers aren't counted, and nor
   // is the "plan" of "Share option plan 2020" a forecast, or the first word of "Increase in debt
   // due 2031" a mark.
   words = metrics.plain_name(cells[0]).words().list().size
   is_in_name =
-    clues.says_forecast(cells[0]) or (marks.are_in(cells[0]) and titles.is_worded(cells[0]))
+    clues.says_forecast(cells[0]) or (marks.are_in(cells[0]) and prose.is_worded(cells[0]))
   dates >= 1 and words <= (found.size - if is_in_name { 1 } else { 0 }) * 2
 }
 
 // As "Year to date" and "As restated" do, but not "Profit for the year".
 fn qualifies_rows(cell: Str) -> Bool {
   clue = phrases.whole_cell(cell)
-  (clue.has_length() or clue.is_restated == true) and not titles.is_worded(cell)
+  (clue.has_length() or clue.is_restated == true) and not prose.is_worded(cell)
+}
+
+// Whether a line among the rows marks the figures below it. "Increase (decrease) in:" only starts
+// their names.
+fn marks_rows(cells: [Text]) -> Bool {
+  text = cells.join(" ")
+  marks.are_in(text)
+    and not prose.is_worded(text)
+    and (not marks.are_in(cells[0])
+      or marks.go_with_a_period(text)
+      or clues.find_all(text).size > 1)
 }
 
 // Takes out the column of references to the notes, which would pass for figures.

@@ -2,15 +2,13 @@
 // say about those columns.
 import time
 
-import ../rules/metrics
 import ../rules/periods { Month, month_of, number_of, year_of }
 import ./clues { Clue, TitleEnd }
-import ./headings
+import ./layout
 import ./marks
 import ./phrases
-import ./quarters
+import ./prose
 import ./resolving
-import ./scales
 import ./trailing_words
 
 // `headings` are the lines with every title emptied. `mixed` keeps the titles that may lend a
@@ -48,12 +46,12 @@ pub fn part(pasted: [List<Text>], positions: [Int]) -> Parted {
 // Whether there are dates or months, and only first cells such as "Q1 2026 results" have a year.
 // Those are titles, wherever they stand.
 fn has_dates_without_years(lines: [List<Text>]) -> Bool {
-  has_month =
-    lines.flatten().any(cell => phrases.whole_cell(cell).month is not none and not is_worded(cell))
+  has_month = lines.flatten()
+    .any(cell => phrases.whole_cell(cell).month is not none and not prose.is_worded(cell))
   has_month and lines.all(cells => {
     years = phrases.years_in(cells)
     years.is_empty()
-      or (years.size == 1 and is_worded(cells[0]) and years == phrases.years_in(cells[..1]))
+      or (years.size == 1 and prose.is_worded(cells[0]) and years == phrases.years_in(cells[..1]))
   })
 }
 
@@ -76,33 +74,33 @@ fn unwrapped(lines: [List<Text>]) -> List<List<Text>> {
 
 fn waiting_for_date(cells: [Text]) -> Int? {
   at = try cells.find_last_where(cell => not cell.is_empty())
-  lead = try words_in(cells[at]).last_where(word => word is not "on" | "of")
-  is_alone = cells[..at].all(cell => not speaks(cell)) and phrases.find_all(cells[at]).size <= 1
+  lead = try prose.words_in(cells[at]).last_where(word => word is not "on" | "of")
+  is_alone =
+    cells[..at].all(cell => not prose.speaks(cell)) and phrases.find_all(cells[at]).size <= 1
   if is_alone and clues.leads_to_end(lead) { at } else { none }
 }
 
-fn speaks(text: Str) -> Bool { not clues.find_all(text).is_empty() }
-
 fn gives_each_column_a_year(cells: [Text], count: Int) -> Bool {
   phrases.years_in(cells).size > 1
-    and (cells.count(cell => speaks(cell)) > 1 or cells.any(cell => has_one_each(cell, count, [])))
+    and (cells.count(cell => prose.speaks(cell)) > 1
+      or cells.any(cell => has_one_each(cell, count, [])))
 }
 
 // A title is one text for the whole table, so it's in the corner or has no heading beside it.
 fn may_be_title(cells: [Text], at: Int, positions: [Int], below: [Clue]) -> Bool {
   found = clues.find_all(cells[at])
   if not found.any(Clue.names_a_time) { return false }
-  beside = cells[1..].count(cell => speaks(cell))
+  beside = cells[1..].count(cell => prose.speaks(cell))
   if at == 0 and beside == 0 { return not has_one_each(cells[0], positions.size, below) }
-  if (at > 0 and beside > 1) or headings.starts_with_heading(cells, positions) { return false }
+  if (at > 0 and beside > 1) or layout.starts_with_heading(cells, positions) { return false }
 
   // A date in the corner may be the first of several, and a cell on the right may be over the last
   // columns alone.
   if at == 0 {
-    is_worded(cells[0]) or cells[1..].all(cell => phrases.whole_cell(cell).month is none)
+    prose.is_worded(cells[0]) or cells[1..].all(cell => phrases.whole_cell(cell).month is none)
   } else {
     at <= (positions.first() else 0)
-      or (is_worded(cells[at])
+      or (prose.is_worded(cells[at])
         and found.all(clue => not clue.is_other and clue.is_restated is none))
   }
 }
@@ -112,14 +110,14 @@ fn has_one_each(text: Str, count: Int, below: [Clue]) -> Bool {
   all = phrases.find_all(text)
   found = all.filter(clue => not clue.is_other)
   if found.size < 2 or all.size > count { return false }
-  if joins_periods(text) or marks.compares_periods(text) { return false }
+  if prose.joins_periods(text) or marks.compares_periods(text) { return false }
 
   // "Years ended June 30, 2025 and 2024" is the title of "2025 2024 Change".
   has_years_twice = found[0].year is not none and below.any(clue => clue.year is not none)
   if has_years_twice and not phrases.fit(all, count) { return false }
   is_even = found.all(clue => clue.has_length() == found[0].has_length())
     and found.all(clue => (clue.year is none) == (found[0].year is none))
-  if not is_worded(text) { return is_even }
+  if not prose.is_worded(text) { return is_even }
   has_date = found.any(clue => clue.month is not none and clue.year is not none)
   if has_date and below.any(clue => clue.months_in is not none or clue.naming is not none) {
     return false
@@ -137,15 +135,16 @@ fn has_one_each(text: Str, count: Int, below: [Clue]) -> Bool {
 
   // The corner's words come before the headings, and a word such as "Percent" comes with each.
   words = text.words().list()
-  rest = other_words(words[first_heading_at(words) else 0..].join(" "))
+  rest = prose.other_words(words[first_heading_at(words) else 0..].join(" "))
   is_even and rest.all(word => rest.count(other => other == word) > 1)
 }
 
 // Neither word of "3 months" says anything by itself.
 fn first_heading_at(words: [Str]) -> Int? {
   for at, word in words {
-    is_count = word.parse_digits(10) is not none and speaks(words[at..].first_items(2).join(" "))
-    if is_count or speaks(word) { return at }
+    is_count =
+      word.parse_digits(10) is not none and prose.speaks(words[at..].first_items(2).join(" "))
+    if is_count or prose.speaks(word) { return at }
   }
 
   none
@@ -157,12 +156,12 @@ fn is_other_year(clue: Clue, found: [Clue]) -> Bool {
 
 // `below` is what the headings under it say. They have no cells if the table `is_plain`.
 fn is_title(text: Str, below: [Clue], is_under_years: Bool, is_plain: Bool) -> Bool {
-  if is_worded(text) { return is_under_years or below.any(Clue.names_a_time) }
+  if prose.is_worded(text) { return is_under_years or below.any(Clue.names_a_time) }
 
   // In plain text, "Q3 2025 vs Q3 2024" may be the headings of columns that have only dates.
   if marks.are_in(text) {
     is_needed = is_plain
-      and names_a_period(text)
+      and prose.names_a_period(text)
       and below.any(clue => clue.month is not none)
       and not below.any(Clue.has_length)
     return marks.compares_periods(text)
@@ -178,7 +177,7 @@ fn is_title(text: Str, below: [Clue], is_under_years: Bool, is_plain: Bool) -> B
     return is_quarter and Set.of(below.filter_map(clue => clue.month)).size > 1
   }
 
-  if joins_periods(text) { return true }
+  if prose.joins_periods(text) { return true }
   if whole.month is none { return whole.year is not none and whole.speaks_of_months() }
 
   // "Year ended 30 June 2026" is the heading of "2026" and "2025".
@@ -188,79 +187,6 @@ fn is_title(text: Str, below: [Clue], is_under_years: Bool, is_plain: Bool) -> B
 
 fn is_only_a_year(clue: Clue) -> Bool {
   clue.month is none and (not clue.has_length() or clue.naming == :fy)
-}
-
-// Whether this is no line of headings, even where it wasn't set aside as a title.
-pub fn is_prose(text: Str) -> Bool {
-  joins_periods(text) or (is_worded(text) and not clues.find_all(text).any(Clue.names_a_time))
-}
-
-// The point after "% chg." ends no sentence.
-pub fn is_sentence(text: Str) -> Bool {
-  last = text.strip_suffix(".")?.words().list().last() else return false
-  is_worded(text) and (last.size > 4 or last.bytes.any(byte => byte.is_digit()))
-}
-
-fn words_in(text: Str) -> List<Text> {
-  metrics.plain_name(text).words().list().map(word => "{word}")
-}
-
-pub fn is_worded(text: Str) -> Bool { not other_words(text).is_empty() }
-
-fn other_words(text: Str) -> List<Text> {
-  found = words_in(text).filter(word => is_other_word(word))
-  if marks.are_in(text) { found.filter(word => not marks.is_companion(word)) } else { found }
-}
-
-// In plain text, a note on the units may share a line with a heading. "LTM by quarter" is a title.
-fn is_other_word(word: Str) -> Bool {
-  is_needed = word is "the" | "for" | "and" | "from" | "thru" | "end" | "date" | "full" | "last"
-    | "past" | "latest" | "one" | "iii" | "twenty" | "thirty" | "fifty" | "week" | "weeks" | "month"
-    | "months" | "qtr" | "qtrs" | "periods" | "financial" | "audited" | "note" | "amounts"
-    | "except" | "per" | "share" | "shares" | "data"
-  is_short = 3 <= word.size <= 4 and not speaks(word) and not scales.is_unit(word)
-  not is_needed and (is_short or word == "by" or clues.has_other_words(word))
-}
-
-// As in "Q4 and FY 2025", "Fourth quarter and 2025" or "three and nine months", but not in "Years
-// ended June 30, 2025 and 2024".
-fn joins_periods(text: Str) -> Bool {
-  var plain = text.lower_ascii()
-  for joint in ["&", "+", "/ ", " vs ", " vs. ", " versus "] {
-    plain = plain.replace(joint, " and ")
-  }
-
-  sides = plain.replace("/f", " and f").split_text(" and ")
-  var follows_period = false
-  for at in 1..sides.size {
-    left = sides[at - 1]
-    follows_period = follows_period or names_a_period(left)
-    right = sides[at].words().list().filter(word => word is not "the" | "for" | "first")
-    first = right.first() else continue
-    last = left.words().list().last()?.trim_suffix("-") else ""
-    ends_in_number = quarters.counts.has(last) or last.parse_digits(10) is not none
-    is_joined = if clues.year_in(first) is not none {
-      follows_period and not ends_in_number
-    } else {
-      starts_with_period(right) and (follows_period or ends_in_number)
-    }
-
-    if is_joined { return true }
-  }
-
-  false
-}
-
-// "Loss for the quarter" doesn't, since it says the same without its first word.
-fn starts_with_period(words: [Str]) -> Bool {
-  (whole, rest) = (words.join(" "), words[1..].join(" "))
-  words[0] is "annual" | "full"
-    or (names_a_period(whole) and clues.find_all(whole) != clues.find_all(rest))
-}
-
-fn names_a_period(text: Str) -> Bool {
-  text.lower_ascii().contains("annual")
-    or clues.find_all(text).any(clue => clue.has_length() or clue.naming is not none)
 }
 
 // The clues in a title, with each date and its year as one.
@@ -291,9 +217,9 @@ fn is_publication(clue: Clue, title: Str) -> Bool {
   (some(month), some(_)) = (clue.month, clue.year) else return false
   if clue.is_ending or clue.has_length() { return false }
   opening = title.cut(',').0
-  if words_in(opening).any(word => word is "balance" | "position") { return false }
+  if prose.words_in(opening).any(word => word is "balance" | "position") { return false }
   is_quarter_end = month % 3 == 0 and (clue.day else 31) >= 30
-  not is_quarter_end or not speaks(opening)
+  not is_quarter_end or not prose.speaks(opening)
 }
 
 // When the titles first say that a period ended.
@@ -318,7 +244,9 @@ pub fn reported_to(titles: [Text]) -> Month? {
   for title in titles {
     said = end_in(clues_in(title).filter(clue => clue.year is not none)) else continue
     var last = month_of(try said.year, said.month)
-    for more in title.lower_ascii().split_text(" and ")[1..].filter(text => not is_worded(text)) {
+    for more in title.lower_ascii()
+        .split_text(" and ")[1..]
+        .filter(text => not prose.is_worded(text)) {
       clue = phrases.whole_cell(more)
       is_bare_year = clue.is_lone_year() and clue.naming is none
       date = if is_bare_year { Clue { ..clue, month: said.month } } else { clue }
@@ -358,14 +286,16 @@ pub spec fn keeps_length(titled: Clue, alone: Clue) -> Bool {
 spec fn may_be_trailing_year(clue: Clue, titles: [Text]) -> Bool {
   clue.months is some(months)
     and months < 12
-    and any title in titles { has_trailing(title) and not joins_periods(title) }
+    and any title in titles { has_trailing(title) and not prose.joins_periods(title) }
 }
 
 // A title has a trailing word that no column accounts for, and no title says when a period ended.
 spec fn may_be_rolling_year(alone: [Clue], titles: [Text]) -> Bool {
   end_in(clues_in(titles.join(" "))) is none
     and (every clue in alone { not clue.has_trailing_word })
-    and any title in titles { clues.has_trailing_word(title) and not joins_periods(title) }
+    and any title in titles {
+      clues.has_trailing_word(title) and not prose.joins_periods(title)
+    }
 }
 
 // With the titles over it, the column would be the year to date, or a quarter would be several.
@@ -424,7 +354,7 @@ pub fn apply(parted: Parted, alone: [Clue], mixed: [Clue]) -> List<Clue> {
   // Bare years take the one period that the titles name.
   claim if latest_of_years(parted) is some(latest)
       and one_period(parted.titles, latest) is some(period)
-      and parted.titles.any(title => names_a_period(title))
+      and parted.titles.any(title => prose.names_a_period(title))
       and not alone.any(clue => clue.names_its_period()) {
     every at, clue in alone { result[at] == clue.over(period) }
   }
@@ -440,11 +370,13 @@ pub fn apply(parted: Parted, alone: [Clue], mixed: [Clue]) -> List<Clue> {
 
   title_end = end_in(clues_in(text))
   is_cumulative = are_cumulative(parted.titles)
-  may_trail = parted.titles.any(title => has_trailing(title) and not joins_periods(title))
+  may_trail = parted.titles.any(title => has_trailing(title) and not prose.joins_periods(title))
   has_rolling = alone.any(clue => clue.has_trailing_word)
   may_roll = title_end is none
     and not has_rolling
-    and parted.titles.any(title => clues.has_trailing_word(title) and not joins_periods(title))
+    and parted.titles.any(
+      title => clues.has_trailing_word(title) and not prose.joins_periods(title)
+    )
   List.filled_by(alone.size, at => if may_trail and (alone[at].months else 12) < 12 {
     left_open(alone[at])
   } else if may_roll and has_named and not alone[at].names_an_end() {
@@ -482,7 +414,7 @@ pub fn apply(parted: Parted, alone: [Clue], mixed: [Clue]) -> List<Clue> {
 // doesn't.
 fn are_cumulative(titles: [Text]) -> Bool {
   whole = titles.join("\n").replace(" and\n", " and ").replace("\nand ", " and ")
-  whole.lines().any(title => clues.says_cumulative(title) and not joins_periods(title))
+  whole.lines().any(title => clues.says_cumulative(title) and not prose.joins_periods(title))
 }
 
 // A title's "year to date" gives a length only to a column that has none, and only if the title
@@ -491,7 +423,7 @@ fn under_to_date(alone: Clue, mixed: Clue, titles: [Text]) -> Clue {
   claim if alone.spans_quarters and not changes_length(mixed, alone) { keeps_length(result, alone) }
 
   is_meant = not alone.speaks_of_months() or titles.any(title => clues.says_cumulative(title))
-  if is_meant and not titles.any(title => joins_periods(title)) { return mixed }
+  if is_meant and not titles.any(title => prose.joins_periods(title)) { return mixed }
   months = if (alone.months else 0) > 3 { alone.months } else { none }
   Clue {
     ..mixed,
@@ -522,7 +454,7 @@ fn has_trailing(title: Str) -> Bool {
 // As in "Fourth quarter and twelve months", or a sentence about the last twelve months to some
 // date.
 fn trails_no_column(title: Str, count: Int) -> Bool {
-  if has_trailing(title) { return joins_periods(title) }
+  if has_trailing(title) { return prose.joins_periods(title) }
   if not clues.has_trailing_word(title) { return false }
   found = trailing_words.headings_in(title, count) else return true
   found.size != 1 and found.size != count
@@ -531,7 +463,7 @@ fn trails_no_column(title: Str, count: Int) -> Bool {
 // What the titles say of the period, or none if they name several, or one that ends after the
 // columns' `latest` year. Any other date after that year is the day of publication.
 fn one_period(titles: [Text], latest: Int) -> Clue? {
-  if joins_periods(titles.join(" ")) { return none }
+  if prose.joins_periods(titles.join(" ")) { return none }
   var found = List<Clue>()
   for title in titles {
     // The quarters that a sentence speaks of may not be the table's.
@@ -573,7 +505,7 @@ fn differ<T: Equal>(a: T?, b: T?) -> Bool { a is not none and b is not none and 
 
 // A date that was taken for the day of publication may have been theirs, if nothing else is.
 fn bare_years(columns: [Clue], period: Clue, titles: [Text]) -> List<Clue> {
-  is_said = period.month is not none or titles.any(title => names_a_period(title))
+  is_said = period.month is not none or titles.any(title => prose.names_a_period(title))
   if not is_said and titles.any(title => is_dateline(title)) { return columns.map(left_open) }
   columns.map(clue => clue.over(period))
 }

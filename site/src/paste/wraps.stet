@@ -5,9 +5,10 @@ import ./clues { Clue }
 import ./ended
 import ./lines { RawRow }
 import ./marks
+import ./prose
 import ./scales
 import ./tables
-import ./titles
+import ./units
 
 // The start of the row's name, if that's what the line directly above it is. That line
 // `follows_headings` if no row comes between it and the start of its table.
@@ -46,7 +47,7 @@ fn is_label(text: Str) -> Bool {
   }
 
   words.all(
-    word => scales.is_unit(word)
+    word => units.is_unit(word)
       or word is "unaudited" | "audited" | "actual" | "note" | "notes" | "shares" | "in"
       or words.count(other => other == word) > 1
   )
@@ -54,6 +55,6 @@ fn is_label(text: Str) -> Bool {
 
 // A name may have a change or a bare length among its words, as "Profit for the year" does.
 fn speaks_of_columns(text: Str) -> Bool {
-  if not titles.is_worded(text) { return not clues.find_all(text).is_empty() }
+  if not prose.is_worded(text) { return not clues.find_all(text).is_empty() }
   marks.other_clues(text).any(clue => clue != Clue { months: clue.months, naming: clue.naming })
 }
