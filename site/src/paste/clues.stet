@@ -106,7 +106,7 @@ pub fn find_all(text: Str) -> List<Clue> {
   }
 
   mentions = quarters.find_all(plain)
-  opening = words_of(plain[..mentions.first()?.from else plain.size])
+  opening = words_of_lower(plain[..mentions.first()?.from else plain.size])
 
   // A narrow column may wrap between "Rolling" and "12 months".
   if mentions.is_empty() and not opening.is_empty() and opening.all(word => makes_trailing(word)) {
@@ -115,7 +115,7 @@ pub fn find_all(text: Str) -> List<Clue> {
 
   var found = among(opening)
   for index, mention in mentions {
-    words = words_of(plain[mention.to..mentions.get(index + 1)?.from else plain.size])
+    words = words_of_lower(plain[mention.to..mentions.get(index + 1)?.from else plain.size])
     (clue, used) = with_short_year(mention.clue, words, 0)
     found += [clue] + among(words[used..])
   }
@@ -183,12 +183,12 @@ const spellings: List<(Text, Text)> = [
   ("pro forma", "forma"), ("proforma", "forma"), ("versus", "vs"),
 ]
 
-pub fn words_in(text: Str) -> List<Text> { words_of(text.lower_ascii()) }
+pub fn words_in(text: Str) -> List<Text> { words_of_lower(text.lower_ascii()) }
 
 // Letters and digits come apart, so "1Q26" is three words. A "/" stands for any mark between two
 // digits, and "to" for a dash after a month. "Dec'24" gets its whole year, which can't pass for a
 // day.
-fn words_of(text: Str) -> List<Text> {
+fn words_of_lower(text: Str) -> List<Text> {
   bytes = text.bytes
   var spaced = ""
   for at, byte in bytes {
@@ -394,17 +394,18 @@ fn cumulative(words: [Text]) -> Match? {
   match word_at(words, 1) {
     "effect" | "translation" | "foreign" | "preferred" | "preference" | "redeemable" => none
     "figures" | "results" | "basis" | "total" | "totals" => (Clue { is_to_date: true }, 1)
-    _ if words[1..].first_items(2).any(word => is_other_word(word)) => (maybe_to_date, 1)
+    _ if words[1..].first_items(2).any(word => is_long_prose_word(word)) => (maybe_to_date, 1)
     else => (Clue { is_to_date: true }, 1)
   }
 }
 
 // A title or a sentence has words that no column's heading needs, as in "Interim report Q1-Q3".
-pub fn has_other_words(text: Str) -> Bool {
-  words_of(metrics.plain_name(text)).any(word => is_other_word(word))
+// This goes by those of five letters or more, and `prose.is_worded` counts shorter ones too.
+pub fn has_long_prose_word(text: Str) -> Bool {
+  words_of_lower(metrics.plain_name(text)).any(word => is_long_prose_word(word))
 }
 
-fn is_other_word(word: Str) -> Bool {
+fn is_long_prose_word(word: Str) -> Bool {
   is_filler = word is "ended" | "ending" | "through" | "period" | "unaudited" | "actual" | "actuals"
     | "trailing" | "rolling" | "consecutive"
   is_clue = is_cumulative(word) or month_in(word) is not none or single_word([word]) is not none

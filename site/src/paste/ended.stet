@@ -13,8 +13,8 @@ pub fn lengths_in(text: Str) -> List<Int?> {
 
 fn length_at_end(text: Str) -> Clue? {
   last = try clues.words_in(text).last_where(word => word is not "period" | "periods")
-  is_unit = clues.find_all("12 {last}").any(Clue.speaks_of_months)
-  if not is_unit and last.parse_digits(10) is none { return none }
+  is_unit_of_time = clues.find_all("12 {last}").any(Clue.speaks_of_months)
+  if not is_unit_of_time and last.parse_digits(10) is none { return none }
   clue = try clues.find_all(text).last()
   if clue.speaks_of_months() { clue } else { none }
 }

@@ -94,15 +94,12 @@ spec fn are_over(lines: [HeadingLine], count: Int) -> Bool {
 }
 
 // What decides how a line's headings share the columns. `below` has the lines under it that give
-// clues, and `labels` has the text of every line under it. A line that `is_marked` has a heading
-// with a word such as "vs" or "pro forma".
-data Setting {
-  below: [HeadingLine],
-  labels: [Text],
-  has_years: Bool,
-  is_title: Bool,
-  is_marked: Bool,
-}
+// clues, and `labels` has the text of every line under it.
+data Setting { below: [HeadingLine], labels: [Text], has_years: Bool, role: Role }
+
+// A `marked` line has a heading with a word such as "vs" or "pro forma". A `title` has only titles
+// or prose, and may still lend the columns a year or a date.
+type Role = heading | marked | title
 
 fn read_across(lines: [List<Text>], positions: [Int], parted: Parted) -> List<HeadingLine> {
   claim are_over(result, positions.size)
@@ -114,27 +111,32 @@ fn read_across(lines: [List<Text>], positions: [Int], parted: Parted) -> List<He
     speaking = cells.filter(cell => not clues.find_all(cell).is_empty())
     if speaking.is_empty() { continue }
     marked = marked_cells(cells, parted)
-    is_marked = not marked.is_empty()
-    is_title =
-      not is_marked and speaking.all(cell => parted.titles.has(cell) or prose.is_prose(cell))
-    setting = Setting { below: headed, labels: texts[at + 1..], has_years, is_title, is_marked }
+    role: Role = if not marked.is_empty() {
+      :marked
+    } else if speaking.all(cell => parted.titles.has(cell) or prose.is_no_heading(cell)) {
+      :title
+    } else {
+      :heading
+    }
+
+    setting = Setting { below: headed, labels: texts[at + 1..], has_years, role }
     var found = across(cells, positions, setting)
 
     // A title in a spreadsheet's second cell looks like a heading over all the columns. "Company
     // guidance" there does head them.
     says_forecast = clues.says_forecast(texts[at])
     is_over_all = found.all(clue => clue.is_other) or marks.are_in(cells[0])
-    if is_title and not says_forecast and speaking.size == 1 and is_over_all {
+    if role == :title and not says_forecast and speaking.size == 1 and is_over_all {
       found = found.map(clue => Clue { ..clue, is_other: false })
     }
 
     // A forecast that falls to no column may be any of them.
-    if not is_title and says_forecast and not found.any(clue => clue.is_other) {
+    if role != :title and says_forecast and not found.any(clue => clue.is_other) {
       found = with_open_ends(found, positions.size)
     }
 
     // So may a mark, unless it heads them all.
-    if is_marked
+    if role == :marked
         and not is_placed(marked, HeadingLine { cells, found }, positions, texts[..at], headed) {
       found = if heads_all(cells, positions.size, setting) {
         List.filled(positions.size, Clue { is_other: true })
@@ -275,7 +277,7 @@ fn stacked(lines: [HeadingLine], count: Size) -> List<Clue> {
 
     if found.any(clue => clue.month is not none) { dates = found }
     if cells.find_last_where(cell => goes_beyond_a_quarter(cell)) is some(at) {
-      is_binding = at > 0 or not prose.is_title(cells[0])
+      is_binding = at > 0 or not prose.is_headline(cells[0])
     }
   }
 
@@ -451,7 +453,7 @@ fn trailing(whole: Clue, clue: Clue, upper: Clue, group: [Clue], is_shared: Bool
 }
 
 fn under_corner(found: [Clue], corner: Clue, text: Str) -> List<Clue> {
-  under(found, List.filled(found.size, corner), not prose.is_title(text))
+  under(found, List.filled(found.size, corner), not prose.is_headline(text))
 }
 
 fn goes_beyond_a_quarter(text: Str) -> Bool {
@@ -503,8 +505,8 @@ fn across(cells: [Text], positions: [Int], setting: Setting) -> List<Clue> {
     found = across_text(cells[0], positions.size, setting)
 
     // The quarters that a sentence speaks of may not be the table's.
-    is_sentence = cells[0].ends_with(".") and prose.is_title(cells[0])
-    return found.map(clue => if is_sentence and clue.spans_quarters {
+    is_remark = cells[0].ends_with(".") and prose.is_headline(cells[0])
+    return found.map(clue => if is_remark and clue.spans_quarters {
       Clue { ..quarters.unclear, has_open_end: clue.has_open_end }
     } else {
       clue
@@ -571,7 +573,7 @@ fn beside_changes(
   proved require are_over(setting.below, count)
   claim if result is some(columns) { columns.size == count }
 
-  if not setting.is_marked or not are_changes.has(true) or found.size >= count { return none }
+  if setting.role != :marked or not are_changes.has(true) or found.size >= count { return none }
   in_run = try change_columns(setting.below, count)
   if are_changes.count(it => it) > in_run.count(it => it) { return none }
   places = List.filled_by(count, at => at).filter(at => not in_run[at])
@@ -628,7 +630,7 @@ fn across_text(text: Str, count: Int, setting: Setting) -> List<Clue> {
 
   is_repeated = setting.below.any(line => not line.found.is_empty())
     and setting.below.all(line => shares.repeats(line.found, 2))
-  if setting.is_marked
+  if setting.role == :marked
       and marks.may_join_a_period(text, stacked(setting.below, count), is_repeated) {
     return List.filled(count, for_any_column(phrases.find_all(text)) else return [])
   }
@@ -643,8 +645,8 @@ fn across_text(text: Str, count: Int, setting: Setting) -> List<Clue> {
 
   // The growth or the restatement that a title or a sentence speaks of is no column's. But "As
   // previously reported Adjustments As restated" only looks like one.
-  is_comment =
-    prose.is_sentence(text) or (setting.is_title and not all.any(clue => clue.is_restated == true))
+  is_comment = prose.is_sentence(text)
+    or (setting.role == :title and not all.any(clue => clue.is_restated == true))
   with_amounts = if text.has('%') {
     phrases.find_all(phrases.with_amounts_as_percent(text))
   } else {
@@ -658,7 +660,7 @@ fn across_text(text: Str, count: Int, setting: Setting) -> List<Clue> {
 
   // "Q3 YTD" is one heading, unless the lines below repeat. "Quarter ended Year to date" may be
   // two.
-  may_be_two = not setting.is_title
+  may_be_two = setting.role != :title
     and usual.size < count
     and usual.any(
       clue => clue.is_to_date
@@ -718,7 +720,7 @@ fn spread_over(found: [Clue], count: Int, setting: Setting) -> List<Clue> {
 
   // Nothing shows which columns "Change Change" is for, or a last line such as "restated pro
   // forma".
-  if setting.is_marked
+  if setting.role == :marked
       and not found.any(Clue.names_a_time)
       and (found.all(clue => clue.is_other) or lines.is_empty()) {
     return []
@@ -733,7 +735,7 @@ fn spread_over(found: [Clue], count: Int, setting: Setting) -> List<Clue> {
   }
 
   if found.size == 1
-      or (setting.is_title and (are_alike or not phrases.fit(found, count)))
+      or (setting.role == :title and (are_alike or not phrases.fit(found, count)))
       or shares.are_equal(found.size, count, lines, setting.labels) {
     return spread(found, count)
   }
@@ -746,7 +748,7 @@ fn spread_over(found: [Clue], count: Int, setting: Setting) -> List<Clue> {
 
   // A title's periods needn't be in the columns' order. `titles.apply` weighs them against columns
   // that have periods of their own, and the others take none.
-  if setting.is_title {
+  if setting.role == :title {
     return List.filled_by(count, at => {
       has_period = columns[at].names_its_period() or columns[at].is_lone_year()
       if has_period { found[at * found.size / count] } else { for_any_column(found) else Clue {} }

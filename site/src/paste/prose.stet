@@ -6,24 +6,27 @@ import ./marks
 import ./quarters
 import ./units
 
-pub fn is_worded(text: Str) -> Bool { not other_words(text).is_empty() }
+// Whether it has a word that isn't about periods or units, such as "Results" or "Stockholm".
+pub fn is_worded(text: Str) -> Bool { not prose_words(text).is_empty() }
 
-pub fn other_words(text: Str) -> List<Text> {
-  found = words_in(text).filter(word => is_other_word(word))
+pub fn prose_words(text: Str) -> List<Text> {
+  found = plain_words(text).filter(word => is_prose_word(word))
   if marks.are_in(text) { found.filter(word => not marks.is_companion(word)) } else { found }
 }
 
 // In plain text, a note on the units may share a line with a heading. "LTM by quarter" is a title.
-fn is_other_word(word: Str) -> Bool {
+fn is_prose_word(word: Str) -> Bool {
   is_needed = word is "the" | "for" | "and" | "from" | "thru" | "end" | "date" | "full" | "last"
     | "past" | "latest" | "one" | "iii" | "twenty" | "thirty" | "fifty" | "week" | "weeks" | "month"
     | "months" | "qtr" | "qtrs" | "periods" | "financial" | "audited" | "note" | "amounts"
     | "except" | "per" | "share" | "shares" | "data"
   is_short = 3 <= word.size <= 4 and not speaks(word) and not units.is_unit(word)
-  not is_needed and (is_short or word == "by" or clues.has_other_words(word))
+  not is_needed and (is_short or word == "by" or clues.has_long_prose_word(word))
 }
 
-pub fn words_in(text: Str) -> List<Text> {
+// Unlike `clues.words_in`, this leaves out digits and whatever is in brackets, and respells
+// nothing.
+pub fn plain_words(text: Str) -> List<Text> {
   metrics.plain_name(text).words().list().map(word => "{word}")
 }
 
@@ -36,7 +39,7 @@ pub fn is_sentence(text: Str) -> Bool {
 }
 
 // Whether this is no line of headings, even where it wasn't set aside as a title.
-pub fn is_prose(text: Str) -> Bool {
+pub fn is_no_heading(text: Str) -> Bool {
   joins_periods(text) or (is_worded(text) and not clues.find_all(text).any(Clue.names_a_time))
 }
 
@@ -82,7 +85,7 @@ pub fn names_a_period(text: Str) -> Bool {
 }
 
 // "Income statement, cumulative" heads the columns, but "Cumulative sales doubled." doesn't.
-pub fn is_title(text: Str) -> Bool {
-  if not clues.says_cumulative(text) { return clues.has_other_words(text) }
+pub fn is_headline(text: Str) -> Bool {
+  if not clues.says_cumulative(text) { return clues.has_long_prose_word(text) }
   text.ends_with(".") and clues.find_all(text).has(clues.maybe_to_date)
 }

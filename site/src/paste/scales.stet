@@ -116,8 +116,8 @@ fn is_in_amount(words: [Word], at: Int, object: [Word]) -> Bool {
   // As in "thousands of stores" and "Millions of dollars were saved."
   if next == "of" {
     currency = object.find_where(other => other.text == "$") else return true
-    is_sentence = text_at(rest, object.size) == "." and (at > 0 or currency < object.size - 1)
-    return is_sentence or text_at(object, currency + 1) is "of" | "in"
+    ends_a_sentence = text_at(rest, object.size) == "." and (at > 0 or currency < object.size - 1)
+    return ends_a_sentence or text_at(object, currency + 1) is "of" | "in"
   }
 
   // "EUR 1,000" by itself heads a table that's in thousands.

@@ -157,9 +157,9 @@ pub fn names_columns(cells: [Text]) -> Bool {
   // However long its heading is, a column of several quarters mustn't pass for the one above it.
   is_longer = found.any(clue => clue.spans_quarters)
     or (found.any(clue => clue.is_to_date) and found.any(clue => clue.months_in is not none))
-  is_prose = cells[1..].all(cell => cell.is_empty())
-    and (cells[0].ends_with(".") or (dates == 0 and clues.has_other_words(cells[0])))
-  if is_longer and not is_prose { return true }
+  is_comment = cells[1..].all(cell => cell.is_empty())
+    and (cells[0].ends_with(".") or (dates == 0 and clues.has_long_prose_word(cells[0])))
+  if is_longer and not is_comment { return true }
   if cells.any(cell => qualifies_rows(cell)) or marks_rows(cells) { return true }
 
   // The words of a row's name are in the first cell. Asides and numbers aren't counted, and nor

@@ -27,7 +27,7 @@ pub fn part(pasted: [List<Text>], positions: [Int]) -> Parted {
     is_under_years = years_at is some(at) and at < index
     for at, cell in reverse cells {
       if (may_be_title(cells, at, positions, below)
-            and is_title(cell, below, is_under_years, is_plain))
+            and is_title_over(cell, below, is_under_years, is_plain))
           or (lacks_years and not phrases.years_in([cell]).is_empty()) {
         parted.titles.insert(0, cell)
         parted.headings[index][at] = ""
@@ -74,7 +74,7 @@ fn unwrapped(lines: [List<Text>]) -> List<List<Text>> {
 
 fn waiting_for_date(cells: [Text]) -> Int? {
   at = try cells.find_last_where(cell => not cell.is_empty())
-  lead = try prose.words_in(cells[at]).last_where(word => word is not "on" | "of")
+  lead = try prose.plain_words(cells[at]).last_where(word => word is not "on" | "of")
   is_alone =
     cells[..at].all(cell => not prose.speaks(cell)) and phrases.find_all(cells[at]).size <= 1
   if is_alone and clues.leads_to_end(lead) { at } else { none }
@@ -135,7 +135,7 @@ fn has_one_each(text: Str, count: Int, below: [Clue]) -> Bool {
 
   // The corner's words come before the headings, and a word such as "Percent" comes with each.
   words = text.words().list()
-  rest = prose.other_words(words[first_heading_at(words) else 0..].join(" "))
+  rest = prose.prose_words(words[first_heading_at(words) else 0..].join(" "))
   is_even and rest.all(word => rest.count(other => other == word) > 1)
 }
 
@@ -155,7 +155,7 @@ fn is_other_year(clue: Clue, found: [Clue]) -> Bool {
 }
 
 // `below` is what the headings under it say. They have no cells if the table `is_plain`.
-fn is_title(text: Str, below: [Clue], is_under_years: Bool, is_plain: Bool) -> Bool {
+fn is_title_over(text: Str, below: [Clue], is_under_years: Bool, is_plain: Bool) -> Bool {
   if prose.is_worded(text) { return is_under_years or below.any(Clue.names_a_time) }
 
   // In plain text, "Q3 2025 vs Q3 2024" may be the headings of columns that have only dates.
@@ -217,7 +217,7 @@ fn is_publication(clue: Clue, title: Str) -> Bool {
   (some(month), some(_)) = (clue.month, clue.year) else return false
   if clue.is_ending or clue.has_length() { return false }
   opening = title.cut(',').0
-  if prose.words_in(opening).any(word => word is "balance" | "position") { return false }
+  if prose.plain_words(opening).any(word => word is "balance" | "position") { return false }
   is_quarter_end = month % 3 == 0 and (clue.day else 31) >= 30
   not is_quarter_end or not prose.speaks(opening)
 }
@@ -284,9 +284,9 @@ pub spec fn keeps_length(titled: Clue, alone: Clue) -> Bool {
 
 // A title speaks of a trailing length, and the column is shorter than a year.
 spec fn may_be_trailing_year(clue: Clue, titles: [Text]) -> Bool {
-  clue.months is some(months)
-    and months < 12
-    and any title in titles { has_trailing(title) and not prose.joins_periods(title) }
+  clue.months is some(months) and months < 12 and any title in titles {
+    has_trailing_length(title) and not prose.joins_periods(title)
+  }
 }
 
 // A title has a trailing word that no column accounts for, and no title says when a period ended.
@@ -370,7 +370,8 @@ pub fn apply(parted: Parted, alone: [Clue], mixed: [Clue]) -> List<Clue> {
 
   title_end = end_in(clues_in(text))
   is_cumulative = are_cumulative(parted.titles)
-  may_trail = parted.titles.any(title => has_trailing(title) and not prose.joins_periods(title))
+  may_trail =
+    parted.titles.any(title => has_trailing_length(title) and not prose.joins_periods(title))
   has_rolling = alone.any(clue => clue.has_trailing_word)
   may_roll = title_end is none
     and not has_rolling
@@ -444,7 +445,7 @@ fn latest_of_years(parted: Parted) -> Int? {
 }
 
 // "Key figures, rolling 12 months" may head the columns, or may be only a title.
-fn has_trailing(title: Str) -> Bool {
+fn has_trailing_length(title: Str) -> Bool {
   found = clues_in(title).filter(clue => not is_publication(clue, title))
   List
     .filled_by(found.size, at => at)
@@ -454,7 +455,7 @@ fn has_trailing(title: Str) -> Bool {
 // As in "Fourth quarter and twelve months", or a sentence about the last twelve months to some
 // date.
 fn trails_no_column(title: Str, count: Int) -> Bool {
-  if has_trailing(title) { return prose.joins_periods(title) }
+  if has_trailing_length(title) { return prose.joins_periods(title) }
   if not clues.has_trailing_word(title) { return false }
   found = trailing_words.headings_in(title, count) else return true
   found.size != 1 and found.size != count
