@@ -6,37 +6,48 @@ import ../rules/periods { Month }
 import ./quarters
 import ./units
 
-// `months_in` is how far into the fiscal year the period ends, which is 9 for "Q3". A column that
-// `is_other` holds no results, and may be a change or a forecast. One that `spans_quarters` has a
-// heading that speaks of several, and `months` is none if it doesn't say how many. A date that
-// `is_ending` follows a word such as "ended". A length that `is_trailing` has no date of its own,
-// and runs to the end of whatever is under it. One that `has_trailing_word`, such as "LTM", is
-// twelve months that needn't be a fiscal year. `title_end` is what a title says of a column that
-// names its part of a fiscal year. `reported_to` is the last month that the table's title covers.
-// A column `has_open_end` if its end turns on which of several headings it's under, and nothing
-// shows which, or if its date could be two dates. A `year` that `is_fiscal`, as in "FY26", isn't
-// the calendar year of every month in it. A `day_may_be_year` if it follows its month, as in "Mar
-// 26".
+// What some words of a heading say, or what all of a column's headings say together.
 pub data Clue {
+  // The period's length.
   months: Int? = none,
+  // How far into the fiscal year the period ends, which is 9 for "Q3".
   months_in: Int? = none,
+  // It runs from the start of the fiscal year, as with "YTD" or "cumulative".
   is_to_date: Bool = false,
+  // Its `months` are several quarters, as with "Q1-Q3", or with "LTM" over "Q3".
   spans_quarters: Bool = false,
+  // It may be longer than a quarter, and nothing shows how long. So the analyst is asked.
+  has_open_length: Bool = false,
+  // Its `months` have no date of their own, and run to the end of whatever is under them.
+  is_trailing: Bool = false,
+  // A word such as "LTM" makes it twelve months that needn't be a fiscal year.
+  has_trailing_word: Bool = false,
+
+  // As much of a date as is given.
   day: Int? = none,
-  day_may_be_year: Bool = false,
   month: time.Month? = none,
   year: Int? = none,
+  // The day follows its month, as in "Mar 26".
+  day_may_be_year: Bool = false,
+  // The year is as in "FY26", and isn't the calendar year of every month in it.
   is_fiscal: Bool = false,
-  is_restated: Bool? = none,
-  is_other: Bool = false,
+  // How the words name a fiscal year, if they do.
   naming: Naming? = none,
+  // The date follows a word such as "ended".
   is_ending: Bool = false,
-  is_trailing: Bool = false,
-  has_trailing_word: Bool = false,
-  title_end: TitleEnd? = none,
-  reported_to: Month? = none,
+  // Nothing shows which heading gives its end, or its date could be two. So the analyst is asked.
   has_open_end: Bool = false,
-}
+
+  // True for "restated", and false for "as reported".
+  is_restated: Bool? = none,
+  // The column holds no results, and may be a change or a forecast.
+  is_other: Bool = false,
+
+  // What a title says of a column that names its part of a fiscal year.
+  title_end: TitleEnd? = none,
+  // The last month that the table's titles cover.
+  reported_to: Month? = none,
+} where if (months else 0) > 3 { not has_open_length } else { not spans_quarters }
 
 // A fiscal year is named as in "FY26" or "2025/26", or else in full along with how much of it is
 // meant, as in "Full year" or "Nine months 2026".
@@ -45,7 +56,8 @@ pub type Naming = fy | in_full
 // The month in which a title says that its period ended, and the length of that period.
 pub data TitleEnd { month: time.Month, year: Int?, months: Int? }
 
-pub fn Clue.speaks_of_months(self) -> Bool { @months is not none or @spans_quarters }
+pub fn Clue.may_span_quarters(self) -> Bool { @spans_quarters or @has_open_length }
+pub fn Clue.speaks_of_months(self) -> Bool { @months is not none or @may_span_quarters() }
 pub fn Clue.has_length(self) -> Bool { @speaks_of_months() or @is_to_date }
 pub fn Clue.names_a_time(self) -> Bool { @has_length() or @month is not none or @year is not none }
 
@@ -65,6 +77,17 @@ pub fn Clue.names_its_period(self) -> Bool {
     and (@months_in is not none or (@naming is not none and @month is none and @months != 3))
 }
 
+// If it `may_be_several` quarters, and `months` doesn't say how many, its length is left open.
+pub fn Clue.with_length(self, months: Int?, may_be_several: Bool) -> Clue {
+  is_long = (months else 0) > 3
+  Clue {
+    ..self,
+    months,
+    spans_quarters: may_be_several and is_long,
+    has_open_length: may_be_several and not is_long,
+  }
+}
+
 // Takes from `fallback` whatever this doesn't say.
 pub fn Clue.over(self, fallback: Clue) -> Clue {
   dated = if @month is none { fallback } else { self }
@@ -72,6 +95,7 @@ pub fn Clue.over(self, fallback: Clue) -> Clue {
   Clue {
     months: sized.months,
     spans_quarters: sized.spans_quarters,
+    has_open_length: sized.has_open_length,
     months_in: @months_in else fallback.months_in,
     is_to_date: @is_to_date or fallback.is_to_date,
     day: dated.day,
@@ -378,10 +402,10 @@ fn makes_trailing(word: Str) -> Bool { word is "trailing" | "rolling" | "last" }
 pub const unclear_trailing_word = Clue { ..maybe_trailing, has_trailing_word: true }
 
 // A column that may or may not be the year to date.
-pub const maybe_to_date = Clue { is_to_date: true, spans_quarters: true }
+pub const maybe_to_date = Clue { is_to_date: true, has_open_length: true }
 
 // A column that may or may not be under a trailing length.
-pub const maybe_trailing = Clue { is_trailing: true, spans_quarters: true }
+pub const maybe_trailing = Clue { is_trailing: true, has_open_length: true }
 
 pub fn says_cumulative(text: Str) -> Bool { words_in(text).any(word => is_cumulative(word)) }
 

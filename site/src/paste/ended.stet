@@ -71,7 +71,8 @@ pub fn in_doubt(clue: Clue, doubt: Doubt) -> Clue {
   Clue {
     ..clue,
     months: none,
-    spans_quarters: true,
+    spans_quarters: false,
+    has_open_length: true,
     has_open_end: clue.has_open_end or doubt == :lengths_and_ends,
   }
 }

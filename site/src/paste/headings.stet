@@ -239,7 +239,8 @@ spec fn is_at_stage(clue: Clue, stage: TrailingStage) -> Bool {
   match stage {
     :other => true
     :twelve_months => clue.is_trailing and clue.months == 12
-    :quarter => clue.spans_quarters and (clue.months else 12) == 12 and clue.months_in is not none
+    :quarter =>
+      clue.may_span_quarters() and (clue.months else 12) == 12 and clue.months_in is not none
   }
 }
 
@@ -330,7 +331,7 @@ fn one_under(found: [Clue], above: [Clue], is_binding: Bool, at: Int) -> Clue {
   // year is kept.
   is_other_length =
     clue.speaks_of_months() and upper.speaks_of_months() and clue.months != upper.months
-  is_range = clue.spans_quarters and clue.months_in is not none
+  is_range = clue.may_span_quarters() and clue.months_in is not none
 
   // Nor does a heading that's over other columns too say when "LTM 2025" ends.
   is_apart = clue.has_trailing_word
@@ -341,10 +342,11 @@ fn one_under(found: [Clue], above: [Clue], is_binding: Bool, at: Int) -> Clue {
   is_other_period = names_quarters
     or is_apart
     or (is_range and is_shared and upper.months is none)
-    or (is_other_length and (clue.spans_quarters or (upper.spans_quarters and not names_lengths)))
+    or (is_other_length
+      and (clue.may_span_quarters() or (upper.may_span_quarters() and not names_lengths)))
   var whole = clue.over(if is_other_period { without_period(upper) } else { upper })
   if year_within(clue, upper) is some(year) { (whole.year, whole.is_fiscal) = (year, false) }
-  if clue.spans_quarters or (clue.is_to_date and clue.month is not none) {
+  if clue.may_span_quarters() or (clue.is_to_date and clue.month is not none) {
     whole.months_in = clue.months_in
   }
 
@@ -353,19 +355,19 @@ fn one_under(found: [Clue], above: [Clue], is_binding: Bool, at: Int) -> Clue {
   is_overruled = marks_to_date
     or (names_lengths and upper.speaks_of_months())
     or (names_quarters and not (is_binding and fits_any_quarter and clue.months_in is not none))
-  if upper.spans_quarters and is_binding and not is_overruled and clue.months == 3 {
-    whole.spans_quarters = true
+  if upper.may_span_quarters() and is_binding and not is_overruled and clue.months == 3 {
+    whole.has_open_length = true
   }
 
   whole.is_to_date =
-    clue.is_to_date or (upper.is_to_date and not upper.spans_quarters and not is_overruled)
+    clue.is_to_date or (upper.is_to_date and not upper.may_span_quarters() and not is_overruled)
 
   if not upper.is_trailing { return whole }
   if upper.has_trailing_word and not clue.has_trailing_word {
     whole.has_trailing_word = true
 
     // In "Rolling" over "12M", the twelve months aren't the fiscal year's.
-    if clue.months == 12 and not clue.spans_quarters { whole.months_in = none }
+    if clue.months == 12 and not clue.may_span_quarters() { whole.months_in = none }
   }
 
   trailing(whole, clue, upper, group_of(found, above, at), is_shared)
@@ -428,8 +430,14 @@ fn trailing(whole: Clue, clue: Clue, upper: Clue, group: [Clue], is_shared: Bool
       and clue.months == 3
       and is_shared
       and not clue.is_to_date
-      and not clue.spans_quarters {
-    result == Clue { ..whole, months: 12, spans_quarters: true, is_trailing: true }
+      and not clue.may_span_quarters() {
+    result == Clue {
+      ..whole,
+      months: 12,
+      spans_quarters: true,
+      has_open_length: false,
+      is_trailing: true,
+    }
   }
 
   // A date for each column isn't the heading's own.
@@ -448,8 +456,13 @@ fn trailing(whole: Clue, clue: Clue, upper: Clue, group: [Clue], is_shared: Bool
   // Headings may have been spread wrongly over the columns, if "Q4" shares one with "FY".
   is_misplaced =
     not is_shared and group.any(other => is_long(other) and (other.months else 12) == upper.months)
-  months = if is_misplaced or clue.is_to_date or clue.spans_quarters { none } else { upper.months }
-  Clue { ..whole, months, spans_quarters: true, is_trailing: true }
+  months = if is_misplaced or clue.is_to_date or clue.may_span_quarters() {
+    none
+  } else {
+    upper.months
+  }
+
+  Clue { ..whole.with_length(months, may_be_several: true), is_trailing: true }
 }
 
 fn under_corner(found: [Clue], corner: Clue, text: Str) -> List<Clue> {
@@ -457,7 +470,7 @@ fn under_corner(found: [Clue], corner: Clue, text: Str) -> List<Clue> {
 }
 
 fn goes_beyond_a_quarter(text: Str) -> Bool {
-  clues.find_all(text).any(clue => clue.spans_quarters or clue.is_to_date)
+  clues.find_all(text).any(clue => clue.may_span_quarters() or clue.is_to_date)
 }
 
 // A PDF may give each column's date a line to itself. This puts those back on one line. Dates that
@@ -506,7 +519,7 @@ fn across(cells: [Text], positions: [Int], setting: Setting) -> List<Clue> {
 
     // The quarters that a sentence speaks of may not be the table's.
     is_remark = cells[0].ends_with(".") and prose.is_headline(cells[0])
-    return found.map(clue => if is_remark and clue.spans_quarters {
+    return found.map(clue => if is_remark and clue.may_span_quarters() {
       Clue { ..quarters.unclear, has_open_end: clue.has_open_end }
     } else {
       clue

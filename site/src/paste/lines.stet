@@ -202,7 +202,7 @@ fn ends_in_period(name: Str) -> Bool {
   last_word = name.cut_last(' ').1 else name
   if last_word.lower_ascii() is "fy" | "fiscal" { return true }
   clues.find_all(last_word)
-    .any(clue => clue.month is not none or clue.months_in is not none or clue.spans_quarters)
+    .any(clue => clue.month is not none or clue.months_in is not none or clue.may_span_quarters())
 }
 
 fn is_padding(cell: Str) -> Bool {

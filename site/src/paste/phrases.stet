@@ -24,16 +24,14 @@ pub fn merged(found: [Clue], has_years: Bool = true) -> Clue {
       months = months_between(whole, last, are_days)
     }
 
-    whole = Clue { ..clue.over(whole), months }
+    whole = clue.over(whole).with_length(months, may_be_several: false)
   }
 
   // But the "year" of "first three quarters of the year" is no length.
-  several = found.first_where(clue => clue.spans_quarters)?.months
+  several = found.first_where(clue => clue.may_span_quarters())?.months
   Clue {
-    ..whole,
-    months: several else whole.months,
+    ..whole.with_length(several else whole.months, may_be_several: has_several_quarters(found)),
     day_may_be_year: whole.day_may_be_year and not are_days,
-    spans_quarters: has_several_quarters(found),
     is_trailing: whole.month is none
         and whole.months_in is none
         and found.any(clue => clue.is_trailing)
@@ -77,7 +75,7 @@ fn months_between(first: Clue, last: Clue, are_days: Bool) -> Int? {
 pub fn has_several_quarters(found: [Clue]) -> Bool {
   named = found.filter(clue => clue.months == 3).filter_map(clue => clue.months_in)
   years = Set.of(found.filter_map(clue => clue.year))
-  found.any(clue => clue.spans_quarters)
+  found.any(clue => clue.may_span_quarters())
     or Set.of(named).size > 1
     or (named.size > 1 and years.size > 1)
 }

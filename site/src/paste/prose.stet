@@ -24,8 +24,7 @@ fn is_prose_word(word: Str) -> Bool {
   not is_needed and (is_short or word == "by" or clues.has_long_prose_word(word))
 }
 
-// Unlike `clues.words_in`, this leaves out digits and whatever is in brackets, and respells
-// nothing.
+// Unlike `clues.words_in`, this leaves out digits and all that's in brackets, and respells nothing.
 pub fn plain_words(text: Str) -> List<Text> {
   metrics.plain_name(text).words().list().map(word => "{word}")
 }

@@ -32,7 +32,7 @@ pub fn find_all(text: Str) -> List<Mention> {
   found
 }
 
-pub const unclear = Clue { spans_quarters: true }
+pub const unclear = Clue { has_open_length: true }
 
 // No column covers more than 18 months.
 fn covering(count: Int, last: Int?) -> Clue {

@@ -69,7 +69,7 @@ fn ends_as_titled(clue: Clue, year_end: time.Month) -> Bool {
 pub spec fn stated_period(clue: Clue, year_end: time.Month) -> (Int, Int?)? {
   year = try clue.year
   if clue.has_open_end { return none }
-  if clue.is_other or (clue.spans_quarters and (clue.months else 0) <= 3) { return none }
+  if clue.is_other or clue.has_open_length { return none }
   if clue.has_trailing_word and (clue.months != 12 or clue.is_to_date) { return none }
   is_to_date = clue.is_to_date and not clue.spans_quarters
   year_start = (year - 1) * 12 + year_end - 1
@@ -102,7 +102,9 @@ pub spec fn stated_period(clue: Clue, year_end: time.Month) -> (Int, Int?)? {
 // Returns the month in which a column ends, and how many months it covers.
 pub fn resolve(clue: Clue, year_end: time.Month) -> (Month?, Int?) {
   // Several quarters are never filled in as one.
-  claim if clue.spans_quarters and result.1 is some(months) { months > 3 and months == clue.months }
+  claim if clue.may_span_quarters() and result.1 is some(months) {
+    months > 3 and months == clue.months
+  }
 
   // A heading that gives a whole period always gets it.
   claim if stated_period(clue, year_end) is some((end, months)) {
@@ -126,13 +128,13 @@ pub fn resolve(clue: Clue, year_end: time.Month) -> (Month?, Int?) {
     if not clue.names_an_end() { return (none, 12) }
   }
 
+  if clue.has_open_length {
+    return (if clue.month is none { none } else { end_of(clue, year_end) }, none)
+  }
+
+  // "Two quarters 2025" doesn't say which.
   if clue.spans_quarters {
-    is_dated = clue.month is not none
-    is_clear = (clue.months else 0) > 3 and (is_dated or clue.months_in is not none)
-    return (
-      if is_clear or is_dated { end_of(clue, year_end) } else { none },
-      if is_clear { clue.months } else { none },
-    )
+    return if clue.names_an_end() { (end_of(clue, year_end), clue.months) } else { (none, none) }
   }
 
   end = end_of(clue, year_end) else return (none, clue.months)

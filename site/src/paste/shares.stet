@@ -163,10 +163,11 @@ pub fn in_doubt(above: [Clue], own: Clue, columns: [Clue]) -> Clue {
   var clue = Clue {}
   for heading in above {
     is_new = not is_accounted_for(heading, columns)
-    may_lengthen = is_new and (heading.is_trailing or heading.is_to_date or heading.spans_quarters)
+    may_lengthen =
+      is_new and (heading.is_trailing or heading.is_to_date or heading.may_span_quarters())
     may_give_length =
       heading.has_length() and not own.speaks_of_months() and (is_new or not own.is_lone_year())
-    if may_lengthen or may_give_length { clue.spans_quarters = true }
+    if may_lengthen or may_give_length { clue.has_open_length = true }
     if may_lengthen and heading.is_trailing { clue.is_trailing = true }
     if may_lengthen and heading.is_to_date { clue.is_to_date = true }
 

@@ -155,7 +155,7 @@ pub fn names_columns(cells: [Text]) -> Bool {
   dates = found.count(clue => clue.year is not none or clue.month is not none)
 
   // However long its heading is, a column of several quarters mustn't pass for the one above it.
-  is_longer = found.any(clue => clue.spans_quarters)
+  is_longer = found.any(clue => clue.may_span_quarters())
     or (found.any(clue => clue.is_to_date) and found.any(clue => clue.months_in is not none))
   is_comment = cells[1..].all(cell => cell.is_empty())
     and (cells[0].ends_with(".") or (dates == 0 and clues.has_long_prose_word(cells[0])))

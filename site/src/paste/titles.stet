@@ -173,7 +173,7 @@ fn is_title_over(text: Str, below: [Clue], is_under_years: Bool, is_plain: Bool)
   whole = phrases.whole_cell(text)
   latest = below.filter_map(clue => clue.year).max() else {
     // "Q1 2026" can't be the heading of both "Mar 31" and "Dec 31".
-    is_quarter = whole.names_its_period() and whole.months == 3 and not whole.spans_quarters
+    is_quarter = whole.names_its_period() and whole.months == 3 and not whole.may_span_quarters()
     return is_quarter and Set.of(below.filter_map(clue => clue.month)).size > 1
   }
 
@@ -279,7 +279,7 @@ spec fn is_same_or_open(titled: Clue, alone: Clue) -> Bool {
 }
 
 pub spec fn keeps_length(titled: Clue, alone: Clue) -> Bool {
-  titled.spans_quarters and (titled.months is none or titled.months == alone.months)
+  titled.may_span_quarters() and (titled.months is none or titled.months == alone.months)
 }
 
 // A title speaks of a trailing length, and the column is shorter than a year.
@@ -301,8 +301,8 @@ spec fn may_be_rolling_year(alone: [Clue], titles: [Text]) -> Bool {
 // With the titles over it, the column would be the year to date, or a quarter would be several.
 spec fn may_be_longer(alone: Clue, mixed: Clue, says_cumulative: Bool) -> Bool {
   (mixed.is_to_date and not alone.is_to_date and not says_cumulative)
-    or (mixed.spans_quarters
-      and not alone.spans_quarters
+    or (mixed.may_span_quarters()
+      and not alone.may_span_quarters()
       and (alone.months is none or alone.months == 3))
 }
 
@@ -341,7 +341,7 @@ pub fn apply(parted: Parted, alone: [Clue], mixed: [Clue]) -> List<Clue> {
 
   // A column of several quarters keeps its length, or is left with none.
   claim every at, clue in alone {
-    if clue.spans_quarters {
+    if clue.may_span_quarters() {
       keeps_length(result[at], clue) or result[at] == left_open(clue)
     }
   }
@@ -398,10 +398,10 @@ pub fn apply(parted: Parted, alone: [Clue], mixed: [Clue]) -> List<Clue> {
     // So it is beside "LTM Sep 2025", whose date a title may repeat.
     is_whole = (mixed[at].months else 12) == 12 and mixed[at].month is none
     if is_whole or mixed[at].has_trailing_word { alone[at] } else { left_open(alone[at]) }
-  } else if alone[at].spans_quarters and alone[at].months is none and alone[at].year is none {
+  } else if alone[at].has_open_length and alone[at].months is none and alone[at].year is none {
     // Headings that couldn't be read aren't made up for by a title.
     alone[at]
-  } else if alone[at].spans_quarters and changes_length(mixed[at], alone[at]) {
+  } else if alone[at].may_span_quarters() and changes_length(mixed[at], alone[at]) {
     // A title's date between "LTM" and "Q3" would make one quarter of that year.
     left_open(alone[at])
   } else if mixed[at].is_to_date and not alone[at].is_to_date {
@@ -421,21 +421,19 @@ fn are_cumulative(titles: [Text]) -> Bool {
 // A title's "year to date" gives a length only to a column that has none, and only if the title
 // names no other period. "Cumulative" by itself counts for a quarter too.
 fn under_to_date(alone: Clue, mixed: Clue, titles: [Text]) -> Clue {
-  claim if alone.spans_quarters and not changes_length(mixed, alone) { keeps_length(result, alone) }
+  claim if alone.may_span_quarters() and not changes_length(mixed, alone) {
+    keeps_length(result, alone)
+  }
 
   is_meant = not alone.speaks_of_months() or titles.any(title => clues.says_cumulative(title))
   if is_meant and not titles.any(title => prose.joins_periods(title)) { return mixed }
   months = if (alone.months else 0) > 3 { alone.months } else { none }
-  Clue {
-    ..mixed,
-    months,
-    is_to_date: false,
-    spans_quarters: alone.spans_quarters or months is none,
-  }
+  may_be_several = alone.may_span_quarters() or months is none
+  Clue { ..mixed.with_length(months, may_be_several: may_be_several), is_to_date: false }
 }
 
 fn changes_length(mixed: Clue, alone: Clue) -> Bool {
-  not mixed.spans_quarters or (mixed.months is not none and mixed.months != alone.months)
+  not mixed.may_span_quarters() or (mixed.months is not none and mixed.months != alone.months)
 }
 
 // The latest year in the headings, if they give nothing but years.
@@ -468,7 +466,7 @@ fn one_period(titles: [Text], latest: Int) -> Clue? {
   var found = List<Clue>()
   for title in titles {
     // The quarters that a sentence speaks of may not be the table's.
-    if title.ends_with(".") and clues.find_all(title).any(clue => clue.spans_quarters) {
+    if title.ends_with(".") and clues.find_all(title).any(clue => clue.may_span_quarters()) {
       return none
     }
 
@@ -514,7 +512,8 @@ fn bare_years(columns: [Clue], period: Clue, titles: [Text]) -> List<Clue> {
 // A title may cast doubt on a column that names its period, but only "cumulative" changes it.
 fn named_column(alone: Clue, mixed: Clue, title_end: TitleEnd?, is_cumulative: Bool) -> Clue {
   may_be_to_date = mixed.is_to_date and not alone.is_to_date and not is_cumulative
-  may_be_several = mixed.spans_quarters and not alone.spans_quarters and (alone.months else 3) == 3
+  may_be_several =
+    mixed.may_span_quarters() and not alone.may_span_quarters() and (alone.months else 3) == 3
   if may_be_to_date or may_be_several { return left_open(alone) }
   Clue {
     ..alone,
