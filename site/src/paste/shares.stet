@@ -1,8 +1,168 @@
 // Shares a table's columns among a line of fewer headings, where no cells show which columns each
 // is over.
 import ./clues { Clue }
+import ./layout
 import ./numbers
+import ./phrases
+import ./quarters
 import ./resolving
+import ./stacking { HeadingLine }
+
+// What decides how a line's headings share the columns. `below` has the lines under it that give
+// clues, and `labels` has the text of every line under it.
+pub data Setting { below: [HeadingLine], labels: [Text], has_years: Bool, role: Role }
+
+// A `marked` line has a heading with a word such as "vs" or "pro forma". A `title` has only titles
+// or prose, and may still lend the columns a year or a date.
+pub type Role = heading | marked | title
+
+// Two headings over four columns may have three and one, so the lines below have to show which.
+pub fn spread_over(found: [Clue], count: Int, setting: Setting) -> List<Clue> {
+  proved require stacking.are_over(setting.below, count)
+  claim result.is_empty() or result.size == count
+
+  if found.is_empty() or found.size >= count { return spread(found, count) }
+  lines = setting.below.map(line => line.found)
+  are_alike = found.all(clue => clue == found[0])
+
+  // Nothing shows which columns "Change Change" is for, or a last line such as "restated pro
+  // forma".
+  if setting.role == :marked
+      and not found.any(Clue.names_a_time)
+      and (found.all(clue => clue.is_other) or lines.is_empty()) {
+    return []
+  }
+
+  // "LTM" below the columns may be under any of them.
+  if found.any(clue => clue.has_trailing_word) {
+    is_even = are_alike or lines.all(line => not line.is_empty() and repeats(line, found.size))
+    is_clear = is_even and not lines.is_empty()
+    return spread(if is_clear { found } else { [clues.unclear_trailing_word] }, count)
+  }
+
+  if found.size == 1
+      or (setting.role == :title and (are_alike or not phrases.fit(found, count)))
+      or are_equal(found.size, count, lines, setting.labels) {
+    return spread(found, count)
+  }
+
+  // "% %" heads no groups, and nor does a last line such as "restated %".
+  columns = stacking.stacked(setting.below, count)
+  if not found.any(Clue.names_a_time) and (are_alike or not columns.any(Clue.names_a_time)) {
+    return spread(found, count)
+  }
+
+  // A title's periods needn't be in the columns' order. `titles.apply` weighs them against columns
+  // that have periods of their own, and the others take none.
+  if setting.role == :title {
+    return List.filled_by(count, at => {
+      has_period = columns[at].names_its_period() or columns[at].is_lone_year()
+      if has_period { found[at * found.size / count] } else { for_any_column(found) else Clue {} }
+    })
+  }
+
+  // "Years ended June 30, 2025 and 2024" is one heading over columns that give their own years.
+  undated = Set.of(found.map(clue => Clue { ..clue, year: none })).keys()
+  if undated is [only] and not are_alike and columns.any(own => own.year is not none) {
+    return columns.map(own => Clue { ..only, has_open_end: own.year is none })
+  }
+
+  if times_of(columns, found, setting.has_years) is some(times)
+      and only_way(times, found.size) is some(way) {
+    return way.map(at => found[at])
+  }
+
+  doubts = columns.map(own => in_doubt(found, own, columns))
+  if doubts.all(clue => clue == Clue {}) { [] } else { doubts }
+}
+
+// Gives the headings equal shares, if the columns divide evenly.
+pub fn spread(found: [Clue], count: Int) -> List<Clue> {
+  claim result.is_empty() or result.size == count
+
+  if found is [only] { return List.filled(count, Clue { ..only, is_other: false }) }
+
+  if phrases.fit(found, count) {
+    return List.filled_by(count, at => found[at * found.size / count])
+  }
+
+  List.filled(count, for_any_column(found) else return [])
+}
+
+// What headings say of every column, though they can't be matched up with them.
+pub fn for_any_column(found: [Clue]) -> Clue? {
+  // "Last twelve months (LTM)" says one thing twice.
+  periods = found.filter(clue => not clue.is_other)
+  if periods.first() is some(first) and first.is_trailing and periods.all(clue => clue == first) {
+    return first
+  }
+
+  // There's no telling which of the columns have more than one quarter.
+  if found.any(clue => clue.has_trailing_word) { return clues.unclear_trailing_word }
+  if found.any(clue => clue.is_to_date) { return clues.maybe_to_date }
+  if found.any(clue => clue.is_trailing) { return clues.maybe_trailing }
+  if phrases.has_several_quarters(found) { quarters.unclear } else { none }
+}
+
+// Gives each heading that's a change its run of "$" and "%" columns, and shares the others among
+// the rest. If there are no others, the rest get the `corner`. Returns none if the runs don't fit.
+pub fn beside_changes(
+  found: [Clue],
+  are_changes: [Bool],
+  corner: Clue,
+  count: Int,
+  setting: Setting,
+) -> List<Clue>? {
+  proved require stacking.are_over(setting.below, count)
+  claim if result is some(columns) { columns.size == count }
+
+  if setting.role != :marked or not are_changes.has(true) or found.size >= count { return none }
+  in_run = try change_columns(setting.below, count)
+  if are_changes.count(it => it) > in_run.count(it => it) { return none }
+  places = List.filled_by(count, at => at).filter(at => not in_run[at])
+  change = Clue { is_other: true }
+  order = List.filled_by(found.size, at => if are_changes[at] { change } else { found[at] })
+  others =
+    List.filled_by(found.size, at => at).filter(at => not are_changes[at]).map(at => found[at])
+  if others.is_empty() {
+    return in_run.map(is_change => if is_change { change } else { corner })
+  }
+
+  if in_runs(are_changes) != in_runs(in_run) or others.size > places.size { return none }
+
+  below = setting.below
+    .filter(line => not line.found.is_empty())
+    .map(line => HeadingLine { cells: [""], found: places.map(at => line.found[at]) })
+  shared = if others is [only] {
+    List.filled(places.size, only)
+  } else {
+    spread_over(others, places.size, Setting { ..setting, below, labels: [] })
+  }
+
+  columns = List.filled_by(count, at => shared.get(places.find(at) else return change) else Clue {})
+
+  // The changes have to come out between the same headings as they're printed between.
+  if in_runs(columns) == in_runs(order) { return columns }
+  own = stacking.stacked(below, places.size)
+  List.filled_by(count, at => in_doubt(others, own[places.find(at) else return change], own))
+}
+
+// Which columns have only "$" or "%", if some do and all the others name a time.
+fn change_columns(below: [HeadingLine], count: Int) -> List<Bool>? {
+  proved require stacking.are_over(below, count)
+  claim if result is some(in_run) { in_run.size == count }
+
+  lowest = try below.last_where(line => line.found.any(Clue.names_a_time))
+  in_run = lowest.found.map(clue => not clue.names_a_time())
+  signed = below.filter_map(line => layout.cells_with_sign(line.cells, count))
+  for at, own in stacking.stacked(below, count) {
+    if in_run[at] and not own.is_other and not signed.any(cells => layout.is_sign(cells[at])) {
+      return none
+    }
+  }
+
+  if in_run.has(true) { in_run } else { none }
+}
 
 // Whether the lines below repeat themselves under each of `count` headings. Columns that all say
 // the same show nothing, but `labels` such as "Group Parent Group Parent" may tell them apart.
@@ -20,7 +180,7 @@ pub fn repeats<T: Equal>(items: [T], times: Int) -> Bool {
 }
 
 // The items, with each run of equal ones as one.
-pub fn in_runs<T: Equal + Copy>(items: [T]) -> List<T> {
+fn in_runs<T: Equal + Copy>(items: [T]) -> List<T> {
   List
     .filled_by(items.size, at => at)
     .filter(at => at == 0 or items[at] != items[at - 1])
@@ -38,7 +198,7 @@ fn labels_repeat(words: [Str], count: Int, columns: Int) -> Bool {
 
 // Puts columns that are all dates, all years or all quarters in order of time. If the table
 // `has_years` anywhere, the "26" of "Mar 26" is a day.
-pub fn times_of(columns: [Clue], above: [Clue], has_years: Bool) -> List<Int>? {
+fn times_of(columns: [Clue], above: [Clue], has_years: Bool) -> List<Int>? {
   first = try columns.first()
   is_one_kind = columns.all(
     clue => not clue.is_other
