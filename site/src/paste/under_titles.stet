@@ -54,7 +54,7 @@ pub fn apply(parted: Parted, alone: [Clue], mixed: [Clue]) -> List<Clue> {
     every at, clue in alone { result[at] == clue.over(period) }
   }
 
-  text = parted.titles.join(" ")
+  // Columns that give only years go by the one period that the titles name, all of them at once.
   has_named = alone.any(clue => clue.names_its_period())
   if titles.latest_of_years(parted) is some(latest) {
     period = titles.one_period(parted.titles, latest) else return alone.map(left_open)
@@ -63,47 +63,8 @@ pub fn apply(parted: Parted, alone: [Clue], mixed: [Clue]) -> List<Clue> {
     if is_shorter { return alone.map(left_open) }
   }
 
-  title_end = titles.end_in(titles.clues_in(text))
-  is_cumulative = titles.are_cumulative(parted.titles)
-  may_trail =
-    parted.titles.any(title => titles.has_trailing_length(title) and not prose.joins_periods(title))
-  has_rolling = alone.any(clue => clue.has_trailing_word)
-  may_roll = title_end is none
-    and not has_rolling
-    and parted.titles.any(
-      title => clues.has_trailing_word(title) and not prose.joins_periods(title)
-    )
-  List.filled_by(alone.size, at => if may_trail and (alone[at].months else 12) < 12 {
-    left_open(alone[at])
-  } else if may_roll and has_named and not alone[at].names_an_end() {
-    // "Group Rolling 12 months" looks like a title, but may be the heading of "2024/25".
-    left_open(alone[at])
-  } else if alone[at].names_its_period() {
-    named_column(alone[at], mixed[at], title_end, is_cumulative)
-  } else if alone[at].has_open_end or (alone[at].has_trailing_word and alone[at].year is not none) {
-    // A title doesn't say which heading a column is under, or when "LTM 2025" ends.
-    alone[at]
-  } else if mixed[at].has_open_end and alone[at].has_own_date() and alone[at].year is not none {
-    // Nor does a title's "04/05/2025" cast doubt on a date that's clear.
-    alone[at]
-  } else if has_named and alone[at].is_lone_year() {
-    // Beside "Q3 2025", a bare year is a whole one, unless a title may mean less by it.
-    if (mixed[at].months else 12) == 12 { alone[at] } else { left_open(alone[at]) }
-  } else if has_rolling and alone[at].is_lone_year() {
-    // So it is beside "LTM Sep 2025", whose date a title may repeat.
-    is_whole = (mixed[at].months else 12) == 12 and mixed[at].month is none
-    if is_whole or mixed[at].has_trailing_word { alone[at] } else { left_open(alone[at]) }
-  } else if alone[at].has_open_length and alone[at].months is none and alone[at].year is none {
-    // Headings that couldn't be read aren't made up for by a title.
-    alone[at]
-  } else if alone[at].may_span_quarters() and changes_length(mixed[at], alone[at]) {
-    // A title's date between "LTM" and "Q3" would make one quarter of that year.
-    left_open(alone[at])
-  } else if mixed[at].is_to_date and not alone[at].is_to_date {
-    under_to_date(alone[at], mixed[at], parted.titles)
-  } else {
-    mixed[at]
-  })
+  around = surroundings(parted.titles, alone, has_named)
+  List.filled_by(alone.size, at => one_column(alone[at], mixed[at], around))
 }
 
 // A date that was taken for the day of publication may have been theirs, if nothing else is.
@@ -113,17 +74,104 @@ fn bare_years(columns: [Clue], period: Clue, texts: [Text]) -> List<Clue> {
   columns.map(clue => clue.over(period))
 }
 
+// What's the same for every column of a table.
+data Surroundings {
+  texts: [Text],
+  title_end: TitleEnd?,
+  is_cumulative: Bool,
+  // A title has a length that runs to the end of whatever is under it.
+  may_trail: Bool,
+  // A title has a trailing word that no date and no column accounts for.
+  may_roll: Bool,
+  // Some column names its period, as "Q3 2025" does.
+  has_named: Bool,
+  // Some column has a trailing word.
+  has_rolling: Bool,
+}
+
+fn surroundings(texts: [Text], alone: [Clue], has_named: Bool) -> Surroundings {
+  title_end = titles.end_in(titles.clues_in(texts.join(" ")))
+  has_rolling = alone.any(clue => clue.has_trailing_word)
+  Surroundings {
+    texts,
+    title_end,
+    is_cumulative: titles.are_cumulative(texts),
+    may_trail: texts.any(
+      title => titles.has_trailing_length(title) and not prose.joins_periods(title)
+    ),
+    may_roll: title_end is none
+      and not has_rolling
+      and texts.any(title => clues.has_trailing_word(title) and not prose.joins_periods(title)),
+    has_named,
+    has_rolling,
+  }
+}
+
+// The first rule that applies is used, so their order matters. A title that may be a heading casts
+// doubt on any column. After that, the more a column says for itself, the less a title may add.
+fn one_column(alone: Clue, mixed: Clue, around: Surroundings) -> Clue {
+  if may_be_headed_by_title(alone, around) { return left_open(alone) }
+  if alone.names_its_period() { return named_column(alone, mixed, around) }
+  if takes_nothing(alone, mixed) { return alone }
+  if alone.is_lone_year() and (around.has_named or around.has_rolling) {
+    return year_beside_periods(alone, mixed, around)
+  }
+
+  completed(alone, mixed, around.texts)
+}
+
+// "Key figures, rolling 12 months" looks like a title, but may make trailing years of the quarters
+// under it, or of "2024/25".
+fn may_be_headed_by_title(alone: Clue, around: Surroundings) -> Bool {
+  (around.may_trail and (alone.months else 12) < 12)
+    or (around.may_roll and around.has_named and not alone.names_an_end())
+}
+
 // A title may cast doubt on a column that names its period, but only "cumulative" changes it.
-fn named_column(alone: Clue, mixed: Clue, title_end: TitleEnd?, is_cumulative: Bool) -> Clue {
-  may_be_to_date = mixed.is_to_date and not alone.is_to_date and not is_cumulative
+fn named_column(alone: Clue, mixed: Clue, around: Surroundings) -> Clue {
+  may_be_to_date = mixed.is_to_date and not alone.is_to_date and not around.is_cumulative
   may_be_several =
     mixed.may_span_quarters() and not alone.may_span_quarters() and (alone.months else 3) == 3
   if may_be_to_date or may_be_several { return left_open(alone) }
   Clue {
     ..alone,
     is_to_date: alone.is_to_date or mixed.is_to_date,
-    title_end: if alone.month is none { title_end } else { none },
+    title_end: if alone.month is none { around.title_end } else { none },
   }
+}
+
+// Any one of these is enough.
+fn takes_nothing(alone: Clue, mixed: Clue) -> Bool {
+  // A title doesn't say when "LTM 2025" ends.
+  is_trailing_year = alone.has_trailing_word and alone.year is not none
+
+  // Nor does it make up for headings that couldn't be read or shared.
+  is_unread =
+    alone.has_open_end or (alone.has_open_length and alone.months is none and alone.year is none)
+
+  // Nor does its "04/05/2025" cast doubt on a date that's clear.
+  is_clearer = mixed.has_open_end and alone.has_own_date() and alone.year is not none
+  is_trailing_year or is_unread or is_clearer
+}
+
+// Beside "Q3 2025", a bare year is a whole one, unless a title may mean less by it. So it is beside
+// "LTM Sep 2025", but there a title's date has to be the trailing year's.
+fn year_beside_periods(alone: Clue, mixed: Clue, around: Surroundings) -> Clue {
+  is_year_long = (mixed.months else 12) == 12
+  is_whole = if around.has_named {
+    is_year_long
+  } else {
+    (is_year_long and mixed.month is none) or mixed.has_trailing_word
+  }
+
+  if is_whole { alone } else { left_open(alone) }
+}
+
+// Any other column takes what it lacks from the titles, as long as that leaves its length alone.
+fn completed(alone: Clue, mixed: Clue, texts: [Text]) -> Clue {
+  // A title's date between "LTM" and "Q3" would make one quarter of that year.
+  if alone.may_span_quarters() and changes_length(mixed, alone) { return left_open(alone) }
+  if mixed.is_to_date and not alone.is_to_date { under_to_date(alone, mixed, texts) } else { mixed }
 }
 
 // A title's "year to date" gives a length only to a column that has none, and only if the title
