@@ -83,10 +83,38 @@ fn under(found: [Clue], above: [Clue], is_binding: Bool) -> List<Clue> {
     if found.get(at) is some(clue) and (clue.is_other or upper.is_other) { result[at].is_other }
   }
 
-  List.filled_by(found.size, at => one_under(found, above, is_binding, at))
+  pairing = pairing_of(found, above, is_binding)
+  List.filled_by(found.size, at => one_under(found, above, pairing, at))
 }
 
-fn one_under(found: [Clue], above: [Clue], is_binding: Bool, at: Int) -> Clue {
+// How a whole line stands to what's above it. Under a heading that `is_shared` by every column, the
+// line may show that the heading isn't meant for each of them.
+data Pairing {
+  is_binding: Bool,
+  is_shared: Bool,
+  // The columns end in different parts of the year, as "Q2" and "Q3" do.
+  names_quarters: Bool,
+  // One of them is six or nine months by its own account.
+  names_lengths: Bool,
+  // One of them is the year to date by its own account.
+  marks_to_date: Bool,
+}
+
+fn pairing_of(found: [Clue], above: [Clue], is_binding: Bool) -> Pairing {
+  is_shared = above.all(clue => clue == above[0])
+  Pairing {
+    is_binding,
+    is_shared,
+    names_quarters: is_shared and found.any(clue => clue.months_in != found[0].months_in),
+    names_lengths: is_shared and found.any(clue => clue.months is some(6 | 9)),
+    marks_to_date: is_shared and found.any(clue => clue.is_to_date),
+  }
+}
+
+// There are three steps, each of which works on what the one before it gives: the period, then "The
+// year to date", and then "A trailing year", as README.md's "Which headings are read" calls them.
+fn one_under(found: [Clue], above: [Clue], pairing: Pairing, at: Int) -> Clue {
+  proved require not pairing.names_quarters or any clue in found { clue.months_in is not none }
   claim every stage: TrailingStage {
     if is_at_stage(above[at], stage) { is_at_stage(result, next_stage(stage, found[at], found)) }
   }
@@ -94,59 +122,50 @@ fn one_under(found: [Clue], above: [Clue], is_binding: Bool, at: Int) -> Clue {
   claim if found[at].has_open_end or above[at].has_open_end { result.has_open_end }
   claim if found[at].is_other or above[at].is_other { result.is_other }
 
-  is_shared = above.all(clue => clue == above[0])
-  names_quarters = is_shared and found.any(clue => clue.months_in != found[0].months_in)
-  names_lengths = is_shared and found.any(clue => clue.months is some(6 | 9))
-  marks_to_date = is_shared and found.any(clue => clue.is_to_date)
-  clue = found[at]
-
   // Where a trailing length fits no columns, those that are that long themselves account for it.
   upper = if above[at] == clues.maybe_trailing and found.any(is_long) { Clue {} } else { above[at] }
+  clue = found[at]
 
-  // A title such as "January–September 2026" can't date both Q2 and Q3, or "Q1-Q2", so only its
-  // year is kept.
+  is_apart = has_other_period(clue, upper, pairing) or trails_apart(found, above, at)
+  dated = with_period(clue, upper, is_apart)
+  whole = with_to_date(dated, clue, upper, pairing)
+  if not upper.is_trailing { return whole }
+  group = group_of(found, above, at)
+  trailing(with_trailing_word(whole, clue, upper), clue, upper, group, pairing.is_shared)
+}
+
+// A title such as "January–September 2026" can't date both Q2 and Q3, or "Q1-Q2".
+fn has_other_period(clue: Clue, upper: Clue, pairing: Pairing) -> Bool {
+  is_range = clue.may_span_quarters() and clue.months_in is not none
   is_other_length =
     clue.speaks_of_months() and upper.speaks_of_months() and clue.months != upper.months
-  is_range = clue.may_span_quarters() and clue.months_in is not none
+  has_several =
+    clue.may_span_quarters() or (upper.may_span_quarters() and not pairing.names_lengths)
+  pairing.names_quarters
+    or (is_range and pairing.is_shared and upper.months is none)
+    or (is_other_length and has_several)
+}
 
-  // Nor does a heading that's over other columns too say when "LTM 2025" ends.
-  is_apart = clue.has_trailing_word
-    and clue.months == 12
-    and clue.year is not none
-    and upper.names_an_end()
+// Nor does a heading that's over other columns too say when "LTM 2025" ends.
+fn trails_apart(found: [Clue], above: [Clue], at: Int) -> Bool {
+  found[at].has_trailing_word
+    and found[at].months == 12
+    and found[at].year is not none
+    and above[at].names_an_end()
     and group_of(found, above, at).any(other => not other.has_trailing_word)
-  is_other_period = names_quarters
-    or is_apart
-    or (is_range and is_shared and upper.months is none)
-    or (is_other_length
-      and (clue.may_span_quarters() or (upper.may_span_quarters() and not names_lengths)))
-  var whole = clue.over(if is_other_period { without_period(upper) } else { upper })
+}
+
+// A column takes all that it lacks from above, or just the year if its period `is_apart`.
+fn with_period(clue: Clue, upper: Clue, is_apart: Bool) -> Clue {
+  var whole = clue.over(if is_apart { without_period(upper) } else { upper })
   if year_within(clue, upper) is some(year) { (whole.year, whole.is_fiscal) = (year, false) }
+
+  // A quarter that's named above doesn't say where several quarters end, or a dated year to date.
   if clue.may_span_quarters() or (clue.is_to_date and clue.month is not none) {
     whole.months_in = clue.months_in
   }
 
-  // Q1, Q2 and Q3 are the parts of "Q1-Q3", but each may be "Cumulative" or "Four quarters to".
-  fits_any_quarter = upper.months_in is none and (upper.is_to_date or upper.months is not none)
-  is_overruled = marks_to_date
-    or (names_lengths and upper.speaks_of_months())
-    or (names_quarters and not (is_binding and fits_any_quarter and clue.months_in is not none))
-  if upper.may_span_quarters() and is_binding and not is_overruled and clue.months == 3 {
-    whole.has_open_length = true
-  }
-
-  whole.is_to_date =
-    clue.is_to_date or (upper.is_to_date and not upper.may_span_quarters() and not is_overruled)
-
-  if not upper.is_trailing { return whole }
-  if upper.has_trailing_word and not clue.has_trailing_word {
-    whole.has_trailing_word = true
-
-    // In "Rolling" over "12M", the twelve months aren't the fiscal year's.
-    if clue.months == 12 and not clue.may_span_quarters() { whole.months_in = none }
-  }
-
-  trailing(whole, clue, upper, group_of(found, above, at), is_shared)
+  whole
 }
 
 // Under "Year ended March 31, 2026", a "June 30" that has no year is in 2025.
@@ -154,10 +173,9 @@ fn year_within(clue: Clue, heading: Clue) -> Int? {
   if clue.month is none or clue.year is not none { return none }
   if not heading.has_length() or not heading.has_own_date() { return none }
   year = try heading.year
-  year
-    + (
-      (try resolving.end_of(heading, 12)) - (try resolving.end_of(Clue { ..clue, year }, 12))
-    ).floor_div(12)
+  last = try resolving.end_of(heading, 12)
+  own = try resolving.end_of(Clue { ..clue, year }, 12)
+  year + (last - own).floor_div(12)
 }
 
 // "Year ended June 30, 2025" doesn't date Q1 and Q2, but limits them as a title would.
@@ -173,17 +191,38 @@ fn without_period(heading: Clue) -> Clue {
   }
 }
 
-// The columns that are under the same heading as this one.
-fn group_of(found: [Clue], above: [Clue], at: Int) -> List<Clue> {
-  var group = List<Clue>()
-  for other, clue in found {
-    if above[other] == above[at] { group.push(clue) }
+// A quarter under "Cumulative" is the year to date. Under a heading that only may be, or that has
+// several quarters, its length is left open.
+fn with_to_date(take whole: Clue, clue: Clue, upper: Clue, pairing: Pairing) -> Clue {
+  reaches = not is_overruled(clue, upper, pairing)
+  if reaches and upper.may_span_quarters() and pairing.is_binding and clue.months == 3 {
+    whole = whole.with_length(3, may_be_several: true)
   }
 
-  group
+  whole.is_to_date =
+    clue.is_to_date or (reaches and upper.is_to_date and not upper.may_span_quarters())
+  whole
 }
 
-fn is_long(clue: Clue) -> Bool { clue.is_lone_year() or (clue.months else 0) > 3 }
+// Whether the line shows for itself which of its columns are longer than a quarter.
+fn is_overruled(clue: Clue, upper: Clue, pairing: Pairing) -> Bool {
+  // Q1, Q2 and Q3 are the parts of "Q1-Q3", but each may be "Cumulative" or "Four quarters to".
+  fits_any_quarter = upper.months_in is none and (upper.is_to_date or upper.months is not none)
+  heads_each = pairing.is_binding and fits_any_quarter and clue.months_in is not none
+  pairing.marks_to_date
+    or (pairing.names_lengths and upper.speaks_of_months())
+    or (pairing.names_quarters and not heads_each)
+}
+
+// A word such as "LTM" goes for whatever is under it.
+fn with_trailing_word(take whole: Clue, clue: Clue, upper: Clue) -> Clue {
+  if not upper.has_trailing_word or clue.has_trailing_word { return whole }
+  whole.has_trailing_word = true
+
+  // In "Rolling" over "12M", the twelve months aren't the fiscal year's.
+  if clue.months == 12 and not clue.may_span_quarters() { whole.months_in = none }
+  whole
+}
 
 // Under "LTM" or "Nine months ended", a quarter or a half only says when that length ends.
 fn trailing(whole: Clue, clue: Clue, upper: Clue, group: [Clue], is_shared: Bool) -> Clue {
@@ -232,6 +271,18 @@ fn trailing(whole: Clue, clue: Clue, upper: Clue, group: [Clue], is_shared: Bool
 
   Clue { ..whole.with_length(months, may_be_several: true), is_trailing: true }
 }
+
+// The columns that are under the same heading as this one.
+fn group_of(found: [Clue], above: [Clue], at: Int) -> List<Clue> {
+  var group = List<Clue>()
+  for other, clue in found {
+    if above[other] == above[at] { group.push(clue) }
+  }
+
+  group
+}
+
+fn is_long(clue: Clue) -> Bool { clue.is_lone_year() or (clue.months else 0) > 3 }
 
 // How far a column's headings have got, from the top, with "LTM" over "Q3" over "2025".
 pub type TrailingStage = other | twelve_months | quarter
