@@ -10,6 +10,7 @@ import ./stacking { HeadingLine }
 import ./titles { Parted }
 import ./trailing_words
 
+// Goes from the lowest line up, since the lines below show how a line's headings share the columns.
 pub fn read_across(lines: [List<Text>], positions: [Int], parted: Parted) -> List<HeadingLine> {
   claim stacking.are_over(result, positions.size)
 
@@ -123,7 +124,8 @@ fn heads_all(cells: [Text], count: Int, setting: Setting) -> Bool {
     )
 }
 
-// Returns a clue for each column, or nothing if the line can't be matched up with them.
+// Returns a clue for each column, or nothing if the line can't be matched up with them. What the
+// cells' places show comes first, and the headings are only shared out where they show nothing.
 fn across(cells: [Text], positions: [Int], setting: Setting) -> List<Clue> {
   proved require stacking.are_over(setting.below, positions.size)
   claim result.is_empty() or result.size == positions.size
@@ -189,78 +191,103 @@ fn across(cells: [Text], positions: [Int], setting: Setting) -> List<Clue> {
     else shares.spread_over(found, count, setting)
 }
 
-// Without cells, "Cumulative" may end one heading or start the next. A column is left unclear if
-// both readings fit the table, and they differ on it.
+// A plain line has no cells to show where each heading ends. The first of these rules that applies
+// is used, and each takes lines that those after it would misread. Their comments name the sections
+// of README.md.
 fn across_text(text: Str, count: Int, setting: Setting) -> List<Clue> {
   proved require stacking.are_over(setting.below, count)
 
-  is_repeated = setting.below.any(line => not line.found.is_empty())
-    and setting.below.all(line => shares.repeats(line.found, 2))
+  // "Changes, pro forma columns and forecasts": nothing shows which period a mark goes with.
   if setting.role == :marked
-      and marks.may_join_a_period(text, stacking.stacked(setting.below, count), is_repeated) {
+      and marks.may_join_a_period(
+        text,
+        stacking.stacked(setting.below, count),
+        repeats_below(setting),
+      ) {
     return List.filled(count, shares.for_any_column(phrases.find_all(text)) else return [])
   }
 
+  // "Trailing words" have their own rules for where a heading ends.
   all = clues.find_all(text)
   if all.any(clue => clue.has_trailing_word) {
     found = trailing_words.headings_in(text, count) else [clues.unclear_trailing_word]
     return shares.spread_over(found, count, setting)
   }
 
+  // "Which headings are read": a year could belong to the name on either side, and so could a
+  // "Cumulative".
   if phrases.has_two_readings(all) { return List.filled(count, quarters.unclear) }
+  found = usual_headings(text, all, count, setting.role)
+  if may_hide_to_date(found, count, setting) or clues.says_cumulative(text) {
+    return where_agreed(readings_of_to_date(text, all), count, setting)
+  }
+
+  // "Headings over several columns": each change gets its run, and the others share the rest.
+  is_of_changes = marks.are_all_changes(text) and not clues.says_forecast(text)
+  are_changes = found.map(clue => clue.is_other and is_of_changes)
+  shares.beside_changes(found, are_changes, Clue {}, count, setting)
+    else shares.spread_over(found, count, setting)
+}
+
+// Whether the lines below say the same thing twice, as "2025 2024 2025 2024" does.
+fn repeats_below(setting: Setting) -> Bool {
+  setting.below.any(line => not line.found.is_empty())
+    and setting.below.all(line => shares.repeats(line.found, 2))
+}
+
+// The usual reading of a plain line, whose clues are `all`.
+fn usual_headings(text: Str, all: [Clue], count: Int, role: Role) -> List<Clue> {
+  found = with_amounts(text, count) else phrases.find_all(text)
 
   // The growth or the restatement that a title or a sentence speaks of is no column's. But "As
   // previously reported Adjustments As restated" only looks like one.
-  is_comment = prose.is_sentence(text)
-    or (setting.role == :title and not all.any(clue => clue.is_restated == true))
-  with_amounts = if text.has('%') {
-    phrases.find_all(phrases.with_amounts_as_percent(text))
-  } else {
-    []
-  }
+  is_comment =
+    prose.is_sentence(text) or (role == :title and not all.any(clue => clue.is_restated == true))
+  if not is_comment { return found }
+  found.filter(clue => not clue.is_other).map(clue => Clue { ..clue, is_restated: none })
+}
 
-  has_amounts = with_amounts.size == count and with_amounts.any(Clue.names_a_time)
-  usual = (if has_amounts { with_amounts } else { phrases.find_all(text) })
-    .filter(clue => not (is_comment and clue.is_other))
-    .map(clue => if is_comment { Clue { ..clue, is_restated: none } } else { clue })
+// The headings of "2025 2024 $ %", if counting the "$" gives each column one.
+fn with_amounts(text: Str, count: Int) -> List<Clue>? {
+  if not text.has('%') { return none }
+  found = phrases.find_all(phrases.with_amounts_as_percent(text))
+  if found.size == count and found.any(Clue.names_a_time) { found } else { none }
+}
 
-  // "Q3 YTD" is one heading, unless the lines below repeat. "Quarter ended Year to date" may be
-  // two.
-  may_be_two = setting.role != :title
-    and usual.size < count
-    and usual.any(
+// "Q3 YTD" is one heading, unless the lines below repeat. "Quarter ended Year to date" may be two.
+fn may_hide_to_date(found: [Clue], count: Int, setting: Setting) -> Bool {
+  setting.role != :title
+    and found.size < count
+    and found.any(
       clue => clue.is_to_date
         and clue.months == 3
-        and (clue.months_in is none or (is_repeated and usual.size == 1))
+        and (clue.months_in is none or (found.size == 1 and repeats_below(setting)))
     )
-  if not may_be_two and not clues.says_cumulative(text) {
-    are_changes = marks.are_all_changes(text) and not clues.says_forecast(text)
-    return shares.beside_changes(
-      usual,
-      usual.map(clue => clue.is_other and are_changes),
-      Clue {},
-      count,
-      setting,
-    ) else shares.spread_over(usual, count, setting)
+}
+
+// "Cumulative" may start a heading or end one. These are the line's headings, read each way.
+fn readings_of_to_date(text: Str, all: [Clue]) -> List<List<Clue>> {
+  leading = phrases.find_all(text, to_date: :leads)
+
+  // Said once at the start, it may be meant for all of them.
+  if all.first()?.is_to_date == true {
+    is_once = leading.count(clue => clue.is_to_date) == 1
+    for_all = leading.map(clue => Clue {
+      ..clue,
+      is_to_date: clue.is_to_date or (is_once and (clue.months else 3) == 3),
+    })
+
+    return [leading, for_all]
   }
 
-  (leading, trailing) =
-    (phrases.find_all(text, to_date: :leads), phrases.find_all(text, to_date: :trails))
-  readings: List<List<Clue>> = if all.first()?.is_to_date == true {
-    // Said once at the start, it may be meant for all of them.
-    is_once = leading.count(clue => clue.is_to_date) == 1
-    [
-      leading,
-      leading.map(clue => Clue {
-        ..clue,
-        is_to_date: clue.is_to_date or (is_once and (clue.months else 3) == 3),
-      }),
-    ]
-  } else if text.contains("cum") or text.contains("(Cum") {
-    [trailing]
-  } else {
-    [leading, trailing]
-  }
+  // In small letters or in brackets, it starts none.
+  trailing = phrases.find_all(text, to_date: :trails)
+  if text.contains("cum") or text.contains("(Cum") { [trailing] } else { [leading, trailing] }
+}
+
+// A column is left unclear if several readings fit the table, and they differ on it.
+fn where_agreed(readings: [List<Clue>], count: Int, setting: Setting) -> List<Clue> {
+  proved require stacking.are_over(setting.below, count)
 
   has_one_each = readings.any(found => found.size == count)
   fitting = readings

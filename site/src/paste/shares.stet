@@ -17,6 +17,8 @@ pub data Setting { below: [HeadingLine], labels: [Text], has_years: Bool, role: 
 pub type Role = heading | marked | title
 
 // Two headings over four columns may have three and one, so the lines below have to show which.
+// The first rule that applies is used. Those with numbers are as in README.md's "Headings over
+// several columns", and the others are among its limits.
 pub fn spread_over(found: [Clue], count: Int, setting: Setting) -> List<Clue> {
   proved require stacking.are_over(setting.below, count)
   claim result.is_empty() or result.size == count
@@ -40,6 +42,7 @@ pub fn spread_over(found: [Clue], count: Int, setting: Setting) -> List<Clue> {
     return spread(if is_clear { found } else { [clues.unclear_trailing_word] }, count)
   }
 
+  // Rule 1, along with the lines that have nothing to share.
   if found.size == 1
       or (setting.role == :title and (are_alike or not phrases.fit(found, count)))
       or are_equal(found.size, count, lines, setting.labels) {
@@ -52,8 +55,8 @@ pub fn spread_over(found: [Clue], count: Int, setting: Setting) -> List<Clue> {
     return spread(found, count)
   }
 
-  // A title's periods needn't be in the columns' order. `titles.apply` weighs them against columns
-  // that have periods of their own, and the others take none.
+  // A title's periods needn't be in the columns' order. `under_titles.apply` weighs them against
+  // columns that have periods of their own, and the others take none.
   if setting.role == :title {
     return List.filled_by(count, at => {
       has_period = columns[at].names_its_period() or columns[at].is_lone_year()
@@ -67,11 +70,13 @@ pub fn spread_over(found: [Clue], count: Int, setting: Setting) -> List<Clue> {
     return columns.map(own => Clue { ..only, has_open_end: own.year is none })
   }
 
+  // Rule 2.
   if times_of(columns, found, setting.has_years) is some(times)
       and only_way(times, found.size) is some(way) {
     return way.map(at => found[at])
   }
 
+  // Rule 3.
   doubts = columns.map(own => in_doubt(found, own, columns))
   if doubts.all(clue => clue == Clue {}) { [] } else { doubts }
 }
