@@ -1,8 +1,29 @@
 import test_tabs { css, open_tab }
 
-import ./helpers/page { editor_with, row }
+import ./helpers/page { editor_with, paste, row }
 
 with test_tabs
+
+test "the worked example in README.md gives what it shows" {
+  tab = open_tab("/")
+  tab.click("Clear the example")
+  paste(tab, "Acme", "$m 9M 2025 H1 2025\nRevenue 900 580")
+  tab.click("Confirm and save")
+  expect row(tab, 0) == "—, —, 320.0 D"
+  tab.click("Acme, Jul–Sep 2025: 320.0, derived")
+  expect tab.texts(css(".sum li"))
+    == ["9M FY25 Jan–Sep 2025 900", "− H1 FY25 Jan–Jun 2025 580", "= Q3 FY25 Jul–Sep 2025 320"]
+
+  tab.click("Export")
+  tab.click("Download every number as CSV")
+  lines = tab.downloads()[0].text().split_text("\r\n").map(line => "{line}")
+  expect lines[0].ends_with(
+    "Company,Line item,Measure,Calendar quarter,Unit,Value,Label,Dates,Arithmetic,Sources,Notes"
+  )
+  expect lines.has(
+    "\"Acme\",\"Revenue\",\"Quarter\",\"Q3 2025\",\"USD millions\",\"320\",\"derived\",\"Jul–Sep 2025\",\"900 (9M FY25) − 580 (H1 FY25) = 320\",\"Results to Sep 2025, “Revenue”, column 2: 580 in millions; Results to Sep 2025, “Revenue”, column 1: 900 in millions\",\"\""
+  )
+}
 
 test "the example's three kinds of reporting line up by quarter" {
   tab = open_tab("/")
