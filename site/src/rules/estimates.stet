@@ -1,5 +1,5 @@
-// Estimates what the figures leave open. A known amount is spread evenly over its months, and
-// nothing is ever projected beyond the figures.
+// Estimates what the figures leave open. A known amount is spread over its months, as evenly as its
+// digits allow, and nothing is ever projected beyond the figures.
 //
 // Two known periods may cross, as a year and a trailing year do. If each were spread by itself,
 // they would disagree on the months that they share. So the shorter is spread first, and its
